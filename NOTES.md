@@ -1,0 +1,20 @@
+# Notes
+
+## Open questions about the spec
+- **What does "could reach" mean?** We follow arrows, deadlines and interruptions, and ignore
+  conditions, since the data may change before the token gets there. A route never passes through
+  the merge that is being decided. If it could, a merge inside a loop would never wait.
+- **What if a choice has no arrow to take?** We refuse the whole report, so that it can be made
+  again with better data. Dropping the token would complete a process whose work wasn't done.
+- **What if a loop has no task or timer to stop at?** The data can't change during a report, so it
+  would never end. We refuse a report that passes one step more than `max_passes` times, which is
+  1,000 unless the caller says otherwise. The spec gives no such limit.
+
+## Rules that must always hold
+1. An inclusive merge waits while any token could reach one of its empty inputs and none of its
+   filled ones, and it waits no longer than that.
+2. Interrupting a subprocess cancels every task inside it exactly once, and no task outside it.
+3. A process is complete only when no tokens remain, and the same goes for a subprocess.
+4. I'm told to begin each task once. After that, either I complete it or I'm told once to cancel it.
+5. A report that is refused, such as a late or repeated one, changes nothing.
+6. A process that I save and resume carries on as if it had never stopped.

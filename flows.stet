@@ -1,0 +1,3 @@
+// Advances tokens through a flowchart of tasks, choices and parallel branches.
+
+pub module
