@@ -1,0 +1,112 @@
+// The shape of a flowchart, and the checks that it has to pass before it can run.
+
+import graph { Graph }
+
+// Positions in a Layout's lists, which are in the same order as its Draft's.
+pub type StepIndex = Size
+pub type ArrowIndex = Size
+
+pub type Kind = start | end | task
+
+// A chart as its author described it, where steps refer to each other by name.
+pub data Draft { steps: List<DraftStep> = [], arrows: List<DraftArrow> = [] }
+pub data DraftStep { name: Text, kind: Kind }
+pub data DraftArrow { from: Text, to: Text }
+
+pub data Step {
+  name: Text,
+  kind: Kind,
+  inputs: List<ArrowIndex> = [],
+  outputs: List<ArrowIndex> = [],
+}
+
+pub data Arrow { from: StepIndex, to: StepIndex }
+
+pub type Layout {
+  pub readonly steps: List<Step>,
+  pub readonly arrows: List<Arrow> = [],
+  indexes: Map<Text, StepIndex> = Map(),
+}
+
+pub type ChartError =
+  | duplicate_name(Text)
+  | unknown_step(Text)
+  | no_start
+  | second_start(Text)
+  | takes_no_arrows(Text)
+  | arrow_from_end(Text)
+  | dead_end(Text)
+  | several_outputs(Text)
+  | unreachable(Text)
+
+pub ChartError is Shown {
+  fn text(self) -> Text {
+    match self {
+      :duplicate_name(name) => "two steps are named \"{name}\""
+      :unknown_step(name) => "no step is named \"{name}\""
+      :no_start => "the chart has no start"
+      :second_start(name) => "\"{name}\" is a second start"
+      :takes_no_arrows(name) => "no arrow may lead to \"{name}\""
+      :arrow_from_end(name) => "\"{name}\" is an end, so no arrow may leave it"
+      :dead_end(name) => "no arrow leaves \"{name}\", and it isn't an end"
+      :several_outputs(name) => "several arrows leave \"{name}\", and it isn't a gateway"
+      :unreachable(name) => "nothing leads from the start to \"{name}\""
+    }
+  }
+}
+
+pub fn Layout.new(draft: Draft) -> Layout fails ChartError {
+  var layout = Layout { steps: draft.steps.map(step => Step { name: step.name, kind: step.kind }) }
+  for index, step in draft.steps {
+    if layout.indexes.put(step.name, index) is not none { fail :duplicate_name(step.name) }
+  }
+
+  for arrow in draft.arrows { layout.add_arrow(arrow) }
+  layout.check_starts()
+  for step in layout.steps { check_arrows(step) }
+  layout.check_reachable()
+  layout
+}
+
+pub fn Layout.start(self) -> StepIndex {
+  @steps.find_where(step => step.kind is :start) else panic("a checked chart has a start")
+}
+
+fn Layout.index_of(self, name: Str) -> StepIndex fails ChartError {
+  @indexes.get(name) else fail :unknown_step(name)
+}
+
+fn Layout.add_arrow(edit self, arrow: DraftArrow) fails ChartError {
+  from = @index_of(arrow.from)
+  to = @index_of(arrow.to)
+  @steps[from].outputs.push(@arrows.size)
+  @steps[to].inputs.push(@arrows.size)
+  @arrows.push(Arrow { from, to })
+}
+
+fn Layout.check_starts(self) fails ChartError {
+  starts = @steps.filter(step => step.kind is :start)
+  if starts.is_empty() { fail :no_start }
+  if starts.get(1) is some(second) { fail :second_start(second.name) }
+}
+
+fn check_arrows(step: Step) fails ChartError {
+  if step.kind is :start and not step.inputs.is_empty() { fail :takes_no_arrows(step.name) }
+  if step.kind is :end {
+    if not step.outputs.is_empty() { fail :arrow_from_end(step.name) }
+    return
+  }
+
+  // A forgotten arrow would lose a token, and the process would complete with work left undone.
+  if step.outputs.is_empty() { fail :dead_end(step.name) }
+
+  // Some authors would mean a choice by this, and others parallel branches.
+  if step.outputs.size > 1 { fail :several_outputs(step.name) }
+}
+
+// A step that no token can reach is work that would silently never be done.
+fn Layout.check_reachable(self) fails ChartError {
+  successors = @steps.map(step => step.outputs.map(arrow => Int(@arrows[arrow].to)))
+  is_reached = Graph.of_lists(successors).reached([@start()])
+  if is_reached.find(false) is some(index) { fail :unreachable(@steps[index].name) }
+}
