@@ -1,12 +1,73 @@
 // Advances tokens through a flowchart of tasks, choices and parallel branches.
+//
+// Describe a Chart, build it into a Flow, and start a Process. Then report what happens, and carry
+// out the actions that each report returns. The package does no work itself, and reads no clock.
 
 pub module
 
 part chart
 
+import ./engine/actions
 import ./engine/layout { Layout }
+import ./engine/moves
+import ./engine/tokens { Token, Tokens }
 
+pub type Action = actions.Action
 pub type ChartError = layout.ChartError
+pub type Id = tokens.Id
+pub type Task = actions.Task
 
 // A chart that has been checked, and is ready to run. It never changes, and is cheap to copy.
 pub type Flow { layout: Frozen<Layout> }
+
+// One run of a flow, such as the handling of one order.
+pub type Process { flow: Flow, tokens: Tokens }
+
+pub type Status =
+  | running
+  | complete  // No tokens remain.
+
+// Why a report was refused. The process is then just as it was before.
+pub type Refusal = no_such_task(Id)
+
+pub Refusal is Shown {
+  fn text(self) -> Text {
+    match self {
+      :no_such_task(id) => "task {Int(id)} isn't open"
+    }
+  }
+}
+
+// Starts a process, and returns it with the first things to do.
+pub fn Flow.start(self) -> (Process, List<Action>) {
+  var process = Process { flow: self, tokens: Tokens.new() }
+  first_actions = process.advance(Tokens.new(), [Token { step: @layout.start() }])
+  (process, first_actions)
+}
+
+// Reports that a task is done. A task that was already completed is refused.
+pub fn Process.complete(edit self, id: Id) -> List<Action> fails Refusal {
+  token = @tokens.by_id.get(id) else fail :no_such_task(id)
+  var remaining = copy @tokens
+  remaining.remove(Set.of([id]))
+  @advance(remaining, [token])
+}
+
+pub fn Process.status(self) -> Status {
+  if @tokens.by_id.is_empty() { :complete } else { :running }
+}
+
+// The tasks that have begun and not yet ended, oldest first.
+pub fn Process.tasks(self) -> List<Task> {
+  @tokens.by_id.filter_map((id, token) => actions.task_of(@flow.layout, id, token))
+}
+
+// Finishes a report. `remaining` is the tokens that it left where they were, and `leaving` is those
+// that it set moving.
+fn Process.advance(edit self, take remaining: Tokens, leaving: [Token]) -> List<Action> {
+  var next = remaining
+  moves.advance(@flow.layout, edit next, leaving)
+  changes = actions.between(@flow.layout, @tokens, next)
+  @tokens = next
+  changes
+}

@@ -1,0 +1,25 @@
+// What the caller has to do after a report.
+//
+// Actions are worked out by comparing the tokens before and after, and aren't collected as tokens
+// move. So however a token came or went, the caller hears of it once.
+
+import ./layout { Layout }
+import ./tokens { Id, Token, Tokens }
+
+pub data Task { id: Id, name: Text }
+pub type Action = begin(Task)
+
+pub fn task_of(layout: Layout, id: Id, token: Token) -> Task? {
+  step = layout.steps[token.step]
+  if step.kind is :task { Task { id, name: step.name } } else { none }
+}
+
+pub fn between(layout: Layout, before: Tokens, after: Tokens) -> List<Action> {
+  var actions = List<Action>()
+  for id, token in after.by_id {
+    if before.by_id.has(id) { continue }
+    if task_of(layout, id, token) is some(task) { actions.push(:begin(task)) }
+  }
+
+  actions
+}

@@ -1,0 +1,23 @@
+// The tokens that are at rest in one process.
+
+import ./layout { StepIndex }
+
+// Names one token while it rests at one step. A process never uses the same id twice, so a late
+// report can't be mistaken for one about newer work.
+pub type Id = distinct Int
+
+pub data Token { step: StepIndex }
+
+// The tokens are kept in the order that they arrived.
+pub type Tokens { pub readonly by_id: Map<Id, Token>, pub readonly next_id: Int }
+
+pub fn Tokens.new() -> Tokens { Tokens { by_id: Map(), next_id: 1 } }
+
+pub fn Tokens.add(edit self, token: Token) -> Id {
+  id = Id(@next_id)
+  @next_id += 1
+  @by_id[id] = token
+  id
+}
+
+pub fn Tokens.remove(edit self, ids: Set<Id>) { @by_id.retain((id, _) => not ids.has(id)) }
