@@ -2,11 +2,14 @@
 
 part of flows
 
-// A flowchart that is being described. Steps and arrows can be added in any order, and nothing is
-// checked until `build`.
-pub type Chart { draft: layout.Draft }
+// A flowchart that is being described, whose conditions read the caller's own Data. Steps and
+// arrows can be added in any order, and nothing is checked until `build`.
+pub type Chart<Data> { draft: layout.Draft, conditions: List<Condition<Data>?> }
 
-pub fn Chart.new() -> Chart { Chart { draft: layout.Draft {} } }
+// A list of these has an entry for each arrow, which is none unless the arrow is conditional.
+type Condition<Data> { holds: fn(Data) -> Bool }
+
+pub fn Chart.new() -> Chart<Data> { Chart { draft: layout.Draft {}, conditions: [] } }
 
 // Adds the step where the first token appears. A chart has exactly one.
 pub fn Chart.start(edit self, name: Str) { @add_step(name, :start) }
@@ -17,18 +20,46 @@ pub fn Chart.end(edit self, name: Str) { @add_step(name, :end) }
 // Adds work for the caller to do. Each token that arrives waits here until its task is completed.
 pub fn Chart.task(edit self, name: Str) { @add_step(name, :task) }
 
-pub fn Chart.arrow(edit self, from: Str, to: Str) {
-  @draft.arrows.push(layout.DraftArrow { from, to })
-}
+// Adds a gateway that sends each token along the first arrow that applies, in the order that the
+// arrows were added. It never waits.
+pub fn Chart.exclusive(edit self, name: Str) { @add_step(name, :exclusive) }
+
+// Adds an arrow that always applies.
+pub fn Chart.arrow(edit self, from: Str, to: Str) { @add_arrow(from, to, :always, none) }
 
 // Adds an arrow from each of these steps to the next.
 pub fn Chart.path(edit self, names: [Str]) {
   for at in 1..names.size { @arrow(names[at - 1], names[at]) }
 }
 
+// Adds an arrow from a choice. It applies if `holds` is true of the data in the report that moves
+// the token. Pass a named function, as in `is_urgent` or `costs_over(_, 500)`.
+pub fn Chart.arrow_if(edit self, from: Str, to: Str, take holds: fn(Data) -> Bool) {
+  @add_arrow(from, to, :conditional, Condition { holds })
+}
+
+// Adds the arrow that a choice takes when no other applies.
+pub fn Chart.otherwise(edit self, from: Str, to: Str) { @add_arrow(from, to, :otherwise, none) }
+
 // Checks the chart, and fails with the first mistake that it finds.
-pub fn Chart.build(self) -> Flow fails ChartError { Flow { layout: Frozen.of(Layout.new(@draft)) } }
+//
+// A loop with nothing to wait for would run forever. So a report is refused if it sends tokens on
+// from one step more than `max_passes` times.
+pub fn Chart.build(self, max_passes: Size = 1_000) -> Flow<Data> fails ChartError {
+  Flow { layout: Frozen.of(Layout.new(@draft)), conditions: Frozen.of(@conditions), max_passes }
+}
 
 fn Chart.add_step(edit self, name: Str, kind: layout.Kind) {
   @draft.steps.push(layout.DraftStep { name, kind })
+}
+
+fn Chart.add_arrow(
+  edit self,
+  from: Str,
+  to: Str,
+  guard: layout.Guard,
+  take condition: Condition<Data>?,
+) {
+  @draft.arrows.push(layout.DraftArrow { from, to, guard })
+  @conditions.push(condition)
 }

@@ -10,47 +10,42 @@ part chart
 import ./engine/actions
 import ./engine/layout { Layout }
 import ./engine/moves
+import ./engine/refusal
 import ./engine/tokens { Token, Tokens }
 
 pub type Action = actions.Action
 pub type ChartError = layout.ChartError
 pub type Id = tokens.Id
+pub type Refusal = refusal.Refusal
 pub type Task = actions.Task
 
 // A chart that has been checked, and is ready to run. It never changes, and is cheap to copy.
-pub type Flow { layout: Frozen<Layout> }
+pub type Flow<Data> {
+  layout: Frozen<Layout>,
+  conditions: Frozen<List<Condition<Data>?>>,
+  max_passes: Size,
+}
 
 // One run of a flow, such as the handling of one order.
-pub type Process { flow: Flow, tokens: Tokens }
+pub type Process<Data> { flow: Flow<Data>, tokens: Tokens }
 
 pub type Status =
   | running
   | complete  // No tokens remain.
 
-// Why a report was refused. The process is then just as it was before.
-pub type Refusal = no_such_task(Id)
-
-pub Refusal is Shown {
-  fn text(self) -> Text {
-    match self {
-      :no_such_task(id) => "task {Int(id)} isn't open"
-    }
-  }
-}
-
 // Starts a process, and returns it with the first things to do.
-pub fn Flow.start(self) -> (Process, List<Action>) {
+pub fn Flow.start(self, data: Data) -> (Process<Data>, List<Action>) fails Refusal {
   var process = Process { flow: self, tokens: Tokens.new() }
-  first_actions = process.advance(Tokens.new(), [Token { step: @layout.start() }])
+  first_actions = process.advance(Tokens.new(), [Token { step: @layout.start() }], data)
   (process, first_actions)
 }
 
 // Reports that a task is done. A task that was already completed is refused.
-pub fn Process.complete(edit self, id: Id) -> List<Action> fails Refusal {
+pub fn Process.complete(edit self, id: Id, data: Data) -> List<Action> fails Refusal {
   token = @tokens.by_id.get(id) else fail :no_such_task(id)
   var remaining = copy @tokens
   remaining.remove(Set.of([id]))
-  @advance(remaining, [token])
+  @advance(remaining, [token], data)
 }
 
 pub fn Process.status(self) -> Status {
@@ -63,11 +58,23 @@ pub fn Process.tasks(self) -> List<Task> {
 }
 
 // Finishes a report. `remaining` is the tokens that it left where they were, and `leaving` is those
-// that it set moving.
-fn Process.advance(edit self, take remaining: Tokens, leaving: [Token]) -> List<Action> {
+// that it set moving. The process only changes once nothing more can fail.
+fn Process.advance(edit self, take remaining: Tokens, leaving: [Token], data: Data) -> List<Action>
+    fails Refusal {
   var next = remaining
-  moves.advance(@flow.layout, edit next, leaving)
+  moves.advance(
+    @flow.layout,
+    edit next,
+    leaving,
+    @flow.max_passes,
+    arrow => @flow.holds(arrow, data),
+  )
   changes = actions.between(@flow.layout, @tokens, next)
   @tokens = next
   changes
+}
+
+fn Flow.holds(self, arrow: layout.ArrowIndex, data: Data) -> Bool {
+  condition = @conditions[arrow] else panic("a conditional arrow has a condition")
+  condition.holds(data)
 }

@@ -6,12 +6,13 @@ import graph { Graph }
 pub type StepIndex = Size
 pub type ArrowIndex = Size
 
-pub type Kind = start | end | task
+pub type Kind = start | end | task | exclusive
+pub type Guard = always | conditional | otherwise
 
 // A chart as its author described it, where steps refer to each other by name.
 pub data Draft { steps: List<DraftStep> = [], arrows: List<DraftArrow> = [] }
 pub data DraftStep { name: Text, kind: Kind }
-pub data DraftArrow { from: Text, to: Text }
+pub data DraftArrow { from: Text, to: Text, guard: Guard }
 
 pub data Step {
   name: Text,
@@ -20,7 +21,7 @@ pub data Step {
   outputs: List<ArrowIndex> = [],
 }
 
-pub data Arrow { from: StepIndex, to: StepIndex }
+pub data Arrow { from: StepIndex, to: StepIndex, guard: Guard }
 
 pub type Layout {
   pub readonly steps: List<Step>,
@@ -37,6 +38,8 @@ pub type ChartError =
   | arrow_from_end(Text)
   | dead_end(Text)
   | several_outputs(Text)
+  | not_a_choice(Text)
+  | never_taken(from: Text, to: Text)
   | unreachable(Text)
 
 pub ChartError is Shown {
@@ -50,6 +53,8 @@ pub ChartError is Shown {
       :arrow_from_end(name) => "\"{name}\" is an end, so no arrow may leave it"
       :dead_end(name) => "no arrow leaves \"{name}\", and it isn't an end"
       :several_outputs(name) => "several arrows leave \"{name}\", and it isn't a gateway"
+      :not_a_choice(name) => "\"{name}\" isn't a choice, so its arrows can't have conditions"
+      :never_taken(from, to) => "the arrow from \"{from}\" to \"{to}\" would never be taken"
       :unreachable(name) => "nothing leads from the start to \"{name}\""
     }
   }
@@ -63,7 +68,11 @@ pub fn Layout.new(draft: Draft) -> Layout fails ChartError {
 
   for arrow in draft.arrows { layout.add_arrow(arrow) }
   layout.check_starts()
-  for step in layout.steps { check_arrows(step) }
+  for step in layout.steps {
+    check_arrows(step)
+    layout.check_guards(step)
+  }
+
   layout.check_reachable()
   layout
 }
@@ -81,7 +90,7 @@ fn Layout.add_arrow(edit self, arrow: DraftArrow) fails ChartError {
   to = @index_of(arrow.to)
   @steps[from].outputs.push(@arrows.size)
   @steps[to].inputs.push(@arrows.size)
-  @arrows.push(Arrow { from, to })
+  @arrows.push(Arrow { from, to, guard: arrow.guard })
 }
 
 fn Layout.check_starts(self) fails ChartError {
@@ -101,7 +110,27 @@ fn check_arrows(step: Step) fails ChartError {
   if step.outputs.is_empty() { fail :dead_end(step.name) }
 
   // Some authors would mean a choice by this, and others parallel branches.
-  if step.outputs.size > 1 { fail :several_outputs(step.name) }
+  if step.outputs.size > 1 and step.kind is not :exclusive { fail :several_outputs(step.name) }
+}
+
+fn Layout.check_guards(self, step: Step) fails ChartError {
+  arrows = step.outputs.map(arrow => @arrows[arrow])
+  if step.kind is not :exclusive {
+    if arrows.any(arrow => arrow.guard is not :always) { fail :not_a_choice(step.name) }
+    return
+  }
+
+  first_always = arrows.find_where(arrow => arrow.guard is :always)
+  first_otherwise = arrows.find_where(arrow => arrow.guard is :otherwise)
+  for at, arrow in arrows {
+    is_shadowed = if arrow.guard is :otherwise {
+      first_always is not none or first_otherwise != at
+    } else {
+      first_always is some(always) and always < at
+    }
+
+    if is_shadowed { fail :never_taken(step.name, @steps[arrow.to].name) }
+  }
 }
 
 // A step that no token can reach is work that would silently never be done.

@@ -1,23 +1,52 @@
 // Moves tokens along the arrows until each one has to wait.
 
-import ./layout { ArrowIndex, Layout }
+import ./layout { ArrowIndex, Layout, Step, StepIndex }
+import ./refusal { Refusal }
 import ./tokens { Token, Tokens }
 
-// Sends each of `leaving` on from its step, and adds to `tokens` those that come to rest.
-pub fn advance(layout: Layout, edit tokens: Tokens, leaving: [Token]) {
-  var moving = Deque<Token>()
-  for token in leaving { moving.push_back(token) }
-  while moving.pop_front() is some(token) {
-    for arrow in layout.steps[token.step].outputs {
-      arrive(layout, edit tokens, edit moving, arrow)
-    }
+// The tokens that are in motion during one report.
+type Traffic { leaving: Deque<Token> = Deque(), passes: Map<StepIndex, Int> = Map() }
+
+// Sends each of `leaving` on from its step, and adds to `tokens` those that come to rest. `holds`
+// tests a conditional arrow. A failure leaves `tokens` partly changed.
+pub fn advance(
+  layout: Layout,
+  edit tokens: Tokens,
+  leaving: [Token],
+  max_passes: Size,
+  holds: fn(ArrowIndex) -> Bool,
+) fails Refusal {
+  var traffic = Traffic {}
+  for token in leaving { traffic.leaving.push_back(token) }
+  while traffic.leaving.pop_front() is some(token) {
+    step = layout.steps[token.step]
+    traffic.passes.increment(token.step)
+    if traffic.passes[token.step] > max_passes { fail :too_many_passes(step.name, max_passes) }
+
+    arrows = arrows_to_take(layout, step, holds)
+    if arrows.is_empty() { fail :no_arrow_applies(step.name) }
+    for arrow in arrows { arrive(layout, edit tokens, edit traffic, arrow) }
   }
 }
 
-fn arrive(layout: Layout, edit tokens: Tokens, edit moving: Deque<Token>, arrow: ArrowIndex) {
+fn arrows_to_take(layout: Layout, step: Step, holds: fn(ArrowIndex) -> Bool) -> List<ArrowIndex> {
+  for arrow in step.outputs {
+    applies = match layout.arrows[arrow].guard {
+      :always => true
+      :conditional => holds(arrow)
+      :otherwise => false
+    }
+
+    if applies { return [arrow] }
+  }
+
+  step.outputs.filter(arrow => layout.arrows[arrow].guard is :otherwise)
+}
+
+fn arrive(layout: Layout, edit tokens: Tokens, edit traffic: Traffic, arrow: ArrowIndex) {
   token = Token { step: layout.arrows[arrow].to }
   match layout.steps[token.step].kind {
-    :start => moving.push_back(token)
+    :start | :exclusive => traffic.leaving.push_back(token)
     :task => _ = tokens.add(token)
     :end => {}
   }

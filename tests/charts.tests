@@ -1,9 +1,10 @@
 // The mistakes that `build` finds in a chart.
 
 import flows { Chart }
+import ./helpers { says }
 
-fn one_task() -> Chart {
-  var chart = Chart.new()
+fn one_task() -> Chart<Text> {
+  var chart = Chart<Text>.new()
   chart.start("in")
   chart.task("pack")
   chart.end("out")
@@ -12,7 +13,7 @@ fn one_task() -> Chart {
 }
 
 test "arrows can be added before their steps" {
-  var chart = Chart.new()
+  var chart = Chart<Text>.new()
   chart.arrow("in", "out")
   chart.end("out")
   chart.start("in")
@@ -28,7 +29,7 @@ test "a name means exactly one step" {
 }
 
 test "a chart has exactly one start" {
-  expect Chart.new().build() fails :no_start
+  expect Chart<Text>.new().build() fails :no_start
 
   var chart = one_task()
   chart.start("also in")
@@ -57,4 +58,42 @@ test "every step can be reached" {
   chart.task("ship")
   chart.arrow("ship", "out")
   expect chart.build() fails :unreachable("ship")
+}
+
+test "only a choice's arrows have conditions" {
+  var chart = Chart<Text>.new()
+  chart.start("in")
+  chart.end("out")
+  chart.arrow_if("in", "out", says(_, "yes"))
+  expect chart.build() fails :not_a_choice("in")
+}
+
+type Guard = always | conditional | otherwise
+
+// Builds a choice between "a" and "b".
+fn choice(first: Guard, second: Guard) -> Text {
+  var chart = Chart<Text>.new()
+  chart.start("in")
+  chart.exclusive("which")
+  chart.arrow("in", "which")
+  for (name, guard) in [("a", first), ("b", second)] {
+    chart.end(name)
+    match guard {
+      :always => chart.arrow("which", name)
+      :conditional => chart.arrow_if("which", name, says(_, name))
+      :otherwise => chart.otherwise("which", name)
+    }
+  }
+
+  _ = chart.build() catch e { return "{e}" }
+  "ok"
+}
+
+test choice {
+  :always, :always         => `the arrow from "which" to "b" would never be taken`
+  :always, :conditional    => `the arrow from "which" to "b" would never be taken`
+  :otherwise, :always      => `the arrow from "which" to "a" would never be taken`
+  :otherwise, :otherwise   => `the arrow from "which" to "b" would never be taken`
+  :conditional, :always    => "ok"
+  :otherwise, :conditional => "ok"
 }
