@@ -24,6 +24,9 @@ pub fn Chart.task(edit self, name: Str) { @add_step(name, :task) }
 // arrows were added. It never waits.
 pub fn Chart.exclusive(edit self, name: Str) { @add_step(name, :exclusive) }
 
+// Adds a gateway that waits for a token on every input, and then sends one along every arrow.
+pub fn Chart.parallel(edit self, name: Str) { @add_step(name, :parallel) }
+
 // Adds an arrow that always applies.
 pub fn Chart.arrow(edit self, from: Str, to: Str) { @add_arrow(from, to, :always, none) }
 

@@ -30,7 +30,8 @@ pub type Flow<Data> {
 pub type Process<Data> { flow: Flow<Data>, tokens: Tokens }
 
 pub type Status =
-  | running
+  | running   // There's something for the caller to report.
+  | stuck     // All the tokens are at merges that can never proceed.
   | complete  // No tokens remain.
 
 // Starts a process, and returns it with the first things to do.
@@ -49,7 +50,8 @@ pub fn Process.complete(edit self, id: Id, data: Data) -> List<Action> fails Ref
 }
 
 pub fn Process.status(self) -> Status {
-  if @tokens.by_id.is_empty() { :complete } else { :running }
+  if @tokens.by_id.is_empty() { return :complete }
+  if @tasks().is_empty() { :stuck } else { :running }
 }
 
 // The tasks that have begun and not yet ended, oldest first.

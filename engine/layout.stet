@@ -6,7 +6,7 @@ import graph { Graph }
 pub type StepIndex = Size
 pub type ArrowIndex = Size
 
-pub type Kind = start | end | task | exclusive
+pub type Kind = start | end | task | exclusive | parallel
 pub type Guard = always | conditional | otherwise
 
 // A chart as its author described it, where steps refer to each other by name.
@@ -110,7 +110,9 @@ fn check_arrows(step: Step) fails ChartError {
   if step.outputs.is_empty() { fail :dead_end(step.name) }
 
   // Some authors would mean a choice by this, and others parallel branches.
-  if step.outputs.size > 1 and step.kind is not :exclusive { fail :several_outputs(step.name) }
+  if step.outputs.size > 1 and step.kind is not (:exclusive | :parallel) {
+    fail :several_outputs(step.name)
+  }
 }
 
 fn Layout.check_guards(self, step: Step) fails ChartError {

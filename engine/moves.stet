@@ -1,6 +1,7 @@
 // Moves tokens along the arrows until each one has to wait.
 
 import ./layout { ArrowIndex, Layout, Step, StepIndex }
+import ./merges
 import ./refusal { Refusal }
 import ./tokens { Token, Tokens }
 
@@ -26,10 +27,13 @@ pub fn advance(
     arrows = arrows_to_take(layout, step, holds)
     if arrows.is_empty() { fail :no_arrow_applies(step.name) }
     for arrow in arrows { arrive(layout, edit tokens, edit traffic, arrow) }
+    if traffic.leaving.is_empty() { release(layout, edit tokens, edit traffic) }
   }
 }
 
 fn arrows_to_take(layout: Layout, step: Step, holds: fn(ArrowIndex) -> Bool) -> List<ArrowIndex> {
+  if step.kind is :parallel { return step.outputs }
+
   for arrow in step.outputs {
     applies = match layout.arrows[arrow].guard {
       :always => true
@@ -45,9 +49,18 @@ fn arrows_to_take(layout: Layout, step: Step, holds: fn(ArrowIndex) -> Bool) -> 
 
 fn arrive(layout: Layout, edit tokens: Tokens, edit traffic: Traffic, arrow: ArrowIndex) {
   token = Token { step: layout.arrows[arrow].to }
-  match layout.steps[token.step].kind {
-    :start | :exclusive => traffic.leaving.push_back(token)
+  step = layout.steps[token.step]
+  match step.kind {
+    :parallel if step.inputs.size > 1 => _ = tokens.add(Token { ..token, input: arrow })
+    :start | :exclusive | :parallel => traffic.leaving.push_back(token)
     :task => _ = tokens.add(token)
     :end => {}
   }
+}
+
+// Sets tokens moving that no longer have to wait.
+fn release(layout: Layout, edit tokens: Tokens, edit traffic: Traffic) {
+  merge = merges.next_ready(layout, tokens) else return
+  tokens.remove(Set.of(merge.filled.values()))
+  traffic.leaving.push_back(Token { step: merge.step })
 }

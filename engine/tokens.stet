@@ -1,12 +1,15 @@
 // The tokens that are at rest in one process.
 
-import ./layout { StepIndex }
+import ./layout { ArrowIndex, StepIndex }
 
 // Names one token while it rests at one step. A process never uses the same id twice, so a late
 // report can't be mistaken for one about newer work.
 pub type Id = distinct Int
 
-pub data Token { step: StepIndex }
+pub data Token {
+  step: StepIndex,
+  input: ArrowIndex? = none,  // At a merge, the arrow that the token came by.
+}
 
 // The tokens are kept in the order that they arrived.
 pub type Tokens { pub readonly by_id: Map<Id, Token>, pub readonly next_id: Int }

@@ -1,9 +1,18 @@
 // Lets tests talk about tasks by name. Their data is a text, and a condition looks for a word in
 // it.
 
-import flows { Action, Flow, Id, Process }
+import flows { Action, Chart, Flow, Id, Process }
 
 pub fn says(data: Text, word: Str) -> Bool { data.words().has(word) }
+
+// A chart with a start named "in", an end named "out" and these tasks, but no arrows.
+pub fn with_tasks(names: Str) -> Chart<Text> {
+  var chart = Chart<Text>.new()
+  chart.start("in")
+  chart.end("out")
+  for name in names.words() { chart.task(name) }
+  chart
+}
 
 pub fn describe(actions: [Action]) -> Text {
   words = actions.map(action => match action {
