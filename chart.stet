@@ -27,6 +27,10 @@ pub fn Chart.exclusive(edit self, name: Str) { @add_step(name, :exclusive) }
 // Adds a gateway that waits for a token on every input, and then sends one along every arrow.
 pub fn Chart.parallel(edit self, name: Str) { @add_step(name, :parallel) }
 
+// Adds a gateway that sends a token along every arrow that applies. If it has several inputs, it
+// first waits while any token could reach one of its empty inputs and none of its filled ones.
+pub fn Chart.inclusive(edit self, name: Str) { @add_step(name, :inclusive) }
+
 // Adds an arrow that always applies.
 pub fn Chart.arrow(edit self, from: Str, to: Str) { @add_arrow(from, to, :always, none) }
 
@@ -35,8 +39,9 @@ pub fn Chart.path(edit self, names: [Str]) {
   for at in 1..names.size { @arrow(names[at - 1], names[at]) }
 }
 
-// Adds an arrow from a choice. It applies if `holds` is true of the data in the report that moves
-// the token. Pass a named function, as in `is_urgent` or `costs_over(_, 500)`.
+// Adds an arrow from an exclusive or inclusive gateway. It applies if `holds` is true of the data
+// in the report that moves the token. Pass a named function, as in `is_urgent` or
+// `costs_over(_, 500)`.
 pub fn Chart.arrow_if(edit self, from: Str, to: Str, take holds: fn(Data) -> Bool) {
   @add_arrow(from, to, :conditional, Condition { holds })
 }

@@ -6,7 +6,7 @@ import graph { Graph }
 pub type StepIndex = Size
 pub type ArrowIndex = Size
 
-pub type Kind = start | end | task | exclusive | parallel
+pub type Kind = start | end | task | exclusive | parallel | inclusive
 pub type Guard = always | conditional | otherwise
 
 // A chart as its author described it, where steps refer to each other by name.
@@ -19,6 +19,7 @@ pub data Step {
   kind: Kind,
   inputs: List<ArrowIndex> = [],
   outputs: List<ArrowIndex> = [],
+  predecessors: List<StepIndex> = [],  // The steps that a token could come here from.
 }
 
 pub data Arrow { from: StepIndex, to: StepIndex, guard: Guard }
@@ -77,6 +78,11 @@ pub fn Layout.new(draft: Draft) -> Layout fails ChartError {
   layout
 }
 
+fn Kind.is_gateway(self) -> Bool { self is :exclusive | :parallel | :inclusive }
+
+// Whether tokens wait here for each other. A gateway with one input only splits.
+pub fn Step.is_merge(self) -> Bool { @kind is :parallel | :inclusive and @inputs.size > 1 }
+
 pub fn Layout.start(self) -> StepIndex {
   @steps.find_where(step => step.kind is :start) else panic("a checked chart has a start")
 }
@@ -90,6 +96,7 @@ fn Layout.add_arrow(edit self, arrow: DraftArrow) fails ChartError {
   to = @index_of(arrow.to)
   @steps[from].outputs.push(@arrows.size)
   @steps[to].inputs.push(@arrows.size)
+  @steps[to].predecessors.push(from)
   @arrows.push(Arrow { from, to, guard: arrow.guard })
 }
 
@@ -110,14 +117,12 @@ fn check_arrows(step: Step) fails ChartError {
   if step.outputs.is_empty() { fail :dead_end(step.name) }
 
   // Some authors would mean a choice by this, and others parallel branches.
-  if step.outputs.size > 1 and step.kind is not (:exclusive | :parallel) {
-    fail :several_outputs(step.name)
-  }
+  if step.outputs.size > 1 and not step.kind.is_gateway() { fail :several_outputs(step.name) }
 }
 
 fn Layout.check_guards(self, step: Step) fails ChartError {
   arrows = step.outputs.map(arrow => @arrows[arrow])
-  if step.kind is not :exclusive {
+  if step.kind is not (:exclusive | :inclusive) {
     if arrows.any(arrow => arrow.guard is not :always) { fail :not_a_choice(step.name) }
     return
   }
@@ -128,7 +133,7 @@ fn Layout.check_guards(self, step: Step) fails ChartError {
     is_shadowed = if arrow.guard is :otherwise {
       first_always is not none or first_otherwise != at
     } else {
-      first_always is some(always) and always < at
+      step.kind is :exclusive and first_always is some(always) and always < at
     }
 
     if is_shadowed { fail :never_taken(step.name, @steps[arrow.to].name) }
@@ -137,7 +142,7 @@ fn Layout.check_guards(self, step: Step) fails ChartError {
 
 // A step that no token can reach is work that would silently never be done.
 fn Layout.check_reachable(self) fails ChartError {
-  successors = @steps.map(step => step.outputs.map(arrow => Int(@arrows[arrow].to)))
-  is_reached = Graph.of_lists(successors).reached([@start()])
+  backward = Graph.of_lists(@steps.map(step => step.predecessors.map(from => Int(from))))
+  is_reached = backward.reversed().reached([@start()])
   if is_reached.find(false) is some(index) { fail :unreachable(@steps[index].name) }
 }

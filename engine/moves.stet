@@ -34,6 +34,7 @@ pub fn advance(
 fn arrows_to_take(layout: Layout, step: Step, holds: fn(ArrowIndex) -> Bool) -> List<ArrowIndex> {
   if step.kind is :parallel { return step.outputs }
 
+  var taken = List<ArrowIndex>()
   for arrow in step.outputs {
     applies = match layout.arrows[arrow].guard {
       :always => true
@@ -41,9 +42,12 @@ fn arrows_to_take(layout: Layout, step: Step, holds: fn(ArrowIndex) -> Bool) -> 
       :otherwise => false
     }
 
-    if applies { return [arrow] }
+    if not applies { continue }
+    taken.push(arrow)
+    if step.kind is :exclusive { break }
   }
 
+  if not taken.is_empty() { return taken }
   step.outputs.filter(arrow => layout.arrows[arrow].guard is :otherwise)
 }
 
@@ -51,14 +55,15 @@ fn arrive(layout: Layout, edit tokens: Tokens, edit traffic: Traffic, arrow: Arr
   token = Token { step: layout.arrows[arrow].to }
   step = layout.steps[token.step]
   match step.kind {
-    :parallel if step.inputs.size > 1 => _ = tokens.add(Token { ..token, input: arrow })
-    :start | :exclusive | :parallel => traffic.leaving.push_back(token)
+    _ if step.is_merge() => _ = tokens.add(Token { ..token, input: arrow })
+    :start | :exclusive | :parallel | :inclusive => traffic.leaving.push_back(token)
     :task => _ = tokens.add(token)
     :end => {}
   }
 }
 
-// Sets tokens moving that no longer have to wait.
+// Sets tokens moving that no longer have to wait. It's called only when all the others are at rest,
+// so that a merge sees every token, and every choice that can be made has been.
 fn release(layout: Layout, edit tokens: Tokens, edit traffic: Traffic) {
   merge = merges.next_ready(layout, tokens) else return
   tokens.remove(Set.of(merge.filled.values()))
