@@ -31,6 +31,21 @@ pub fn Chart.parallel(edit self, name: Str) { @add_step(name, :parallel) }
 // first waits while any token could reach one of its empty inputs and none of its filled ones.
 pub fn Chart.inclusive(edit self, name: Str) { @add_step(name, :inclusive) }
 
+// Adds a step that runs a whole chart. Each token that arrives starts its own run of `inner`, and
+// moves on when no tokens remain in that run. Names have to be unique across both charts.
+pub fn Chart.subprocess(edit self, name: Str, inner: Chart<Data>) {
+  subprocess = @draft.steps.size
+  @add_step(name, :subprocess)
+  offset = @draft.steps.size
+  for step in inner.draft.steps {
+    inside = if step.inside is some(index) { offset + index } else { subprocess }
+    @draft.steps.push(layout.DraftStep { ..step, inside })
+  }
+
+  @draft.arrows.extend(inner.draft.arrows)
+  @conditions.extend(inner.conditions)
+}
+
 // Adds an arrow that always applies.
 pub fn Chart.arrow(edit self, from: Str, to: Str) { @add_arrow(from, to, :always, none) }
 

@@ -37,13 +37,16 @@ pub type Status =
 // Starts a process, and returns it with the first things to do.
 pub fn Flow.start(self, data: Data) -> (Process<Data>, List<Action>) fails Refusal {
   var process = Process { flow: self, tokens: Tokens.new() }
-  first_actions = process.advance(Tokens.new(), [Token { step: @layout.start() }], data)
+  first_actions =
+    process.advance(Tokens.new(), [Token { step: @layout.start_of(none), within: none }], data)
   (process, first_actions)
 }
 
 // Reports that a task is done. A task that was already completed is refused.
 pub fn Process.complete(edit self, id: Id, data: Data) -> List<Action> fails Refusal {
   token = @tokens.by_id.get(id) else fail :no_such_task(id)
+  if @flow.layout.steps[token.step].kind is not :task { fail :no_such_task(id) }
+
   var remaining = copy @tokens
   remaining.remove(Set.of([id]))
   @advance(remaining, [token], data)

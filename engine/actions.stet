@@ -6,12 +6,14 @@
 import ./layout { Layout }
 import ./tokens { Id, Token, Tokens }
 
-pub data Task { id: Id, name: Text }
+// `within` is the run of a subprocess that the task belongs to, if any.
+pub data Task { id: Id, name: Text, within: Id? }
+
 pub type Action = begin(Task)
 
 pub fn task_of(layout: Layout, id: Id, token: Token) -> Task? {
   step = layout.steps[token.step]
-  if step.kind is :task { Task { id, name: step.name } } else { none }
+  if step.kind is :task { Task { id, name: step.name, within: token.within } } else { none }
 }
 
 pub fn between(layout: Layout, before: Tokens, after: Tokens) -> List<Action> {

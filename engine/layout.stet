@@ -6,17 +6,18 @@ import graph { Graph }
 pub type StepIndex = Size
 pub type ArrowIndex = Size
 
-pub type Kind = start | end | task | exclusive | parallel | inclusive
+pub type Kind = start | end | task | exclusive | parallel | inclusive | subprocess
 pub type Guard = always | conditional | otherwise
 
 // A chart as its author described it, where steps refer to each other by name.
 pub data Draft { steps: List<DraftStep> = [], arrows: List<DraftArrow> = [] }
-pub data DraftStep { name: Text, kind: Kind }
+pub data DraftStep { name: Text, kind: Kind, inside: StepIndex? = none }
 pub data DraftArrow { from: Text, to: Text, guard: Guard }
 
 pub data Step {
   name: Text,
   kind: Kind,
+  inside: StepIndex?,  // The subprocess that directly contains this step.
   inputs: List<ArrowIndex> = [],
   outputs: List<ArrowIndex> = [],
   predecessors: List<StepIndex> = [],  // The steps that a token could come here from.
@@ -28,13 +29,15 @@ pub type Layout {
   pub readonly steps: List<Step>,
   pub readonly arrows: List<Arrow> = [],
   indexes: Map<Text, StepIndex> = Map(),
+  starts: Map<StepIndex?, StepIndex> = Map(),
 }
 
 pub type ChartError =
   | duplicate_name(Text)
   | unknown_step(Text)
-  | no_start
+  | no_start(subprocess: Text?)
   | second_start(Text)
+  | leaves_subprocess(from: Text, to: Text)
   | takes_no_arrows(Text)
   | arrow_from_end(Text)
   | dead_end(Text)
@@ -48,8 +51,10 @@ pub ChartError is Shown {
     match self {
       :duplicate_name(name) => "two steps are named \"{name}\""
       :unknown_step(name) => "no step is named \"{name}\""
-      :no_start => "the chart has no start"
+      :no_start(none) => "the chart has no start"
+      :no_start(some(name)) => "the subprocess \"{name}\" has no start"
       :second_start(name) => "\"{name}\" is a second start"
+      :leaves_subprocess(from, to) => "\"{from}\" and \"{to}\" aren't in the same subprocess"
       :takes_no_arrows(name) => "no arrow may lead to \"{name}\""
       :arrow_from_end(name) => "\"{name}\" is an end, so no arrow may leave it"
       :dead_end(name) => "no arrow leaves \"{name}\", and it isn't an end"
@@ -62,13 +67,14 @@ pub ChartError is Shown {
 }
 
 pub fn Layout.new(draft: Draft) -> Layout fails ChartError {
-  var layout = Layout { steps: draft.steps.map(step => Step { name: step.name, kind: step.kind }) }
+  steps = draft.steps.map(step => Step { name: step.name, kind: step.kind, inside: step.inside })
+  var layout = Layout { steps }
   for index, step in draft.steps {
     if layout.indexes.put(step.name, index) is not none { fail :duplicate_name(step.name) }
   }
 
   for arrow in draft.arrows { layout.add_arrow(arrow) }
-  layout.check_starts()
+  layout.find_starts()
   for step in layout.steps {
     check_arrows(step)
     layout.check_guards(step)
@@ -83,9 +89,8 @@ fn Kind.is_gateway(self) -> Bool { self is :exclusive | :parallel | :inclusive }
 // Whether tokens wait here for each other. A gateway with one input only splits.
 pub fn Step.is_merge(self) -> Bool { @kind is :parallel | :inclusive and @inputs.size > 1 }
 
-pub fn Layout.start(self) -> StepIndex {
-  @steps.find_where(step => step.kind is :start) else panic("a checked chart has a start")
-}
+// The start of a subprocess, or of the whole chart.
+pub fn Layout.start_of(self, subprocess: StepIndex?) -> StepIndex { @starts[subprocess] }
 
 fn Layout.index_of(self, name: Str) -> StepIndex fails ChartError {
   @indexes.get(name) else fail :unknown_step(name)
@@ -94,16 +99,24 @@ fn Layout.index_of(self, name: Str) -> StepIndex fails ChartError {
 fn Layout.add_arrow(edit self, arrow: DraftArrow) fails ChartError {
   from = @index_of(arrow.from)
   to = @index_of(arrow.to)
+  if @steps[from].inside != @steps[to].inside { fail :leaves_subprocess(arrow.from, arrow.to) }
+
   @steps[from].outputs.push(@arrows.size)
   @steps[to].inputs.push(@arrows.size)
   @steps[to].predecessors.push(from)
   @arrows.push(Arrow { from, to, guard: arrow.guard })
 }
 
-fn Layout.check_starts(self) fails ChartError {
-  starts = @steps.filter(step => step.kind is :start)
-  if starts.is_empty() { fail :no_start }
-  if starts.get(1) is some(second) { fail :second_start(second.name) }
+fn Layout.find_starts(edit self) fails ChartError {
+  for index, step in @steps {
+    if step.kind is not :start { continue }
+    if @starts.put(step.inside, index) is not none { fail :second_start(step.name) }
+  }
+
+  if not @starts.has(none) { fail :no_start(none) }
+  for index, step in @steps {
+    if step.kind is :subprocess and not @starts.has(index) { fail :no_start(step.name) }
+  }
 }
 
 fn check_arrows(step: Step) fails ChartError {
@@ -143,6 +156,6 @@ fn Layout.check_guards(self, step: Step) fails ChartError {
 // A step that no token can reach is work that would silently never be done.
 fn Layout.check_reachable(self) fails ChartError {
   backward = Graph.of_lists(@steps.map(step => step.predecessors.map(from => Int(from))))
-  is_reached = backward.reversed().reached([@start()])
+  is_reached = backward.reversed().reached(@starts.map((_, start) => Int(start)))
   if is_reached.find(false) is some(index) { fail :unreachable(@steps[index].name) }
 }

@@ -2,22 +2,25 @@
 
 import ./layout { ArrowIndex, Layout, StepIndex }
 import ./routes
-import ./tokens { Id, Tokens }
+import ./tokens { Id, Token, Tokens }
 
 // A merge that has a token on at least one input. `filled` has the oldest token on each such input,
-// and those are the ones that the merge joins. Any others wait for its next turn.
-pub data Merge { step: StepIndex, filled: Map<ArrowIndex, Id> }
+// and those are the ones that the merge joins. Any others wait for its next turn. Each run of a
+// subprocess has merges of its own.
+pub data Merge { step: StepIndex, within: Id?, filled: Map<ArrowIndex, Id> }
 
-// The merges where tokens are waiting, in the chart's order.
+// The merges where tokens are waiting, in the chart's order. A subprocess's merges come before
+// those around it, whose `within` is older, since they may let a token out of it.
 pub fn waiting(tokens: Tokens) -> List<Merge> {
-  var merges = Map<StepIndex, Merge>()
+  var merges = Map<(StepIndex, Id?), Merge>()
   for id, token in tokens.by_id {
     input = token.input else continue
-    edit merge = merges.get_or_insert(token.step, Merge { step: token.step, filled: Map() })
+    Token { step, within, .. } = token
+    edit merge = merges.get_or_insert((step, within), Merge { step, within, filled: Map() })
     if not merge.filled.has(input) { merge.filled[input] = id }
   }
 
-  merges.values().sorted_by(merge => merge.step)
+  merges.values().sorted_by(merge => (-Int(merge.within else Id(0)), merge.step))
 }
 
 // The merge that should proceed next, if any may. Only one goes at a time, since the tokens that it
@@ -32,12 +35,15 @@ pub fn next_ready(layout: Layout, tokens: Tokens) -> Merge? {
 
 // The tokens that an inclusive merge waits for: those that could reach one of its empty inputs, and
 // none of its filled ones. One that could reach a filled input belongs to the merge's next turn.
+// Tokens inside a subprocess count through the token at that subprocess.
 pub fn Merge.awaited(self, layout: Layout, tokens: Tokens) -> List<Id> {
   inputs = layout.steps[@step].inputs
   reaches_empty = routes.leading_to(layout, @step, inputs.filter(input => not @filled.has(input)))
   reaches_filled = routes.leading_to(layout, @step, inputs.filter(input => @filled.has(input)))
   tokens.by_id.filter_map((id, token) => {
-    if reaches_empty[token.step] and not reaches_filled[token.step] { id } else { none }
+    is_awaited =
+      token.within == @within and reaches_empty[token.step] and not reaches_filled[token.step]
+    if is_awaited { id } else { none }
   })
 }
 

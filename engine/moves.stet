@@ -3,7 +3,7 @@
 import ./layout { ArrowIndex, Layout, Step, StepIndex }
 import ./merges
 import ./refusal { Refusal }
-import ./tokens { Token, Tokens }
+import ./tokens { Id, Token, Tokens }
 
 // The tokens that are in motion during one report.
 type Traffic { leaving: Deque<Token> = Deque(), passes: Map<StepIndex, Int> = Map() }
@@ -26,7 +26,10 @@ pub fn advance(
 
     arrows = arrows_to_take(layout, step, holds)
     if arrows.is_empty() { fail :no_arrow_applies(step.name) }
-    for arrow in arrows { arrive(layout, edit tokens, edit traffic, arrow) }
+    for arrow in arrows {
+      arrive(layout, edit tokens, edit traffic, arrow, token.within)
+    }
+
     if traffic.leaving.is_empty() { release(layout, edit tokens, edit traffic) }
   }
 }
@@ -51,13 +54,23 @@ fn arrows_to_take(layout: Layout, step: Step, holds: fn(ArrowIndex) -> Bool) -> 
   step.outputs.filter(arrow => layout.arrows[arrow].guard is :otherwise)
 }
 
-fn arrive(layout: Layout, edit tokens: Tokens, edit traffic: Traffic, arrow: ArrowIndex) {
-  token = Token { step: layout.arrows[arrow].to }
+fn arrive(
+  layout: Layout,
+  edit tokens: Tokens,
+  edit traffic: Traffic,
+  arrow: ArrowIndex,
+  within: Id?,
+) {
+  token = Token { step: layout.arrows[arrow].to, within }
   step = layout.steps[token.step]
   match step.kind {
     _ if step.is_merge() => _ = tokens.add(Token { ..token, input: arrow })
     :start | :exclusive | :parallel | :inclusive => traffic.leaving.push_back(token)
     :task => _ = tokens.add(token)
+    :subprocess => {
+      run = tokens.add(token)
+      traffic.leaving.push_back(Token { step: layout.start_of(token.step), within: run })
+    }
     :end => {}
   }
 }
@@ -65,7 +78,20 @@ fn arrive(layout: Layout, edit tokens: Tokens, edit traffic: Traffic, arrow: Arr
 // Sets tokens moving that no longer have to wait. It's called only when all the others are at rest,
 // so that a merge sees every token, and every choice that can be made has been.
 fn release(layout: Layout, edit tokens: Tokens, edit traffic: Traffic) {
-  merge = merges.next_ready(layout, tokens) else return
-  tokens.remove(Set.of(merge.filled.values()))
-  traffic.leaving.push_back(Token { step: merge.step })
+  finished = finished_runs(layout, tokens)
+  if not finished.is_empty() {
+    for run in finished { traffic.leaving.push_back(tokens.by_id[run]) }
+    tokens.remove(Set.of(finished))
+  } else if merges.next_ready(layout, tokens) is some(merge) {
+    tokens.remove(Set.of(merge.filled.values()))
+    traffic.leaving.push_back(Token { step: merge.step, within: merge.within })
+  }
+}
+
+// The runs of subprocesses in which no tokens remain.
+fn finished_runs(layout: Layout, tokens: Tokens) -> List<Id> {
+  occupied = Set.of(tokens.by_id.filter_map((_, token) => token.within))
+  tokens.by_id.filter_map((id, token) => {
+    if layout.steps[token.step].kind is :subprocess and not occupied.has(id) { id } else { none }
+  })
 }

@@ -6,8 +6,10 @@ import ./layout { ArrowIndex, StepIndex }
 // report can't be mistaken for one about newer work.
 pub type Id = distinct Int
 
+// A token at a subprocess stands for one run of it.
 pub data Token {
   step: StepIndex,
+  within: Id?,                // The token at the subprocess whose run this one belongs to.
   input: ArrowIndex? = none,  // At a merge, the arrow that the token came by.
 }
 

@@ -1,7 +1,7 @@
 // The mistakes that `build` finds in a chart.
 
 import flows { Chart }
-import ./helpers { says }
+import ./helpers { says, with_tasks }
 
 fn one_task() -> Chart<Text> {
   var chart = Chart<Text>.new()
@@ -29,7 +29,7 @@ test "a name means exactly one step" {
 }
 
 test "a chart has exactly one start" {
-  expect Chart<Text>.new().build() fails :no_start
+  expect Chart<Text>.new().build() fails :no_start(none)
 
   var chart = one_task()
   chart.start("also in")
@@ -96,4 +96,18 @@ test choice {
   :otherwise, :otherwise   => `the arrow from "which" to "b" would never be taken`
   :conditional, :always    => "ok"
   :otherwise, :conditional => "ok"
+}
+
+test "a subprocess has its own start, and no arrow crosses its edge" {
+  var chart = with_tasks("")
+  chart.path(["in", "inner", "out"])
+  var without_start = copy chart
+  without_start.subprocess("inner", Chart<Text>.new())
+  expect without_start.build() fails :no_start("inner")
+
+  var inner = Chart<Text>.new()
+  inner.start("inner in")
+  inner.arrow("inner in", "out")
+  chart.subprocess("inner", inner)
+  expect chart.build() fails :leaves_subprocess("inner in", "out")
 }

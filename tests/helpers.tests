@@ -14,6 +14,23 @@ pub fn with_tasks(names: Str) -> Chart<Text> {
   chart
 }
 
+// A chart that does these tasks in parallel, and joins them at "NAME join".
+pub fn in_parallel(name: Str, tasks: Str) -> Chart<Text> {
+  var chart = Chart<Text>.new()
+  chart.start("{name} in")
+  chart.parallel("{name} split")
+  chart.inclusive("{name} join")
+  chart.end("{name} out")
+  chart.arrow("{name} in", "{name} split")
+  chart.arrow("{name} join", "{name} out")
+  for task in tasks.words() {
+    chart.task(task)
+    chart.path(["{name} split", task, "{name} join"])
+  }
+
+  chart
+}
+
 pub fn describe(actions: [Action]) -> Text {
   words = actions.map(action => match action {
     :begin(task) => "begin {task.name}"
