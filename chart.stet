@@ -46,6 +46,10 @@ pub fn Chart.subprocess(edit self, name: Str, inner: Chart<Data>) {
   @conditions.extend(inner.conditions)
 }
 
+// Adds a way out of the task or subprocess `on`. When the caller reports this interruption, the
+// work there is canceled, and its token leaves by the arrow from `name` instead.
+pub fn Chart.interruption(edit self, name: Str, on: Str) { @add_step(name, :interruption(on)) }
+
 // Adds an arrow that always applies.
 pub fn Chart.arrow(edit self, from: Str, to: Str) { @add_arrow(from, to, :always, none) }
 

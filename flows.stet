@@ -27,12 +27,13 @@ pub type Flow<Data> {
 }
 
 // One run of a flow, such as the handling of one order.
-pub type Process<Data> { flow: Flow<Data>, tokens: Tokens }
+pub type Process<Data> { flow: Flow<Data>, tokens: Tokens, is_canceled: Bool = false }
 
 pub type Status =
   | running   // There's something for the caller to report.
   | stuck     // All the tokens are at merges that can never proceed.
   | complete  // No tokens remain.
+  | canceled  // The caller gave up on it before it was complete.
 
 // Starts a process, and returns it with the first things to do.
 pub fn Flow.start(self, data: Data) -> (Process<Data>, List<Action>) fails Refusal {
@@ -49,10 +50,34 @@ pub fn Process.complete(edit self, id: Id, data: Data) -> List<Action> fails Ref
 
   var remaining = copy @tokens
   remaining.remove(Set.of([id]))
-  @advance(remaining, [token], data)
+  @advance(remaining, [token], data, completed: id)
+}
+
+// Reports an interruption, which stops every run of the step that it's on. It's refused if there
+// are none.
+pub fn Process.interrupt(edit self, name: Str, data: Data) -> List<Action> fails Refusal {
+  @interrupt_runs(name, none, data)
+}
+
+// Like `interrupt`, for when a step may be running several times. It stops only the run that has
+// this id, or that has this task somewhere inside it.
+pub fn Process.interrupt_at(edit self, id: Id, name: Str, data: Data) -> List<Action>
+    fails Refusal {
+  @interrupt_runs(name, id, data)
+}
+
+// Gives up on the whole process, and cancels all its work. One that has ended is left as it is.
+pub fn Process.cancel(edit self) -> List<Action> {
+  if @tokens.by_id.is_empty() { return [] }
+
+  before = copy @tokens
+  @tokens.remove(Set.of(before.by_id.keys()))
+  @is_canceled = true
+  actions.between(@flow.layout, before, @tokens, none)
 }
 
 pub fn Process.status(self) -> Status {
+  if @is_canceled { return :canceled }
   if @tokens.by_id.is_empty() { return :complete }
   if @tasks().is_empty() { :stuck } else { :running }
 }
@@ -62,10 +87,28 @@ pub fn Process.tasks(self) -> List<Task> {
   @tokens.by_id.filter_map((id, token) => actions.task_of(@flow.layout, id, token))
 }
 
+fn Process.interrupt_runs(edit self, name: Str, around: Id?, data: Data) -> List<Action>
+    fails Refusal {
+  (way_out, host) = @flow.layout.find_interruption(name) else fail :no_such_interruption(name)
+  stopped = @tokens.by_id.filter((run, token) => {
+    token.step == host and (around is not some(id) or @tokens.is_under(id, Set.of([run])))
+  })
+
+  if stopped.is_empty() { fail :nothing_to_interrupt(name) }
+
+  leaving = stopped.map((_, token) => Token { step: way_out, within: token.within })
+  @advance(@tokens.without_subtrees(Set.of(stopped.keys())), leaving, data)
+}
+
 // Finishes a report. `remaining` is the tokens that it left where they were, and `leaving` is those
 // that it set moving. The process only changes once nothing more can fail.
-fn Process.advance(edit self, take remaining: Tokens, leaving: [Token], data: Data) -> List<Action>
-    fails Refusal {
+fn Process.advance(
+  edit self,
+  take remaining: Tokens,
+  leaving: [Token],
+  data: Data,
+  completed: Id? = none,
+) -> List<Action> fails Refusal {
   var next = remaining
   moves.advance(
     @flow.layout,
@@ -74,7 +117,7 @@ fn Process.advance(edit self, take remaining: Tokens, leaving: [Token], data: Da
     @flow.max_passes,
     arrow => @flow.holds(arrow, data),
   )
-  changes = actions.between(@flow.layout, @tokens, next)
+  changes = actions.between(@flow.layout, @tokens, next, completed)
   @tokens = next
   changes
 }

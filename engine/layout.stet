@@ -6,7 +6,16 @@ import graph { Graph }
 pub type StepIndex = Size
 pub type ArrowIndex = Size
 
-pub type Kind = start | end | task | exclusive | parallel | inclusive | subprocess
+pub type Kind =
+  | start
+  | end
+  | task
+  | exclusive
+  | parallel
+  | inclusive
+  | subprocess
+  | interruption(on: Text)
+
 pub type Guard = always | conditional | otherwise
 
 // A chart as its author described it, where steps refer to each other by name.
@@ -42,6 +51,7 @@ pub type ChartError =
   | arrow_from_end(Text)
   | dead_end(Text)
   | several_outputs(Text)
+  | not_interruptible(Text)
   | not_a_choice(Text)
   | never_taken(from: Text, to: Text)
   | unreachable(Text)
@@ -59,6 +69,7 @@ pub ChartError is Shown {
       :arrow_from_end(name) => "\"{name}\" is an end, so no arrow may leave it"
       :dead_end(name) => "no arrow leaves \"{name}\", and it isn't an end"
       :several_outputs(name) => "several arrows leave \"{name}\", and it isn't a gateway"
+      :not_interruptible(name) => "no work is done at \"{name}\", so it can't be interrupted"
       :not_a_choice(name) => "\"{name}\" isn't a choice, so its arrows can't have conditions"
       :never_taken(from, to) => "the arrow from \"{from}\" to \"{to}\" would never be taken"
       :unreachable(name) => "nothing leads from the start to \"{name}\""
@@ -74,6 +85,10 @@ pub fn Layout.new(draft: Draft) -> Layout fails ChartError {
   }
 
   for arrow in draft.arrows { layout.add_arrow(arrow) }
+  for index, step in draft.steps {
+    if step.kind.attached_to() is some(name) { layout.attach(index, name) }
+  }
+
   layout.find_starts()
   for step in layout.steps {
     check_arrows(step)
@@ -86,11 +101,22 @@ pub fn Layout.new(draft: Draft) -> Layout fails ChartError {
 
 fn Kind.is_gateway(self) -> Bool { self is :exclusive | :parallel | :inclusive }
 
+// The name of the step whose tokens this one takes over. It gets them that way, and not by arrows.
+fn Kind.attached_to(self) -> Str? {
+  if self is :interruption(on) { on } else { none }
+}
+
 // Whether tokens wait here for each other. A gateway with one input only splits.
 pub fn Step.is_merge(self) -> Bool { @kind is :parallel | :inclusive and @inputs.size > 1 }
 
 // The start of a subprocess, or of the whole chart.
 pub fn Layout.start_of(self, subprocess: StepIndex?) -> StepIndex { @starts[subprocess] }
+
+// The interruption with this name, and the step that it interrupts.
+pub fn Layout.find_interruption(self, name: Str) -> (StepIndex, StepIndex)? {
+  index = try @indexes.get(name)
+  if @steps[index].kind is :interruption(on) { (index, @indexes[on]) } else { none }
+}
 
 fn Layout.index_of(self, name: Str) -> StepIndex fails ChartError {
   @indexes.get(name) else fail :unknown_step(name)
@@ -99,12 +125,24 @@ fn Layout.index_of(self, name: Str) -> StepIndex fails ChartError {
 fn Layout.add_arrow(edit self, arrow: DraftArrow) fails ChartError {
   from = @index_of(arrow.from)
   to = @index_of(arrow.to)
-  if @steps[from].inside != @steps[to].inside { fail :leaves_subprocess(arrow.from, arrow.to) }
-
+  @link(from, to)
   @steps[from].outputs.push(@arrows.size)
   @steps[to].inputs.push(@arrows.size)
-  @steps[to].predecessors.push(from)
   @arrows.push(Arrow { from, to, guard: arrow.guard })
+}
+
+fn Layout.attach(edit self, index: StepIndex, on: Str) fails ChartError {
+  host = @index_of(on)
+  if @steps[host].kind is not (:task | :subprocess) { fail :not_interruptible(on) }
+  @link(host, index)
+}
+
+fn Layout.link(edit self, from: StepIndex, to: StepIndex) fails ChartError {
+  if @steps[from].inside != @steps[to].inside {
+    fail :leaves_subprocess(@steps[from].name, @steps[to].name)
+  }
+
+  @steps[to].predecessors.push(from)
 }
 
 fn Layout.find_starts(edit self) fails ChartError {
@@ -120,7 +158,8 @@ fn Layout.find_starts(edit self) fails ChartError {
 }
 
 fn check_arrows(step: Step) fails ChartError {
-  if step.kind is :start and not step.inputs.is_empty() { fail :takes_no_arrows(step.name) }
+  takes_arrows = step.kind is not :start and step.kind.attached_to() is none
+  if not takes_arrows and not step.inputs.is_empty() { fail :takes_no_arrows(step.name) }
   if step.kind is :end {
     if not step.outputs.is_empty() { fail :arrow_from_end(step.name) }
     return

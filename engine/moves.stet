@@ -65,7 +65,8 @@ fn arrive(
   step = layout.steps[token.step]
   match step.kind {
     _ if step.is_merge() => _ = tokens.add(Token { ..token, input: arrow })
-    :start | :exclusive | :parallel | :inclusive => traffic.leaving.push_back(token)
+    :start | :interruption(_) => panic("a checked chart has no arrow into such a step")
+    :exclusive | :parallel | :inclusive => traffic.leaving.push_back(token)
     :task => _ = tokens.add(token)
     :subprocess => {
       run = tokens.add(token)

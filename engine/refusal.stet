@@ -3,6 +3,8 @@ import ./tokens { Id }
 // Why a report was refused. The process is then just as it was before.
 pub type Refusal =
   | no_such_task(Id)
+  | no_such_interruption(Text)
+  | nothing_to_interrupt(Text)
   | no_arrow_applies(Text)
   | too_many_passes(step: Text, max_passes: Size)
 
@@ -10,6 +12,8 @@ pub Refusal is Shown {
   fn text(self) -> Text {
     match self {
       :no_such_task(id) => "task {Int(id)} isn't open"
+      :no_such_interruption(name) => "the chart has no interruption named \"{name}\""
+      :nothing_to_interrupt(name) => "the work that \"{name}\" would interrupt isn't running"
       :no_arrow_applies(name) => "no arrow from \"{name}\" applies, and it has no `otherwise`"
       :too_many_passes(name, limit) => "one report passed \"{name}\" over {limit} times (max_passes), so it may be in an endless loop"
     }

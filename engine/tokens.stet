@@ -26,3 +26,15 @@ pub fn Tokens.add(edit self, token: Token) -> Id {
 }
 
 pub fn Tokens.remove(edit self, ids: Set<Id>) { @by_id.retain((id, _) => not ids.has(id)) }
+
+// The tokens that are left once `roots` and everything inside them are gone.
+pub fn Tokens.without_subtrees(self, roots: Set<Id>) -> Tokens {
+  Tokens { by_id: @by_id.filter((id, _) => not @is_under(id, roots)), next_id: @next_id }
+}
+
+// Whether a token is one of `roots`, or is inside one of them at any depth.
+pub fn Tokens.is_under(self, id: Id, roots: Set<Id>) -> Bool {
+  var current = id
+  while not roots.has(current) { current = @by_id.get(current)?.within else return false }
+  true
+}

@@ -111,3 +111,12 @@ test "a subprocess has its own start, and no arrow crosses its edge" {
   chart.subprocess("inner", inner)
   expect chart.build() fails :leaves_subprocess("inner in", "out")
 }
+
+test "an interruption is on a step that does work, and no arrow enters it" {
+  var on_end = one_task(), entered = one_task()
+  on_end.interruption("stop", "out")
+  expect on_end.build() fails :not_interruptible("out")
+  entered.interruption("stop", "pack")
+  entered.path(["stop", "stop"])
+  expect entered.build() fails :takes_no_arrows("stop")
+}

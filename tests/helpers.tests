@@ -34,6 +34,7 @@ pub fn in_parallel(name: Str, tasks: Str) -> Chart<Text> {
 pub fn describe(actions: [Action]) -> Text {
   words = actions.map(action => match action {
     :begin(task) => "begin {task.name}"
+    :cancel(task) => "cancel {task.name}"
   })
 
   words.join(", ")
