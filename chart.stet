@@ -20,6 +20,9 @@ pub fn Chart.end(edit self, name: Str) { @add_step(name, :end) }
 // Adds work for the caller to do. Each token that arrives waits here until its task is completed.
 pub fn Chart.task(edit self, name: Str) { @add_step(name, :task) }
 
+// Adds a step where each token waits until the caller reports that `after` has passed.
+pub fn Chart.timer(edit self, name: Str, after: Duration) { @add_step(name, :timer(after)) }
+
 // Adds a gateway that sends each token along the first arrow that applies, in the order that the
 // arrows were added. It never waits.
 pub fn Chart.exclusive(edit self, name: Str) { @add_step(name, :exclusive) }
@@ -46,9 +49,14 @@ pub fn Chart.subprocess(edit self, name: Str, inner: Chart<Data>) {
   @conditions.extend(inner.conditions)
 }
 
-// Adds a way out of the task or subprocess `on`. When the caller reports this interruption, the
-// work there is canceled, and its token leaves by the arrow from `name` instead.
+// Adds a way out of the task, timer or subprocess `on`. When the caller reports this interruption,
+// the work there is canceled, and its token leaves by the arrow from `name` instead.
 pub fn Chart.interruption(edit self, name: Str, on: Str) { @add_step(name, :interruption(on)) }
+
+// Like `interruption`, but it's set off by a timer, which is set when a token arrives at `on`.
+pub fn Chart.deadline(edit self, name: Str, on: Str, after: Duration) {
+  @add_step(name, :deadline(on, after))
+}
 
 // Adds an arrow that always applies.
 pub fn Chart.arrow(edit self, from: Str, to: Str) { @add_arrow(from, to, :always, none) }

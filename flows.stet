@@ -18,6 +18,8 @@ pub type ChartError = layout.ChartError
 pub type Id = tokens.Id
 pub type Refusal = refusal.Refusal
 pub type Task = actions.Task
+pub type Timer = actions.Timer
+pub type TimerId = tokens.TimerId
 
 // A chart that has been checked, and is ready to run. It never changes, and is cheap to copy.
 pub type Flow<Data> {
@@ -50,7 +52,15 @@ pub fn Process.complete(edit self, id: Id, data: Data) -> List<Action> fails Ref
 
   var remaining = copy @tokens
   remaining.remove(Set.of([id]))
-  @advance(remaining, [token], data, completed: id)
+  @advance(remaining, [token], data, :task(id))
+}
+
+// Reports that a timer has run out. One that was cleared, or has already fired, is refused.
+pub fn Process.fire(edit self, id: TimerId, data: Data) -> List<Action> fails Refusal {
+  token = @tokens.by_id.get(id.token) else fail :no_such_timer(id)
+  step = @flow.layout.find_timer(token.step, id.name) else fail :no_such_timer(id)
+  leaving = Token { step, within: token.within }
+  @advance(@tokens.without_subtrees(Set.of([id.token])), [leaving], data, :timer(id))
 }
 
 // Reports an interruption, which stops every run of the step that it's on. It's refused if there
@@ -73,18 +83,25 @@ pub fn Process.cancel(edit self) -> List<Action> {
   before = copy @tokens
   @tokens.remove(Set.of(before.by_id.keys()))
   @is_canceled = true
-  actions.between(@flow.layout, before, @tokens, none)
+  actions.between(@flow.layout, before, @tokens, :nothing)
 }
 
 pub fn Process.status(self) -> Status {
   if @is_canceled { return :canceled }
   if @tokens.by_id.is_empty() { return :complete }
-  if @tasks().is_empty() { :stuck } else { :running }
+  if @tasks().is_empty() and @timers().is_empty() { :stuck } else { :running }
 }
 
 // The tasks that have begun and not yet ended, oldest first.
 pub fn Process.tasks(self) -> List<Task> {
   @tokens.by_id.filter_map((id, token) => actions.task_of(@flow.layout, id, token))
+}
+
+// The timers that are set and haven't yet fired or been cleared, oldest first.
+pub fn Process.timers(self) -> List<Timer> {
+  var timers = List<Timer>()
+  for id, token in @tokens.by_id { timers.append(actions.timers_of(@flow.layout, id, token)) }
+  timers
 }
 
 fn Process.interrupt_runs(edit self, name: Str, around: Id?, data: Data) -> List<Action>
@@ -107,7 +124,7 @@ fn Process.advance(
   take remaining: Tokens,
   leaving: [Token],
   data: Data,
-  completed: Id? = none,
+  reported: actions.Reported = :nothing,
 ) -> List<Action> fails Refusal {
   var next = remaining
   moves.advance(
@@ -117,7 +134,7 @@ fn Process.advance(
     @flow.max_passes,
     arrow => @flow.holds(arrow, data),
   )
-  changes = actions.between(@flow.layout, @tokens, next, completed)
+  changes = actions.between(@flow.layout, @tokens, next, reported)
   @tokens = next
   changes
 }

@@ -4,30 +4,48 @@
 // move. So however a token came or went, the caller hears of it once.
 
 import ./layout { Layout }
-import ./tokens { Id, Token, Tokens }
+import ./tokens { Id, Token, TimerId, Tokens }
 
 // `within` is the run of a subprocess that the task belongs to, if any.
 pub data Task { id: Id, name: Text, within: Id? }
 
-pub type Action = begin(Task) | cancel(Task)
+// The caller should report the timer when `after` has passed since it was told to set it.
+pub data Timer { id: TimerId, after: Duration }
+
+pub type Action = begin(Task) | cancel(Task) | set_timer(Timer) | clear_timer(Timer)
+
+// Work that the caller reported as over, and so doesn't have to be told to stop.
+pub type Reported = task(Id) | timer(TimerId) | nothing
 
 pub fn task_of(layout: Layout, id: Id, token: Token) -> Task? {
   step = layout.steps[token.step]
   if step.kind is :task { Task { id, name: step.name, within: token.within } } else { none }
 }
 
-// Cancels the work of the tokens that have gone, apart from a task that the caller has `completed`,
-// and then begins that of the new ones.
-pub fn between(layout: Layout, before: Tokens, after: Tokens, completed: Id?) -> List<Action> {
+pub fn timers_of(layout: Layout, id: Id, token: Token) -> List<Timer> {
+  layout.steps[token.step].timers.map(timer => {
+    Timer { id: TimerId { token: id, name: layout.steps[timer.step].name }, after: timer.after }
+  })
+}
+
+// Stops the work of the tokens that have gone, and then starts that of the new ones.
+pub fn between(layout: Layout, before: Tokens, after: Tokens, reported: Reported) -> List<Action> {
   var actions = List<Action>()
   for id, token in before.by_id {
     if after.by_id.has(id) { continue }
-    if task_of(layout, id, token) is some(task) and id != completed { actions.push(:cancel(task)) }
+    if task_of(layout, id, token) is some(task) and reported != :task(id) {
+      actions.push(:cancel(task))
+    }
+
+    for timer in timers_of(layout, id, token) {
+      if reported != :timer(timer.id) { actions.push(:clear_timer(timer)) }
+    }
   }
 
   for id, token in after.by_id {
     if before.by_id.has(id) { continue }
     if task_of(layout, id, token) is some(task) { actions.push(:begin(task)) }
+    for timer in timers_of(layout, id, token) { actions.push(:set_timer(timer)) }
   }
 
   actions

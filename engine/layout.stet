@@ -14,7 +14,9 @@ pub type Kind =
   | parallel
   | inclusive
   | subprocess
+  | timer(Duration)
   | interruption(on: Text)
+  | deadline(on: Text, after: Duration)
 
 pub type Guard = always | conditional | otherwise
 
@@ -30,7 +32,11 @@ pub data Step {
   inputs: List<ArrowIndex> = [],
   outputs: List<ArrowIndex> = [],
   predecessors: List<StepIndex> = [],  // The steps that a token could come here from.
+  timers: List<StepTimer> = [],        // These run while a token rests here.
 }
+
+// When this timer fires, the token leaves by the arrow from `step`.
+pub data StepTimer { step: StepIndex, after: Duration }
 
 pub data Arrow { from: StepIndex, to: StepIndex, guard: Guard }
 
@@ -85,10 +91,7 @@ pub fn Layout.new(draft: Draft) -> Layout fails ChartError {
   }
 
   for arrow in draft.arrows { layout.add_arrow(arrow) }
-  for index, step in draft.steps {
-    if step.kind.attached_to() is some(name) { layout.attach(index, name) }
-  }
-
+  for index, step in draft.steps { layout.attach(index, step.kind) }
   layout.find_starts()
   for step in layout.steps {
     check_arrows(step)
@@ -101,10 +104,10 @@ pub fn Layout.new(draft: Draft) -> Layout fails ChartError {
 
 fn Kind.is_gateway(self) -> Bool { self is :exclusive | :parallel | :inclusive }
 
-// The name of the step whose tokens this one takes over. It gets them that way, and not by arrows.
-fn Kind.attached_to(self) -> Str? {
-  if self is :interruption(on) { on } else { none }
-}
+fn Kind.takes_arrows(self) -> Bool { self is not (:start | :interruption(_) | :deadline(_, _)) }
+
+// Whether a token waits here for the caller, and so can be interrupted.
+pub fn Kind.is_activity(self) -> Bool { self is :task | :timer(_) | :subprocess }
 
 // Whether tokens wait here for each other. A gateway with one input only splits.
 pub fn Step.is_merge(self) -> Bool { @kind is :parallel | :inclusive and @inputs.size > 1 }
@@ -116,6 +119,11 @@ pub fn Layout.start_of(self, subprocess: StepIndex?) -> StepIndex { @starts[subp
 pub fn Layout.find_interruption(self, name: Str) -> (StepIndex, StepIndex)? {
   index = try @indexes.get(name)
   if @steps[index].kind is :interruption(on) { (index, @indexes[on]) } else { none }
+}
+
+// The timer with this name, if it's one that runs while a token rests at `step`.
+pub fn Layout.find_timer(self, step: StepIndex, name: Str) -> StepIndex? {
+  @steps[step].timers.first_where(timer => @steps[timer.step].name == name)?.step
 }
 
 fn Layout.index_of(self, name: Str) -> StepIndex fails ChartError {
@@ -131,10 +139,24 @@ fn Layout.add_arrow(edit self, arrow: DraftArrow) fails ChartError {
   @arrows.push(Arrow { from, to, guard: arrow.guard })
 }
 
-fn Layout.attach(edit self, index: StepIndex, on: Str) fails ChartError {
+// Ties a timer or an interruption to the step whose tokens it moves.
+fn Layout.attach(edit self, index: StepIndex, kind: Kind) fails ChartError {
+  match kind {
+    :timer(after) => @steps[index].timers.push(StepTimer { step: index, after })
+    :deadline(on, after) => {
+      host = @link_to_host(index, on)
+      @steps[host].timers.push(StepTimer { step: index, after })
+    }
+    :interruption(on) => _ = @link_to_host(index, on)
+    :start | :end | :task | :exclusive | :parallel | :inclusive | :subprocess => {}
+  }
+}
+
+fn Layout.link_to_host(edit self, index: StepIndex, on: Str) -> StepIndex fails ChartError {
   host = @index_of(on)
-  if @steps[host].kind is not (:task | :subprocess) { fail :not_interruptible(on) }
+  if not @steps[host].kind.is_activity() { fail :not_interruptible(on) }
   @link(host, index)
+  host
 }
 
 fn Layout.link(edit self, from: StepIndex, to: StepIndex) fails ChartError {
@@ -158,8 +180,10 @@ fn Layout.find_starts(edit self) fails ChartError {
 }
 
 fn check_arrows(step: Step) fails ChartError {
-  takes_arrows = step.kind is not :start and step.kind.attached_to() is none
-  if not takes_arrows and not step.inputs.is_empty() { fail :takes_no_arrows(step.name) }
+  if not step.kind.takes_arrows() and not step.inputs.is_empty() {
+    fail :takes_no_arrows(step.name)
+  }
+
   if step.kind is :end {
     if not step.outputs.is_empty() { fail :arrow_from_end(step.name) }
     return

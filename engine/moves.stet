@@ -65,9 +65,10 @@ fn arrive(
   step = layout.steps[token.step]
   match step.kind {
     _ if step.is_merge() => _ = tokens.add(Token { ..token, input: arrow })
-    :start | :interruption(_) => panic("a checked chart has no arrow into such a step")
+    :start | :interruption(_) | :deadline(_, _) =>
+      panic("a checked chart has no arrow into such a step")
     :exclusive | :parallel | :inclusive => traffic.leaving.push_back(token)
-    :task => _ = tokens.add(token)
+    :task | :timer(_) => _ = tokens.add(token)
     :subprocess => {
       run = tokens.add(token)
       traffic.leaving.push_back(Token { step: layout.start_of(token.step), within: run })

@@ -1,8 +1,9 @@
-import ./tokens { Id }
+import ./tokens { Id, TimerId }
 
 // Why a report was refused. The process is then just as it was before.
 pub type Refusal =
   | no_such_task(Id)
+  | no_such_timer(TimerId)
   | no_such_interruption(Text)
   | nothing_to_interrupt(Text)
   | no_arrow_applies(Text)
@@ -12,6 +13,7 @@ pub Refusal is Shown {
   fn text(self) -> Text {
     match self {
       :no_such_task(id) => "task {Int(id)} isn't open"
+      :no_such_timer(id) => "the timer \"{id.name}\" isn't set for token {Int(id.token)}"
       :no_such_interruption(name) => "the chart has no interruption named \"{name}\""
       :nothing_to_interrupt(name) => "the work that \"{name}\" would interrupt isn't running"
       :no_arrow_applies(name) => "no arrow from \"{name}\" applies, and it has no `otherwise`"

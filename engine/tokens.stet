@@ -6,6 +6,9 @@ import ./layout { ArrowIndex, StepIndex }
 // report can't be mistaken for one about newer work.
 pub type Id = distinct Int
 
+// One token can have several timers, so each is known by its name too.
+pub data TimerId { token: Id, name: Text }
+
 // A token at a subprocess stands for one run of it.
 pub data Token {
   step: StepIndex,

@@ -35,6 +35,8 @@ pub fn describe(actions: [Action]) -> Text {
   words = actions.map(action => match action {
     :begin(task) => "begin {task.name}"
     :cancel(task) => "cancel {task.name}"
+    :set_timer(timer) => "set {timer.id.name} {timer.after}"
+    :clear_timer(timer) => "clear {timer.id.name}"
   })
 
   words.join(", ")
@@ -55,4 +57,10 @@ pub fn task_id(process: Process<Text>, name: Str) -> Id {
 
 pub fn finish(edit process: Process<Text>, name: Str, data: Text = "") -> Text {
   describe(process.complete(task_id(process, name), data))
+}
+
+pub fn fire(edit process: Process<Text>, name: Str, data: Text = "") -> Text {
+  timer =
+    process.timers().first_where(timer => timer.id.name == name) else panic("{name} isn't set")
+  describe(process.fire(timer.id, data))
 }
