@@ -5,10 +5,11 @@
 
 pub module
 
-part chart
+part chart, explain
 
 import ./engine/actions
 import ./engine/layout { Layout }
+import ./engine/merges
 import ./engine/moves
 import ./engine/refusal
 import ./engine/tokens { Token, Tokens }

@@ -115,6 +115,8 @@ pub fn Step.is_merge(self) -> Bool { @kind is :parallel | :inclusive and @inputs
 // The start of a subprocess, or of the whole chart.
 pub fn Layout.start_of(self, subprocess: StepIndex?) -> StepIndex { @starts[subprocess] }
 
+pub fn Layout.source_name(self, arrow: ArrowIndex) -> Text { @steps[@arrows[arrow].from].name }
+
 // The interruption with this name, and the step that it interrupts.
 pub fn Layout.find_interruption(self, name: Str) -> (StepIndex, StepIndex)? {
   index = try @indexes.get(name)

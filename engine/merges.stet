@@ -47,7 +47,27 @@ pub fn Merge.awaited(self, layout: Layout, tokens: Tokens) -> List<Id> {
   })
 }
 
-pub fn Merge.is_inclusive(self, layout: Layout) -> Bool { layout.steps[@step].kind is :inclusive }
+// Each empty input that holds the merge up, with the tokens that could fill it.
+pub fn Merge.needs(self, layout: Layout, tokens: Tokens) -> List<(ArrowIndex, List<Id>)> {
+  is_inclusive = @is_inclusive(layout)
+  candidates = if is_inclusive {
+    @awaited(layout, tokens)
+  } else {
+    tokens.by_id.filter((_, token) => token.within == @within).keys()
+  }
+
+  var needs = List<(ArrowIndex, List<Id>)>()
+  for input in layout.steps[@step].inputs {
+    if @filled.has(input) { continue }
+    reaches_input = routes.leading_to(layout, @step, [input])
+    could_fill = candidates.filter(id => reaches_input[tokens.by_id[id].step])
+    if not is_inclusive or not could_fill.is_empty() { needs.push((input, could_fill)) }
+  }
+
+  needs
+}
+
+fn Merge.is_inclusive(self, layout: Layout) -> Bool { layout.steps[@step].kind is :inclusive }
 
 fn Merge.is_full(self, layout: Layout) -> Bool {
   layout.steps[@step].inputs.all(input => @filled.has(input))
