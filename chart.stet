@@ -81,7 +81,12 @@ pub fn Chart.otherwise(edit self, from: Str, to: Str) { @add_arrow(from, to, :ot
 // A loop with nothing to wait for would run forever. So a report is refused if it sends tokens on
 // from one step more than `max_passes` times.
 pub fn Chart.build(self, max_passes: Size = 1_000) -> Flow<Data> fails ChartError {
-  Flow { layout: Frozen.of(Layout.new(@draft)), conditions: Frozen.of(@conditions), max_passes }
+  Flow {
+    layout: Frozen.of(Layout.new(@draft)),
+    conditions: Frozen.of(@conditions),
+    max_passes,
+    fingerprint: fingerprint.of(@draft),
+  }
 }
 
 fn Chart.add_step(edit self, name: Str, kind: layout.Kind) {

@@ -5,9 +5,12 @@
 
 pub module
 
-part chart, explain
+part chart, explain, saving
 
+import bytes { Bytes }
+import json { Json }
 import ./engine/actions
+import ./engine/fingerprint
 import ./engine/layout { Layout }
 import ./engine/merges
 import ./engine/moves
@@ -27,6 +30,7 @@ pub type Flow<Data> {
   layout: Frozen<Layout>,
   conditions: Frozen<List<Condition<Data>?>>,
   max_passes: Size,
+  fingerprint: Text,
 }
 
 // One run of a flow, such as the handling of one order.

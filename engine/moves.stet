@@ -34,6 +34,23 @@ pub fn advance(
   }
 }
 
+// Whether every token is where `advance` could have left one, and none could move on by itself.
+pub fn is_at_rest(layout: Layout, tokens: Tokens) -> Bool {
+  tokens.by_id.all((_, token) => can_rest(layout, tokens, token))
+    and finished_runs(layout, tokens).is_empty()
+    and merges.next_ready(layout, tokens) is none
+}
+
+fn can_rest(layout: Layout, tokens: Tokens, token: Token) -> Bool {
+  step = layout.steps.get(token.step) else return false
+  if step.inside != token.within.map(run => tokens.by_id[run].step) { return false }
+
+  match token.input {
+    some(input) => step.is_merge() and step.inputs.has(input)
+    none => step.kind.is_activity()
+  }
+}
+
 fn arrows_to_take(layout: Layout, step: Step, holds: fn(ArrowIndex) -> Bool) -> List<ArrowIndex> {
   if step.kind is :parallel { return step.outputs }
 

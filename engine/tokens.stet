@@ -1,13 +1,17 @@
 // The tokens that are at rest in one process.
 
+import bytes { Bytes }
+import json { Json }
 import ./layout { ArrowIndex, StepIndex }
 
 // Names one token while it rests at one step. A process never uses the same id twice, so a late
 // report can't be mistaken for one about newer work.
 pub type Id = distinct Int
 
+Id is Json, Bytes
+
 // One token can have several timers, so each is known by its name too.
-pub data TimerId { token: Id, name: Text }
+pub data TimerId is Json, Bytes { token: Id, name: Text }
 
 // A token at a subprocess stands for one run of it.
 pub data Token {
@@ -20,6 +24,22 @@ pub data Token {
 pub type Tokens { pub readonly by_id: Map<Id, Token>, pub readonly next_id: Int }
 
 pub fn Tokens.new() -> Tokens { Tokens { by_id: Map(), next_id: 1 } }
+
+// Rebuilds saved tokens, or returns none if calls of `add` couldn't have made them.
+pub fn Tokens.restore(entries: [(Id, Token)], next_id: Int) -> Tokens? {
+  // No process could count past a Size, and one that claimed to might overflow.
+  if next_id < 1 or Size.of(next_id) is none { return none }
+
+  var by_id = Map<Id, Token>(), previous = 0
+  for (id, token) in entries {
+    if not previous < Int(id) < next_id { return none }
+    if token.within is some(run) and not by_id.has(run) { return none }
+    by_id[id] = token
+    previous = Int(id)
+  }
+
+  Tokens { by_id, next_id }
+}
 
 pub fn Tokens.add(edit self, token: Token) -> Id {
   id = Id(@next_id)

@@ -1,0 +1,58 @@
+// Saving a process, so that it can outlive the program that started it.
+
+part of flows
+
+// The whole state of a process, which can be written as JSON or bytes, alone or in a caller's own
+// record. It doesn't include the flow, or the caller's data.
+pub type Snapshot { chart: Text, tokens: List<SavedToken>, next_id: Int, is_canceled: Bool }
+
+pub Snapshot is Json, Bytes { is_saved = true }
+pub Snapshot is Equal
+
+// This is apart from Token, so that a change to the engine doesn't change what's saved.
+data SavedToken { id: Int, step: Size, within: Int?, input: Size? }
+
+pub type ResumeError = different_chart | damaged
+
+pub ResumeError is Shown {
+  fn text(self) -> Text {
+    match self {
+      :different_chart => "the process was saved from a chart with other steps or arrows"
+      :damaged => "the snapshot isn't one that a process could have saved"
+    }
+  }
+}
+
+pub fn Process.snapshot(self) -> Snapshot {
+  saved = @tokens.by_id.map((id, token) => SavedToken {
+    id: Int(id),
+    step: token.step,
+    within: token.within.map(run => Int(run)),
+    input: token.input,
+  })
+
+  Snapshot {
+    chart: @flow.fingerprint,
+    tokens: saved,
+    next_id: @tokens.next_id,
+    is_canceled: @is_canceled,
+  }
+}
+
+// Carries on from a snapshot, with the same ids. The chart's conditions and durations may have
+// changed since, but not its steps, its arrows or their order.
+pub fn Flow.resume(self, snapshot: Snapshot) -> Process<Data> fails ResumeError {
+  if snapshot.chart != @fingerprint { fail :different_chart }
+  if snapshot.is_canceled and not snapshot.tokens.is_empty() { fail :damaged }
+
+  entries = snapshot.tokens.map(saved => {
+    (
+      Id(saved.id),
+      Token { step: saved.step, within: saved.within.map(run => Id(run)), input: saved.input },
+    )
+  })
+
+  restored = Tokens.restore(entries, snapshot.next_id) else fail :damaged
+  if not moves.is_at_rest(@layout, restored) { fail :damaged }
+  Process { flow: self, tokens: restored, is_canceled: snapshot.is_canceled }
+}

@@ -1,0 +1,73 @@
+// Saving a process and resuming it.
+
+import bytes
+import flows { Chart, Snapshot, TimerId }
+import json
+import ./helpers { describe, finish, fire, in_parallel, with_tasks }
+
+fn order(time_allowed: Duration = 20s) -> Chart<Text> {
+  var chart = with_tasks("ship")
+  chart.subprocess("prepare", in_parallel("prepare", "pick label"))
+  chart.deadline("late", "prepare", time_allowed)
+  chart.path(["in", "prepare", "ship", "out"])
+  chart.arrow("late", "out")
+  chart
+}
+
+// An order whose "pick" is done. Later versions have to go on reading this.
+const saved =
+  `{"chart":"7c83a3d0731ec124","tokens":[{"id":1,"step":3},{"id":3,"step":9,"within":1},`
+    + `{"id":4,"step":6,"within":1,"input":3}],"next_id":5,"is_canceled":false}`
+
+test "a process is saved as JSON or bytes" {
+  var (process, _) = order().build().start("")
+  _ = finish(edit process, "pick")
+  expect json.encode(process.snapshot()) == saved
+  expect bytes.try_decode<Snapshot>(bytes.encode(process.snapshot())) == process.snapshot()
+
+  timer = process.timers()[0].id
+  expect json.decode<TimerId>(json.encode(timer)) == timer
+}
+
+test "a resumed process remembers its tasks, timers and merges" {
+  var process = order().build().resume(json.decode<Snapshot>(saved))
+  var late = copy process
+  expect finish(edit process, "label") == "clear late, begin ship"
+  expect fire(edit late, "late") == "cancel label"
+}
+
+test "a canceled process stays canceled" {
+  flow = order().build()
+  var process = flow.resume(json.decode<Snapshot>(saved))
+  expect describe(process.cancel()) == "clear late, cancel label"
+  expect flow.resume(process.snapshot()).status() == :canceled
+}
+
+test "a chart's durations may change, but not its shape" {
+  snapshot = json.decode<Snapshot>(saved)
+  expect order(time_allowed: 50s).build().resume(snapshot).timers()[0].after == 50s
+
+  var changed = order()
+  changed.interruption("withdrawn", "prepare")
+  changed.arrow("withdrawn", "out")
+  expect changed.build().resume(snapshot) fails :different_chart
+}
+
+test "a damaged snapshot is refused" {
+  (good, bad) = each(
+    (`"step":9`, `"step":99`),  // There's no such step.
+    (`"step":9`, `"step":5`),   // No token rests at a split.
+    (`"step":9`, `"step":2`),   // This task isn't in the subprocess.
+    (`"step":9,"within":1`, `"step":9,"within":3`),
+    (`"step":9,"within":1`, `"step":6,"within":1,"input":5`),  // The merge would have proceeded.
+    (`{"id":3,`, `{"id":2,"step":3},{"id":3,`),                // This run would have ended.
+    (`"input":3`, `"input":0`),
+    (`,"input":3`, ""),
+    (`"id":4`, `"id":3`),
+    (`"next_id":5`, `"next_id":4`),
+    (`"next_id":5`, `"next_id":9223372036854775807`),
+    (`false`, `true`),
+  )
+
+  expect order().build().resume(json.decode<Snapshot>(saved.replace(good, bad))) fails :damaged
+}
