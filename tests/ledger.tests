@@ -1,0 +1,114 @@
+// A caller who knows only what the actions have said, driving random charts.
+
+import flows { Action, Process, Snapshot, Task, Timer }
+import json
+import random { Rng }
+import ./sketches { Node, random_sketch, to_chart }
+
+pub const max_passes = 12
+
+// A loop can multiply its tokens, so a run stops when it has this many.
+pub const crowded = 30
+
+pub type Report = complete(Task) | fire(Timer) | interrupt(Text) | interrupt_at(Task, Text)
+
+pub fn random_report(edit rng: Rng, nodes: [Node], tasks: [Task], timers: [Timer]) -> Report? {
+  interruptions = nodes.filter(node => node.kind is :interruption)
+  if rng.chance(0.25) and rng.choice(interruptions) is some(node) {
+    if rng.chance(0.5) and rng.choice(tasks) is some(task) { return :interrupt_at(task, node.name) }
+    return :interrupt(node.name)
+  }
+
+  if (tasks.is_empty() or rng.chance(0.15)) and rng.choice(timers) is some(timer) {
+    return :fire(timer)
+  }
+
+  :complete(try rng.choice(tasks))
+}
+
+// Returns none if the report is refused.
+pub fn make(edit process: Process<u8>, report: Report, data: u8) -> List<Action>? {
+  match report {
+    :complete(task) => process.complete(task.id, data)
+    :fire(timer) => process.fire(timer.id, data)
+    :interrupt(name) => process.interrupt(name, data)
+    :interrupt_at(task, name) => process.interrupt_at(task.id, name, data)
+  } catch _ {
+    none
+  }
+}
+
+type Ledger {
+  tasks: List<Task> = [],
+  timers: List<Timer> = [],
+  all_tasks: List<Task> = [],
+  all_timers: List<Timer> = [],
+}
+
+fn strike<T: Equal>(edit open: List<T>, item: T) {
+  at = open.find(item) else panic("work ended that wasn't open")
+  _ = open.remove(at)
+}
+
+fn Ledger.apply(edit self, actions: [Action]) {
+  for action in actions {
+    match action {
+      :begin(task) => {
+        expect not @all_tasks.any(earlier => earlier.id == task.id)
+        @all_tasks.push(task)
+        @tasks.push(task)
+      }
+      :set_timer(timer) => {
+        expect not @all_timers.any(earlier => earlier.id == timer.id)
+        @all_timers.push(timer)
+        @timers.push(timer)
+      }
+      :cancel(task) => strike(edit @tasks, task)
+      :clear_timer(timer) => strike(edit @timers, timer)
+    }
+  }
+}
+
+fn drive(edit rng: Rng) {
+  nodes = random_sketch(edit rng)
+  flow = to_chart(nodes).build(max_passes)
+  var (process, first_actions) = flow.start(u8(rng.below(256))) catch _ { return }
+  var ledger = Ledger {}
+  ledger.apply(first_actions)
+  for _ in 0..25 {
+    if process.positions().size > crowded { break }
+
+    // Some reports are about work that has already ended.
+    report = if rng.chance(0.2) {
+      random_report(edit rng, nodes, ledger.all_tasks, ledger.all_timers)
+    } else {
+      random_report(edit rng, nodes, ledger.tasks, ledger.timers)
+    }
+
+    chosen = report else break
+    data = u8(rng.below(256))
+    before = process.snapshot()
+    var resumed = flow.resume(json.decode<Snapshot>(json.encode(before)))
+    outcome = make(edit process, chosen, data)
+    expect make(edit resumed, chosen, data) == outcome and resumed.snapshot() == process.snapshot()
+    if outcome is some(actions) {
+      if chosen is :complete(task) { strike(edit ledger.tasks, task) }
+      if chosen is :fire(timer) { strike(edit ledger.timers, timer) }
+      ledger.apply(actions)
+    } else {
+      expect process.snapshot() == before
+    }
+
+    expect ledger.tasks == process.tasks() and ledger.timers == process.timers()
+    expect (process.status() == :complete) == process.positions().is_empty()
+    expect (process.status() == :running) == (ledger.tasks.size + ledger.timers.size > 0)
+  }
+
+  ledger.apply(process.cancel())
+  expect ledger.tasks.is_empty() and ledger.timers.is_empty()
+}
+
+test "all work starts once and ends once, whatever is refused, saved or resumed" (seed: u64) {
+  var rng = random.new(seed)
+  for _ in 0..10 { drive(edit rng) }
+}
