@@ -1,7 +1,7 @@
 // Taking some of several branches, and merges that wait only for what could still arrive.
 
 import flows { Chart }
-import ./helpers { finish, says, started, with_tasks }
+import ./helpers { finish, in_parallel, says, started, with_tasks }
 
 // Takes those of a, b and c that the data names, and joins them before "after". It's up to the test
 // to add the arrows out of c and "after".
@@ -98,4 +98,37 @@ test "two merges that feed each other are stuck" {
   chart.path(["split", "right"])
   chart.arrow("left", "out")
   expect started(chart.build(), "").status() == :stuck
+}
+
+// "early" and "late" may both proceed at the start, since the token at "early" could reach either
+// input of "late". In fact it goes to the empty one.
+test "of two merges that may proceed, the one that was added first does" {
+  (first, second, expected) =
+    each(("early", "late", "begin after"), ("late", "early", "begin after, begin after"))
+
+  var chart = with_tasks("after")
+  chart.inclusive(first)
+  chart.inclusive(second)
+  chart.inclusive("split")
+  chart.exclusive("filled")
+  chart.path(["in", "split", "filled", "late", "after", "out"])
+  chart.path(["split", "early", "late"])
+  chart.arrow_if("split", "early", says(_, "never"))
+  chart.arrow_if("early", "filled", says(_, "never"))
+  _ = started(chart.build(), expected)
+}
+
+test "a subprocess's merges proceed before those around it, so that its token can be joined" {
+  var chart = with_tasks("after")
+  chart.inclusive("join")
+  chart.parallel("split")
+  chart.exclusive("filled")
+  chart.exclusive("turn")
+  var inner = in_parallel("inner", "")
+  for _ in 0..2 { inner.arrow("inner split", "inner join") }
+  chart.subprocess("inner", inner)
+  chart.path(["in", "split", "filled", "join", "after", "out"])
+  chart.arrow_if("turn", "filled", says(_, "never"))
+  chart.path(["split", "inner", "turn", "join"])
+  _ = started(chart.build(), "begin after")
 }
