@@ -221,6 +221,8 @@ fn Layout.check_guards(self, step: Step) fails ChartError {
 // A step that no token can reach is work that would silently never be done.
 fn Layout.check_reachable(self) fails ChartError {
   backward = Graph.of_lists(@steps.map(step => step.predecessors.map(from => Int(from))))
+
+  // allow(slow-guard): it looks once at each start, when the chart is built.
   is_reached = backward.reversed().reached(@starts.map((_, start) => Int(start)))
   if is_reached.find(false) is some(index) { fail :unreachable(@steps[index].name) }
 }
