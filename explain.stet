@@ -46,6 +46,8 @@ pub fn Process.waiting(self) -> List<WaitingMerge> {
 }
 
 fn Process.explain(self, merge: merges.Merge) -> WaitingMerge {
+  proved require merge.matches(@tokens)
+
   step = @flow.layout.steps[merge.step]
   filled = step.inputs.filter(input => merge.filled.has(input))
   needs = merge.needs(@flow.layout, @tokens).map(((input, ids)) => {

@@ -9,11 +9,96 @@ import ./tokens { Id, Token, Tokens }
 // subprocess has merges of its own.
 pub data Merge { step: StepIndex, within: Id?, filled: Map<ArrowIndex, Id> }
 
+// Whether a token is on one of the inputs of the merge at `step`, in the run `within`.
+pub spec fn is_filled(tokens: Tokens, step: StepIndex, within: Id?, input: ArrowIndex) -> Bool {
+  any _, token in tokens.by_id {
+    token.step == step and token.within == within and token.input == input
+  }
+}
+
+// The rule for an inclusive merge: it waits for a token that could reach one of its empty inputs,
+// and none of its filled ones. Tokens inside a subprocess count through the token at that
+// subprocess.
+pub spec fn waits_for(
+  layout: Layout,
+  tokens: Tokens,
+  step: StepIndex,
+  within: Id?,
+  token: Token,
+) -> Bool {
+  token.within == within
+    and step < layout.steps.size
+    and (any input in layout.steps[step].inputs {
+      not is_filled(tokens, step, within, input)
+        and routes.could_reach(layout, token.step, step, input)
+    })
+    and not any input in layout.steps[step].inputs {
+      is_filled(tokens, step, within, input) and routes.could_reach(layout, token.step, step, input)
+    }
+}
+
+// Whether a merge that has a token may proceed.
+pub spec fn may_proceed(layout: Layout, tokens: Tokens, step: StepIndex, within: Id?) -> Bool {
+  if step >= layout.steps.size { return false }
+  if layout.steps[step].kind is :inclusive {
+    not any _, token in tokens.by_id { waits_for(layout, tokens, step, within, token) }
+  } else {
+    every input in layout.steps[step].inputs { is_filled(tokens, step, within, input) }
+  }
+}
+
+// Whether every token that's at a merge has to wait there.
+pub spec fn none_may_proceed(layout: Layout, tokens: Tokens) -> Bool {
+  every _, token in tokens.by_id {
+    token.input is none or not may_proceed(layout, tokens, token.step, token.within)
+  }
+}
+
+// Whether `filled` has one token from each filled input, and nothing else.
+pub spec fn Merge.matches(self, tokens: Tokens) -> Bool {
+  (every input, id in @filled {
+    tokens.by_id.get(id) is some(token)
+      and token.step == @step
+      and token.within == @within
+      and token.input == input
+  })
+    and every _, token in tokens.by_id {
+      if token.step == @step and token.within == @within and token.input is some(input) {
+        @filled.has(input)
+      }
+    }
+}
+
 // The merges where tokens are waiting, in the chart's order. A subprocess's merges come before
 // those around it, whose `within` is older, since they may let a token out of it.
 pub fn waiting(tokens: Tokens) -> List<Merge> {
+  claim every merge in result { merge.matches(tokens) and not merge.filled.is_empty() }
+  claim every _, token in tokens.by_id {
+    token.input is none
+      or any merge in result { merge.step == token.step and merge.within == token.within }
+  }
+
   var merges = Map<(StepIndex, Id?), Merge>()
   for id, token in tokens.by_id {
+    invariant every key, merge in merges {
+      key == (merge.step, merge.within) and not merge.filled.is_empty()
+    }
+
+    invariant every _, merge in merges {
+      every input, first in merge.filled {
+        tokens.by_id.get(first) is some(other)
+          and other.step == merge.step
+          and other.within == merge.within
+          and other.input == input
+      }
+    }
+
+    invariant every seen, other in tokens.by_id {
+      if not _rest.has(seen) and other.input is some(input) {
+        merges.get((other.step, other.within)) is some(merge) and merge.filled.has(input)
+      }
+    }
+
     input = token.input else continue
     Token { step, within, .. } = token
     edit merge = merges.get_or_insert((step, within), Merge { step, within, filled: Map() })
@@ -26,17 +111,44 @@ pub fn waiting(tokens: Tokens) -> List<Merge> {
 // The merge that should proceed next, if any may. Only one goes at a time, since the tokens that it
 // sends on can hold up another. Parallel merges go first, as nothing can hold up a full one.
 pub fn next_ready(layout: Layout, tokens: Tokens) -> Merge? {
+  claim if result is some(merge) {
+    merge.matches(tokens) and may_proceed(layout, tokens, merge.step, merge.within)
+  } else {
+    none_may_proceed(layout, tokens)
+  }
+
   merges = waiting(tokens)
-  merges.first_where(merge => not merge.is_inclusive(layout) and merge.is_full(layout))
-    else merges.first_where(
-      merge => merge.is_inclusive(layout) and merge.awaited(layout, tokens).is_empty()
-    )
+  for merge in merges {
+    if not merge.is_inclusive(layout) and merge.is_ready(layout, tokens) { return merge }
+  }
+
+  for merge in merges {
+    if merge.is_inclusive(layout) and merge.is_ready(layout, tokens) { return merge }
+  }
+
+  none
 }
 
-// The tokens that an inclusive merge waits for: those that could reach one of its empty inputs, and
-// none of its filled ones. One that could reach a filled input belongs to the merge's next turn.
-// Tokens inside a subprocess count through the token at that subprocess.
-pub fn Merge.awaited(self, layout: Layout, tokens: Tokens) -> List<Id> {
+fn Merge.is_ready(self, layout: Layout, tokens: Tokens) -> Bool {
+  proved require @matches(tokens)
+  claim result == may_proceed(layout, tokens, @step, @within)
+
+  if @is_inclusive(layout) { return @awaited(layout, tokens).is_empty() }
+  layout.steps[@step].inputs.all(input => @filled.has(input))
+}
+
+// The tokens that an inclusive merge waits for. One that could reach a filled input isn't among
+// them, since it belongs to the merge's next turn.
+fn Merge.awaited(self, layout: Layout, tokens: Tokens) -> List<Id> {
+  proved require @matches(tokens)
+  claim every id in result {
+    tokens.by_id.get(id) is some(token) and waits_for(layout, tokens, @step, @within, token)
+  }
+
+  claim every id, token in tokens.by_id {
+    if waits_for(layout, tokens, @step, @within, token) { result.has(id) }
+  }
+
   inputs = layout.steps[@step].inputs
   reaches_empty = routes.leading_to(layout, @step, inputs.filter(input => not @filled.has(input)))
   reaches_filled = routes.leading_to(layout, @step, inputs.filter(input => @filled.has(input)))
@@ -49,6 +161,8 @@ pub fn Merge.awaited(self, layout: Layout, tokens: Tokens) -> List<Id> {
 
 // Each empty input that holds the merge up, with the tokens that could fill it.
 pub fn Merge.needs(self, layout: Layout, tokens: Tokens) -> List<(ArrowIndex, List<Id>)> {
+  proved require @matches(tokens)
+
   is_inclusive = @is_inclusive(layout)
   candidates = if is_inclusive {
     @awaited(layout, tokens)
@@ -68,7 +182,3 @@ pub fn Merge.needs(self, layout: Layout, tokens: Tokens) -> List<(ArrowIndex, Li
 }
 
 fn Merge.is_inclusive(self, layout: Layout) -> Bool { layout.steps[@step].kind is :inclusive }
-
-fn Merge.is_full(self, layout: Layout) -> Bool {
-  layout.steps[@step].inputs.all(input => @filled.has(input))
-}

@@ -1,17 +1,75 @@
 // Which steps a token could get from to a merge's inputs. Conditions are ignored, since the data
 // may change before the token gets to them.
 
+part proofs/routes
+
 import ./layout { ArrowIndex, Layout, StepIndex }
+
+// Whether a token at `step` could get to the arrow `input` without passing through `merge`.
+pub spec fn could_reach(layout: Layout, step: Int, merge: Int, input: Int) -> Bool {
+  any hops: Hops { reaches_within(layout, step, merge, input, hops.count) }
+}
+
+spec data Hops { count: Int }
+
+spec fn reaches_within(layout: Layout, step: Int, merge: Int, input: Int, hops: Int) -> Bool {
+  decreases max(hops, 0)
+
+  if step == merge or not 0 <= step < layout.steps.size { return false }
+  if 0 <= input < layout.arrows.size and layout.arrows[input].from == step { return true }
+  hops > 0 and any next in 0..layout.steps.size {
+    leads_to(layout, step, next) and reaches_within(layout, next, merge, input, hops - 1)
+  }
+}
+
+spec fn leads_to(layout: Layout, step: Int, next: Int) -> Bool {
+  0 <= next < layout.steps.size and any from in layout.steps[next].predecessors { from == step }
+}
+
+pub spec fn could_reach_any(layout: Layout, step: Int, merge: Int, inputs: [ArrowIndex]) -> Bool {
+  any input in inputs { could_reach(layout, step, merge, input) }
+}
 
 // Returns a flag for each step, which is set if a token there could reach one of `inputs` without
 // passing through `merge`.
 pub fn leading_to(layout: Layout, merge: StepIndex, inputs: [ArrowIndex]) -> List<Bool> {
+  claim terminates
+  claim result.size == layout.steps.size
+  claim every step in 0..result.size {
+    result[step] == could_reach_any(layout, step, merge, inputs)
+  }
+
   var is_found = List.filled(layout.steps.size, false)
   var pending = inputs.map(input => layout.arrows[input].from)
+  prove every step in pending { is_candidate(layout, step, merge, inputs) } by {
+    sources_are_candidates(layout, merge, inputs, step)
+  }
+
   while pending.pop() is some(step) {
+    decreases (is_found.count(found => not found), pending.size)
+    invariant is_found.size == layout.steps.size
+    invariant every other in pending { is_candidate(layout, other, merge, inputs) }
+    invariant every other in 0..is_found.size {
+      if is_found[other] { could_reach_any(layout, other, merge, inputs) }
+    }
+
+    invariant is_closed(layout, merge, inputs, is_found, pending)
+
     if step == merge or is_found[step] { continue }
     is_found[step] = true
+    prove every from in layout.steps[step].predecessors {
+      is_candidate(layout, from, merge, inputs)
+    } by {
+      one_more_hop(layout, from, step, merge, inputs)
+    }
+
     pending.extend(layout.steps[step].predecessors)
+  }
+
+  prove every step in 0..is_found.size {
+    if could_reach_any(layout, step, merge, inputs) { is_found[step] }
+  } by {
+    closed_has_all(layout, merge, inputs, is_found, step)
   }
 
   is_found

@@ -1,0 +1,114 @@
+// Why the search in routes finds exactly the steps that could reach an input.
+
+part of routes
+
+// The search only queues steps that could reach an input, apart from those that it will skip.
+spec fn is_candidate(layout: Layout, step: Int, merge: Int, inputs: [ArrowIndex]) -> Bool {
+  step == merge or not 0 <= step < layout.steps.size or could_reach_any(layout, step, merge, inputs)
+}
+
+spec fn is_seen(step: Int, merge: Int, is_found: [Bool], pending: [StepIndex]) -> Bool {
+  step == merge
+    or (0 <= step < is_found.size and is_found[step])
+    or any other in pending { other == step }
+}
+
+// The search has seen each input's source, and every predecessor of a step that it has found.
+spec fn is_closed(
+  layout: Layout,
+  merge: Int,
+  inputs: [ArrowIndex],
+  is_found: [Bool],
+  pending: [StepIndex],
+) -> Bool {
+  is_found.size == layout.steps.size
+    and (every input in inputs {
+      input < layout.arrows.size and is_seen(layout.arrows[input].from, merge, is_found, pending)
+    })
+    and every step in 0..is_found.size {
+      if is_found[step] {
+        every from in layout.steps[step].predecessors { is_seen(from, merge, is_found, pending) }
+      }
+    }
+}
+
+proof fn names_hops(layout: Layout, step: Int, merge: Int, input: Int, hops: Hops) {
+  require reaches_within(layout, step, merge, input, hops.count)
+  claim could_reach(layout, step, merge, input)
+}
+
+proof fn sources_are_candidates(layout: Layout, merge: Int, inputs: [ArrowIndex], step: Int) {
+  require any input in inputs {
+    input < layout.arrows.size and layout.arrows[input].from == step
+  }
+
+  claim is_candidate(layout, step, merge, inputs)
+
+  if step != merge
+      and 0 <= step < layout.steps.size
+      and inputs.first_where(
+        input => input < layout.arrows.size and layout.arrows[input].from == step
+      ) is some(input) {
+    names_hops(layout, step, merge, input, Hops { count: 0 })
+  }
+}
+
+proof fn one_more_hop(layout: Layout, step: Int, next: Int, merge: Int, inputs: [ArrowIndex]) {
+  require leads_to(layout, step, next), could_reach_any(layout, next, merge, inputs)
+  claim is_candidate(layout, step, merge, inputs)
+
+  if step != merge and 0 <= step < layout.steps.size {
+    prove every input in inputs {
+      every hops: Hops {
+        if reaches_within(layout, next, merge, input, hops.count) {
+          could_reach(layout, step, merge, input)
+        }
+      }
+    } by {
+      names_hops(layout, step, merge, input, Hops { count: max(hops.count, 0) + 1 })
+    }
+  }
+}
+
+proof fn closed_has_within(
+  layout: Layout,
+  merge: Int,
+  inputs: [ArrowIndex],
+  is_found: [Bool],
+  step: Int,
+  input: ArrowIndex,
+  hops: Int,
+) {
+  decreases max(hops, 0)
+  require is_closed(layout, merge, inputs, is_found, []), inputs.has(input)
+  claim if reaches_within(layout, step, merge, input, hops) {
+    0 <= step < is_found.size and is_found[step]
+  }
+
+  if hops > 0 {
+    prove every next in 0..is_found.size {
+      if reaches_within(layout, next, merge, input, hops - 1) { is_found[next] }
+    } by {
+      closed_has_within(layout, merge, inputs, is_found, next, input, hops - 1)
+    }
+  }
+}
+
+proof fn closed_has_all(
+  layout: Layout,
+  merge: Int,
+  inputs: [ArrowIndex],
+  is_found: [Bool],
+  step: Int,
+) {
+  require is_closed(layout, merge, inputs, is_found, []), 0 <= step < is_found.size
+  claim if could_reach_any(layout, step, merge, inputs) { is_found[step] }
+
+  prove every input in inputs {
+    every hops: Hops {
+      if reaches_within(layout, step, merge, input, hops.count) { is_found[step] }
+    }
+  } by {
+    closed_has_within(layout, merge, inputs, is_found, step, input, hops.count)
+  }
+}
