@@ -35,6 +35,9 @@ pub type Flow<Data> {
 
 // One run of a flow, such as the handling of one order.
 pub type Process<Data> { flow: Flow<Data>, tokens: Tokens, is_canceled: Bool = false }
+  claim moves.is_sound(@flow.layout, @tokens)
+  claim moves.is_settled(@flow.layout, @tokens)
+  claim not @is_canceled or @tokens.by_id.is_empty()
 
 pub type Status =
   | running   // There's something for the caller to report.
@@ -131,6 +134,8 @@ fn Process.advance(
   data: Data,
   reported: actions.Reported = :nothing,
 ) -> List<Action> fails Refusal {
+  proved require moves.is_sound(@flow.layout, remaining) and leaving.size > 0 and not @is_canceled
+
   var next = remaining
   moves.advance(
     @flow.layout,

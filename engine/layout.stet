@@ -112,6 +112,10 @@ pub fn Kind.is_activity(self) -> Bool { self is :task | :timer(_) | :subprocess 
 // Whether tokens wait here for each other. A gateway with one input only splits.
 pub fn Step.is_merge(self) -> Bool { @kind is :parallel | :inclusive and @inputs.size > 1 }
 
+pub spec fn Layout.is_task(self, step: StepIndex) -> Bool {
+  step < @steps.size and @steps[step].kind is :task
+}
+
 // The start of a subprocess, or of the whole chart.
 pub fn Layout.start_of(self, subprocess: StepIndex?) -> StepIndex { @starts[subprocess] }
 

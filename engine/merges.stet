@@ -112,7 +112,9 @@ pub fn waiting(tokens: Tokens) -> List<Merge> {
 // sends on can hold up another. Parallel merges go first, as nothing can hold up a full one.
 pub fn next_ready(layout: Layout, tokens: Tokens) -> Merge? {
   claim if result is some(merge) {
-    merge.matches(tokens) and may_proceed(layout, tokens, merge.step, merge.within)
+    merge.matches(tokens)
+      and not merge.filled.is_empty()
+      and may_proceed(layout, tokens, merge.step, merge.within)
   } else {
     none_may_proceed(layout, tokens)
   }

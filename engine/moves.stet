@@ -8,6 +8,28 @@ import ./tokens { Id, Token, Tokens }
 // The tokens that are in motion during one report.
 type Traffic { leaving: Deque<Token> = Deque(), passes: Map<StepIndex, Int> = Map() }
 
+// Whether every token is somewhere that it can rest. In particular, none has outlived its run.
+pub spec fn is_sound(layout: Layout, tokens: Tokens) -> Bool {
+  every _, token in tokens.by_id { can_rest(layout, tokens, token) }
+}
+
+// Whether nothing more can happen without a report.
+pub spec fn is_settled(layout: Layout, tokens: Tokens) -> Bool {
+  merges.none_may_proceed(layout, tokens)
+    and every id, token in tokens.by_id { not is_run(layout, token) or is_occupied(tokens, id) }
+}
+
+spec fn is_occupied(tokens: Tokens, run: Id) -> Bool {
+  any _, token in tokens.by_id { token.within == run }
+}
+
+// What moving never does: leave a token without its run, use an id again or remove a task.
+pub spec fn is_safe_change(layout: Layout, before: Tokens, after: Tokens) -> Bool {
+  is_sound(layout, after) and after.follows(before) and every id, token in before.by_id {
+    not layout.is_task(token.step) or after.by_id.get(id) == token
+  }
+}
+
 // Sends each of `leaving` on from its step, and adds to `tokens` those that come to rest. `holds`
 // tests a conditional arrow. A failure leaves `tokens` partly changed.
 pub fn advance(
@@ -17,9 +39,16 @@ pub fn advance(
   max_passes: Size,
   holds: fn(ArrowIndex) -> Bool,
 ) fails Refusal {
+  proved require is_sound(layout, tokens)
+  claim is_safe_change(layout, old tokens, tokens)
+  claim if succeeds and leaving.size > 0 { is_settled(layout, tokens) }
+
   var traffic = Traffic {}
   for token in leaving { traffic.leaving.push_back(token) }
   while traffic.leaving.pop_front() is some(token) {
+    invariant is_safe_change(layout, old tokens, tokens)
+    invariant leaving.size == 0 or traffic.leaving.size > 0 or is_settled(layout, tokens)
+
     step = layout.steps[token.step]
     traffic.passes.increment(token.step)
     if traffic.passes[token.step] > max_passes { fail :too_many_passes(step.name, max_passes) }
@@ -27,6 +56,8 @@ pub fn advance(
     arrows = arrows_to_take(layout, step, holds)
     if arrows.is_empty() { fail :no_arrow_applies(step.name) }
     for arrow in arrows {
+      invariant is_safe_change(layout, old tokens, tokens)
+
       arrive(layout, edit tokens, edit traffic, arrow, token.within)
     }
 
@@ -36,19 +67,38 @@ pub fn advance(
 
 // Whether every token is where `advance` could have left one, and none could move on by itself.
 pub fn is_at_rest(layout: Layout, tokens: Tokens) -> Bool {
+  claim result == (is_sound(layout, tokens) and is_settled(layout, tokens))
+
   tokens.by_id.all((_, token) => can_rest(layout, tokens, token))
     and finished_runs(layout, tokens).is_empty()
     and merges.next_ready(layout, tokens) is none
 }
 
-fn can_rest(layout: Layout, tokens: Tokens, token: Token) -> Bool {
+// Whether tokens wait at this token's step, and the run that it belongs to is still going.
+pub fn can_rest(layout: Layout, tokens: Tokens, token: Token) -> Bool {
   step = layout.steps.get(token.step) else return false
-  if step.inside != token.within.map(run => tokens.by_id[run].step) { return false }
+  is_in_its_run = match token.within {
+    none => step.inside is none
+    some(run) =>
+      tokens.by_id.get(run) is some(outer) and step.inside == outer.step and is_run(layout, outer)
+  }
 
-  match token.input {
-    some(input) => step.is_merge() and step.inputs.has(input)
+  is_in_its_run and match token.input {
+    some(input) => step.is_merge() and layout.arrows.get(input)?.to == token.step
     none => step.kind.is_activity()
   }
+}
+
+fn is_run(layout: Layout, token: Token) -> Bool {
+  layout.steps.get(token.step)?.kind == :subprocess
+}
+
+fn put_to_rest(layout: Layout, edit tokens: Tokens, token: Token) -> ignorable Id {
+  require can_rest(layout, tokens, token)
+  proved require is_sound(layout, tokens)
+  claim is_safe_change(layout, old tokens, tokens)
+
+  tokens.add(token)
 }
 
 fn arrows_to_take(layout: Layout, step: Step, holds: fn(ArrowIndex) -> Bool) -> List<ArrowIndex> {
@@ -78,16 +128,19 @@ fn arrive(
   arrow: ArrowIndex,
   within: Id?,
 ) {
+  proved require is_sound(layout, tokens)
+  claim is_safe_change(layout, old tokens, tokens)
+
   token = Token { step: layout.arrows[arrow].to, within }
   step = layout.steps[token.step]
   match step.kind {
-    _ if step.is_merge() => _ = tokens.add(Token { ..token, input: arrow })
+    _ if step.is_merge() => put_to_rest(layout, edit tokens, Token { ..token, input: arrow })
     :start | :interruption(_) | :deadline(_, _) =>
       panic("a checked chart has no arrow into such a step")
     :exclusive | :parallel | :inclusive => traffic.leaving.push_back(token)
-    :task | :timer(_) => _ = tokens.add(token)
+    :task | :timer(_) => put_to_rest(layout, edit tokens, token)
     :subprocess => {
-      run = tokens.add(token)
+      run = put_to_rest(layout, edit tokens, token)
       traffic.leaving.push_back(Token { step: layout.start_of(token.step), within: run })
     }
     :end => {}
@@ -97,20 +150,45 @@ fn arrive(
 // Sets tokens moving that no longer have to wait. It's called only when all the others are at rest,
 // so that a merge sees every token, and every choice that can be made has been.
 fn release(layout: Layout, edit tokens: Tokens, edit traffic: Traffic) {
+  proved require is_sound(layout, tokens)
+  claim is_safe_change(layout, old tokens, tokens)
+  claim traffic.leaving.size > 0 or is_settled(layout, tokens)
+
   finished = finished_runs(layout, tokens)
   if not finished.is_empty() {
     for run in finished { traffic.leaving.push_back(tokens.by_id[run]) }
-    tokens.remove(Set.of(finished))
+    use_up(layout, edit tokens, finished)
   } else if merges.next_ready(layout, tokens) is some(merge) {
-    tokens.remove(Set.of(merge.filled.values()))
+    use_up(layout, edit tokens, merge.filled.values())
     traffic.leaving.push_back(Token { step: merge.step, within: merge.within })
   }
 }
 
+// Removes tokens that are moving on by themselves.
+fn use_up(layout: Layout, edit tokens: Tokens, ids: [Id]) {
+  proved require is_sound(layout, tokens)
+  proved require every id in ids {
+    tokens.by_id.get(id) is some(token)
+      and not layout.is_task(token.step)
+      and (not is_run(layout, token) or not is_occupied(tokens, id))
+  }
+
+  claim is_safe_change(layout, old tokens, tokens)
+
+  tokens.remove(Set.of(ids))
+}
+
 // The runs of subprocesses in which no tokens remain.
 fn finished_runs(layout: Layout, tokens: Tokens) -> List<Id> {
+  claim every id: Id {
+    result.has(id)
+      == (tokens.by_id.get(id) is some(token)
+        and is_run(layout, token)
+        and not is_occupied(tokens, id))
+  }
+
   occupied = Set.of(tokens.by_id.filter_map((_, token) => token.within))
   tokens.by_id.filter_map((id, token) => {
-    if layout.steps[token.step].kind is :subprocess and not occupied.has(id) { id } else { none }
+    if is_run(layout, token) and not occupied.has(id) { id } else { none }
   })
 }

@@ -22,6 +22,24 @@ pub data Token {
 
 // The tokens are kept in the order that they arrived.
 pub type Tokens { pub readonly by_id: Map<Id, Token>, pub readonly next_id: Int }
+  claim @next_id >= 1
+  claim every id, token in @by_id {
+    1 <= Int(id) < @next_id and (token.within is not some(run) or Int(run) < Int(id))
+  }
+
+// Whether a token is `run`, or is inside it at any depth.
+pub spec fn Tokens.is_inside(self, id: Id, run: Id) -> Bool {
+  decreases max(Int(id), 0)
+
+  id == run
+    or (@by_id.get(id) is some(token) and token.within is some(outer) and @is_inside(outer, run))
+}
+
+// Whether these could come after `earlier`: each token has either stayed put, or has a new id.
+pub spec fn Tokens.follows(self, earlier: Tokens) -> Bool {
+  @next_id >= earlier.next_id
+    and every id, token in @by_id { Int(id) >= earlier.next_id or earlier.by_id.get(id) == token }
+}
 
 pub fn Tokens.new() -> Tokens { Tokens { by_id: Map(), next_id: 1 } }
 
@@ -42,22 +60,46 @@ pub fn Tokens.restore(entries: [(Id, Token)], next_id: Int) -> Tokens? {
 }
 
 pub fn Tokens.add(edit self, token: Token) -> Id {
+  proved require token.within is not some(run) or @by_id.has(run)
+
   id = Id(@next_id)
   @next_id += 1
   @by_id[id] = token
   id
 }
 
-pub fn Tokens.remove(edit self, ids: Set<Id>) { @by_id.retain((id, _) => not ids.has(id)) }
+pub fn Tokens.remove(edit self, ids: Set<Id>) {
+  claim @next_id == old @next_id
+  claim every id: Id {
+    @by_id.get(id) == if ids.has(id) { none } else { (old @by_id).get(id) }
+  }
+
+  @by_id.retain((id, _) => not ids.has(id))
+}
 
 // The tokens that are left once `roots` and everything inside them are gone.
 pub fn Tokens.without_subtrees(self, roots: Set<Id>) -> Tokens {
+  claim result.next_id == @next_id
+  claim every id: Id {
+    result.by_id.get(id)
+      == if roots.any(root => @is_inside(id, root)) { none } else { @by_id.get(id) }
+  }
+
   Tokens { by_id: @by_id.filter((id, _) => not @is_under(id, roots)), next_id: @next_id }
 }
 
 // Whether a token is one of `roots`, or is inside one of them at any depth.
 pub fn Tokens.is_under(self, id: Id, roots: Set<Id>) -> Bool {
+  claim terminates
+  claim result == roots.any(root => @is_inside(id, root))
+
   var current = id
-  while not roots.has(current) { current = @by_id.get(current)?.within else return false }
+  while not roots.has(current) {
+    decreases max(Int(current), 0)
+    invariant every root in roots { @is_inside(current, root) == @is_inside(id, root) }
+
+    current = @by_id.get(current)?.within else return false
+  }
+
   true
 }
