@@ -5,7 +5,7 @@
 
 pub module
 
-part chart, explain, saving
+part chart, explain, rules, saving
 
 import bytes { Bytes }
 import json { Json }
@@ -47,6 +47,12 @@ pub type Status =
 
 // Starts a process, and returns it with the first things to do.
 pub fn Flow.start(self, data: Data) -> (Process<Data>, List<Action>) fails Refusal {
+  claim if succeeds {
+    every id: Id {
+      actions.times_begun(result.1, id) == if result.0.is_open(id) { 1 } else { 0 }
+    }
+  }
+
   var process = Process { flow: self, tokens: Tokens.new() }
   first_actions =
     process.advance(Tokens.new(), [Token { step: @layout.start_of(none), within: none }], data)
@@ -55,6 +61,15 @@ pub fn Flow.start(self, data: Data) -> (Process<Data>, List<Action>) fails Refus
 
 // Reports that a task is done. A task that was already completed is refused.
 pub fn Process.complete(edit self, id: Id, data: Data) -> List<Action> fails Refusal {
+  claim if fails { identical(self, old self) }
+  claim if succeeds {
+    (old self).is_open(id) and not @is_open(id) and @follows(old self, result, :task(id))
+  }
+
+  claim if succeeds {
+    every other: Id { actions.times_canceled(result, other) == 0 }
+  }
+
   token = @tokens.by_id.get(id) else fail :no_such_task(id)
   if @flow.layout.steps[token.step].kind is not :task { fail :no_such_task(id) }
 
@@ -65,15 +80,27 @@ pub fn Process.complete(edit self, id: Id, data: Data) -> List<Action> fails Ref
 
 // Reports that a timer has run out. One that was cleared, or has already fired, is refused.
 pub fn Process.fire(edit self, id: TimerId, data: Data) -> List<Action> fails Refusal {
+  claim if fails { identical(self, old self) }
+  claim if succeeds { @follows(old self, result, :timer(id)) }
+  claim if succeeds {
+    every task: Id {
+      actions.times_canceled(result, task)
+        == if (old self).is_open(task) and (old @tokens).is_inside(task, id.token) { 1 } else { 0 }
+    }
+  }
+
   token = @tokens.by_id.get(id.token) else fail :no_such_timer(id)
   step = @flow.layout.find_timer(token.step, id.name) else fail :no_such_timer(id)
-  leaving = Token { step, within: token.within }
-  @advance(@tokens.without_subtrees(Set.of([id.token])), [leaving], data, :timer(id))
+  @divert(Set.of([id.token]), step, data, :timer(id))
 }
 
 // Reports an interruption, which stops every run of the step that it's on. It's refused if there
 // are none.
 pub fn Process.interrupt(edit self, name: Str, data: Data) -> List<Action> fails Refusal {
+  claim if fails { identical(self, old self) }
+  claim if succeeds { @follows(old self, result, :nothing) }
+  claim if succeeds { (old self).cancels_interrupted(result, name, none) }
+
   @interrupt_runs(name, none, data)
 }
 
@@ -81,11 +108,17 @@ pub fn Process.interrupt(edit self, name: Str, data: Data) -> List<Action> fails
 // this id, or that has this task somewhere inside it.
 pub fn Process.interrupt_at(edit self, id: Id, name: Str, data: Data) -> List<Action>
     fails Refusal {
+  claim if fails { identical(self, old self) }
+  claim if succeeds { @follows(old self, result, :nothing) }
+  claim if succeeds { (old self).cancels_interrupted(result, name, id) }
+
   @interrupt_runs(name, id, data)
 }
 
 // Gives up on the whole process, and cancels all its work. One that has ended is left as it is.
 pub fn Process.cancel(edit self) -> List<Action> {
+  claim @tokens.by_id.is_empty() and @follows(old self, result, :nothing)
+
   if @tokens.by_id.is_empty() { return [] }
 
   before = copy @tokens
@@ -95,6 +128,8 @@ pub fn Process.cancel(edit self) -> List<Action> {
 }
 
 pub fn Process.status(self) -> Status {
+  claim (result == :complete) == (@tokens.by_id.is_empty() and not @is_canceled)
+
   if @is_canceled { return :canceled }
   if @tokens.by_id.is_empty() { return :complete }
   if @tasks().is_empty() and @timers().is_empty() { :stuck } else { :running }
@@ -102,6 +137,8 @@ pub fn Process.status(self) -> Status {
 
 // The tasks that have begun and not yet ended, oldest first.
 pub fn Process.tasks(self) -> List<Task> {
+  claim every id: Id { result.any(task => task.id == id) == @is_open(id) }
+
   @tokens.by_id.filter_map((id, token) => actions.task_of(@flow.layout, id, token))
 }
 
@@ -114,15 +151,49 @@ pub fn Process.timers(self) -> List<Timer> {
 
 fn Process.interrupt_runs(edit self, name: Str, around: Id?, data: Data) -> List<Action>
     fails Refusal {
+  claim if fails { identical(self, old self) }
+  claim if succeeds { @follows(old self, result, :nothing) }
+  claim if succeeds { (old self).cancels_interrupted(result, name, around) }
+
   (way_out, host) = @flow.layout.find_interruption(name) else fail :no_such_interruption(name)
-  stopped = @tokens.by_id.filter((run, token) => {
-    token.step == host and (around is not some(id) or @tokens.is_under(id, Set.of([run])))
-  })
+  runs = @tokens.at_step(host, around)
+  if runs.is_empty() { fail :nothing_to_interrupt(name) }
 
-  if stopped.is_empty() { fail :nothing_to_interrupt(name) }
+  prove every id: Id {
+    @is_interrupted(id, name, around) == runs.any(run => @tokens.is_inside(id, run))
+  }
 
-  leaving = stopped.map((_, token) => Token { step: way_out, within: token.within })
-  @advance(@tokens.without_subtrees(Set.of(stopped.keys())), leaving, data)
+  @divert(runs, way_out, data, :nothing)
+}
+
+// Stops these tokens and everything inside them, and sends them on from the step `way_out`.
+fn Process.divert(
+  edit self,
+  ids: Set<Id>,
+  way_out: layout.StepIndex,
+  data: Data,
+  reported: actions.Reported,
+) -> List<Action> fails Refusal {
+  proved require not ids.is_empty()
+    and ids.all(id => @tokens.by_id.has(id))
+    and reported is not :task(_)
+  claim if fails { identical(self, old self) }
+  claim if succeeds { @follows(old self, result, reported) }
+  claim if succeeds {
+    every task: Id {
+      actions.times_canceled(result, task)
+        == if (old self).is_open(task) and ids.any(id => (old @tokens).is_inside(task, id)) {
+          1
+        } else {
+          0
+        }
+    }
+  }
+
+  leaving = ids.map(id => Token { step: way_out, within: @tokens.by_id[id].within })
+  remaining = @tokens.without_subtrees(ids)
+  proof moves.removal_is_sound(@flow.layout, @tokens, remaining)
+  @advance(remaining, leaving, data, reported)
 }
 
 // Finishes a report. `remaining` is the tokens that it left where they were, and `leaving` is those
@@ -135,6 +206,13 @@ fn Process.advance(
   reported: actions.Reported = :nothing,
 ) -> List<Action> fails Refusal {
   proved require moves.is_sound(@flow.layout, remaining) and leaving.size > 0 and not @is_canceled
+  claim if fails { identical(self, old self) }
+  claim if succeeds { moves.is_safe_change(@flow.layout, old remaining, @tokens) }
+  claim if succeeds {
+    actions.account_for(result, @flow.layout, old @tokens, @tokens, reported)
+  }
+
+  claim identical(@flow, old @flow)
 
   var next = remaining
   moves.advance(

@@ -121,8 +121,19 @@ pub fn Layout.start_of(self, subprocess: StepIndex?) -> StepIndex { @starts[subp
 
 pub fn Layout.source_name(self, arrow: ArrowIndex) -> Text { @steps[@arrows[arrow].from].name }
 
+// Whether `name` is an interruption on `step`.
+pub spec fn Layout.interrupts(self, name: Str, step: StepIndex) -> Bool {
+  @indexes.get(name) is some(index)
+    and @steps.get(index)?.kind is some(:interruption(on))
+    and @indexes.get(on) == step
+}
+
 // The interruption with this name, and the step that it interrupts.
 pub fn Layout.find_interruption(self, name: Str) -> (StepIndex, StepIndex)? {
+  claim every step: StepIndex {
+    @interrupts(name, step) == (result is some((_, host)) and host == step)
+  }
+
   index = try @indexes.get(name)
   if @steps[index].kind is :interruption(on) { (index, @indexes[on]) } else { none }
 }

@@ -30,6 +30,11 @@ pub spec fn is_safe_change(layout: Layout, before: Tokens, after: Tokens) -> Boo
   }
 }
 
+pub proof fn removal_is_sound(layout: Layout, whole: Tokens, rest: Tokens) {
+  require is_sound(layout, whole), rest.is_pruned_from(whole)
+  claim is_sound(layout, rest)
+}
+
 // Sends each of `leaving` on from its step, and adds to `tokens` those that come to rest. `holds`
 // tests a conditional arrow. A failure leaves `tokens` partly changed.
 pub fn advance(

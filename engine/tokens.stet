@@ -41,6 +41,14 @@ pub spec fn Tokens.follows(self, earlier: Tokens) -> Bool {
     and every id, token in @by_id { Int(id) >= earlier.next_id or earlier.by_id.get(id) == token }
 }
 
+// Whether these are some of the tokens of `whole`, including every run that one of them is in.
+pub spec fn Tokens.is_pruned_from(self, whole: Tokens) -> Bool {
+  @next_id == whole.next_id and every id, token in @by_id {
+    whole.by_id.get(id) == token
+      and (token.within is not some(run) or @by_id.get(run) == whole.by_id.get(run))
+  }
+}
+
 pub fn Tokens.new() -> Tokens { Tokens { by_id: Map(), next_id: 1 } }
 
 // Rebuilds saved tokens, or returns none if calls of `add` couldn't have made them.
@@ -79,7 +87,7 @@ pub fn Tokens.remove(edit self, ids: Set<Id>) {
 
 // The tokens that are left once `roots` and everything inside them are gone.
 pub fn Tokens.without_subtrees(self, roots: Set<Id>) -> Tokens {
-  claim result.next_id == @next_id
+  claim result.is_pruned_from(self)
   claim every id: Id {
     result.by_id.get(id)
       == if roots.any(root => @is_inside(id, root)) { none } else { @by_id.get(id) }
@@ -88,8 +96,24 @@ pub fn Tokens.without_subtrees(self, roots: Set<Id>) -> Tokens {
   Tokens { by_id: @by_id.filter((id, _) => not @is_under(id, roots)), next_id: @next_id }
 }
 
+// The tokens at a step. With `around`, it's only the one that has that token inside it.
+pub fn Tokens.at_step(self, step: StepIndex, around: Id?) -> Set<Id> {
+  claim every id: Id {
+    result.has(id)
+      == (@by_id.get(id)?.step == step and (around is not some(inner) or @is_inside(inner, id)))
+  }
+
+  var found = Set<Id>()
+  for id, token in @by_id {
+    if token.step != step { continue }
+    if around is not some(inner) or @is_under(inner, Set.of([id])) { found.add(id) }
+  }
+
+  found
+}
+
 // Whether a token is one of `roots`, or is inside one of them at any depth.
-pub fn Tokens.is_under(self, id: Id, roots: Set<Id>) -> Bool {
+fn Tokens.is_under(self, id: Id, roots: Set<Id>) -> Bool {
   claim terminates
   claim result == roots.any(root => @is_inside(id, root))
 
