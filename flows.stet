@@ -192,6 +192,8 @@ fn Process.divert(
 
   leaving = ids.map(id => Token { step: way_out, within: @tokens.by_id[id].within })
   remaining = @tokens.without_subtrees(ids)
+
+  // No token is left without its run, since whatever was inside a stopped token has gone too.
   proof moves.removal_is_sound(@flow.layout, @tokens, remaining)
   @advance(remaining, leaving, data, reported)
 }

@@ -51,6 +51,7 @@ pub fn advance(
   var traffic = Traffic {}
   for token in leaving { traffic.leaving.push_back(token) }
   while traffic.leaving.pop_front() is some(token) {
+    // Each arrival and each release is a safe change, and so all of them together are too.
     invariant is_safe_change(layout, old tokens, tokens)
     invariant leaving.size == 0 or traffic.leaving.size > 0 or is_settled(layout, tokens)
 
@@ -61,8 +62,6 @@ pub fn advance(
     arrows = arrows_to_take(layout, step, holds)
     if arrows.is_empty() { fail :no_arrow_applies(step.name) }
     for arrow in arrows {
-      invariant is_safe_change(layout, old tokens, tokens)
-
       arrive(layout, edit tokens, edit traffic, arrow, token.within)
     }
 

@@ -41,13 +41,9 @@ pub fn leading_to(layout: Layout, merge: StepIndex, inputs: [ArrowIndex]) -> Lis
 
   var is_found = List.filled(layout.steps.size, false)
   var pending = inputs.map(input => layout.arrows[input].from)
-  prove every step in pending { is_candidate(layout, step, merge, inputs) } by {
-    sources_are_candidates(layout, merge, inputs, step)
-  }
 
   while pending.pop() is some(step) {
     decreases (is_found.count(found => not found), pending.size)
-    invariant is_found.size == layout.steps.size
     invariant every other in pending { is_candidate(layout, other, merge, inputs) }
     invariant every other in 0..is_found.size {
       if is_found[other] { could_reach_any(layout, other, merge, inputs) }

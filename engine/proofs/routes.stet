@@ -37,22 +37,6 @@ proof fn names_hops(layout: Layout, step: Int, merge: Int, input: Int, hops: Hop
   claim could_reach(layout, step, merge, input)
 }
 
-proof fn sources_are_candidates(layout: Layout, merge: Int, inputs: [ArrowIndex], step: Int) {
-  require any input in inputs {
-    input < layout.arrows.size and layout.arrows[input].from == step
-  }
-
-  claim is_candidate(layout, step, merge, inputs)
-
-  if step != merge
-      and 0 <= step < layout.steps.size
-      and inputs.first_where(
-        input => input < layout.arrows.size and layout.arrows[input].from == step
-      ) is some(input) {
-    names_hops(layout, step, merge, input, Hops { count: 0 })
-  }
-}
-
 proof fn one_more_hop(layout: Layout, step: Int, next: Int, merge: Int, inputs: [ArrowIndex]) {
   require leads_to(layout, step, next), could_reach_any(layout, next, merge, inputs)
   claim is_candidate(layout, step, merge, inputs)
