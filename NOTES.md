@@ -18,3 +18,19 @@
 4. I'm told to begin each task once. After that, either I complete it or I'm told once to cancel it.
 5. A report that is refused, such as a late or repeated one, changes nothing.
 6. A process that I save and resume carries on as if it had never stopped.
+
+## Other rules that a user would notice
+- A merge joins the oldest token on each filled input. Any others wait for its next turn.
+- Merges are decided only when no token is moving, and one at a time. Parallel ones go first, then
+  inclusive ones inside a subprocess before those around it, and then in the order they were added.
+- A merge only sees tokens in its own run of a subprocess. A subprocess counts as one token to the
+  merges around it.
+- Every token that reaches a task or a subprocess starts it again, even if it's already running.
+- Only a gateway may have several arrows out, and no arrow crosses a subprocess's edge.
+- An interruption or a deadline always stops the work that it's on. There are no reminders that
+  leave it running.
+- A report's actions stop old work before they start new work, oldest first. They leave out the
+  task or timer that was reported, and the deadline of a subprocess that ends as soon as it starts.
+- Timers fire in the order that they're reported, whatever their durations.
+- An interruption is refused if nothing that it's on is running. It isn't kept for later.
+- Ids are unique within one process, and not across processes.

@@ -1,3 +1,123 @@
 # flows
 
-A Stet package that advances tokens through a flowchart of tasks, choices and parallel branches.
+A Stet package that moves tokens through a flowchart of tasks, choices and parallel branches. Its
+inclusive merges wait only for the branches that could still arrive. You report completed tasks,
+timers and interruptions, and it returns the tasks to begin or cancel. It uses no clock, files or
+network, so it fits whatever runs your work.
+
+Add it with `stet add PATH/TO/flows local/flows`, and then:
+
+```stet
+import local/flows { Chart }
+
+data Order { dollars: Int }
+
+fn costs_over(order: Order, dollars: Int) -> Bool { order.dollars > dollars }
+
+fn main() {
+  var chart = Chart<Order>.new()
+  chart.start("ordered")
+  chart.inclusive("extras")
+  for name in ["pack", "insure", "ship"] { chart.task(name) }
+  chart.inclusive("ready")
+  chart.end("closed")
+  chart.path(["ordered", "extras", "pack", "ready", "ship", "closed"])
+  chart.arrow_if("extras", "insure", costs_over(_, 500))
+  chart.arrow("insure", "ready")
+
+  order = Order { dollars: 900 }
+  (started, first_actions) = chart.build().start(order)
+  var process = started, to_do = first_actions
+  while not to_do.is_empty() {
+    match to_do.remove(0) {
+      :begin(task) => {
+        Console.print("doing {task.name}")
+        to_do.append(process.complete(task.id, order))
+        for merge in process.waiting() { Console.print("  {merge}") }
+      }
+      :cancel(_) | :set_timer(_) | :clear_timer(_) => panic("this chart only has tasks")
+    }
+  }
+
+  Console.print("{process.status()}")
+}
+```
+```
+doing pack
+  "ready" has "pack" and waits for "insure" (token at "insure")
+doing insure
+doing ship
+complete
+```
+
+A cheaper order would go straight from "pack" to "ship". [demo/main.stet](demo/main.stet) adds a
+subprocess, a deadline and an interruption.
+
+## Describing a chart
+Each step has a name that's unique in the whole chart. `build()` returns a `Flow`, or fails with the
+first mistake, such as a misspelled name, a dead end or an arrow that could never be taken.
+
+| Step | What a token does there |
+|-|-|
+| `start(name)`, `end(name)` | It appears, or is removed. Other tokens carry on past an end. |
+| `task(name)` | It waits until you complete the task. |
+| `timer(name, after)` | It waits until you fire the timer. |
+| `exclusive(name)` | It takes the first arrow that applies. |
+| `parallel(name)` | It waits for a token on every input, and then takes every arrow. |
+| `inclusive(name)` | It waits while any token could reach an empty input and no filled one, and then takes every arrow that applies. |
+| `subprocess(name, chart)` | It starts a run of the inner chart, and waits until no tokens remain in that run. |
+| `interruption(name, on)` | When you report it, the work at `on` is canceled, and its token leaves from here. |
+| `deadline(name, on, after)` | The same, when a timer fires that was set as the token reached `on`. |
+
+Join steps with `arrow(from, to)` or `path([a, b, c])`. An exclusive or inclusive step can also have
+`arrow_if(from, to, condition)` and `otherwise(from, to)`. A condition is a named function of your
+data, and sees the data that came with the latest report.
+
+## Running a process
+`flow.start(data)` returns a `Process` and its first actions. Each report returns more: `:begin` or
+`:cancel` a task, and `:set_timer` or `:clear_timer`. A report that can't be applied fails with a
+`Refusal` and changes nothing. Expect some, since a task can finish just as it's being canceled.
+A report is also refused if a choice has no arrow to take, or if it passes one step more than 1,000
+times, as a loop with nothing to wait for would. `build(max_passes: n)` changes that limit.
+
+| Call | What it's for |
+|-|-|
+| `complete(task.id, data)` | A task is done. |
+| `fire(timer.id, data)` | A timer has run out. |
+| `interrupt(name, data)` | An interruption, for every current run of the step that it's on. |
+| `interrupt_at(task.id, name, data)` | The same, for just the run around that task. A repeat can't hit a later run. |
+| `cancel()` | Gives up on the whole process. |
+| `status()` | `running`, `complete`, `canceled`, or `stuck` if its tokens are all at merges that can never proceed. |
+| `waiting()` | Each waiting merge, the inputs that it needs and the tokens that could fill them. |
+| `tasks()`, `timers()`, `positions()` | What's open, and where every token is. |
+| `snapshot()`, `flow.resume(snapshot)` | Saving a process as JSON or bytes, and carrying on. |
+
+Save the snapshot and its actions in one transaction, so that a crash can't lose either. A snapshot
+doesn't say when a timer was set, so store its due time yourself. It only resumes with a chart that
+has the same steps and arrows in the same order, so keep an old chart until its processes have ended.
+
+A report takes time in proportion to the live tokens, and each waiting inclusive merge adds a search
+of the chart. That's about a microsecond with one token, 0.4 ms with 5,000 branches into one merge,
+and 4 ms with 500 merges waiting at once.
+
+## What's proved
+- A merge is only chosen to proceed when its rule allows, and after each report, every merge that
+  still holds a token has to wait by that rule. For an inclusive merge, the search finds exactly
+  the tokens that could reach an empty input and no filled one, over the links in the built chart.
+- An accepted interruption cancels each open task inside the interrupted runs exactly once, at any
+  depth, and no other task. So does a timer that fires. Completing a task cancels none.
+- The actions begin each new task once, and cancel once each one that goes without being completed.
+  Only an open task can be completed, and a process never uses an id twice.
+- A process is complete exactly when no tokens remain and it wasn't canceled. No token outlives the
+  run of a subprocess that it's in, and no run is left waiting once it's empty. Part of this rests
+  on a check at run time, that each token comes to rest in a run that's still going.
+- A refused report changes nothing.
+
+The proofs are checked with sample data types, since the package only passes your data to your
+conditions.
+
+## What's only tested
+That good reports are accepted, how a chart is checked and turned into links, which arrows tokens
+take, timer actions, explanations and saving. Besides examples, the tests run random charts with
+loops and nested subprocesses against a plain model of the spec, save and resume them at each step,
+and run very large charts through the built package.
