@@ -54,3 +54,11 @@ test "max_passes starts again with each report" {
   var process = started(chart.build(max_passes: 1), "begin assess")
   for _ in 0..3 { expect finish(edit process, "assess") == "begin assess" }
 }
+
+test "the refusal of an endless loop names its step, and the option that sets the limit" {
+  var chart = triage()
+  chart.otherwise("how bad", "how bad")
+  var process = started(chart.build(max_passes: 5), "begin assess")
+  message = finish(edit process, "assess") catch e { "{e}" }
+  expect message.starts_with(`one report passed "how bad" over 5 times (max_passes)`)
+}

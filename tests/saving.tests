@@ -2,7 +2,7 @@
 
 import bytes
 import flows { Chart, Snapshot, TimerId }
-import json
+import json { Json }
 import ./helpers { describe, finish, fire, in_parallel, with_tasks }
 
 fn order(time_allowed: Duration = 20s) -> Chart<Text> {
@@ -70,4 +70,22 @@ test "a damaged snapshot is refused" {
   )
 
   expect order().build().resume(json.decode<Snapshot>(saved.replace(good, bad))) fails :damaged
+}
+
+type Small = Int where 0 <= it <= 10
+
+data ForgedToken is Json { id: Small, step: Small, within: Small?, input: Small? }
+
+test "a forged snapshot is either refused or safe to run" (tokens: List<ForgedToken>) {
+  forged = `{"chart":"7c83a3d0731ec124","next_id":11,"is_canceled":false,"tokens":`
+    + json.encode(tokens.first_items(3))
+    + "}"
+  var process = order().build().resume(json.decode<Snapshot>(forged)) catch e {
+    expect e is :damaged
+    return
+  }
+
+  expect process.waiting().all(merge => not merge.needs.is_empty())
+  while process.tasks().first() is some(task) { _ = process.complete(task.id, "") }
+  expect process.status() == :complete
 }
