@@ -21,8 +21,9 @@
 
 ## Other rules that a user would notice
 - A merge joins the oldest token on each filled input. Any others wait for its next turn.
-- Merges are decided only when no token is moving, and one at a time. Parallel ones go first, then
-  inclusive ones inside a subprocess before those around it, and then in the order they were added.
+- Merges are decided only when no token is moving, and one at a time. Parallel ones go before
+  inclusive ones. Within each kind, those in the newest run of a subprocess go first, so inner ones
+  go before those around them. Within one run, they go in the order that they were added.
 - A merge only sees tokens in its own run of a subprocess. A subprocess counts as one token to the
   merges around it.
 - Every token that reaches a task or a subprocess starts it again, even if it's already running.

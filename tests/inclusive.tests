@@ -132,3 +132,41 @@ test "a subprocess's merges proceed before those around it, so that its token ca
   chart.path(["split", "inner", "turn", "join"])
   _ = started(chart.build(), "begin after")
 }
+
+// "join" may proceed at the start too, since the token at "both" could reach either of its inputs.
+// If it did, that token would arrive too late, and "after" would be done twice.
+test "a parallel merge proceeds before an inclusive one, whichever was added first" {
+  var chart = with_tasks("after")
+  is_added_first = each(true, false)
+  if is_added_first { chart.parallel("both") }
+  chart.inclusive("join")
+  if not is_added_first { chart.parallel("both") }
+  chart.parallel("split")
+  chart.exclusive("filled")
+  chart.exclusive("turn")
+  chart.path(["in", "split", "filled", "join", "after", "out"])
+  for _ in 0..2 { chart.arrow("split", "both") }
+  chart.arrow_if("turn", "filled", says(_, "never"))
+  chart.path(["both", "turn", "join"])
+  _ = started(chart.build(), "begin after")
+}
+
+test "of two runs whose merges may proceed, the newer goes first" {
+  var chart = with_tasks("")
+  chart.parallel("split")
+  chart.arrow("in", "split")
+  for name in ["older", "newer"] {
+    var inner = Chart<Text>.new()
+    inner.start("{name} in")
+    inner.parallel("{name} split")
+    inner.inclusive("{name} join")
+    inner.task("{name} task")
+    inner.end("{name} out")
+    inner.path(["{name} in", "{name} split", "{name} join", "{name} task", "{name} out"])
+    inner.arrow("{name} split", "{name} join")
+    chart.subprocess(name, inner)
+    chart.path(["split", name, "out"])
+  }
+
+  _ = started(chart.build(), "begin newer task, begin older task")
+}

@@ -61,3 +61,17 @@ test "a loop that multiplies its tokens is refused" {
   chart.path(["split", "spam", "out"])
   expect chart.build().start("") fails :too_many_passes("again", _)
 }
+
+test "a merge joins the oldest token on an input, and the others keep their order" {
+  var chart = with_tasks("pack bill ship")
+  chart.parallel("split")
+  chart.parallel("join")
+  chart.path(["in", "split", "bill", "join", "ship", "out"])
+  chart.arrow("pack", "join")
+  for _ in 0..3 { chart.arrow("split", "pack") }
+  var process = started(chart.build(), "begin bill, begin pack, begin pack, begin pack")
+  for _ in 0..3 { _ = finish(edit process, "pack") }
+  packed = process.positions().filter(token => token.step == "join")
+  expect packed.size == 3 and finish(edit process, "bill") == "begin ship"
+  expect process.positions().filter(token => token.step == "join") == packed[1..]
+}
