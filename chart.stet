@@ -81,6 +81,8 @@ pub fn Chart.otherwise(edit self, from: Str, to: Str) { @add_arrow(from, to, :ot
 // A loop with nothing to wait for would run forever. So a report is refused if it sends tokens on
 // from one step more than `max_passes` times.
 pub fn Chart.build(self, max_passes: Size = 1_000) -> Flow<Data> fails ChartError {
+  claim if succeeds { result.layout.is_drawn_from(@draft) }
+
   Flow {
     layout: Frozen.of(Layout.new(@draft)),
     conditions: Frozen.of(@conditions),

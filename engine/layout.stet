@@ -1,5 +1,7 @@
 // The shape of a flowchart, and the checks that it has to pass before it can run.
 
+part links
+
 import graph { Graph }
 
 // Positions in a Layout's lists, which are in the same order as its Draft's.
@@ -42,10 +44,16 @@ pub data Arrow { from: StepIndex, to: StepIndex, guard: Guard }
 
 pub type Layout {
   pub readonly steps: List<Step>,
-  pub readonly arrows: List<Arrow> = [],
-  indexes: Map<Text, StepIndex> = Map(),
+  pub readonly arrows: List<Arrow>,
+  indexes: Map<Text, StepIndex>,
   starts: Map<StepIndex?, StepIndex> = Map(),
 }
+  claim are_indexed(@steps, @indexes)
+  claim list_their_arrows(@steps, @arrows)
+  claim list_their_predecessors(@steps, @arrows, @steps.size)
+
+// A Layout whose steps are still being linked.
+type Wiring { steps: List<Step>, arrows: List<Arrow> = [], indexes: Map<Text, StepIndex> }
 
 pub type ChartError =
   | duplicate_name(Text)
@@ -84,14 +92,31 @@ pub ChartError is Shown {
 }
 
 pub fn Layout.new(draft: Draft) -> Layout fails ChartError {
-  steps = draft.steps.map(step => Step { name: step.name, kind: step.kind, inside: step.inside })
-  var layout = Layout { steps }
-  for index, step in draft.steps {
-    if layout.indexes.put(step.name, index) is not none { fail :duplicate_name(step.name) }
+  claim if succeeds { result.is_drawn_from(draft) }
+
+  var wiring = Wiring.new(draft.steps)
+  for done, arrow in draft.arrows {
+    invariant have_steps(wiring.steps, draft.steps)
+    invariant have_arrows(wiring.steps, wiring.arrows, draft.arrows[..done])
+    invariant are_indexed(wiring.steps, wiring.indexes)
+    invariant list_their_arrows(wiring.steps, wiring.arrows)
+    invariant list_their_predecessors(wiring.steps, wiring.arrows, 0)
+
+    wiring.add_arrow(arrow)
   }
 
-  for arrow in draft.arrows { layout.add_arrow(arrow) }
-  for index, step in draft.steps { layout.attach(index, step.kind) }
+  for index, step in draft.steps {
+    invariant have_steps(wiring.steps, draft.steps)
+    invariant have_arrows(wiring.steps, wiring.arrows, draft.arrows)
+    invariant are_indexed(wiring.steps, wiring.indexes)
+    invariant list_their_arrows(wiring.steps, wiring.arrows)
+    invariant list_their_predecessors(wiring.steps, wiring.arrows, index)
+
+    wiring.attach(index, step.kind)
+  }
+
+  Wiring { steps, arrows, indexes } = take wiring
+  var layout = Layout { steps, arrows, indexes }
   layout.find_starts()
   for step in layout.steps {
     check_arrows(step)
@@ -110,7 +135,15 @@ fn Kind.takes_arrows(self) -> Bool { self is not (:start | :interruption(_) | :d
 pub fn Kind.is_activity(self) -> Bool { self is :task | :timer(_) | :subprocess }
 
 // Whether tokens wait here for each other. A gateway with one input only splits.
-pub fn Step.is_merge(self) -> Bool { @kind is :parallel | :inclusive and @inputs.size > 1 }
+pub fn Layout.joins_at(self, step: StepIndex) -> Bool {
+  claim result == @is_merge(step)
+
+  @steps[step].kind is :parallel | :inclusive and @steps[step].inputs.size > 1
+}
+
+pub spec fn Layout.is_subprocess(self, step: StepIndex) -> Bool {
+  step < @steps.size and @steps[step].kind is :subprocess
+}
 
 pub spec fn Layout.is_task(self, step: StepIndex) -> Bool {
   step < @steps.size and @steps[step].kind is :task
@@ -143,11 +176,48 @@ pub fn Layout.find_timer(self, step: StepIndex, name: Str) -> StepIndex? {
   @steps[step].timers.first_where(timer => @steps[timer.step].name == name)?.step
 }
 
-fn Layout.index_of(self, name: Str) -> StepIndex fails ChartError {
+fn Wiring.new(drafted: [DraftStep]) -> Wiring fails ChartError {
+  claim if succeeds {
+    have_steps(result.steps, drafted)
+      and are_indexed(result.steps, result.indexes)
+      and result.arrows.is_empty()
+      and every step in result.steps {
+        step == Step { name: step.name, kind: step.kind, inside: step.inside }
+      }
+  }
+
+  var indexes = Map<Text, StepIndex>()
+  for index, step in drafted {
+    invariant every earlier in 0..index { indexes.get(drafted[earlier].name) == earlier }
+    invariant every name, earlier in indexes { earlier < index and drafted[earlier].name == name }
+
+    if indexes.put(step.name, index) is not none { fail :duplicate_name(step.name) }
+  }
+
+  steps = drafted.map(step => Step { name: step.name, kind: step.kind, inside: step.inside })
+  Wiring { steps, indexes }
+}
+
+fn Wiring.index_of(self, name: Str) -> StepIndex fails ChartError {
   @indexes.get(name) else fail :unknown_step(name)
 }
 
-fn Layout.add_arrow(edit self, arrow: DraftArrow) fails ChartError {
+fn Wiring.add_arrow(edit self, arrow: DraftArrow) fails ChartError {
+  proved require are_indexed(@steps, @indexes), list_their_arrows(@steps, @arrows)
+  proved require list_their_predecessors(@steps, @arrows, 0)
+  claim if succeeds {
+    are_same_steps(@steps, old @steps) and identical(@indexes, old @indexes)
+  }
+
+  claim if succeeds {
+    @arrows.last() is some(added)
+      and @arrows == old @arrows + [added]
+      and is_arrow(@steps, added, arrow)
+  }
+
+  claim if succeeds { list_their_arrows(@steps, @arrows) }
+  claim if succeeds { list_their_predecessors(@steps, @arrows, 0) }
+
   from = @index_of(arrow.from)
   to = @index_of(arrow.to)
   @link(from, to)
@@ -157,7 +227,19 @@ fn Layout.add_arrow(edit self, arrow: DraftArrow) fails ChartError {
 }
 
 // Ties a timer or an interruption to the step whose tokens it moves.
-fn Layout.attach(edit self, index: StepIndex, kind: Kind) fails ChartError {
+fn Wiring.attach(edit self, index: StepIndex, kind: Kind) fails ChartError {
+  proved require index < @steps.size and @steps[index].kind == kind
+  proved require are_indexed(@steps, @indexes), list_their_arrows(@steps, @arrows)
+  proved require list_their_predecessors(@steps, @arrows, index)
+  claim if succeeds {
+    are_same_steps(@steps, old @steps)
+      and identical(@indexes, old @indexes)
+      and @arrows == old @arrows
+  }
+
+  claim if succeeds { list_their_arrows(@steps, @arrows) }
+  claim if succeeds { list_their_predecessors(@steps, @arrows, index + 1) }
+
   match kind {
     :timer(after) => @steps[index].timers.push(StepTimer { step: index, after })
     :deadline(on, after) => {
@@ -169,14 +251,14 @@ fn Layout.attach(edit self, index: StepIndex, kind: Kind) fails ChartError {
   }
 }
 
-fn Layout.link_to_host(edit self, index: StepIndex, on: Str) -> StepIndex fails ChartError {
+fn Wiring.link_to_host(edit self, index: StepIndex, on: Str) -> StepIndex fails ChartError {
   host = @index_of(on)
   if not @steps[host].kind.is_activity() { fail :not_interruptible(on) }
   @link(host, index)
   host
 }
 
-fn Layout.link(edit self, from: StepIndex, to: StepIndex) fails ChartError {
+fn Wiring.link(edit self, from: StepIndex, to: StepIndex) fails ChartError {
   if @steps[from].inside != @steps[to].inside {
     fail :leaves_subprocess(@steps[from].name, @steps[to].name)
   }

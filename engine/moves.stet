@@ -10,13 +10,32 @@ type Traffic { leaving: Deque<Token> = Deque(), passes: Map<StepIndex, Int> = Ma
 
 // Whether every token is somewhere that it can rest. In particular, none has outlived its run.
 pub spec fn is_sound(layout: Layout, tokens: Tokens) -> Bool {
-  every _, token in tokens.by_id { can_rest(layout, tokens, token) }
+  every _, token in tokens.by_id { may_rest(layout, tokens, token) }
+}
+
+// A token rests at a task, a timer or a subprocess, or on an arrow into a merge. If that's inside a
+// subprocess, it belongs to a run of that subprocess which is still going.
+spec fn may_rest(layout: Layout, tokens: Tokens, token: Token) -> Bool {
+  is_in_its_run(layout, tokens, token) and match token.input {
+    some(input) => layout.is_merge(token.step) and layout.enters(input, token.step)
+    none => layout.steps[token.step].kind is :task | :timer(_) | :subprocess
+  }
+}
+
+spec fn is_in_its_run(layout: Layout, tokens: Tokens, token: Token) -> Bool {
+  token.step < layout.steps.size and match token.within {
+    none => layout.steps[token.step].inside is none
+    some(run) => tokens.by_id.get(run) is some(outer)
+      and layout.steps[token.step].inside == outer.step
+      and layout.is_subprocess(outer.step)
+  }
 }
 
 // Whether nothing more can happen without a report.
 pub spec fn is_settled(layout: Layout, tokens: Tokens) -> Bool {
-  merges.none_may_proceed(layout, tokens)
-    and every id, token in tokens.by_id { not is_run(layout, token) or is_occupied(tokens, id) }
+  merges.none_may_proceed(layout, tokens) and every id, token in tokens.by_id {
+    not layout.is_subprocess(token.step) or is_occupied(tokens, id)
+  }
 }
 
 spec fn is_occupied(tokens: Tokens, run: Id) -> Bool {
@@ -80,15 +99,17 @@ pub fn is_at_rest(layout: Layout, tokens: Tokens) -> Bool {
 
 // Whether tokens wait at this token's step, and the run that it belongs to is still going.
 pub fn can_rest(layout: Layout, tokens: Tokens, token: Token) -> Bool {
+  claim result == may_rest(layout, tokens, token)
+
   step = layout.steps.get(token.step) else return false
-  is_in_its_run = match token.within {
+  is_in_run = match token.within {
     none => step.inside is none
     some(run) =>
       tokens.by_id.get(run) is some(outer) and step.inside == outer.step and is_run(layout, outer)
   }
 
-  is_in_its_run and match token.input {
-    some(input) => step.is_merge() and layout.arrows.get(input)?.to == token.step
+  is_in_run and match token.input {
+    some(input) => layout.joins_at(token.step) and layout.arrows.get(input)?.to == token.step
     none => step.kind.is_activity()
   }
 }
@@ -138,7 +159,8 @@ fn arrive(
   token = Token { step: layout.arrows[arrow].to, within }
   step = layout.steps[token.step]
   match step.kind {
-    _ if step.is_merge() => put_to_rest(layout, edit tokens, Token { ..token, input: arrow })
+    _ if layout.joins_at(token.step) =>
+      put_to_rest(layout, edit tokens, Token { ..token, input: arrow })
     :start | :interruption(_) | :deadline(_, _) =>
       panic("a checked chart has no arrow into such a step")
     :exclusive | :parallel | :inclusive => traffic.leaving.push_back(token)
@@ -174,7 +196,7 @@ fn use_up(layout: Layout, edit tokens: Tokens, ids: [Id]) {
   proved require every id in ids {
     tokens.by_id.get(id) is some(token)
       and not layout.is_task(token.step)
-      and (not is_run(layout, token) or not is_occupied(tokens, id))
+      and (not layout.is_subprocess(token.step) or not is_occupied(tokens, id))
   }
 
   claim is_safe_change(layout, old tokens, tokens)
@@ -187,7 +209,7 @@ fn finished_runs(layout: Layout, tokens: Tokens) -> List<Id> {
   claim every id: Id {
     result.has(id)
       == (tokens.by_id.get(id) is some(token)
-        and is_run(layout, token)
+        and layout.is_subprocess(token.step)
         and not is_occupied(tokens, id))
   }
 

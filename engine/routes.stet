@@ -18,12 +18,8 @@ spec fn reaches_within(layout: Layout, step: Int, merge: Int, input: Int, hops: 
   if step == merge or not 0 <= step < layout.steps.size { return false }
   if 0 <= input < layout.arrows.size and layout.arrows[input].from == step { return true }
   hops > 0 and any next in 0..layout.steps.size {
-    leads_to(layout, step, next) and reaches_within(layout, next, merge, input, hops - 1)
+    layout.leads_to(step, next) and reaches_within(layout, next, merge, input, hops - 1)
   }
-}
-
-spec fn leads_to(layout: Layout, step: Int, next: Int) -> Bool {
-  0 <= next < layout.steps.size and any from in layout.steps[next].predecessors { from == step }
 }
 
 pub spec fn could_reach_any(layout: Layout, step: Int, merge: Int, inputs: [ArrowIndex]) -> Bool {

@@ -38,7 +38,7 @@ proof fn names_hops(layout: Layout, step: Int, merge: Int, input: Int, hops: Hop
 }
 
 proof fn one_more_hop(layout: Layout, step: Int, next: Int, merge: Int, inputs: [ArrowIndex]) {
-  require leads_to(layout, step, next), could_reach_any(layout, next, merge, inputs)
+  require layout.leads_to(step, next), could_reach_any(layout, next, merge, inputs)
   claim is_candidate(layout, step, merge, inputs)
 
   if step != merge and 0 <= step < layout.steps.size {

@@ -1,0 +1,111 @@
+// How a Layout follows from the chart that its author described. None of this is compiled.
+//
+// A step's name, kind and subprocess, and each arrow, come straight from the Draft. The rest of a
+// Layout only saves searching those, so each part of it is defined here in their terms.
+
+part of layout
+
+// Whether this has exactly the steps and arrows of `draft`, in the same order.
+pub spec fn Layout.is_drawn_from(self, draft: Draft) -> Bool {
+  have_steps(@steps, draft.steps) and have_arrows(@steps, @arrows, draft.arrows)
+}
+
+spec fn have_steps(steps: [Step], drafted: [DraftStep]) -> Bool {
+  steps.size == drafted.size and every index, step in steps {
+    step.name == drafted[index].name
+      and step.kind == drafted[index].kind
+      and step.inside == drafted[index].inside
+  }
+}
+
+spec fn have_arrows(steps: [Step], arrows: [Arrow], drafted: [DraftArrow]) -> Bool {
+  arrows.size == drafted.size
+    and every index, arrow in arrows { is_arrow(steps, arrow, drafted[index]) }
+}
+
+spec fn is_arrow(steps: [Step], arrow: Arrow, drafted: DraftArrow) -> Bool {
+  arrow.from < steps.size
+    and steps[arrow.from].name == drafted.from
+    and arrow.to < steps.size
+    and steps[arrow.to].name == drafted.to
+    and arrow.guard == drafted.guard
+}
+
+spec fn are_same_steps(steps: [Step], others: [Step]) -> Bool {
+  steps.size == others.size and every index, step in steps {
+    step.name == others[index].name
+      and step.kind == others[index].kind
+      and step.inside == others[index].inside
+  }
+}
+
+// Whether a token at `step` could go straight to `next`: by an arrow, or because `next` is an
+// interruption or a deadline on it.
+pub spec fn Layout.leads_to(self, step: Int, next: Int) -> Bool {
+  0 <= step < @steps.size
+    and 0 <= next < @steps.size
+    and (has_arrow(@arrows, step, next) or is_on(@steps[next].kind, @steps[step].name))
+}
+
+spec fn has_arrow(arrows: [Arrow], from: Int, to: Int) -> Bool {
+  any arrow in arrows { arrow.from == from and arrow.to == to }
+}
+
+spec fn is_on(kind: Kind, host: Str) -> Bool {
+  kind is :interruption(on) | :deadline(on, _) and on == host
+}
+
+// Whether `arrow` is one of the chart's arrows, and leads to `step`.
+pub spec fn Layout.enters(self, arrow: Int, step: Int) -> Bool {
+  0 <= arrow < @arrows.size and @arrows[arrow].to == step
+}
+
+// Whether tokens wait for each other at `step`: it's a parallel or inclusive gateway that two
+// arrows lead to.
+pub spec fn Layout.is_merge(self, step: Int) -> Bool {
+  0 <= step < @steps.size
+    and @steps[step].kind is :parallel | :inclusive
+    and any first in 0..@arrows.size {
+      any second in 0..first { @enters(first, step) and @enters(second, step) }
+    }
+}
+
+spec fn are_indexed(steps: [Step], indexes: Map<Text, StepIndex>) -> Bool {
+  (every index, step in steps { indexes.get(step.name) == index })
+    and every name, index in indexes { index < steps.size and steps[index].name == name }
+}
+
+// Whether each step lists just the arrows that enter it and those that leave it, in order.
+spec fn list_their_arrows(steps: [Step], arrows: [Arrow]) -> Bool {
+  (every index, arrow in arrows {
+    arrow.from < steps.size
+      and steps[arrow.from].outputs.has(index)
+      and arrow.to < steps.size
+      and steps[arrow.to].inputs.has(index)
+  })
+    and every index, step in steps {
+      is_ascending(step.inputs)
+        and is_ascending(step.outputs)
+        and (every input in step.inputs { input < arrows.size and arrows[input].to == index })
+        and every output in step.outputs { output < arrows.size and arrows[output].from == index }
+    }
+}
+
+pub spec fn is_ascending(indexes: [Size]) -> Bool {
+  every later in 0..indexes.size {
+    every earlier in 0..later { indexes[earlier] < indexes[later] }
+  }
+}
+
+// Whether each step lists just the steps that lead to it. Only the first `attached` steps count as
+// interruptions or deadlines, since those are linked one at a time.
+spec fn list_their_predecessors(steps: [Step], arrows: [Arrow], attached: Int) -> Bool {
+  every next, step in steps {
+    every from: StepIndex {
+      step.predecessors.has(from)
+        == (from < steps.size
+          and (has_arrow(arrows, from, next)
+            or (next < attached and is_on(step.kind, steps[from].name))))
+    }
+  }
+}
