@@ -46,7 +46,7 @@ pub fn Process.waiting(self) -> List<WaitingMerge> {
 }
 
 fn Process.explain(self, merge: merges.Merge) -> WaitingMerge {
-  proved require merge.matches(@tokens)
+  proved require merge.matches(@tokens) and not merge.filled.is_empty()
 
   step = @flow.layout.steps[merge.step]
   filled = step.inputs.filter(input => merge.filled.has(input))

@@ -35,3 +35,31 @@ spec fn Process.cancels_interrupted(self, changes: [Action], name: Str, around: 
       == if @is_open(id) and @is_interrupted(id, name, around) { 1 } else { 0 }
   }
 }
+
+// Whether a snapshot has everything about a process except its flow.
+spec fn Snapshot.records<Data>(self, process: Process<Data>) -> Bool {
+  @chart == process.flow.fingerprint
+    and @next_id == process.tokens.next_id
+    and @is_canceled == process.is_canceled
+    and @tokens.size == process.tokens.by_id.size
+    and every index, entry in process.tokens.by_id.entry_list() {
+      @tokens[index].records(entry.key, entry.value)
+    }
+}
+
+spec fn SavedToken.records(self, id: Id, token: Token) -> Bool {
+  @id == Int(id) and @step == token.step and @input == token.input and match token.within {
+    none => @within is none
+    some(run) => @within == Int(run)
+  }
+}
+
+// A snapshot that counts past 2^56 ids is taken to be damaged.
+spec fn Process.has_ids_to_spare(self) -> Bool { @tokens.next_id <= 1 << 56 }
+
+// Whether two processes have the same flow, and are in the same state.
+spec fn Process.is_same_as(self, other: Process<Data>) -> Bool {
+  identical(@flow, other.flow)
+    and @tokens.is_same_as(other.tokens)
+    and @is_canceled == other.is_canceled
+}

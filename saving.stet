@@ -24,6 +24,8 @@ pub ResumeError is Shown {
 }
 
 pub fn Process.snapshot(self) -> Snapshot {
+  claim result.records(self)
+
   saved = @tokens.by_id.map((id, token) => SavedToken {
     id: Int(id),
     step: token.step,
@@ -42,6 +44,15 @@ pub fn Process.snapshot(self) -> Snapshot {
 // Carries on from a snapshot, with the same ids. The chart's conditions and durations may have
 // changed since, but not its steps, its arrows or their order.
 pub fn Flow.resume(self, snapshot: Snapshot) -> Process<Data> fails ResumeError {
+  claim never panics
+  claim terminates
+  claim (fails :different_chart) == (snapshot.chart != @fingerprint)
+  claim every saved: Process<Data> {
+    if identical(saved.flow, self) and snapshot.records(saved) and saved.has_ids_to_spare() {
+      succeeds and result.is_same_as(saved)
+    }
+  }
+
   if snapshot.chart != @fingerprint { fail :different_chart }
   if snapshot.is_canceled and not snapshot.tokens.is_empty() { fail :damaged }
 
@@ -53,6 +64,25 @@ pub fn Flow.resume(self, snapshot: Snapshot) -> Process<Data> fails ResumeError 
   })
 
   restored = Tokens.restore(entries, snapshot.next_id) else fail :damaged
+  prove every saved: Process<Data> {
+    if snapshot.records(saved) { restored.is_same_as(saved.tokens) }
+  }
+
+  prove every saved: Process<Data> {
+    if identical(saved.flow, self) and restored.is_same_as(saved.tokens) {
+      moves.is_sound(@layout, restored) and moves.is_settled(@layout, restored)
+    }
+  } by {
+    moves.same_tokens_rest_alike(@layout, saved.tokens, restored)
+  }
+
   if not moves.is_at_rest(@layout, restored) { fail :damaged }
   Process { flow: self, tokens: restored, is_canceled: snapshot.is_canceled }
+}
+
+// Saving a process and resuming it gives back the very same process, so it carries on as if it had
+// never stopped.
+pub proof fn resuming_loses_nothing<Data>(process: Process<Data>) {
+  require process.has_ids_to_spare()
+  claim process.flow.resume(process.snapshot()).is_same_as(process)
 }

@@ -111,6 +111,9 @@ pub fn waiting(tokens: Tokens) -> List<Merge> {
 // The merge that should proceed next, if any may. Only one goes at a time, since the tokens that it
 // sends on can hold up another. Parallel merges go first, as nothing can hold up a full one.
 pub fn next_ready(layout: Layout, tokens: Tokens) -> Merge? {
+  proved require tokens.are_on(layout)
+  claim never panics
+  claim terminates
   claim if result is some(merge) {
     merge.matches(tokens)
       and not merge.filled.is_empty()
@@ -132,7 +135,8 @@ pub fn next_ready(layout: Layout, tokens: Tokens) -> Merge? {
 }
 
 fn Merge.is_ready(self, layout: Layout, tokens: Tokens) -> Bool {
-  proved require @matches(tokens)
+  proved require @matches(tokens), @step < layout.steps.size, tokens.are_on(layout)
+  claim never panics
   claim result == may_proceed(layout, tokens, @step, @within)
 
   if @is_inclusive(layout) { return @awaited(layout, tokens).is_empty() }
@@ -142,7 +146,8 @@ fn Merge.is_ready(self, layout: Layout, tokens: Tokens) -> Bool {
 // The tokens that an inclusive merge waits for. One that could reach a filled input isn't among
 // them, since it belongs to the merge's next turn.
 fn Merge.awaited(self, layout: Layout, tokens: Tokens) -> List<Id> {
-  proved require @matches(tokens)
+  proved require @matches(tokens), @step < layout.steps.size, tokens.are_on(layout)
+  claim never panics
   claim every id in result {
     tokens.by_id.get(id) is some(token) and waits_for(layout, tokens, @step, @within, token)
   }
@@ -163,7 +168,7 @@ fn Merge.awaited(self, layout: Layout, tokens: Tokens) -> List<Id> {
 
 // Each empty input that holds the merge up, with the tokens that could fill it.
 pub fn Merge.needs(self, layout: Layout, tokens: Tokens) -> List<(ArrowIndex, List<Id>)> {
-  proved require @matches(tokens)
+  proved require @matches(tokens), @step < layout.steps.size, tokens.are_on(layout)
 
   is_inclusive = @is_inclusive(layout)
   candidates = if is_inclusive {

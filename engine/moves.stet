@@ -54,6 +54,11 @@ pub proof fn removal_is_sound(layout: Layout, whole: Tokens, rest: Tokens) {
   claim is_sound(layout, rest)
 }
 
+pub proof fn same_tokens_rest_alike(layout: Layout, tokens: Tokens, same: Tokens) {
+  require is_sound(layout, tokens), is_settled(layout, tokens), same.is_same_as(tokens)
+  claim is_sound(layout, same), is_settled(layout, same)
+}
+
 // Sends each of `leaving` on from its step, and adds to `tokens` those that come to rest. `holds`
 // tests a conditional arrow. A failure leaves `tokens` partly changed.
 pub fn advance(

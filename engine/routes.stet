@@ -29,6 +29,8 @@ pub spec fn could_reach_any(layout: Layout, step: Int, merge: Int, inputs: [Arro
 // Returns a flag for each step, which is set if a token there could reach one of `inputs` without
 // passing through `merge`.
 pub fn leading_to(layout: Layout, merge: StepIndex, inputs: [ArrowIndex]) -> List<Bool> {
+  proved require every input in inputs { input < layout.arrows.size }
+  claim never panics
   claim terminates
   claim result.size == layout.steps.size
   claim every step in 0..result.size {
@@ -40,7 +42,10 @@ pub fn leading_to(layout: Layout, merge: StepIndex, inputs: [ArrowIndex]) -> Lis
 
   while pending.pop() is some(step) {
     decreases (is_found.count(found => not found), pending.size)
-    invariant every other in pending { is_candidate(layout, other, merge, inputs) }
+    invariant every other in pending {
+      other < layout.steps.size and is_candidate(layout, other, merge, inputs)
+    }
+
     invariant every other in 0..is_found.size {
       if is_found[other] { could_reach_any(layout, other, merge, inputs) }
     }

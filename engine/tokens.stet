@@ -2,7 +2,7 @@
 
 import bytes { Bytes }
 import json { Json }
-import ./layout { ArrowIndex, StepIndex }
+import ./layout { ArrowIndex, Layout, StepIndex }
 
 // Names one token while it rests at one step. A process never uses the same id twice, so a late
 // report can't be mistaken for one about newer work.
@@ -24,8 +24,40 @@ pub data Token {
 pub type Tokens { pub readonly by_id: Map<Id, Token>, pub readonly next_id: Int }
   claim @next_id >= 1
   claim every id, token in @by_id {
-    1 <= Int(id) < @next_id and (token.within is not some(run) or Int(run) < Int(id))
+    1 <= Int(id) < @next_id and (token.within is not some(run) or 1 <= Int(run) < Int(id))
   }
+
+  claim is_oldest_first(@by_id.entry_list())
+
+spec fn is_oldest_first(entries: [MapEntry<Id, Token>]) -> Bool {
+  every later in 0..entries.size {
+    every earlier in 0..later { Int(entries[earlier].key) < Int(entries[later].key) }
+  }
+}
+
+// Whether `entries` has just these tokens, in the same order.
+pub spec fn Tokens.are_listed_in(self, entries: [(Id, Token)]) -> Bool {
+  entries.size == @by_id.size
+    and every index, entry in @by_id.entry_list() { entries[index] == (entry.key, entry.value) }
+}
+
+// Whether these are the same tokens in the same order, and would be given the same ids next.
+pub spec fn Tokens.is_same_as(self, other: Tokens) -> Bool {
+  @by_id.entry_list() == other.by_id.entry_list() and @next_id == other.next_id
+}
+
+// Whether calls of `add` could have made these tokens.
+pub spec fn could_be_added(entries: [(Id, Token)], next_id: Int) -> Bool {
+  1 <= next_id <= 1 << 56 and every index, (id, token) in entries {
+    1 <= Int(id) < next_id
+      and (index == 0 or Int(entries[index - 1].0) < Int(id))
+      and (token.within is not some(run) or any earlier in 0..index { entries[earlier].0 == run })
+  }
+}
+
+pub spec fn Tokens.are_on(self, layout: Layout) -> Bool {
+  every _, token in @by_id { token.step < layout.steps.size }
+}
 
 // Whether a token is `run`, or is inside it at any depth.
 pub spec fn Tokens.is_inside(self, id: Id, run: Id) -> Bool {
@@ -53,11 +85,25 @@ pub fn Tokens.new() -> Tokens { Tokens { by_id: Map(), next_id: 1 } }
 
 // Rebuilds saved tokens, or returns none if calls of `add` couldn't have made them.
 pub fn Tokens.restore(entries: [(Id, Token)], next_id: Int) -> Tokens? {
+  claim (result is not none) == could_be_added(entries, next_id)
+  claim if result is some(tokens) { tokens.are_listed_in(entries) and tokens.next_id == next_id }
+
   // No process could count past a Size, and one that claimed to might overflow.
   if next_id < 1 or Size.of(next_id) is none { return none }
 
   var by_id = Map<Id, Token>(), previous = 0
-  for (id, token) in entries {
+  for done, (id, token) in entries {
+    invariant by_id.size == done
+      and every index, entry in by_id.entry_list() { entries[index] == (entry.key, entry.value) }
+    invariant previous == if done == 0 { 0 } else { Int(entries[done - 1].0) }
+    invariant could_be_added(entries[..done], next_id)
+    invariant is_oldest_first(by_id.entry_list())
+    invariant every earlier, other in by_id {
+      1 <= Int(earlier) <= previous
+        and Int(earlier) < next_id
+        and (other.within is not some(run) or 1 <= Int(run) < Int(earlier))
+    }
+
     if not previous < Int(id) < next_id { return none }
     if token.within is some(run) and not by_id.has(run) { return none }
     by_id[id] = token
