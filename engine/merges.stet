@@ -54,7 +54,30 @@ pub spec fn none_may_proceed(layout: Layout, tokens: Tokens) -> Bool {
   }
 }
 
-// Whether `filled` has one token from each filled input, and nothing else.
+// Whether it's the turn of the merge at `step` in the run `within`: it has a token, it may proceed,
+// and no other that may goes before it.
+pub spec fn is_next(layout: Layout, tokens: Tokens, step: StepIndex, within: Id?) -> Bool {
+  (any _, token in tokens.by_id {
+    token.step == step and token.within == within and token.input is not none
+  })
+    and may_proceed(layout, tokens, step, within)
+    and every _, other in tokens.by_id {
+      if other.input is not none and may_proceed(layout, tokens, other.step, other.within) {
+        not goes_before(layout, other, Token { step, within })
+      }
+    }
+}
+
+// Parallel merges go first, then those in the newest run, and then those that were added first.
+spec fn goes_before(layout: Layout, a: Token, b: Token) -> Bool {
+  a_is_inclusive = layout.steps.get(a.step)?.kind == :inclusive
+  b_is_inclusive = layout.steps.get(b.step)?.kind == :inclusive
+  if a_is_inclusive != b_is_inclusive { return b_is_inclusive }
+  if a.within == b.within { return a.step < b.step }
+  a.within is some(run) and (b.within is not some(other) or Int(run) > Int(other))
+}
+
+// Whether `filled` has the oldest token from each filled input, and nothing else.
 pub spec fn Merge.matches(self, tokens: Tokens) -> Bool {
   (every input, id in @filled {
     tokens.by_id.get(id) is some(token)
@@ -62,9 +85,9 @@ pub spec fn Merge.matches(self, tokens: Tokens) -> Bool {
       and token.within == @within
       and token.input == input
   })
-    and every _, token in tokens.by_id {
+    and every id, token in tokens.by_id {
       if token.step == @step and token.within == @within and token.input is some(input) {
-        @filled.has(input)
+        @filled.get(input) is some(oldest) and Int(oldest) <= Int(id)
       }
     }
 }
@@ -76,6 +99,10 @@ pub fn waiting(tokens: Tokens) -> List<Merge> {
   claim every _, token in tokens.by_id {
     token.input is none
       or any merge in result { merge.step == token.step and merge.within == token.within }
+  }
+
+  claim every later in 0..result.size {
+    every earlier in 0..later { not result[later].is_listed_before(result[earlier]) }
   }
 
   var merges = Map<(StepIndex, Id?), Merge>()
@@ -95,8 +122,18 @@ pub fn waiting(tokens: Tokens) -> List<Merge> {
 
     invariant every seen, other in tokens.by_id {
       if not _rest.has(seen) and other.input is some(input) {
-        merges.get((other.step, other.within)) is some(merge) and merge.filled.has(input)
+        merges.get((other.step, other.within)) is some(merge)
+          and merge.filled.get(input) is some(oldest)
+          and Int(oldest) <= Int(seen)
       }
+    }
+
+    invariant every _, merge in merges {
+      every _, oldest in merge.filled { not _rest.has(oldest) }
+    }
+
+    invariant every seen, _ in tokens.by_id {
+      _rest.has(seen) or every later, _ in _rest { Int(seen) < Int(later) }
     }
 
     input = token.input else continue
@@ -108,6 +145,12 @@ pub fn waiting(tokens: Tokens) -> List<Merge> {
   merges.values().sorted_by(merge => (-Int(merge.within else Id(0)), merge.step))
 }
 
+spec fn Merge.is_listed_before(self, other: Merge) -> Bool {
+  run = Int(@within else Id(0))
+  other_run = Int(other.within else Id(0))
+  run > other_run or (run == other_run and @step < other.step)
+}
+
 // The merge that should proceed next, if any may. Only one goes at a time, since the tokens that it
 // sends on can hold up another. Parallel merges go first, as nothing can hold up a full one.
 pub fn next_ready(layout: Layout, tokens: Tokens) -> Merge? {
@@ -117,7 +160,7 @@ pub fn next_ready(layout: Layout, tokens: Tokens) -> Merge? {
   claim if result is some(merge) {
     merge.matches(tokens)
       and not merge.filled.is_empty()
-      and may_proceed(layout, tokens, merge.step, merge.within)
+      and is_next(layout, tokens, merge.step, merge.within)
   } else {
     none_may_proceed(layout, tokens)
   }
@@ -157,6 +200,10 @@ fn Merge.awaited(self, layout: Layout, tokens: Tokens) -> List<Id> {
   }
 
   inputs = layout.steps[@step].inputs
+  prove every input in inputs {
+    @filled.has(input) == is_filled(tokens, @step, @within, input)
+  }
+
   reaches_empty = routes.leading_to(layout, @step, inputs.filter(input => not @filled.has(input)))
   reaches_filled = routes.leading_to(layout, @step, inputs.filter(input => @filled.has(input)))
   tokens.by_id.filter_map((id, token) => {
