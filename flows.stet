@@ -53,6 +53,10 @@ pub fn Flow.start(self, data: Data) -> (Process<Data>, List<Action>) fails Refus
     }
   }
 
+  claim if succeeds {
+    actions.are_due(result.1, @layout, Tokens.new(), result.0.tokens, :nothing)
+  }
+
   var process = Process { flow: self, tokens: Tokens.new() }
   first_actions =
     process.advance(Tokens.new(), [Token { step: @layout.start_of(none), within: none }], data)
@@ -81,7 +85,10 @@ pub fn Process.complete(edit self, id: Id, data: Data) -> List<Action> fails Ref
 // Reports that a timer has run out. One that was cleared, or has already fired, is refused.
 pub fn Process.fire(edit self, id: TimerId, data: Data) -> List<Action> fails Refusal {
   claim if fails { identical(self, old self) }
-  claim if succeeds { @follows(old self, result, :timer(id)) }
+  claim if succeeds {
+    (old self).is_set(id) and not @is_set(id) and @follows(old self, result, :timer(id))
+  }
+
   claim if succeeds {
     every task: Id {
       actions.times_canceled(result, task)
@@ -138,14 +145,29 @@ pub fn Process.status(self) -> Status {
 // The tasks that have begun and not yet ended, oldest first.
 pub fn Process.tasks(self) -> List<Task> {
   claim every id: Id { result.any(task => task.id == id) == @is_open(id) }
+  claim every task: Task {
+    result.has(task) == actions.has_task(@flow.layout, @tokens, task)
+  }
 
   @tokens.by_id.filter_map((id, token) => actions.task_of(@flow.layout, id, token))
 }
 
 // The timers that are set and haven't yet fired or been cleared, oldest first.
 pub fn Process.timers(self) -> List<Timer> {
+  claim every timer: Timer {
+    result.count_of(timer) == Int(actions.has_timer(@flow.layout, @tokens, timer))
+  }
+
   var timers = List<Timer>()
-  for id, token in @tokens.by_id { timers.append(actions.timers_of(@flow.layout, id, token)) }
+  for id, token in @tokens.by_id {
+    invariant every timer: Timer {
+      timers.count_of(timer)
+        == Int(not _rest.has(timer.id.token) and actions.has_timer(@flow.layout, @tokens, timer))
+    }
+
+    timers.append(actions.timers_of(@flow.layout, id, token))
+  }
+
   timers
 }
 
@@ -178,7 +200,10 @@ fn Process.divert(
     and ids.all(id => @tokens.by_id.has(id))
     and reported is not :task(_)
   claim if fails { identical(self, old self) }
-  claim if succeeds { @follows(old self, result, reported) }
+  claim if succeeds {
+    @follows(old self, result, reported) and every id in ids { not @tokens.by_id.has(id) }
+  }
+
   claim if succeeds {
     every task: Id {
       actions.times_canceled(result, task)
@@ -212,6 +237,7 @@ fn Process.advance(
   claim if succeeds { moves.is_safe_change(@flow.layout, old remaining, @tokens) }
   claim if succeeds {
     actions.account_for(result, @flow.layout, old @tokens, @tokens, reported)
+      and actions.are_due(result, @flow.layout, old @tokens, @tokens, reported)
   }
 
   claim identical(@flow, old @flow)

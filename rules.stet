@@ -5,8 +5,14 @@ part of flows
 // Whether a task has begun and not yet ended.
 spec fn Process.is_open(self, id: Id) -> Bool { actions.is_open(@flow.layout, @tokens, id) }
 
-// Whether `changes` tell the caller exactly how the open tasks differ from those of `earlier`, and
-// no id has been used again.
+// Whether a timer has been set, and hasn't yet fired or been cleared.
+spec fn Process.is_set(self, id: TimerId) -> Bool {
+  @tokens.by_id.get(id.token) is some(token)
+    and @flow.layout.timer_at(token.step, id.name) is not none
+}
+
+// Whether `changes` tell the caller exactly how the open tasks and timers differ from those of
+// `earlier`, and no id has been used again.
 spec fn Process.follows(
   self,
   earlier: Process<Data>,
@@ -16,6 +22,7 @@ spec fn Process.follows(
   identical(@flow, earlier.flow)
     and @tokens.follows(earlier.tokens)
     and actions.account_for(changes, @flow.layout, earlier.tokens, @tokens, reported)
+    and actions.are_due(changes, @flow.layout, earlier.tokens, @tokens, reported)
 }
 
 // Whether a token is in a run that an interruption applies to. With `around`, that's only the run

@@ -3,6 +3,8 @@
 // Actions are worked out by comparing the tokens before and after, and aren't collected as tokens
 // move. So however a token came or went, the caller hears of it once.
 
+part proofs/actions
+
 import ./layout { Layout }
 import ./tokens { Id, Token, TimerId, Tokens }
 
@@ -28,6 +30,56 @@ pub spec fn times_canceled(actions: [Action], id: Id) -> Int {
 pub spec fn is_open(layout: Layout, tokens: Tokens, id: Id) -> Bool {
   tokens.by_id.get(id) is some(token) and layout.is_task(token.step)
 }
+
+// Whether a token is at this task: it has that id, is at a task of that name, and is in that run.
+pub spec fn has_task(layout: Layout, tokens: Tokens, task: Task) -> Bool {
+  tokens.by_id.get(task.id) is some(token)
+    and layout.is_task(token.step)
+    and layout.steps[token.step].name == task.name
+    and token.within == task.within
+}
+
+// Whether a token is at a step that sets this timer, for this long.
+pub spec fn has_timer(layout: Layout, tokens: Tokens, timer: Timer) -> Bool {
+  tokens.by_id.get(timer.id.token) is some(token)
+    and layout.timer_at(token.step, timer.id.name) == timer.after
+}
+
+// Whether an action starts the work of a new token, or stops that of one that has gone.
+spec fn is_due(
+  action: Action,
+  layout: Layout,
+  before: Tokens,
+  after: Tokens,
+  reported: Reported,
+) -> Bool {
+  match action {
+    :begin(task) => has_task(layout, after, task) and not before.by_id.has(task.id)
+    :set_timer(timer) => has_timer(layout, after, timer) and not before.by_id.has(timer.id.token)
+    :cancel(task) =>
+      has_task(layout, before, task) and not after.by_id.has(task.id) and reported != :task(task.id)
+    :clear_timer(timer) => has_timer(layout, before, timer)
+      and not after.by_id.has(timer.id.token)
+      and reported != :timer(timer.id)
+  }
+}
+
+// Whether the actions are exactly those that are due, once each, with all the stops first.
+pub spec fn are_due(
+  actions: [Action],
+  layout: Layout,
+  before: Tokens,
+  after: Tokens,
+  reported: Reported,
+) -> Bool {
+  opaque
+
+  (every action: Action {
+    actions.count_of(action) == Int(is_due(action, layout, before, after, reported))
+  }) and every at in 1..actions.size { is_stop(actions[at - 1]) or not is_stop(actions[at]) }
+}
+
+spec fn is_stop(action: Action) -> Bool { action is :cancel(_) | :clear_timer(_) }
 
 // Whether the actions begin each new task once, cancel once each that has gone without being
 // reported, and mention no other.
@@ -56,6 +108,11 @@ pub fn task_of(layout: Layout, id: Id, token: Token) -> Task? {
 }
 
 pub fn timers_of(layout: Layout, id: Id, token: Token) -> List<Timer> {
+  claim every timer: Timer {
+    result.count_of(timer)
+      == Int(timer.id.token == id and layout.timer_at(token.step, timer.id.name) == timer.after)
+  }
+
   layout.steps[token.step].timers.map(timer => {
     Timer { id: TimerId { token: id, name: layout.steps[timer.step].name }, after: timer.after }
   })
@@ -63,51 +120,98 @@ pub fn timers_of(layout: Layout, id: Id, token: Token) -> List<Timer> {
 
 // Stops the work of the tokens that have gone, and then starts that of the new ones.
 pub fn between(layout: Layout, before: Tokens, after: Tokens, reported: Reported) -> List<Action> {
+  claim are_due(result, layout, before, after, reported)
   claim account_for(result, layout, before, after, reported)
 
   var actions = List<Action>()
   for id, token in before.by_id {
-    invariant every other: Id {
-      times_begun(actions, other) == 0
-        and times_canceled(actions, other)
-          == (if is_open(layout, before, other)
-              and not _rest.has(other)
-              and not after.by_id.has(other)
-              and reported != :task(other) {
-                1
-              } else {
-                0
-              })
+    invariant every action in actions { is_stop(action) }
+    invariant every action: Action {
+      actions.count_of(action) == Int(
+        is_stop(action)
+          and not _rest.has(token_of(action))
+          and is_due(action, layout, before, after, reported)
+      )
     }
 
-    if after.by_id.has(id) { continue }
-    if task_of(layout, id, token) is some(task) and reported != :task(id) {
-      actions.push(:cancel(task))
-    }
-
-    for timer in timers_of(layout, id, token) {
-      if reported != :timer(timer.id) { actions.push(:clear_timer(timer)) }
-    }
+    if not after.by_id.has(id) { stop_work(layout, id, token, reported, edit actions) }
   }
 
-  spec stops = actions
+  spec stops = actions.size
   for id, token in after.by_id {
-    invariant every other: Id {
-      times_canceled(actions, other) == times_canceled(stops, other)
-        and times_begun(actions, other)
-          == (if is_open(layout, after, other)
-              and not _rest.has(other)
-              and not before.by_id.has(other) {
-                1
-              } else {
-                0
-              })
+    invariant stops <= actions.size
+      and every at, action in actions { is_stop(action) == (at < stops) }
+    invariant every action: Action {
+      actions.count_of(action) == Int(
+        (is_stop(action) or not _rest.has(token_of(action)))
+          and is_due(action, layout, before, after, reported)
+      )
     }
 
-    if before.by_id.has(id) { continue }
-    if task_of(layout, id, token) is some(task) { actions.push(:begin(task)) }
-    for timer in timers_of(layout, id, token) { actions.push(:set_timer(timer)) }
+    if not before.by_id.has(id) { start_work(layout, id, token, edit actions) }
   }
 
+  proof due_actions_account_for(actions, layout, before, after, reported)
   actions
+}
+
+fn stop_work(layout: Layout, id: Id, token: Token, reported: Reported, edit actions: List<Action>) {
+  claim (old actions).is_prefix_of(actions)
+    and every at in (old actions).size..actions.size { is_stop(actions[at]) }
+  claim every action: Action {
+    actions.count_of(action)
+      == (old actions).count_of(action) + Int(
+        is_stop(action)
+          and is_about(action, layout, id, token)
+          and not is_reported(action, reported)
+      )
+  }
+
+  if task_of(layout, id, token) is some(task) and reported != :task(id) {
+    actions.push(:cancel(task))
+  }
+
+  spec earlier = actions
+  timers = timers_of(layout, id, token)
+  for done, timer in timers {
+    invariant earlier.is_prefix_of(actions)
+      and every at in earlier.size..actions.size { is_stop(actions[at]) }
+    invariant every action: Action {
+      actions.count_of(action)
+        == earlier.count_of(action)
+          + if action is :clear_timer(cleared) and reported != :timer(cleared.id) {
+            timers[..done].count_of(cleared)
+          } else {
+            0
+          }
+    }
+
+    if reported != :timer(timer.id) { actions.push(:clear_timer(timer)) }
+  }
+}
+
+fn start_work(layout: Layout, id: Id, token: Token, edit actions: List<Action>) {
+  claim (old actions).is_prefix_of(actions)
+    and every at in (old actions).size..actions.size { not is_stop(actions[at]) }
+  claim every action: Action {
+    actions.count_of(action)
+      == (old actions).count_of(action)
+        + Int(not is_stop(action) and is_about(action, layout, id, token))
+  }
+
+  if task_of(layout, id, token) is some(task) { actions.push(:begin(task)) }
+
+  spec earlier = actions
+  timers = timers_of(layout, id, token)
+  for done, timer in timers {
+    invariant earlier.is_prefix_of(actions)
+      and every at in earlier.size..actions.size { not is_stop(actions[at]) }
+    invariant every action: Action {
+      actions.count_of(action)
+        == earlier.count_of(action)
+          + if action is :set_timer(set) { timers[..done].count_of(set) } else { 0 }
+    }
+
+    actions.push(:set_timer(timer))
+  }
 }

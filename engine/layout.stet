@@ -51,6 +51,7 @@ pub type Layout {
   claim are_indexed(@steps, @indexes)
   claim list_their_arrows(@steps, @arrows)
   claim list_their_predecessors(@steps, @arrows, @steps.size)
+  claim list_their_timers(@steps, @steps.size)
 
 // A Layout whose steps are still being linked.
 type Wiring { steps: List<Step>, arrows: List<Arrow> = [], indexes: Map<Text, StepIndex> }
@@ -101,6 +102,7 @@ pub fn Layout.new(draft: Draft) -> Layout fails ChartError {
     invariant are_indexed(wiring.steps, wiring.indexes)
     invariant list_their_arrows(wiring.steps, wiring.arrows)
     invariant list_their_predecessors(wiring.steps, wiring.arrows, 0)
+    invariant list_their_timers(wiring.steps, 0)
 
     wiring.add_arrow(arrow)
   }
@@ -111,6 +113,7 @@ pub fn Layout.new(draft: Draft) -> Layout fails ChartError {
     invariant are_indexed(wiring.steps, wiring.indexes)
     invariant list_their_arrows(wiring.steps, wiring.arrows)
     invariant list_their_predecessors(wiring.steps, wiring.arrows, index)
+    invariant list_their_timers(wiring.steps, index)
 
     wiring.attach(index, step.kind)
   }
@@ -173,6 +176,8 @@ pub fn Layout.find_interruption(self, name: Str) -> (StepIndex, StepIndex)? {
 
 // The timer with this name, if it's one that runs while a token rests at `step`.
 pub fn Layout.find_timer(self, step: StepIndex, name: Str) -> StepIndex? {
+  claim result == if @timer_at(step, name) is none { none } else { @step_named(name) }
+
   @steps[step].timers.first_where(timer => @steps[timer.step].name == name)?.step
 }
 
@@ -204,7 +209,7 @@ fn Wiring.index_of(self, name: Str) -> StepIndex fails ChartError {
 
 fn Wiring.add_arrow(edit self, arrow: DraftArrow) fails ChartError {
   proved require are_indexed(@steps, @indexes), list_their_arrows(@steps, @arrows)
-  proved require list_their_predecessors(@steps, @arrows, 0)
+  proved require list_their_predecessors(@steps, @arrows, 0), list_their_timers(@steps, 0)
   claim if succeeds {
     are_same_steps(@steps, old @steps) and identical(@indexes, old @indexes)
   }
@@ -217,6 +222,7 @@ fn Wiring.add_arrow(edit self, arrow: DraftArrow) fails ChartError {
 
   claim if succeeds { list_their_arrows(@steps, @arrows) }
   claim if succeeds { list_their_predecessors(@steps, @arrows, 0) }
+  claim if succeeds { list_their_timers(@steps, 0) }
 
   from = @index_of(arrow.from)
   to = @index_of(arrow.to)
@@ -230,7 +236,7 @@ fn Wiring.add_arrow(edit self, arrow: DraftArrow) fails ChartError {
 fn Wiring.attach(edit self, index: StepIndex, kind: Kind) fails ChartError {
   proved require index < @steps.size and @steps[index].kind == kind
   proved require are_indexed(@steps, @indexes), list_their_arrows(@steps, @arrows)
-  proved require list_their_predecessors(@steps, @arrows, index)
+  proved require list_their_predecessors(@steps, @arrows, index), list_their_timers(@steps, index)
   claim if succeeds {
     are_same_steps(@steps, old @steps)
       and identical(@indexes, old @indexes)
@@ -239,6 +245,7 @@ fn Wiring.attach(edit self, index: StepIndex, kind: Kind) fails ChartError {
 
   claim if succeeds { list_their_arrows(@steps, @arrows) }
   claim if succeeds { list_their_predecessors(@steps, @arrows, index + 1) }
+  claim if succeeds { list_their_timers(@steps, index + 1) }
 
   match kind {
     :timer(after) => @steps[index].timers.push(StepTimer { step: index, after })

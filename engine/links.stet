@@ -70,6 +70,27 @@ pub spec fn Layout.is_merge(self, step: Int) -> Bool {
     }
 }
 
+pub spec fn Layout.step_named(self, name: Str) -> StepIndex? {
+  claim every index, step in @steps { (result == index) == (step.name == name) }
+
+  @indexes.get(name)
+}
+
+// How long the timer with this name runs, if it's set when a token comes to rest at `host`.
+pub spec fn Layout.timer_at(self, host: Int, name: Str) -> Duration? {
+  duration_of(@steps, try @step_named(name), host)
+}
+
+// A timer step sets its own timer, and a deadline's is set by the step that it's on.
+spec fn duration_of(steps: [Step], timer: Int, host: Int) -> Duration? {
+  if not (0 <= timer < steps.size and 0 <= host < steps.size) { return none }
+  match steps[timer].kind {
+    :timer(after) if timer == host => after
+    :deadline(on, after) if on == steps[host].name => after
+    else => none
+  }
+}
+
 spec fn are_indexed(steps: [Step], indexes: Map<Text, StepIndex>) -> Bool {
   (every index, step in steps { indexes.get(step.name) == index })
     and every name, index in indexes { index < steps.size and steps[index].name == name }
@@ -107,5 +128,19 @@ spec fn list_their_predecessors(steps: [Step], arrows: [Arrow], attached: Int) -
           and (has_arrow(arrows, from, next)
             or (next < attached and is_on(step.kind, steps[from].name))))
     }
+  }
+}
+
+// Whether each step lists, once, each timer that it sets among the first `attached` steps.
+spec fn list_their_timers(steps: [Step], attached: Int) -> Bool {
+  every host, step in steps {
+    (every at, timer in step.timers {
+      timer.step < attached
+        and duration_of(steps, timer.step, host) == timer.after
+        and every earlier in 0..at { step.timers[earlier].step < timer.step }
+    })
+      and every index in 0..attached {
+        duration_of(steps, index, host) is none or any timer in step.timers { timer.step == index }
+      }
   }
 }

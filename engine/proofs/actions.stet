@@ -1,0 +1,78 @@
+// Why `between` returns just the actions that are due.
+
+part of actions
+
+spec fn token_of(action: Action) -> Id {
+  match action {
+    :begin(task) | :cancel(task) => task.id
+    :set_timer(timer) | :clear_timer(timer) => timer.id.token
+  }
+}
+
+// Whether an action is about work that this token stands for.
+spec fn is_about(action: Action, layout: Layout, id: Id, token: Token) -> Bool {
+  token_of(action) == id and match action {
+    :begin(task) | :cancel(task) => layout.is_task(token.step)
+      and layout.steps[token.step].name == task.name
+      and token.within == task.within
+    :set_timer(timer) | :clear_timer(timer) =>
+      layout.timer_at(token.step, timer.id.name) == timer.after
+  }
+}
+
+spec fn is_reported(action: Action, reported: Reported) -> Bool {
+  match action {
+    :begin(task) | :cancel(task) => reported == :task(task.id)
+    :set_timer(timer) | :clear_timer(timer) => reported == :timer(timer.id)
+  }
+}
+
+// A token is at one task, so only one action that begins it can be due, and only one that cancels
+// it.
+proof fn due_actions_account_for(
+  actions: [Action],
+  layout: Layout,
+  before: Tokens,
+  after: Tokens,
+  reported: Reported,
+) {
+  require every action: Action {
+    actions.count_of(action) == Int(is_due(action, layout, before, after, reported))
+  }
+
+  claim account_for(actions, layout, before, after, reported)
+
+  prove every action in actions { is_due(action, layout, before, after, reported) } by {
+    count_of_positive(actions, action)
+  }
+
+  prove every id: Id {
+    times_begun(actions, id) == Int(is_open(layout, after, id) and not before.by_id.has(id))
+  } by {
+    if after.by_id.get(id) is some(token) and layout.is_task(token.step) {
+      begun: Action = :begin(Task { id, name: layout.steps[token.step].name, within: token.within })
+      count_same(
+        actions,
+        action => action is :begin(task) and task.id == id,
+        action => action == begun,
+      )
+      prove times_begun(actions, id) == actions.count_of(begun)
+    }
+  }
+
+  prove every id: Id {
+    times_canceled(actions, id)
+      == Int(is_open(layout, before, id) and not after.by_id.has(id) and reported != :task(id))
+  } by {
+    if before.by_id.get(id) is some(token) and layout.is_task(token.step) {
+      canceled: Action =
+        :cancel(Task { id, name: layout.steps[token.step].name, within: token.within })
+      count_same(
+        actions,
+        action => action is :cancel(task) and task.id == id,
+        action => action == canceled,
+      )
+      prove times_canceled(actions, id) == actions.count_of(canceled)
+    }
+  }
+}
