@@ -46,12 +46,15 @@ pub type Layout {
   pub readonly steps: List<Step>,
   pub readonly arrows: List<Arrow>,
   indexes: Map<Text, StepIndex>,
-  starts: Map<StepIndex?, StepIndex> = Map(),
+  starts: Map<StepIndex?, StepIndex>,
 }
   claim are_indexed(@steps, @indexes)
   claim list_their_arrows(@steps, @arrows)
   claim list_their_predecessors(@steps, @arrows, @steps.size)
   claim list_their_timers(@steps, @steps.size)
+  claim stay_inside(@steps)
+  claim have_starts(@steps, @starts)
+  claim every step in @steps { has_its_arrows(step) }
 
 // A Layout whose steps are still being linked.
 type Wiring { steps: List<Step>, arrows: List<Arrow> = [], indexes: Map<Text, StepIndex> }
@@ -103,6 +106,7 @@ pub fn Layout.new(draft: Draft) -> Layout fails ChartError {
     invariant list_their_arrows(wiring.steps, wiring.arrows)
     invariant list_their_predecessors(wiring.steps, wiring.arrows, 0)
     invariant list_their_timers(wiring.steps, 0)
+    invariant stay_inside(wiring.steps)
 
     wiring.add_arrow(arrow)
   }
@@ -114,18 +118,21 @@ pub fn Layout.new(draft: Draft) -> Layout fails ChartError {
     invariant list_their_arrows(wiring.steps, wiring.arrows)
     invariant list_their_predecessors(wiring.steps, wiring.arrows, index)
     invariant list_their_timers(wiring.steps, index)
+    invariant stay_inside(wiring.steps)
 
     wiring.attach(index, step.kind)
   }
 
   Wiring { steps, arrows, indexes } = take wiring
-  var layout = Layout { steps, arrows, indexes }
-  layout.find_starts()
-  for step in layout.steps {
+  starts = find_starts(steps)
+  for done, step in steps {
+    invariant every earlier in 0..done { has_its_arrows(steps[earlier]) }
+
     check_arrows(step)
-    layout.check_guards(step)
+    check_guards(step, steps, arrows)
   }
 
+  layout = Layout { steps, arrows, indexes, starts }
   layout.check_reachable()
   layout
 }
@@ -153,7 +160,13 @@ pub spec fn Layout.is_task(self, step: StepIndex) -> Bool {
 }
 
 // The start of a subprocess, or of the whole chart.
-pub fn Layout.start_of(self, subprocess: StepIndex?) -> StepIndex { @starts[subprocess] }
+pub fn Layout.start_of(self, subprocess: StepIndex?) -> StepIndex {
+  proved require subprocess is not some(step) or @is_subprocess(step)
+  claim never panics
+  claim @is_start_of(result, subprocess)
+
+  @starts[subprocess]
+}
 
 pub fn Layout.source_name(self, arrow: ArrowIndex) -> Text { @steps[@arrows[arrow].from].name }
 
@@ -220,6 +233,7 @@ fn Wiring.add_arrow(edit self, arrow: DraftArrow) fails ChartError {
       and is_arrow(@steps, added, arrow)
   }
 
+  claim if succeeds and stay_inside(old @steps) { stay_inside(@steps) }
   claim if succeeds { list_their_arrows(@steps, @arrows) }
   claim if succeeds { list_their_predecessors(@steps, @arrows, 0) }
   claim if succeeds { list_their_timers(@steps, 0) }
@@ -243,6 +257,7 @@ fn Wiring.attach(edit self, index: StepIndex, kind: Kind) fails ChartError {
       and @arrows == old @arrows
   }
 
+  claim if succeeds and stay_inside(old @steps) { stay_inside(@steps) }
   claim if succeeds { list_their_arrows(@steps, @arrows) }
   claim if succeeds { list_their_predecessors(@steps, @arrows, index + 1) }
   claim if succeeds { list_their_timers(@steps, index + 1) }
@@ -273,19 +288,34 @@ fn Wiring.link(edit self, from: StepIndex, to: StepIndex) fails ChartError {
   @steps[to].predecessors.push(from)
 }
 
-fn Layout.find_starts(edit self) fails ChartError {
-  for index, step in @steps {
+fn find_starts(steps: [Step]) -> Map<StepIndex?, StepIndex> fails ChartError {
+  claim if succeeds { have_starts(steps, result) }
+
+  var starts = Map<StepIndex?, StepIndex>()
+  for index, step in steps {
+    invariant every inside, start in starts {
+      start < index and steps[start].kind is :start and steps[start].inside == inside
+    }
+
+    invariant every earlier in 0..index {
+      steps[earlier].kind is not :start or starts.get(steps[earlier].inside) == earlier
+    }
+
     if step.kind is not :start { continue }
-    if @starts.put(step.inside, index) is not none { fail :second_start(step.name) }
+    if starts.put(step.inside, index) is not none { fail :second_start(step.name) }
   }
 
-  if not @starts.has(none) { fail :no_start(none) }
-  for index, step in @steps {
-    if step.kind is :subprocess and not @starts.has(index) { fail :no_start(step.name) }
+  if not starts.has(none) { fail :no_start(none) }
+  for index, step in steps {
+    if step.kind is :subprocess and not starts.has(index) { fail :no_start(step.name) }
   }
+
+  starts
 }
 
 fn check_arrows(step: Step) fails ChartError {
+  claim succeeds == has_its_arrows(step)
+
   if not step.kind.takes_arrows() and not step.inputs.is_empty() {
     fail :takes_no_arrows(step.name)
   }
@@ -302,8 +332,8 @@ fn check_arrows(step: Step) fails ChartError {
   if step.outputs.size > 1 and not step.kind.is_gateway() { fail :several_outputs(step.name) }
 }
 
-fn Layout.check_guards(self, step: Step) fails ChartError {
-  arrows = step.outputs.map(arrow => @arrows[arrow])
+fn check_guards(step: Step, steps: [Step], all_arrows: [Arrow]) fails ChartError {
+  arrows = step.outputs.map(arrow => all_arrows[arrow])
   if step.kind is not (:exclusive | :inclusive) {
     if arrows.any(arrow => arrow.guard is not :always) { fail :not_a_choice(step.name) }
     return
@@ -318,7 +348,7 @@ fn Layout.check_guards(self, step: Step) fails ChartError {
       step.kind is :exclusive and first_always is some(always) and always < at
     }
 
-    if is_shadowed { fail :never_taken(step.name, @steps[arrow.to].name) }
+    if is_shadowed { fail :never_taken(step.name, steps[arrow.to].name) }
   }
 }
 

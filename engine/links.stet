@@ -70,6 +70,11 @@ pub spec fn Layout.is_merge(self, step: Int) -> Bool {
     }
 }
 
+// Whether `step` is the start of a subprocess, or of the whole chart.
+pub spec fn Layout.is_start_of(self, step: StepIndex, subprocess: StepIndex?) -> Bool {
+  step < @steps.size and @steps[step].kind is :start and @steps[step].inside == subprocess
+}
+
 pub spec fn Layout.step_named(self, name: Str) -> StepIndex? {
   claim every index, step in @steps { (result == index) == (step.name == name) }
 
@@ -142,5 +147,34 @@ spec fn list_their_timers(steps: [Step], attached: Int) -> Bool {
       and every index in 0..attached {
         duration_of(steps, index, host) is none or any timer in step.timers { timer.step == index }
       }
+  }
+}
+
+// Whether no arrow, interruption or deadline crosses the edge of a subprocess.
+spec fn stay_inside(steps: [Step]) -> Bool {
+  every step in steps {
+    every from in step.predecessors { from < steps.size and steps[from].inside == step.inside }
+  }
+}
+
+// Whether the chart and each subprocess have exactly one start, which `starts` gives.
+spec fn have_starts(steps: [Step], starts: Map<StepIndex?, StepIndex>) -> Bool {
+  starts.has(none)
+    and (every inside, start in starts {
+      start < steps.size and steps[start].kind is :start and steps[start].inside == inside
+    })
+    and every index, step in steps {
+      (step.kind is not :start or starts.get(step.inside) == index)
+        and (step.kind is not :subprocess or starts.has(index))
+    }
+}
+
+// Whether a step has as many arrows as its kind allows. Only an end has no way out.
+spec fn has_its_arrows(step: Step) -> Bool {
+  match step.kind {
+    :end => step.outputs.size == 0
+    :exclusive | :parallel | :inclusive => step.outputs.size >= 1
+    :task | :timer(_) | :subprocess => step.outputs.size == 1
+    :start | :interruption(_) | :deadline(_, _) => step.outputs.size == 1 and step.inputs.size == 0
   }
 }
