@@ -60,6 +60,10 @@ pub spec fn Layout.enters(self, arrow: Int, step: Int) -> Bool {
   0 <= arrow < @arrows.size and @arrows[arrow].to == step
 }
 
+pub spec fn Layout.leaves(self, arrow: Int, step: Int) -> Bool {
+  0 <= arrow < @arrows.size and @arrows[arrow].from == step
+}
+
 // Whether tokens wait for each other at `step`: it's a parallel or inclusive gateway that two
 // arrows lead to.
 pub spec fn Layout.is_merge(self, step: Int) -> Bool {

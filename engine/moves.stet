@@ -1,6 +1,8 @@
 // Moves tokens along the arrows until each one has to wait.
 
-import ./layout { ArrowIndex, Layout, Step, StepIndex }
+part legal, proofs/moves
+
+import ./layout { ArrowIndex, Layout, StepIndex, is_ascending }
 import ./merges
 import ./refusal { Refusal }
 import ./tokens { Id, Token, Tokens }
@@ -72,24 +74,75 @@ pub fn advance(
   claim is_safe_change(layout, old tokens, tokens)
   claim if succeeds and leaving.size > 0 { is_settled(layout, tokens) }
 
+  claim if succeeds and leaving.size > 0 {
+    any last: Scene {
+      leads_to(layout, Scene { resting: old tokens, leaving }, last, holds)
+        and last.is_still()
+        and identical(last.resting, tokens)
+    }
+  }
+
+  spec first = Scene { resting: tokens, leaving }
+  spec var scene = first
+  proof no_moves(layout, first, holds)
+
   var traffic = Traffic {}
-  for token in leaving { traffic.leaving.push_back(token) }
+  for done, token in leaving {
+    invariant traffic.leaving.items() == leaving[..done]
+
+    traffic.leaving.push_back(token)
+  }
+
   while traffic.leaving.pop_front() is some(token) {
     // Each arrival and each release is a safe change, and so all of them together are too.
     invariant is_safe_change(layout, old tokens, tokens)
     invariant leaving.size == 0 or traffic.leaving.size > 0 or is_settled(layout, tokens)
+    invariant leads_to(layout, first, scene, holds)
+    invariant identical(scene.resting, tokens)
+      and scene.leaving == traffic.leaving.items()
+      and scene.crossing.size == 0
 
     step = layout.steps[token.step]
     traffic.passes.increment(token.step)
     if traffic.passes[token.step] > max_passes { fail :too_many_passes(step.name, max_passes) }
 
-    arrows = arrows_to_take(layout, step, holds)
+    arrows = arrows_to_take(layout, token.step, holds)
     if arrows.is_empty() { fail :no_arrow_applies(step.name) }
-    for arrow in arrows {
-      arrive(layout, edit tokens, edit traffic, arrow, token.within)
+    spec departed = Scene {
+      resting: tokens,
+      leaving: traffic.leaving.items(),
+      crossing: arrows,
+      within: token.within,
+      passed: scene.passed + [token.step],
     }
 
-    if traffic.leaving.is_empty() { release(layout, edit tokens, edit traffic) }
+    proof one_more_move(layout, first, scene, departed, holds)
+    spec scene = departed
+
+    for done, arrow in arrows {
+      invariant is_safe_change(layout, old tokens, tokens)
+      invariant leads_to(layout, first, scene, holds)
+      invariant identical(scene.resting, tokens) and scene.leaving == traffic.leaving.items()
+      invariant scene.crossing == arrows[done..] and scene.within == token.within
+
+      arrive(layout, edit tokens, edit traffic, arrow, token.within)
+      spec arrived = Scene {
+        ..scene,
+        resting: tokens,
+        leaving: traffic.leaving.items(),
+        crossing: arrows[done + 1..],
+      }
+
+      proof one_more_move(layout, first, scene, arrived, holds)
+      spec scene = arrived
+    }
+
+    if traffic.leaving.is_empty() {
+      release(layout, edit tokens, edit traffic)
+      spec released = Scene { ..scene, resting: tokens, leaving: traffic.leaving.items() }
+      proof if not released.is_still() { one_more_move(layout, first, scene, released, holds) }
+      spec scene = if released.is_still() { scene } else { released }
+    }
   }
 }
 
@@ -127,22 +180,35 @@ fn put_to_rest(layout: Layout, edit tokens: Tokens, token: Token) -> ignorable I
   require can_rest(layout, tokens, token)
   proved require is_sound(layout, tokens)
   claim is_safe_change(layout, old tokens, tokens)
+  claim tokens.adds_to(old tokens, token) and Int(result) == old tokens.next_id
 
   tokens.add(token)
 }
 
-fn arrows_to_take(layout: Layout, step: Step, holds: fn(ArrowIndex) -> Bool) -> List<ArrowIndex> {
+fn arrows_to_take(
+  layout: Layout,
+  from: StepIndex,
+  holds: fn(ArrowIndex) -> Bool,
+) -> List<ArrowIndex> {
+  claim are_taken(layout, from, result, holds)
+
+  step = layout.steps[from]
   if step.kind is :parallel { return step.outputs }
 
   var taken = List<ArrowIndex>()
-  for arrow in step.outputs {
-    applies = match layout.arrows[arrow].guard {
+  for done, arrow in step.outputs {
+    invariant is_ascending(taken) and (step.kind is not :exclusive or taken.is_empty())
+    invariant every other: ArrowIndex {
+      taken.has(other) == (step.outputs[..done].has(other) and applies(layout, from, other, holds))
+    }
+
+    is_open = match layout.arrows[arrow].guard {
       :always => true
       :conditional => holds(arrow)
       :otherwise => false
     }
 
-    if not applies { continue }
+    if not is_open { continue }
     taken.push(arrow)
     if step.kind is :exclusive { break }
   }
@@ -160,6 +226,13 @@ fn arrive(
 ) {
   proved require is_sound(layout, tokens)
   claim is_safe_change(layout, old tokens, tokens)
+  claim arrives(
+    layout,
+    arrow,
+    within,
+    Scene { resting: old tokens, leaving: (old traffic).leaving.items() },
+    Scene { resting: tokens, leaving: traffic.leaving.items() },
+  )
 
   token = Token { step: layout.arrows[arrow].to, within }
   step = layout.steps[token.step]
@@ -181,16 +254,22 @@ fn arrive(
 // Sets tokens moving that no longer have to wait. It's called only when all the others are at rest,
 // so that a merge sees every token, and every choice that can be made has been.
 fn release(layout: Layout, edit tokens: Tokens, edit traffic: Traffic) {
-  proved require is_sound(layout, tokens)
+  proved require is_sound(layout, tokens) and traffic.leaving.is_empty()
   claim is_safe_change(layout, old tokens, tokens)
-  claim traffic.leaving.size > 0 or is_settled(layout, tokens)
+  claim if traffic.leaving.is_empty() {
+    identical(tokens, old tokens) and is_settled(layout, tokens)
+  } else {
+    stops_waiting(layout, old tokens, tokens, traffic.leaving.items())
+  }
 
   finished = finished_runs(layout, tokens)
   if not finished.is_empty() {
     for run in finished { traffic.leaving.push_back(tokens.by_id[run]) }
     use_up(layout, edit tokens, finished)
   } else if merges.next_ready(layout, tokens) is some(merge) {
-    use_up(layout, edit tokens, merge.filled.values())
+    joined = merge.filled.values()
+    proof joins_the_filled(tokens, merge, joined)
+    use_up(layout, edit tokens, joined)
     traffic.leaving.push_back(Token { step: merge.step, within: merge.within })
   }
 }
@@ -204,19 +283,21 @@ fn use_up(layout: Layout, edit tokens: Tokens, ids: [Id]) {
       and (not layout.is_subprocess(token.step) or not is_occupied(tokens, id))
   }
 
-  claim is_safe_change(layout, old tokens, tokens)
+  claim is_safe_change(layout, old tokens, tokens) and tokens.next_id == old tokens.next_id
+  claim every id: Id {
+    tokens.by_id.get(id) == if ids.has(id) { none } else { (old tokens).by_id.get(id) }
+  }
 
   tokens.remove(Set.of(ids))
 }
 
 // The runs of subprocesses in which no tokens remain.
 fn finished_runs(layout: Layout, tokens: Tokens) -> List<Id> {
-  claim every id: Id {
-    result.has(id)
-      == (tokens.by_id.get(id) is some(token)
-        and layout.is_subprocess(token.step)
-        and not is_occupied(tokens, id))
-  }
+  claim every id: Id { result.has(id) == is_finished(layout, tokens, id) }
+  claim result
+    == tokens.by_id.entry_list()
+      .filter(entry => is_finished(layout, tokens, entry.key))
+      .map(entry => entry.key)
 
   occupied = Set.of(tokens.by_id.filter_map((_, token) => token.within))
   tokens.by_id.filter_map((id, token) => {

@@ -81,6 +81,13 @@ pub spec fn Tokens.is_pruned_from(self, whole: Tokens) -> Bool {
   }
 }
 
+// Whether these are the tokens of `earlier`, and `token` under the next id.
+pub spec fn Tokens.adds_to(self, earlier: Tokens, token: Token) -> Bool {
+  @next_id == earlier.next_id + 1 and every id: Id {
+    @by_id.get(id) == if Int(id) == earlier.next_id { token } else { earlier.by_id.get(id) }
+  }
+}
+
 pub fn Tokens.new() -> Tokens { Tokens { by_id: Map(), next_id: 1 } }
 
 // Rebuilds saved tokens, or returns none if calls of `add` couldn't have made them.

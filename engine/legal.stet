@@ -1,0 +1,187 @@
+// The moves that tokens may make, one at a time. None of this is compiled, and it shares no code
+// with the functions that make the moves.
+
+part of moves
+
+// Where all the tokens are at one moment of a report.
+pub spec data Scene {
+  resting: Tokens,
+  leaving: List<Token>,             // These leave their steps in turn.
+  crossing: List<ArrowIndex> = [],  // A token is on each of these arrows,
+  within: Id? = none,               // in this run.
+  passed: List<StepIndex> = [],     // The steps that tokens have left so far.
+}
+
+pub spec fn Scene.is_still(self) -> Bool { @leaving.size == 0 and @crossing.size == 0 }
+
+// Whether some number of legal moves lead from `first` to `last`.
+pub spec fn leads_to(
+  layout: Layout,
+  first: Scene,
+  last: Scene,
+  holds: fn(ArrowIndex) -> Bool,
+) -> Bool {
+  opaque
+
+  any story: Story { story.goes(layout, first, last, holds) }
+}
+
+spec data Story { scenes: List<Scene> }
+
+spec fn Story.goes(
+  self,
+  layout: Layout,
+  first: Scene,
+  last: Scene,
+  holds: fn(ArrowIndex) -> Bool,
+) -> Bool {
+  @scenes.size > 0
+    and identical(@scenes[0], first)
+    and identical(@scenes[@scenes.size - 1], last)
+    and every at in 1..@scenes.size { is_move(layout, @scenes[at - 1], @scenes[at], holds) }
+}
+
+// In any scene there's at most one thing to do. A token only stops waiting when no other is
+// moving, so that a merge's rule sees them all.
+spec fn is_move(
+  layout: Layout,
+  before: Scene,
+  after: Scene,
+  holds: fn(ArrowIndex) -> Bool,
+) -> Bool {
+  opaque
+
+  if before.crossing.size > 0 {
+    arrives(layout, before.crossing[0], before.within, before, after)
+      and after.crossing == before.crossing[1..]
+      and after.within == before.within
+      and after.passed == before.passed
+  } else if before.leaving.size > 0 {
+    token = before.leaving[0]
+    are_taken(layout, token.step, after.crossing, holds)
+      and after.crossing.size > 0
+      and after.within == token.within
+      and after.leaving == before.leaving[1..]
+      and identical(after.resting, before.resting)
+      and after.passed == before.passed + [token.step]
+  } else {
+    stops_waiting(layout, before.resting, after.resting, after.leaving)
+      and after.crossing.size == 0
+      and after.passed == before.passed
+  }
+}
+
+// Whether these are the arrows that a token takes from `step`, each once and in the chart's order.
+spec fn are_taken(
+  layout: Layout,
+  step: StepIndex,
+  arrows: [ArrowIndex],
+  holds: fn(ArrowIndex) -> Bool,
+) -> Bool {
+  opaque
+
+  is_ascending(arrows)
+    and every arrow: ArrowIndex { arrows.has(arrow) == is_taken(layout, step, arrow, holds) }
+}
+
+spec fn is_taken(
+  layout: Layout,
+  step: StepIndex,
+  arrow: ArrowIndex,
+  holds: fn(ArrowIndex) -> Bool,
+) -> Bool {
+  if not layout.leaves(arrow, step) or step >= layout.steps.size { return false }
+  if layout.steps[step].kind is :parallel { return true }
+  if layout.arrows[arrow].guard is :otherwise {
+    return not any other in 0..layout.arrows.size { applies(layout, step, other, holds) }
+  }
+
+  applies(layout, step, arrow, holds)
+    and (layout.steps[step].kind is not :exclusive
+      or not any earlier in 0..arrow { applies(layout, step, earlier, holds) })
+}
+
+spec fn applies(
+  layout: Layout,
+  step: StepIndex,
+  arrow: ArrowIndex,
+  holds: fn(ArrowIndex) -> Bool,
+) -> Bool {
+  layout.leaves(arrow, step) and match layout.arrows[arrow].guard {
+    :always => true
+    :conditional => holds(arrow)
+    :otherwise => false
+  }
+}
+
+// What a token does at the far end of `arrow`. Only an end removes it, and the others stay put.
+spec fn arrives(
+  layout: Layout,
+  arrow: ArrowIndex,
+  within: Id?,
+  before: Scene,
+  after: Scene,
+) -> Bool {
+  step = layout.arrows.get(arrow)?.to else return false
+  kind = layout.steps.get(step)?.kind else return false
+  if layout.is_merge(step) {
+    return after.resting.adds_to(before.resting, Token { step, within, input: arrow })
+      and after.leaving == before.leaving
+  }
+
+  token = Token { step, within }
+  match kind {
+    :task | :timer(_) =>
+      after.resting.adds_to(before.resting, token) and after.leaving == before.leaving
+    :exclusive | :parallel | :inclusive =>
+      identical(after.resting, before.resting) and after.leaving == before.leaving + [token]
+    :subprocess => after.resting.adds_to(before.resting, token)
+      and after.leaving.last() is some(first)
+      and after.leaving == before.leaving + [first]
+      and layout.is_start_of(first.step, step)
+      and first.within == Id(before.resting.next_id)
+      and first.input is none
+    :end => identical(after.resting, before.resting) and after.leaving == before.leaving
+    :start | :interruption(_) | :deadline(_, _) => false
+  }
+}
+
+// Runs with no tokens left in them end first. If there are none, the next merge proceeds.
+spec fn stops_waiting(layout: Layout, before: Tokens, after: Tokens, leaving: [Token]) -> Bool {
+  opaque
+
+  after.next_id == before.next_id
+    and if any id, _ in before.by_id { is_finished(layout, before, id) } {
+      leaving
+          == before.by_id.entry_list()
+            .filter(entry => is_finished(layout, before, entry.key))
+            .map(entry => entry.value)
+        and every id: Id {
+          after.by_id.get(id)
+            == if is_finished(layout, before, id) { none } else { before.by_id.get(id) }
+        }
+    } else {
+      leaving.size == 1
+        and leaving[0].input is none
+        and merges.is_next(layout, before, leaving[0].step, leaving[0].within)
+        and every id: Id {
+          after.by_id.get(id)
+            == if is_joined(before, leaving[0], id) { none } else { before.by_id.get(id) }
+        }
+    }
+}
+
+spec fn is_finished(layout: Layout, tokens: Tokens, id: Id) -> Bool {
+  tokens.by_id.get(id) is some(token)
+    and layout.is_subprocess(token.step)
+    and not is_occupied(tokens, id)
+}
+
+// Whether a token is the oldest on one of the inputs of the merge that `merged` leaves.
+spec fn is_joined(tokens: Tokens, merged: Token, id: Id) -> Bool {
+  tokens.by_id.get(id) is some(token)
+    and token.step == merged.step
+    and token.within == merged.within
+    and token.input is not none
+    and not any older, other in tokens.by_id { Int(older) < Int(id) and other == token }
+}
