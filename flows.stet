@@ -57,6 +57,18 @@ pub fn Flow.start(self, data: Data) -> (Process<Data>, List<Action>) fails Refus
     actions.are_due(result.1, @layout, Tokens.new(), result.0.tokens, :nothing)
   }
 
+  claim if succeeds {
+    any first: moves.Scene {
+      @starts_with(first) and @comes_to_rest(first, data, result.0.tokens)
+    }
+  }
+
+  claim if fails why {
+    any first: moves.Scene { @starts_with(first) and @gets_blocked(first, data, why) }
+  }
+
+  claim if succeeds { identical(result.0.flow, self) and not result.0.is_canceled }
+
   var process = Process { flow: self, tokens: Tokens.new() }
   first_actions =
     process.advance(Tokens.new(), [Token { step: @layout.start_of(none), within: none }], data)
@@ -74,11 +86,28 @@ pub fn Process.complete(edit self, id: Id, data: Data) -> List<Action> fails Ref
     every other: Id { actions.times_canceled(result, other) == 0 }
   }
 
+  claim if succeeds {
+    (old self).moves_on([id], (old @tokens).by_id.get(id)?.step, data, @tokens)
+  }
+
+  claim if fails why {
+    if @is_open(id) {
+      @is_blocked([id], @tokens.by_id.get(id)?.step, data, why)
+    } else {
+      why == :no_such_task(id)
+    }
+  }
+
   token = @tokens.by_id.get(id) else fail :no_such_task(id)
   if @flow.layout.steps[token.step].kind is not :task { fail :no_such_task(id) }
 
   var remaining = copy @tokens
   remaining.remove(Set.of([id]))
+  prove every other: Id { @tokens.is_inside(other, id) == (other == id) } by {
+    moves.only_runs_hold_tokens(@flow.layout, @tokens, other, id)
+  }
+
+  prove @sets_off([id], token.step, moves.Scene { resting: remaining, leaving: [token] })
   @advance(remaining, [token], data, :task(id))
 }
 
@@ -96,9 +125,21 @@ pub fn Process.fire(edit self, id: TimerId, data: Data) -> List<Action> fails Re
     }
   }
 
+  claim if succeeds {
+    (old self).moves_on([id.token], @flow.layout.step_named(id.name), data, @tokens)
+  }
+
+  claim if fails why {
+    if @is_set(id) {
+      @is_blocked([id.token], @flow.layout.step_named(id.name), data, why)
+    } else {
+      why == :no_such_timer(id)
+    }
+  }
+
   token = @tokens.by_id.get(id.token) else fail :no_such_timer(id)
   step = @flow.layout.find_timer(token.step, id.name) else fail :no_such_timer(id)
-  @divert(Set.of([id.token]), step, data, :timer(id))
+  @divert([id.token], step, data, :timer(id))
 }
 
 // Reports an interruption, which stops every run of the step that it's on. It's refused if there
@@ -107,6 +148,8 @@ pub fn Process.interrupt(edit self, name: Str, data: Data) -> List<Action> fails
   claim if fails { identical(self, old self) }
   claim if succeeds { @follows(old self, result, :nothing) }
   claim if succeeds { (old self).cancels_interrupted(result, name, none) }
+  claim if succeeds { (old self).interrupts(name, none, data, @tokens) }
+  claim if fails why { @refuses_to_interrupt(name, none, data, why) }
 
   @interrupt_runs(name, none, data)
 }
@@ -118,6 +161,8 @@ pub fn Process.interrupt_at(edit self, id: Id, name: Str, data: Data) -> List<Ac
   claim if fails { identical(self, old self) }
   claim if succeeds { @follows(old self, result, :nothing) }
   claim if succeeds { (old self).cancels_interrupted(result, name, id) }
+  claim if succeeds { (old self).interrupts(name, id, data, @tokens) }
+  claim if fails why { @refuses_to_interrupt(name, id, data, why) }
 
   @interrupt_runs(name, id, data)
 }
@@ -176,6 +221,8 @@ fn Process.interrupt_runs(edit self, name: Str, around: Id?, data: Data) -> List
   claim if fails { identical(self, old self) }
   claim if succeeds { @follows(old self, result, :nothing) }
   claim if succeeds { (old self).cancels_interrupted(result, name, around) }
+  claim if succeeds { (old self).interrupts(name, around, data, @tokens) }
+  claim if fails why { @refuses_to_interrupt(name, around, data, why) }
 
   (way_out, host) = @flow.layout.find_interruption(name) else fail :no_such_interruption(name)
   runs = @tokens.at_step(host, around)
@@ -185,13 +232,14 @@ fn Process.interrupt_runs(edit self, name: Str, around: Id?, data: Data) -> List
     @is_interrupted(id, name, around) == runs.any(run => @tokens.is_inside(id, run))
   }
 
+  prove runs == @interrupted_runs(name, around)
   @divert(runs, way_out, data, :nothing)
 }
 
 // Stops these tokens and everything inside them, and sends them on from the step `way_out`.
 fn Process.divert(
   edit self,
-  ids: Set<Id>,
+  ids: [Id],
   way_out: layout.StepIndex,
   data: Data,
   reported: actions.Reported,
@@ -215,11 +263,15 @@ fn Process.divert(
     }
   }
 
+  claim if succeeds { (old self).moves_on(ids, way_out, data, @tokens) }
+  claim if fails why { @is_blocked(ids, way_out, data, why) }
+
   leaving = ids.map(id => Token { step: way_out, within: @tokens.by_id[id].within })
-  remaining = @tokens.without_subtrees(ids)
+  remaining = @tokens.without_subtrees(Set.of(ids))
 
   // No token is left without its run, since whatever was inside a stopped token has gone too.
   proof moves.removal_is_sound(@flow.layout, @tokens, remaining)
+  prove @sets_off(ids, way_out, moves.Scene { resting: remaining, leaving })
   @advance(remaining, leaving, data, reported)
 }
 
@@ -241,6 +293,13 @@ fn Process.advance(
   }
 
   claim identical(@flow, old @flow)
+  claim if succeeds {
+    @flow.comes_to_rest(moves.Scene { resting: remaining, leaving }, data, @tokens)
+  }
+
+  claim if fails why {
+    @flow.gets_blocked(moves.Scene { resting: remaining, leaving }, data, why)
+  }
 
   var next = remaining
   moves.advance(
@@ -255,7 +314,8 @@ fn Process.advance(
   changes
 }
 
-fn Flow.holds(self, arrow: layout.ArrowIndex, data: Data) -> Bool {
-  condition = @conditions[arrow] else panic("a conditional arrow has a condition")
+// Whether an arrow's condition is true of `data`, or none if it has no condition.
+fn Flow.holds(self, arrow: layout.ArrowIndex, data: Data) -> Bool? {
+  condition = try @conditions[arrow]
   condition.holds(data)
 }

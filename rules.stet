@@ -70,3 +70,108 @@ spec fn Process.is_same_as(self, other: Process<Data>) -> Bool {
     and @tokens.is_same_as(other.tokens)
     and @is_canceled == other.is_canceled
 }
+
+// Whether the tokens become `after` when those in `stopped` leave by the step `way_out`, and
+// everything then moves on by legal moves.
+spec fn Process.moves_on(
+  self,
+  stopped: [Id],
+  way_out: layout.StepIndex?,
+  data: Data,
+  after: Tokens,
+) -> Bool {
+  any first: moves.Scene {
+    @sets_off(stopped, way_out, first) and @flow.comes_to_rest(first, data, after)
+  }
+}
+
+// Whether those moves would instead bring a token to a step that it can't leave.
+spec fn Process.is_blocked(
+  self,
+  stopped: [Id],
+  way_out: layout.StepIndex?,
+  data: Data,
+  refusal: Refusal,
+) -> Bool {
+  any first: moves.Scene {
+    @sets_off(stopped, way_out, first) and @flow.gets_blocked(first, data, refusal)
+  }
+}
+
+// Whether `first` has a token leaving `way_out` for each of `stopped`, has nothing that was inside
+// them, and has every other token where it was.
+spec fn Process.sets_off(
+  self,
+  stopped: [Id],
+  way_out: layout.StepIndex?,
+  first: moves.Scene,
+) -> Bool {
+  first.crossing.size == 0
+    and first.passed.size == 0
+    and first.resting.next_id == @tokens.next_id
+    and first.leaving.size == stopped.size
+    and (every at, token in first.leaving {
+      token.step == way_out
+        and @tokens.by_id.get(stopped[at]) is some(was)
+        and token.within == was.within
+    })
+    and every id: Id {
+      first.resting.by_id.get(id)
+        == if stopped.any(root => @tokens.is_inside(id, root)) {
+          none
+        } else {
+          @tokens.by_id.get(id)
+        }
+    }
+}
+
+// The runs that an interruption applies to, oldest first.
+spec fn Process.interrupted_runs(self, name: Str, around: Id?) -> [Id] {
+  @tokens.by_id.keys().filter(
+    run => @tokens.by_id.get(run) is some(token)
+      and @flow.layout.interrupts(name, token.step)
+      and (around is not some(inner) or @tokens.is_inside(inner, run))
+  )
+}
+
+spec fn Process.interrupts(self, name: Str, around: Id?, data: Data, after: Tokens) -> Bool {
+  runs = @interrupted_runs(name, around)
+  runs.size > 0 and @moves_on(runs, @flow.layout.step_named(name), data, after)
+}
+
+spec fn Process.refuses_to_interrupt(
+  self,
+  name: Str,
+  around: Id?,
+  data: Data,
+  refusal: Refusal,
+) -> Bool {
+  runs = @interrupted_runs(name, around)
+  if runs.size > 0 {
+    return @is_blocked(runs, @flow.layout.step_named(name), data, refusal)
+  }
+
+  if @flow.layout.has_interruption(name) {
+    refusal is :nothing_to_interrupt(named) and named == name
+  } else {
+    refusal is :no_such_interruption(named) and named == name
+  }
+}
+
+// Whether `first` has just one token, which is leaving the chart's start.
+spec fn Flow.starts_with(self, first: moves.Scene) -> Bool {
+  first.resting.by_id.is_empty()
+    and first.crossing.size == 0
+    and first.passed.size == 0
+    and first.leaving.size == 1
+    and @layout.is_start_of(first.leaving[0].step, none)
+    and first.leaving[0].within is none
+}
+
+spec fn Flow.comes_to_rest(self, first: moves.Scene, data: Data, tokens: Tokens) -> Bool {
+  moves.comes_to_rest(@layout, first, tokens, @max_passes, arrow => @holds(arrow, data))
+}
+
+spec fn Flow.gets_blocked(self, first: moves.Scene, data: Data, refusal: Refusal) -> Bool {
+  moves.gets_blocked(@layout, first, refusal, @max_passes, arrow => @holds(arrow, data))
+}

@@ -170,6 +170,10 @@ pub fn Layout.start_of(self, subprocess: StepIndex?) -> StepIndex {
 
 pub fn Layout.source_name(self, arrow: ArrowIndex) -> Text { @steps[@arrows[arrow].from].name }
 
+pub spec fn Layout.has_interruption(self, name: Str) -> Bool {
+  @step_named(name) is some(index) and @steps.get(index)?.kind is some(:interruption(_))
+}
+
 // Whether `name` is an interruption on `step`.
 pub spec fn Layout.interrupts(self, name: Str, step: StepIndex) -> Bool {
   @indexes.get(name) is some(index)
@@ -182,6 +186,9 @@ pub fn Layout.find_interruption(self, name: Str) -> (StepIndex, StepIndex)? {
   claim every step: StepIndex {
     @interrupts(name, step) == (result is some((_, host)) and host == step)
   }
+
+  claim (result is not none) == @has_interruption(name)
+  claim if result is some((way_out, _)) { way_out == @step_named(name) }
 
   index = try @indexes.get(name)
   if @steps[index].kind is :interruption(on) { (index, @indexes[on]) } else { none }

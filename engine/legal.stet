@@ -14,12 +14,63 @@ pub spec data Scene {
 
 pub spec fn Scene.is_still(self) -> Bool { @leaving.size == 0 and @crossing.size == 0 }
 
+// Whether legal moves lead from `first` until every token has to wait, which leaves `tokens`.
+pub spec fn comes_to_rest(
+  layout: Layout,
+  first: Scene,
+  tokens: Tokens,
+  max_passes: Size,
+  holds: fn(ArrowIndex) -> Bool?,
+) -> Bool {
+  opaque
+
+  is_settled(layout, tokens) and any last: Scene {
+    leads_to(layout, first, last, holds)
+      and last.is_still()
+      and identical(last.resting, tokens)
+      and every step: StepIndex { last.passed.count_of(step) <= max_passes }
+  }
+}
+
+// Whether legal moves lead from `first` to a token that can't leave its step, for this reason.
+pub spec fn gets_blocked(
+  layout: Layout,
+  first: Scene,
+  refusal: Refusal,
+  max_passes: Size,
+  holds: fn(ArrowIndex) -> Bool?,
+) -> Bool {
+  opaque
+
+  any last: Scene {
+    leads_to(layout, first, last, holds) and is_blocked(layout, last, refusal, max_passes, holds)
+  }
+}
+
+spec fn is_blocked(
+  layout: Layout,
+  scene: Scene,
+  refusal: Refusal,
+  max_passes: Size,
+  holds: fn(ArrowIndex) -> Bool?,
+) -> Bool {
+  step = scene.leaving.first()?.step else return false
+  scene.crossing.size == 0 and step < layout.steps.size and match refusal {
+    :no_arrow_applies(name) =>
+      name == layout.steps[step].name and are_taken(layout, step, [], holds)
+    :too_many_passes(name, limit) => name == layout.steps[step].name
+      and limit == max_passes
+      and scene.passed.count_of(step) == max_passes
+    else => false
+  }
+}
+
 // Whether some number of legal moves lead from `first` to `last`.
-pub spec fn leads_to(
+spec fn leads_to(
   layout: Layout,
   first: Scene,
   last: Scene,
-  holds: fn(ArrowIndex) -> Bool,
+  holds: fn(ArrowIndex) -> Bool?,
 ) -> Bool {
   opaque
 
@@ -33,7 +84,7 @@ spec fn Story.goes(
   layout: Layout,
   first: Scene,
   last: Scene,
-  holds: fn(ArrowIndex) -> Bool,
+  holds: fn(ArrowIndex) -> Bool?,
 ) -> Bool {
   @scenes.size > 0
     and identical(@scenes[0], first)
@@ -47,7 +98,7 @@ spec fn is_move(
   layout: Layout,
   before: Scene,
   after: Scene,
-  holds: fn(ArrowIndex) -> Bool,
+  holds: fn(ArrowIndex) -> Bool?,
 ) -> Bool {
   opaque
 
@@ -76,7 +127,7 @@ spec fn are_taken(
   layout: Layout,
   step: StepIndex,
   arrows: [ArrowIndex],
-  holds: fn(ArrowIndex) -> Bool,
+  holds: fn(ArrowIndex) -> Bool?,
 ) -> Bool {
   opaque
 
@@ -88,7 +139,7 @@ spec fn is_taken(
   layout: Layout,
   step: StepIndex,
   arrow: ArrowIndex,
-  holds: fn(ArrowIndex) -> Bool,
+  holds: fn(ArrowIndex) -> Bool?,
 ) -> Bool {
   if not layout.leaves(arrow, step) or step >= layout.steps.size { return false }
   if layout.steps[step].kind is :parallel { return true }
@@ -105,11 +156,11 @@ spec fn applies(
   layout: Layout,
   step: StepIndex,
   arrow: ArrowIndex,
-  holds: fn(ArrowIndex) -> Bool,
+  holds: fn(ArrowIndex) -> Bool?,
 ) -> Bool {
   layout.leaves(arrow, step) and match layout.arrows[arrow].guard {
     :always => true
-    :conditional => holds(arrow)
+    :conditional => holds(arrow) == true
     :otherwise => false
   }
 }

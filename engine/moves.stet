@@ -68,21 +68,16 @@ pub fn advance(
   edit tokens: Tokens,
   leaving: [Token],
   max_passes: Size,
-  holds: fn(ArrowIndex) -> Bool,
+  holds: fn(ArrowIndex) -> Bool?,
 ) fails Refusal {
-  proved require is_sound(layout, tokens)
+  spec first = Scene { resting: old tokens, leaving }
+
+  proved require is_sound(layout, tokens) and leaving.size > 0
   claim is_safe_change(layout, old tokens, tokens)
-  claim if succeeds and leaving.size > 0 { is_settled(layout, tokens) }
+  claim if succeeds { is_settled(layout, tokens) }
+  claim if succeeds { comes_to_rest(layout, first, tokens, max_passes, holds) }
+  claim if fails why { gets_blocked(layout, first, why, max_passes, holds) }
 
-  claim if succeeds and leaving.size > 0 {
-    any last: Scene {
-      leads_to(layout, Scene { resting: old tokens, leaving }, last, holds)
-        and last.is_still()
-        and identical(last.resting, tokens)
-    }
-  }
-
-  spec first = Scene { resting: tokens, leaving }
   spec var scene = first
   proof no_moves(layout, first, holds)
 
@@ -96,11 +91,14 @@ pub fn advance(
   while traffic.leaving.pop_front() is some(token) {
     // Each arrival and each release is a safe change, and so all of them together are too.
     invariant is_safe_change(layout, old tokens, tokens)
-    invariant leaving.size == 0 or traffic.leaving.size > 0 or is_settled(layout, tokens)
+    invariant traffic.leaving.size > 0 or is_settled(layout, tokens)
     invariant leads_to(layout, first, scene, holds)
     invariant identical(scene.resting, tokens)
       and scene.leaving == traffic.leaving.items()
       and scene.crossing.size == 0
+    invariant every index: StepIndex {
+      (traffic.passes.get(index) else 0) == scene.passed.count_of(index) <= max_passes
+    }
 
     step = layout.steps[token.step]
     traffic.passes.increment(token.step)
@@ -118,12 +116,16 @@ pub fn advance(
 
     proof one_more_move(layout, first, scene, departed, holds)
     spec scene = departed
+    spec passes = traffic.passes
 
     for done, arrow in arrows {
       invariant is_safe_change(layout, old tokens, tokens)
       invariant leads_to(layout, first, scene, holds)
       invariant identical(scene.resting, tokens) and scene.leaving == traffic.leaving.items()
-      invariant scene.crossing == arrows[done..] and scene.within == token.within
+      invariant scene.crossing == arrows[done..]
+        and scene.within == token.within
+        and scene.passed == departed.passed
+      invariant identical(traffic.passes, passes)
 
       arrive(layout, edit tokens, edit traffic, arrow, token.within)
       spec arrived = Scene {
@@ -188,7 +190,7 @@ fn put_to_rest(layout: Layout, edit tokens: Tokens, token: Token) -> ignorable I
 fn arrows_to_take(
   layout: Layout,
   from: StepIndex,
-  holds: fn(ArrowIndex) -> Bool,
+  holds: fn(ArrowIndex) -> Bool?,
 ) -> List<ArrowIndex> {
   claim are_taken(layout, from, result, holds)
 
@@ -204,7 +206,7 @@ fn arrows_to_take(
 
     is_open = match layout.arrows[arrow].guard {
       :always => true
-      :conditional => holds(arrow)
+      :conditional => holds(arrow) else panic("a conditional arrow has a condition")
       :otherwise => false
     }
 

@@ -149,20 +149,16 @@ pub fn Tokens.without_subtrees(self, roots: Set<Id>) -> Tokens {
   Tokens { by_id: @by_id.filter((id, _) => not @is_under(id, roots)), next_id: @next_id }
 }
 
-// The tokens at a step. With `around`, it's only the one that has that token inside it.
-pub fn Tokens.at_step(self, step: StepIndex, around: Id?) -> Set<Id> {
-  claim every id: Id {
-    result.has(id)
-      == (@by_id.get(id)?.step == step and (around is not some(inner) or @is_inside(inner, id)))
-  }
+// The tokens at a step, oldest first. With `around`, it's only the one that has that token inside
+// it.
+pub fn Tokens.at_step(self, step: StepIndex, around: Id?) -> List<Id> {
+  claim result == @by_id.keys().filter(
+    id => @by_id.get(id)?.step == step and (around is not some(inner) or @is_inside(inner, id))
+  )
 
-  var found = Set<Id>()
-  for id, token in @by_id {
-    if token.step != step { continue }
-    if around is not some(inner) or @is_under(inner, Set.of([id])) { found.add(id) }
-  }
-
-  found
+  @by_id.keys().filter(
+    id => @by_id[id].step == step and (around is not some(inner) or @is_under(inner, Set.of([id])))
+  )
 }
 
 // Whether a token is one of `roots`, or is inside one of them at any depth.

@@ -2,7 +2,7 @@
 
 part of moves
 
-proof fn no_moves(layout: Layout, scene: Scene, holds: fn(ArrowIndex) -> Bool) {
+proof fn no_moves(layout: Layout, scene: Scene, holds: fn(ArrowIndex) -> Bool?) {
   claim leads_to(layout, scene, scene, holds)
 
   tells_story(layout, scene, scene, Story { scenes: [scene] }, holds)
@@ -13,7 +13,7 @@ proof fn one_more_move(
   first: Scene,
   before: Scene,
   after: Scene,
-  holds: fn(ArrowIndex) -> Bool,
+  holds: fn(ArrowIndex) -> Bool?,
 ) {
   require leads_to(layout, first, before, holds), is_move(layout, before, after, holds)
   claim leads_to(layout, first, after, holds)
@@ -31,7 +31,7 @@ proof fn tells_story(
   first: Scene,
   last: Scene,
   story: Story,
-  holds: fn(ArrowIndex) -> Bool,
+  holds: fn(ArrowIndex) -> Bool?,
 ) {
   require story.goes(layout, first, last, holds)
   claim leads_to(layout, first, last, holds)
@@ -52,5 +52,16 @@ proof fn joins_the_filled(tokens: Tokens, merge: merges.Merge, joined: [Id]) {
         and token.input is some(input) {
       merge.filled.get(input) == id
     }
+  }
+}
+
+pub proof fn only_runs_hold_tokens(layout: Layout, tokens: Tokens, inner: Id, outer: Id) {
+  decreases max(Int(inner), 0)
+  require is_sound(layout, tokens),
+    tokens.by_id.get(outer) is some(token) and not layout.is_subprocess(token.step)
+  claim tokens.is_inside(inner, outer) == (inner == outer)
+
+  if tokens.by_id.get(inner)?.within is some(run) {
+    only_runs_hold_tokens(layout, tokens, run, outer)
   }
 }
