@@ -47,6 +47,7 @@ pub type Status =
 
 // Starts a process, and returns it with the first things to do.
 pub fn Flow.start(self, data: Data) -> (Process<Data>, List<Action>) fails Refusal {
+  claim terminates
   claim if succeeds {
     every id: Id {
       actions.times_begun(result.1, id) == if result.0.is_open(id) { 1 } else { 0 }
@@ -77,6 +78,7 @@ pub fn Flow.start(self, data: Data) -> (Process<Data>, List<Action>) fails Refus
 
 // Reports that a task is done. A task that was already completed is refused.
 pub fn Process.complete(edit self, id: Id, data: Data) -> List<Action> fails Refusal {
+  claim terminates
   claim if fails { identical(self, old self) }
   claim if succeeds {
     (old self).is_open(id) and not @is_open(id) and @follows(old self, result, :task(id))
@@ -113,6 +115,7 @@ pub fn Process.complete(edit self, id: Id, data: Data) -> List<Action> fails Ref
 
 // Reports that a timer has run out. One that was cleared, or has already fired, is refused.
 pub fn Process.fire(edit self, id: TimerId, data: Data) -> List<Action> fails Refusal {
+  claim terminates
   claim if fails { identical(self, old self) }
   claim if succeeds {
     (old self).is_set(id) and not @is_set(id) and @follows(old self, result, :timer(id))
@@ -145,6 +148,7 @@ pub fn Process.fire(edit self, id: TimerId, data: Data) -> List<Action> fails Re
 // Reports an interruption, which stops every run of the step that it's on. It's refused if there
 // are none.
 pub fn Process.interrupt(edit self, name: Str, data: Data) -> List<Action> fails Refusal {
+  claim terminates
   claim if fails { identical(self, old self) }
   claim if succeeds { @follows(old self, result, :nothing) }
   claim if succeeds { (old self).cancels_interrupted(result, name, none) }
@@ -158,6 +162,7 @@ pub fn Process.interrupt(edit self, name: Str, data: Data) -> List<Action> fails
 // this id, or that has this task somewhere inside it.
 pub fn Process.interrupt_at(edit self, id: Id, name: Str, data: Data) -> List<Action>
     fails Refusal {
+  claim terminates
   claim if fails { identical(self, old self) }
   claim if succeeds { @follows(old self, result, :nothing) }
   claim if succeeds { (old self).cancels_interrupted(result, name, id) }
@@ -169,6 +174,7 @@ pub fn Process.interrupt_at(edit self, id: Id, name: Str, data: Data) -> List<Ac
 
 // Gives up on the whole process, and cancels all its work. One that has ended is left as it is.
 pub fn Process.cancel(edit self) -> List<Action> {
+  claim never panics
   claim @tokens.by_id.is_empty() and @follows(old self, result, :nothing)
 
   if @tokens.by_id.is_empty() { return [] }
@@ -218,6 +224,7 @@ pub fn Process.timers(self) -> List<Timer> {
 
 fn Process.interrupt_runs(edit self, name: Str, around: Id?, data: Data) -> List<Action>
     fails Refusal {
+  claim terminates
   claim if fails { identical(self, old self) }
   claim if succeeds { @follows(old self, result, :nothing) }
   claim if succeeds { (old self).cancels_interrupted(result, name, around) }
@@ -247,6 +254,11 @@ fn Process.divert(
   proved require not ids.is_empty()
     and ids.all(id => @tokens.by_id.has(id))
     and reported is not :task(_)
+  proved require every id in ids { @tokens.by_id[id].step == @tokens.by_id[ids[0]].step }
+  proved require way_out < @flow.layout.steps.size
+    and @flow.layout.steps.get(@tokens.by_id[ids[0]].step) is some(host)
+    and host.inside == @flow.layout.steps[way_out].inside
+  claim terminates
   claim if fails { identical(self, old self) }
   claim if succeeds {
     @follows(old self, result, reported) and every id in ids { not @tokens.by_id.has(id) }
@@ -271,6 +283,14 @@ fn Process.divert(
 
   // No token is left without its run, since whatever was inside a stopped token has gone too.
   proof moves.removal_is_sound(@flow.layout, @tokens, remaining)
+  prove every id in ids {
+    every root in ids {
+      @tokens.by_id[id].within is not some(run) or not @tokens.is_inside(run, root)
+    }
+  } by {
+    moves.runs_of_a_step_are_apart(@flow.layout, @tokens, id, root)
+  }
+
   prove @sets_off(ids, way_out, moves.Scene { resting: remaining, leaving })
   @advance(remaining, leaving, data, reported)
 }
@@ -285,6 +305,8 @@ fn Process.advance(
   reported: actions.Reported = :nothing,
 ) -> List<Action> fails Refusal {
   proved require moves.is_sound(@flow.layout, remaining) and leaving.size > 0 and not @is_canceled
+  proved require every token in leaving { moves.is_in_its_run(@flow.layout, remaining, token) }
+  claim terminates
   claim if fails { identical(self, old self) }
   claim if succeeds { moves.is_safe_change(@flow.layout, old remaining, @tokens) }
   claim if succeeds {

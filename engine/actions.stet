@@ -120,6 +120,8 @@ pub fn timers_of(layout: Layout, id: Id, token: Token) -> List<Timer> {
 
 // Stops the work of the tokens that have gone, and then starts that of the new ones.
 pub fn between(layout: Layout, before: Tokens, after: Tokens, reported: Reported) -> List<Action> {
+  proved require before.are_on(layout) and after.are_on(layout)
+  claim never panics
   claim are_due(result, layout, before, after, reported)
   claim account_for(result, layout, before, after, reported)
 

@@ -53,6 +53,7 @@ pub type Layout {
   claim list_their_predecessors(@steps, @arrows, @steps.size)
   claim list_their_timers(@steps, @steps.size)
   claim stay_inside(@steps)
+  claim every step in @steps { has_its_host(step.kind, @steps, @indexes) }
   claim have_starts(@steps, @starts)
   claim every step in @steps { has_its_arrows(step) }
 
@@ -118,6 +119,10 @@ pub fn Layout.new(draft: Draft) -> Layout fails ChartError {
     invariant list_their_arrows(wiring.steps, wiring.arrows)
     invariant list_their_predecessors(wiring.steps, wiring.arrows, index)
     invariant list_their_timers(wiring.steps, index)
+    invariant every earlier in 0..index {
+      has_its_host(draft.steps[earlier].kind, wiring.steps, wiring.indexes)
+    }
+
     invariant stay_inside(wiring.steps)
 
     wiring.attach(index, step.kind)
@@ -196,6 +201,8 @@ pub fn Layout.find_interruption(self, name: Str) -> (StepIndex, StepIndex)? {
 
 // The timer with this name, if it's one that runs while a token rests at `step`.
 pub fn Layout.find_timer(self, step: StepIndex, name: Str) -> StepIndex? {
+  proved require step < @steps.size
+  claim never panics
   claim result == if @timer_at(step, name) is none { none } else { @step_named(name) }
 
   @steps[step].timers.first_where(timer => @steps[timer.step].name == name)?.step
@@ -268,6 +275,7 @@ fn Wiring.attach(edit self, index: StepIndex, kind: Kind) fails ChartError {
   claim if succeeds { list_their_arrows(@steps, @arrows) }
   claim if succeeds { list_their_predecessors(@steps, @arrows, index + 1) }
   claim if succeeds { list_their_timers(@steps, index + 1) }
+  claim if succeeds { has_its_host(kind, @steps, @indexes) }
 
   match kind {
     :timer(after) => @steps[index].timers.push(StepTimer { step: index, after })

@@ -182,3 +182,14 @@ spec fn has_its_arrows(step: Step) -> Bool {
     :start | :interruption(_) | :deadline(_, _) => step.outputs.size == 1 and step.inputs.size == 0
   }
 }
+
+// An interruption or a deadline has to be on a step where work is done.
+spec fn has_its_host(kind: Kind, steps: [Step], indexes: Map<Text, StepIndex>) -> Bool {
+  if kind is :interruption(on) | :deadline(on, _) {
+    indexes.get(on) is some(host)
+      and host < steps.size
+      and steps[host].kind is :task | :timer(_) | :subprocess
+  } else {
+    true
+  }
+}

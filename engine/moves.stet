@@ -24,7 +24,11 @@ spec fn may_rest(layout: Layout, tokens: Tokens, token: Token) -> Bool {
   }
 }
 
-spec fn is_in_its_run(layout: Layout, tokens: Tokens, token: Token) -> Bool {
+spec fn are_in_their_runs(layout: Layout, tokens: Tokens, traffic: Traffic) -> Bool {
+  every token in traffic.leaving.items() { is_in_its_run(layout, tokens, token) }
+}
+
+pub spec fn is_in_its_run(layout: Layout, tokens: Tokens, token: Token) -> Bool {
   token.step < layout.steps.size and match token.within {
     none => layout.steps[token.step].inside is none
     some(run) => tokens.by_id.get(run) is some(outer)
@@ -73,6 +77,8 @@ pub fn advance(
   spec first = Scene { resting: old tokens, leaving }
 
   proved require is_sound(layout, tokens) and leaving.size > 0
+  proved require every token in leaving { is_in_its_run(layout, tokens, token) }
+  claim terminates
   claim is_safe_change(layout, old tokens, tokens)
   claim if succeeds { is_settled(layout, tokens) }
   claim if succeeds { comes_to_rest(layout, first, tokens, max_passes, holds) }
@@ -89,9 +95,12 @@ pub fn advance(
   }
 
   while traffic.leaving.pop_front() is some(token) {
+    decreases passes_left(scene.passed, layout.steps.size, max_passes)
+
     // Each arrival and each release is a safe change, and so all of them together are too.
     invariant is_safe_change(layout, old tokens, tokens)
     invariant traffic.leaving.size > 0 or is_settled(layout, tokens)
+    invariant are_in_their_runs(layout, tokens, traffic)
     invariant leads_to(layout, first, scene, holds)
     invariant identical(scene.resting, tokens)
       and scene.leaving == traffic.leaving.items()
@@ -114,12 +123,14 @@ pub fn advance(
       passed: scene.passed + [token.step],
     }
 
+    proof one_pass_fewer(scene.passed, token.step, layout.steps.size, max_passes)
     proof one_more_move(layout, first, scene, departed, holds)
     spec scene = departed
     spec passes = traffic.passes
 
     for done, arrow in arrows {
       invariant is_safe_change(layout, old tokens, tokens)
+      invariant is_in_its_run(layout, tokens, token) and are_in_their_runs(layout, tokens, traffic)
       invariant leads_to(layout, first, scene, holds)
       invariant identical(scene.resting, tokens) and scene.leaving == traffic.leaving.items()
       invariant scene.crossing == arrows[done..]
@@ -179,8 +190,7 @@ fn is_run(layout: Layout, token: Token) -> Bool {
 }
 
 fn put_to_rest(layout: Layout, edit tokens: Tokens, token: Token) -> ignorable Id {
-  require can_rest(layout, tokens, token)
-  proved require is_sound(layout, tokens)
+  proved require is_sound(layout, tokens) and may_rest(layout, tokens, token)
   claim is_safe_change(layout, old tokens, tokens)
   claim tokens.adds_to(old tokens, token) and Int(result) == old tokens.next_id
 
@@ -226,7 +236,12 @@ fn arrive(
   arrow: ArrowIndex,
   within: Id?,
 ) {
-  proved require is_sound(layout, tokens)
+  proved require is_sound(layout, tokens) and are_in_their_runs(layout, tokens, traffic)
+  proved require arrow < layout.arrows.size
+    and is_in_its_run(layout, tokens, Token { step: layout.arrows[arrow].from, within })
+  claim never panics except [Tokens.add]
+  claim are_in_their_runs(layout, tokens, traffic)
+  claim every id, token in (old tokens).by_id { tokens.by_id.get(id) == token }
   claim is_safe_change(layout, old tokens, tokens)
   claim arrives(
     layout,
@@ -257,6 +272,8 @@ fn arrive(
 // so that a merge sees every token, and every choice that can be made has been.
 fn release(layout: Layout, edit tokens: Tokens, edit traffic: Traffic) {
   proved require is_sound(layout, tokens) and traffic.leaving.is_empty()
+  claim never panics
+  claim are_in_their_runs(layout, tokens, traffic)
   claim is_safe_change(layout, old tokens, tokens)
   claim if traffic.leaving.is_empty() {
     identical(tokens, old tokens) and is_settled(layout, tokens)
@@ -266,7 +283,20 @@ fn release(layout: Layout, edit tokens: Tokens, edit traffic: Traffic) {
 
   finished = finished_runs(layout, tokens)
   if not finished.is_empty() {
-    for run in finished { traffic.leaving.push_back(tokens.by_id[run]) }
+    for done, run in finished {
+      invariant traffic.leaving.size == done
+      invariant every at in 0..done {
+        tokens.by_id.get(finished[at]) == traffic.leaving.items()[at]
+      }
+
+      traffic.leaving.push_back(tokens.by_id[run])
+    }
+
+    prove every token in traffic.leaving.items() {
+      is_in_its_run(layout, tokens, token)
+        and (token.within is not some(run) or not finished.has(run))
+    }
+
     use_up(layout, edit tokens, finished)
   } else if merges.next_ready(layout, tokens) is some(merge) {
     joined = merge.filled.values()

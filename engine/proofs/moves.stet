@@ -65,3 +65,58 @@ pub proof fn only_runs_hold_tokens(layout: Layout, tokens: Tokens, inner: Id, ou
     only_runs_hold_tokens(layout, tokens, run, outer)
   }
 }
+
+// How many runs a token is inside.
+spec fn depth(tokens: Tokens, id: Id) -> Int {
+  decreases max(Int(id), 0)
+  claim result >= 0
+
+  if tokens.by_id.get(id)?.within is some(run) { depth(tokens, run) + 1 } else { 0 }
+}
+
+proof fn same_step_same_depth(layout: Layout, tokens: Tokens, a: Id, b: Id) {
+  decreases max(Int(a), 0)
+  require is_sound(layout, tokens), tokens.by_id.has(a), tokens.by_id.has(b)
+  require tokens.by_id[a].step == tokens.by_id[b].step
+  claim depth(tokens, a) == depth(tokens, b)
+
+  if tokens.by_id[a].within is some(outer_a) and tokens.by_id[b].within is some(outer_b) {
+    same_step_same_depth(layout, tokens, outer_a, outer_b)
+  }
+}
+
+proof fn inside_is_deeper(tokens: Tokens, inner: Id, outer: Id) {
+  decreases max(Int(inner), 0)
+  claim if tokens.is_inside(inner, outer) { depth(tokens, inner) >= depth(tokens, outer) }
+
+  if tokens.by_id.get(inner)?.within is some(run) { inside_is_deeper(tokens, run, outer) }
+}
+
+// One run of a step is never inside another, so stopping several leaves the runs around them going.
+pub proof fn runs_of_a_step_are_apart(layout: Layout, tokens: Tokens, a: Id, b: Id) {
+  require is_sound(layout, tokens), tokens.by_id.has(a), tokens.by_id.has(b)
+  require tokens.by_id[a].step == tokens.by_id[b].step
+  claim if tokens.by_id[a].within is some(run) { not tokens.is_inside(run, b) }
+
+  same_step_same_depth(layout, tokens, a, b)
+  if tokens.by_id[a].within is some(run) { inside_is_deeper(tokens, run, b) }
+}
+
+// How many more times tokens could leave the first `steps` steps in this report.
+spec fn passes_left(passed: [StepIndex], steps: Int, max_passes: Int) -> Int {
+  decreases max(steps, 0)
+  claim result >= 0
+
+  if steps <= 0 { return 0 }
+  passes_left(passed, steps - 1, max_passes)
+    + max(max_passes - passed.count(step => step == steps - 1), 0)
+}
+
+proof fn one_pass_fewer(passed: [StepIndex], step: StepIndex, steps: Int, max_passes: Int) {
+  decreases max(steps, 0)
+  require passed.count_of(step) < max_passes
+  claim passes_left(passed + [step], steps, max_passes)
+    == passes_left(passed, steps, max_passes) - Int(step < steps)
+
+  if steps > 0 { one_pass_fewer(passed, step, steps - 1, max_passes) }
+}
