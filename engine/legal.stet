@@ -236,3 +236,40 @@ spec fn is_joined(tokens: Tokens, merged: Token, id: Id) -> Bool {
     and token.input is not none
     and not any older, other in tokens.by_id { Int(older) < Int(id) and other == token }
 }
+
+// The next two claims test the moves themselves, by what must never happen to a user's work.
+
+// A token that's waiting never vanishes. It only goes when nothing else is moving, and then either
+// the merge that it's at sends a token on, or it stood for a run with no tokens left.
+pub proof fn no_waiting_token_is_lost(
+  layout: Layout,
+  before: Scene,
+  after: Scene,
+  id: Id,
+  holds: fn(ArrowIndex) -> Bool?,
+) {
+  require is_move(layout, before, after, holds),
+    is_sound(layout, before.resting),
+    before.resting.by_id.has(id)
+
+  token = before.resting.by_id[id]
+  claim after.resting.by_id.get(id) == token
+    or (before.is_still()
+      and not is_occupied(before.resting, id)
+      and any next in after.leaving { next.step == token.step and next.within == token.within })
+}
+
+// A process is never left without tokens, and so complete, except by its last one reaching an end.
+pub proof fn only_an_end_takes_the_last_token(
+  layout: Layout,
+  before: Scene,
+  after: Scene,
+  holds: fn(ArrowIndex) -> Bool?,
+) {
+  require is_move(layout, before, after, holds), after.is_still(), after.resting.by_id.is_empty()
+  claim before.resting.by_id.is_empty() and before.leaving.size == 0 and before.crossing.size == 1
+  claim layout.arrows.get(before.crossing[0]) is some(arrow)
+    and layout.steps.get(arrow.to)?.kind == :end
+
+  prove not after.resting.by_id.has(Id(before.resting.next_id))
+}
