@@ -5,6 +5,10 @@ part of flows
 // A flowchart that is being described, whose conditions read the caller's own Data. Steps and
 // arrows can be added in any order, and nothing is checked until `build`.
 pub type Chart<Data> { draft: layout.Draft, conditions: List<Condition<Data>?> }
+  claim @conditions.size == @draft.arrows.size
+  claim every index, arrow in @draft.arrows {
+    (arrow.guard is :conditional) == (@conditions[index] is not none)
+  }
 
 // A list of these has an entry for each arrow, which is none unless the arrow is conditional.
 type Condition<Data> { holds: fn(Data) -> Bool }
@@ -37,10 +41,16 @@ pub fn Chart.inclusive(edit self, name: Str) { @add_step(name, :inclusive) }
 // Adds a step that runs a whole chart. Each token that arrives starts its own run of `inner`, and
 // moves on when no tokens remain in that run. Names have to be unique across both charts.
 pub fn Chart.subprocess(edit self, name: Str, inner: Chart<Data>) {
+  claim @draft.arrows == old @draft.arrows + inner.draft.arrows
+  claim identical(@conditions, old @conditions + inner.conditions)
+  claim nests(@draft.steps, old @draft.steps, name, inner.draft.steps)
+
   subprocess = @draft.steps.size
   @add_step(name, :subprocess)
   offset = @draft.steps.size
-  for step in inner.draft.steps {
+  for done, step in inner.draft.steps {
+    invariant nests(@draft.steps, old @draft.steps, name, inner.draft.steps[..done])
+
     inside = if step.inside is some(index) { offset + index } else { subprocess }
     @draft.steps.push(layout.DraftStep { ..step, inside })
   }
@@ -82,6 +92,9 @@ pub fn Chart.otherwise(edit self, from: Str, to: Str) { @add_arrow(from, to, :ot
 // from one step more than `max_passes` times.
 pub fn Chart.build(self, max_passes: Size = 1_000) -> Flow<Data> fails ChartError {
   claim if succeeds { result.layout.is_drawn_from(@draft) }
+  claim if succeeds {
+    identical(result.conditions, Frozen.of(@conditions)) and result.max_passes == max_passes
+  }
 
   Flow {
     layout: Frozen.of(Layout.new(@draft)),
@@ -102,6 +115,8 @@ fn Chart.add_arrow(
   guard: layout.Guard,
   take condition: Condition<Data>?,
 ) {
+  proved require (guard is :conditional) == (condition is not none)
+
   @draft.arrows.push(layout.DraftArrow { from, to, guard })
   @conditions.push(condition)
 }

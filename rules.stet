@@ -175,3 +175,24 @@ spec fn Flow.comes_to_rest(self, first: moves.Scene, data: Data, tokens: Tokens)
 spec fn Flow.gets_blocked(self, first: moves.Scene, data: Data, refusal: Refusal) -> Bool {
   moves.gets_blocked(@layout, first, refusal, @max_passes, arrow => @holds(arrow, data))
 }
+
+// Whether `steps` are the `outer` ones, then a subprocess, and then the `inner` ones inside it.
+spec fn nests(
+  steps: [layout.DraftStep],
+  outer: [layout.DraftStep],
+  name: Str,
+  inner: [layout.DraftStep],
+) -> Bool {
+  first = outer.size + 1
+  steps.size == first + inner.size
+    and steps[..outer.size] == outer
+    and steps[outer.size].name == name
+    and steps[outer.size].kind is :subprocess
+    and steps[outer.size].inside is none
+    and every at, step in inner {
+      steps[first + at].name == step.name
+        and steps[first + at].kind == step.kind
+        and steps[first + at].inside is some(around)
+        and around == if step.inside is some(index) { first + index } else { outer.size }
+    }
+}
