@@ -5,8 +5,7 @@ part of flows
 // A flowchart that is being described, whose conditions read the caller's own Data. Steps and
 // arrows can be added in any order, and nothing is checked until `build`.
 pub type Chart<Data> { draft: layout.Draft, conditions: List<Condition<Data>?> }
-  claim @conditions.size == @draft.arrows.size
-  claim every index, arrow in @draft.arrows {
+  claim @conditions.size == @draft.arrows.size and every index, arrow in @draft.arrows {
     (arrow.guard is :conditional) == (@conditions[index] is not none)
   }
 

@@ -181,6 +181,8 @@ pub fn Process.cancel(edit self) -> List<Action> {
 
   before = copy @tokens
   @tokens.remove(Set.of(before.by_id.keys()))
+  prove every id: Id { not @tokens.by_id.has(id) }
+  prove @tokens.by_id.is_empty()
   @is_canceled = true
   actions.between(@flow.layout, before, @tokens, :nothing)
 }
@@ -280,6 +282,10 @@ fn Process.divert(
 
   leaving = ids.map(id => Token { step: way_out, within: @tokens.by_id[id].within })
   remaining = @tokens.without_subtrees(Set.of(ids))
+  prove every id: Id {
+    remaining.by_id.get(id)
+      == if ids.any(root => @tokens.is_inside(id, root)) { none } else { @tokens.by_id.get(id) }
+  }
 
   // No token is left without its run, since whatever was inside a stopped token has gone too.
   proof moves.removal_is_sound(@flow.layout, @tokens, remaining)
@@ -291,8 +297,23 @@ fn Process.divert(
     moves.runs_of_a_step_are_apart(@flow.layout, @tokens, id, root)
   }
 
+  prove every id in ids {
+    @tokens.by_id[id].within is not some(run) or remaining.by_id.get(run) == @tokens.by_id.get(run)
+  }
+
+  prove every id in ids {
+    moves.is_in_its_run(@flow.layout, remaining, Token {
+      step: way_out,
+      within: @tokens.by_id[id].within,
+    })
+  }
+
   prove @sets_off(ids, way_out, moves.Scene { resting: remaining, leaving })
-  @advance(remaining, leaving, data, reported)
+  spec before = @tokens
+  spec kept = remaining
+  changes = @advance(remaining, leaving, data, reported)
+  proof tokens.follows_what_was_pruned(before, kept, @tokens)
+  changes
 }
 
 // Finishes a report. `remaining` is the tokens that it left where they were, and `leaving` is those

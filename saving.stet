@@ -63,6 +63,18 @@ pub fn Flow.resume(self, snapshot: Snapshot) -> Process<Data> fails ResumeError 
     )
   })
 
+  prove every saved: Process<Data> {
+    if snapshot.records(saved) { saved.tokens.are_listed_in(entries) }
+  }
+
+  prove every saved: Process<Data> {
+    if snapshot.records(saved) and saved.has_ids_to_spare() {
+      tokens.could_be_added(entries, snapshot.next_id)
+    }
+  } by {
+    tokens.listed_could_be_added(saved.tokens, entries)
+  }
+
   restored = Tokens.restore(entries, snapshot.next_id) else fail :damaged
   prove every saved: Process<Data> {
     if snapshot.records(saved) { restored.is_same_as(saved.tokens) }

@@ -193,3 +193,14 @@ spec fn has_its_host(kind: Kind, steps: [Step], indexes: Map<Text, StepIndex>) -
     true
   }
 }
+
+pub proof fn Layout.arrow_stays_inside(self, arrow: ArrowIndex) {
+  require arrow < @arrows.size
+
+  from = @arrows[arrow].from
+  to = @arrows[arrow].to
+  claim from < @steps.size and to < @steps.size and @steps[from].inside == @steps[to].inside
+  claim @steps[to].kind is not (:start | :interruption(_) | :deadline(_, _))
+
+  prove @steps[to].predecessors.has(from) and @steps[to].inputs.has(arrow)
+}

@@ -39,6 +39,8 @@ pub spec fn waits_for(
 
 // Whether a merge that has a token may proceed.
 pub spec fn may_proceed(layout: Layout, tokens: Tokens, step: StepIndex, within: Id?) -> Bool {
+  opaque
+
   if step >= layout.steps.size { return false }
   if layout.steps[step].kind is :inclusive {
     not any _, token in tokens.by_id { waits_for(layout, tokens, step, within, token) }
@@ -57,15 +59,19 @@ pub spec fn none_may_proceed(layout: Layout, tokens: Tokens) -> Bool {
 // Whether it's the turn of the merge at `step` in the run `within`: it has a token, it may proceed,
 // and no other that may goes before it.
 pub spec fn is_next(layout: Layout, tokens: Tokens, step: StepIndex, within: Id?) -> Bool {
-  (any _, token in tokens.by_id {
-    token.step == step and token.within == within and token.input is not none
-  })
+  has_token(tokens, step, within)
     and may_proceed(layout, tokens, step, within)
     and every _, other in tokens.by_id {
       if other.input is not none and may_proceed(layout, tokens, other.step, other.within) {
         not goes_before(layout, other, Token { step, within })
       }
     }
+}
+
+spec fn has_token(tokens: Tokens, step: StepIndex, within: Id?) -> Bool {
+  any _, token in tokens.by_id {
+    token.step == step and token.within == within and token.input is not none
+  }
 }
 
 // Parallel merges go first, then those in the newest run, and then those that were added first.
@@ -166,11 +172,24 @@ pub fn next_ready(layout: Layout, tokens: Tokens) -> Merge? {
   }
 
   merges = waiting(tokens)
-  for merge in merges {
+  prove every merge in merges {
+    merge.step < layout.steps.size and has_token(tokens, merge.step, merge.within)
+  }
+
+  for done, merge in merges {
+    invariant every other in merges[..done] {
+      layout.steps[other.step].kind is :inclusive
+        or not may_proceed(layout, tokens, other.step, other.within)
+    }
+
     if not merge.is_inclusive(layout) and merge.is_ready(layout, tokens) { return merge }
   }
 
-  for merge in merges {
+  for done, merge in merges {
+    invariant every other in merges[..done] {
+      not may_proceed(layout, tokens, other.step, other.within)
+    }
+
     if merge.is_inclusive(layout) and merge.is_ready(layout, tokens) { return merge }
   }
 
@@ -181,6 +200,11 @@ fn Merge.is_ready(self, layout: Layout, tokens: Tokens) -> Bool {
   proved require @matches(tokens), @step < layout.steps.size, tokens.are_on(layout)
   claim never panics
   claim result == may_proceed(layout, tokens, @step, @within)
+
+  proof unfold may_proceed(layout, tokens, @step, @within)
+  prove every input: ArrowIndex {
+    @filled.has(input) == is_filled(tokens, @step, @within, input)
+  }
 
   if @is_inclusive(layout) { return @awaited(layout, tokens).is_empty() }
   layout.steps[@step].inputs.all(input => @filled.has(input))

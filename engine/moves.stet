@@ -205,6 +205,10 @@ fn arrows_to_take(
   claim are_taken(layout, from, result, holds)
 
   step = layout.steps[from]
+  prove is_ascending(step.outputs) and every arrow: Int {
+    layout.leaves(arrow, from) == any output in step.outputs { output == arrow }
+  }
+
   if step.kind is :parallel { return step.outputs }
 
   var taken = List<ArrowIndex>()
@@ -253,6 +257,8 @@ fn arrive(
 
   token = Token { step: layout.arrows[arrow].to, within }
   step = layout.steps[token.step]
+  proof layout.arrow_stays_inside(arrow)
+  prove is_in_its_run(layout, tokens, token)
   match step.kind {
     _ if layout.joins_at(token.step) =>
       put_to_rest(layout, edit tokens, Token { ..token, input: arrow })
@@ -297,9 +303,19 @@ fn release(layout: Layout, edit tokens: Tokens, edit traffic: Traffic) {
         and (token.within is not some(run) or not finished.has(run))
     }
 
+    prove traffic.leaving.items()
+      == tokens.by_id.entry_list()
+        .filter(entry => is_finished(layout, tokens, entry.key))
+        .map(entry => entry.value)
     use_up(layout, edit tokens, finished)
   } else if merges.next_ready(layout, tokens) is some(merge) {
     joined = merge.filled.values()
+    prove is_in_its_run(layout, tokens, tokens.by_id[joined[0]])
+    prove every id in joined {
+      tokens.by_id.get(id) is some(token)
+        and layout.steps.get(token.step)?.kind is some(:parallel | :inclusive)
+    }
+
     proof joins_the_filled(tokens, merge, joined)
     use_up(layout, edit tokens, joined)
     traffic.leaving.push_back(Token { step: merge.step, within: merge.within })
@@ -332,7 +348,9 @@ fn finished_runs(layout: Layout, tokens: Tokens) -> List<Id> {
       .map(entry => entry.key)
 
   occupied = Set.of(tokens.by_id.filter_map((_, token) => token.within))
-  tokens.by_id.filter_map((id, token) => {
-    if is_run(layout, token) and not occupied.has(id) { id } else { none }
-  })
+  prove every id: Id { occupied.has(id) == is_occupied(tokens, id) }
+  finished = tokens.by_id.filter((id, token) => is_run(layout, token) and not occupied.has(id))
+  prove finished.entry_list()
+    == tokens.by_id.entry_list().filter(entry => is_finished(layout, tokens, entry.key))
+  finished.keys()
 }

@@ -55,6 +55,22 @@ pub spec fn could_be_added(entries: [(Id, Token)], next_id: Int) -> Bool {
   }
 }
 
+pub proof fn listed_could_be_added(tokens: Tokens, entries: [(Id, Token)]) {
+  require tokens.are_listed_in(entries), tokens.next_id <= 1 << 56
+  require every _, token in tokens.by_id { token.within is not some(run) or tokens.by_id.has(run) }
+  claim could_be_added(entries, tokens.next_id)
+
+  prove every index, (id, token) in entries {
+    tokens.by_id.get(id) == token and tokens.by_id.entry_list()[index].key == id
+  }
+
+  prove every index, (_, token) in entries {
+    if token.within is some(run) {
+      tokens.by_id.position(run) is some(earlier) and earlier < index and entries[earlier].0 == run
+    }
+  }
+}
+
 pub spec fn Tokens.are_on(self, layout: Layout) -> Bool {
   every _, token in @by_id { token.step < layout.steps.size }
 }
@@ -79,6 +95,12 @@ pub spec fn Tokens.is_pruned_from(self, whole: Tokens) -> Bool {
     whole.by_id.get(id) == token
       and (token.within is not some(run) or @by_id.get(run) == whole.by_id.get(run))
   }
+}
+
+pub proof fn follows_what_was_pruned(whole: Tokens, rest: Tokens, later: Tokens) {
+  require rest.is_pruned_from(whole), later.follows(rest)
+  claim later.follows(whole)
+  claim every id, _ in whole.by_id { rest.by_id.has(id) or not later.by_id.has(id) }
 }
 
 // Whether these are the tokens of `earlier`, and `token` under the next id.
