@@ -98,7 +98,10 @@ has the same steps and arrows in the same order, so keep an old chart until its 
 
 A report takes time in proportion to the live tokens, and each waiting inclusive merge adds a search
 of the chart. That's about a microsecond with one token, 0.4 ms with 5,000 branches into one merge,
-and 4 ms with 500 merges waiting at once.
+and 4 ms with 500 merges waiting at once. It pays that again for each merge that it lets proceed. So
+one report that frees a whole chain of waiting merges can take time in the cube of their number:
+0.5 to 0.8 s for 500, and 4 to 6 s for 1,000. [test/large.stet](test/large.stet) prints the slowest
+report on each of its charts.
 
 ## What's proved
 - A merge is only chosen to proceed when its rule allows, and after each report, every merge that

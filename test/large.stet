@@ -1,4 +1,5 @@
-// Runs charts that are far larger than a person would draw, and prints how long each takes.
+// Runs charts that are far larger than a person would draw, and prints how long each takes,
+// and its slowest report.
 
 import flows { Chart }
 
@@ -83,9 +84,11 @@ fn run_through(name: Str, chart: Chart<Int>, count: Int) {
   started = Clock.monotonic()
   flow = chart.build()
   var (process, actions) = flow.start(0)
-  var done = 0
+  var done = 0, slowest = 0s
   while actions.get(done) is some(:begin(task)) {
+    reported = Clock.monotonic()
     actions.append(process.complete(task.id, 0))
+    slowest = max(slowest, Clock.monotonic() - reported)
     done += 1
     if done == count / 2 {
       if process.waiting().any(merge => merge.needs.is_empty()) {
@@ -100,7 +103,8 @@ fn run_through(name: Str, chart: Chart<Int>, count: Int) {
     fail Wrong { what: "{name} stopped after {done} tasks" }
   }
 
-  Console.print("{name}, {count} tasks: {(Clock.monotonic() - started).ms()} ms")
+  total = Clock.monotonic() - started
+  Console.print("{name}, {count} tasks: {total.ms()} ms, slowest report {slowest.micros()} us")
 }
 
 fn interrupt_nest(count: Int) {
