@@ -38,6 +38,7 @@ pub type Process<Data> { flow: Flow<Data>, tokens: Tokens, is_canceled: Bool = f
   claim moves.is_sound(@flow.layout, @tokens)
   claim moves.is_settled(@flow.layout, @tokens)
   claim not @is_canceled or @tokens.by_id.is_empty()
+  claim every method except [cancel] { @is_canceled == old @is_canceled }
 
 pub type Status =
   | running   // There's something for the caller to report.
@@ -176,6 +177,7 @@ pub fn Process.interrupt_at(edit self, id: Id, name: Str, data: Data) -> List<Ac
 pub fn Process.cancel(edit self) -> List<Action> {
   claim never panics
   claim @tokens.by_id.is_empty() and @follows(old self, result, :nothing)
+  claim @is_canceled == (old @is_canceled or not (old @tokens).by_id.is_empty())
 
   if @tokens.by_id.is_empty() { return [] }
 

@@ -66,7 +66,7 @@ pub proof fn same_tokens_rest_alike(layout: Layout, tokens: Tokens, same: Tokens
 }
 
 // Sends each of `leaving` on from its step, and adds to `tokens` those that come to rest. `holds`
-// tests a conditional arrow. A failure leaves `tokens` partly changed.
+// tests a conditional arrow, and is none for any other. A failure leaves `tokens` partly changed.
 pub fn advance(
   layout: Layout,
   edit tokens: Tokens,
