@@ -47,9 +47,7 @@ pub fn Chart.subprocess(edit self, name: Str, inner: Chart<Data>) {
   subprocess = @draft.steps.size
   @add_step(name, :subprocess)
   offset = @draft.steps.size
-  for done, step in inner.draft.steps {
-    invariant nests(@draft.steps, old @draft.steps, name, inner.draft.steps[..done])
-
+  for step in inner.draft.steps {
     inside = if step.inside is some(index) { offset + index } else { subprocess }
     @draft.steps.push(layout.DraftStep { ..step, inside })
   }

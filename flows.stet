@@ -183,7 +183,6 @@ pub fn Process.cancel(edit self) -> List<Action> {
 
   before = copy @tokens
   @tokens.remove(Set.of(before.by_id.keys()))
-  prove every id: Id { not @tokens.by_id.has(id) }
   prove @tokens.by_id.is_empty()
   @is_canceled = true
   actions.between(@flow.layout, before, @tokens, :nothing)

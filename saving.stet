@@ -76,9 +76,6 @@ pub fn Flow.resume(self, snapshot: Snapshot) -> Process<Data> fails ResumeError 
   }
 
   restored = Tokens.restore(entries, snapshot.next_id) else fail :damaged
-  prove every saved: Process<Data> {
-    if snapshot.records(saved) { restored.is_same_as(saved.tokens) }
-  }
 
   prove every saved: Process<Data> {
     if identical(saved.flow, self) and restored.is_same_as(saved.tokens) {

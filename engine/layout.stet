@@ -101,38 +101,22 @@ pub fn Layout.new(draft: Draft) -> Layout fails ChartError {
 
   var wiring = Wiring.new(draft.steps)
   for done, arrow in draft.arrows {
-    invariant have_steps(wiring.steps, draft.steps)
     invariant have_arrows(wiring.steps, wiring.arrows, draft.arrows[..done])
-    invariant are_indexed(wiring.steps, wiring.indexes)
-    invariant list_their_arrows(wiring.steps, wiring.arrows)
-    invariant list_their_predecessors(wiring.steps, wiring.arrows, 0)
-    invariant list_their_timers(wiring.steps, 0)
-    invariant stay_inside(wiring.steps)
 
     wiring.add_arrow(arrow)
   }
 
   for index, step in draft.steps {
-    invariant have_steps(wiring.steps, draft.steps)
-    invariant have_arrows(wiring.steps, wiring.arrows, draft.arrows)
-    invariant are_indexed(wiring.steps, wiring.indexes)
-    invariant list_their_arrows(wiring.steps, wiring.arrows)
-    invariant list_their_predecessors(wiring.steps, wiring.arrows, index)
-    invariant list_their_timers(wiring.steps, index)
     invariant every earlier in 0..index {
       has_its_host(draft.steps[earlier].kind, wiring.steps, wiring.indexes)
     }
-
-    invariant stay_inside(wiring.steps)
 
     wiring.attach(index, step.kind)
   }
 
   Wiring { steps, arrows, indexes } = take wiring
   starts = find_starts(steps)
-  for done, step in steps {
-    invariant every earlier in 0..done { has_its_arrows(steps[earlier]) }
-
+  for step in steps {
     check_arrows(step)
     check_guards(step, steps, arrows)
   }
@@ -220,9 +204,6 @@ fn Wiring.new(drafted: [DraftStep]) -> Wiring fails ChartError {
 
   var indexes = Map<Text, StepIndex>()
   for index, step in drafted {
-    invariant every earlier in 0..index { indexes.get(drafted[earlier].name) == earlier }
-    invariant every name, earlier in indexes { earlier < index and drafted[earlier].name == name }
-
     if indexes.put(step.name, index) is not none { fail :duplicate_name(step.name) }
   }
 

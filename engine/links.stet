@@ -201,6 +201,4 @@ pub proof fn Layout.arrow_stays_inside(self, arrow: ArrowIndex) {
   to = @arrows[arrow].to
   claim from < @steps.size and to < @steps.size and @steps[from].inside == @steps[to].inside
   claim @steps[to].kind is not (:start | :interruption(_) | :deadline(_, _))
-
-  prove @steps[to].predecessors.has(from) and @steps[to].inputs.has(arrow)
 }

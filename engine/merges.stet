@@ -185,11 +185,7 @@ pub fn next_ready(layout: Layout, tokens: Tokens) -> Merge? {
     if not merge.is_inclusive(layout) and merge.is_ready(layout, tokens) { return merge }
   }
 
-  for done, merge in merges {
-    invariant every other in merges[..done] {
-      not may_proceed(layout, tokens, other.step, other.within)
-    }
-
+  for merge in merges {
     if merge.is_inclusive(layout) and merge.is_ready(layout, tokens) { return merge }
   }
 
@@ -202,9 +198,6 @@ fn Merge.is_ready(self, layout: Layout, tokens: Tokens) -> Bool {
   claim result == may_proceed(layout, tokens, @step, @within)
 
   proof unfold may_proceed(layout, tokens, @step, @within)
-  prove every input: ArrowIndex {
-    @filled.has(input) == is_filled(tokens, @step, @within, input)
-  }
 
   if @is_inclusive(layout) { return @awaited(layout, tokens).is_empty() }
   layout.steps[@step].inputs.all(input => @filled.has(input))

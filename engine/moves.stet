@@ -257,8 +257,10 @@ fn arrive(
 
   token = Token { step: layout.arrows[arrow].to, within }
   step = layout.steps[token.step]
-  proof layout.arrow_stays_inside(arrow)
-  prove is_in_its_run(layout, tokens, token)
+
+  // No arrow crosses the edge of a subprocess, so the token is still in its run.
+  prove is_in_its_run(layout, tokens, token) by { layout.arrow_stays_inside(arrow) }
+
   match step.kind {
     _ if layout.joins_at(token.step) =>
       put_to_rest(layout, edit tokens, Token { ..token, input: arrow })
@@ -296,11 +298,6 @@ fn release(layout: Layout, edit tokens: Tokens, edit traffic: Traffic) {
       }
 
       traffic.leaving.push_back(tokens.by_id[run])
-    }
-
-    prove every token in traffic.leaving.items() {
-      is_in_its_run(layout, tokens, token)
-        and (token.within is not some(run) or not finished.has(run))
     }
 
     prove traffic.leaving.items()

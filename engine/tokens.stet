@@ -59,16 +59,6 @@ pub proof fn listed_could_be_added(tokens: Tokens, entries: [(Id, Token)]) {
   require tokens.are_listed_in(entries), tokens.next_id <= 1 << 56
   require every _, token in tokens.by_id { token.within is not some(run) or tokens.by_id.has(run) }
   claim could_be_added(entries, tokens.next_id)
-
-  prove every index, (id, token) in entries {
-    tokens.by_id.get(id) == token and tokens.by_id.entry_list()[index].key == id
-  }
-
-  prove every index, (_, token) in entries {
-    if token.within is some(run) {
-      tokens.by_id.position(run) is some(earlier) and earlier < index and entries[earlier].0 == run
-    }
-  }
 }
 
 pub spec fn Tokens.are_on(self, layout: Layout) -> Bool {
@@ -125,13 +115,7 @@ pub fn Tokens.restore(entries: [(Id, Token)], next_id: Int) -> Tokens? {
     invariant by_id.size == done
       and every index, entry in by_id.entry_list() { entries[index] == (entry.key, entry.value) }
     invariant previous == if done == 0 { 0 } else { Int(entries[done - 1].0) }
-    invariant could_be_added(entries[..done], next_id)
     invariant is_oldest_first(by_id.entry_list())
-    invariant every earlier, other in by_id {
-      1 <= Int(earlier) <= previous
-        and Int(earlier) < next_id
-        and (other.within is not some(run) or 1 <= Int(run) < Int(earlier))
-    }
 
     if not previous < Int(id) < next_id { return none }
     if token.within is some(run) and not by_id.has(run) { return none }

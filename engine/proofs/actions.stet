@@ -42,9 +42,7 @@ proof fn due_actions_account_for(
 
   claim account_for(actions, layout, before, after, reported)
 
-  prove every action in actions { is_due(action, layout, before, after, reported) } by {
-    count_of_positive(actions, action)
-  }
+  prove every action in actions { is_due(action, layout, before, after, reported) }
 
   prove every id: Id {
     times_begun(actions, id) == Int(is_open(layout, after, id) and not before.by_id.has(id))
@@ -72,7 +70,6 @@ proof fn due_actions_account_for(
         action => action is :cancel(task) and task.id == id,
         action => action == canceled,
       )
-      prove times_canceled(actions, id) == actions.count_of(canceled)
     }
   }
 }

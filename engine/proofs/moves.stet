@@ -42,17 +42,6 @@ proof fn joins_the_filled(tokens: Tokens, merge: merges.Merge, joined: [Id]) {
   claim every id: Id {
     joined.has(id) == is_joined(tokens, Token { step: merge.step, within: merge.within }, id)
   }
-
-  prove every id in joined {
-    is_joined(tokens, Token { step: merge.step, within: merge.within }, id)
-  }
-
-  prove every id, token in tokens.by_id {
-    if is_joined(tokens, Token { step: merge.step, within: merge.within }, id)
-        and token.input is some(input) {
-      merge.filled.get(input) == id
-    }
-  }
 }
 
 pub proof fn only_runs_hold_tokens(layout: Layout, tokens: Tokens, inner: Id, outer: Id) {
