@@ -14,9 +14,12 @@
 1. An inclusive merge waits while any token could reach one of its empty inputs and none of its
    filled ones, and it waits no longer than that.
 2. Interrupting a subprocess cancels every task inside it exactly once, and no task outside it.
-3. A process is complete only when no tokens remain, and the same goes for a subprocess.
+3. A process is complete only when no tokens remain, and the same goes for a subprocess. No token is
+   lost on the way.
 4. I'm told to begin each task once. After that, either I complete it or I'm told once to cancel it.
-5. A report that is refused, such as a late or repeated one, changes nothing.
+   The same goes for setting a timer, and then firing or clearing it.
+5. A report that is refused, such as a late or repeated one, changes nothing. A report about
+   open work is only refused for one of the two reasons in the open questions above.
 6. A process that I save and resume carries on as if it had never stopped.
 
 ## Other rules that a user would notice

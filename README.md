@@ -104,23 +104,63 @@ one report that frees a whole chain of waiting merges can take time in the cube 
 report on each of its charts.
 
 ## What's proved
-- A merge is only chosen to proceed when its rule allows, and after each report, every merge that
-  still holds a token has to wait by that rule. For an inclusive merge, the search finds exactly
-  the tokens that could reach an empty input and no filled one, over the links in the built chart.
+**Charts**
+- A built flow has exactly the steps and arrows that the chart recorded, in order. Everything below
+  is stated over those arrows, deadlines and interruptions. Adding a subprocess keeps all its steps,
+  arrows and conditions.
+- In a built flow, names are unique, the chart and each subprocess have one start, only an end has
+  no way out, and nothing crosses the edge of a subprocess.
+
+**Tokens**
+- Starting, and each accepted report, move tokens only as [engine/legal.stet](engine/legal.stet)
+  allows, until all of them have to wait. A token takes exactly the arrows that the table above
+  gives, and one token arrives by each.
+- No token is lost on the way. Apart from the work that you report or interrupt, a token only goes
+  by reaching an end, by being joined at a merge, or when the run that it stands for is empty.
+- A merge proceeds only when no token is moving, and its rule allows it. After each report, every
+  merge that still holds a token has to wait by that rule. An inclusive merge waits for exactly the
+  tokens that could reach an empty input and no filled one.
+- Merges take their turns in the order that [NOTES.md](NOTES.md) gives, and each joins the oldest
+  token on each filled input.
+- A process is complete exactly when no tokens remain and you didn't cancel it. No token outlives
+  the run of a subprocess that it's in, and no run is left waiting once it's empty.
+
+**Actions**
+- The actions begin each new task once and set each new timer once. They cancel or clear, once,
+  each one that goes without being reported. There are no others, and all the stops come first.
+  Each has the right id and name, a task has its run, and a timer has its duration.
 - An accepted interruption cancels each open task inside the interrupted runs exactly once, at any
   depth, and no other task. So does a timer that fires. Completing a task cancels none.
-- The actions begin each new task once, and cancel once each one that goes without being completed.
-  Only an open task can be completed, and a process never uses an id twice.
-- A process is complete exactly when no tokens remain and it wasn't canceled. No token outlives the
-  run of a subprocess that it's in, and no run is left waiting once it's empty. Part of this rests
-  on a check at run time, that each token comes to rest in a run that's still going.
-- A refused report changes nothing.
+- `tasks()` and `timers()` list exactly what's open, and a process never uses an id twice.
 
-The proofs are checked with sample data types, since the package only passes your data to your
-conditions.
+**Refusals**
+- A report is accepted only if it's about an open task, a timer that's set, or an interruption on
+  work that's running. Such a report is refused only if its moves bring a token to a choice with no
+  arrow to take, or past `max_passes`, and the refusal names that step.
+- A refused report changes nothing, and no report runs forever unless one of your conditions does.
+
+**Saving**
+- A process's own flow accepts its snapshot, and gives back the same tokens in the same order, with
+  the same next id and the same canceled state. That's for a process with fewer than 2^56 ids used.
+- Whatever a snapshot holds, `resume` doesn't panic or hang, and refuses one with another chart's
+  fingerprint. A process that it returns has no token where one couldn't be waiting.
+
+**Where the proofs stop**
+- They cover the calls that return or are refused. A report can panic if one of your conditions
+  does, and it isn't proved as a whole not to panic otherwise. Its bounds, and that a conditional
+  arrow has its condition, are checked at run time where they aren't proved.
+- They're checked with sample data types and conditions. Your own `stet prove` or release proves
+  some of them again for yours, which takes about a minute the first time.
 
 ## What's only tested
-That good reports are accepted, how a chart is checked and turned into links, which arrows tokens
-take, timer actions, explanations and saving. Besides examples, the tests run random charts with
-loops and nested subprocesses against a plain model of the spec, save and resume them at each step,
-and run very large charts through the built package.
+- That each of a chart's one-line calls records what you passed it, that `build` accepts a good
+  chart, which mistake it reports, and its checks for unreachable steps and arrows never taken.
+- That the condition which is called for an arrow is the one that you gave it.
+- `waiting()`, `positions()`, and whether an unfinished process is `running` or `stuck`.
+- Writing a snapshot as JSON or bytes, and the fingerprint: that it tells charts apart, and hasn't
+  changed since snapshots were first saved. It's a 64-bit hash, so it isn't meant to stop a forger.
+
+Besides examples, the tests run random charts with loops and nested subprocesses against a plain
+model of the spec, save and resume them at each step, and run very large charts through the built
+package. `slow/importer.sh` proves and runs a new program that imports it. The gate leaves that
+out, so run it after you change a proof.
