@@ -98,3 +98,17 @@ test "a complete process can't be canceled" {
   _ = finish(edit process, "a")
   expect process.cancel().is_empty() and process.status() == :complete
 }
+
+test "an interruption stops every run, even if there are more of them than max_passes" {
+  var chart = with_tasks("order")
+  chart.parallel("split")
+  chart.subprocess("parcel", in_parallel("parcel", "pack"))
+  chart.interruption("recalled", "parcel")
+  chart.path(["in", "order", "split", "order"])
+  chart.arrow("parcel", "out")
+  chart.arrow("recalled", "out")
+  for _ in 0..143 { chart.arrow("split", "parcel") }
+  var process = started(chart.build(), "begin order")
+  for _ in 0..7 { _ = finish(edit process, "order") }
+  expect process.interrupt("recalled", "").count(action => action is :cancel(_)) == 1_001
+}
