@@ -14,6 +14,12 @@ pub spec data Scene {
 
 pub spec fn Scene.is_still(self) -> Bool { @leaving.size == 0 and @crossing.size == 0 }
 
+// How often tokens may leave one step, in the report that begins with this scene. It takes no loop
+// for each token to pass once, so `max_passes` is for one of them, and each other adds a pass.
+spec fn Scene.pass_limit(self, max_passes: Size) -> Int {
+  max_passes + @resting.by_id.size + @leaving.size - 1
+}
+
 // Whether legal moves lead from `first` until every token has to wait, which leaves `tokens`.
 pub spec fn comes_to_rest(
   layout: Layout,
@@ -28,7 +34,7 @@ pub spec fn comes_to_rest(
     leads_to(layout, first, last, holds)
       and last.is_still()
       and identical(last.resting, tokens)
-      and every step: StepIndex { last.passed.count_of(step) <= max_passes }
+      and every step: StepIndex { last.passed.count_of(step) <= first.pass_limit(max_passes) }
   }
 }
 
@@ -43,12 +49,14 @@ pub spec fn gets_blocked(
   opaque
 
   any last: Scene {
-    leads_to(layout, first, last, holds) and is_blocked(layout, last, refusal, max_passes, holds)
+    leads_to(layout, first, last, holds)
+      and is_blocked(layout, first, last, refusal, max_passes, holds)
   }
 }
 
 spec fn is_blocked(
   layout: Layout,
+  first: Scene,
   scene: Scene,
   refusal: Refusal,
   max_passes: Size,
@@ -60,7 +68,7 @@ spec fn is_blocked(
       name == layout.steps[step].name and are_taken(layout, step, [], holds)
     :too_many_passes(name, limit) => name == layout.steps[step].name
       and limit == max_passes
-      and scene.passed.count_of(step) == max_passes
+      and scene.passed.count_of(step) == first.pass_limit(max_passes)
     else => false
   }
 }
