@@ -8,7 +8,10 @@
   again with better data. Dropping the token would complete a process whose work wasn't done.
 - **What if a loop has no task or timer to stop at?** The data can't change during a report, so it
   would never end. We refuse a report that passes one step more than `max_passes` times, which is
-  1,000 unless the caller says otherwise. The spec gives no such limit.
+  1,000 unless the caller says otherwise, plus once for each other token that it moves or leaves
+  waiting. The spec gives no such limit. It also refuses a chart with no loop that splits one token
+  into more than that and sends them all through one step in the same report. Counting only the
+  steps on loops would accept those, but 30 splits in a row could then fill the memory.
 
 ## Rules that must always hold
 1. An inclusive merge waits while any token could reach one of its empty inputs and none of its

@@ -78,7 +78,9 @@ data, and sees the data that came with the latest report.
 `:cancel` a task, and `:set_timer` or `:clear_timer`. A report that can't be applied fails with a
 `Refusal` and changes nothing. Expect some, since a task can finish just as it's being canceled.
 A report is also refused if a choice has no arrow to take, or if it passes one step more than 1,000
-times, as a loop with nothing to wait for would. `build(max_passes: n)` changes that limit.
+times, as a loop with nothing to wait for would. Each of the process's other tokens adds one to that
+limit, so a crowd of them can always move on together. A chart that turns one token into over 1,000
+and sends them straight through one gateway or subprocess needs a higher `build(max_passes: n)`.
 
 | Call | What it's for |
 |-|-|
@@ -136,7 +138,7 @@ report on each of its charts.
 **Refusals**
 - A report is accepted only if it's about an open task, a timer that's set, or an interruption on
   work that's running. Such a report is refused only if its moves bring a token to a choice with no
-  arrow to take, or past `max_passes`, and the refusal names that step.
+  arrow to take, or past the limit on passes, and the refusal names that step.
 - A refused report changes nothing, and no report runs forever unless one of your conditions does.
 
 **Saving**

@@ -86,7 +86,7 @@ pub fn Chart.otherwise(edit self, from: Str, to: Str) { @add_arrow(from, to, :ot
 // Checks the chart, and fails with the first mistake that it finds.
 //
 // A loop with nothing to wait for would run forever. So a report is refused if it sends tokens on
-// from one step more than `max_passes` times.
+// from one step more than `max_passes` times, plus once for each other token in the process.
 pub fn Chart.build(self, max_passes: Size = 1_000) -> Flow<Data> fails ChartError {
   claim if succeeds { result.layout.is_drawn_from(@draft) }
   claim if succeeds {

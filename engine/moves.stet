@@ -87,6 +87,7 @@ pub fn advance(
   spec var scene = first
   proof no_moves(layout, first, holds)
 
+  pass_limit = max_passes + tokens.by_id.size + leaving.size - 1
   var traffic = Traffic {}
   for done, token in leaving {
     invariant traffic.leaving.items() == leaving[..done]
@@ -95,7 +96,7 @@ pub fn advance(
   }
 
   while traffic.leaving.pop_front() is some(token) {
-    decreases passes_left(scene.passed, layout.steps.size, max_passes)
+    decreases passes_left(scene.passed, layout.steps.size, pass_limit)
 
     // Each arrival and each release is a safe change, and so all of them together are too.
     invariant is_safe_change(layout, old tokens, tokens)
@@ -106,12 +107,12 @@ pub fn advance(
       and scene.leaving == traffic.leaving.items()
       and scene.crossing.size == 0
     invariant every index: StepIndex {
-      (traffic.passes.get(index) else 0) == scene.passed.count_of(index) <= max_passes
+      (traffic.passes.get(index) else 0) == scene.passed.count_of(index) <= pass_limit
     }
 
     step = layout.steps[token.step]
     traffic.passes.increment(token.step)
-    if traffic.passes[token.step] > max_passes { fail :too_many_passes(step.name, max_passes) }
+    if traffic.passes[token.step] > pass_limit { fail :too_many_passes(step.name, max_passes) }
 
     arrows = arrows_to_take(layout, token.step, holds)
     if arrows.is_empty() { fail :no_arrow_applies(step.name) }
@@ -123,7 +124,7 @@ pub fn advance(
       passed: scene.passed + [token.step],
     }
 
-    proof one_pass_fewer(scene.passed, token.step, layout.steps.size, max_passes)
+    proof one_pass_fewer(scene.passed, token.step, layout.steps.size, pass_limit)
     proof one_more_move(layout, first, scene, departed, holds)
     spec scene = departed
     spec passes = traffic.passes

@@ -15,6 +15,7 @@ data Model {
   count: Int = 0,
   // These are about the latest report.
   data: u8 = 0,
+  other_tokens: Int = 0,
   passed: List<Text> = [],
   task_actions: List<Text> = [],
 }
@@ -36,7 +37,7 @@ fn Model.put(edit self, at: Str, runs: [Int], came_from: Text? = none) {
 
 fn Model.leave(edit self, name: Str, runs: [Int]) fails Refused {
   @passed.push(name)
-  if @passed.count(other => other == name) > max_passes { fail Refused {} }
+  if @passed.count(other => other == name) > max_passes + @other_tokens { fail Refused {} }
 
   node = @node(name)
   var exits = node.exits.filter(
@@ -150,6 +151,7 @@ fn Model.after(self, stopped: [Token], way_out: Str, data: u8) -> Model? {
     }
   }
 
+  next.other_tokens = next.tokens.size + stopped.size - 1
   {
     for token in stopped { next.leave(way_out, token.runs) }
     while next.step([]) {}

@@ -92,20 +92,19 @@ pub proof fn runs_of_a_step_are_apart(layout: Layout, tokens: Tokens, a: Id, b: 
 }
 
 // How many more times tokens could leave the first `steps` steps in this report.
-spec fn passes_left(passed: [StepIndex], steps: Int, max_passes: Int) -> Int {
+spec fn passes_left(passed: [StepIndex], steps: Int, limit: Int) -> Int {
   decreases max(steps, 0)
   claim result >= 0
 
   if steps <= 0 { return 0 }
-  passes_left(passed, steps - 1, max_passes)
-    + max(max_passes - passed.count(step => step == steps - 1), 0)
+  passes_left(passed, steps - 1, limit) + max(limit - passed.count(step => step == steps - 1), 0)
 }
 
-proof fn one_pass_fewer(passed: [StepIndex], step: StepIndex, steps: Int, max_passes: Int) {
+proof fn one_pass_fewer(passed: [StepIndex], step: StepIndex, steps: Int, limit: Int) {
   decreases max(steps, 0)
-  require passed.count_of(step) < max_passes
-  claim passes_left(passed + [step], steps, max_passes)
-    == passes_left(passed, steps, max_passes) - Int(step < steps)
+  require passed.count_of(step) < limit
+  claim passes_left(passed + [step], steps, limit)
+    == passes_left(passed, steps, limit) - Int(step < steps)
 
-  if steps > 0 { one_pass_fewer(passed, step, steps - 1, max_passes) }
+  if steps > 0 { one_pass_fewer(passed, step, steps - 1, limit) }
 }
