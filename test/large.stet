@@ -1,5 +1,5 @@
 // Runs charts that are far larger than a person would draw, and prints how long each takes,
-// and its slowest report. It fails if a call's time grows faster than README.md says.
+// and its slowest report.
 
 import flows { Chart }
 
@@ -115,33 +115,7 @@ fn interrupt_nest(count: Int) {
   Console.print("interrupting {canceled} levels: {(Clock.monotonic() - started).ms()} ms")
 }
 
-// The time of the report that frees every merge in a ladder. It's the best of a few tries, since
-// the machine may be busy.
-fn time_to_free_ladder(count: Int) -> Duration {
-  var (process, _) = ladder(count).build().start(0)
-  tasks = process.tasks()
-  for task in tasks[..count - 1] { _ = process.complete(task.id, 0) }
-  times = List.filled_by(3, _ => {
-    var trial = copy process
-    started = Clock.monotonic()
-    _ = trial.complete(tasks[count - 1].id, 0)
-    Clock.monotonic() - started
-  })
-
-  times.min() else panic("there was a try")
-}
-
-// With 16 times the merges, the square is 256 times the work and the cube is 4,096.
-fn check_ladder() {
-  small = time_to_free_ladder(64)
-  large = time_to_free_ladder(1_024)
-  if large > small * 1_024 {
-    fail Wrong { what: "64 merges took {small}, and 1,024 took {large}" }
-  }
-}
-
 fn main() {
-  check_ladder()
   run_through("sequence", sequence(100_000), 100_000)
   run_through("fan", fan(5_000), 5_000)
   run_through("ladder", ladder(500), 500)

@@ -1,0 +1,166 @@
+// Times each call on charts of two sizes, and fails if it grows faster than README.md says.
+
+import flows { Chart, Flow }
+import unix
+
+const small = 64
+const factor = 16
+
+type Shape = fan | runs | nest | ladder | gauntlet
+type Call = complete | fire | interrupt_at | interrupt | resume | waiting
+
+// A call's time may grow as this power of the chart's size.
+table power(shape: Shape, call: Call) -> Int {
+  :ladder or :gauntlet | _          => 2  // Many merges each search the whole chart.
+  :runs or :nest       | :interrupt => 2  // Every run ends.
+  :fan                 | :waiting   => 2  // There's a search for each empty input.
+  _                    | _          => 1
+}
+
+// A chart that begins with a parallel split.
+fn framed(name: Str) -> Chart<Int> {
+  var chart = Chart<Int>.new()
+  chart.start("{name} in")
+  chart.parallel("{name} split")
+  chart.end("{name} out")
+  chart.arrow("{name} in", "{name} split")
+  chart
+}
+
+// Adds the task that the reports are about. However it ends, its token goes on to `to`.
+fn add_key(edit chart: Chart<Int>, from: Str, to: Str) {
+  chart.task("key")
+  chart.deadline("late", "key", 1h)
+  chart.interruption("stop", "key")
+  chart.exclusive("key done")
+  chart.path([from, "key", "key done", to])
+  for way_out in ["late", "stop"] { chart.arrow(way_out, "key done") }
+}
+
+// One merge waits for many tasks.
+fn fan(count: Int) -> Chart<Int> {
+  var chart = framed("fan")
+  chart.inclusive("join")
+  chart.path(["fan split", "join", "fan out"])
+  add_key(edit chart, "fan split", "join")
+  for n in 0..count {
+    chart.task("task {n}")
+    chart.path(["fan split", "task {n}", "join"])
+  }
+
+  chart
+}
+
+// Many runs of one small subprocess each have a merge that waits.
+fn runs(count: Int) -> Chart<Int> {
+  var chart = framed("all")
+  chart.subprocess("run", fan(0))
+  chart.arrow("run", "all out")
+  for _ in 0..count { chart.arrow("all split", "run") }
+  chart
+}
+
+// Many tasks are open at the bottom of many subprocesses.
+fn nest(count: Int) -> Chart<Int> {
+  var chart = framed("bottom")
+  add_key(edit chart, "bottom split", "bottom out")
+  for _ in 0..count { chart.arrow("bottom split", "key") }
+  for n in 0..count {
+    var outer = framed("{n}")
+    outer.subprocess("level {n}", chart)
+    outer.path(["{n} split", "level {n}", "{n} out"])
+    chart = outer
+  }
+
+  chart
+}
+
+// Each merge waits for the next, and the last for the key.
+fn ladder(count: Int) -> Chart<Int> {
+  var chart = framed("all"), previous = "all out"
+  for n in 0..count {
+    chart.inclusive("join {n}")
+    chart.path(["all split", "join {n}", previous])
+    previous = "join {n}"
+  }
+
+  add_key(edit chart, "all split", previous)
+  chart
+}
+
+// Many merges wait for the key's token, which has to pass through many others first.
+fn gauntlet(count: Int) -> Chart<Int> {
+  var chart = framed("all"), next = "through"
+  chart.parallel(next)
+  for n in 0..count {
+    chart.inclusive("join {n}")
+    chart.path(["all split", "join {n}", "all out"])
+    chart.arrow(next, "join {n}")
+  }
+
+  for n in 0..count {
+    chart.parallel("part {n}")
+    chart.inclusive("meet {n}")
+    chart.path(["part {n}", "meet {n}", next])
+    chart.arrow("part {n}", "meet {n}")
+    next = "part {n}"
+  }
+
+  add_key(edit chart, "all split", next)
+  chart
+}
+
+fn Shape.chart(self, count: Int) -> Chart<Int> {
+  match self {
+    :fan => fan(count)
+    :runs => runs(count)
+    :nest => nest(count)
+    :ladder => ladder(count)
+    :gauntlet => gauntlet(count)
+  }
+}
+
+// The nanoseconds that a call takes on a new process. It's the best of a few tries, and counts only
+// this thread's work, since the machine may be busy.
+fn time_of(call: Call, flow: Flow<Int>) -> Int {
+  (fresh, _) = flow.start(0)
+  key = fresh.timers()[0].id
+  times = List.filled_by(3, _ => {
+    var process = copy fresh
+    started = unix.Process.read_clock(:thread)
+    match call {
+      :complete => _ = process.complete(key.token, 0)
+      :fire => _ = process.fire(key, 0)
+      :interrupt_at => _ = process.interrupt_at(key.token, "stop", 0)
+      :interrupt => _ = process.interrupt("stop", 0)
+      :resume => _ = flow.resume(process.snapshot())
+      :waiting => _ = process.waiting()
+    }
+
+    unix.Process.read_clock(:thread) - started
+  })
+
+  times.min() else panic("there was a try")
+}
+
+fn main() -> u8 {
+  var status: u8 = 0
+  for shape in Shape.all {
+    small_flow = shape.chart(small).build(max_passes: 10_000)
+    large_flow = shape.chart(small * factor).build(max_passes: 10_000)
+    for call in Call.all {
+      small_time = time_of(call, small_flow)
+      large_time = time_of(call, large_flow)
+
+      // The limit is halfway to the next power, which leaves room for noise and for caches.
+      is_too_slow = large_time > small_time * factor.pow(power(shape, call)) * factor.isqrt()
+      if is_too_slow { status = 1 }
+      verdict = if is_too_slow { ", which is too slow" } else { "" }
+      Console.print(
+        "{shape}, {call}: {small_time / 1_000} us, then {large_time / 1_000} us{verdict}"
+      )
+    }
+  }
+
+  status
+}
