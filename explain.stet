@@ -42,15 +42,16 @@ pub fn Process.positions(self) -> List<Position> { @tokens.by_id.map((id, _) => 
 
 // Explains each merge that holds a token.
 pub fn Process.waiting(self) -> List<WaitingMerge> {
-  merges.waiting(@tokens).map(merge => @explain(merge))
+  runs = @tokens.by_run()
+  merges.waiting(@tokens).map(merge => @explain(merge, runs[merge.within]))
 }
 
-fn Process.explain(self, merge: merges.Merge) -> WaitingMerge {
+fn Process.explain(self, merge: merges.Merge, peers: [tokens.Entry]) -> WaitingMerge {
   proved require merge.matches(@tokens) and not merge.filled.is_empty()
 
   step = @flow.layout.steps[merge.step]
   filled = step.inputs.filter(input => merge.filled.has(input))
-  needs = merge.needs(@flow.layout, @tokens).map(((input, ids)) => {
+  needs = merge.needs(@flow.layout, @tokens, peers).map(((input, ids)) => {
     Need { input: @flow.layout.source_name(input), tokens: ids.map(id => @position_of(id)) }
   })
 

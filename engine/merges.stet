@@ -2,7 +2,7 @@
 
 import ./layout { ArrowIndex, Layout, StepIndex }
 import ./routes
-import ./tokens { Id, Token, Tokens }
+import ./tokens { Entry, Id, Token, Tokens }
 
 // A merge that has a token on at least one input. `filled` has the oldest token on each such input,
 // and those are the ones that the merge joins. Any others wait for its next turn. Each run of a
@@ -182,38 +182,51 @@ pub fn next_ready(layout: Layout, tokens: Tokens) -> Merge? {
         or not may_proceed(layout, tokens, other.step, other.within)
     }
 
-    if not merge.is_inclusive(layout) and merge.is_ready(layout, tokens) { return merge }
+    if not merge.is_inclusive(layout) and merge.is_full(layout, tokens) { return merge }
   }
 
+  if not merges.any(merge => merge.is_inclusive(layout)) { return none }
+
+  runs = tokens.by_run()
   for merge in merges {
-    if merge.is_inclusive(layout) and merge.is_ready(layout, tokens) { return merge }
+    if not merge.is_inclusive(layout) { continue }
+    if merge.waits_for_none(layout, tokens, runs[merge.within]) { return merge }
   }
 
   none
 }
 
-fn Merge.is_ready(self, layout: Layout, tokens: Tokens) -> Bool {
-  proved require @matches(tokens), @step < layout.steps.size, tokens.are_on(layout)
+// Whether a parallel merge may proceed.
+fn Merge.is_full(self, layout: Layout, tokens: Tokens) -> Bool {
+  proved require @matches(tokens), @step < layout.steps.size, not @is_inclusive(layout)
   claim never panics
   claim result == may_proceed(layout, tokens, @step, @within)
 
   proof unfold may_proceed(layout, tokens, @step, @within)
-
-  if @is_inclusive(layout) { return @awaited(layout, tokens).is_empty() }
   layout.steps[@step].inputs.all(input => @filled.has(input))
 }
 
-// The tokens that an inclusive merge waits for. One that could reach a filled input isn't among
-// them, since it belongs to the merge's next turn.
-fn Merge.awaited(self, layout: Layout, tokens: Tokens) -> List<Id> {
+// Whether an inclusive merge may proceed. `peers` are the tokens in its run.
+fn Merge.waits_for_none(self, layout: Layout, tokens: Tokens, peers: [Entry]) -> Bool {
+  proved require @matches(tokens), @step < layout.steps.size, @is_inclusive(layout)
+  proved require tokens.are_on(layout), tokens.are_of_run(peers, @within)
+  claim never panics
+  claim result == may_proceed(layout, tokens, @step, @within)
+
+  proof unfold may_proceed(layout, tokens, @step, @within)
+  is_awaited = @awaited_steps(layout, tokens)
+  not peers.any(peer => is_awaited[peer.value.step])
+}
+
+// Returns a flag for each step, which is set if an inclusive merge waits for a token there. It
+// doesn't for one that could reach a filled input, since that belongs to the merge's next turn.
+fn Merge.awaited_steps(self, layout: Layout, tokens: Tokens) -> List<Bool> {
   proved require @matches(tokens), @step < layout.steps.size, tokens.are_on(layout)
   claim never panics
-  claim every id in result {
-    tokens.by_id.get(id) is some(token) and waits_for(layout, tokens, @step, @within, token)
-  }
-
-  claim every id, token in tokens.by_id {
-    if waits_for(layout, tokens, @step, @within, token) { result.has(id) }
+  claim result.size == layout.steps.size
+  claim every _, token in tokens.by_id {
+    waits_for(layout, tokens, @step, @within, token)
+      == (token.within == @within and result[token.step])
   }
 
   inputs = layout.steps[@step].inputs
@@ -223,29 +236,30 @@ fn Merge.awaited(self, layout: Layout, tokens: Tokens) -> List<Id> {
 
   reaches_empty = routes.leading_to(layout, @step, inputs.filter(input => not @filled.has(input)))
   reaches_filled = routes.leading_to(layout, @step, inputs.filter(input => @filled.has(input)))
-  tokens.by_id.filter_map((id, token) => {
-    is_awaited =
-      token.within == @within and reaches_empty[token.step] and not reaches_filled[token.step]
-    if is_awaited { id } else { none }
-  })
+  List.filled_by(layout.steps.size, step => reaches_empty[step] and not reaches_filled[step])
 }
 
-// Each empty input that holds the merge up, with the tokens that could fill it.
-pub fn Merge.needs(self, layout: Layout, tokens: Tokens) -> List<(ArrowIndex, List<Id>)> {
+// Each empty input that holds the merge up, with those of the tokens in its run that could fill it.
+pub fn Merge.needs(
+  self,
+  layout: Layout,
+  tokens: Tokens,
+  peers: [Entry],
+) -> List<(ArrowIndex, List<Id>)> {
   proved require @matches(tokens), @step < layout.steps.size, tokens.are_on(layout)
 
   is_inclusive = @is_inclusive(layout)
-  candidates = if is_inclusive {
-    @awaited(layout, tokens)
-  } else {
-    tokens.by_id.filter((_, token) => token.within == @within).keys()
+  var candidates = copy peers
+  if is_inclusive {
+    is_awaited = @awaited_steps(layout, tokens)
+    candidates.retain(peer => is_awaited[peer.value.step])
   }
 
   var needs = List<(ArrowIndex, List<Id>)>()
   for input in layout.steps[@step].inputs {
     if @filled.has(input) { continue }
     reaches_input = routes.leading_to(layout, @step, [input])
-    could_fill = candidates.filter(id => reaches_input[tokens.by_id[id].step])
+    could_fill = candidates.filter(peer => reaches_input[peer.value.step]).map(peer => peer.key)
     if not is_inclusive or not could_fill.is_empty() { needs.push((input, could_fill)) }
   }
 

@@ -29,7 +29,26 @@ pub type Tokens { pub readonly by_id: Map<Id, Token>, pub readonly next_id: Int 
 
   claim is_oldest_first(@by_id.entry_list())
 
-spec fn is_oldest_first(entries: [MapEntry<Id, Token>]) -> Bool {
+pub type Entry = MapEntry<Id, Token>
+pub type Runs = Map<Id?, List<Entry>>
+
+// Whether `runs` lists each token under the run that it's directly in, and has nothing else.
+pub spec fn Tokens.are_grouped_in(self, runs: Runs) -> Bool {
+  (every _, token in @by_id { runs.has(token.within) })
+    and every run, entries in runs { @are_of_run(entries, run) }
+}
+
+// Whether `entries` are just the tokens that are directly in `run`.
+pub spec fn Tokens.are_of_run(self, entries: [Entry], run: Id?) -> Bool {
+  (every entry in entries {
+    @by_id.get(entry.key) == entry.value and entry.value.within == run
+  })
+    and every id, token in @by_id {
+      token.within != run or any entry in entries { entry.key == id }
+    }
+}
+
+spec fn is_oldest_first(entries: [Entry]) -> Bool {
   every later in 0..entries.size {
     every earlier in 0..later { Int(entries[earlier].key) < Int(entries[later].key) }
   }
@@ -153,6 +172,13 @@ pub fn Tokens.without_subtrees(self, roots: Set<Id>) -> Tokens {
   }
 
   Tokens { by_id: @by_id.filter((id, _) => not @is_under(id, roots)), next_id: @next_id }
+}
+
+// The tokens that are directly in each run, oldest first.
+pub fn Tokens.by_run(self) -> Runs {
+  claim @are_grouped_in(result)
+
+  @by_id.entry_list().group_by(entry => entry.value.within)
 }
 
 // The tokens at a step, oldest first. With `around`, it's only the one that has that token inside
