@@ -9,6 +9,25 @@ import ./tokens { Entry, Id, Token, Tokens }
 // subprocess has merges of its own.
 pub data Merge { step: StepIndex, within: Id?, filled: Map<ArrowIndex, Id> }
 
+// A merge's inputs, by whether they have a token.
+data Inputs { merge: StepIndex, empty: List<ArrowIndex>, filled: List<ArrowIndex> }
+
+// What one report has found out about inclusive merges. Each one that waits is asked again whenever
+// another proceeds, so without this, freeing a chain of them would take time in the cube of their
+// number.
+pub type Memo {
+  awaited_steps: Map<Inputs, List<Bool>>,
+  last_awaited: Map<(StepIndex, Id?), Id>,  // This only says where to look first.
+}
+
+pub fn Memo.new() -> Memo { Memo { awaited_steps: Map(), last_awaited: Map() } }
+
+pub spec fn Memo.is_true_of(self, layout: Layout) -> Bool {
+  opaque
+
+  every inputs, is_awaited in @awaited_steps { inputs.are_kept_waiting_by(layout, is_awaited) }
+}
+
 // Whether a token is on one of the inputs of the merge at `step`, in the run `within`.
 pub spec fn is_filled(tokens: Tokens, step: StepIndex, within: Id?, input: ArrowIndex) -> Bool {
   any _, token in tokens.by_id {
@@ -159,10 +178,11 @@ spec fn Merge.is_listed_before(self, other: Merge) -> Bool {
 
 // The merge that should proceed next, if any may. Only one goes at a time, since the tokens that it
 // sends on can hold up another. Parallel merges go first, as nothing can hold up a full one.
-pub fn next_ready(layout: Layout, tokens: Tokens) -> Merge? {
-  proved require tokens.are_on(layout)
+pub fn next_ready(layout: Layout, tokens: Tokens, edit memo: Memo) -> Merge? {
+  proved require tokens.are_on(layout), memo.is_true_of(layout)
   claim never panics
   claim terminates
+  claim memo.is_true_of(layout)
   claim if result is some(merge) {
     merge.matches(tokens)
       and not merge.filled.is_empty()
@@ -188,9 +208,14 @@ pub fn next_ready(layout: Layout, tokens: Tokens) -> Merge? {
   if not merges.any(merge => merge.is_inclusive(layout)) { return none }
 
   runs = tokens.by_run()
-  for merge in merges {
+  for done, merge in merges {
+    invariant memo.is_true_of(layout)
+    invariant every other in merges[..done] {
+      not may_proceed(layout, tokens, other.step, other.within)
+    }
+
     if not merge.is_inclusive(layout) { continue }
-    if merge.waits_for_none(layout, tokens, runs[merge.within]) { return merge }
+    if merge.waits_for_none(layout, tokens, runs[merge.within], edit memo) { return merge }
   }
 
   none
@@ -206,52 +231,74 @@ fn Merge.is_full(self, layout: Layout, tokens: Tokens) -> Bool {
   layout.steps[@step].inputs.all(input => @filled.has(input))
 }
 
-// Whether an inclusive merge may proceed. `peers` are the tokens in its run.
-fn Merge.waits_for_none(self, layout: Layout, tokens: Tokens, peers: [Entry]) -> Bool {
-  proved require @matches(tokens), @step < layout.steps.size, @is_inclusive(layout)
-  proved require tokens.are_on(layout), tokens.are_of_run(peers, @within)
-  claim never panics
-  claim result == may_proceed(layout, tokens, @step, @within)
-
-  proof unfold may_proceed(layout, tokens, @step, @within)
-  is_awaited = @awaited_steps(layout, tokens)
-  not peers.any(peer => is_awaited[peer.value.step])
-}
-
-// Returns a flag for each step, which is set if an inclusive merge waits for a token there. It
-// doesn't for one that could reach a filled input, since that belongs to the merge's next turn.
-fn Merge.awaited_steps(self, layout: Layout, tokens: Tokens) -> List<Bool> {
-  proved require @matches(tokens), @step < layout.steps.size, tokens.are_on(layout)
-  claim never panics
-  claim result.size == layout.steps.size
-  claim every _, token in tokens.by_id {
-    waits_for(layout, tokens, @step, @within, token)
-      == (token.within == @within and result[token.step])
-  }
-
-  inputs = layout.steps[@step].inputs
-  prove every input in inputs {
-    @filled.has(input) == is_filled(tokens, @step, @within, input)
-  }
-
-  reaches_empty = routes.leading_to(layout, @step, inputs.filter(input => not @filled.has(input)))
-  reaches_filled = routes.leading_to(layout, @step, inputs.filter(input => @filled.has(input)))
-  List.filled_by(layout.steps.size, step => reaches_empty[step] and not reaches_filled[step])
-}
-
-// Each empty input that holds the merge up, with those of the tokens in its run that could fill it.
-pub fn Merge.needs(
+// Whether an inclusive merge may proceed. `peers` are the tokens in its run, oldest first.
+fn Merge.waits_for_none(
   self,
   layout: Layout,
   tokens: Tokens,
   peers: [Entry],
-) -> List<(ArrowIndex, List<Id>)> {
-  proved require @matches(tokens), @step < layout.steps.size, tokens.are_on(layout)
+  edit memo: Memo,
+) -> Bool {
+  proved require @matches(tokens), @step < layout.steps.size, @is_inclusive(layout)
+  proved require tokens.are_on(layout), tokens.are_of_run(peers, @within), memo.is_true_of(layout)
+  claim never panics
+  claim memo.is_true_of(layout)
+  claim result == may_proceed(layout, tokens, @step, @within)
 
+  proof unfold may_proceed(layout, tokens, @step, @within)
+  inputs = @inputs(layout)
+  if not memo.awaited_steps.has(inputs) {
+    memo.awaited_steps[inputs] = inputs.awaited_steps(layout)
+  }
+
+  is_awaited = memo.awaited_steps[inputs]
+
+  // The tokens before the one that it last waited for didn't hold it up then, so they're tried
+  // last.
+  last = memo.last_awaited.get((@step, @within)) else Id(0)
+  from = peers.partition_point(peer => Int(peer.key) < Int(last))
+  awaited = peers[from..].first_where(peer => is_awaited[peer.value.step])
+    else peers[..from].first_where(peer => is_awaited[peer.value.step])
+    else return true
+  memo.last_awaited[(@step, @within)] = awaited.key
+  false
+}
+
+fn Merge.inputs(self, layout: Layout) -> Inputs {
+  inputs = layout.steps[@step].inputs
+  Inputs {
+    merge: @step,
+    empty: inputs.filter(input => not @filled.has(input)),
+    filled: inputs.filter(input => @filled.has(input)),
+  }
+}
+
+// Returns a flag for each step, which is set if an inclusive merge waits for a token there. It
+// doesn't for one that could reach a filled input, since that belongs to the merge's next turn.
+fn Inputs.awaited_steps(self, layout: Layout) -> List<Bool> {
+  proved require every input in @empty + @filled { input < layout.arrows.size }
+  claim never panics
+  claim @are_kept_waiting_by(layout, result)
+
+  reaches_empty = routes.leading_to(layout, @merge, @empty)
+  reaches_filled = routes.leading_to(layout, @merge, @filled)
+  List.filled_by(layout.steps.size, step => reaches_empty[step] and not reaches_filled[step])
+}
+
+spec fn Inputs.are_kept_waiting_by(self, layout: Layout, is_awaited: [Bool]) -> Bool {
+  is_awaited.size == layout.steps.size and every step in 0..is_awaited.size {
+    is_awaited[step]
+      == (routes.could_reach_any(layout, step, @merge, @empty)
+        and not routes.could_reach_any(layout, step, @merge, @filled))
+  }
+}
+
+// Each empty input that holds the merge up, with those of the tokens in its run that could fill it.
+pub fn Merge.needs(self, layout: Layout, peers: [Entry]) -> List<(ArrowIndex, List<Id>)> {
   is_inclusive = @is_inclusive(layout)
   var candidates = copy peers
   if is_inclusive {
-    is_awaited = @awaited_steps(layout, tokens)
+    is_awaited = @inputs(layout).awaited_steps(layout)
     candidates.retain(peer => is_awaited[peer.value.step])
   }
 

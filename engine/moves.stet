@@ -88,7 +88,7 @@ pub fn advance(
   proof no_moves(layout, first, holds)
 
   pass_limit = max_passes + tokens.by_id.size + leaving.size - 1
-  var traffic = Traffic {}
+  var traffic = Traffic {}, memo = merges.Memo.new()
   for done, token in leaving {
     invariant traffic.leaving.items() == leaving[..done]
 
@@ -101,7 +101,7 @@ pub fn advance(
     // Each arrival and each release is a safe change, and so all of them together are too.
     invariant is_safe_change(layout, old tokens, tokens)
     invariant traffic.leaving.size > 0 or is_settled(layout, tokens)
-    invariant are_in_their_runs(layout, tokens, traffic)
+    invariant are_in_their_runs(layout, tokens, traffic) and memo.is_true_of(layout)
     invariant leads_to(layout, first, scene, holds)
     invariant identical(scene.resting, tokens)
       and scene.leaving == traffic.leaving.items()
@@ -152,7 +152,7 @@ pub fn advance(
     }
 
     if traffic.leaving.is_empty() {
-      release(layout, edit tokens, edit traffic)
+      release(layout, edit tokens, edit traffic, edit memo)
       spec released = Scene { ..scene, resting: tokens, leaving: traffic.leaving.items() }
       proof if not released.is_still() { one_more_move(layout, first, scene, released, holds) }
       spec scene = if released.is_still() { scene } else { released }
@@ -164,9 +164,10 @@ pub fn advance(
 pub fn is_at_rest(layout: Layout, tokens: Tokens) -> Bool {
   claim result == (is_sound(layout, tokens) and is_settled(layout, tokens))
 
+  var memo = merges.Memo.new()
   tokens.by_id.all((_, token) => can_rest(layout, tokens, token))
     and finished_runs(layout, tokens).is_empty()
-    and merges.next_ready(layout, tokens) is none
+    and merges.next_ready(layout, tokens, edit memo) is none
 }
 
 // Whether tokens wait at this token's step, and the run that it belongs to is still going.
@@ -279,9 +280,10 @@ fn arrive(
 
 // Sets tokens moving that no longer have to wait. It's called only when all the others are at rest,
 // so that a merge sees every token, and every choice that can be made has been.
-fn release(layout: Layout, edit tokens: Tokens, edit traffic: Traffic) {
-  proved require is_sound(layout, tokens) and traffic.leaving.is_empty()
+fn release(layout: Layout, edit tokens: Tokens, edit traffic: Traffic, edit memo: merges.Memo) {
+  proved require is_sound(layout, tokens) and traffic.leaving.is_empty() and memo.is_true_of(layout)
   claim never panics
+  claim memo.is_true_of(layout)
   claim are_in_their_runs(layout, tokens, traffic)
   claim is_safe_change(layout, old tokens, tokens)
   claim if traffic.leaving.is_empty() {
@@ -306,7 +308,7 @@ fn release(layout: Layout, edit tokens: Tokens, edit traffic: Traffic) {
         .filter(entry => is_finished(layout, tokens, entry.key))
         .map(entry => entry.value)
     use_up(layout, edit tokens, finished)
-  } else if merges.next_ready(layout, tokens) is some(merge) {
+  } else if merges.next_ready(layout, tokens, edit memo) is some(merge) {
     joined = merge.filled.values()
     prove is_in_its_run(layout, tokens, tokens.by_id[joined[0]])
     prove every id in joined {
