@@ -171,7 +171,26 @@ pub fn Tokens.without_subtrees(self, roots: Set<Id>) -> Tokens {
       == if roots.any(root => @is_inside(id, root)) { none } else { @by_id.get(id) }
   }
 
-  Tokens { by_id: @by_id.filter((id, _) => not @is_under(id, roots)), next_id: @next_id }
+  // A run is older than the tokens in it, so one pass finds them at every depth.
+  var gone = copy roots
+  for id, token in @by_id {
+    invariant every seen, _ in @by_id {
+      _rest.has(seen) or every later, _ in _rest { Int(seen) < Int(later) }
+    }
+
+    invariant every other: Id {
+      gone.has(other)
+        == if _rest.has(other) {
+          roots.has(other)
+        } else {
+          roots.any(root => @is_inside(other, root))
+        }
+    }
+
+    if token.within is some(run) and gone.has(run) { gone.add(id) }
+  }
+
+  Tokens { by_id: @by_id.filter((id, _) => not gone.has(id)), next_id: @next_id }
 }
 
 // The tokens that are directly in each run, oldest first.
@@ -188,23 +207,25 @@ pub fn Tokens.at_step(self, step: StepIndex, around: Id?) -> List<Id> {
     id => @by_id.get(id)?.step == step and (around is not some(inner) or @is_inside(inner, id))
   )
 
-  @by_id.keys().filter(
-    id => @by_id[id].step == step and (around is not some(inner) or @is_under(inner, Set.of([id])))
-  )
+  allowed = around.map(inner => @with_its_runs(inner))
+  @by_id.keys().filter(id => @by_id[id].step == step and (allowed is not some(ids) or ids.has(id)))
 }
 
-// Whether a token is one of `roots`, or is inside one of them at any depth.
-fn Tokens.is_under(self, id: Id, roots: Set<Id>) -> Bool {
+// A token, and each run that it's inside at any depth.
+fn Tokens.with_its_runs(self, id: Id) -> Set<Id> {
   claim terminates
-  claim result == roots.any(root => @is_inside(id, root))
+  claim every run: Id { result.has(run) == @is_inside(id, run) }
 
-  var current = id
-  while not roots.has(current) {
+  var found = Set.of([id]), current = id
+  while @by_id.get(current)?.within is some(outer) {
     decreases max(Int(current), 0)
-    invariant every root in roots { @is_inside(current, root) == @is_inside(id, root) }
+    invariant found.has(current) and every run: Id {
+      @is_inside(id, run) == (found.has(run) or @is_inside(current, run))
+    }
 
-    current = @by_id.get(current)?.within else return false
+    found.add(outer)
+    current = outer
   }
 
-  true
+  found
 }
