@@ -252,16 +252,35 @@ fn Merge.waits_for_none(
   }
 
   is_awaited = memo.awaited_steps[inputs]
+  prove every input in layout.steps[@step].inputs {
+    @filled.has(input) == is_filled(tokens, @step, @within, input)
+  }
 
-  // The tokens before the one that it last waited for didn't hold it up then, so they're tried
-  // last.
+  prove every _, token in tokens.by_id {
+    waits_for(layout, tokens, @step, @within, token)
+      == (token.within == @within and is_awaited[token.step])
+  }
+
   last = memo.last_awaited.get((@step, @within)) else Id(0)
-  from = peers.partition_point(peer => Int(peer.key) < Int(last))
-  awaited = peers[from..].first_where(peer => is_awaited[peer.value.step])
-    else peers[..from].first_where(peer => is_awaited[peer.value.step])
-    else return true
+  awaited = find_awaited(peers, is_awaited, last) else return true
   memo.last_awaited[(@step, @within)] = awaited.key
   false
+}
+
+// Finds a token at one of the flagged steps. Those older than `last` have already been passed over,
+// so they're tried only if no other is.
+fn find_awaited(peers: [Entry], is_awaited: [Bool], last: Id) -> Entry? {
+  proved require every peer in peers { peer.value.step < is_awaited.size }
+  claim never panics
+  claim if result is some(found) {
+    peers.has(found) and is_awaited[found.value.step]
+  } else {
+    every peer in peers { not is_awaited[peer.value.step] }
+  }
+
+  from = peers.partition_point(peer => Int(peer.key) < Int(last))
+  peers[from..].first_where(peer => is_awaited[peer.value.step])
+    else peers[..from].first_where(peer => is_awaited[peer.value.step])
 }
 
 fn Merge.inputs(self, layout: Layout) -> Inputs {
