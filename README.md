@@ -111,7 +111,8 @@ report on each of its charts.
   is stated over those arrows, deadlines and interruptions. Adding a subprocess keeps all its steps,
   arrows and conditions.
 - In a built flow, names are unique, the chart and each subprocess have one start, only an end has
-  no way out, and nothing crosses the edge of a subprocess.
+  no way out, and nothing crosses the edge of a subprocess. Only an exclusive or inclusive step has
+  an arrow with a condition, or an `otherwise`.
 
 **Tokens**
 - Starting, and each accepted report, move tokens only as [engine/legal.stet](engine/legal.stet)

@@ -89,6 +89,7 @@ pub fn Chart.otherwise(edit self, from: Str, to: Str) { @add_arrow(from, to, :ot
 // from one step more than `max_passes` times, plus once for each other token in the process.
 pub fn Chart.build(self, max_passes: Size = 1_000) -> Flow<Data> fails ChartError {
   claim if succeeds { result.layout.is_drawn_from(@draft) }
+  claim if succeeds { result.layout.has_guards_only_on_choices() }
   claim if succeeds {
     identical(result.conditions, Frozen.of(@conditions)) and result.max_passes == max_passes
   }

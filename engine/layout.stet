@@ -98,6 +98,7 @@ pub ChartError is Shown {
 
 pub fn Layout.new(draft: Draft) -> Layout fails ChartError {
   claim if succeeds { result.is_drawn_from(draft) }
+  claim if succeeds { result.has_guards_only_on_choices() }
 
   var wiring = Wiring.new(draft.steps)
   for done, arrow in draft.arrows {
@@ -329,6 +330,8 @@ fn check_arrows(step: Step) fails ChartError {
 }
 
 fn check_guards(step: Step, steps: [Step], all_arrows: [Arrow]) fails ChartError {
+  claim if succeeds { has_its_guards(step, all_arrows) }
+
   arrows = step.outputs.map(arrow => all_arrows[arrow])
   if step.kind is not (:exclusive | :inclusive) {
     if arrows.any(arrow => arrow.guard is not :always) { fail :not_a_choice(step.name) }

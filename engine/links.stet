@@ -183,6 +183,17 @@ spec fn has_its_arrows(step: Step) -> Bool {
   }
 }
 
+// Whether each arrow that has a condition, or is an `otherwise`, leaves a step that chooses. Any
+// other step would ignore it, or have nowhere to send its token.
+pub spec fn Layout.has_guards_only_on_choices(self) -> Bool {
+  every step in @steps { has_its_guards(step, @arrows) }
+}
+
+spec fn has_its_guards(step: Step, arrows: [Arrow]) -> Bool {
+  step.kind is :exclusive | :inclusive
+    or every output in step.outputs { arrows.get(output)?.guard == :always }
+}
+
 // An interruption or a deadline has to be on a step where work is done.
 spec fn has_its_host(kind: Kind, steps: [Step], indexes: Map<Text, StepIndex>) -> Bool {
   if kind is :interruption(on) | :deadline(on, _) {

@@ -60,12 +60,49 @@ test "every step can be reached" {
   expect chart.build() fails :unreachable("ship")
 }
 
+test "a loop that nothing leads into is found, in a subprocess too" {
+  var chart = one_task()
+  chart.task("ship")
+  chart.arrow("ship", "ship")
+  expect chart.build() fails :unreachable("ship")
+
+  var outer = Chart<Text>.new()
+  outer.start("outer in")
+  outer.subprocess("inner", chart)
+  outer.end("outer out")
+  outer.path(["outer in", "inner", "outer out"])
+  expect outer.build() fails :unreachable("ship")
+}
+
 test "only a choice's arrows have conditions" {
   var chart = Chart<Text>.new()
   chart.start("in")
   chart.end("out")
   chart.arrow_if("in", "out", says(_, "yes"))
   expect chart.build() fails :not_a_choice("in")
+}
+
+test "a parallel gateway takes every arrow, so none of them has a condition or is `otherwise`" {
+  var chart = with_tasks("")
+  chart.parallel("split")
+  chart.path(["in", "split", "out"])
+  if each(true, false) {
+    chart.arrow_if("split", "out", says(_, "yes"))
+  } else {
+    chart.otherwise("split", "out")
+  }
+
+  expect chart.build() fails :not_a_choice("split")
+}
+
+test "an inclusive split has no `otherwise` beside an arrow that always applies, or a second one" {
+  var chart = with_tasks("")
+  chart.inclusive("split")
+  chart.end("never")
+  chart.arrow("in", "split")
+  if each(true, false) { chart.arrow("split", "out") } else { chart.otherwise("split", "out") }
+  chart.otherwise("split", "never")
+  expect chart.build() fails :never_taken("split", "never")
 }
 
 type Guard = always | conditional | otherwise
