@@ -146,7 +146,8 @@ report on each of its charts.
 - A process's own flow accepts its snapshot, and gives back the same tokens in the same order, with
   the same next id and the same canceled state. That's for a process with fewer than 2^56 ids used.
 - Whatever a snapshot holds, `resume` doesn't panic or hang, and refuses one with another chart's
-  fingerprint. A process that it returns has no token where one couldn't be waiting.
+  fingerprint. A process that it returns has just the snapshot's tokens, none of them where one
+  couldn't be waiting. It runs by the conditions, durations and `max_passes` of the flow that resumed it.
 
 **Where the proofs stop**
 - They cover the calls that return or are refused. A report can panic if one of your conditions

@@ -47,6 +47,7 @@ pub fn Flow.resume(self, snapshot: Snapshot) -> Process<Data> fails ResumeError 
   claim never panics
   claim terminates
   claim (fails :different_chart) == (snapshot.chart != @fingerprint)
+  claim if succeeds { identical(result.flow, self) and snapshot.records(result) }
   claim every saved: Process<Data> {
     if identical(saved.flow, self) and snapshot.records(saved) and saved.has_ids_to_spare() {
       succeeds and result.is_same_as(saved)

@@ -53,6 +53,13 @@ test "a chart's durations may change, but not its shape" {
   expect changed.build().resume(snapshot) fails :different_chart
 }
 
+test "a resumed process has the max_passes of the flow that resumed it" {
+  var process = order().build().resume(json.decode<Snapshot>(saved))
+  _ = finish(edit process, "label")
+  var strict = order().build(max_passes: 0).resume(process.snapshot())
+  expect finish(edit strict, "ship") fails :too_many_passes("ship", 0)
+}
+
 test "a damaged snapshot is refused" {
   (good, bad) = each(
     (`"step":9`, `"step":99`),  // There's no such step.
