@@ -12,6 +12,9 @@
   waiting. The spec gives no such limit. It also refuses a chart with no loop that splits one token
   into more than that and sends them all through one step in the same report. Counting only the
   steps on loops would accept those, but 30 splits in a row could then fill the memory.
+- **Is a process stuck if an interruption could still move it?** We say so whenever tokens remain
+  and no task or timer does, since a subprocess whose merges can never proceed needs someone to look
+  at it. Calling it `running` would stop a caller from giving up on a process that could be freed.
 
 ## Rules that must always hold
 1. An inclusive merge waits while any token could reach one of its empty inputs and none of its
@@ -22,7 +25,7 @@
 4. I'm told to begin each task once. After that, either I complete it or I'm told once to cancel it.
    The same goes for setting a timer, and then firing or clearing it.
 5. A report that is refused, such as a late or repeated one, changes nothing. A report about
-   open work is only refused for one of the two reasons in the open questions above.
+   open work is only refused for a choice with no arrow to take, or for too many passes.
 6. A process that I save and resume carries on as if it had never stopped.
 
 ## Other rules that a user would notice

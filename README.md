@@ -89,7 +89,7 @@ and sends them straight through one gateway or subprocess needs a higher `build(
 | `interrupt(name, data)` | An interruption, for every current run of the step that it's on. |
 | `interrupt_at(task.id, name, data)` | The same, for just the run around that task. A repeat can't hit a later run. |
 | `cancel()` | Gives up on the whole process. |
-| `status()` | `running`, `complete`, `canceled`, or `stuck` if its tokens are all at merges that can never proceed. |
+| `status()` | `running`, `complete`, `canceled`, or `stuck` if tokens remain but no task or timer does. Only interrupting a subprocess can free a stuck process. |
 | `waiting()` | Each waiting merge, the inputs that it needs and the tokens that could fill them. |
 | `tasks()`, `timers()`, `positions()` | What's open, and where every token is. |
 | `snapshot()`, `flow.resume(snapshot)` | Saving a process as JSON or bytes, and carrying on. |
@@ -127,6 +127,7 @@ report on each of its charts.
   token on each filled input.
 - A process is complete exactly when no tokens remain and you didn't cancel it. No token outlives
   the run of a subprocess that it's in, and no run is left waiting once it's empty.
+- A process is `running` exactly when a task is open or a timer is set.
 
 **Actions**
 - The actions begin each new task once and set each new timer once. They cancel or clear, once,
@@ -160,7 +161,7 @@ report on each of its charts.
 - That each of a chart's one-line calls records what you passed it, that `build` accepts a good
   chart, which mistake it reports, and its checks for unreachable steps and arrows never taken.
 - That the condition which is called for an arrow is the one that you gave it.
-- `waiting()`, `positions()`, and whether an unfinished process is `running` or `stuck`.
+- `waiting()` and `positions()`, and that actions, tasks and timers are listed oldest first.
 - Writing a snapshot as JSON or bytes, and the fingerprint: that it tells charts apart, and hasn't
   changed since snapshots were first saved. It's a 64-bit hash, so it isn't meant to stop a forger.
 

@@ -41,8 +41,8 @@ pub type Process<Data> { flow: Flow<Data>, tokens: Tokens, is_canceled: Bool = f
   claim every method except [cancel] { @is_canceled == old @is_canceled }
 
 pub type Status =
-  | running   // There's something for the caller to report.
-  | stuck     // All the tokens are at merges that can never proceed.
+  | running   // A task is open, or a timer is set.
+  | stuck     // Tokens remain, and only interrupting a subprocess could move them.
   | complete  // No tokens remain.
   | canceled  // The caller gave up on it before it was complete.
 
@@ -190,10 +190,26 @@ pub fn Process.cancel(edit self) -> List<Action> {
 
 pub fn Process.status(self) -> Status {
   claim (result == :complete) == (@tokens.by_id.is_empty() and not @is_canceled)
+  claim (result == :canceled) == @is_canceled
+  claim every id: Id { not @is_open(id) or result == :running }
+  claim every id: TimerId { not @is_set(id) or result == :running }
+  claim if result == :running {
+    (any id: Id { @is_open(id) }) or any id: TimerId { @is_set(id) }
+  }
 
   if @is_canceled { return :canceled }
   if @tokens.by_id.is_empty() { return :complete }
-  if @tasks().is_empty() and @timers().is_empty() { :stuck } else { :running }
+
+  timers = @timers()
+  prove every id: TimerId {
+    if @tokens.by_id.get(id.token) is some(token)
+        and @flow.layout.timer_at(token.step, id.name) is some(after) {
+      timers.count_of(Timer { id, after }) == 1
+    }
+  }
+
+  prove timers.first() is not some(timer) or @is_set(timer.id)
+  if @tasks().is_empty() and timers.is_empty() { :stuck } else { :running }
 }
 
 // The tasks that have begun and not yet ended, oldest first.

@@ -1,7 +1,7 @@
 // Interrupting tasks and subprocesses, and canceling a whole process.
 
 import flows { Chart }
-import ./helpers { describe, finish, in_parallel, started, task_id, with_tasks }
+import ./helpers { describe, finish, in_parallel, says, started, task_id, with_tasks }
 
 // "notify" runs beside the subprocess "fulfil", which has "bill" and a subprocess of two more
 // tasks.
@@ -80,6 +80,24 @@ test "an interruption that leads back to its subprocess starts a new run" {
   first = task_id(process, "call")
   expect describe(process.interrupt("retry", "")) == "cancel call, begin call"
   expect process.interrupt_at(first, "retry", "") fails :nothing_to_interrupt(_)
+}
+
+test "a process that's stuck inside a subprocess can be freed by interrupting it" {
+  var inner = Chart<Text>.new()
+  inner.start("inner in")
+  inner.exclusive("either")
+  inner.parallel("both")
+  inner.end("inner out")
+  inner.arrow_if("either", "both", says(_, "never"))
+  inner.path(["inner in", "either", "both", "inner out"])
+  var chart = in_parallel("all", "bill")
+  chart.subprocess("jammed", inner)
+  chart.interruption("give up", "jammed")
+  chart.path(["all split", "jammed", "all join"])
+  chart.arrow("give up", "all join")
+  var process = started(chart.build(), "begin bill")
+  expect finish(edit process, "bill") == "" and process.status() == :stuck
+  expect process.interrupt("give up", "").is_empty() and process.status() == :complete
 }
 
 test "only an interruption's name can be reported" {
