@@ -94,16 +94,18 @@ and sends them straight through one gateway or subprocess needs a higher `build(
 | `tasks()`, `timers()`, `positions()` | What's open, and where every token is. |
 | `snapshot()`, `flow.resume(snapshot)` | Saving a process as JSON or bytes, and carrying on. |
 
-Save the snapshot and its actions in one transaction, so that a crash can't lose either. A snapshot
-doesn't say when a timer was set, so store its due time yourself. It only resumes with a chart that
-has the same steps and arrows in the same order, so keep an old chart until its processes have ended.
+Save the snapshot and its actions in one transaction, so that a crash can't lose either. Actions can
+be written as bytes, but JSON has no form for a timer's `Duration`, so there use your own record.
+A snapshot doesn't say when a timer was set, so store its due time yourself. It only resumes with a
+chart that has the same steps and arrows in the same order, so keep an old chart until its processes
+have ended.
 
-A report takes time in proportion to the live tokens, and each waiting inclusive merge adds a search
-of the chart. That's about a microsecond with one token, 0.4 ms with 5,000 branches into one merge,
-and 4 ms with 500 merges waiting at once. It pays that again for each merge that it lets proceed. So
-one report that frees a whole chain of waiting merges can take time in the cube of their number:
-0.5 to 0.8 s for 500, and 4 to 6 s for 1,000. [test/large.stet](test/large.stet) prints the slowest
-report on each of its charts.
+A report takes time in proportion to the live tokens. That's about a microsecond with one token, and
+0.4 ms with 5,000 branches into one merge. It pays that again for each merge that it lets proceed
+and each subprocess that it ends, so freeing a chain of 1,000 waiting merges takes 0.1 s. Each
+waiting inclusive merge also adds one search of the chart, and a byte for each step until the report
+returns. `waiting()` searches once for each empty input, which is 14 ms for 5,000 of them.
+[test/growth.stet](test/growth.stet) checks that no call's time grows faster than this.
 
 ## What's proved
 **Charts**
@@ -148,7 +150,8 @@ report on each of its charts.
   the same next id and the same canceled state. That's for a process with fewer than 2^56 ids used.
 - Whatever a snapshot holds, `resume` doesn't panic or hang, and refuses one with another chart's
   fingerprint. A process that it returns has just the snapshot's tokens, none of them where one
-  couldn't be waiting. It runs by the conditions, durations and `max_passes` of the flow that resumed it.
+  couldn't be waiting. It runs by the conditions, durations and `max_passes` of the flow that
+  resumed it.
 
 **Where the proofs stop**
 - They cover the calls that return or are refused. A report can panic if one of your conditions
@@ -161,7 +164,9 @@ report on each of its charts.
 - That each of a chart's one-line calls records what you passed it, that `build` accepts a good
   chart, which mistake it reports, and its checks for unreachable steps and arrows never taken.
 - That the condition which is called for an arrow is the one that you gave it.
-- `waiting()` and `positions()`, and that actions, tasks and timers are listed oldest first.
+- `waiting()` and `positions()`, that actions, tasks and timers are listed oldest first, and that
+  `tasks()` has no task twice.
+- How long a call takes.
 - Writing a snapshot as JSON or bytes, and the fingerprint: that it tells charts apart, and hasn't
   changed since snapshots were first saved. It's a 64-bit hash, so it isn't meant to stop a forger.
 

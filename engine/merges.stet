@@ -25,7 +25,7 @@ pub fn Memo.new() -> Memo { Memo { awaited_steps: Map(), last_awaited: Map() } }
 pub spec fn Memo.is_true_of(self, layout: Layout) -> Bool {
   opaque
 
-  every inputs, is_awaited in @awaited_steps { inputs.are_kept_waiting_by(layout, is_awaited) }
+  every inputs, is_awaited in @awaited_steps { inputs.has_awaited_steps(layout, is_awaited) }
 }
 
 // Whether a token is on one of the inputs of the merge at `step`, in the run `within`.
@@ -297,14 +297,14 @@ fn Merge.inputs(self, layout: Layout) -> Inputs {
 fn Inputs.awaited_steps(self, layout: Layout) -> List<Bool> {
   proved require every input in @empty + @filled { input < layout.arrows.size }
   claim never panics
-  claim @are_kept_waiting_by(layout, result)
+  claim @has_awaited_steps(layout, result)
 
   reaches_empty = routes.leading_to(layout, @merge, @empty)
   reaches_filled = routes.leading_to(layout, @merge, @filled)
   List.filled_by(layout.steps.size, step => reaches_empty[step] and not reaches_filled[step])
 }
 
-spec fn Inputs.are_kept_waiting_by(self, layout: Layout, is_awaited: [Bool]) -> Bool {
+spec fn Inputs.has_awaited_steps(self, layout: Layout, is_awaited: [Bool]) -> Bool {
   is_awaited.size == layout.steps.size and every step in 0..is_awaited.size {
     is_awaited[step]
       == (routes.could_reach_any(layout, step, @merge, @empty)

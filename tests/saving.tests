@@ -1,7 +1,7 @@
 // Saving a process and resuming it.
 
-import bytes
-import flows { Chart, Snapshot, TimerId }
+import bytes { Bytes }
+import flows { Action, Chart, Snapshot, TimerId }
 import json { Json }
 import ./helpers { describe, finish, fire, in_parallel, with_tasks }
 
@@ -27,6 +27,14 @@ test "a process is saved as JSON or bytes" {
 
   timer = process.timers()[0].id
   expect json.decode<TimerId>(json.encode(timer)) == timer
+}
+
+data Outbox is Bytes { snapshot: Snapshot, actions: List<Action> }
+
+test "a snapshot and its actions are saved together as bytes" {
+  (process, actions) = order().build().start("")
+  outbox = Outbox { snapshot: process.snapshot(), actions }
+  expect bytes.try_decode<Outbox>(bytes.encode(outbox)) == outbox
 }
 
 test "a resumed process remembers its tasks, timers and merges" {
