@@ -227,7 +227,6 @@ fn Merge.is_full(self, layout: Layout, tokens: Tokens) -> Bool {
   claim never panics
   claim result == may_proceed(layout, tokens, @step, @within)
 
-  proof unfold may_proceed(layout, tokens, @step, @within)
   layout.steps[@step].inputs.all(input => @filled.has(input))
 }
 
