@@ -9,9 +9,9 @@
 - **What if a loop has no task or timer to stop at?** The data can't change during a report, so it
   would never end. We refuse a report that passes one step more than `max_passes` times, which is
   1,000 unless the caller says otherwise, plus once for each other token that it moves or leaves
-  waiting. The spec gives no such limit. It also refuses a chart with no loop that splits one token
-  into more than that and sends them all through one step in the same report. Counting only the
-  steps on loops would accept those, but 30 splits in a row could then fill the memory.
+  waiting. The spec gives no such limit. Even with no loop, it refuses a report whose splits make
+  `max_passes` more tokens and send them all through one step. Counting only the steps on loops
+  would accept those, but 30 splits in a row could then fill the memory.
 - **Is a process stuck if an interruption could still move it?** We say so whenever tokens remain
   and no task or timer does, since a subprocess whose merges can never proceed needs someone to look
   at it. Calling it `running` would stop a caller from giving up on a process that could be freed.

@@ -79,8 +79,9 @@ data, and sees the data that came with the latest report.
 `Refusal` and changes nothing. Expect some, since a task can finish just as it's being canceled.
 A report is also refused if a choice has no arrow to take, or if it passes one step more than 1,000
 times, as a loop with nothing to wait for would. Each of the process's other tokens adds one to that
-limit, so a crowd of them can always move on together. A chart that turns one token into over 1,000
-and sends them straight through one gateway or subprocess needs a higher `build(max_passes: n)`.
+limit, so any number of them can pass a step once each. Tokens that a report makes by splitting
+don't, so if one could make 1,000 more and send them all straight through one gateway or subprocess,
+raise the limit with `build(max_passes: n)`.
 
 | Call | What it's for |
 |-|-|
