@@ -362,20 +362,18 @@ fn Process.advance(
   }
 
   var next = remaining
-  moves.advance(
-    @flow.layout,
-    edit next,
-    leaving,
-    @flow.max_passes,
-    arrow => @flow.holds(arrow, data),
-  )
+  moves.advance(@flow.layout, edit next, leaving, @flow.max_passes, Asked { flow: @flow, data })
   changes = actions.between(@flow.layout, @tokens, next, reported)
   @tokens = next
   changes
 }
 
-// Whether an arrow's condition is true of `data`, or none if it has no condition.
-fn Flow.holds(self, arrow: layout.ArrowIndex, data: Data) -> Bool? {
-  condition = try @conditions[arrow]
-  condition.holds(data)
+// Puts the engine's questions to a flow's own functions, with the data in one report.
+type Asked<Data> { flow: read Flow<Data>, data: read Data }
+
+Asked<Data> is moves.Answers {
+  fn holds(self, arrow: layout.ArrowIndex) -> Bool? {
+    condition = try @flow.conditions[arrow]
+    condition.holds(@data)
+  }
 }

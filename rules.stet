@@ -169,11 +169,11 @@ spec fn Flow.starts_with(self, first: moves.Scene) -> Bool {
 }
 
 spec fn Flow.comes_to_rest(self, first: moves.Scene, data: Data, tokens: Tokens) -> Bool {
-  moves.comes_to_rest(@layout, first, tokens, @max_passes, arrow => @holds(arrow, data))
+  moves.comes_to_rest(@layout, first, tokens, @max_passes, Asked { flow: self, data })
 }
 
 spec fn Flow.gets_blocked(self, first: moves.Scene, data: Data, refusal: Refusal) -> Bool {
-  moves.gets_blocked(@layout, first, refusal, @max_passes, arrow => @holds(arrow, data))
+  moves.gets_blocked(@layout, first, refusal, @max_passes, Asked { flow: self, data })
 }
 
 // Whether `steps` are the `outer` ones, then a subprocess, and then the `inner` ones inside it.

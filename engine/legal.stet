@@ -26,12 +26,12 @@ pub spec fn comes_to_rest(
   first: Scene,
   tokens: Tokens,
   max_passes: Size,
-  holds: fn(ArrowIndex) -> Bool?,
+  answers: any Answers,
 ) -> Bool {
   opaque
 
   is_settled(layout, tokens) and any last: Scene {
-    leads_to(layout, first, last, holds)
+    leads_to(layout, first, last, answers)
       and last.is_still()
       and identical(last.resting, tokens)
       and every step: StepIndex { last.passed.count_of(step) <= first.pass_limit(max_passes) }
@@ -44,13 +44,13 @@ pub spec fn gets_blocked(
   first: Scene,
   refusal: Refusal,
   max_passes: Size,
-  holds: fn(ArrowIndex) -> Bool?,
+  answers: any Answers,
 ) -> Bool {
   opaque
 
   any last: Scene {
-    leads_to(layout, first, last, holds)
-      and is_blocked(layout, first, last, refusal, max_passes, holds)
+    leads_to(layout, first, last, answers)
+      and is_blocked(layout, first, last, refusal, max_passes, answers)
   }
 }
 
@@ -60,12 +60,12 @@ spec fn is_blocked(
   scene: Scene,
   refusal: Refusal,
   max_passes: Size,
-  holds: fn(ArrowIndex) -> Bool?,
+  answers: any Answers,
 ) -> Bool {
   step = scene.leaving.first()?.step else return false
   scene.crossing.size == 0 and step < layout.steps.size and match refusal {
     :no_arrow_applies(name) =>
-      name == layout.steps[step].name and are_taken(layout, step, [], holds)
+      name == layout.steps[step].name and are_taken(layout, step, [], answers)
     :too_many_passes(name, limit) => name == layout.steps[step].name
       and limit == max_passes
       and scene.passed.count_of(step) == first.pass_limit(max_passes)
@@ -74,40 +74,24 @@ spec fn is_blocked(
 }
 
 // Whether some number of legal moves lead from `first` to `last`.
-spec fn leads_to(
-  layout: Layout,
-  first: Scene,
-  last: Scene,
-  holds: fn(ArrowIndex) -> Bool?,
-) -> Bool {
+spec fn leads_to(layout: Layout, first: Scene, last: Scene, answers: any Answers) -> Bool {
   opaque
 
-  any story: Story { story.goes(layout, first, last, holds) }
+  any story: Story { story.goes(layout, first, last, answers) }
 }
 
 spec data Story { scenes: List<Scene> }
 
-spec fn Story.goes(
-  self,
-  layout: Layout,
-  first: Scene,
-  last: Scene,
-  holds: fn(ArrowIndex) -> Bool?,
-) -> Bool {
+spec fn Story.goes(self, layout: Layout, first: Scene, last: Scene, answers: any Answers) -> Bool {
   @scenes.size > 0
     and identical(@scenes[0], first)
     and identical(@scenes[@scenes.size - 1], last)
-    and every at in 1..@scenes.size { is_move(layout, @scenes[at - 1], @scenes[at], holds) }
+    and every at in 1..@scenes.size { is_move(layout, @scenes[at - 1], @scenes[at], answers) }
 }
 
 // In any scene there's at most one thing to do. A token only stops waiting when no other is
 // moving, so that a merge's rule sees them all.
-spec fn is_move(
-  layout: Layout,
-  before: Scene,
-  after: Scene,
-  holds: fn(ArrowIndex) -> Bool?,
-) -> Bool {
+spec fn is_move(layout: Layout, before: Scene, after: Scene, answers: any Answers) -> Bool {
   opaque
 
   if before.crossing.size > 0 {
@@ -117,7 +101,7 @@ spec fn is_move(
       and after.passed == before.passed
   } else if before.leaving.size > 0 {
     token = before.leaving[0]
-    are_taken(layout, token.step, after.crossing, holds)
+    are_taken(layout, token.step, after.crossing, answers)
       and after.crossing.size > 0
       and after.within == token.within
       and after.leaving == before.leaving[1..]
@@ -135,40 +119,30 @@ spec fn are_taken(
   layout: Layout,
   step: StepIndex,
   arrows: [ArrowIndex],
-  holds: fn(ArrowIndex) -> Bool?,
+  answers: any Answers,
 ) -> Bool {
   opaque
 
   is_ascending(arrows)
-    and every arrow: ArrowIndex { arrows.has(arrow) == is_taken(layout, step, arrow, holds) }
+    and every arrow: ArrowIndex { arrows.has(arrow) == is_taken(layout, step, arrow, answers) }
 }
 
-spec fn is_taken(
-  layout: Layout,
-  step: StepIndex,
-  arrow: ArrowIndex,
-  holds: fn(ArrowIndex) -> Bool?,
-) -> Bool {
+spec fn is_taken(layout: Layout, step: StepIndex, arrow: ArrowIndex, answers: any Answers) -> Bool {
   if not layout.leaves(arrow, step) or step >= layout.steps.size { return false }
   if layout.steps[step].kind is :parallel { return true }
   if layout.arrows[arrow].guard is :otherwise {
-    return not any other in 0..layout.arrows.size { applies(layout, step, other, holds) }
+    return not any other in 0..layout.arrows.size { applies(layout, step, other, answers) }
   }
 
-  applies(layout, step, arrow, holds)
+  applies(layout, step, arrow, answers)
     and (layout.steps[step].kind is not :exclusive
-      or not any earlier in 0..arrow { applies(layout, step, earlier, holds) })
+      or not any earlier in 0..arrow { applies(layout, step, earlier, answers) })
 }
 
-spec fn applies(
-  layout: Layout,
-  step: StepIndex,
-  arrow: ArrowIndex,
-  holds: fn(ArrowIndex) -> Bool?,
-) -> Bool {
+spec fn applies(layout: Layout, step: StepIndex, arrow: ArrowIndex, answers: any Answers) -> Bool {
   layout.leaves(arrow, step) and match layout.arrows[arrow].guard {
     :always => true
-    :conditional => holds(arrow) == true
+    :conditional => answers.holds(arrow) == true
     :otherwise => false
   }
 }
@@ -254,9 +228,9 @@ pub proof fn no_waiting_token_is_lost(
   before: Scene,
   after: Scene,
   id: Id,
-  holds: fn(ArrowIndex) -> Bool?,
+  answers: any Answers,
 ) {
-  require is_move(layout, before, after, holds),
+  require is_move(layout, before, after, answers),
     is_sound(layout, before.resting),
     before.resting.by_id.has(id)
 
@@ -272,9 +246,9 @@ pub proof fn only_an_end_takes_the_last_token(
   layout: Layout,
   before: Scene,
   after: Scene,
-  holds: fn(ArrowIndex) -> Bool?,
+  answers: any Answers,
 ) {
-  require is_move(layout, before, after, holds), after.is_still(), after.resting.by_id.is_empty()
+  require is_move(layout, before, after, answers), after.is_still(), after.resting.by_id.is_empty()
   claim before.resting.by_id.is_empty() and before.leaving.size == 0 and before.crossing.size == 1
   claim layout.arrows.get(before.crossing[0]) is some(arrow)
     and layout.steps.get(arrow.to)?.kind == :end

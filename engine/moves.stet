@@ -7,6 +7,12 @@ import ./merges
 import ./refusal { Refusal }
 import ./tokens { Id, Token, Tokens }
 
+// What the chart's author says about the data in one report.
+pub trait Answers {
+  // Whether an arrow's condition is true, or none if it has no condition.
+  holds(self, arrow: ArrowIndex) -> Bool? uses nothing
+}
+
 // The tokens that are in motion during one report.
 type Traffic { leaving: Deque<Token> = Deque(), passes: Map<StepIndex, Int> = Map() }
 
@@ -65,14 +71,14 @@ pub proof fn same_tokens_rest_alike(layout: Layout, tokens: Tokens, same: Tokens
   claim is_sound(layout, same), is_settled(layout, same)
 }
 
-// Sends each of `leaving` on from its step, and adds to `tokens` those that come to rest. `holds`
-// tests a conditional arrow, and is none for any other. A failure leaves `tokens` partly changed.
+// Sends each of `leaving` on from its step, and adds to `tokens` those that come to rest. A failure
+// leaves `tokens` partly changed.
 pub fn advance(
   layout: Layout,
   edit tokens: Tokens,
   leaving: [Token],
   max_passes: Size,
-  holds: fn(ArrowIndex) -> Bool?,
+  answers: any Answers,
 ) fails Refusal {
   spec first = Scene { resting: old tokens, leaving }
 
@@ -81,11 +87,11 @@ pub fn advance(
   claim terminates
   claim is_safe_change(layout, old tokens, tokens)
   claim if succeeds { is_settled(layout, tokens) }
-  claim if succeeds { comes_to_rest(layout, first, tokens, max_passes, holds) }
-  claim if fails why { gets_blocked(layout, first, why, max_passes, holds) }
+  claim if succeeds { comes_to_rest(layout, first, tokens, max_passes, answers) }
+  claim if fails why { gets_blocked(layout, first, why, max_passes, answers) }
 
   spec var scene = first
-  proof no_moves(layout, first, holds)
+  proof no_moves(layout, first, answers)
 
   pass_limit = max_passes + tokens.by_id.size + leaving.size - 1
   var traffic = Traffic {}, memo = merges.Memo.new()
@@ -102,7 +108,7 @@ pub fn advance(
     invariant is_safe_change(layout, old tokens, tokens)
     invariant traffic.leaving.size > 0 or is_settled(layout, tokens)
     invariant are_in_their_runs(layout, tokens, traffic) and memo.is_true_of(layout)
-    invariant leads_to(layout, first, scene, holds)
+    invariant leads_to(layout, first, scene, answers)
     invariant identical(scene.resting, tokens)
       and scene.leaving == traffic.leaving.items()
       and scene.crossing.size == 0
@@ -114,7 +120,7 @@ pub fn advance(
     traffic.passes.increment(token.step)
     if traffic.passes[token.step] > pass_limit { fail :too_many_passes(step.name, max_passes) }
 
-    arrows = arrows_to_take(layout, token.step, holds)
+    arrows = arrows_to_take(layout, token.step, answers)
     if arrows.is_empty() { fail :no_arrow_applies(step.name) }
     spec departed = Scene {
       resting: tokens,
@@ -125,14 +131,14 @@ pub fn advance(
     }
 
     proof one_pass_fewer(scene.passed, token.step, layout.steps.size, pass_limit)
-    proof one_more_move(layout, first, scene, departed, holds)
+    proof one_more_move(layout, first, scene, departed, answers)
     spec scene = departed
     spec passes = traffic.passes
 
     for done, arrow in arrows {
       invariant is_safe_change(layout, old tokens, tokens)
       invariant is_in_its_run(layout, tokens, token) and are_in_their_runs(layout, tokens, traffic)
-      invariant leads_to(layout, first, scene, holds)
+      invariant leads_to(layout, first, scene, answers)
       invariant identical(scene.resting, tokens) and scene.leaving == traffic.leaving.items()
       invariant scene.crossing == arrows[done..]
         and scene.within == token.within
@@ -147,14 +153,14 @@ pub fn advance(
         crossing: arrows[done + 1..],
       }
 
-      proof one_more_move(layout, first, scene, arrived, holds)
+      proof one_more_move(layout, first, scene, arrived, answers)
       spec scene = arrived
     }
 
     if traffic.leaving.is_empty() {
       release(layout, edit tokens, edit traffic, edit memo)
       spec released = Scene { ..scene, resting: tokens, leaving: traffic.leaving.items() }
-      proof if not released.is_still() { one_more_move(layout, first, scene, released, holds) }
+      proof if not released.is_still() { one_more_move(layout, first, scene, released, answers) }
       spec scene = if released.is_still() { scene } else { released }
     }
   }
@@ -199,12 +205,8 @@ fn put_to_rest(layout: Layout, edit tokens: Tokens, token: Token) -> ignorable I
   tokens.add(token)
 }
 
-fn arrows_to_take(
-  layout: Layout,
-  from: StepIndex,
-  holds: fn(ArrowIndex) -> Bool?,
-) -> List<ArrowIndex> {
-  claim are_taken(layout, from, result, holds)
+fn arrows_to_take(layout: Layout, from: StepIndex, answers: any Answers) -> List<ArrowIndex> {
+  claim are_taken(layout, from, result, answers)
 
   step = layout.steps[from]
   prove is_ascending(step.outputs) and every arrow: Int {
@@ -217,12 +219,13 @@ fn arrows_to_take(
   for done, arrow in step.outputs {
     invariant is_ascending(taken) and (step.kind is not :exclusive or taken.is_empty())
     invariant every other: ArrowIndex {
-      taken.has(other) == (step.outputs[..done].has(other) and applies(layout, from, other, holds))
+      taken.has(other)
+        == (step.outputs[..done].has(other) and applies(layout, from, other, answers))
     }
 
     is_open = match layout.arrows[arrow].guard {
       :always => true
-      :conditional => holds(arrow) else panic("a conditional arrow has a condition")
+      :conditional => answers.holds(arrow) else panic("a conditional arrow has a condition")
       :otherwise => false
     }
 

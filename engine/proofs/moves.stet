@@ -2,10 +2,10 @@
 
 part of moves
 
-proof fn no_moves(layout: Layout, scene: Scene, holds: fn(ArrowIndex) -> Bool?) {
-  claim leads_to(layout, scene, scene, holds)
+proof fn no_moves(layout: Layout, scene: Scene, answers: any Answers) {
+  claim leads_to(layout, scene, scene, answers)
 
-  tells_story(layout, scene, scene, Story { scenes: [scene] }, holds)
+  tells_story(layout, scene, scene, Story { scenes: [scene] }, answers)
 }
 
 proof fn one_more_move(
@@ -13,16 +13,16 @@ proof fn one_more_move(
   first: Scene,
   before: Scene,
   after: Scene,
-  holds: fn(ArrowIndex) -> Bool?,
+  answers: any Answers,
 ) {
-  require leads_to(layout, first, before, holds), is_move(layout, before, after, holds)
-  claim leads_to(layout, first, after, holds)
+  require leads_to(layout, first, before, answers), is_move(layout, before, after, answers)
+  claim leads_to(layout, first, after, answers)
 
-  unfold leads_to(layout, first, before, holds)
+  unfold leads_to(layout, first, before, answers)
   prove every story: Story {
-    if story.goes(layout, first, before, holds) { leads_to(layout, first, after, holds) }
+    if story.goes(layout, first, before, answers) { leads_to(layout, first, after, answers) }
   } by {
-    tells_story(layout, first, after, Story { scenes: story.scenes + [after] }, holds)
+    tells_story(layout, first, after, Story { scenes: story.scenes + [after] }, answers)
   }
 }
 
@@ -31,10 +31,10 @@ proof fn tells_story(
   first: Scene,
   last: Scene,
   story: Story,
-  holds: fn(ArrowIndex) -> Bool?,
+  answers: any Answers,
 ) {
-  require story.goes(layout, first, last, holds)
-  claim leads_to(layout, first, last, holds)
+  require story.goes(layout, first, last, answers)
+  claim leads_to(layout, first, last, answers)
 }
 
 proof fn joins_the_filled(tokens: Tokens, merge: merges.Merge, joined: [Id]) {
