@@ -55,7 +55,7 @@ fn Process.explain(self, merge: merges.Merge, peers: [tokens.Entry]) -> WaitingM
 
   WaitingMerge {
     name: step.name,
-    within: merge.within,
+    within: merge.within?.token,
     filled: filled.map(input => @flow.layout.source_name(input)),
     needs,
   }
@@ -66,7 +66,7 @@ fn Process.position_of(self, id: Id) -> Position {
   Position {
     id,
     step: @flow.layout.steps[token.step].name,
-    within: token.within,
+    within: token.host(),
     came_from: token.input.map(input => @flow.layout.source_name(input)),
   }
 }

@@ -15,7 +15,7 @@ import ./engine/layout { Layout }
 import ./engine/merges
 import ./engine/moves
 import ./engine/refusal
-import ./engine/tokens { Token, Tokens }
+import ./engine/tokens { Run, Token, Tokens }
 
 pub type Action = actions.Action
 pub type ChartError = layout.ChartError
@@ -308,14 +308,14 @@ fn Process.divert(
   proof moves.removal_is_sound(@flow.layout, @tokens, remaining)
   prove every id in ids {
     every root in ids {
-      @tokens.by_id[id].within is not some(run) or not @tokens.is_inside(run, root)
+      @tokens.by_id[id].host() is not some(run) or not @tokens.is_inside(run, root)
     }
   } by {
     moves.runs_of_a_step_are_apart(@flow.layout, @tokens, id, root)
   }
 
   prove every id in ids {
-    @tokens.by_id[id].within is not some(run) or remaining.by_id.get(run) == @tokens.by_id.get(run)
+    @tokens.by_id[id].host() is not some(run) or remaining.by_id.get(run) == @tokens.by_id.get(run)
   }
 
   prove every id in ids {

@@ -57,7 +57,7 @@ spec fn Snapshot.records<Data>(self, process: Process<Data>) -> Bool {
 spec fn SavedToken.records(self, id: Id, token: Token) -> Bool {
   @id == Int(id) and @step == token.step and @input == token.input and match token.within {
     none => @within is none
-    some(run) => @within == Int(run)
+    some(run) => @within == Int(run.token)
   }
 }
 

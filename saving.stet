@@ -29,7 +29,7 @@ pub fn Process.snapshot(self) -> Snapshot {
   saved = @tokens.by_id.map((id, token) => SavedToken {
     id: Int(id),
     step: token.step,
-    within: token.within.map(run => Int(run)),
+    within: token.within.map(run => Int(run.token)),
     input: token.input,
   })
 
@@ -60,7 +60,11 @@ pub fn Flow.resume(self, snapshot: Snapshot) -> Process<Data> fails ResumeError 
   entries = snapshot.tokens.map(saved => {
     (
       Id(saved.id),
-      Token { step: saved.step, within: saved.within.map(run => Id(run)), input: saved.input },
+      Token {
+        step: saved.step,
+        within: saved.within.map(id => Run { token: Id(id) }),
+        input: saved.input,
+      },
     )
   })
 

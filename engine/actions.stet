@@ -36,7 +36,7 @@ pub spec fn has_task(layout: Layout, tokens: Tokens, task: Task) -> Bool {
   tokens.by_id.get(task.id) is some(token)
     and layout.is_task(token.step)
     and layout.steps[token.step].name == task.name
-    and token.within == task.within
+    and token.host() == task.within
 }
 
 // Whether a token is at a step that sets this timer, for this long.
@@ -104,7 +104,7 @@ pub spec fn account_for(
 
 pub fn task_of(layout: Layout, id: Id, token: Token) -> Task? {
   step = layout.steps[token.step]
-  if step.kind is :task { Task { id, name: step.name, within: token.within } } else { none }
+  if step.kind is :task { Task { id, name: step.name, within: token.host() } } else { none }
 }
 
 pub fn timers_of(layout: Layout, id: Id, token: Token) -> List<Timer> {

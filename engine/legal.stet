@@ -8,7 +8,7 @@ pub spec data Scene {
   resting: Tokens,
   leaving: List<Token>,             // These leave their steps in turn.
   crossing: List<ArrowIndex> = [],  // A token is on each of these arrows,
-  within: Id? = none,               // in this run.
+  within: Run? = none,              // in this run.
   passed: List<StepIndex> = [],     // The steps that tokens have left so far.
 }
 
@@ -151,7 +151,7 @@ spec fn applies(layout: Layout, step: StepIndex, arrow: ArrowIndex, answers: any
 spec fn arrives(
   layout: Layout,
   arrow: ArrowIndex,
-  within: Id?,
+  within: Run?,
   before: Scene,
   after: Scene,
 ) -> Bool {
@@ -172,7 +172,7 @@ spec fn arrives(
       and after.leaving.last() is some(first)
       and after.leaving == before.leaving + [first]
       and layout.is_start_of(first.step, step)
-      and first.within == Id(before.resting.next_id)
+      and first.within == Run { token: Id(before.resting.next_id) }
       and first.input is none
     :end => identical(after.resting, before.resting) and after.leaving == before.leaving
     :start | :interruption(_) | :deadline(_, _) => false

@@ -2,12 +2,12 @@
 
 import ./layout { ArrowIndex, Layout, StepIndex }
 import ./routes
-import ./tokens { Entry, Id, Token, Tokens }
+import ./tokens { Entry, Id, Run, Token, Tokens }
 
 // A merge that has a token on at least one input. `filled` has the oldest token on each such input,
 // and those are the ones that the merge joins. Any others wait for its next turn. Each run of a
 // subprocess has merges of its own.
-pub data Merge { step: StepIndex, within: Id?, filled: Map<ArrowIndex, Id> }
+pub data Merge { step: StepIndex, within: Run?, filled: Map<ArrowIndex, Id> }
 
 // A merge's inputs, by whether they have a token.
 data Inputs { merge: StepIndex, empty: List<ArrowIndex>, filled: List<ArrowIndex> }
@@ -17,7 +17,7 @@ data Inputs { merge: StepIndex, empty: List<ArrowIndex>, filled: List<ArrowIndex
 // number.
 pub type Memo {
   awaited_steps: Map<Inputs, List<Bool>>,
-  last_awaited: Map<(StepIndex, Id?), Id>,  // This only says where to look first.
+  last_awaited: Map<(StepIndex, Run?), Id>,  // This only says where to look first.
 }
 
 pub fn Memo.new() -> Memo { Memo { awaited_steps: Map(), last_awaited: Map() } }
@@ -29,7 +29,7 @@ pub spec fn Memo.is_true_of(self, layout: Layout) -> Bool {
 }
 
 // Whether a token is on one of the inputs of the merge at `step`, in the run `within`.
-pub spec fn is_filled(tokens: Tokens, step: StepIndex, within: Id?, input: ArrowIndex) -> Bool {
+pub spec fn is_filled(tokens: Tokens, step: StepIndex, within: Run?, input: ArrowIndex) -> Bool {
   any _, token in tokens.by_id {
     token.step == step and token.within == within and token.input == input
   }
@@ -42,7 +42,7 @@ pub spec fn waits_for(
   layout: Layout,
   tokens: Tokens,
   step: StepIndex,
-  within: Id?,
+  within: Run?,
   token: Token,
 ) -> Bool {
   token.within == within
@@ -57,7 +57,7 @@ pub spec fn waits_for(
 }
 
 // Whether a merge that has a token may proceed.
-pub spec fn may_proceed(layout: Layout, tokens: Tokens, step: StepIndex, within: Id?) -> Bool {
+pub spec fn may_proceed(layout: Layout, tokens: Tokens, step: StepIndex, within: Run?) -> Bool {
   opaque
 
   if step >= layout.steps.size { return false }
@@ -77,7 +77,7 @@ pub spec fn none_may_proceed(layout: Layout, tokens: Tokens) -> Bool {
 
 // Whether it's the turn of the merge at `step` in the run `within`: it has a token, it may proceed,
 // and no other that may goes before it.
-pub spec fn is_next(layout: Layout, tokens: Tokens, step: StepIndex, within: Id?) -> Bool {
+pub spec fn is_next(layout: Layout, tokens: Tokens, step: StepIndex, within: Run?) -> Bool {
   has_token(tokens, step, within)
     and may_proceed(layout, tokens, step, within)
     and every _, other in tokens.by_id {
@@ -87,7 +87,7 @@ pub spec fn is_next(layout: Layout, tokens: Tokens, step: StepIndex, within: Id?
     }
 }
 
-spec fn has_token(tokens: Tokens, step: StepIndex, within: Id?) -> Bool {
+spec fn has_token(tokens: Tokens, step: StepIndex, within: Run?) -> Bool {
   any _, token in tokens.by_id {
     token.step == step and token.within == within and token.input is not none
   }
@@ -99,7 +99,7 @@ spec fn goes_before(layout: Layout, a: Token, b: Token) -> Bool {
   b_is_inclusive = layout.steps.get(b.step)?.kind == :inclusive
   if a_is_inclusive != b_is_inclusive { return b_is_inclusive }
   if a.within == b.within { return a.step < b.step }
-  a.within is some(run) and (b.within is not some(other) or Int(run) > Int(other))
+  a.within is some(run) and (b.within is not some(other) or Int(run.token) > Int(other.token))
 }
 
 // Whether `filled` has the oldest token from each filled input, and nothing else.
@@ -130,7 +130,7 @@ pub fn waiting(tokens: Tokens) -> List<Merge> {
     every earlier in 0..later { not result[later].is_listed_before(result[earlier]) }
   }
 
-  var merges = Map<(StepIndex, Id?), Merge>()
+  var merges = Map<(StepIndex, Run?), Merge>()
   for id, token in tokens.by_id {
     invariant every key, merge in merges {
       key == (merge.step, merge.within) and not merge.filled.is_empty()
@@ -167,12 +167,12 @@ pub fn waiting(tokens: Tokens) -> List<Merge> {
     if not merge.filled.has(input) { merge.filled[input] = id }
   }
 
-  merges.values().sorted_by(merge => (-Int(merge.within else Id(0)), merge.step))
+  merges.values().sorted_by(merge => (-Int(merge.within?.token else Id(0)), merge.step))
 }
 
 spec fn Merge.is_listed_before(self, other: Merge) -> Bool {
-  run = Int(@within else Id(0))
-  other_run = Int(other.within else Id(0))
+  run = Int(@within?.token else Id(0))
+  other_run = Int(other.within?.token else Id(0))
   run > other_run or (run == other_run and @step < other.step)
 }
 

@@ -5,7 +5,7 @@ part legal, proofs/moves
 import ./layout { ArrowIndex, Layout, StepIndex, is_ascending }
 import ./merges
 import ./refusal { Refusal }
-import ./tokens { Id, Token, Tokens }
+import ./tokens { Id, Run, Token, Tokens }
 
 // What the chart's author says about the data in one report.
 pub trait Answers {
@@ -37,7 +37,7 @@ spec fn are_in_their_runs(layout: Layout, tokens: Tokens, traffic: Traffic) -> B
 pub spec fn is_in_its_run(layout: Layout, tokens: Tokens, token: Token) -> Bool {
   token.step < layout.steps.size and match token.within {
     none => layout.steps[token.step].inside is none
-    some(run) => tokens.by_id.get(run) is some(outer)
+    some(run) => tokens.by_id.get(run.token) is some(outer)
       and layout.steps[token.step].inside == outer.step
       and layout.is_subprocess(outer.step)
   }
@@ -50,8 +50,8 @@ pub spec fn is_settled(layout: Layout, tokens: Tokens) -> Bool {
   }
 }
 
-spec fn is_occupied(tokens: Tokens, run: Id) -> Bool {
-  any _, token in tokens.by_id { token.within == run }
+spec fn is_occupied(tokens: Tokens, id: Id) -> Bool {
+  any _, token in tokens.by_id { token.host() == id }
 }
 
 // What moving never does: leave a token without its run, use an id again or remove a task.
@@ -183,8 +183,9 @@ pub fn can_rest(layout: Layout, tokens: Tokens, token: Token) -> Bool {
   step = layout.steps.get(token.step) else return false
   is_in_run = match token.within {
     none => step.inside is none
-    some(run) =>
-      tokens.by_id.get(run) is some(outer) and step.inside == outer.step and is_run(layout, outer)
+    some(run) => tokens.by_id.get(run.token) is some(outer)
+      and step.inside == outer.step
+      and is_run(layout, outer)
   }
 
   is_in_run and match token.input {
@@ -243,7 +244,7 @@ fn arrive(
   edit tokens: Tokens,
   edit traffic: Traffic,
   arrow: ArrowIndex,
-  within: Id?,
+  within: Run?,
 ) {
   proved require is_sound(layout, tokens) and are_in_their_runs(layout, tokens, traffic)
   proved require arrow < layout.arrows.size
@@ -274,7 +275,7 @@ fn arrive(
     :exclusive | :parallel | :inclusive => traffic.leaving.push_back(token)
     :task | :timer(_) => put_to_rest(layout, edit tokens, token)
     :subprocess => {
-      run = put_to_rest(layout, edit tokens, token)
+      run = Run { token: put_to_rest(layout, edit tokens, token) }
       traffic.leaving.push_back(Token { step: layout.start_of(token.step), within: run })
     }
     :end => {}
@@ -350,7 +351,7 @@ fn finished_runs(layout: Layout, tokens: Tokens) -> List<Id> {
       .filter(entry => is_finished(layout, tokens, entry.key))
       .map(entry => entry.key)
 
-  occupied = Set.of(tokens.by_id.filter_map((_, token) => token.within))
+  occupied = Set.of(tokens.by_id.filter_map((_, token) => token.host()))
   prove every id: Id { occupied.has(id) == is_occupied(tokens, id) }
   finished = tokens.by_id.filter((id, token) => is_run(layout, token) and not occupied.has(id))
   prove finished.entry_list()

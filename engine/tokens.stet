@@ -13,24 +13,29 @@ Id is Json, Bytes
 // One token can have several timers, so each is known by its name too.
 pub data TimerId is Json, Bytes { token: Id, name: Text }
 
-// A token at a subprocess stands for one run of it.
+// One run of an inner chart, and the token that stands for it in the chart around it.
+pub data Run { token: Id }
+
 pub data Token {
   step: StepIndex,
-  within: Id?,                // The token at the subprocess whose run this one belongs to.
+  within: Run?,               // The run that this token belongs to, unless it's in the outer chart.
   input: ArrowIndex? = none,  // At a merge, the arrow that the token came by.
 }
+
+// The token that this one is directly inside.
+pub fn Token.host(self) -> Id? { @within?.token }
 
 // The tokens are kept in the order that they arrived.
 pub type Tokens { pub readonly by_id: Map<Id, Token>, pub readonly next_id: Int }
   claim @next_id >= 1
   claim every id, token in @by_id {
-    1 <= Int(id) < @next_id and (token.within is not some(run) or 1 <= Int(run) < Int(id))
+    1 <= Int(id) < @next_id and (token.host() is not some(host) or 1 <= Int(host) < Int(id))
   }
 
   claim is_oldest_first(@by_id.entry_list())
 
 pub type Entry = MapEntry<Id, Token>
-pub type Runs = Map<Id?, List<Entry>>
+pub type Runs = Map<Run?, List<Entry>>
 
 // Whether `runs` lists each token under the run that it's directly in, and has nothing else.
 pub spec fn Tokens.are_grouped_in(self, runs: Runs) -> Bool {
@@ -39,7 +44,7 @@ pub spec fn Tokens.are_grouped_in(self, runs: Runs) -> Bool {
 }
 
 // Whether `entries` are just the tokens that are directly in `run`.
-pub spec fn Tokens.are_of_run(self, entries: [Entry], run: Id?) -> Bool {
+pub spec fn Tokens.are_of_run(self, entries: [Entry], run: Run?) -> Bool {
   (every entry in entries {
     @by_id.get(entry.key) == entry.value and entry.value.within == run
   })
@@ -70,13 +75,16 @@ pub spec fn could_be_added(entries: [(Id, Token)], next_id: Int) -> Bool {
   1 <= next_id <= 1 << 56 and every index, (id, token) in entries {
     1 <= Int(id) < next_id
       and (index == 0 or Int(entries[index - 1].0) < Int(id))
-      and (token.within is not some(run) or any earlier in 0..index { entries[earlier].0 == run })
+      and (token.host() is not some(host) or any earlier in 0..index { entries[earlier].0 == host })
   }
 }
 
 pub proof fn listed_could_be_added(tokens: Tokens, entries: [(Id, Token)]) {
   require tokens.are_listed_in(entries), tokens.next_id <= 1 << 56
-  require every _, token in tokens.by_id { token.within is not some(run) or tokens.by_id.has(run) }
+  require every _, token in tokens.by_id {
+    token.host() is not some(host) or tokens.by_id.has(host)
+  }
+
   claim could_be_added(entries, tokens.next_id)
 }
 
@@ -89,7 +97,7 @@ pub spec fn Tokens.is_inside(self, id: Id, run: Id) -> Bool {
   decreases max(Int(id), 0)
 
   id == run
-    or (@by_id.get(id) is some(token) and token.within is some(outer) and @is_inside(outer, run))
+    or (@by_id.get(id) is some(token) and token.host() is some(outer) and @is_inside(outer, run))
 }
 
 // Whether these could come after `earlier`: each token has either stayed put, or has a new id.
@@ -102,7 +110,7 @@ pub spec fn Tokens.follows(self, earlier: Tokens) -> Bool {
 pub spec fn Tokens.is_pruned_from(self, whole: Tokens) -> Bool {
   @next_id == whole.next_id and every id, token in @by_id {
     whole.by_id.get(id) == token
-      and (token.within is not some(run) or @by_id.get(run) == whole.by_id.get(run))
+      and (token.host() is not some(host) or @by_id.get(host) == whole.by_id.get(host))
   }
 }
 
@@ -137,7 +145,7 @@ pub fn Tokens.restore(entries: [(Id, Token)], next_id: Int) -> Tokens? {
     invariant is_oldest_first(by_id.entry_list())
 
     if not previous < Int(id) < next_id { return none }
-    if token.within is some(run) and not by_id.has(run) { return none }
+    if token.host() is some(host) and not by_id.has(host) { return none }
     by_id[id] = token
     previous = Int(id)
   }
@@ -146,7 +154,7 @@ pub fn Tokens.restore(entries: [(Id, Token)], next_id: Int) -> Tokens? {
 }
 
 pub fn Tokens.add(edit self, token: Token) -> Id {
-  proved require token.within is not some(run) or @by_id.has(run)
+  proved require token.host() is not some(host) or @by_id.has(host)
 
   id = Id(@next_id)
   @next_id += 1
@@ -187,7 +195,7 @@ pub fn Tokens.without_subtrees(self, roots: Set<Id>) -> Tokens {
         }
     }
 
-    if token.within is some(run) and gone.has(run) { gone.add(id) }
+    if token.host() is some(host) and gone.has(host) { gone.add(id) }
   }
 
   Tokens { by_id: @by_id.filter((id, _) => not gone.has(id)), next_id: @next_id }
@@ -217,7 +225,7 @@ fn Tokens.with_its_runs(self, id: Id) -> Set<Id> {
   claim every run: Id { result.has(run) == @is_inside(id, run) }
 
   var found = Set.of([id]), current = id
-  while @by_id.get(current)?.within is some(outer) {
+  while @by_id.get(current)?.host() is some(outer) {
     decreases max(Int(current), 0)
     invariant found.has(current) and every run: Id {
       @is_inside(id, run) == (found.has(run) or @is_inside(current, run))

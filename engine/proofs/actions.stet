@@ -14,7 +14,7 @@ spec fn is_about(action: Action, layout: Layout, id: Id, token: Token) -> Bool {
   token_of(action) == id and match action {
     :begin(task) | :cancel(task) => layout.is_task(token.step)
       and layout.steps[token.step].name == task.name
-      and token.within == task.within
+      and token.host() == task.within
     :set_timer(timer) | :clear_timer(timer) =>
       layout.timer_at(token.step, timer.id.name) == timer.after
   }
@@ -48,7 +48,7 @@ proof fn due_actions_account_for(
     times_begun(actions, id) == Int(is_open(layout, after, id) and not before.by_id.has(id))
   } by {
     if after.by_id.get(id) is some(token) and layout.is_task(token.step) {
-      begun: Action = :begin(Task { id, name: layout.steps[token.step].name, within: token.within })
+      begun: Action = :begin(Task { id, name: layout.steps[token.step].name, within: token.host() })
       count_same(
         actions,
         action => action is :begin(task) and task.id == id,
@@ -64,7 +64,7 @@ proof fn due_actions_account_for(
   } by {
     if before.by_id.get(id) is some(token) and layout.is_task(token.step) {
       canceled: Action =
-        :cancel(Task { id, name: layout.steps[token.step].name, within: token.within })
+        :cancel(Task { id, name: layout.steps[token.step].name, within: token.host() })
       count_same(
         actions,
         action => action is :cancel(task) and task.id == id,

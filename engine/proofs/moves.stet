@@ -50,7 +50,7 @@ pub proof fn only_runs_hold_tokens(layout: Layout, tokens: Tokens, inner: Id, ou
     tokens.by_id.get(outer) is some(token) and not layout.is_subprocess(token.step)
   claim tokens.is_inside(inner, outer) == (inner == outer)
 
-  if tokens.by_id.get(inner)?.within is some(run) {
+  if tokens.by_id.get(inner)?.host() is some(run) {
     only_runs_hold_tokens(layout, tokens, run, outer)
   }
 }
@@ -60,7 +60,7 @@ spec fn depth(tokens: Tokens, id: Id) -> Int {
   decreases max(Int(id), 0)
   claim result >= 0
 
-  if tokens.by_id.get(id)?.within is some(run) { depth(tokens, run) + 1 } else { 0 }
+  if tokens.by_id.get(id)?.host() is some(run) { depth(tokens, run) + 1 } else { 0 }
 }
 
 proof fn same_step_same_depth(layout: Layout, tokens: Tokens, a: Id, b: Id) {
@@ -69,7 +69,7 @@ proof fn same_step_same_depth(layout: Layout, tokens: Tokens, a: Id, b: Id) {
   require tokens.by_id[a].step == tokens.by_id[b].step
   claim depth(tokens, a) == depth(tokens, b)
 
-  if tokens.by_id[a].within is some(outer_a) and tokens.by_id[b].within is some(outer_b) {
+  if tokens.by_id[a].host() is some(outer_a) and tokens.by_id[b].host() is some(outer_b) {
     same_step_same_depth(layout, tokens, outer_a, outer_b)
   }
 }
@@ -78,17 +78,17 @@ proof fn inside_is_deeper(tokens: Tokens, inner: Id, outer: Id) {
   decreases max(Int(inner), 0)
   claim if tokens.is_inside(inner, outer) { depth(tokens, inner) >= depth(tokens, outer) }
 
-  if tokens.by_id.get(inner)?.within is some(run) { inside_is_deeper(tokens, run, outer) }
+  if tokens.by_id.get(inner)?.host() is some(run) { inside_is_deeper(tokens, run, outer) }
 }
 
 // One run of a step is never inside another, so stopping several leaves the runs around them going.
 pub proof fn runs_of_a_step_are_apart(layout: Layout, tokens: Tokens, a: Id, b: Id) {
   require is_sound(layout, tokens), tokens.by_id.has(a), tokens.by_id.has(b)
   require tokens.by_id[a].step == tokens.by_id[b].step
-  claim if tokens.by_id[a].within is some(run) { not tokens.is_inside(run, b) }
+  claim if tokens.by_id[a].host() is some(run) { not tokens.is_inside(run, b) }
 
   same_step_same_depth(layout, tokens, a, b)
-  if tokens.by_id[a].within is some(run) { inside_is_deeper(tokens, run, b) }
+  if tokens.by_id[a].host() is some(run) { inside_is_deeper(tokens, run, b) }
 }
 
 // How many more times tokens could leave the first `steps` steps in this report.
