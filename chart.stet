@@ -4,7 +4,11 @@ part of flows
 
 // A flowchart that is being described, whose conditions read the caller's own Data. Steps and
 // arrows can be added in any order, and nothing is checked until `build`.
-pub type Chart<Data> { draft: layout.Draft, conditions: List<Condition<Data>?> }
+pub type Chart<Data> {
+  draft: layout.Draft,
+  conditions: List<Condition<Data>?>,
+  listings: List<Listing<Data>?>,
+}
   claim @conditions.size == @draft.arrows.size and every index, arrow in @draft.arrows {
     (arrow.guard is :conditional) == (@conditions[index] is not none)
   }
@@ -12,7 +16,12 @@ pub type Chart<Data> { draft: layout.Draft, conditions: List<Condition<Data>?> }
 // A list of these has an entry for each arrow, which is none unless the arrow is conditional.
 type Condition<Data> { holds: fn(Data) -> Bool }
 
-pub fn Chart.new() -> Chart<Data> { Chart { draft: layout.Draft {}, conditions: [] } }
+// A list of these has an entry for each step, which is none unless it's a for-each step.
+type Listing<Data> { items: fn(Data) -> List<Text> }
+
+pub fn Chart.new() -> Chart<Data> {
+  Chart { draft: layout.Draft {}, conditions: [], listings: [] }
+}
 
 // Adds the step where the first token appears. A chart has exactly one.
 pub fn Chart.start(edit self, name: Str) { @add_step(name, :start) }
@@ -44,20 +53,24 @@ pub fn Chart.subprocess(edit self, name: Str, inner: Chart<Data>) {
   claim identical(@conditions, old @conditions + inner.conditions)
   claim nests(@draft.steps, old @draft.steps, name, inner.draft.steps)
 
-  subprocess = @draft.steps.size
   @add_step(name, :subprocess)
-  offset = @draft.steps.size
-  for step in inner.draft.steps {
-    inside = if step.inside is some(index) { offset + index } else { subprocess }
-    @draft.steps.push(layout.DraftStep { ..step, inside })
-  }
-
-  @draft.arrows.extend(inner.draft.arrows)
-  @conditions.extend(inner.conditions)
+  @fill_last_step(inner)
 }
 
-// Adds a way out of the task, timer or subprocess `on`. When the caller reports this interruption,
-// the work there is canceled, and its token leaves by the arrow from `name` instead.
+// Adds a step that runs a whole chart once for each item of a list. Each token that arrives gets
+// its own list from `items`, and moves on when every item's run has ended.
+pub fn Chart.for_each(
+  edit self,
+  name: Str,
+  inner: Chart<Data>,
+  take items: fn(Data) -> List<Text>,
+) {
+  @add_step(name, :for_each, Listing { items })
+  @fill_last_step(inner)
+}
+
+// Adds a way out of the task, timer, subprocess or for-each step `on`. When the caller reports this
+// interruption, the work there is canceled, and its token leaves by the arrow from `name`.
 pub fn Chart.interruption(edit self, name: Str, on: Str) { @add_step(name, :interruption(on)) }
 
 // Like `interruption`, but it's set off by a timer, which is set when a token arrives at `on`.
@@ -97,13 +110,30 @@ pub fn Chart.build(self, max_passes: Size = 1_000) -> Flow<Data> fails ChartErro
   Flow {
     layout: Frozen.of(Layout.new(@draft)),
     conditions: Frozen.of(@conditions),
+    listings: Frozen.of(@listings),
     max_passes,
     fingerprint: fingerprint.of(@draft),
   }
 }
 
-fn Chart.add_step(edit self, name: Str, kind: layout.Kind) {
+fn Chart.add_step(edit self, name: Str, kind: layout.Kind, take listing: Listing<Data>? = none) {
   @draft.steps.push(layout.DraftStep { name, kind })
+  @listings.push(listing)
+}
+
+// Puts a whole chart inside the step that was just added.
+fn Chart.fill_last_step(edit self, inner: Chart<Data>) {
+  proved require not @draft.steps.is_empty()
+
+  offset = @draft.steps.size
+  for step in inner.draft.steps {
+    inside = if step.inside is some(index) { offset + index } else { offset - 1 }
+    @draft.steps.push(layout.DraftStep { ..step, inside })
+  }
+
+  @listings.extend(inner.listings)
+  @draft.arrows.extend(inner.draft.arrows)
+  @conditions.extend(inner.conditions)
 }
 
 fn Chart.add_arrow(

@@ -11,6 +11,7 @@ import bytes { Bytes }
 import json { Json }
 import ./engine/actions
 import ./engine/fingerprint
+import ./engine/items
 import ./engine/layout { Layout }
 import ./engine/merges
 import ./engine/moves
@@ -20,6 +21,7 @@ import ./engine/tokens { Run, Token, Tokens }
 pub type Action = actions.Action
 pub type ChartError = layout.ChartError
 pub type Id = tokens.Id
+pub type Item = items.Item
 pub type Refusal = refusal.Refusal
 pub type Task = actions.Task
 pub type Timer = actions.Timer
@@ -29,6 +31,7 @@ pub type TimerId = tokens.TimerId
 pub type Flow<Data> {
   layout: Frozen<Layout>,
   conditions: Frozen<List<Condition<Data>?>>,
+  listings: Frozen<List<Listing<Data>?>>,
   max_passes: Size,
   fingerprint: Text,
 }
@@ -219,7 +222,7 @@ pub fn Process.tasks(self) -> List<Task> {
     result.has(task) == actions.has_task(@flow.layout, @tokens, task)
   }
 
-  @tokens.by_id.filter_map((id, token) => actions.task_of(@flow.layout, id, token))
+  @tokens.by_id.filter_map((id, token) => actions.task_of(@flow.layout, @tokens, id, token))
 }
 
 // The timers that are set and haven't yet fired or been cleared, oldest first.
@@ -235,7 +238,7 @@ pub fn Process.timers(self) -> List<Timer> {
         == Int(not _rest.has(timer.id.token) and actions.has_timer(@flow.layout, @tokens, timer))
     }
 
-    timers.append(actions.timers_of(@flow.layout, id, token))
+    timers.append(actions.timers_of(@flow.layout, @tokens, id, token))
   }
 
   timers
@@ -375,5 +378,10 @@ Asked<Data> is moves.Answers {
   fn holds(self, arrow: layout.ArrowIndex) -> Bool? {
     condition = try @flow.conditions[arrow]
     condition.holds(@data)
+  }
+
+  fn list_at(self, step: layout.StepIndex) -> List<Text>? {
+    listing = try @flow.listings[step]
+    listing.items(@data)
   }
 }

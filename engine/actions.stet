@@ -5,14 +5,16 @@
 
 part proofs/actions
 
+import ./items { Item }
 import ./layout { Layout }
 import ./tokens { Id, Token, TimerId, Tokens }
 
-// `within` is the run of a subprocess that the task belongs to, if any.
-pub data Task { id: Id, name: Text, within: Id? }
+// `within` is the token at the subprocess or for-each step that the task is directly in, if any.
+// `items` are all those that it's inside, outermost first.
+pub data Task { id: Id, name: Text, within: Id?, items: List<Item> = [] }
 
 // The caller should report the timer when `after` has passed since it was told to set it.
-pub data Timer { id: TimerId, after: Duration }
+pub data Timer { id: TimerId, after: Duration, items: List<Item> = [] }
 
 pub type Action = begin(Task) | cancel(Task) | set_timer(Timer) | clear_timer(Timer)
 
@@ -102,19 +104,24 @@ pub spec fn account_for(
   }
 }
 
-pub fn task_of(layout: Layout, id: Id, token: Token) -> Task? {
+pub fn task_of(layout: Layout, tokens: Tokens, id: Id, token: Token) -> Task? {
   step = layout.steps[token.step]
-  if step.kind is :task { Task { id, name: step.name, within: token.host() } } else { none }
+  if step.kind is not :task { return none }
+  Task { id, name: step.name, within: token.host(), items: tokens.items_around(token.within) }
 }
 
-pub fn timers_of(layout: Layout, id: Id, token: Token) -> List<Timer> {
+pub fn timers_of(layout: Layout, tokens: Tokens, id: Id, token: Token) -> List<Timer> {
   claim every timer: Timer {
     result.count_of(timer)
       == Int(timer.id.token == id and layout.timer_at(token.step, timer.id.name) == timer.after)
   }
 
   layout.steps[token.step].timers.map(timer => {
-    Timer { id: TimerId { token: id, name: layout.steps[timer.step].name }, after: timer.after }
+    Timer {
+      id: TimerId { token: id, name: layout.steps[timer.step].name },
+      after: timer.after,
+      items: tokens.items_around(token.within),
+    }
   })
 }
 
@@ -136,7 +143,7 @@ pub fn between(layout: Layout, before: Tokens, after: Tokens, reported: Reported
       )
     }
 
-    if not after.by_id.has(id) { stop_work(layout, id, token, reported, edit actions) }
+    if not after.by_id.has(id) { stop_work(layout, before, id, token, reported, edit actions) }
   }
 
   spec stops = actions.size
@@ -150,14 +157,21 @@ pub fn between(layout: Layout, before: Tokens, after: Tokens, reported: Reported
       )
     }
 
-    if not before.by_id.has(id) { start_work(layout, id, token, edit actions) }
+    if not before.by_id.has(id) { start_work(layout, after, id, token, edit actions) }
   }
 
   proof due_actions_account_for(actions, layout, before, after, reported)
   actions
 }
 
-fn stop_work(layout: Layout, id: Id, token: Token, reported: Reported, edit actions: List<Action>) {
+fn stop_work(
+  layout: Layout,
+  tokens: Tokens,
+  id: Id,
+  token: Token,
+  reported: Reported,
+  edit actions: List<Action>,
+) {
   claim (old actions).is_prefix_of(actions)
     and every at in (old actions).size..actions.size { is_stop(actions[at]) }
   claim every action: Action {
@@ -169,12 +183,12 @@ fn stop_work(layout: Layout, id: Id, token: Token, reported: Reported, edit acti
       )
   }
 
-  if task_of(layout, id, token) is some(task) and reported != :task(id) {
+  if task_of(layout, tokens, id, token) is some(task) and reported != :task(id) {
     actions.push(:cancel(task))
   }
 
   spec earlier = actions
-  timers = timers_of(layout, id, token)
+  timers = timers_of(layout, tokens, id, token)
   for done, timer in timers {
     invariant earlier.is_prefix_of(actions)
       and every at in earlier.size..actions.size { is_stop(actions[at]) }
@@ -192,7 +206,7 @@ fn stop_work(layout: Layout, id: Id, token: Token, reported: Reported, edit acti
   }
 }
 
-fn start_work(layout: Layout, id: Id, token: Token, edit actions: List<Action>) {
+fn start_work(layout: Layout, tokens: Tokens, id: Id, token: Token, edit actions: List<Action>) {
   claim (old actions).is_prefix_of(actions)
     and every at in (old actions).size..actions.size { not is_stop(actions[at]) }
   claim every action: Action {
@@ -201,10 +215,10 @@ fn start_work(layout: Layout, id: Id, token: Token, edit actions: List<Action>) 
         + Int(not is_stop(action) and is_about(action, layout, id, token))
   }
 
-  if task_of(layout, id, token) is some(task) { actions.push(:begin(task)) }
+  if task_of(layout, tokens, id, token) is some(task) { actions.push(:begin(task)) }
 
   spec earlier = actions
-  timers = timers_of(layout, id, token)
+  timers = timers_of(layout, tokens, id, token)
   for done, timer in timers {
     invariant earlier.is_prefix_of(actions)
       and every at in earlier.size..actions.size { not is_stop(actions[at]) }

@@ -16,6 +16,7 @@ pub type Kind =
   | parallel
   | inclusive
   | subprocess
+  | for_each
   | timer(Duration)
   | interruption(on: Text)
   | deadline(on: Text, after: Duration)
@@ -30,7 +31,7 @@ pub data DraftArrow { from: Text, to: Text, guard: Guard }
 pub data Step {
   name: Text,
   kind: Kind,
-  inside: StepIndex?,  // The subprocess that directly contains this step.
+  inside: StepIndex?,  // The subprocess or for-each step that directly contains this one.
   inputs: List<ArrowIndex> = [],
   outputs: List<ArrowIndex> = [],
   predecessors: List<StepIndex> = [],  // The steps that a token could come here from.
@@ -132,7 +133,9 @@ fn Kind.is_gateway(self) -> Bool { self is :exclusive | :parallel | :inclusive }
 fn Kind.takes_arrows(self) -> Bool { self is not (:start | :interruption(_) | :deadline(_, _)) }
 
 // Whether a token waits here for the caller, and so can be interrupted.
-pub fn Kind.is_activity(self) -> Bool { self is :task | :timer(_) | :subprocess }
+pub fn Kind.is_activity(self) -> Bool { self is :task | :timer(_) | :subprocess | :for_each }
+
+pub fn Kind.has_inner_chart(self) -> Bool { self is :subprocess | :for_each }
 
 // Whether tokens wait here for each other. A gateway with one input only splits.
 pub fn Layout.joins_at(self, step: StepIndex) -> Bool {
@@ -141,21 +144,21 @@ pub fn Layout.joins_at(self, step: StepIndex) -> Bool {
   @steps[step].kind is :parallel | :inclusive and @steps[step].inputs.size > 1
 }
 
-pub spec fn Layout.is_subprocess(self, step: StepIndex) -> Bool {
-  step < @steps.size and @steps[step].kind is :subprocess
+pub spec fn Layout.has_inner_chart(self, step: StepIndex) -> Bool {
+  step < @steps.size and @steps[step].kind is :subprocess | :for_each
 }
 
 pub spec fn Layout.is_task(self, step: StepIndex) -> Bool {
   step < @steps.size and @steps[step].kind is :task
 }
 
-// The start of a subprocess, or of the whole chart.
-pub fn Layout.start_of(self, subprocess: StepIndex?) -> StepIndex {
-  proved require subprocess is not some(step) or @is_subprocess(step)
+// The start of the chart inside the step `outer`, or of the whole chart.
+pub fn Layout.start_of(self, outer: StepIndex?) -> StepIndex {
+  proved require outer is not some(step) or @has_inner_chart(step)
   claim never panics
-  claim @is_start_of(result, subprocess)
+  claim @is_start_of(result, outer)
 
-  @starts[subprocess]
+  @starts[outer]
 }
 
 pub fn Layout.source_name(self, arrow: ArrowIndex) -> Text { @steps[@arrows[arrow].from].name }
@@ -266,7 +269,7 @@ fn Wiring.attach(edit self, index: StepIndex, kind: Kind) fails ChartError {
       @steps[host].timers.push(StepTimer { step: index, after })
     }
     :interruption(on) => _ = @link_to_host(index, on)
-    :start | :end | :task | :exclusive | :parallel | :inclusive | :subprocess => {}
+    :start | :end | :task | :exclusive | :parallel | :inclusive | :subprocess | :for_each => {}
   }
 }
 
@@ -304,7 +307,7 @@ fn find_starts(steps: [Step]) -> Map<StepIndex?, StepIndex> fails ChartError {
 
   if not starts.has(none) { fail :no_start(none) }
   for index, step in steps {
-    if step.kind is :subprocess and not starts.has(index) { fail :no_start(step.name) }
+    if step.kind.has_inner_chart() and not starts.has(index) { fail :no_start(step.name) }
   }
 
   starts

@@ -174,6 +174,7 @@ spec fn arrives(
       and layout.is_start_of(first.step, step)
       and first.within == Run { token: Id(before.resting.next_id) }
       and first.input is none
+    :for_each => after.resting.adds_to(before.resting, token) and after.leaving == before.leaving
     :end => identical(after.resting, before.resting) and after.leaving == before.leaving
     :start | :interruption(_) | :deadline(_, _) => false
   }
@@ -206,7 +207,7 @@ spec fn stops_waiting(layout: Layout, before: Tokens, after: Tokens, leaving: [T
 
 spec fn is_finished(layout: Layout, tokens: Tokens, id: Id) -> Bool {
   tokens.by_id.get(id) is some(token)
-    and layout.is_subprocess(token.step)
+    and layout.has_inner_chart(token.step)
     and not is_occupied(tokens, id)
 }
 

@@ -74,9 +74,9 @@ pub spec fn Layout.is_merge(self, step: Int) -> Bool {
     }
 }
 
-// Whether `step` is the start of a subprocess, or of the whole chart.
-pub spec fn Layout.is_start_of(self, step: StepIndex, subprocess: StepIndex?) -> Bool {
-  step < @steps.size and @steps[step].kind is :start and @steps[step].inside == subprocess
+// Whether `step` is the start of the chart inside `outer`, or of the whole chart.
+pub spec fn Layout.is_start_of(self, step: StepIndex, outer: StepIndex?) -> Bool {
+  step < @steps.size and @steps[step].kind is :start and @steps[step].inside == outer
 }
 
 pub spec fn Layout.step_named(self, name: Str) -> StepIndex? {
@@ -161,7 +161,7 @@ spec fn stay_inside(steps: [Step]) -> Bool {
   }
 }
 
-// Whether the chart and each subprocess have exactly one start, which `starts` gives.
+// Whether the chart and each inner one have exactly one start, which `starts` gives.
 spec fn have_starts(steps: [Step], starts: Map<StepIndex?, StepIndex>) -> Bool {
   starts.has(none)
     and (every inside, start in starts {
@@ -169,7 +169,7 @@ spec fn have_starts(steps: [Step], starts: Map<StepIndex?, StepIndex>) -> Bool {
     })
     and every index, step in steps {
       (step.kind is not :start or starts.get(step.inside) == index)
-        and (step.kind is not :subprocess or starts.has(index))
+        and (step.kind is not (:subprocess | :for_each) or starts.has(index))
     }
 }
 
@@ -178,7 +178,7 @@ spec fn has_its_arrows(step: Step) -> Bool {
   match step.kind {
     :end => step.outputs.size == 0
     :exclusive | :parallel | :inclusive => step.outputs.size >= 1
-    :task | :timer(_) | :subprocess => step.outputs.size == 1
+    :task | :timer(_) | :subprocess | :for_each => step.outputs.size == 1
     :start | :interruption(_) | :deadline(_, _) => step.outputs.size == 1 and step.inputs.size == 0
   }
 }
@@ -199,7 +199,7 @@ spec fn has_its_host(kind: Kind, steps: [Step], indexes: Map<Text, StepIndex>) -
   if kind is :interruption(on) | :deadline(on, _) {
     indexes.get(on) is some(host)
       and host < steps.size
-      and steps[host].kind is :task | :timer(_) | :subprocess
+      and steps[host].kind is :task | :timer(_) | :subprocess | :for_each
   } else {
     true
   }

@@ -167,7 +167,9 @@ pub fn waiting(tokens: Tokens) -> List<Merge> {
     if not merge.filled.has(input) { merge.filled[input] = id }
   }
 
-  merges.values().sorted_by(merge => (-Int(merge.within?.token else Id(0)), merge.step))
+  merges.values().sorted_by(
+    merge => (-Int(merge.within?.token else Id(0)), merge.within?.item else 0, merge.step)
+  )
 }
 
 spec fn Merge.is_listed_before(self, other: Merge) -> Bool {

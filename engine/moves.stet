@@ -2,6 +2,7 @@
 
 part legal, proofs/moves
 
+import ./items { ItemList }
 import ./layout { ArrowIndex, Layout, StepIndex, is_ascending }
 import ./merges
 import ./refusal { Refusal }
@@ -11,6 +12,9 @@ import ./tokens { Id, Run, Token, Tokens }
 pub trait Answers {
   // Whether an arrow's condition is true, or none if it has no condition.
   holds(self, arrow: ArrowIndex) -> Bool? uses nothing
+
+  // The list for a token that arrives at a step, or none if that isn't a for-each step.
+  list_at(self, step: StepIndex) -> List<Text>? uses nothing
 }
 
 // The tokens that are in motion during one report.
@@ -26,7 +30,7 @@ pub spec fn is_sound(layout: Layout, tokens: Tokens) -> Bool {
 spec fn may_rest(layout: Layout, tokens: Tokens, token: Token) -> Bool {
   is_in_its_run(layout, tokens, token) and match token.input {
     some(input) => layout.is_merge(token.step) and layout.enters(input, token.step)
-    none => layout.steps[token.step].kind is :task | :timer(_) | :subprocess
+    none => layout.steps[token.step].kind is :task | :timer(_) | :subprocess | :for_each
   }
 }
 
@@ -39,14 +43,14 @@ pub spec fn is_in_its_run(layout: Layout, tokens: Tokens, token: Token) -> Bool 
     none => layout.steps[token.step].inside is none
     some(run) => tokens.by_id.get(run.token) is some(outer)
       and layout.steps[token.step].inside == outer.step
-      and layout.is_subprocess(outer.step)
+      and layout.has_inner_chart(outer.step)
   }
 }
 
 // Whether nothing more can happen without a report.
 pub spec fn is_settled(layout: Layout, tokens: Tokens) -> Bool {
   merges.none_may_proceed(layout, tokens) and every id, token in tokens.by_id {
-    not layout.is_subprocess(token.step) or is_occupied(tokens, id)
+    not layout.has_inner_chart(token.step) or is_occupied(tokens, id)
   }
 }
 
@@ -145,7 +149,7 @@ pub fn advance(
         and scene.passed == departed.passed
       invariant identical(traffic.passes, passes)
 
-      arrive(layout, edit tokens, edit traffic, arrow, token.within)
+      arrive(layout, edit tokens, edit traffic, arrow, token.within, answers)
       spec arrived = Scene {
         ..scene,
         resting: tokens,
@@ -158,6 +162,7 @@ pub fn advance(
     }
 
     if traffic.leaving.is_empty() {
+      end_items(edit tokens)
       release(layout, edit tokens, edit traffic, edit memo)
       spec released = Scene { ..scene, resting: tokens, leaving: traffic.leaving.items() }
       proof if not released.is_still() { one_more_move(layout, first, scene, released, answers) }
@@ -195,7 +200,7 @@ pub fn can_rest(layout: Layout, tokens: Tokens, token: Token) -> Bool {
 }
 
 fn is_run(layout: Layout, token: Token) -> Bool {
-  layout.steps.get(token.step)?.kind == :subprocess
+  layout.steps.get(token.step) is some(step) and step.kind.has_inner_chart()
 }
 
 fn put_to_rest(layout: Layout, edit tokens: Tokens, token: Token) -> ignorable Id {
@@ -245,6 +250,7 @@ fn arrive(
   edit traffic: Traffic,
   arrow: ArrowIndex,
   within: Run?,
+  answers: any Answers,
 ) {
   proved require is_sound(layout, tokens) and are_in_their_runs(layout, tokens, traffic)
   proved require arrow < layout.arrows.size
@@ -278,8 +284,20 @@ fn arrive(
       run = Run { token: put_to_rest(layout, edit tokens, token) }
       traffic.leaving.push_back(Token { step: layout.start_of(token.step), within: run })
     }
+    :for_each => {
+      texts = answers.list_at(token.step) else panic("a for-each step has a list")
+      id = put_to_rest(layout, edit tokens, token)
+      tokens.give_list(id, ItemList.new(texts))
+    }
     :end => {}
   }
+}
+
+// Ends the items in whose runs no tokens remain.
+fn end_items(edit tokens: Tokens) {
+  if tokens.lists.is_empty() { return }
+
+  tokens.end_items(Set.of(tokens.by_id.filter_map((_, token) => token.within)))
 }
 
 // Sets tokens moving that no longer have to wait. It's called only when all the others are at rest,
@@ -312,6 +330,11 @@ fn release(layout: Layout, edit tokens: Tokens, edit traffic: Traffic, edit memo
         .filter(entry => is_finished(layout, tokens, entry.key))
         .map(entry => entry.value)
     use_up(layout, edit tokens, finished)
+  } else if tokens.lists.any((_, list) => list.has_more_to_start()) {
+    for run in tokens.start_items() {
+      start = layout.start_of(tokens.by_id[run.token].step)
+      traffic.leaving.push_back(Token { step: start, within: run })
+    }
   } else if merges.next_ready(layout, tokens, edit memo) is some(merge) {
     joined = merge.filled.values()
     prove is_in_its_run(layout, tokens, tokens.by_id[joined[0]])
@@ -332,7 +355,7 @@ fn use_up(layout: Layout, edit tokens: Tokens, ids: [Id]) {
   proved require every id in ids {
     tokens.by_id.get(id) is some(token)
       and not layout.is_task(token.step)
-      and (not layout.is_subprocess(token.step) or not is_occupied(tokens, id))
+      and (not layout.has_inner_chart(token.step) or not is_occupied(tokens, id))
   }
 
   claim is_safe_change(layout, old tokens, tokens) and tokens.next_id == old tokens.next_id
@@ -343,7 +366,7 @@ fn use_up(layout: Layout, edit tokens: Tokens, ids: [Id]) {
   tokens.remove(Set.of(ids))
 }
 
-// The runs of subprocesses in which no tokens remain.
+// The tokens whose inner charts have no tokens left in them, and no items to start.
 fn finished_runs(layout: Layout, tokens: Tokens) -> List<Id> {
   claim every id: Id { result.has(id) == is_finished(layout, tokens, id) }
   claim result
@@ -353,7 +376,12 @@ fn finished_runs(layout: Layout, tokens: Tokens) -> List<Id> {
 
   occupied = Set.of(tokens.by_id.filter_map((_, token) => token.host()))
   prove every id: Id { occupied.has(id) == is_occupied(tokens, id) }
-  finished = tokens.by_id.filter((id, token) => is_run(layout, token) and not occupied.has(id))
+  finished = tokens.by_id.filter((id, token) => {
+    is_run(layout, token)
+      and not occupied.has(id)
+      and not (tokens.lists.get(id) is some(list) and list.has_more_to_start())
+  })
+
   prove finished.entry_list()
     == tokens.by_id.entry_list().filter(entry => is_finished(layout, tokens, entry.key))
   finished.keys()

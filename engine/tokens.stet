@@ -2,6 +2,7 @@
 
 import bytes { Bytes }
 import json { Json }
+import ./items { Item, ItemList }
 import ./layout { ArrowIndex, Layout, StepIndex }
 
 // Names one token while it rests at one step. A process never uses the same id twice, so a late
@@ -13,8 +14,9 @@ Id is Json, Bytes
 // One token can have several timers, so each is known by its name too.
 pub data TimerId is Json, Bytes { token: Id, name: Text }
 
-// One run of an inner chart, and the token that stands for it in the chart around it.
-pub data Run { token: Id }
+// One run of an inner chart, and the token that stands for it in the chart around it. A token at a
+// subprocess has one run, and one at a for-each step has a run for each item that's running.
+pub data Run { token: Id, item: Size? = none }
 
 pub data Token {
   step: StepIndex,
@@ -25,8 +27,12 @@ pub data Token {
 // The token that this one is directly inside.
 pub fn Token.host(self) -> Id? { @within?.token }
 
-// The tokens are kept in the order that they arrived.
-pub type Tokens { pub readonly by_id: Map<Id, Token>, pub readonly next_id: Int }
+// The tokens are kept in the order that they arrived. Each one at a for-each step has a list.
+pub type Tokens {
+  pub readonly by_id: Map<Id, Token>,
+  pub readonly lists: Map<Id, ItemList>,
+  pub readonly next_id: Int,
+}
   claim @next_id >= 1
   claim every id, token in @by_id {
     1 <= Int(id) < @next_id and (token.host() is not some(host) or 1 <= Int(host) < Int(id))
@@ -127,7 +133,7 @@ pub spec fn Tokens.adds_to(self, earlier: Tokens, token: Token) -> Bool {
   }
 }
 
-pub fn Tokens.new() -> Tokens { Tokens { by_id: Map(), next_id: 1 } }
+pub fn Tokens.new() -> Tokens { Tokens { by_id: Map(), lists: Map(), next_id: 1 } }
 
 // Rebuilds saved tokens, or returns none if calls of `add` couldn't have made them.
 pub fn Tokens.restore(entries: [(Id, Token)], next_id: Int) -> Tokens? {
@@ -150,7 +156,7 @@ pub fn Tokens.restore(entries: [(Id, Token)], next_id: Int) -> Tokens? {
     previous = Int(id)
   }
 
-  Tokens { by_id, next_id }
+  Tokens { by_id, lists: Map(), next_id }
 }
 
 pub fn Tokens.add(edit self, token: Token) -> Id {
@@ -162,6 +168,23 @@ pub fn Tokens.add(edit self, token: Token) -> Id {
   id
 }
 
+pub fn Tokens.give_list(edit self, id: Id, take list: ItemList) { @lists[id] = list }
+
+// Starts every item that may start now, and returns their runs.
+pub fn Tokens.start_items(edit self) -> List<Run> {
+  var runs = List<Run>()
+  for token, edit list in @lists {
+    while list.start_next() is some(item) { runs.push(Run { token, item }) }
+  }
+
+  runs
+}
+
+// Ends every running item whose run isn't one of `occupied`.
+pub fn Tokens.end_items(edit self, occupied: Set<Run>) {
+  for token, edit list in @lists { list.end_idle(item => occupied.has(Run { token, item })) }
+}
+
 pub fn Tokens.remove(edit self, ids: Set<Id>) {
   claim @next_id == old @next_id
   claim every id: Id {
@@ -169,6 +192,7 @@ pub fn Tokens.remove(edit self, ids: Set<Id>) {
   }
 
   @by_id.retain((id, _) => not ids.has(id))
+  @lists.retain((id, _) => not ids.has(id))
 }
 
 // The tokens that are left once `roots` and everything inside them are gone.
@@ -198,7 +222,11 @@ pub fn Tokens.without_subtrees(self, roots: Set<Id>) -> Tokens {
     if token.host() is some(host) and gone.has(host) { gone.add(id) }
   }
 
-  Tokens { by_id: @by_id.filter((id, _) => not gone.has(id)), next_id: @next_id }
+  Tokens {
+    by_id: @by_id.filter((id, _) => not gone.has(id)),
+    lists: @lists.filter((id, _) => not gone.has(id)),
+    next_id: @next_id,
+  }
 }
 
 // The tokens that are directly in each run, oldest first.
@@ -207,6 +235,24 @@ pub fn Tokens.by_run(self) -> Runs {
 
   @by_id.entry_list().group_by(entry => entry.value.within)
 }
+
+// The items that a token in the run `within` is inside, outermost first.
+pub fn Tokens.items_around(self, within: Run?) -> List<Item> {
+  // Without this, a chart with no for-each step would pay for the depth of its subprocesses.
+  if @lists.is_empty() { return [] }
+
+  var items = List<Item>(), current = within
+  while current is some(run) {
+    if @item_of(run) is some(item) { items.push(item) }
+    current = @by_id.get(run.token)?.within
+  }
+
+  items.reverse()
+  items
+}
+
+// The item that a run is for, or none if it's a run of a subprocess.
+fn Tokens.item_of(self, run: Run) -> Item? { (try @lists.get(run.token)).item(try run.item) }
 
 // The tokens at a step, oldest first. With `around`, it's only the one that has that token inside
 // it.

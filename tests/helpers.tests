@@ -1,7 +1,7 @@
 // Lets tests talk about tasks by name. Their data is a text, and a condition looks for a word in
 // it.
 
-import flows { Action, Chart, Flow, Id, Process }
+import flows { Action, Chart, Flow, Id, Item, Process }
 
 pub fn says(data: Text, word: Str) -> Bool { data.words().has(word) }
 
@@ -11,6 +11,33 @@ pub fn with_tasks(names: Str) -> Chart<Text> {
   chart.start("in")
   chart.end("out")
   for name in names.words() { chart.task(name) }
+  chart
+}
+
+// A chart whose start is "NAME in", and whose end is "NAME out", but that has no arrows.
+pub fn framed(name: Str) -> Chart<Text> {
+  var chart = Chart<Text>.new()
+  chart.start("{name} in")
+  chart.end("{name} out")
+  chart
+}
+
+// A chart that only does this task.
+pub fn just(task: Str) -> Chart<Text> {
+  var chart = framed(task)
+  chart.task(task)
+  chart.path(["{task} in", task, "{task} out"])
+  chart
+}
+
+// The list in the data, which is its words up to any semicolon.
+pub fn listed(data: Text) -> List<Text> { data.cut(';').0.words().map(word => "{word}") }
+
+// Does "lines" for each item in the data, and then "ship".
+pub fn shipping(inner: Chart<Text> = just("pick")) -> Chart<Text> {
+  var chart = with_tasks("ship")
+  chart.for_each("lines", inner, listed)
+  chart.path(["in", "lines", "ship", "out"])
   chart
 }
 
@@ -31,12 +58,15 @@ pub fn in_parallel(name: Str, tasks: Str) -> Chart<Text> {
   chart
 }
 
+// Writes items as they follow a name, as in "pack north#0 p2#1".
+pub fn marks(items: [Item]) -> Text { items.map(item => " {item.text}#{item.index}").join("") }
+
 pub fn describe(actions: [Action]) -> Text {
   words = actions.map(action => match action {
-    :begin(task) => "begin {task.name}"
-    :cancel(task) => "cancel {task.name}"
-    :set_timer(timer) => "set {timer.id.name} {timer.after}"
-    :clear_timer(timer) => "clear {timer.id.name}"
+    :begin(task) => "begin {task.name}{marks(task.items)}"
+    :cancel(task) => "cancel {task.name}{marks(task.items)}"
+    :set_timer(timer) => "set {timer.id.name}{marks(timer.items)} {timer.after}"
+    :clear_timer(timer) => "clear {timer.id.name}{marks(timer.items)}"
   })
 
   words.join(", ")
@@ -49,9 +79,10 @@ pub fn started(flow: Flow<Text>, expected: Str, data: Text = "") -> Process<Text
   process
 }
 
-// The oldest open task with this name.
+// The oldest open task with this name, which is followed by the marks of any items that it's in.
 pub fn task_id(process: Process<Text>, name: Str) -> Id {
-  task = process.tasks().first_where(task => task.name == name) else panic("{name} isn't open")
+  task = process.tasks().first_where(task => task.name + marks(task.items) == name)
+    else panic("{name} isn't open")
   task.id
 }
 
@@ -60,7 +91,7 @@ pub fn finish(edit process: Process<Text>, name: Str, data: Text = "") -> Text {
 }
 
 pub fn fire(edit process: Process<Text>, name: Str, data: Text = "") -> Text {
-  timer =
-    process.timers().first_where(timer => timer.id.name == name) else panic("{name} isn't set")
+  timer = process.timers().first_where(timer => timer.id.name + marks(timer.items) == name)
+    else panic("{name} isn't set")
   describe(process.fire(timer.id, data))
 }

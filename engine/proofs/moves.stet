@@ -47,7 +47,7 @@ proof fn joins_the_filled(tokens: Tokens, merge: merges.Merge, joined: [Id]) {
 pub proof fn only_runs_hold_tokens(layout: Layout, tokens: Tokens, inner: Id, outer: Id) {
   decreases max(Int(inner), 0)
   require is_sound(layout, tokens),
-    tokens.by_id.get(outer) is some(token) and not layout.is_subprocess(token.step)
+    tokens.by_id.get(outer) is some(token) and not layout.has_inner_chart(token.step)
   claim tokens.is_inside(inner, outer) == (inner == outer)
 
   if tokens.by_id.get(inner)?.host() is some(run) {

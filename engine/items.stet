@@ -1,0 +1,37 @@
+// The list that a token at a for-each step arrived with, and how far it has got.
+
+import ./layout { is_ascending }
+
+// `index` is the item's place in its list, counting from 0.
+pub data Item { text: Text, index: Size }
+
+// Items start in order, so those from `started` on are still to start. Each earlier one has ended,
+// unless it's in `running`.
+pub type ItemList {
+  pub readonly texts: Frozen<List<Text>>,
+  pub readonly started: Size,
+  pub readonly running: List<Size>,
+}
+  claim @started <= @texts.size
+  claim is_ascending(@running) and every index in @running { index < @started }
+
+pub fn ItemList.new(take texts: List<Text>) -> ItemList {
+  ItemList { texts: Frozen.of(texts), started: 0, running: [] }
+}
+
+pub fn ItemList.item(self, index: Size) -> Item? { Item { text: try @texts.get(index), index } }
+
+pub fn ItemList.has_more_to_start(self) -> Bool { @started < @texts.size }
+
+// Starts the next item if it may start now, and returns its index.
+pub fn ItemList.start_next(edit self) -> Size? {
+  if not @has_more_to_start() { return none }
+
+  index = @started
+  @running.push(index)
+  @started += 1
+  index
+}
+
+// Ends each running item for which `is_busy` is false.
+pub fn ItemList.end_idle(edit self, is_busy: fn(Size) -> Bool) { @running.retain(is_busy) }
