@@ -58,14 +58,16 @@ pub fn Chart.subprocess(edit self, name: Str, inner: Chart<Data>) {
 }
 
 // Adds a step that runs a whole chart once for each item of a list. Each token that arrives gets
-// its own list from `items`, and moves on when every item's run has ended.
+// its own list from `items`, and moves on when every item's run has ended. No more than `limit`
+// of one token's items run at once.
 pub fn Chart.for_each(
   edit self,
   name: Str,
   inner: Chart<Data>,
   take items: fn(Data) -> List<Text>,
+  limit: Size? = none,
 ) {
-  @add_step(name, :for_each, Listing { items })
+  @add_step(name, :for_each(limit), Listing { items })
   @fill_last_step(inner)
 }
 

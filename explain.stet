@@ -2,17 +2,28 @@
 
 part of flows
 
-// Where one token rests. A token at a subprocess stands for one run of it.
+// Where one token rests. A token at a subprocess stands for one run of it, and one at a for-each
+// step stands for all of its items.
 pub data Position {
   id: Id,
   step: Text,
-  within: Id?,       // The run of a subprocess that the token belongs to, if any.
-  came_from: Text?,  // At a merge, the input that the token is on.
+  within: Id?,             // The token at such a step that this one is directly inside, if any.
+  came_from: Text?,        // At a merge, the input that the token is on.
+  items: List<Item> = [],  // The items that the token is inside, outermost first.
 }
+
+// How far a token at a for-each step has got with its list. Each part is in the list's order.
+pub data Progress { token: Position, ended: List<Item>, running: List<Item>, to_start: List<Item> }
 
 // A merge that holds some tokens and can't proceed yet. Its inputs are named by the steps that they
 // come from.
-pub data WaitingMerge { name: Text, within: Id?, filled: List<Text>, needs: List<Need> }
+pub data WaitingMerge {
+  name: Text,
+  within: Id?,
+  filled: List<Text>,
+  needs: List<Need>,
+  items: List<Item> = [],
+}
 
 // An empty input that is holding a merge up, and the tokens that could still fill it.
 //
@@ -40,6 +51,20 @@ pub Need is Shown {
 // Every token, oldest first.
 pub fn Process.positions(self) -> List<Position> { @tokens.by_id.map((id, _) => @position_of(id)) }
 
+// The progress of each token at a for-each step, oldest first.
+pub fn Process.progress(self) -> List<Progress> {
+  @tokens.lists.map((id, list) => {
+    all = List.filled_by(list.texts.size, index => Item { text: list.texts[index], index })
+    running = Set.of(list.running)
+    Progress {
+      token: @position_of(id),
+      ended: all[..list.started].filter(item => not running.has(item.index)),
+      running: list.running.map(index => all[index]),
+      to_start: all[list.started..],
+    }
+  })
+}
+
 // Explains each merge that holds a token.
 pub fn Process.waiting(self) -> List<WaitingMerge> {
   runs = @tokens.by_run()
@@ -58,6 +83,7 @@ fn Process.explain(self, merge: merges.Merge, peers: [tokens.Entry]) -> WaitingM
     within: merge.within?.token,
     filled: filled.map(input => @flow.layout.source_name(input)),
     needs,
+    items: @tokens.items_around(merge.within),
   }
 }
 
@@ -68,5 +94,6 @@ fn Process.position_of(self, id: Id) -> Position {
     step: @flow.layout.steps[token.step].name,
     within: token.host(),
     came_from: token.input.map(input => @flow.layout.source_name(input)),
+    items: @tokens.items_around(token.within),
   }
 }

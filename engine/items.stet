@@ -9,23 +9,31 @@ pub data Item { text: Text, index: Size }
 // unless it's in `running`.
 pub type ItemList {
   pub readonly texts: Frozen<List<Text>>,
+  pub readonly limit: Size?,
   pub readonly started: Size,
   pub readonly running: List<Size>,
 }
   claim @started <= @texts.size
   claim is_ascending(@running) and every index in @running { index < @started }
+  claim @limit is not some(limit) or (limit > 0 and @running.size <= limit)
 
-pub fn ItemList.new(take texts: List<Text>) -> ItemList {
-  ItemList { texts: Frozen.of(texts), started: 0, running: [] }
+pub fn ItemList.new(take texts: List<Text>, limit: Size?) -> ItemList {
+  proved require limit != 0
+
+  ItemList { texts: Frozen.of(texts), limit, started: 0, running: [] }
 }
 
 pub fn ItemList.item(self, index: Size) -> Item? { Item { text: try @texts.get(index), index } }
 
 pub fn ItemList.has_more_to_start(self) -> Bool { @started < @texts.size }
 
+pub fn ItemList.may_start_next(self) -> Bool {
+  @has_more_to_start() and (@limit is not some(limit) or @running.size < limit)
+}
+
 // Starts the next item if it may start now, and returns its index.
 pub fn ItemList.start_next(edit self) -> Size? {
-  if not @has_more_to_start() { return none }
+  if not @may_start_next() { return none }
 
   index = @started
   @running.push(index)

@@ -16,7 +16,7 @@ pub type Kind =
   | parallel
   | inclusive
   | subprocess
-  | for_each
+  | for_each(limit: Size?)
   | timer(Duration)
   | interruption(on: Text)
   | deadline(on: Text, after: Duration)
@@ -75,6 +75,7 @@ pub type ChartError =
   | not_a_choice(Text)
   | never_taken(from: Text, to: Text)
   | unreachable(Text)
+  | zero_limit(Text)
 
 pub ChartError is Shown {
   fn text(self) -> Text {
@@ -93,6 +94,7 @@ pub ChartError is Shown {
       :not_a_choice(name) => "\"{name}\" isn't a choice, so its arrows can't have conditions"
       :never_taken(from, to) => "the arrow from \"{from}\" to \"{to}\" would never be taken"
       :unreachable(name) => "nothing leads from the start to \"{name}\""
+      :zero_limit(name) => "\"{name}\" has a limit of 0, so none of its items could run"
     }
   }
 }
@@ -121,6 +123,7 @@ pub fn Layout.new(draft: Draft) -> Layout fails ChartError {
   for step in steps {
     check_arrows(step)
     check_guards(step, steps, arrows)
+    if step.kind is :for_each(some(0)) { fail :zero_limit(step.name) }
   }
 
   layout = Layout { steps, arrows, indexes, starts }
@@ -133,9 +136,9 @@ fn Kind.is_gateway(self) -> Bool { self is :exclusive | :parallel | :inclusive }
 fn Kind.takes_arrows(self) -> Bool { self is not (:start | :interruption(_) | :deadline(_, _)) }
 
 // Whether a token waits here for the caller, and so can be interrupted.
-pub fn Kind.is_activity(self) -> Bool { self is :task | :timer(_) | :subprocess | :for_each }
+pub fn Kind.is_activity(self) -> Bool { self is :task | :timer(_) | :subprocess | :for_each(_) }
 
-pub fn Kind.has_inner_chart(self) -> Bool { self is :subprocess | :for_each }
+pub fn Kind.has_inner_chart(self) -> Bool { self is :subprocess | :for_each(_) }
 
 // Whether tokens wait here for each other. A gateway with one input only splits.
 pub fn Layout.joins_at(self, step: StepIndex) -> Bool {
@@ -145,7 +148,7 @@ pub fn Layout.joins_at(self, step: StepIndex) -> Bool {
 }
 
 pub spec fn Layout.has_inner_chart(self, step: StepIndex) -> Bool {
-  step < @steps.size and @steps[step].kind is :subprocess | :for_each
+  step < @steps.size and @steps[step].kind is :subprocess | :for_each(_)
 }
 
 pub spec fn Layout.is_task(self, step: StepIndex) -> Bool {
@@ -269,7 +272,7 @@ fn Wiring.attach(edit self, index: StepIndex, kind: Kind) fails ChartError {
       @steps[host].timers.push(StepTimer { step: index, after })
     }
     :interruption(on) => _ = @link_to_host(index, on)
-    :start | :end | :task | :exclusive | :parallel | :inclusive | :subprocess | :for_each => {}
+    :start | :end | :task | :exclusive | :parallel | :inclusive | :subprocess | :for_each(_) => {}
   }
 }
 

@@ -174,7 +174,7 @@ spec fn arrives(
       and layout.is_start_of(first.step, step)
       and first.within == Run { token: Id(before.resting.next_id) }
       and first.input is none
-    :for_each => after.resting.adds_to(before.resting, token) and after.leaving == before.leaving
+    :for_each(_) => after.resting.adds_to(before.resting, token) and after.leaving == before.leaving
     :end => identical(after.resting, before.resting) and after.leaving == before.leaving
     :start | :interruption(_) | :deadline(_, _) => false
   }

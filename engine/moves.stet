@@ -30,7 +30,7 @@ pub spec fn is_sound(layout: Layout, tokens: Tokens) -> Bool {
 spec fn may_rest(layout: Layout, tokens: Tokens, token: Token) -> Bool {
   is_in_its_run(layout, tokens, token) and match token.input {
     some(input) => layout.is_merge(token.step) and layout.enters(input, token.step)
-    none => layout.steps[token.step].kind is :task | :timer(_) | :subprocess | :for_each
+    none => layout.steps[token.step].kind is :task | :timer(_) | :subprocess | :for_each(_)
   }
 }
 
@@ -284,10 +284,10 @@ fn arrive(
       run = Run { token: put_to_rest(layout, edit tokens, token) }
       traffic.leaving.push_back(Token { step: layout.start_of(token.step), within: run })
     }
-    :for_each => {
+    :for_each(limit) => {
       texts = answers.list_at(token.step) else panic("a for-each step has a list")
       id = put_to_rest(layout, edit tokens, token)
-      tokens.give_list(id, ItemList.new(texts))
+      tokens.give_list(id, ItemList.new(texts, limit))
     }
     :end => {}
   }
@@ -330,7 +330,7 @@ fn release(layout: Layout, edit tokens: Tokens, edit traffic: Traffic, edit memo
         .filter(entry => is_finished(layout, tokens, entry.key))
         .map(entry => entry.value)
     use_up(layout, edit tokens, finished)
-  } else if tokens.lists.any((_, list) => list.has_more_to_start()) {
+  } else if tokens.lists.any((_, list) => list.may_start_next()) {
     for run in tokens.start_items() {
       start = layout.start_of(tokens.by_id[run.token].step)
       traffic.leaving.push_back(Token { step: start, within: run })

@@ -34,9 +34,9 @@ pub fn just(task: Str) -> Chart<Text> {
 pub fn listed(data: Text) -> List<Text> { data.cut(';').0.words().map(word => "{word}") }
 
 // Does "lines" for each item in the data, and then "ship".
-pub fn shipping(inner: Chart<Text> = just("pick")) -> Chart<Text> {
+pub fn shipping(inner: Chart<Text> = just("pick"), limit: Size? = none) -> Chart<Text> {
   var chart = with_tasks("ship")
-  chart.for_each("lines", inner, listed)
+  chart.for_each("lines", inner, listed, limit)
   chart.path(["in", "lines", "ship", "out"])
   chart
 }
@@ -94,4 +94,12 @@ pub fn fire(edit process: Process<Text>, name: Str, data: Text = "") -> Text {
   timer = process.timers().first_where(timer => timer.id.name + marks(timer.items) == name)
     else panic("{name} isn't set")
   describe(process.fire(timer.id, data))
+}
+
+// Describes each token at a for-each step, as in "lines: ended b#1; running a#0; to start c#2".
+pub fn progress(process: Process<Text>) -> List<Text> {
+  process.progress().map(list => {
+    "{list.token.step}{marks(list.token.items)}: ended{marks(list.ended)}; "
+      + "running{marks(list.running)}; to start{marks(list.to_start)}"
+  })
 }

@@ -1,7 +1,7 @@
 // Running a chart once for each item of a list.
 
 import flows { Chart }
-import ./helpers { describe, finish, fire, in_parallel, just, shipping, started, task_id }
+import ./helpers { describe, finish, fire, in_parallel, just, marks, shipping, started, task_id }
 
 test "each item has its own run, and the list is read only once" {
   var process = started(
@@ -44,7 +44,12 @@ test "a merge sees only the tokens of its own item" {
     "a b",
   )
   expect finish(edit process, "pack a#0") == "" and finish(edit process, "label b#1") == ""
-  expect process.waiting().size == 2
+  expect process.waiting().map(merge => "{merge}{marks(merge.items)}") == [
+    `"parcel join" has "pack" and waits for "label" (token at "label") a#0`,
+    `"parcel join" has "label" and waits for "pack" (token at "pack") b#1`,
+  ]
+  expect process.positions().map(token => token.step + marks(token.items))
+    == ["lines", "label a#0", "pack b#1", "parcel join a#0", "parcel join b#1"]
   expect finish(edit process, "pack b#1") == "" and process.waiting().size == 1
   expect finish(edit process, "label a#0") == "begin ship"
 }
