@@ -53,7 +53,8 @@ pub fn Process.positions(self) -> List<Position> { @tokens.by_id.map((id, _) => 
 
 // The progress of each token at a for-each step, oldest first.
 pub fn Process.progress(self) -> List<Progress> {
-  @tokens.lists.map((id, list) => {
+  @tokens.by_id.filter_map((id, _) => {
+    list = try @tokens.lists.get(id)
     all = List.filled_by(list.texts.size, index => Item { text: list.texts[index], index })
     running = Set.of(list.running)
     Progress {

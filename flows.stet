@@ -11,7 +11,7 @@ import bytes { Bytes }
 import json { Json }
 import ./engine/actions
 import ./engine/fingerprint
-import ./engine/items
+import ./engine/items { ItemList }
 import ./engine/layout { Layout }
 import ./engine/merges
 import ./engine/moves

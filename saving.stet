@@ -9,8 +9,18 @@ pub type Snapshot { chart: Text, tokens: List<SavedToken>, next_id: Int, is_canc
 pub Snapshot is Json, Bytes { is_saved = true }
 pub Snapshot is Equal
 
-// This is apart from Token, so that a change to the engine doesn't change what's saved.
-data SavedToken { id: Int, step: Size, within: Int?, input: Size? }
+// These are apart from Token and ItemList, so that a change to the engine doesn't change what's
+// saved.
+data SavedToken {
+  id: Int,
+  step: Size,
+  within: Int?,
+  input: Size?,
+  item: Size?,  // If `within` is at a for-each step, the item whose run this token is in.
+  list: SavedList?,
+}
+
+data SavedList { items: List<Text>, limit: Size?, started: Size, running: List<Size> }
 
 pub type ResumeError = different_chart | damaged
 
@@ -31,6 +41,13 @@ pub fn Process.snapshot(self) -> Snapshot {
     step: token.step,
     within: token.within.map(run => Int(run.token)),
     input: token.input,
+    item: token.within?.item,
+    list: @tokens.lists.get(id).map(list => SavedList {
+      items: list.texts.value,
+      limit: list.limit,
+      started: list.started,
+      running: list.running,
+    }),
   })
 
   Snapshot {
@@ -41,8 +58,8 @@ pub fn Process.snapshot(self) -> Snapshot {
   }
 }
 
-// Carries on from a snapshot, with the same ids. The chart's conditions and durations may have
-// changed since, but not its steps, its arrows or their order.
+// Carries on from a snapshot, with the same ids. The chart's conditions, durations, lists and
+// limits may have changed since, but not its steps, its arrows or their order.
 pub fn Flow.resume(self, snapshot: Snapshot) -> Process<Data> fails ResumeError {
   claim never panics
   claim terminates
@@ -56,13 +73,14 @@ pub fn Flow.resume(self, snapshot: Snapshot) -> Process<Data> fails ResumeError 
 
   if snapshot.chart != @fingerprint { fail :different_chart }
   if snapshot.is_canceled and not snapshot.tokens.is_empty() { fail :damaged }
+  if snapshot.tokens.any(saved => saved.within is none and saved.item is not none) { fail :damaged }
 
   entries = snapshot.tokens.map(saved => {
     (
       Id(saved.id),
       Token {
         step: saved.step,
-        within: saved.within.map(id => Run { token: Id(id) }),
+        within: saved.within.map(id => Run { token: Id(id), item: saved.item }),
         input: saved.input,
       },
     )
@@ -80,7 +98,12 @@ pub fn Flow.resume(self, snapshot: Snapshot) -> Process<Data> fails ResumeError 
     tokens.listed_could_be_added(saved.tokens, entries)
   }
 
-  restored = Tokens.restore(entries, snapshot.next_id) else fail :damaged
+  var restored = Tokens.restore(entries, snapshot.next_id) else fail :damaged
+  for token in snapshot.tokens {
+    SavedList { items: texts, limit, started, running } = token.list else continue
+    list = ItemList.restore(texts, limit, started, running) else fail :damaged
+    restored.give_list(Id(token.id), list)
+  }
 
   prove every saved: Process<Data> {
     if identical(saved.flow, self) and restored.is_same_as(saved.tokens) {

@@ -23,7 +23,22 @@ pub fn ItemList.new(take texts: List<Text>, limit: Size?) -> ItemList {
   ItemList { texts: Frozen.of(texts), limit, started: 0, running: [] }
 }
 
+// Rebuilds a saved list, or returns none if no list could have got into this state.
+pub fn ItemList.restore(texts: [Text], limit: Size?, started: Size, running: [Size]) -> ItemList? {
+  if started > texts.size { return none }
+  if limit is some(most) and (most == 0 or running.size > most) { return none }
+  for at, index in running {
+    if index >= started or (at > 0 and running[at - 1] >= index) { return none }
+  }
+
+  ItemList { texts: Frozen.of(copy texts), limit, started, running }
+}
+
 pub fn ItemList.item(self, index: Size) -> Item? { Item { text: try @texts.get(index), index } }
+
+pub fn ItemList.is_running(self, index: Size) -> Bool {
+  @running.get(@running.partition_point(other => other < index)) == index
+}
 
 pub fn ItemList.has_more_to_start(self) -> Bool { @started < @texts.size }
 

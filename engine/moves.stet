@@ -3,7 +3,7 @@
 part legal, proofs/moves
 
 import ./items { ItemList }
-import ./layout { ArrowIndex, Layout, StepIndex, is_ascending }
+import ./layout { ArrowIndex, Kind, Layout, StepIndex, is_ascending }
 import ./merges
 import ./refusal { Refusal }
 import ./tokens { Id, Run, Token, Tokens }
@@ -177,7 +177,10 @@ pub fn is_at_rest(layout: Layout, tokens: Tokens) -> Bool {
 
   var memo = merges.Memo.new()
   tokens.by_id.all((_, token) => can_rest(layout, tokens, token))
+    and tokens.lists.all((id, _) => is_at_for_each(layout, tokens, id))
+    and not has_idle_item(tokens, occupied_runs(tokens))
     and finished_runs(layout, tokens).is_empty()
+    and not has_item_to_start(tokens)
     and merges.next_ready(layout, tokens, edit memo) is none
 }
 
@@ -190,13 +193,28 @@ pub fn can_rest(layout: Layout, tokens: Tokens, token: Token) -> Bool {
     none => step.inside is none
     some(run) => tokens.by_id.get(run.token) is some(outer)
       and step.inside == outer.step
-      and is_run(layout, outer)
+      and is_going(layout, tokens, run)
   }
 
   is_in_run and match token.input {
     some(input) => layout.joins_at(token.step) and layout.arrows.get(input)?.to == token.step
     none => step.kind.is_activity()
   }
+}
+
+fn is_going(layout: Layout, tokens: Tokens, run: Run) -> Bool {
+  match run.item {
+    none => kind_at(layout, tokens, run.token) == :subprocess
+    some(item) => tokens.lists.get(run.token) is some(list) and list.is_running(item)
+  }
+}
+
+fn is_at_for_each(layout: Layout, tokens: Tokens, id: Id) -> Bool {
+  kind_at(layout, tokens, id) is some(:for_each(_))
+}
+
+fn kind_at(layout: Layout, tokens: Tokens, id: Id) -> read Kind? {
+  layout.steps.get(try tokens.by_id.get(id)?.step)?.kind
 }
 
 fn is_run(layout: Layout, token: Token) -> Bool {
@@ -297,7 +315,19 @@ fn arrive(
 fn end_items(edit tokens: Tokens) {
   if tokens.lists.is_empty() { return }
 
-  tokens.end_items(Set.of(tokens.by_id.filter_map((_, token) => token.within)))
+  tokens.end_items(occupied_runs(tokens))
+}
+
+fn occupied_runs(tokens: Tokens) -> Set<Run> {
+  Set.of(tokens.by_id.filter_map((_, token) => token.within))
+}
+
+fn has_idle_item(tokens: Tokens, occupied: Set<Run>) -> Bool {
+  tokens.lists.any((token, list) => list.running.any(item => not occupied.has(Run { token, item })))
+}
+
+fn has_item_to_start(tokens: Tokens) -> Bool {
+  tokens.lists.any((_, list) => list.may_start_next())
 }
 
 // Sets tokens moving that no longer have to wait. It's called only when all the others are at rest,
@@ -330,7 +360,7 @@ fn release(layout: Layout, edit tokens: Tokens, edit traffic: Traffic, edit memo
         .filter(entry => is_finished(layout, tokens, entry.key))
         .map(entry => entry.value)
     use_up(layout, edit tokens, finished)
-  } else if tokens.lists.any((_, list) => list.may_start_next()) {
+  } else if has_item_to_start(tokens) {
     for run in tokens.start_items() {
       start = layout.start_of(tokens.by_id[run.token].step)
       traffic.leaving.push_back(Token { step: start, within: run })

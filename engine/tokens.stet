@@ -173,7 +173,8 @@ pub fn Tokens.give_list(edit self, id: Id, take list: ItemList) { @lists[id] = l
 // Starts every item that may start now, and returns their runs.
 pub fn Tokens.start_items(edit self) -> List<Run> {
   var runs = List<Run>()
-  for token, edit list in @lists {
+  for token, _ in @by_id {
+    edit list = @lists.get(token) else continue
     while list.start_next() is some(item) { runs.push(Run { token, item }) }
   }
 

@@ -2,7 +2,7 @@
 
 import flows { Chart, Snapshot }
 import json
-import ./helpers { describe, finish, fire, says }
+import ./helpers { describe, finish, fire, listed, says }
 
 // Each of these leaves a chart that builds, and that differs from the first in just one way.
 type Change =
@@ -11,6 +11,7 @@ type Change =
   | order_of_steps
   | start_and_end
   | task_to_timer
+  | subprocess_to_for_each
   | gateway_to_parallel
   | gateway_to_inclusive
   | interruption_moved
@@ -34,7 +35,12 @@ fn claims_desk(change: Change = :nothing) -> Chart<Text> {
   filed = if change is :name { "Filed" } else { "filed" }
   chart.start(filed)
   chart.parallel("split")
-  chart.subprocess("assess", inner)
+  if change is :subprocess_to_for_each {
+    chart.for_each("assess", inner, listed)
+  } else {
+    chart.subprocess("assess", inner)
+  }
+
   chart.timer("cool off", 24h)
   for task in if change is :order_of_steps { ["notify", "pay"] } else { ["pay", "notify"] } {
     chart.task(task)

@@ -1,9 +1,10 @@
 // Saving a process and resuming it.
 
 import bytes { Bytes }
+import codec
 import flows { Action, Chart, Snapshot, TimerId }
 import json { Json }
-import ./helpers { describe, finish, fire, in_parallel, with_tasks }
+import ./helpers { describe, finish, fire, in_parallel, progress, shipping, with_tasks }
 
 fn order(time_allowed: Duration = 20s) -> Chart<Text> {
   var chart = with_tasks("ship")
@@ -35,6 +36,17 @@ test "a snapshot and its actions are saved together as bytes" {
   (process, actions) = order().build().start("")
   outbox = Outbox { snapshot: process.snapshot(), actions }
   expect bytes.try_decode<Outbox>(bytes.encode(outbox)) == outbox
+}
+
+// The package wrote this before tasks and timers had items.
+const saved_outbox = "822ea1d1f384e206b8380b3c2a8c5037633833613364303733316563313234a304d85da3964b"
+  + "dde4ea01e003e002e0080103e00901040063c142a882d85da76682df304b7e446c617465011b002d3101c14ae283"
+  + "df30d85de4ea447069636b0201c14ae283df30d85de4ea456c6162656c0301"
+
+test "a snapshot and actions that were already saved as bytes are still read" {
+  (process, actions) = order().build().start("")
+  expect bytes.try_decode<Outbox>(codec.from_hex(saved_outbox) else panic("it's hex"))
+    == Outbox { snapshot: process.snapshot(), actions }
 }
 
 test "a resumed process remembers its tasks, timers and merges" {
@@ -103,4 +115,46 @@ test "a forged snapshot is either refused or safe to run" (tokens: List<ForgedTo
   expect process.waiting().all(merge => not merge.needs.is_empty())
   while process.tasks().first() is some(task) { _ = process.complete(task.id, "") }
   expect process.status() == :complete
+}
+
+// Five items with a limit of 2, of which the second has ended. Later versions have to read this
+// too.
+const saved_list = `{"chart":"26f77323d11ffdac","tokens":[{"id":1,"step":3,"list":`
+  + `{"items":["a","b","c","d","e"],"limit":2,"started":3,"running":[0,2]}},`
+  + `{"id":2,"step":6,"within":1,"item":0},{"id":4,"step":6,"within":1,"item":2}],`
+  + `"next_id":5,"is_canceled":false}`
+
+test "a snapshot keeps the items and their progress" {
+  var (process, _) = shipping(limit: 2).build().start("a b c d e")
+  _ = finish(edit process, "pick b#1")
+  expect json.encode(process.snapshot()) == saved_list
+  expect bytes.try_decode<Snapshot>(bytes.encode(process.snapshot())) == process.snapshot()
+}
+
+test "a resumed token keeps the list and the limit that it arrived with" {
+  limit: Size? = each(some(4), some(1), none)
+  var process = shipping(limit: limit).build().resume(json.decode<Snapshot>(saved_list))
+  expect progress(process) == ["lines: ended b#1; running a#0 c#2; to start d#3 e#4"]
+  expect finish(edit process, "pick a#0", "x y z") == "begin pick d#3"
+}
+
+test "a snapshot with a damaged list is refused" {
+  (good, bad) = each(
+    (`"limit":2`, `"limit":1`),
+    (`"limit":2`, `"limit":0`),
+    (`"limit":2`, `"limit":3`),  // Another item would have started.
+    (`"started":3`, `"started":2`),
+    (`"started":3`, `"started":6`),
+    (`[0,2]`, `[2,0]`),
+    (`[0,2]`, `[0,1]`),
+    (`"limit":2,"started":3,"running":[0,2]`, `"limit":3,"started":3,"running":[0,2,2]`),
+    (`"item":2`, `"item":0`),  // The third item would have ended.
+    (`,"item":2`, ""),
+    (`"step":3,`, `"step":3,"item":0,`),
+    (`"list"`, `"unknown"`),
+    (`"item":2`, `"item":2,"list":{"items":[],"started":0,"running":[]}`),
+  )
+
+  snapshot = json.decode<Snapshot>(saved_list.replace(good, bad))
+  expect shipping(limit: 2).build().resume(snapshot) fails :damaged
 }
