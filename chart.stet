@@ -14,10 +14,10 @@ pub type Chart<Data> {
   }
 
 // A list of these has an entry for each arrow, which is none unless the arrow is conditional.
-type Condition<Data> { holds: fn(Data) -> Bool }
+type Condition<Data> = of_data(fn(Data) -> Bool) | of_items(fn(Data, [Item]) -> Bool)
 
 // A list of these has an entry for each step, which is none unless it's a for-each step.
-type Listing<Data> { items: fn(Data) -> List<Text> }
+type Listing<Data> { items: fn(Data, [Item]) -> List<Text> }
 
 pub fn Chart.new() -> Chart<Data> {
   Chart { draft: layout.Draft {}, conditions: [], listings: [] }
@@ -60,11 +60,14 @@ pub fn Chart.subprocess(edit self, name: Str, inner: Chart<Data>) {
 // Adds a step that runs a whole chart once for each item of a list. Each token that arrives gets
 // its own list from `items`, and moves on when every item's run has ended. No more than `limit`
 // of one token's items run at once.
+//
+// `items` is a named function. It sees the data in the report that brings the token here, and the
+// items of any for-each steps around this one, outermost first.
 pub fn Chart.for_each(
   edit self,
   name: Str,
   inner: Chart<Data>,
-  take items: fn(Data) -> List<Text>,
+  take items: fn(Data, [Item]) -> List<Text>,
   limit: Size? = none,
 ) {
   @add_step(name, :for_each(limit), Listing { items })
@@ -92,7 +95,12 @@ pub fn Chart.path(edit self, names: [Str]) {
 // in the report that moves the token. Pass a named function, as in `is_urgent` or
 // `costs_over(_, 500)`.
 pub fn Chart.arrow_if(edit self, from: Str, to: Str, take holds: fn(Data) -> Bool) {
-  @add_arrow(from, to, :conditional, Condition { holds })
+  @add_arrow(from, to, :conditional, :of_data(holds))
+}
+
+// Like `arrow_if`, but `holds` also sees the items that the token is inside, outermost first.
+pub fn Chart.arrow_if_items(edit self, from: Str, to: Str, take holds: fn(Data, [Item]) -> Bool) {
+  @add_arrow(from, to, :conditional, :of_items(holds))
 }
 
 // Adds the arrow that a choice takes when no other applies.

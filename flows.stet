@@ -375,13 +375,15 @@ fn Process.advance(
 type Asked<Data> { flow: read Flow<Data>, data: read Data }
 
 Asked<Data> is moves.Answers {
-  fn holds(self, arrow: layout.ArrowIndex) -> Bool? {
-    condition = try @flow.conditions[arrow]
-    condition.holds(@data)
+  fn holds(self, arrow: layout.ArrowIndex, resting: Tokens, within: Run?) -> Bool? {
+    match try @flow.conditions[arrow] {
+      :of_data(holds) => holds(@data)
+      :of_items(holds) => holds(@data, resting.items_around(within))
+    }
   }
 
-  fn list_at(self, step: layout.StepIndex) -> List<Text>? {
+  fn list_at(self, step: layout.StepIndex, resting: Tokens, within: Run?) -> List<Text>? {
     listing = try @flow.listings[step]
-    listing.items(@data)
+    listing.items(@data, resting.items_around(within))
   }
 }

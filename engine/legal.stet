@@ -62,10 +62,11 @@ spec fn is_blocked(
   max_passes: Size,
   answers: any Answers,
 ) -> Bool {
-  step = scene.leaving.first()?.step else return false
+  token = scene.leaving.first() else return false
+  step = token.step
   scene.crossing.size == 0 and step < layout.steps.size and match refusal {
     :no_arrow_applies(name) =>
-      name == layout.steps[step].name and are_taken(layout, step, [], answers)
+      name == layout.steps[step].name and are_taken(layout, scene.resting, token, [], answers)
     :too_many_passes(name, limit) => name == layout.steps[step].name
       and limit == max_passes
       and scene.passed.count_of(step) == first.pass_limit(max_passes)
@@ -101,7 +102,7 @@ spec fn is_move(layout: Layout, before: Scene, after: Scene, answers: any Answer
       and after.passed == before.passed
   } else if before.leaving.size > 0 {
     token = before.leaving[0]
-    are_taken(layout, token.step, after.crossing, answers)
+    are_taken(layout, before.resting, token, after.crossing, answers)
       and after.crossing.size > 0
       and after.within == token.within
       and after.leaving == before.leaving[1..]
@@ -114,35 +115,50 @@ spec fn is_move(layout: Layout, before: Scene, after: Scene, answers: any Answer
   }
 }
 
-// Whether these are the arrows that a token takes from `step`, each once and in the chart's order.
+// Whether these are the arrows that `token` takes from its step, each once and in the chart's
+// order.
 spec fn are_taken(
   layout: Layout,
-  step: StepIndex,
+  tokens: Tokens,
+  token: Token,
   arrows: [ArrowIndex],
   answers: any Answers,
 ) -> Bool {
   opaque
 
-  is_ascending(arrows)
-    and every arrow: ArrowIndex { arrows.has(arrow) == is_taken(layout, step, arrow, answers) }
+  is_ascending(arrows) and every arrow: ArrowIndex {
+    arrows.has(arrow) == is_taken(layout, tokens, token, arrow, answers)
+  }
 }
 
-spec fn is_taken(layout: Layout, step: StepIndex, arrow: ArrowIndex, answers: any Answers) -> Bool {
-  if not layout.leaves(arrow, step) or step >= layout.steps.size { return false }
-  if layout.steps[step].kind is :parallel { return true }
+spec fn is_taken(
+  layout: Layout,
+  tokens: Tokens,
+  token: Token,
+  arrow: ArrowIndex,
+  answers: any Answers,
+) -> Bool {
+  if not layout.leaves(arrow, token.step) or token.step >= layout.steps.size { return false }
+  if layout.steps[token.step].kind is :parallel { return true }
   if layout.arrows[arrow].guard is :otherwise {
-    return not any other in 0..layout.arrows.size { applies(layout, step, other, answers) }
+    return not any other in 0..layout.arrows.size { applies(layout, tokens, token, other, answers) }
   }
 
-  applies(layout, step, arrow, answers)
-    and (layout.steps[step].kind is not :exclusive
-      or not any earlier in 0..arrow { applies(layout, step, earlier, answers) })
+  applies(layout, tokens, token, arrow, answers)
+    and (layout.steps[token.step].kind is not :exclusive
+      or not any earlier in 0..arrow { applies(layout, tokens, token, earlier, answers) })
 }
 
-spec fn applies(layout: Layout, step: StepIndex, arrow: ArrowIndex, answers: any Answers) -> Bool {
-  layout.leaves(arrow, step) and match layout.arrows[arrow].guard {
+spec fn applies(
+  layout: Layout,
+  tokens: Tokens,
+  token: Token,
+  arrow: ArrowIndex,
+  answers: any Answers,
+) -> Bool {
+  layout.leaves(arrow, token.step) and match layout.arrows[arrow].guard {
     :always => true
-    :conditional => answers.holds(arrow) == true
+    :conditional => answers.holds(arrow, tokens, token.within) == true
     :otherwise => false
   }
 }

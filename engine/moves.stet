@@ -8,13 +8,14 @@ import ./merges
 import ./refusal { Refusal }
 import ./tokens { Id, Run, Token, Tokens }
 
-// What the chart's author says about the data in one report.
+// What the chart's author says about the data in one report. Each question is about a token in
+// the run `within`, so the answer can depend on the items around it.
 pub trait Answers {
   // Whether an arrow's condition is true, or none if it has no condition.
-  holds(self, arrow: ArrowIndex) -> Bool? uses nothing
+  holds(self, arrow: ArrowIndex, tokens: Tokens, within: Run?) -> Bool? uses nothing
 
   // The list for a token that arrives at a step, or none if that isn't a for-each step.
-  list_at(self, step: StepIndex) -> List<Text>? uses nothing
+  list_at(self, step: StepIndex, tokens: Tokens, within: Run?) -> List<Text>? uses nothing
 }
 
 // The tokens that are in motion during one report.
@@ -124,7 +125,7 @@ pub fn advance(
     traffic.passes.increment(token.step)
     if traffic.passes[token.step] > pass_limit { fail :too_many_passes(step.name, max_passes) }
 
-    arrows = arrows_to_take(layout, token.step, answers)
+    arrows = arrows_to_take(layout, tokens, token, answers)
     if arrows.is_empty() { fail :no_arrow_applies(step.name) }
     spec departed = Scene {
       resting: tokens,
@@ -229,12 +230,17 @@ fn put_to_rest(layout: Layout, edit tokens: Tokens, token: Token) -> ignorable I
   tokens.add(token)
 }
 
-fn arrows_to_take(layout: Layout, from: StepIndex, answers: any Answers) -> List<ArrowIndex> {
-  claim are_taken(layout, from, result, answers)
+fn arrows_to_take(
+  layout: Layout,
+  tokens: Tokens,
+  token: Token,
+  answers: any Answers,
+) -> List<ArrowIndex> {
+  claim are_taken(layout, tokens, token, result, answers)
 
-  step = layout.steps[from]
+  step = layout.steps[token.step]
   prove is_ascending(step.outputs) and every arrow: Int {
-    layout.leaves(arrow, from) == any output in step.outputs { output == arrow }
+    layout.leaves(arrow, token.step) == any output in step.outputs { output == arrow }
   }
 
   if step.kind is :parallel { return step.outputs }
@@ -244,12 +250,13 @@ fn arrows_to_take(layout: Layout, from: StepIndex, answers: any Answers) -> List
     invariant is_ascending(taken) and (step.kind is not :exclusive or taken.is_empty())
     invariant every other: ArrowIndex {
       taken.has(other)
-        == (step.outputs[..done].has(other) and applies(layout, from, other, answers))
+        == (step.outputs[..done].has(other) and applies(layout, tokens, token, other, answers))
     }
 
     is_open = match layout.arrows[arrow].guard {
       :always => true
-      :conditional => answers.holds(arrow) else panic("a conditional arrow has a condition")
+      :conditional =>
+        answers.holds(arrow, tokens, token.within) else panic("a conditional arrow has a condition")
       :otherwise => false
     }
 
@@ -303,7 +310,7 @@ fn arrive(
       traffic.leaving.push_back(Token { step: layout.start_of(token.step), within: run })
     }
     :for_each(limit) => {
-      texts = answers.list_at(token.step) else panic("a for-each step has a list")
+      texts = answers.list_at(token.step, tokens, within) else panic("a for-each step has a list")
       id = put_to_rest(layout, edit tokens, token)
       tokens.give_list(id, ItemList.new(texts, limit))
     }

@@ -31,7 +31,9 @@ pub fn just(task: Str) -> Chart<Text> {
 }
 
 // The list in the data, which is its words up to any semicolon.
-pub fn listed(data: Text) -> List<Text> { data.cut(';').0.words().map(word => "{word}") }
+pub fn listed(data: Text, _around: [Item]) -> List<Text> {
+  data.cut(';').0.words().map(word => "{word}")
+}
 
 // Does "lines" for each item in the data, and then "ship".
 pub fn shipping(inner: Chart<Text> = just("pick"), limit: Size? = none) -> Chart<Text> {
