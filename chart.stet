@@ -17,7 +17,10 @@ pub type Chart<Data> {
 type Condition<Data> = of_data(fn(Data) -> Bool) | of_items(fn(Data, [Item]) -> Bool)
 
 // A list of these has an entry for each step, which is none unless it's a for-each step.
-type Listing<Data> { items: fn(Data, [Item]) -> List<Text> }
+type Listing<Data> {
+  items: fn(Data, [Item]) -> List<Text>,
+  enough: (fn(Data, Tally, [Item]) -> Bool)?,
+}
 
 pub fn Chart.new() -> Chart<Data> {
   Chart { draft: layout.Draft {}, conditions: [], listings: [] }
@@ -59,18 +62,20 @@ pub fn Chart.subprocess(edit self, name: Str, inner: Chart<Data>) {
 
 // Adds a step that runs a whole chart once for each item of a list. Each token that arrives gets
 // its own list from `items`, and moves on when every item's run has ended. No more than `limit`
-// of one token's items run at once.
+// of one token's items run at once. `enough` is asked each time that one ends, and if it's true,
+// the running items are stopped, the others never start, and the token moves on.
 //
-// `items` is a named function. It sees the data in the report that brings the token here, and the
-// items of any for-each steps around this one, outermost first.
+// `items` and `enough` are named functions. They see the latest report's data, and the items of any
+// for-each steps around this one, outermost first.
 pub fn Chart.for_each(
   edit self,
   name: Str,
   inner: Chart<Data>,
   take items: fn(Data, [Item]) -> List<Text>,
   limit: Size? = none,
+  take enough: (fn(Data, Tally, [Item]) -> Bool)? = none,
 ) {
-  @add_step(name, :for_each(limit), Listing { items })
+  @add_step(name, :for_each(limit, enough is not none), Listing { items, enough })
   @fill_last_step(inner)
 }
 
@@ -110,6 +115,7 @@ pub fn Chart.otherwise(edit self, from: Str, to: Str) { @add_arrow(from, to, :ot
 //
 // A loop with nothing to wait for would run forever. So a report is refused if it sends tokens on
 // from one step more than `max_passes` times, plus once for each other token in the process.
+// Inside a for-each step, that's counted apart for each place in the list.
 pub fn Chart.build(self, max_passes: Size = 1_000) -> Flow<Data> fails ChartError {
   claim if succeeds { result.layout.is_drawn_from(@draft) }
   claim if succeeds { result.layout.has_guards_only_on_choices() }

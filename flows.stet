@@ -23,6 +23,7 @@ pub type ChartError = layout.ChartError
 pub type Id = tokens.Id
 pub type Item = items.Item
 pub type Refusal = refusal.Refusal
+pub type Tally = items.Tally
 pub type Task = actions.Task
 pub type Timer = actions.Timer
 pub type TimerId = tokens.TimerId
@@ -385,5 +386,10 @@ Asked<Data> is moves.Answers {
   fn list_at(self, step: layout.StepIndex, resting: Tokens, within: Run?) -> List<Text>? {
     listing = try @flow.listings[step]
     listing.items(@data, resting.items_around(within))
+  }
+
+  fn is_enough(self, step: layout.StepIndex, tally: Tally, resting: Tokens, within: Run?) -> Bool? {
+    enough = try @flow.listings[step]?.enough
+    enough(@data, tally, resting.items_around(within))
   }
 }

@@ -26,7 +26,7 @@ fn kind_code(kind: Kind) -> Text {
     :parallel => "parallel"
     :inclusive => "inclusive"
     :subprocess => "subprocess"
-    :for_each(_) => "for each"
+    :for_each(_, _) => "for each"
     :timer(_) => "timer"
     :interruption(on) => "interruption {counted(on)}"
     :deadline(on, _) => "deadline {counted(on)}"

@@ -16,7 +16,7 @@ pub type Kind =
   | parallel
   | inclusive
   | subprocess
-  | for_each(limit: Size?)
+  | for_each(limit: Size?, has_enough: Bool)
   | timer(Duration)
   | interruption(on: Text)
   | deadline(on: Text, after: Duration)
@@ -123,7 +123,7 @@ pub fn Layout.new(draft: Draft) -> Layout fails ChartError {
   for step in steps {
     check_arrows(step)
     check_guards(step, steps, arrows)
-    if step.kind is :for_each(some(0)) { fail :zero_limit(step.name) }
+    if step.kind is :for_each(some(0), _) { fail :zero_limit(step.name) }
   }
 
   layout = Layout { steps, arrows, indexes, starts }
@@ -136,9 +136,9 @@ fn Kind.is_gateway(self) -> Bool { self is :exclusive | :parallel | :inclusive }
 fn Kind.takes_arrows(self) -> Bool { self is not (:start | :interruption(_) | :deadline(_, _)) }
 
 // Whether a token waits here for the caller, and so can be interrupted.
-pub fn Kind.is_activity(self) -> Bool { self is :task | :timer(_) | :subprocess | :for_each(_) }
+pub fn Kind.is_activity(self) -> Bool { self is :task | :timer(_) | :subprocess | :for_each(_, _) }
 
-pub fn Kind.has_inner_chart(self) -> Bool { self is :subprocess | :for_each(_) }
+pub fn Kind.has_inner_chart(self) -> Bool { self is :subprocess | :for_each(_, _) }
 
 // Whether tokens wait here for each other. A gateway with one input only splits.
 pub fn Layout.joins_at(self, step: StepIndex) -> Bool {
@@ -148,7 +148,7 @@ pub fn Layout.joins_at(self, step: StepIndex) -> Bool {
 }
 
 pub spec fn Layout.has_inner_chart(self, step: StepIndex) -> Bool {
-  step < @steps.size and @steps[step].kind is :subprocess | :for_each(_)
+  step < @steps.size and @steps[step].kind is :subprocess | :for_each(_, _)
 }
 
 pub spec fn Layout.is_task(self, step: StepIndex) -> Bool {
@@ -272,7 +272,14 @@ fn Wiring.attach(edit self, index: StepIndex, kind: Kind) fails ChartError {
       @steps[host].timers.push(StepTimer { step: index, after })
     }
     :interruption(on) => _ = @link_to_host(index, on)
-    :start | :end | :task | :exclusive | :parallel | :inclusive | :subprocess | :for_each(_) => {}
+    :start
+      | :end
+      | :task
+      | :exclusive
+      | :parallel
+      | :inclusive
+      | :subprocess
+      | :for_each(_, _) => {}
   }
 }
 

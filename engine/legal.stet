@@ -9,7 +9,7 @@ pub spec data Scene {
   leaving: List<Token>,             // These leave their steps in turn.
   crossing: List<ArrowIndex> = [],  // A token is on each of these arrows,
   within: Run? = none,              // in this run.
-  passed: List<StepIndex> = [],     // The steps that tokens have left so far.
+  passed: List<Place> = [],         // The places that tokens have left so far.
 }
 
 pub spec fn Scene.is_still(self) -> Bool { @leaving.size == 0 and @crossing.size == 0 }
@@ -34,7 +34,7 @@ pub spec fn comes_to_rest(
     leads_to(layout, first, last, answers)
       and last.is_still()
       and identical(last.resting, tokens)
-      and every step: StepIndex { last.passed.count_of(step) <= first.pass_limit(max_passes) }
+      and every place: Place { last.passed.count_of(place) <= first.pass_limit(max_passes) }
   }
 }
 
@@ -69,9 +69,17 @@ spec fn is_blocked(
       name == layout.steps[step].name and are_taken(layout, scene.resting, token, [], answers)
     :too_many_passes(name, limit) => name == layout.steps[step].name
       and limit == max_passes
-      and scene.passed.count_of(step) == first.pass_limit(max_passes)
+      and any place in scene.passed {
+        is_place_of(place, scene.resting, token)
+          and scene.passed.count_of(place) == first.pass_limit(max_passes)
+      }
     else => false
   }
+}
+
+spec fn is_place_of(place: Place, tokens: Tokens, token: Token) -> Bool {
+  place.step == token.step
+    and place.indexes == tokens.items_around(token.within).map(item => item.index)
 }
 
 // Whether some number of legal moves lead from `first` to `last`.
@@ -107,7 +115,9 @@ spec fn is_move(layout: Layout, before: Scene, after: Scene, answers: any Answer
       and after.within == token.within
       and after.leaving == before.leaving[1..]
       and identical(after.resting, before.resting)
-      and after.passed == before.passed + [token.step]
+      and after.passed.last() is some(place)
+      and is_place_of(place, before.resting, token)
+      and after.passed == before.passed + [place]
   } else {
     stops_waiting(layout, before.resting, after.resting, after.leaving)
       and after.crossing.size == 0
@@ -190,7 +200,8 @@ spec fn arrives(
       and layout.is_start_of(first.step, step)
       and first.within == Run { token: Id(before.resting.next_id) }
       and first.input is none
-    :for_each(_) => after.resting.adds_to(before.resting, token) and after.leaving == before.leaving
+    :for_each(_, _) =>
+      after.resting.adds_to(before.resting, token) and after.leaving == before.leaving
     :end => identical(after.resting, before.resting) and after.leaving == before.leaving
     :start | :interruption(_) | :deadline(_, _) => false
   }

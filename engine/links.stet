@@ -169,7 +169,7 @@ spec fn have_starts(steps: [Step], starts: Map<StepIndex?, StepIndex>) -> Bool {
     })
     and every index, step in steps {
       (step.kind is not :start or starts.get(step.inside) == index)
-        and (step.kind is not (:subprocess | :for_each(_)) or starts.has(index))
+        and (step.kind is not (:subprocess | :for_each(_, _)) or starts.has(index))
     }
 }
 
@@ -178,7 +178,7 @@ spec fn has_its_arrows(step: Step) -> Bool {
   match step.kind {
     :end => step.outputs.size == 0
     :exclusive | :parallel | :inclusive => step.outputs.size >= 1
-    :task | :timer(_) | :subprocess | :for_each(_) => step.outputs.size == 1
+    :task | :timer(_) | :subprocess | :for_each(_, _) => step.outputs.size == 1
     :start | :interruption(_) | :deadline(_, _) => step.outputs.size == 1 and step.inputs.size == 0
   }
 }
@@ -199,7 +199,7 @@ spec fn has_its_host(kind: Kind, steps: [Step], indexes: Map<Text, StepIndex>) -
   if kind is :interruption(on) | :deadline(on, _) {
     indexes.get(on) is some(host)
       and host < steps.size
-      and steps[host].kind is :task | :timer(_) | :subprocess | :for_each(_)
+      and steps[host].kind is :task | :timer(_) | :subprocess | :for_each(_, _)
   } else {
     true
   }

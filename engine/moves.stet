@@ -2,7 +2,7 @@
 
 part legal, proofs/moves
 
-import ./items { ItemList }
+import ./items { ItemList, Tally }
 import ./layout { ArrowIndex, Kind, Layout, StepIndex, is_ascending }
 import ./merges
 import ./refusal { Refusal }
@@ -16,10 +16,17 @@ pub trait Answers {
 
   // The list for a token that arrives at a step, or none if that isn't a for-each step.
   list_at(self, step: StepIndex, tokens: Tokens, within: Run?) -> List<Text>? uses nothing
+
+  // Whether a for-each step has had enough, or none if it has no such condition.
+  is_enough(self, step: StepIndex, tally: Tally, tokens: Tokens, within: Run?) -> Bool? uses nothing
 }
 
 // The tokens that are in motion during one report.
-type Traffic { leaving: Deque<Token> = Deque(), passes: Map<StepIndex, Int> = Map() }
+type Traffic { leaving: Deque<Token> = Deque(), passes: Map<Place, Int> = Map() }
+
+// Passes are counted apart for each place in a list, so a long list adds none to any one count. A
+// loop around a for-each step comes back to the same places, and is caught like any other.
+pub data Place { step: StepIndex, indexes: List<Size> }
 
 // Whether every token is somewhere that it can rest. In particular, none has outlived its run.
 pub spec fn is_sound(layout: Layout, tokens: Tokens) -> Bool {
@@ -31,7 +38,7 @@ pub spec fn is_sound(layout: Layout, tokens: Tokens) -> Bool {
 spec fn may_rest(layout: Layout, tokens: Tokens, token: Token) -> Bool {
   is_in_its_run(layout, tokens, token) and match token.input {
     some(input) => layout.is_merge(token.step) and layout.enters(input, token.step)
-    none => layout.steps[token.step].kind is :task | :timer(_) | :subprocess | :for_each(_)
+    none => layout.steps[token.step].kind is :task | :timer(_) | :subprocess | :for_each(_, _)
   }
 }
 
@@ -107,7 +114,7 @@ pub fn advance(
   }
 
   while traffic.leaving.pop_front() is some(token) {
-    decreases passes_left(scene.passed, layout.steps.size, pass_limit)
+    decreases passes_left(scene.passed.map(passed => passed.step), layout.steps.size, pass_limit)
 
     // Each arrival and each release is a safe change, and so all of them together are too.
     invariant is_safe_change(layout, old tokens, tokens)
@@ -117,13 +124,18 @@ pub fn advance(
     invariant identical(scene.resting, tokens)
       and scene.leaving == traffic.leaving.items()
       and scene.crossing.size == 0
-    invariant every index: StepIndex {
-      (traffic.passes.get(index) else 0) == scene.passed.count_of(index) <= pass_limit
+    invariant every place: Place {
+      (traffic.passes.get(place) else 0) == scene.passed.count_of(place) <= pass_limit
     }
 
     step = layout.steps[token.step]
-    traffic.passes.increment(token.step)
-    if traffic.passes[token.step] > pass_limit { fail :too_many_passes(step.name, max_passes) }
+    place = Place {
+      step: token.step,
+      indexes: tokens.items_around(token.within).map(item => item.index),
+    }
+
+    traffic.passes.increment(place)
+    if traffic.passes[place] > pass_limit { fail :too_many_passes(step.name, max_passes) }
 
     arrows = arrows_to_take(layout, tokens, token, answers)
     if arrows.is_empty() { fail :no_arrow_applies(step.name) }
@@ -132,10 +144,15 @@ pub fn advance(
       leaving: traffic.leaving.items(),
       crossing: arrows,
       within: token.within,
-      passed: scene.passed + [token.step],
+      passed: scene.passed + [place],
     }
 
-    proof one_pass_fewer(scene.passed, token.step, layout.steps.size, pass_limit)
+    proof one_pass_fewer(
+      scene.passed.map(passed => passed.step),
+      token.step,
+      layout.steps.size,
+      pass_limit,
+    )
     proof one_more_move(layout, first, scene, departed, answers)
     spec scene = departed
     spec passes = traffic.passes
@@ -163,7 +180,7 @@ pub fn advance(
     }
 
     if traffic.leaving.is_empty() {
-      end_items(edit tokens)
+      end_items(layout, edit tokens, answers)
       release(layout, edit tokens, edit traffic, edit memo)
       spec released = Scene { ..scene, resting: tokens, leaving: traffic.leaving.items() }
       proof if not released.is_still() { one_more_move(layout, first, scene, released, answers) }
@@ -211,7 +228,7 @@ fn is_going(layout: Layout, tokens: Tokens, run: Run) -> Bool {
 }
 
 fn is_at_for_each(layout: Layout, tokens: Tokens, id: Id) -> Bool {
-  kind_at(layout, tokens, id) is some(:for_each(_))
+  kind_at(layout, tokens, id) is some(:for_each(_, _))
 }
 
 fn kind_at(layout: Layout, tokens: Tokens, id: Id) -> read Kind? {
@@ -309,7 +326,7 @@ fn arrive(
       run = Run { token: put_to_rest(layout, edit tokens, token) }
       traffic.leaving.push_back(Token { step: layout.start_of(token.step), within: run })
     }
-    :for_each(limit) => {
+    :for_each(limit, _) => {
       texts = answers.list_at(token.step, tokens, within) else panic("a for-each step has a list")
       id = put_to_rest(layout, edit tokens, token)
       tokens.give_list(id, ItemList.new(texts, limit))
@@ -318,11 +335,37 @@ fn arrive(
   }
 }
 
-// Ends the items in whose runs no tokens remain.
-fn end_items(edit tokens: Tokens) {
+// Ends the items in whose runs no tokens remain, and drops the rest of each list that has then had
+// enough. Nothing is moving, so all the work that this stops is among `tokens`.
+fn end_items(layout: Layout, edit tokens: Tokens, answers: any Answers) {
   if tokens.lists.is_empty() { return }
 
-  tokens.end_items(occupied_runs(tokens))
+  occupied = occupied_runs(tokens)
+  satisfied =
+    tokens.lists.keys().filter(id => has_had_enough(layout, tokens, id, occupied, answers))
+  tokens.end_items(occupied)
+  if not satisfied.is_empty() { tokens.drop_lists(Set.of(satisfied)) }
+}
+
+// Asks a token's "enough" once for each of its items that is ending.
+fn has_had_enough(
+  layout: Layout,
+  tokens: Tokens,
+  id: Id,
+  occupied: Set<Run>,
+  answers: any Answers,
+) -> Bool {
+  token = tokens.by_id[id]
+  if layout.steps[token.step].kind is not :for_each(_, true) { return false }
+
+  list = tokens.lists[id]
+  busy = list.running.count(item => occupied.has(Run { token: id, item }))
+  for earlier in list.started - list.running.size..list.started - busy {
+    tally = Tally { ended: earlier + 1, total: list.texts.size }
+    if answers.is_enough(token.step, tally, tokens, token.within) == true { return true }
+  }
+
+  false
 }
 
 fn occupied_runs(tokens: Tokens) -> Set<Run> {

@@ -27,7 +27,8 @@ pub data Token {
 // The token that this one is directly inside.
 pub fn Token.host(self) -> Id? { @within?.token }
 
-// The tokens are kept in the order that they arrived. Each one at a for-each step has a list.
+// The tokens are kept in the order that they arrived. Each one at a for-each step has a list, until
+// it has had enough and is about to leave.
 pub type Tokens {
   pub readonly by_id: Map<Id, Token>,
   pub readonly lists: Map<Id, ItemList>,
@@ -184,6 +185,13 @@ pub fn Tokens.start_items(edit self) -> List<Run> {
 // Ends every running item whose run isn't one of `occupied`.
 pub fn Tokens.end_items(edit self, occupied: Set<Run>) {
   for token, edit list in @lists { list.end_idle(item => occupied.has(Run { token, item })) }
+}
+
+// Takes their lists from these tokens, with everything that's inside them. The tokens stay.
+pub fn Tokens.drop_lists(edit self, ids: Set<Id>) {
+  inner = @by_id.filter((_, token) => token.host() is some(host) and ids.has(host))
+  self = @without_subtrees(Set.of(inner.keys()))
+  @lists.retain((id, _) => not ids.has(id))
 }
 
 pub fn Tokens.remove(edit self, ids: Set<Id>) {
