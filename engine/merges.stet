@@ -6,7 +6,7 @@ import ./tokens { Entry, Id, Run, Token, Tokens }
 
 // A merge that has a token on at least one input. `filled` has the oldest token on each such input,
 // and those are the ones that the merge joins. Any others wait for its next turn. Each run of a
-// subprocess has merges of its own.
+// subprocess or an item has merges of its own.
 pub data Merge { step: StepIndex, within: Run?, filled: Map<ArrowIndex, Id> }
 
 // A merge's inputs, by whether they have a token.
@@ -168,8 +168,12 @@ pub fn waiting(tokens: Tokens) -> List<Merge> {
   }
 
   merges.values().sorted_by(
-    merge => (-Int(merge.within?.token else Id(0)), merge.within?.item else 0, merge.step)
+    merge => (-Int(merge.within?.token else Id(0)), item_order(merge.within), merge.step)
   )
+}
+
+fn item_order(within: Run?) -> Int {
+  if within?.item is some(item) { item } else { -1 }
 }
 
 spec fn Merge.is_listed_before(self, other: Merge) -> Bool {
@@ -178,19 +182,19 @@ spec fn Merge.is_listed_before(self, other: Merge) -> Bool {
   run > other_run or (run == other_run and @step < other.step)
 }
 
-// The merge that should proceed next, if any may. Only one goes at a time, since the tokens that it
-// sends on can hold up another. Parallel merges go first, as nothing can hold up a full one.
-pub fn next_ready(layout: Layout, tokens: Tokens, edit memo: Memo) -> Merge? {
+// The merges that should proceed next, if any may. Only one goes at a time, since the tokens that
+// it sends on can hold up another. They can't in another item's run, so the items of a list share a
+// turn, which saves a search for each. Parallel merges go first, as nothing can hold up a full one.
+pub fn next_ready(layout: Layout, tokens: Tokens, edit memo: Memo) -> List<Merge> {
   proved require tokens.are_on(layout), memo.is_true_of(layout)
   claim never panics
   claim terminates
   claim memo.is_true_of(layout)
-  claim if result is some(merge) {
+  claim if result.is_empty() { none_may_proceed(layout, tokens) }
+  claim every merge in result {
     merge.matches(tokens)
       and not merge.filled.is_empty()
       and is_next(layout, tokens, merge.step, merge.within)
-  } else {
-    none_may_proceed(layout, tokens)
   }
 
   merges = waiting(tokens)
@@ -198,29 +202,29 @@ pub fn next_ready(layout: Layout, tokens: Tokens, edit memo: Memo) -> Merge? {
     merge.step < layout.steps.size and has_token(tokens, merge.step, merge.within)
   }
 
-  for done, merge in merges {
-    invariant every other in merges[..done] {
-      layout.steps[other.step].kind is :inclusive
-        or not may_proceed(layout, tokens, other.step, other.within)
-    }
-
-    if not merge.is_inclusive(layout) and merge.is_full(layout, tokens) { return merge }
+  var turn = List<Merge>()
+  for merge in merges {
+    if merge.is_inclusive(layout) or not merge.may_share(turn) { continue }
+    if merge.is_full(layout, tokens) { turn.push(merge) }
   }
 
-  if not merges.any(merge => merge.is_inclusive(layout)) { return none }
+  if not turn.is_empty() or not merges.any(merge => merge.is_inclusive(layout)) { return turn }
 
   runs = tokens.by_run()
-  for done, merge in merges {
+  for merge in merges {
     invariant memo.is_true_of(layout)
-    invariant every other in merges[..done] {
-      not may_proceed(layout, tokens, other.step, other.within)
-    }
 
-    if not merge.is_inclusive(layout) { continue }
-    if merge.waits_for_none(layout, tokens, runs[merge.within], edit memo) { return merge }
+    if not merge.is_inclusive(layout) or not merge.may_share(turn) { continue }
+    if merge.waits_for_none(layout, tokens, runs[merge.within], edit memo) { turn.push(merge) }
   }
 
-  none
+  turn
+}
+
+// Whether this could proceed with the merges in `turn`, which are all listed before it.
+fn Merge.may_share(self, turn: [Merge]) -> Bool {
+  last = turn.last() else return true
+  @within?.token == last.within?.token and @within != last.within
 }
 
 // Whether a parallel merge may proceed.

@@ -199,7 +199,7 @@ pub fn is_at_rest(layout: Layout, tokens: Tokens) -> Bool {
     and not has_idle_item(tokens, occupied_runs(tokens))
     and finished_runs(layout, tokens).is_empty()
     and not has_item_to_start(tokens)
-    and merges.next_ready(layout, tokens, edit memo) is none
+    and merges.next_ready(layout, tokens, edit memo).is_empty()
 }
 
 // Whether tokens wait at this token's step, and the run that it belongs to is still going.
@@ -415,17 +415,14 @@ fn release(layout: Layout, edit tokens: Tokens, edit traffic: Traffic, edit memo
       start = layout.start_of(tokens.by_id[run.token].step)
       traffic.leaving.push_back(Token { step: start, within: run })
     }
-  } else if merges.next_ready(layout, tokens, edit memo) is some(merge) {
-    joined = merge.filled.values()
-    prove is_in_its_run(layout, tokens, tokens.by_id[joined[0]])
-    prove every id in joined {
-      tokens.by_id.get(id) is some(token)
-        and layout.steps.get(token.step)?.kind is some(:parallel | :inclusive)
-    }
+  } else {
+    turn = merges.next_ready(layout, tokens, edit memo)
+    if turn.is_empty() { return }
 
-    proof joins_the_filled(tokens, merge, joined)
-    use_up(layout, edit tokens, joined)
-    traffic.leaving.push_back(Token { step: merge.step, within: merge.within })
+    use_up(layout, edit tokens, turn.flat_map(merge => merge.filled.values()))
+    for merge in turn {
+      traffic.leaving.push_back(Token { step: merge.step, within: merge.within })
+    }
   }
 }
 

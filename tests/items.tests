@@ -54,6 +54,23 @@ test "a merge sees only the tokens of its own item" {
   expect finish(edit process, "label a#0") == "begin ship"
 }
 
+test "the items' merges proceed in list order, and in each item's own order" {
+  var inner = in_parallel("parcel", "")
+  inner.inclusive("early")
+  inner.task("pack")
+  inner.path(["parcel split", "early", "pack", "parcel out"])
+  inner.arrow("parcel split", "early")
+  inner.parallel("full")
+  inner.task("label")
+  inner.path(["parcel split", "full", "label", "parcel join"])
+  inner.arrow("parcel split", "full")
+  _ = started(
+    shipping(inner).build(),
+    "begin label a#0, begin label b#1, begin pack a#0, begin pack b#1",
+    "a b",
+  )
+}
+
 test "a deadline covers all the items, and one token leaves by it" {
   var chart = shipping()
   chart.deadline("late", "lines", 1h)

@@ -1,0 +1,99 @@
+// Runs long lists through the built package, and fails if a report takes over ten seconds.
+
+import flows { Chart, Item }
+
+const count = 10_000
+
+// What each item does.
+type Work = nothing | a_task | a_merge | a_merge_and_a_task | a_short_list | an_endless_loop
+
+type Wrong { what: Text }
+
+Wrong is Shown {
+  fn text(self) -> Text { @what }
+}
+
+fn numbers(_data: Int, _around: [Item], size: Size) -> List<Text> {
+  List.filled_by(size, n => "{n}")
+}
+
+fn is_zero(data: Int) -> Bool { data == 0 }
+
+fn framed(name: Str) -> Chart<Int> {
+  var chart = Chart<Int>.new()
+  chart.start("{name} in")
+  chart.end("{name} out")
+  chart
+}
+
+fn Work.chart(self) -> Chart<Int> {
+  var chart = framed("line")
+  first = "first"
+  last = "line out"
+  chart.arrow("line in", first)
+  match self {
+    :nothing => {
+      chart.exclusive(first)
+      chart.arrow(first, last)
+    }
+    :a_task => {
+      chart.task(first)
+      chart.arrow(first, last)
+    }
+    :a_merge | :a_merge_and_a_task => {
+      chart.inclusive(first)
+      chart.inclusive("join")
+      for _ in 0..2 { chart.arrow(first, "join") }
+      if self is :a_merge { chart.exclusive("then") } else { chart.task("then") }
+      chart.path(["join", "then", last])
+    }
+    :a_short_list => {
+      var parcel = framed("parcel")
+      parcel.arrow("parcel in", "parcel out")
+      chart.for_each(first, parcel, numbers(_, _, 3), limit: 1)
+      chart.arrow(first, last)
+    }
+    :an_endless_loop => {
+      chart.exclusive(first)
+      chart.arrow_if(first, first, is_zero)
+      chart.otherwise(first, last)
+    }
+  }
+
+  chart
+}
+
+// Starts a process, and returns how many tasks it begins, or none if it's refused.
+fn tasks_begun(work: Work, limit: Size?) -> Int? {
+  var chart = framed("all")
+  chart.for_each("lines", work.chart(), numbers(_, _, count), limit)
+  chart.task("ship")
+  chart.path(["all in", "lines", "ship", "all out"])
+  flow = chart.build()
+  (process, actions) = flow.start(0) catch :too_many_passes(_, _) { return none }
+  if flow.resume(process.snapshot()).progress() != process.progress() {
+    fail Wrong { what: "{work} didn't resume" }
+  }
+
+  actions.size
+}
+
+fn main() {
+  limits: List<Size?> = [none, 1]
+  for work in Work.all {
+    for limit in limits {
+      started = Clock.monotonic()
+      begun = tasks_begun(work, limit)
+      time = Clock.monotonic() - started
+      what = "{work}, {limit else count} at once: {time.ms()} ms"
+      expected: Int? = match work {
+        :nothing | :a_merge | :a_short_list => 1
+        :a_task | :a_merge_and_a_task => limit else count
+        :an_endless_loop => none
+      }
+
+      if begun != expected or time > 10s { fail Wrong { what } }
+      Console.print(what)
+    }
+  }
+}
