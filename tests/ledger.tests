@@ -1,6 +1,6 @@
 // A caller who knows only what the actions have said, driving random charts.
 
-import flows { Action, Process, Snapshot, Task, Timer }
+import flows { Action, Process, Progress, Snapshot, Task, Timer }
 import json
 import random { Rng }
 import ./sketches { Node, random_sketch, to_chart }
@@ -69,8 +69,24 @@ fn Ledger.apply(edit self, actions: [Action]) {
   }
 }
 
-fn drive(edit rng: Rng) {
-  nodes = random_sketch(edit rng)
+// Each list keeps its items, which only go from being still to start, to running, to ended.
+fn check_progress(nodes: [Node], before: [Progress], after: [Progress]) {
+  for list in after {
+    node = nodes.filter(node => node.name == list.token.step)[0]
+    expect list.running.size > 0 and (node.limit is not some(limit) or list.running.size <= limit)
+    expect list.to_start.is_empty() or list.running.size == node.limit
+
+    all = (list.ended + list.running).sorted_by(item => item.index) + list.to_start
+    expect all.map(item => item.index) == List.filled_by(all.size, index => Size(index))
+    earlier = before.first_where(other => other.token.id == list.token.id) else continue
+    expect all == (earlier.ended + earlier.running).sorted_by(item => item.index) + earlier.to_start
+    expect earlier.ended.all(item => list.ended.has(item))
+    expect list.to_start.size <= earlier.to_start.size
+  }
+}
+
+fn drive(edit rng: Rng, has_lists: Bool) {
+  nodes = random_sketch(edit rng, has_lists)
   flow = to_chart(nodes).build(max_passes)
   var (process, first_actions) = flow.start(u8(rng.below(256))) catch _ { return }
   var ledger = Ledger {}
@@ -88,6 +104,7 @@ fn drive(edit rng: Rng) {
     chosen = report else break
     data = u8(rng.below(256))
     before = process.snapshot()
+    progress = process.progress()
     var resumed = flow.resume(json.decode<Snapshot>(json.encode(before)))
     outcome = make(edit process, chosen, data)
     expect make(edit resumed, chosen, data) == outcome and resumed.snapshot() == process.snapshot()
@@ -99,6 +116,7 @@ fn drive(edit rng: Rng) {
       expect process.snapshot() == before
     }
 
+    check_progress(nodes, progress, process.progress())
     expect ledger.tasks == process.tasks() and ledger.timers == process.timers()
     expect (process.status() == :complete) == process.positions().is_empty()
     expect (process.status() == :running) == (ledger.tasks.size + ledger.timers.size > 0)
@@ -110,5 +128,10 @@ fn drive(edit rng: Rng) {
 
 test "all work starts once and ends once, whatever is refused, saved or resumed" (seed: u64) {
   var rng = random.new(seed)
-  for _ in 0..10 { drive(edit rng) }
+  for _ in 0..10 { drive(edit rng, has_lists: false) }
+}
+
+test "so does the work for a list's items, and no item starts twice or past the limit" (seed: u64) {
+  var rng = random.new(seed)
+  for _ in 0..10 { drive(edit rng, has_lists: true) }
 }

@@ -1,18 +1,25 @@
 // Compares the package with a slow, plain model of the spec, which shares none of its code. The
 // model searches forward from each token, where the package searches back from a merge.
 
-import flows { Action, Id, Process }
+import flows { Action, Id, Item, Process, Tally }
 import random { Rng }
+import ./helpers { marks }
 import ./ledger { Report, crowded, make, max_passes, random_report }
-import ./sketches { Node, has_bit, random_sketch, to_chart }
+import ./sketches { Node, has_bit, has_item_bit, is_enough, items_of, random_sketch, to_chart }
 
-// `runs` has the numbers of all the subprocess tokens around this one, outermost first.
+// `runs` has the numbers of all the subprocess tokens around this one, outermost first. A token at
+// a for-each step is followed there by the number of an item's run.
 data Token { number: Int, at: Text, runs: List<Int>, came_from: Text? = none }
+
+// A token's list. Each running item is known by the number of its run.
+data Checklist { ended: List<Item> = [], running: List<Int> = [], to_start: List<Item> }
 
 data Model {
   nodes: List<Node>,
   tokens: List<Token> = [],
   count: Int = 0,
+  lists: Map<Int, Checklist> = Map(),
+  items: Map<Int, Item> = Map(),
   // These are about the latest report.
   data: u8 = 0,
   other_tokens: Int = 0,
@@ -20,7 +27,20 @@ data Model {
   task_actions: List<Text> = [],
 }
 
-data Refused {}
+// The model does all that it can in every running item before it ends one. The ticket doesn't ask
+// for that, so an "enough" may stop the package before it gets as far as the model's refusal.
+data Refused { is_certain: Bool }
+
+type Outcome = accepted(Model) | refused(Refused)
+
+fn Model.refusal(self, runs: [Int]) -> Refused {
+  around = @tokens.filter(token => runs.has(token.number))
+  Refused { is_certain: not around.any(token => @node(token.at).has_enough) }
+}
+
+fn Model.around(self, runs: [Int]) -> List<Item> { runs.filter_map(run => @items.get(run)) }
+
+fn Model.label(self, token: Token) -> Text { token.at + marks(@around(token.runs)) }
 
 fn Model.node(self, name: Str) -> Node {
   @nodes.first_where(node => node.name == name) else panic("no node is named {name}")
@@ -36,28 +56,39 @@ fn Model.put(edit self, at: Str, runs: [Int], came_from: Text? = none) {
 }
 
 fn Model.leave(edit self, name: Str, runs: [Int]) fails Refused {
-  @passed.push(name)
-  if @passed.count(other => other == name) > max_passes + @other_tokens { fail Refused {} }
+  around = @around(runs)
+  place = "{name} {around.map(item => item.index)}"
+  @passed.push(place)
+  if @passed.count(other => other == place) > max_passes + @other_tokens { fail @refusal(runs) }
 
   node = @node(name)
-  var exits = node.exits.filter(
-    exit => exit.guard is :always or (exit.guard is :bit(mask) and has_bit(@data, mask))
-  )
+  var exits = node.exits.filter(exit => match exit.guard {
+    :always => true
+    :bit(mask) => has_bit(@data, mask)
+    :item_bit(mask) => has_item_bit(@data, around, mask)
+    :otherwise => false
+  })
+
   if exits.is_empty() { exits = node.exits.filter(exit => exit.guard is :otherwise) }
-  if exits.is_empty() { fail Refused {} }
+  if exits.is_empty() { fail @refusal(runs) }
   if node.kind is :exclusive { exits.truncate(1) }
   for exit in exits { @enter(exit.to, name, runs) }
 }
 
 fn Model.enter(edit self, name: Str, from: Str, runs: [Int]) fails Refused {
   kind = @node(name).kind
-  if kind is :task { @task_actions.push("begin {name}") }
   match kind {
     :end => {}
     :task | :timer => @put(name, runs)
     :subprocess => {
       @put(name, runs)
       @begin(name, runs + [@count])
+    }
+    :for_each => {
+      @put(name, runs)
+      texts = items_of(@data, @around(runs))
+      to_start = List.filled_by(texts.size, index => Item { text: texts[index], index })
+      @lists[@count] = Checklist { to_start }
     }
     :parallel | :inclusive if @inputs(name).size > 1 => @put(name, runs, from)
     else => @leave(name, runs)
@@ -113,6 +144,38 @@ fn Model.reasons(self, merge: Node, runs: [Int]) -> List<Text>? {
   reasons.sorted()
 }
 
+// Does one thing for a token at a for-each step. Returns false if it has to wait.
+fn Model.step_list(edit self, token: Token) -> Bool fails Refused {
+  node = @node(token.at)
+  list = @lists[token.number]
+  runs = token.runs + [token.number]
+  if not list.to_start.is_empty() and list.running.size != node.limit {
+    @count += 1
+    @items[@count] = @lists[token.number].to_start.remove(0)
+    @lists[token.number].running.push(@count)
+    @begin(token.at, runs + [@count])
+    return true
+  }
+
+  for run in list.running {
+    if @step(runs + [run]) { return true }
+  }
+
+  if not list.running.is_empty() {
+    run = list.running.first_where(run => not @tokens.any(other => other.runs.has(run)))
+      else return false
+    @lists[token.number].running.retain(other => other != run)
+    @lists[token.number].ended.push(@items[run])
+    total = list.ended.size + list.running.size + list.to_start.size
+    tally = Tally { ended: list.ended.size + 1, total }
+    if not (node.has_enough and is_enough(@data, tally, @around(token.runs))) { return true }
+  }
+
+  @tokens.retain(other => other != token and not other.runs.has(token.number))
+  @leave(token.at, token.runs)
+  true
+}
+
 // Does one thing that needs no report, in this run or one inside it. Returns false if there's none.
 fn Model.step(edit self, runs: [Int]) -> Bool fails Refused {
   for token in @tokens.filter(token => token.runs == runs and @node(token.at).kind is :subprocess) {
@@ -122,6 +185,10 @@ fn Model.step(edit self, runs: [Int]) -> Bool fails Refused {
       @leave(token.at, runs)
       return true
     }
+  }
+
+  for token in @tokens.filter(token => token.runs == runs and @node(token.at).kind is :for_each) {
+    if @step_list(token) { return true }
   }
 
   merges =
@@ -138,43 +205,47 @@ fn Model.step(edit self, runs: [Int]) -> Bool fails Refused {
   false
 }
 
-// The model after `stopped` leave by the step `way_out`, or none if that's refused.
-fn Model.after(self, stopped: [Token], way_out: Str, data: u8) -> Model? {
-  if stopped.is_empty() { return none }
+// What happens when `stopped` leave by the step `way_out`.
+fn Model.after(self, stopped: [Token], way_out: Str, data: u8) -> Outcome {
+  if stopped.is_empty() { return :refused(Refused { is_certain: true }) }
 
-  var next = Model { nodes: @nodes, count: @count, data }
-  for token in @tokens {
-    if not stopped.any(root => root == token or token.runs.has(root.number)) {
-      next.tokens.push(token)
-    } else if @node(token.at).kind is :task and token.at != way_out {
-      next.task_actions.push("cancel {token.at}")
-    }
-  }
-
+  var next = Model { nodes: @nodes, count: @count, lists: @lists, items: @items, data }
+  next.tokens =
+    @tokens.filter(token => not stopped.any(root => root == token or token.runs.has(root.number)))
   next.other_tokens = next.tokens.size + stopped.size - 1
   {
     for token in stopped { next.leave(way_out, token.runs) }
     while next.step([]) {}
-  } catch _ {
-    return none
+  } catch refusal {
+    return :refused(refusal)
   }
 
-  next
+  next.note_tasks(@tokens.filter(token => not (stopped.has(token) and token.at == way_out)))
+  :accepted(next)
+}
+
+// Notes the tasks that aren't among the `earlier` tokens, and those of them that have gone.
+fn Model.note_tasks(edit self, earlier: [Token]) {
+  for token in (earlier + @tokens).filter(token => @node(token.at).kind is :task) {
+    if not earlier.has(token) { @task_actions.push("begin {@label(token)}") }
+    if not @tokens.has(token) { @task_actions.push("cancel {@label(token)}") }
+  }
 }
 
 // The model's tokens don't have the package's ids, so it tries each one that the report could mean.
-fn Model.outcomes(self, report: Report, data: u8) -> List<Model?> {
-  (name, way_out) = match report {
-    :complete(task) => (task.name, task.name)
-    :fire(timer) => (@node(timer.id.name).on else timer.id.name, timer.id.name)
+fn Model.outcomes(self, report: Report, data: u8) -> List<Outcome> {
+  (label, way_out) = match report {
+    :complete(task) => (task.name + marks(task.items), task.name)
+    :fire(timer) =>
+      ((@node(timer.id.name).on else timer.id.name) + marks(timer.items), timer.id.name)
     :interrupt(way_out) => {
       return [@after(@tokens.filter(token => token.at == @node(way_out).on), way_out, data)]
     }
-    :interrupt_at(task, way_out) => (task.name, way_out)
+    :interrupt_at(task, way_out) => (task.name + marks(task.items), way_out)
   }
 
   host = @node(way_out).on else way_out
-  @tokens.filter(token => token.at == name).map(named => {
+  @tokens.filter(token => @label(token) == label).map(named => {
     stopped =
       @tokens.filter(token => token.at == host and (token == named or named.runs.has(token.number)))
     @after(stopped, way_out, data)
@@ -184,19 +255,36 @@ fn Model.outcomes(self, report: Report, data: u8) -> List<Model?> {
 // The next two functions describe a run in the same words, with no ids and in no special order.
 fn Model.picture(self, runs: [Int]) -> Text {
   tokens = @tokens.filter(token => token.runs == runs).map(token => {
-    "{token.at}<{token.came_from else ""}>({@picture(runs + [token.number])})"
+    inner = runs + [token.number]
+    contents = if @lists.get(token.number) is some(list) {
+      running = list.running.map(run => "{@items[run]}: {@picture(inner + [run])}")
+      "{list.ended.sorted_by(item => item.index)} {running.join(", ")} {list.to_start}"
+    } else {
+      @picture(inner)
+    }
+
+    "{@label(token)}<{token.came_from else ""}>({contents})"
   })
 
   merges = @nodes.filter_map(node => "{node.name} needs {(try @reasons(node, runs)).join(" and ")}")
   (tokens + merges).sorted().join(" ")
 }
 
-fn picture(process: Process<u8>, within: Id?) -> Text {
-  tokens = process.positions().filter(token => token.within == within).map(token => {
-    "{token.step}<{token.came_from else ""}>({picture(process, token.id)})"
+fn picture(process: Process<u8>, within: Id?, around: [Item]) -> Text {
+  here = process.positions().filter(token => token.within == within and token.items == around)
+  tokens = here.map(token => {
+    contents = if process.progress().first_where(list => list.token == token) is some(list) {
+      running = list.running.map(item => "{item}: {picture(process, token.id, around + [item])}")
+      "{list.ended} {running.join(", ")} {list.to_start}"
+    } else {
+      picture(process, token.id, around)
+    }
+
+    "{token.step}{marks(token.items)}<{token.came_from else ""}>({contents})"
   })
 
-  merges = process.waiting().filter(merge => merge.within == within).map(merge => {
+  waiting = process.waiting().filter(merge => merge.within == within and merge.items == around)
+  merges = waiting.map(merge => {
     reasons =
       merge.needs.map(need => "{need.input} from {need.tokens.map(token => token.step).sorted()}")
     "{merge.name} needs {reasons.sorted().join(" and ")}"
@@ -207,33 +295,37 @@ fn picture(process: Process<u8>, within: Id?) -> Text {
 
 fn Model.agrees(self, process: Process<u8>, actions: [Action]) -> Bool {
   task_actions = actions.filter_map(action => match action {
-    :begin(task) => some("begin {task.name}")
-    :cancel(task) => some("cancel {task.name}")
+    :begin(task) => some("begin {task.name}{marks(task.items)}")
+    :cancel(task) => some("cancel {task.name}{marks(task.items)}")
     :set_timer(_) | :clear_timer(_) => none
   })
 
-  @task_actions.sorted() == task_actions.sorted() and @picture([]) == picture(process, none)
+  @task_actions.sorted() == task_actions.sorted() and @picture([]) == picture(process, none, [])
 }
 
-fn started_model(nodes: [Node], data: u8) -> Model? {
+fn started_model(nodes: [Node], data: u8) -> Outcome {
   var model = Model { nodes, data }
   {
     model.begin(none, [])
     while model.step([]) {}
-  } catch _ {
-    return none
+  } catch refusal {
+    return :refused(refusal)
   }
 
-  model
+  model.note_tasks([])
+  :accepted(model)
 }
 
-fn compare(edit rng: Rng) {
-  nodes = random_sketch(edit rng)
+fn compare(edit rng: Rng, has_lists: Bool) {
+  nodes = random_sketch(edit rng, has_lists)
   flow = to_chart(nodes).build(max_passes)
   first_data = u8(rng.below(256))
-  var model = started_model(nodes, first_data) else {
-    expect flow.start(first_data) fails _
-    return
+  var model = match started_model(nodes, first_data) {
+    :accepted(first) => first
+    :refused(refusal) => {
+      if refusal.is_certain { expect flow.start(first_data) fails _ }
+      return
+    }
   }
 
   var (process, first_actions) = flow.start(first_data)
@@ -244,18 +336,28 @@ fn compare(edit rng: Rng) {
     data = u8(rng.below(256))
     outcomes = model.outcomes(report, data)
     actions = make(edit process, report, data) else {
-      expect outcomes.any(outcome => outcome is none)
+      expect outcomes.any(outcome => outcome is :refused(_))
       continue
     }
 
-    agreeing = outcomes.filter_map(outcome => outcome).filter(next => next.agrees(process, actions))
-    expect not agreeing.is_empty()
-    model = agreeing[0]
+    :accepted(agreeing) = outcomes.first_where(
+      outcome => outcome is :accepted(next) and next.agrees(process, actions)
+    ) else {
+      expect outcomes.any(outcome => outcome is :refused(refusal) and not refusal.is_certain)
+      return
+    }
+
+    model = agreeing
     expect (process.status() == :complete) == model.tokens.is_empty()
   }
 }
 
 test "random charts run as a plain model of the spec does" (seed: u64) {
   var rng = random.new(seed)
-  for _ in 0..4 { compare(edit rng) }
+  for _ in 0..4 { compare(edit rng, has_lists: false) }
+}
+
+test "so do random charts with for-each steps" (seed: u64) {
+  var rng = random.new(seed)
+  for _ in 0..4 { compare(edit rng, has_lists: true) }
 }

@@ -1,6 +1,6 @@
 // Random flowcharts, with loops, crossing branches and subprocesses that follow no neat pattern.
 
-import flows { Chart }
+import flows { Chart, Item, Tally }
 import random { Rng }
 
 pub type Kind =
@@ -12,11 +12,12 @@ pub type Kind =
   | parallel
   | inclusive
   | subprocess
+  | for_each
   | interruption
   | deadline
 
-// The data is one byte, and a condition tests one of its bits.
-pub type Guard = always | bit(u8) | otherwise
+// The data is one byte, and a condition tests one of its bits, which items can flip.
+pub type Guard = always | bit(u8) | item_bit(u8) | otherwise
 
 pub data Exit { to: Text, guard: Guard }
 
@@ -26,11 +27,57 @@ pub data Node {
   inside: Text?,
   on: Text? = none,  // The step that an interruption or a deadline is on.
   exits: List<Exit> = [],
+  limit: Size? = none,
+  has_enough: Bool = false,
 }
 
 pub fn has_bit(data: u8, mask: u8) -> Bool { (data & mask) != 0 }
 
-pub fn random_sketch(edit rng: Rng) -> List<Node> { random_level(edit rng, none, 0) }
+pub fn has_item_bit(data: u8, around: [Item], mask: u8) -> Bool {
+  has_bit(stirred(data, around), mask)
+}
+
+// Up to three items, whose texts are sometimes equal.
+pub fn items_of(data: u8, around: [Item]) -> List<Text> {
+  bits = stirred(data, around)
+  List.filled_by([0, 1, 2, 2, 3, 3, 3][bits % 7], at => if has_bit(bits, 1 << at) {
+    "x"
+  } else {
+    "y"
+  })
+}
+
+// This is true of at most one count, so it shows if a count is never asked about.
+pub fn is_enough(data: u8, tally: Tally, around: [Item]) -> Bool {
+  tally.total - tally.ended == stirred(data, around) % 3
+}
+
+fn stirred(data: u8, around: [Item]) -> u8 {
+  var bits = data
+  for item in around {
+    bits = bits *% 5 +% u8(item.index * 37) +% item.text.bytes[0]
+  }
+
+  bits
+}
+
+pub fn random_sketch(edit rng: Rng, has_lists: Bool) -> List<Node> {
+  var nodes = random_level(edit rng, none, 0)
+  if not has_lists { return nodes }
+
+  for edit node in nodes {
+    for edit exit in node.exits {
+      if exit.guard is :bit(mask) and rng.chance(0.6) { exit.guard = :item_bit(mask) }
+    }
+
+    if node.kind is not :subprocess or rng.chance(0.25) { continue }
+    node.kind = :for_each
+    node.limit = if rng.chance(0.6) { Size(rng.between(1, 2)) } else { none }
+    node.has_enough = rng.chance(0.5)
+  }
+
+  nodes
+}
 
 // Gives each node its exits in turn, and adds nodes only as they're led to, so all can be reached.
 fn random_level(edit rng: Rng, inside: Text?, depth: Int) -> List<Node> {
@@ -135,6 +182,9 @@ pub fn to_chart(nodes: [Node], inside: Text? = none) -> Chart<u8> {
       :parallel => chart.parallel(name)
       :inclusive => chart.inclusive(name)
       :subprocess => chart.subprocess(name, to_chart(nodes, name))
+      :for_each if node.has_enough =>
+        chart.for_each(name, to_chart(nodes, name), items_of, node.limit, is_enough)
+      :for_each => chart.for_each(name, to_chart(nodes, name), items_of, node.limit)
       :interruption => chart.interruption(name, node.on else panic("it has a host"))
       :deadline => chart.deadline(name, node.on else panic("it has a host"), 1s)
     }
@@ -143,6 +193,7 @@ pub fn to_chart(nodes: [Node], inside: Text? = none) -> Chart<u8> {
       match exit.guard {
         :always => chart.arrow(name, exit.to)
         :bit(mask) => chart.arrow_if(name, exit.to, has_bit(_, mask))
+        :item_bit(mask) => chart.arrow_if_items(name, exit.to, has_item_bit(_, _, mask))
         :otherwise => chart.otherwise(name, exit.to)
       }
     }
