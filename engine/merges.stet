@@ -197,6 +197,8 @@ pub fn next_ready(layout: Layout, tokens: Tokens, edit memo: Memo) -> List<Merge
       and is_next(layout, tokens, merge.step, merge.within)
   }
 
+  if tokens.by_id.all((_, token) => token.input is none) { return [] }
+
   merges = waiting(tokens)
   prove every merge in merges {
     merge.step < layout.steps.size and has_token(tokens, merge.step, merge.within)

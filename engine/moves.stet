@@ -5,6 +5,7 @@ part legal, proofs/moves
 import ./items { ItemList, Tally }
 import ./layout { ArrowIndex, Kind, Layout, StepIndex, is_ascending }
 import ./merges
+import ./passes { Passes, Place }
 import ./refusal { Refusal }
 import ./tokens { Id, Run, Token, Tokens }
 
@@ -22,11 +23,7 @@ pub trait Answers {
 }
 
 // The tokens that are in motion during one report.
-type Traffic { leaving: Deque<Token> = Deque(), passes: Map<Place, Int> = Map() }
-
-// Passes are counted apart for each place in a list, so a long list adds none to any one count. A
-// loop around a for-each step comes back to the same places, and is caught like any other.
-pub data Place { step: StepIndex, indexes: List<Size> }
+type Traffic { leaving: Deque<Token> = Deque(), passes: Passes = Passes.new() }
 
 // Whether every token is somewhere that it can rest. In particular, none has outlived its run.
 pub spec fn is_sound(layout: Layout, tokens: Tokens) -> Bool {
@@ -125,17 +122,12 @@ pub fn advance(
       and scene.leaving == traffic.leaving.items()
       and scene.crossing.size == 0
     invariant every place: Place {
-      (traffic.passes.get(place) else 0) == scene.passed.count_of(place) <= pass_limit
+      traffic.passes.at(place) == scene.passed.count_of(place) <= pass_limit
     }
 
     step = layout.steps[token.step]
-    place = Place {
-      step: token.step,
-      indexes: tokens.items_around(token.within).map(item => item.index),
-    }
-
-    traffic.passes.increment(place)
-    if traffic.passes[place] > pass_limit { fail :too_many_passes(step.name, max_passes) }
+    place = Place { step: token.step, indexes: tokens.indexes_around(token.within) }
+    if traffic.passes.add(place) > pass_limit { fail :too_many_passes(step.name, max_passes) }
 
     arrows = arrows_to_take(layout, tokens, token, answers)
     if arrows.is_empty() { fail :no_arrow_applies(step.name) }
@@ -155,7 +147,7 @@ pub fn advance(
     )
     proof one_more_move(layout, first, scene, departed, answers)
     spec scene = departed
-    spec passes = traffic.passes
+    spec counted = traffic.passes
 
     for done, arrow in arrows {
       invariant is_safe_change(layout, old tokens, tokens)
@@ -165,7 +157,7 @@ pub fn advance(
       invariant scene.crossing == arrows[done..]
         and scene.within == token.within
         and scene.passed == departed.passed
-      invariant identical(traffic.passes, passes)
+      invariant identical(traffic.passes, counted)
 
       arrive(layout, edit tokens, edit traffic, arrow, token.within, answers)
       spec arrived = Scene {

@@ -201,7 +201,7 @@ pub fn Tokens.remove(edit self, ids: Set<Id>) {
   }
 
   @by_id.retain((id, _) => not ids.has(id))
-  @lists.retain((id, _) => not ids.has(id))
+  if not @lists.is_empty() { @lists.retain((id, _) => not ids.has(id)) }
 }
 
 // The tokens that are left once `roots` and everything inside them are gone.
@@ -258,6 +258,10 @@ pub fn Tokens.items_around(self, within: Run?) -> List<Item> {
 
   items.reverse()
   items
+}
+
+pub fn Tokens.indexes_around(self, within: Run?) -> List<Size> {
+  if @lists.is_empty() { [] } else { @items_around(within).map(item => item.index) }
 }
 
 // The item that a run is for, or none if it's a run of a subprocess.
