@@ -13,6 +13,16 @@ pub type Chart<Data> {
     (arrow.guard is :conditional) == (@conditions[index] is not none)
   }
 
+  claim @listings.size == @draft.steps.size and every index, step in @draft.steps {
+    if @listings[index] is some(listing) {
+      step.kind is :for_each(_, has_enough) and has_enough == (listing.enough is not none)
+    } else {
+      step.kind is not :for_each(_, _)
+    }
+  }
+
+  claim @draft.has_outer_steps_first()
+
 // A list of these has an entry for each arrow, which is none unless the arrow is conditional.
 type Condition<Data> = of_data(fn(Data) -> Bool) | of_items(fn(Data, [Item]) -> Bool)
 
@@ -54,7 +64,8 @@ pub fn Chart.inclusive(edit self, name: Str) { @add_step(name, :inclusive) }
 pub fn Chart.subprocess(edit self, name: Str, inner: Chart<Data>) {
   claim @draft.arrows == old @draft.arrows + inner.draft.arrows
   claim identical(@conditions, old @conditions + inner.conditions)
-  claim nests(@draft.steps, old @draft.steps, name, inner.draft.steps)
+  claim identical(@listings, old @listings + [none] + inner.listings)
+  claim nests(@draft.steps, old @draft.steps, name, :subprocess, inner.draft.steps)
 
   @add_step(name, :subprocess)
   @fill_last_step(inner)
@@ -75,6 +86,20 @@ pub fn Chart.for_each(
   limit: Size? = none,
   take enough: (fn(Data, Tally, [Item]) -> Bool)? = none,
 ) {
+  claim @draft.arrows == old @draft.arrows + inner.draft.arrows
+  claim identical(@conditions, old @conditions + inner.conditions)
+  claim identical(
+    @listings,
+    old @listings + [some(Listing { items: old items, enough: old enough })] + inner.listings,
+  )
+  claim nests(
+    @draft.steps,
+    old @draft.steps,
+    name,
+    :for_each(limit, old enough is not none),
+    inner.draft.steps,
+  )
+
   @add_step(name, :for_each(limit, enough is not none), Listing { items, enough })
   @fill_last_step(inner)
 }
@@ -120,7 +145,9 @@ pub fn Chart.build(self, max_passes: Size = 1_000) -> Flow<Data> fails ChartErro
   claim if succeeds { result.layout.is_drawn_from(@draft) }
   claim if succeeds { result.layout.has_guards_only_on_choices() }
   claim if succeeds {
-    identical(result.conditions, Frozen.of(@conditions)) and result.max_passes == max_passes
+    identical(result.conditions, Frozen.of(@conditions))
+      and identical(result.listings, Frozen.of(@listings))
+      and result.max_passes == max_passes
   }
 
   Flow {
@@ -133,6 +160,12 @@ pub fn Chart.build(self, max_passes: Size = 1_000) -> Flow<Data> fails ChartErro
 }
 
 fn Chart.add_step(edit self, name: Str, kind: layout.Kind, take listing: Listing<Data>? = none) {
+  proved require if listing is some(given) {
+    kind is :for_each(_, has_enough) and has_enough == (given.enough is not none)
+  } else {
+    kind is not :for_each(_, _)
+  }
+
   @draft.steps.push(layout.DraftStep { name, kind })
   @listings.push(listing)
 }

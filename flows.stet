@@ -90,7 +90,7 @@ pub fn Process.complete(edit self, id: Id, data: Data) -> List<Action> fails Ref
   }
 
   claim if succeeds {
-    every other: Id { actions.times_canceled(result, other) == 0 }
+    every other: Id { (old self).cancels_if(false, result, other) }
   }
 
   claim if succeeds {
@@ -128,8 +128,7 @@ pub fn Process.fire(edit self, id: TimerId, data: Data) -> List<Action> fails Re
 
   claim if succeeds {
     every task: Id {
-      actions.times_canceled(result, task)
-        == if (old self).is_open(task) and (old @tokens).is_inside(task, id.token) { 1 } else { 0 }
+      (old self).cancels_if((old @tokens).is_inside(task, id.token), result, task)
     }
   }
 
@@ -208,7 +207,7 @@ pub fn Process.status(self) -> Status {
   prove every id: TimerId {
     if @tokens.by_id.get(id.token) is some(token)
         and @flow.layout.timer_at(token.step, id.name) is some(after) {
-      timers.count_of(Timer { id, after }) == 1
+      timers.count_of(Timer { id, after, items: @tokens.items_outside(token.within) }) == 1
     }
   }
 
@@ -289,12 +288,7 @@ fn Process.divert(
 
   claim if succeeds {
     every task: Id {
-      actions.times_canceled(result, task)
-        == if (old self).is_open(task) and ids.any(id => (old @tokens).is_inside(task, id)) {
-          1
-        } else {
-          0
-        }
+      (old self).cancels_if(ids.any(id => (old @tokens).is_inside(task, id)), result, task)
     }
   }
 

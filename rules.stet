@@ -35,12 +35,19 @@ spec fn Process.is_interrupted(self, id: Id, name: Str, around: Id?) -> Bool {
   }
 }
 
-// Whether `changes` cancel each open task that the interruption applies to once, and no other.
+// Whether `changes` cancel each open task that the interruption applies to once, and no other
+// that an "enough" couldn't.
 spec fn Process.cancels_interrupted(self, changes: [Action], name: Str, around: Id?) -> Bool {
-  every id: Id {
-    actions.times_canceled(changes, id)
-      == if @is_open(id) and @is_interrupted(id, name, around) { 1 } else { 0 }
-  }
+  every id: Id { @cancels_if(@is_interrupted(id, name, around), changes, id) }
+}
+
+// Whether `changes` cancel an open task once if the report stopped it, and otherwise leave it
+// alone, unless it's inside a for-each step that has an "enough".
+spec fn Process.cancels_if(self, is_stopped: Bool, changes: [Action], id: Id) -> Bool {
+  times = actions.times_canceled(changes, id)
+  if not @is_open(id) { return times == 0 }
+  if is_stopped { return times == 1 }
+  times == 0 or (times == 1 and @flow.layout.may_be_cut_short(@tokens.by_id[id].step))
 }
 
 // Whether a snapshot has everything about a process except its flow.
@@ -51,14 +58,29 @@ spec fn Snapshot.records<Data>(self, process: Process<Data>) -> Bool {
     and @tokens.size == process.tokens.by_id.size
     and every index, entry in process.tokens.by_id.entry_list() {
       @tokens[index].records(entry.key, entry.value)
+        and records_list(@tokens[index].list, process.tokens.lists.get(entry.key))
     }
 }
 
 spec fn SavedToken.records(self, id: Id, token: Token) -> Bool {
   @id == Int(id) and @step == token.step and @input == token.input and match token.within {
-    none => @within is none
-    some(run) => @within == Int(run.token)
+    none => @within is none and @item is none
+    some(run) => @within == Int(run.token) and @item == run.item
   }
+}
+
+spec fn records_list(saved: SavedList?, kept: ItemList?) -> Bool {
+  list = kept else return saved is none
+  saved is some(record)
+    and record.items == list.texts.value
+    and record.limit == list.limit
+    and record.started == list.started
+    and record.running == list.running
+}
+
+spec fn SavedToken.has_possible_list(self) -> Bool {
+  @list is not some(list)
+    or items.is_possible(list.items.size, list.limit, list.started, list.running)
 }
 
 // A snapshot that counts past 2^56 ids is taken to be damaged.
@@ -109,6 +131,7 @@ spec fn Process.sets_off(
   first.crossing.size == 0
     and first.passed.size == 0
     and first.resting.next_id == @tokens.next_id
+    and first.resting.keeps_lists_of(@tokens)
     and first.leaving.size == stopped.size
     and (every at, token in first.leaving {
       token.step == way_out
@@ -176,18 +199,19 @@ spec fn Flow.gets_blocked(self, first: moves.Scene, data: Data, refusal: Refusal
   moves.gets_blocked(@layout, first, refusal, @max_passes, Asked { flow: self, data })
 }
 
-// Whether `steps` are the `outer` ones, then a subprocess, and then the `inner` ones inside it.
+// Whether `steps` are the `outer` ones, then one of this kind, and then the `inner` ones inside it.
 spec fn nests(
   steps: [layout.DraftStep],
   outer: [layout.DraftStep],
   name: Str,
+  kind: layout.Kind,
   inner: [layout.DraftStep],
 ) -> Bool {
   first = outer.size + 1
   steps.size == first + inner.size
     and steps[..outer.size] == outer
     and steps[outer.size].name == name
-    and steps[outer.size].kind is :subprocess
+    and steps[outer.size].kind == kind
     and steps[outer.size].inside is none
     and every at, step in inner {
       steps[first + at].name == step.name

@@ -99,10 +99,15 @@ pub fn Flow.resume(self, snapshot: Snapshot) -> Process<Data> fails ResumeError 
   }
 
   var restored = Tokens.restore(entries, snapshot.next_id) else fail :damaged
-  for token in snapshot.tokens {
-    SavedList { items: texts, limit, started, running } = token.list else continue
-    list = ItemList.restore(texts, limit, started, running) else fail :damaged
-    restored.give_list(Id(token.id), list)
+  prove every saved: Process<Data> {
+    if snapshot.records(saved) {
+      every token in snapshot.tokens { token.has_possible_list() }
+    }
+  }
+
+  restore_lists(edit restored, snapshot.tokens)
+  prove every saved: Process<Data> {
+    if snapshot.records(saved) { restored.is_same_as(saved.tokens) }
   }
 
   prove every saved: Process<Data> {
@@ -115,6 +120,33 @@ pub fn Flow.resume(self, snapshot: Snapshot) -> Process<Data> fails ResumeError 
 
   if not moves.is_at_rest(@layout, restored) { fail :damaged }
   Process { flow: self, tokens: restored, is_canceled: snapshot.is_canceled }
+}
+
+fn restore_lists(edit restored: Tokens, saved: [SavedToken]) fails ResumeError {
+  proved require restored.lists.is_empty() and saved.size == restored.by_id.size
+  proved require every at, entry in restored.by_id.entry_list() { entry.key == Id(saved[at].id) }
+  claim never fails :different_chart
+  claim succeeds == every token in saved { token.has_possible_list() }
+  claim identical(restored.by_id, old restored.by_id) and restored.next_id == old restored.next_id
+  claim if succeeds {
+    every token in saved { records_list(token.list, restored.lists.get(Id(token.id))) }
+  }
+
+  for done, token in saved {
+    invariant identical(restored.by_id, old restored.by_id)
+      and restored.next_id == old restored.next_id
+    invariant every at, other in saved {
+      if at < done {
+        other.has_possible_list() and records_list(other.list, restored.lists.get(Id(other.id)))
+      } else {
+        not restored.lists.has(Id(other.id))
+      }
+    }
+
+    SavedList { items: texts, limit, started, running } = token.list else continue
+    list = ItemList.restore(texts, limit, started, running) else fail :damaged
+    restored.give_list(Id(token.id), list)
+  }
 }
 
 // Saving a process and resuming it gives back the very same process, so it carries on as if it had

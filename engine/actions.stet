@@ -33,18 +33,21 @@ pub spec fn is_open(layout: Layout, tokens: Tokens, id: Id) -> Bool {
   tokens.by_id.get(id) is some(token) and layout.is_task(token.step)
 }
 
-// Whether a token is at this task: it has that id, is at a task of that name, and is in that run.
+// Whether a token is at this task: it has that id, is at a task of that name, and is in that run
+// and those items.
 pub spec fn has_task(layout: Layout, tokens: Tokens, task: Task) -> Bool {
   tokens.by_id.get(task.id) is some(token)
     and layout.is_task(token.step)
     and layout.steps[token.step].name == task.name
     and token.host() == task.within
+    and task.items == tokens.items_outside(token.within)
 }
 
 // Whether a token is at a step that sets this timer, for this long.
 pub spec fn has_timer(layout: Layout, tokens: Tokens, timer: Timer) -> Bool {
   tokens.by_id.get(timer.id.token) is some(token)
     and layout.timer_at(token.step, timer.id.name) == timer.after
+    and timer.items == tokens.items_outside(token.within)
 }
 
 // Whether an action starts the work of a new token, or stops that of one that has gone.
@@ -112,8 +115,11 @@ pub fn task_of(layout: Layout, tokens: Tokens, id: Id, token: Token) -> Task? {
 
 pub fn timers_of(layout: Layout, tokens: Tokens, id: Id, token: Token) -> List<Timer> {
   claim every timer: Timer {
-    result.count_of(timer)
-      == Int(timer.id.token == id and layout.timer_at(token.step, timer.id.name) == timer.after)
+    result.count_of(timer) == Int(
+      timer.id.token == id
+        and layout.timer_at(token.step, timer.id.name) == timer.after
+        and timer.items == tokens.items_outside(token.within)
+    )
   }
 
   layout.steps[token.step].timers.map(timer => {
@@ -178,7 +184,7 @@ fn stop_work(
     actions.count_of(action)
       == (old actions).count_of(action) + Int(
         is_stop(action)
-          and is_about(action, layout, id, token)
+          and is_about(action, layout, tokens, id, token)
           and not is_reported(action, reported)
       )
   }
@@ -212,7 +218,7 @@ fn start_work(layout: Layout, tokens: Tokens, id: Id, token: Token, edit actions
   claim every action: Action {
     actions.count_of(action)
       == (old actions).count_of(action)
-        + Int(not is_stop(action) and is_about(action, layout, id, token))
+        + Int(not is_stop(action) and is_about(action, layout, tokens, id, token))
   }
 
   if task_of(layout, tokens, id, token) is some(task) { actions.push(:begin(task)) }

@@ -57,6 +57,8 @@ pub type Layout {
   claim every step in @steps { has_its_host(step.kind, @steps, @indexes) }
   claim have_starts(@steps, @starts)
   claim every step in @steps { has_its_arrows(step) }
+  claim every index, step in @steps { step.inside is not some(outer) or outer < index }
+  claim every step in @steps { step.kind is not :for_each(some(0), _) }
 
 // A Layout whose steps are still being linked.
 type Wiring { steps: List<Step>, arrows: List<Arrow> = [], indexes: Map<Text, StepIndex> }
@@ -100,6 +102,7 @@ pub ChartError is Shown {
 }
 
 pub fn Layout.new(draft: Draft) -> Layout fails ChartError {
+  proved require draft.has_outer_steps_first()
   claim if succeeds { result.is_drawn_from(draft) }
   claim if succeeds { result.has_guards_only_on_choices() }
 
@@ -142,6 +145,8 @@ pub fn Kind.has_inner_chart(self) -> Bool { self is :subprocess | :for_each(_, _
 
 // Whether tokens wait here for each other. A gateway with one input only splits.
 pub fn Layout.joins_at(self, step: StepIndex) -> Bool {
+  proved require step < @steps.size
+  claim never panics
   claim result == @is_merge(step)
 
   @steps[step].kind is :parallel | :inclusive and @steps[step].inputs.size > 1
@@ -149,6 +154,21 @@ pub fn Layout.joins_at(self, step: StepIndex) -> Bool {
 
 pub spec fn Layout.has_inner_chart(self, step: StepIndex) -> Bool {
   step < @steps.size and @steps[step].kind is :subprocess | :for_each(_, _)
+}
+
+pub spec fn Layout.is_for_each(self, step: StepIndex) -> Bool {
+  step < @steps.size and @steps[step].kind is :for_each(_, _)
+}
+
+pub spec fn Layout.has_enough(self, step: StepIndex) -> Bool {
+  step < @steps.size and @steps[step].kind is :for_each(_, true)
+}
+
+// Whether a step is inside a for-each step that has an "enough", at any depth.
+pub spec fn Layout.may_be_cut_short(self, step: StepIndex) -> Bool {
+  decreases step
+
+  @steps.get(step)?.inside is some(outer) and (@has_enough(outer) or @may_be_cut_short(outer))
 }
 
 pub spec fn Layout.is_task(self, step: StepIndex) -> Bool {

@@ -14,7 +14,7 @@ pub spec data Scene {
 
 pub spec fn Scene.is_still(self) -> Bool { @leaving.size == 0 and @crossing.size == 0 }
 
-// How often tokens may leave one step, in the report that begins with this scene. It takes no loop
+// How often tokens may leave one place, in the report that begins with this scene. It takes no loop
 // for each token to pass once, so `max_passes` is for one of them, and each other adds a pass.
 spec fn Scene.pass_limit(self, max_passes: Size) -> Int {
   max_passes + @resting.by_id.size + @leaving.size - 1
@@ -69,7 +69,7 @@ spec fn is_blocked(
       name == layout.steps[step].name and are_taken(layout, scene.resting, token, [], answers)
     :too_many_passes(name, limit) => name == layout.steps[step].name
       and limit == max_passes
-      and any place in scene.passed {
+      and any place: Place {
         is_place_of(place, scene.resting, token)
           and scene.passed.count_of(place) == first.pass_limit(max_passes)
       }
@@ -79,7 +79,7 @@ spec fn is_blocked(
 
 spec fn is_place_of(place: Place, tokens: Tokens, token: Token) -> Bool {
   place.step == token.step
-    and place.indexes == tokens.items_around(token.within).map(item => item.index)
+    and place.indexes == tokens.items_outside(token.within).map(item => item.index)
 }
 
 // Whether some number of legal moves lead from `first` to `last`.
@@ -104,7 +104,9 @@ spec fn is_move(layout: Layout, before: Scene, after: Scene, answers: any Answer
   opaque
 
   if before.crossing.size > 0 {
-    arrives(layout, before.crossing[0], before.within, before, after)
+    list = after.resting.lists.get(Id(before.resting.next_id))
+    arrives(layout, before.crossing[0], before.within, before, after, list)
+      and is_read(layout, before.resting, before.crossing[0], before.within, list, answers)
       and after.crossing == before.crossing[1..]
       and after.within == before.within
       and after.passed == before.passed
@@ -118,6 +120,10 @@ spec fn is_move(layout: Layout, before: Scene, after: Scene, answers: any Answer
       and after.passed.last() is some(place)
       and is_place_of(place, before.resting, token)
       and after.passed == before.passed + [place]
+  } else if has_empty_item(before.resting) {
+    items_end(layout, before.resting, after.resting, answers)
+      and after.is_still()
+      and after.passed == before.passed
   } else {
     stops_waiting(layout, before.resting, after.resting, after.leaving)
       and after.crossing.size == 0
@@ -173,6 +179,25 @@ spec fn applies(
   }
 }
 
+// Whether a token that crosses `arrow` is given this list. It only gets one at a for-each step, and
+// then it has the step's limit, and none of its items has started.
+spec fn is_read(
+  layout: Layout,
+  tokens: Tokens,
+  arrow: ArrowIndex,
+  within: Run?,
+  given: ItemList?,
+  answers: any Answers,
+) -> Bool {
+  step = layout.arrows.get(arrow)?.to else return false
+  some(:for_each(limit, _)) = layout.steps.get(step)?.kind else return given is none
+  given is some(list)
+    and answers.list_at(step, tokens, within) is some(texts)
+    and list.texts.value == texts
+    and list.limit == limit
+    and list.started == 0
+}
+
 // What a token does at the far end of `arrow`. Only an end removes it, and the others stay put.
 spec fn arrives(
   layout: Layout,
@@ -180,62 +205,157 @@ spec fn arrives(
   within: Run?,
   before: Scene,
   after: Scene,
+  list: ItemList?,
 ) -> Bool {
   step = layout.arrows.get(arrow)?.to else return false
   kind = layout.steps.get(step)?.kind else return false
   if layout.is_merge(step) {
-    return after.resting.adds_to(before.resting, Token { step, within, input: arrow })
+    return after.resting.adds_to(before.resting, Token { step, within, input: arrow }, none)
       and after.leaving == before.leaving
   }
 
   token = Token { step, within }
   match kind {
     :task | :timer(_) =>
-      after.resting.adds_to(before.resting, token) and after.leaving == before.leaving
+      after.resting.adds_to(before.resting, token, none) and after.leaving == before.leaving
     :exclusive | :parallel | :inclusive =>
       identical(after.resting, before.resting) and after.leaving == before.leaving + [token]
-    :subprocess => after.resting.adds_to(before.resting, token)
+    :subprocess => after.resting.adds_to(before.resting, token, none)
       and after.leaving.last() is some(first)
       and after.leaving == before.leaving + [first]
       and layout.is_start_of(first.step, step)
       and first.within == Run { token: Id(before.resting.next_id) }
       and first.input is none
     :for_each(_, _) =>
-      after.resting.adds_to(before.resting, token) and after.leaving == before.leaving
+      after.resting.adds_to(before.resting, token, list) and after.leaving == before.leaving
     :end => identical(after.resting, before.resting) and after.leaving == before.leaving
     :start | :interruption(_) | :deadline(_, _) => false
   }
 }
 
-// Runs with no tokens left in them end first. If there are none, the next merge proceeds.
+// Every item with no tokens left in its run ends. If that's enough for a list, its token stays, but
+// the list and everything that was inside it go.
+spec fn items_end(layout: Layout, before: Tokens, after: Tokens, answers: any Answers) -> Bool {
+  opaque
+
+  after.next_id == before.next_id
+    and (every id: Id {
+      after.by_id.get(id)
+        == if is_cut_short(layout, before, id, answers) { none } else { before.by_id.get(id) }
+    })
+    and (every id: Id {
+      after.lists.has(id)
+        == (before.lists.has(id)
+          and after.by_id.has(id)
+          and not has_had_enough(layout, before, id, answers))
+    })
+    and every id, list in after.lists {
+      before.lists.get(id) is some(earlier)
+        and list.is_left_of(earlier, item => has_tokens(before, Run { token: id, item }))
+    }
+}
+
+// Whether a token is inside one whose list has had enough.
+spec fn is_cut_short(layout: Layout, tokens: Tokens, id: Id, answers: any Answers) -> Bool {
+  tokens.by_id.get(id)?.host() is some(host) and any root: Id {
+    has_had_enough(layout, tokens, root, answers) and tokens.is_inside(host, root)
+  }
+}
+
+// Whether a token's "enough" holds for any of the counts that its ended items now go through.
+spec fn has_had_enough(layout: Layout, tokens: Tokens, id: Id, answers: any Answers) -> Bool {
+  opaque
+
+  token = tokens.by_id.get(id) else return false
+  list = tokens.lists.get(id) else return false
+  ended_before = list.started - list.running.size
+  ended_after =
+    list.started - list.running.count(item => has_tokens(tokens, Run { token: id, item }))
+  layout.has_enough(token.step) and any tally: Tally {
+    ended_before < tally.ended <= ended_after
+      and tally.total == list.texts.size
+      and answers.is_enough(token.step, tally, tokens, token.within) == true
+  }
+}
+
+// Tokens whose inner charts are finished leave first. If there are none, items start, and if none
+// can, the next merges proceed.
 spec fn stops_waiting(layout: Layout, before: Tokens, after: Tokens, leaving: [Token]) -> Bool {
   opaque
 
   after.next_id == before.next_id
+    and leaving.size > 0
     and if any id, _ in before.by_id { is_finished(layout, before, id) } {
       leaving
           == before.by_id.entry_list()
             .filter(entry => is_finished(layout, before, entry.key))
             .map(entry => entry.value)
+        and after.keeps_lists_of(before)
         and every id: Id {
           after.by_id.get(id)
             == if is_finished(layout, before, id) { none } else { before.by_id.get(id) }
         }
+    } else if has_room(before) {
+      items_start(layout, before, after, leaving)
     } else {
-      leaving.size == 1
-        and leaving[0].input is none
-        and merges.is_next(layout, before, leaving[0].step, leaving[0].within)
-        and every id: Id {
-          after.by_id.get(id)
-            == if is_joined(before, leaving[0], id) { none } else { before.by_id.get(id) }
-        }
+      merges_proceed(layout, before, after, leaving)
     }
 }
 
+// Whether no tokens remain inside this one, and it has no item that's still to start.
 spec fn is_finished(layout: Layout, tokens: Tokens, id: Id) -> Bool {
   tokens.by_id.get(id) is some(token)
     and layout.has_inner_chart(token.step)
     and not is_occupied(tokens, id)
+    and (tokens.lists.get(id) is not some(list) or list.started == list.texts.size)
+}
+
+// Each list starts as many of its next items as it has room for, and one token sets off in each.
+// The oldest list goes first, and its items go in order.
+spec fn items_start(layout: Layout, before: Tokens, after: Tokens, leaving: [Token]) -> Bool {
+  after.fills_lists_of(before)
+    and (every token in leaving {
+      token.input is none and starts_its_run(layout, before, token)
+    })
+    and (every run: Run {
+      (any token in leaving { token.within == run }) == before.may_start(run)
+    })
+    and are_in_order(leaving)
+}
+
+spec fn starts_its_run(layout: Layout, tokens: Tokens, token: Token) -> Bool {
+  token.within is some(run)
+    and tokens.by_id.get(run.token) is some(outer)
+    and layout.is_start_of(token.step, outer.step)
+}
+
+// Whether these tokens are each in a different item's run, and come in the order of those runs.
+spec fn are_in_order(tokens: [Token]) -> Bool {
+  every later in 0..tokens.size {
+    every earlier in 0..later { is_earlier_run(tokens[earlier].within, tokens[later].within) }
+  }
+}
+
+// One token leaves each merge whose turn it is, in place of those that it joins.
+spec fn merges_proceed(layout: Layout, before: Tokens, after: Tokens, leaving: [Token]) -> Bool {
+  (every token in leaving {
+    token.input is none and merges.is_next(layout, before, token.step, token.within)
+  })
+    and (every _, token in before.by_id {
+      if merges.is_next(layout, before, token.step, token.within) {
+        any merged in leaving { merged.step == token.step and merged.within == token.within }
+      }
+    })
+    and are_in_order(leaving)
+    and after.keeps_lists_of(before)
+    and every id: Id {
+      after.by_id.get(id)
+        == if any merged in leaving { is_joined(before, merged, id) } {
+          none
+        } else {
+          before.by_id.get(id)
+        }
+    }
 }
 
 // Whether a token is the oldest on one of the inputs of the merge that `merged` leaves.
@@ -247,10 +367,11 @@ spec fn is_joined(tokens: Tokens, merged: Token, id: Id) -> Bool {
     and not any older, other in tokens.by_id { Int(older) < Int(id) and other == token }
 }
 
-// The next two claims test the moves themselves, by what must never happen to a user's work.
+// The next three claims test the moves themselves, by what must never happen to a user's work.
 
 // A token that's waiting never vanishes. It only goes when nothing else is moving, and then either
-// the merge that it's at sends a token on, or it stood for a run with no tokens left.
+// the merge that it's at sends a token on, or nothing is left inside it and it moves on, or it's
+// inside a list that has had enough.
 pub proof fn no_waiting_token_is_lost(
   layout: Layout,
   before: Scene,
@@ -267,6 +388,47 @@ pub proof fn no_waiting_token_is_lost(
     or (before.is_still()
       and not is_occupied(before.resting, id)
       and any next in after.leaving { next.step == token.step and next.within == token.within })
+    or (before.is_still() and is_cut_short(layout, before.resting, id, answers))
+}
+
+// An item is never run twice or skipped. While its token has the list, the list only moves forward,
+// and a token sets off in the run of each item that it moves past. The list only goes when all its
+// items have ended, or when it or one around it has had enough.
+pub proof fn no_item_is_repeated_or_skipped(
+  layout: Layout,
+  before: Scene,
+  after: Scene,
+  id: Id,
+  answers: any Answers,
+) {
+  require is_move(layout, before, after, answers),
+    is_sound(layout, before.resting),
+    before.resting.lists.has(id)
+
+  earlier = before.resting.lists[id]
+  claim if after.resting.lists.get(id) is some(list) {
+    list.follows(earlier) and every item: Size {
+      if earlier.started <= item < list.started {
+        any first in after.leaving { first.within == Run { token: id, item } }
+      }
+    }
+  } else {
+    (earlier.started == earlier.texts.size and earlier.running.is_empty())
+      or has_had_enough(layout, before.resting, id, answers)
+      or is_cut_short(layout, before.resting, id, answers)
+  }
+
+  unfold is_move(layout, before, after, answers)
+  unfold items_end(layout, before.resting, after.resting, answers)
+  unfold stops_waiting(layout, before.resting, after.resting, after.leaving)
+  prove every item: Size {
+    before.resting.may_start(Run { token: id, item })
+      == (earlier.started <= item < earlier.started + earlier.room())
+  }
+
+  prove earlier.running.is_empty()
+    or has_empty_item(before.resting)
+    or has_tokens(before.resting, Run { token: id, item: earlier.running[0] })
 }
 
 // A process is never left without tokens, and so complete, except by its last one reaching an end.

@@ -10,6 +10,10 @@ pub spec fn Layout.is_drawn_from(self, draft: Draft) -> Bool {
   have_steps(@steps, draft.steps) and have_arrows(@steps, @arrows, draft.arrows)
 }
 
+pub spec fn Draft.has_outer_steps_first(self) -> Bool {
+  every index, step in @steps { step.inside is not some(outer) or outer < index }
+}
+
 spec fn have_steps(steps: [Step], drafted: [DraftStep]) -> Bool {
   steps.size == drafted.size and every index, step in steps {
     step.name == drafted[index].name

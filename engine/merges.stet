@@ -1,8 +1,10 @@
 // Decides when a merge may proceed.
 
+part proofs/merges
+
 import ./layout { ArrowIndex, Layout, StepIndex }
 import ./routes
-import ./tokens { Entry, Id, Run, Token, Tokens }
+import ./tokens { Entry, Id, Run, Runs, Token, Tokens, is_earlier_run }
 
 // A merge that has a token on at least one input. `filled` has the oldest token on each such input,
 // and those are the ones that the merge joins. Any others wait for its next turn. Each run of a
@@ -87,6 +89,27 @@ pub spec fn is_next(layout: Layout, tokens: Tokens, step: StepIndex, within: Run
     }
 }
 
+// Whether `turn` has each merge whose turn it is, once, in the order of their items.
+pub spec fn is_turn(layout: Layout, tokens: Tokens, turn: [Merge]) -> Bool {
+  (every merge in turn {
+    merge.matches(tokens)
+      and not merge.filled.is_empty()
+      and is_next(layout, tokens, merge.step, merge.within)
+  })
+    and (every _, token in tokens.by_id {
+      if is_next(layout, tokens, token.step, token.within) {
+        any merge in turn { merge.step == token.step and merge.within == token.within }
+      }
+    })
+    and are_in_item_order(turn)
+}
+
+spec fn are_in_item_order(turn: [Merge]) -> Bool {
+  every later in 0..turn.size {
+    every earlier in 0..later { is_earlier_run(turn[earlier].within, turn[later].within) }
+  }
+}
+
 spec fn has_token(tokens: Tokens, step: StepIndex, within: Run?) -> Bool {
   any _, token in tokens.by_id {
     token.step == step and token.within == within and token.input is not none
@@ -94,11 +117,12 @@ spec fn has_token(tokens: Tokens, step: StepIndex, within: Run?) -> Bool {
 }
 
 // Parallel merges go first, then those in the newest run, and then those that were added first.
+// Of two in different items of one list, neither goes first.
 spec fn goes_before(layout: Layout, a: Token, b: Token) -> Bool {
   a_is_inclusive = layout.steps.get(a.step)?.kind == :inclusive
   b_is_inclusive = layout.steps.get(b.step)?.kind == :inclusive
   if a_is_inclusive != b_is_inclusive { return b_is_inclusive }
-  if a.within == b.within { return a.step < b.step }
+  if a.host() == b.host() { return a.within == b.within and a.step < b.step }
   a.within is some(run) and (b.within is not some(other) or Int(run.token) > Int(other.token))
 }
 
@@ -179,7 +203,12 @@ fn item_order(within: Run?) -> Int {
 spec fn Merge.is_listed_before(self, other: Merge) -> Bool {
   run = Int(@within?.token else Id(0))
   other_run = Int(other.within?.token else Id(0))
-  run > other_run or (run == other_run and @step < other.step)
+  if run != other_run { return run > other_run }
+  if item_order(@within) != item_order(other.within) {
+    return item_order(@within) < item_order(other.within)
+  }
+
+  @step < other.step
 }
 
 // The merges that should proceed next, if any may. Only one goes at a time, since the tokens that
@@ -191,11 +220,7 @@ pub fn next_ready(layout: Layout, tokens: Tokens, edit memo: Memo) -> List<Merge
   claim terminates
   claim memo.is_true_of(layout)
   claim if result.is_empty() { none_may_proceed(layout, tokens) }
-  claim every merge in result {
-    merge.matches(tokens)
-      and not merge.filled.is_empty()
-      and is_next(layout, tokens, merge.step, merge.within)
-  }
+  claim is_turn(layout, tokens, result)
 
   if tokens.by_id.all((_, token) => token.input is none) { return [] }
 
@@ -204,20 +229,44 @@ pub fn next_ready(layout: Layout, tokens: Tokens, edit memo: Memo) -> List<Merge
     merge.step < layout.steps.size and has_token(tokens, merge.step, merge.within)
   }
 
-  var turn = List<Merge>()
-  for merge in merges {
-    if merge.is_inclusive(layout) or not merge.may_share(turn) { continue }
-    if merge.is_full(layout, tokens) { turn.push(merge) }
+  parallel = first_ready(layout, tokens, merges, none, edit memo)
+  if not parallel.is_empty() or not merges.any(merge => merge.is_inclusive(layout)) {
+    proof first_ones_are_next(layout, tokens, merges, false, parallel)
+    return parallel
   }
 
-  if not turn.is_empty() or not merges.any(merge => merge.is_inclusive(layout)) { return turn }
+  inclusive = first_ready(layout, tokens, merges, tokens.by_run(), edit memo)
+  proof first_ones_are_next(layout, tokens, merges, true, inclusive)
+  inclusive
+}
 
-  runs = tokens.by_run()
-  for merge in merges {
+// The first of `merges` that may proceed, and the first in each other item of its list. With
+// `runs`, it looks at the inclusive ones, and otherwise at the parallel ones.
+fn first_ready(
+  layout: Layout,
+  tokens: Tokens,
+  merges: [Merge],
+  runs: Runs?,
+  edit memo: Memo,
+) -> List<Merge> {
+  proved require tokens.are_on(layout), memo.is_true_of(layout), are_listed(layout, tokens, merges)
+  proved require runs is not some(grouped) or tokens.are_grouped_in(grouped)
+  claim never panics
+  claim memo.is_true_of(layout)
+  claim are_first(layout, tokens, merges, runs is not none, result)
+
+  var turn = List<Merge>()
+  for done, merge in merges {
     invariant memo.is_true_of(layout)
+    invariant are_first(layout, tokens, merges[..done], runs is not none, turn)
 
-    if not merge.is_inclusive(layout) or not merge.may_share(turn) { continue }
-    if merge.waits_for_none(layout, tokens, runs[merge.within], edit memo) { turn.push(merge) }
+    if merge.is_inclusive(layout) != (runs is not none) or not merge.may_share(turn) { continue }
+    is_ready = match runs {
+      some(grouped) => merge.waits_for_none(layout, tokens, grouped[merge.within], edit memo)
+      none => merge.is_full(layout, tokens)
+    }
+
+    if is_ready { turn.push(merge) }
   }
 
   turn

@@ -1,13 +1,13 @@
 // Moves tokens along the arrows until each one has to wait.
 
-part legal, proofs/moves
+part for_each, legal, proofs/moves
 
 import ./items { ItemList, Tally }
 import ./layout { ArrowIndex, Kind, Layout, StepIndex, is_ascending }
 import ./merges
 import ./passes { Passes, Place }
 import ./refusal { Refusal }
-import ./tokens { Id, Run, Token, Tokens }
+import ./tokens { Id, Run, Token, Tokens, is_earlier_run }
 
 // What the chart's author says about the data in one report. Each question is about a token in
 // the run `within`, so the answer can depend on the items around it.
@@ -27,11 +27,14 @@ type Traffic { leaving: Deque<Token> = Deque(), passes: Passes = Passes.new() }
 
 // Whether every token is somewhere that it can rest. In particular, none has outlived its run.
 pub spec fn is_sound(layout: Layout, tokens: Tokens) -> Bool {
-  every _, token in tokens.by_id { may_rest(layout, tokens, token) }
+  (every _, token in tokens.by_id { may_rest(layout, tokens, token) })
+    and every id, _ in tokens.lists {
+      tokens.by_id.get(id) is some(token) and layout.is_for_each(token.step)
+    }
 }
 
-// A token rests at a task, a timer or a subprocess, or on an arrow into a merge. If that's inside a
-// subprocess, it belongs to a run of that subprocess which is still going.
+// A token rests where work is done, or on an arrow into a merge. If that's in an inner chart, it
+// belongs to a run of that chart which is still going.
 spec fn may_rest(layout: Layout, tokens: Tokens, token: Token) -> Bool {
   is_in_its_run(layout, tokens, token) and match token.input {
     some(input) => layout.is_merge(token.step) and layout.enters(input, token.step)
@@ -49,24 +52,49 @@ pub spec fn is_in_its_run(layout: Layout, tokens: Tokens, token: Token) -> Bool 
     some(run) => tokens.by_id.get(run.token) is some(outer)
       and layout.steps[token.step].inside == outer.step
       and layout.has_inner_chart(outer.step)
+      and layout.is_for_each(outer.step) == (run.item is not none)
+      and (run.item is not some(item)
+        or (tokens.lists.get(run.token) is some(list) and list.running.has(item)))
   }
 }
 
 // Whether nothing more can happen without a report.
 pub spec fn is_settled(layout: Layout, tokens: Tokens) -> Bool {
-  merges.none_may_proceed(layout, tokens) and every id, token in tokens.by_id {
-    not layout.has_inner_chart(token.step) or is_occupied(tokens, id)
-  }
+  merges.none_may_proceed(layout, tokens)
+    and not has_empty_item(tokens)
+    and not has_room(tokens)
+    and every id, token in tokens.by_id {
+      not layout.has_inner_chart(token.step) or is_occupied(tokens, id)
+    }
 }
 
 spec fn is_occupied(tokens: Tokens, id: Id) -> Bool {
   any _, token in tokens.by_id { token.host() == id }
 }
 
-// What moving never does: leave a token without its run, use an id again or remove a task.
+spec fn has_tokens(tokens: Tokens, run: Run) -> Bool {
+  any _, token in tokens.by_id { token.within == run }
+}
+
+// Whether some item is running, though no tokens remain in its run.
+spec fn has_empty_item(tokens: Tokens) -> Bool {
+  any id, list in tokens.lists {
+    any item in list.running { not has_tokens(tokens, Run { token: id, item }) }
+  }
+}
+
+// Whether some item could start.
+spec fn has_room(tokens: Tokens) -> Bool {
+  any _, list in tokens.lists { list.room() > 0 }
+}
+
+// What moving never does: leave a token without its run, use an id again, run an item again, or
+// remove a task that no "enough" is around.
 pub spec fn is_safe_change(layout: Layout, before: Tokens, after: Tokens) -> Bool {
   is_sound(layout, after) and after.follows(before) and every id, token in before.by_id {
-    not layout.is_task(token.step) or after.by_id.get(id) == token
+    not layout.is_task(token.step)
+      or after.by_id.get(id) == token
+      or layout.may_be_cut_short(token.step)
   }
 }
 
@@ -111,7 +139,7 @@ pub fn advance(
   }
 
   while traffic.leaving.pop_front() is some(token) {
-    decreases passes_left(scene.passed.map(passed => passed.step), layout.steps.size, pass_limit)
+    decreases passes.left(scene.passed, layout.steps.size, pass_limit)
 
     // Each arrival and each release is a safe change, and so all of them together are too.
     invariant is_safe_change(layout, old tokens, tokens)
@@ -127,6 +155,7 @@ pub fn advance(
 
     step = layout.steps[token.step]
     place = Place { step: token.step, indexes: tokens.indexes_around(token.within) }
+    prove is_place_of(place, tokens, token)
     if traffic.passes.add(place) > pass_limit { fail :too_many_passes(step.name, max_passes) }
 
     arrows = arrows_to_take(layout, tokens, token, answers)
@@ -139,12 +168,8 @@ pub fn advance(
       passed: scene.passed + [place],
     }
 
-    proof one_pass_fewer(
-      scene.passed.map(passed => passed.step),
-      token.step,
-      layout.steps.size,
-      pass_limit,
-    )
+    proof few_items_are_around(layout, tokens, token)
+    proof passes.one_fewer_left(scene.passed, place, layout.steps.size, pass_limit)
     proof one_more_move(layout, first, scene, departed, answers)
     spec scene = departed
     spec counted = traffic.passes
@@ -159,7 +184,9 @@ pub fn advance(
         and scene.passed == departed.passed
       invariant identical(traffic.passes, counted)
 
-      arrive(layout, edit tokens, edit traffic, arrow, token.within, answers)
+      list = list_on_arrival(layout, tokens, arrow, token.within, answers)
+      arrive(layout, edit tokens, edit traffic, arrow, token.within, list)
+      proof safe_changes_add_up(layout, old tokens, scene.resting, tokens)
       spec arrived = Scene {
         ..scene,
         resting: tokens,
@@ -173,7 +200,13 @@ pub fn advance(
 
     if traffic.leaving.is_empty() {
       end_items(layout, edit tokens, answers)
+      proof safe_changes_add_up(layout, old tokens, scene.resting, tokens)
+      spec ended = Scene { ..scene, resting: tokens }
+      proof if has_empty_item(scene.resting) { one_more_move(layout, first, scene, ended, answers) }
+      spec scene = if has_empty_item(scene.resting) { ended } else { scene }
+
       release(layout, edit tokens, edit traffic, edit memo)
+      proof safe_changes_add_up(layout, old tokens, ended.resting, tokens)
       spec released = Scene { ..scene, resting: tokens, leaving: traffic.leaving.items() }
       proof if not released.is_still() { one_more_move(layout, first, scene, released, answers) }
       spec scene = if released.is_still() { scene } else { released }
@@ -185,13 +218,19 @@ pub fn advance(
 pub fn is_at_rest(layout: Layout, tokens: Tokens) -> Bool {
   claim result == (is_sound(layout, tokens) and is_settled(layout, tokens))
 
+  if not tokens.by_id.all((_, token) => can_rest(layout, tokens, token)) { return false }
+  if not tokens.lists.all((id, _) => is_at_for_each(layout, tokens, id)) { return false }
+  if has_idle_item(tokens, occupied_runs(tokens)) or has_item_to_start(tokens) { return false }
+
+  finished = finished_runs(layout, tokens)
+  prove finished.is_empty() or is_finished(layout, tokens, finished[0])
+  if not finished.is_empty() { return false }
+
+  proof unfinished_runs_are_occupied(layout, tokens)
   var memo = merges.Memo.new()
-  tokens.by_id.all((_, token) => can_rest(layout, tokens, token))
-    and tokens.lists.all((id, _) => is_at_for_each(layout, tokens, id))
-    and not has_idle_item(tokens, occupied_runs(tokens))
-    and finished_runs(layout, tokens).is_empty()
-    and not has_item_to_start(tokens)
-    and merges.next_ready(layout, tokens, edit memo).is_empty()
+  turn = merges.next_ready(layout, tokens, edit memo)
+  prove turn.is_empty() or merges.is_next(layout, tokens, turn[0].step, turn[0].within)
+  turn.is_empty()
 }
 
 // Whether tokens wait at this token's step, and the run that it belongs to is still going.
@@ -215,7 +254,9 @@ pub fn can_rest(layout: Layout, tokens: Tokens, token: Token) -> Bool {
 fn is_going(layout: Layout, tokens: Tokens, run: Run) -> Bool {
   match run.item {
     none => kind_at(layout, tokens, run.token) == :subprocess
-    some(item) => tokens.lists.get(run.token) is some(list) and list.is_running(item)
+    some(item) => is_at_for_each(layout, tokens, run.token)
+      and tokens.lists.get(run.token) is some(list)
+      and list.is_running(item)
   }
 }
 
@@ -231,12 +272,18 @@ fn is_run(layout: Layout, token: Token) -> Bool {
   layout.steps.get(token.step) is some(step) and step.kind.has_inner_chart()
 }
 
-fn put_to_rest(layout: Layout, edit tokens: Tokens, token: Token) -> ignorable Id {
+fn put_to_rest(
+  layout: Layout,
+  edit tokens: Tokens,
+  token: Token,
+  take list: ItemList? = none,
+) -> ignorable Id {
   proved require is_sound(layout, tokens) and may_rest(layout, tokens, token)
+  proved require list is none or layout.is_for_each(token.step)
   claim is_safe_change(layout, old tokens, tokens)
-  claim tokens.adds_to(old tokens, token) and Int(result) == old tokens.next_id
+  claim tokens.adds_to(old tokens, token, old list) and Int(result) == old tokens.next_id
 
-  tokens.add(token)
+  tokens.add(token, list)
 }
 
 fn arrows_to_take(
@@ -284,11 +331,12 @@ fn arrive(
   edit traffic: Traffic,
   arrow: ArrowIndex,
   within: Run?,
-  answers: any Answers,
+  take list: ItemList?,
 ) {
   proved require is_sound(layout, tokens) and are_in_their_runs(layout, tokens, traffic)
   proved require arrow < layout.arrows.size
     and is_in_its_run(layout, tokens, Token { step: layout.arrows[arrow].from, within })
+  proved require list is none or layout.is_for_each(layout.arrows[arrow].to)
   claim never panics except [Tokens.add]
   claim are_in_their_runs(layout, tokens, traffic)
   claim every id, token in (old tokens).by_id { tokens.by_id.get(id) == token }
@@ -299,15 +347,15 @@ fn arrive(
     within,
     Scene { resting: old tokens, leaving: (old traffic).leaving.items() },
     Scene { resting: tokens, leaving: traffic.leaving.items() },
+    old list,
   )
 
   token = Token { step: layout.arrows[arrow].to, within }
-  step = layout.steps[token.step]
 
-  // No arrow crosses the edge of a subprocess, so the token is still in its run.
+  // No arrow crosses the edge of an inner chart, so the token is still in its run.
   prove is_in_its_run(layout, tokens, token) by { layout.arrow_stays_inside(arrow) }
 
-  match step.kind {
+  match layout.steps[token.step].kind {
     _ if layout.joins_at(token.step) =>
       put_to_rest(layout, edit tokens, Token { ..token, input: arrow })
     :start | :interruption(_) | :deadline(_, _) =>
@@ -318,64 +366,16 @@ fn arrive(
       run = Run { token: put_to_rest(layout, edit tokens, token) }
       traffic.leaving.push_back(Token { step: layout.start_of(token.step), within: run })
     }
-    :for_each(limit, _) => {
-      texts = answers.list_at(token.step, tokens, within) else panic("a for-each step has a list")
-      id = put_to_rest(layout, edit tokens, token)
-      tokens.give_list(id, ItemList.new(texts, limit))
-    }
+    :for_each(_, _) => put_to_rest(layout, edit tokens, token, list)
     :end => {}
   }
-}
-
-// Ends the items in whose runs no tokens remain, and drops the rest of each list that has then had
-// enough. Nothing is moving, so all the work that this stops is among `tokens`.
-fn end_items(layout: Layout, edit tokens: Tokens, answers: any Answers) {
-  if tokens.lists.is_empty() { return }
-
-  occupied = occupied_runs(tokens)
-  satisfied =
-    tokens.lists.keys().filter(id => has_had_enough(layout, tokens, id, occupied, answers))
-  tokens.end_items(occupied)
-  if not satisfied.is_empty() { tokens.drop_lists(Set.of(satisfied)) }
-}
-
-// Asks a token's "enough" once for each of its items that is ending.
-fn has_had_enough(
-  layout: Layout,
-  tokens: Tokens,
-  id: Id,
-  occupied: Set<Run>,
-  answers: any Answers,
-) -> Bool {
-  token = tokens.by_id[id]
-  if layout.steps[token.step].kind is not :for_each(_, true) { return false }
-
-  list = tokens.lists[id]
-  busy = list.running.count(item => occupied.has(Run { token: id, item }))
-  for earlier in list.started - list.running.size..list.started - busy {
-    tally = Tally { ended: earlier + 1, total: list.texts.size }
-    if answers.is_enough(token.step, tally, tokens, token.within) == true { return true }
-  }
-
-  false
-}
-
-fn occupied_runs(tokens: Tokens) -> Set<Run> {
-  Set.of(tokens.by_id.filter_map((_, token) => token.within))
-}
-
-fn has_idle_item(tokens: Tokens, occupied: Set<Run>) -> Bool {
-  tokens.lists.any((token, list) => list.running.any(item => not occupied.has(Run { token, item })))
-}
-
-fn has_item_to_start(tokens: Tokens) -> Bool {
-  tokens.lists.any((_, list) => list.may_start_next())
 }
 
 // Sets tokens moving that no longer have to wait. It's called only when all the others are at rest,
 // so that a merge sees every token, and every choice that can be made has been.
 fn release(layout: Layout, edit tokens: Tokens, edit traffic: Traffic, edit memo: merges.Memo) {
   proved require is_sound(layout, tokens) and traffic.leaving.is_empty() and memo.is_true_of(layout)
+  proved require not has_empty_item(tokens)
   claim never panics
   claim memo.is_true_of(layout)
   claim are_in_their_runs(layout, tokens, traffic)
@@ -386,6 +386,7 @@ fn release(layout: Layout, edit tokens: Tokens, edit traffic: Traffic, edit memo
     stops_waiting(layout, old tokens, tokens, traffic.leaving.items())
   }
 
+  proof unfinished_runs_are_occupied(layout, tokens)
   finished = finished_runs(layout, tokens)
   if not finished.is_empty() {
     for done, run in finished {
@@ -403,19 +404,47 @@ fn release(layout: Layout, edit tokens: Tokens, edit traffic: Traffic, edit memo
         .map(entry => entry.value)
     use_up(layout, edit tokens, finished)
   } else if has_item_to_start(tokens) {
-    for run in tokens.start_items() {
-      start = layout.start_of(tokens.by_id[run.token].step)
-      traffic.leaving.push_back(Token { step: start, within: run })
-    }
+    start_items(layout, edit tokens, edit traffic)
   } else {
     turn = merges.next_ready(layout, tokens, edit memo)
-    if turn.is_empty() { return }
-
-    use_up(layout, edit tokens, turn.flat_map(merge => merge.filled.values()))
-    for merge in turn {
-      traffic.leaving.push_back(Token { step: merge.step, within: merge.within })
-    }
+    if not turn.is_empty() { join(layout, edit tokens, edit traffic, turn) }
   }
+}
+
+// Sends one token on from each of these merges, in place of those that it joins.
+fn join(layout: Layout, edit tokens: Tokens, edit traffic: Traffic, turn: [merges.Merge]) {
+  proved require is_sound(layout, tokens) and traffic.leaving.is_empty()
+  proved require merges.is_turn(layout, tokens, turn)
+  claim never panics
+  claim are_in_their_runs(layout, tokens, traffic)
+  claim is_safe_change(layout, old tokens, tokens) and tokens.next_id == old tokens.next_id
+  claim traffic.leaving.size == turn.size
+  claim merges_proceed(layout, old tokens, tokens, traffic.leaving.items())
+
+  var joined = List<Id>()
+  for done, merge in turn {
+    invariant traffic.leaving.size == done and every at, token in traffic.leaving.items() {
+      token == Token { step: turn[at].step, within: turn[at].within }
+    }
+
+    invariant are_in_their_runs(layout, tokens, traffic)
+    invariant every id: Id {
+      joined.has(id) == any merged in traffic.leaving.items() { is_joined(tokens, merged, id) }
+    }
+
+    filled = merge.filled.values()
+    prove is_in_its_run(layout, tokens, tokens.by_id[filled[0]])
+    proof joins_the_filled(tokens, merge, filled)
+    joined.extend(filled)
+    traffic.leaving.push_back(Token { step: merge.step, within: merge.within })
+  }
+
+  prove every id in joined {
+    tokens.by_id.get(id) is some(token)
+      and layout.steps.get(token.step)?.kind is some(:parallel | :inclusive)
+  }
+
+  use_up(layout, edit tokens, joined)
 }
 
 // Removes tokens that are moving on by themselves.
@@ -428,6 +457,7 @@ fn use_up(layout: Layout, edit tokens: Tokens, ids: [Id]) {
   }
 
   claim is_safe_change(layout, old tokens, tokens) and tokens.next_id == old tokens.next_id
+  claim tokens.keeps_lists_of(old tokens)
   claim every id: Id {
     tokens.by_id.get(id) == if ids.has(id) { none } else { (old tokens).by_id.get(id) }
   }

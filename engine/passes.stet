@@ -1,5 +1,7 @@
 // Counts how often tokens leave each step in one report, so that an endless loop can be refused.
 
+part proofs/passes
+
 import ./layout { StepIndex }
 
 // A step, and the indexes of the items that a token there is inside. Passes are counted apart for

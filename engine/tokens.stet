@@ -40,6 +40,7 @@ pub type Tokens {
   }
 
   claim is_oldest_first(@by_id.entry_list())
+  claim every id, _ in @lists { @by_id.has(id) }
 
 pub type Entry = MapEntry<Id, Token>
 pub type Runs = Map<Run?, List<Entry>>
@@ -72,9 +73,17 @@ pub spec fn Tokens.are_listed_in(self, entries: [(Id, Token)]) -> Bool {
     and every index, entry in @by_id.entry_list() { entries[index] == (entry.key, entry.value) }
 }
 
-// Whether these are the same tokens in the same order, and would be given the same ids next.
+// Whether these are the same tokens in the same order, with the same lists, and would be given the
+// same ids next.
 pub spec fn Tokens.is_same_as(self, other: Tokens) -> Bool {
-  @by_id.entry_list() == other.by_id.entry_list() and @next_id == other.next_id
+  @by_id.entry_list() == other.by_id.entry_list()
+    and @next_id == other.next_id
+    and @keeps_lists_of(other)
+}
+
+// Whether each of these tokens has the list that it has in `other`, or none if it has none there.
+pub spec fn Tokens.keeps_lists_of(self, other: Tokens) -> Bool {
+  every id, _ in @by_id { identical(@lists.get(id), other.lists.get(id)) }
 }
 
 // Whether calls of `add` could have made these tokens.
@@ -107,15 +116,66 @@ pub spec fn Tokens.is_inside(self, id: Id, run: Id) -> Bool {
     or (@by_id.get(id) is some(token) and token.host() is some(outer) and @is_inside(outer, run))
 }
 
-// Whether these could come after `earlier`: each token has either stayed put, or has a new id.
+// The items that a token in the run `within` is inside, outermost first.
+pub spec fn Tokens.items_outside(self, within: Run?) -> [Item] {
+  decreases max(Int(within?.token else Id(0)), 0)
+  claim if @lists.is_empty() { result.size == 0 }
+  claim result.size
+    <= if within is some(run) and @by_id.position(run.token) is some(at) { at + 1 } else { 0 }
+
+  run = within else return []
+  host = @by_id.get(run.token) else return []
+  outer = @items_outside(host.within)
+  index = run.item else return outer
+  text = @lists.get(run.token)?.texts.get(index) else return outer
+  outer + [Item { text, index }]
+}
+
+// Whether `run` is that of an item which its list has room to start now.
+pub spec fn Tokens.may_start(self, run: Run) -> Bool {
+  @lists.get(run.token) is some(list)
+    and run.item is some(item)
+    and list.started <= item < list.started + list.room()
+}
+
+// Whether these are the tokens of `earlier`, once every item that may start has started.
+pub spec fn Tokens.fills_lists_of(self, earlier: Tokens) -> Bool {
+  @has_tokens_of(earlier) and every id, list in @lists {
+    earlier.lists.get(id) is some(was) and list.is_filled_from(was)
+  }
+}
+
+// Whether these differ from `earlier` only in how far their lists have got.
+spec fn Tokens.has_tokens_of(self, earlier: Tokens) -> Bool {
+  identical(@by_id, earlier.by_id)
+    and @next_id == earlier.next_id
+    and every id: Id { @lists.has(id) == earlier.lists.has(id) }
+}
+
+// Items' runs are in the order of their tokens, and then in that of their list.
+pub spec fn is_earlier_run(a: Run?, b: Run?) -> Bool {
+  a is some(first)
+    and b is some(second)
+    and if first.token == second.token {
+      second.item is some(later) and (first.item is not some(earlier) or earlier < later)
+    } else {
+      Int(first.token) < Int(second.token)
+    }
+}
+
+// Whether these could come after `earlier`: each token has either stayed put, or has a new id, and
+// each list has only moved forward.
 pub spec fn Tokens.follows(self, earlier: Tokens) -> Bool {
   @next_id >= earlier.next_id
-    and every id, token in @by_id { Int(id) >= earlier.next_id or earlier.by_id.get(id) == token }
+    and (every id, token in @by_id { Int(id) >= earlier.next_id or earlier.by_id.get(id) == token })
+    and every id, list in @lists {
+      Int(id) >= earlier.next_id or (earlier.lists.get(id) is some(was) and list.follows(was))
+    }
 }
 
 // Whether these are some of the tokens of `whole`, including every run that one of them is in.
 pub spec fn Tokens.is_pruned_from(self, whole: Tokens) -> Bool {
-  @next_id == whole.next_id and every id, token in @by_id {
+  @next_id == whole.next_id and @keeps_lists_of(whole) and every id, token in @by_id {
     whole.by_id.get(id) == token
       and (token.host() is not some(host) or @by_id.get(host) == whole.by_id.get(host))
   }
@@ -128,9 +188,13 @@ pub proof fn follows_what_was_pruned(whole: Tokens, rest: Tokens, later: Tokens)
 }
 
 // Whether these are the tokens of `earlier`, and `token` under the next id.
-pub spec fn Tokens.adds_to(self, earlier: Tokens, token: Token) -> Bool {
+pub spec fn Tokens.adds_to(self, earlier: Tokens, token: Token, list: ItemList?) -> Bool {
   @next_id == earlier.next_id + 1 and every id: Id {
-    @by_id.get(id) == if Int(id) == earlier.next_id { token } else { earlier.by_id.get(id) }
+    if Int(id) == earlier.next_id {
+      @by_id.get(id) == token and identical(@lists.get(id), list)
+    } else {
+      @by_id.get(id) == earlier.by_id.get(id) and identical(@lists.get(id), earlier.lists.get(id))
+    }
   }
 }
 
@@ -139,7 +203,9 @@ pub fn Tokens.new() -> Tokens { Tokens { by_id: Map(), lists: Map(), next_id: 1 
 // Rebuilds saved tokens, or returns none if calls of `add` couldn't have made them.
 pub fn Tokens.restore(entries: [(Id, Token)], next_id: Int) -> Tokens? {
   claim (result is not none) == could_be_added(entries, next_id)
-  claim if result is some(tokens) { tokens.are_listed_in(entries) and tokens.next_id == next_id }
+  claim if result is some(tokens) {
+    tokens.are_listed_in(entries) and tokens.next_id == next_id and tokens.lists.is_empty()
+  }
 
   // No process could count past a Size, and one that claimed to might overflow.
   if next_id < 1 or Size.of(next_id) is none { return none }
@@ -160,42 +226,136 @@ pub fn Tokens.restore(entries: [(Id, Token)], next_id: Int) -> Tokens? {
   Tokens { by_id, lists: Map(), next_id }
 }
 
-pub fn Tokens.add(edit self, token: Token) -> Id {
+pub fn Tokens.add(edit self, token: Token, take list: ItemList?) -> Id {
   proved require token.host() is not some(host) or @by_id.has(host)
 
   id = Id(@next_id)
   @next_id += 1
   @by_id[id] = token
+  if take list is some(given) { @lists[id] = given }
   id
 }
 
-pub fn Tokens.give_list(edit self, id: Id, take list: ItemList) { @lists[id] = list }
+// Gives a restored token its list.
+pub fn Tokens.give_list(edit self, id: Id, take list: ItemList) {
+  proved require @by_id.has(id)
+  claim identical(@by_id, old @by_id) and @next_id == old @next_id
+  claim every other: Id {
+    identical(@lists.get(other), if other == id { old list } else { (old @lists).get(other) })
+  }
+
+  @lists[id] = list
+}
 
 // Starts every item that may start now, and returns their runs.
 pub fn Tokens.start_items(edit self) -> List<Run> {
+  claim never panics
+  claim @fills_lists_of(old self)
+  claim every run: Run { result.has(run) == (old self).may_start(run) }
+  claim are_ascending(result)
+
   var runs = List<Run>()
   for token, _ in @by_id {
+    invariant every seen, _ in @by_id {
+      _rest.has(seen) or every later, _ in _rest { Int(seen) < Int(later) }
+    }
+
+    invariant every id: Id { @lists.has(id) == (old @lists).has(id) }
+    invariant every id, list in @lists {
+      (old @lists).get(id) is some(was)
+        and if _rest.has(id) { identical(list, was) } else { list.is_filled_from(was) }
+    }
+
+    invariant every run: Run {
+      runs.has(run) == (not _rest.has(run.token) and (old self).may_start(run))
+    }
+
+    invariant are_ascending(runs)
+
     edit list = @lists.get(token) else continue
-    while list.start_next() is some(item) { runs.push(Run { token, item }) }
+    first = list.started
+    list.fill()
+    add_runs(edit runs, token, first, list.started)
   }
 
   runs
 }
 
+// Adds the runs of a token's items from `first` up to `end`.
+fn add_runs(edit runs: List<Run>, token: Id, first: Size, end: Size) {
+  proved require first <= end and are_ascending(runs)
+  proved require every run in runs { Int(run.token) < Int(token) }
+  claim are_ascending(runs)
+  claim every run: Run {
+    runs.has(run)
+      == ((old runs).has(run)
+        or (run.token == token and run.item is some(item) and first <= item < end))
+  }
+
+  for next in first..end {
+    invariant are_ascending(runs)
+    invariant every run: Run {
+      runs.has(run)
+        == ((old runs).has(run)
+          or (run.token == token and run.item is some(item) and first <= item < next))
+    }
+
+    runs.push(Run { token, item: next })
+  }
+}
+
+pub spec fn are_ascending(runs: [Run]) -> Bool {
+  every later in 0..runs.size {
+    every earlier in 0..later { is_earlier_run(runs[earlier], runs[later]) }
+  }
+}
+
 // Ends every running item whose run isn't one of `occupied`.
 pub fn Tokens.end_items(edit self, occupied: Set<Run>) {
+  claim @has_tokens_of(old self)
+  claim every token, list in @lists {
+    (old @lists).get(token) is some(was)
+      and list.is_left_of(was, item => occupied.has(Run { token, item }))
+  }
+
   for token, edit list in @lists { list.end_idle(item => occupied.has(Run { token, item })) }
 }
 
 // Takes their lists from these tokens, with everything that's inside them. The tokens stay.
 pub fn Tokens.drop_lists(edit self, ids: Set<Id>) {
-  inner = @by_id.filter((_, token) => token.host() is some(host) and ids.has(host))
-  self = @without_subtrees(Set.of(inner.keys()))
+  claim @next_id == old @next_id
+  claim every id: Id {
+    @by_id.get(id) == if (old self).is_within_any(id, ids) { none } else { (old @by_id).get(id) }
+  }
+
+  claim every id, _ in @by_id {
+    identical(@lists.get(id), if ids.has(id) { none } else { (old @lists).get(id) })
+  }
+
+  var gone = Set<Id>()
+  for id, token in @by_id {
+    invariant every seen, _ in @by_id {
+      _rest.has(seen) or every later, _ in _rest { Int(seen) < Int(later) }
+    }
+
+    invariant every other: Id {
+      gone.has(other) == (not _rest.has(other) and @is_within_any(other, ids))
+    }
+
+    if token.host() is some(host) and (ids.has(host) or gone.has(host)) { gone.add(id) }
+  }
+
+  @remove(gone)
   @lists.retain((id, _) => not ids.has(id))
 }
 
+// Whether a token is in a run of one of `roots`, at any depth.
+pub spec fn Tokens.is_within_any(self, id: Id, roots: Set<Id>) -> Bool {
+  @by_id.get(id)?.host() is some(host) and roots.any(root => @is_inside(host, root))
+}
+
 pub fn Tokens.remove(edit self, ids: Set<Id>) {
-  claim @next_id == old @next_id
+  claim @next_id == old @next_id and @keeps_lists_of(old self)
   claim every id: Id {
     @by_id.get(id) == if ids.has(id) { none } else { (old @by_id).get(id) }
   }
@@ -247,13 +407,20 @@ pub fn Tokens.by_run(self) -> Runs {
 
 // The items that a token in the run `within` is inside, outermost first.
 pub fn Tokens.items_around(self, within: Run?) -> List<Item> {
+  claim never panics
+  claim terminates
+  claim result == @items_outside(within)
+
   // Without this, a chart with no for-each step would pay for the depth of its subprocesses.
   if @lists.is_empty() { return [] }
 
   var items = List<Item>(), current = within
-  while current is some(run) {
+  while current is some(run) and @by_id.get(run.token) is some(host) {
+    decreases max(Int(current?.token else Id(0)), 0)
+    invariant @items_outside(current) + items.reversed() == @items_outside(within)
+
     if @item_of(run) is some(item) { items.push(item) }
-    current = @by_id.get(run.token)?.within
+    current = host.within
   }
 
   items.reverse()
@@ -261,6 +428,8 @@ pub fn Tokens.items_around(self, within: Run?) -> List<Item> {
 }
 
 pub fn Tokens.indexes_around(self, within: Run?) -> List<Size> {
+  claim result == @items_outside(within).map(item => item.index)
+
   if @lists.is_empty() { [] } else { @items_around(within).map(item => item.index) }
 }
 

@@ -10,13 +10,15 @@ spec fn token_of(action: Action) -> Id {
 }
 
 // Whether an action is about work that this token stands for.
-spec fn is_about(action: Action, layout: Layout, id: Id, token: Token) -> Bool {
+spec fn is_about(action: Action, layout: Layout, tokens: Tokens, id: Id, token: Token) -> Bool {
   token_of(action) == id and match action {
     :begin(task) | :cancel(task) => layout.is_task(token.step)
       and layout.steps[token.step].name == task.name
       and token.host() == task.within
-    :set_timer(timer) | :clear_timer(timer) =>
-      layout.timer_at(token.step, timer.id.name) == timer.after
+      and task.items == tokens.items_outside(token.within)
+    :set_timer(timer) | :clear_timer(timer) => layout.timer_at(token.step, timer.id.name)
+        == timer.after
+      and timer.items == tokens.items_outside(token.within)
   }
 }
 
@@ -48,7 +50,13 @@ proof fn due_actions_account_for(
     times_begun(actions, id) == Int(is_open(layout, after, id) and not before.by_id.has(id))
   } by {
     if after.by_id.get(id) is some(token) and layout.is_task(token.step) {
-      begun: Action = :begin(Task { id, name: layout.steps[token.step].name, within: token.host() })
+      begun: Action = :begin(Task {
+        id,
+        name: layout.steps[token.step].name,
+        within: token.host(),
+        items: after.items_outside(token.within),
+      })
+
       count_same(
         actions,
         action => action is :begin(task) and task.id == id,
@@ -63,8 +71,13 @@ proof fn due_actions_account_for(
       == Int(is_open(layout, before, id) and not after.by_id.has(id) and reported != :task(id))
   } by {
     if before.by_id.get(id) is some(token) and layout.is_task(token.step) {
-      canceled: Action =
-        :cancel(Task { id, name: layout.steps[token.step].name, within: token.host() })
+      canceled: Action = :cancel(Task {
+        id,
+        name: layout.steps[token.step].name,
+        within: token.host(),
+        items: before.items_outside(token.within),
+      })
+
       count_same(
         actions,
         action => action is :cancel(task) and task.id == id,

@@ -91,20 +91,85 @@ pub proof fn runs_of_a_step_are_apart(layout: Layout, tokens: Tokens, a: Id, b: 
   if tokens.by_id[a].host() is some(run) { inside_is_deeper(tokens, run, b) }
 }
 
-// How many more times tokens could leave the first `steps` steps in this report.
-spec fn passes_left(passed: [StepIndex], steps: Int, limit: Int) -> Int {
-  decreases max(steps, 0)
-  claim result >= 0
+// Each item around a token is that of a different step, and one that comes earlier in the chart.
+proof fn few_items_are_around(layout: Layout, tokens: Tokens, token: Token) {
+  decreases token.step
+  require is_sound(layout, tokens), is_in_its_run(layout, tokens, token)
+  claim tokens.items_outside(token.within).size <= token.step
 
-  if steps <= 0 { return 0 }
-  passes_left(passed, steps - 1, limit) + max(limit - passed.count(step => step == steps - 1), 0)
+  if token.within is some(run) {
+    few_items_are_around(layout, tokens, tokens.by_id[run.token])
+  }
 }
 
-proof fn one_pass_fewer(passed: [StepIndex], step: StepIndex, steps: Int, limit: Int) {
-  decreases max(steps, 0)
-  require passed.count_of(step) < limit
-  claim passes_left(passed + [step], steps, limit)
-    == passes_left(passed, steps, limit) - Int(step < steps)
+// A list with no room and more to start has an item running, since its limit isn't 0.
+proof fn unfinished_runs_are_occupied(layout: Layout, tokens: Tokens) {
+  claim if not has_empty_item(tokens) and not has_room(tokens) {
+    every id, token in tokens.by_id {
+      not layout.has_inner_chart(token.step)
+        or is_occupied(tokens, id)
+        or is_finished(layout, tokens, id)
+    }
+  }
 
-  if steps > 0 { one_pass_fewer(passed, step, steps - 1, limit) }
+  prove every _, list in tokens.lists {
+    list.room() > 0 or list.started == list.texts.size or list.running.has(list.running[0])
+  }
+}
+
+proof fn inside_may_be_cut_short(layout: Layout, tokens: Tokens, inner: Id, root: Id) {
+  decreases max(Int(inner), 0)
+  require is_sound(layout, tokens)
+  claim if tokens.by_id.get(inner) is some(token)
+      and token.host() is some(host)
+      and tokens.is_inside(host, root)
+      and tokens.by_id.get(root) is some(outer)
+      and layout.has_enough(outer.step) {
+    layout.may_be_cut_short(token.step)
+  }
+
+  if tokens.by_id.get(inner)?.host() is some(host) {
+    inside_may_be_cut_short(layout, tokens, host, root)
+  }
+}
+
+proof fn safe_changes_add_up(layout: Layout, first: Tokens, middle: Tokens, last: Tokens) {
+  require is_safe_change(layout, first, middle), is_safe_change(layout, middle, last)
+  claim is_safe_change(layout, first, last)
+
+  prove every id, list in last.lists {
+    Int(id) >= first.next_id or (middle.lists.get(id) is some(was) and list.follows(was))
+  }
+}
+
+// A token that stays has its run, since that wasn't empty, and nothing around it had had enough.
+proof fn ending_is_safe(layout: Layout, before: Tokens, after: Tokens, answers: any Answers) {
+  require is_sound(layout, before), items_end(layout, before, after, answers)
+  claim is_safe_change(layout, before, after) and not has_empty_item(after)
+
+  unfold items_end(layout, before, after, answers)
+  prove every id, token in before.by_id {
+    if token.host() is some(host) {
+      is_cut_short(layout, before, id, answers)
+        == (has_had_enough(layout, before, host, answers)
+          or is_cut_short(layout, before, host, answers))
+    }
+  }
+
+  prove every _, token in after.by_id { is_in_its_run(layout, after, token) }
+  prove is_sound(layout, after)
+  prove after.follows(before)
+  prove every id, token in before.by_id {
+    if is_cut_short(layout, before, id, answers) { layout.may_be_cut_short(token.step) }
+  } by {
+    prove every root: Id {
+      if has_had_enough(layout, before, root, answers)
+          and token.host() is some(host)
+          and before.is_inside(host, root) {
+        layout.may_be_cut_short(token.step)
+      }
+    } by {
+      inside_may_be_cut_short(layout, before, id, root)
+    }
+  }
 }
