@@ -257,6 +257,8 @@ spec fn items_end(layout: Layout, before: Tokens, after: Tokens, answers: any An
 
 // Whether a token is inside one whose list has had enough.
 spec fn is_cut_short(layout: Layout, tokens: Tokens, id: Id, answers: any Answers) -> Bool {
+  opaque
+
   tokens.by_id.get(id)?.host() is some(host) and any root: Id {
     has_had_enough(layout, tokens, root, answers) and tokens.is_inside(host, root)
   }
@@ -304,6 +306,8 @@ spec fn stops_waiting(layout: Layout, before: Tokens, after: Tokens, leaving: [T
 
 // Whether no tokens remain inside this one, and it has no item that's still to start.
 spec fn is_finished(layout: Layout, tokens: Tokens, id: Id) -> Bool {
+  opaque
+
   tokens.by_id.get(id) is some(token)
     and layout.has_inner_chart(token.step)
     and not is_occupied(tokens, id)
@@ -419,16 +423,13 @@ pub proof fn no_item_is_repeated_or_skipped(
   }
 
   unfold is_move(layout, before, after, answers)
-  unfold items_end(layout, before.resting, after.resting, answers)
-  unfold stops_waiting(layout, before.resting, after.resting, after.leaving)
-  prove every item: Size {
-    before.resting.may_start(Run { token: id, item })
-      == (earlier.started <= item < earlier.started + earlier.room())
+  if not before.is_still() {
+    prove identical(after.resting.lists.get(id), earlier)
+  } else if has_empty_item(before.resting) {
+    unfold items_end(layout, before.resting, after.resting, answers)
+  } else {
+    waiting_keeps_the_list(layout, before.resting, after.resting, after.leaving, id)
   }
-
-  prove earlier.running.is_empty()
-    or has_empty_item(before.resting)
-    or has_tokens(before.resting, Run { token: id, item: earlier.running[0] })
 }
 
 // A process is never left without tokens, and so complete, except by its last one reaching an end.

@@ -106,6 +106,21 @@ pub proof fn removal_is_sound(layout: Layout, whole: Tokens, rest: Tokens) {
 pub proof fn same_tokens_rest_alike(layout: Layout, tokens: Tokens, same: Tokens) {
   require is_sound(layout, tokens), is_settled(layout, tokens), same.is_same_as(tokens)
   claim is_sound(layout, same), is_settled(layout, same)
+
+  prove every id: Id {
+    same.by_id.get(id) == tokens.by_id.get(id)
+      and identical(same.lists.get(id), tokens.lists.get(id))
+  }
+
+  prove every run: Run { has_tokens(same, run) == has_tokens(tokens, run) }
+  prove every id: Id { is_occupied(same, id) == is_occupied(tokens, id) }
+  prove not has_empty_item(same) and not has_room(same)
+  prove every _, token in tokens.by_id {
+    merges.may_proceed(layout, same, token.step, token.within)
+      == merges.may_proceed(layout, tokens, token.step, token.within)
+  } by {
+    merges.same_tokens_decide_alike(layout, tokens, same, token.step, token.within)
+  }
 }
 
 // Sends each of `leaving` on from its step, and adds to `tokens` those that come to rest. A failure
@@ -321,6 +336,14 @@ fn arrows_to_take(
     if step.kind is :exclusive { break }
   }
 
+  prove every other: ArrowIndex {
+    layout.arrows.get(other)?.guard == :otherwise
+      or taken.has(other) == is_taken(layout, tokens, token, other, answers)
+  }
+
+  prove taken.is_empty() or applies(layout, tokens, token, taken[0], answers)
+  prove not taken.is_empty()
+    or every other in 0..layout.arrows.size { not applies(layout, tokens, token, other, answers) }
   if not taken.is_empty() { return taken }
   step.outputs.filter(arrow => layout.arrows[arrow].guard is :otherwise)
 }
@@ -475,13 +498,25 @@ fn finished_runs(layout: Layout, tokens: Tokens) -> List<Id> {
 
   occupied = Set.of(tokens.by_id.filter_map((_, token) => token.host()))
   prove every id: Id { occupied.has(id) == is_occupied(tokens, id) }
-  finished = tokens.by_id.filter((id, token) => {
-    is_run(layout, token)
-      and not occupied.has(id)
-      and not (tokens.lists.get(id) is some(list) and list.has_more_to_start())
-  })
+  prove every id, token in tokens.by_id {
+    has_finished(layout, tokens, occupied, id, token) == is_finished(layout, tokens, id)
+  }
 
+  finished = tokens.by_id.filter((id, token) => has_finished(layout, tokens, occupied, id, token))
   prove finished.entry_list()
-    == tokens.by_id.entry_list().filter(entry => is_finished(layout, tokens, entry.key))
+      == tokens.by_id.entry_list().filter(entry => is_finished(layout, tokens, entry.key)) by {
+    filter_same(
+      tokens.by_id.entry_list(),
+      entry => has_finished(layout, tokens, occupied, entry.key, entry.value),
+      entry => is_finished(layout, tokens, entry.key),
+    )
+  }
+
   finished.keys()
+}
+
+fn has_finished(layout: Layout, tokens: Tokens, occupied: Set<Id>, id: Id, token: Token) -> Bool {
+  is_run(layout, token)
+    and not occupied.has(id)
+    and not (tokens.lists.get(id) is some(list) and list.has_more_to_start())
 }

@@ -7,6 +7,7 @@ spec fn are_listed(layout: Layout, tokens: Tokens, merges: [Merge]) -> Bool {
     merge.matches(tokens)
       and not merge.filled.is_empty()
       and merge.step < layout.steps.size
+      and merge.has_a_run()
       and has_token(tokens, merge.step, merge.within)
   })
     and every later in 0..merges.size {
@@ -30,6 +31,8 @@ spec fn are_first(
   are_inclusive: Bool,
   turn: [Merge],
 ) -> Bool {
+  opaque
+
   (every merge in turn {
     (any listed in merges { identical(listed, merge) })
       and merge.is_ready(layout, tokens, are_inclusive)
@@ -66,4 +69,81 @@ proof fn first_ones_are_next(
 
   claim is_turn(layout, tokens, turn)
   claim if turn.size == 0 { none_may_proceed(layout, tokens) }
+
+  unfold are_first(layout, tokens, merges, are_inclusive, turn)
+  prove every merge in turn {
+    merge.matches(tokens)
+      and not merge.filled.is_empty()
+      and has_token(tokens, merge.step, merge.within)
+      and merge.has_a_run()
+  }
+
+  // Each merge that may proceed is in the turn, or one in the turn goes before it.
+  prove every _, token in tokens.by_id {
+    if token.input is not none and may_proceed(layout, tokens, token.step, token.within) {
+      any merge in turn {
+        (merge.step == token.step and merge.within == token.within)
+          or goes_before(layout, Token { step: merge.step, within: merge.within }, token)
+      }
+    }
+  }
+
+  prove every merge in turn { is_next(layout, tokens, merge.step, merge.within) }
+}
+
+pub proof fn same_tokens_decide_alike(
+  layout: Layout,
+  tokens: Tokens,
+  same: Tokens,
+  step: StepIndex,
+  within: Run?,
+) {
+  require every id: Id { same.by_id.get(id) == tokens.by_id.get(id) }
+  claim may_proceed(layout, same, step, within) == may_proceed(layout, tokens, step, within)
+
+  unfold may_proceed(layout, same, step, within)
+  unfold may_proceed(layout, tokens, step, within)
+  prove every input: ArrowIndex {
+    is_filled(same, step, within, input) == is_filled(tokens, step, within, input)
+  }
+}
+
+// A merge that is listed next either joins the turn, or is behind one that's already in it.
+proof fn one_more_listed(
+  layout: Layout,
+  tokens: Tokens,
+  earlier: [Merge],
+  merge: Merge,
+  are_inclusive: Bool,
+  turn: [Merge],
+) {
+  require are_first(layout, tokens, earlier, are_inclusive, turn)
+  require every other in earlier { not merge.is_listed_before(other) and other.has_a_run() }
+  require merge.has_a_run()
+
+  joins = merge.is_ready(layout, tokens, are_inclusive)
+    and (turn.last() is not some(last) or merge.is_beside(last))
+  claim are_first(
+    layout,
+    tokens,
+    earlier + [merge],
+    are_inclusive,
+    if joins { turn + [merge] } else { turn },
+  )
+
+  unfold are_first(layout, tokens, earlier, are_inclusive, turn)
+  prove every member in turn { not merge.is_listed_before(member) and member.has_a_run() }
+  if joins {
+    prove every member in turn { is_earlier_run(member.within, merge.within) }
+    prove are_in_item_order(turn + [merge])
+    prove are_first(layout, tokens, earlier + [merge], are_inclusive, turn + [merge])
+  } else {
+    prove are_first(layout, tokens, earlier + [merge], are_inclusive, turn)
+  }
+}
+
+spec fn Merge.has_a_run(self) -> Bool { @within is none or @age() > 0 }
+
+spec fn Merge.is_beside(self, other: Merge) -> Bool {
+  @within?.token == other.within?.token and @within != other.within
 }

@@ -156,7 +156,25 @@ proof fn ending_is_safe(layout: Layout, before: Tokens, after: Tokens, answers: 
     }
   }
 
+  prove every id, token in after.by_id {
+    before.by_id.get(id) == token and not is_cut_short(layout, before, id, answers)
+  }
+
+  prove every _, token in after.by_id {
+    if token.within is some(run) {
+      after.by_id.has(run.token)
+        and after.by_id.get(run.token) == before.by_id.get(run.token)
+        and after.lists.has(run.token) == before.lists.has(run.token)
+        and has_tokens(before, run)
+    }
+  }
+
   prove every _, token in after.by_id { is_in_its_run(layout, after, token) }
+  prove every id, token in before.by_id {
+    if token.host() is some(host) and after.lists.has(host) { after.by_id.get(id) == token }
+  }
+
+  prove not has_empty_item(after)
   prove is_sound(layout, after)
   prove after.follows(before)
   prove every id, token in before.by_id {
@@ -171,5 +189,44 @@ proof fn ending_is_safe(layout: Layout, before: Tokens, after: Tokens, answers: 
     } by {
       inside_may_be_cut_short(layout, before, id, root)
     }
+  }
+}
+
+// When tokens stop waiting, a list either has ended, stays as it was, or starts its next items.
+proof fn waiting_keeps_the_list(
+  layout: Layout,
+  before: Tokens,
+  after: Tokens,
+  leaving: [Token],
+  id: Id,
+) {
+  require stops_waiting(layout, before, after, leaving), is_sound(layout, before)
+  require not has_empty_item(before), before.lists.has(id)
+
+  earlier = before.lists[id]
+  claim if after.lists.get(id) is some(list) {
+    list.follows(earlier) and every item: Size {
+      if earlier.started <= item < list.started {
+        any first in leaving { first.within == Run { token: id, item } }
+      }
+    }
+  } else {
+    earlier.started == earlier.texts.size and earlier.running.is_empty()
+  }
+
+  unfold stops_waiting(layout, before, after, leaving)
+  if any other, _ in before.by_id { is_finished(layout, before, other) } {
+    unfold is_finished(layout, before, id)
+    prove earlier.running.is_empty()
+      or has_tokens(before, Run { token: id, item: earlier.running[0] })
+    prove is_finished(layout, before, id) or identical(after.lists.get(id), earlier)
+  } else if has_room(before) {
+    prove every item: Size {
+      before.may_start(Run { token: id, item })
+        == (earlier.started <= item < earlier.started + earlier.room())
+    }
+  } else {
+    prove before.by_id[id].input is none
+    prove identical(after.lists.get(id), earlier)
   }
 }
