@@ -66,12 +66,88 @@ first mistake, such as a misspelled name, a dead end or an arrow that could neve
 | `parallel(name)` | It waits for a token on every input, and then takes every arrow. |
 | `inclusive(name)` | It waits while any token could reach an empty input and no filled one, and then takes every arrow that applies. |
 | `subprocess(name, chart)` | It starts a run of the inner chart, and waits until no tokens remain in that run. |
+| `for_each(name, chart, items)` | It starts a run of the inner chart for each item of a list, and waits until they have all ended. |
 | `interruption(name, on)` | When you report it, the work at `on` is canceled, and its token leaves from here. |
 | `deadline(name, on, after)` | The same, when a timer fires that was set as the token reached `on`. |
 
 Join steps with `arrow(from, to)` or `path([a, b, c])`. An exclusive or inclusive step can also have
 `arrow_if(from, to, condition)` and `otherwise(from, to)`. A condition is a named function of your
 data, and sees the data that came with the latest report.
+
+## Running a chart for each item
+A for-each step is for work whose amount is only known when a token gets there, such as an order's
+lines. This is [demo/approvals.stet](demo/approvals.stet):
+
+```stet
+import local/flows { Chart, Item, Tally }
+
+data Contract { approvers: List<Text>, needed: Int }
+
+fn approvers(contract: Contract, _around: [Item]) -> List<Text> { contract.approvers }
+
+fn is_approved(contract: Contract, tally: Tally, _around: [Item]) -> Bool {
+  tally.ended >= contract.needed
+}
+
+fn main() {
+  var approval = Chart<Contract>.new()
+  approval.start("asked")
+  approval.task("approve")
+  approval.end("answered")
+  approval.path(["asked", "approve", "answered"])
+
+  var chart = Chart<Contract>.new()
+  chart.start("drafted")
+  chart.for_each("approvals", approval, approvers, limit: 2, enough: is_approved)
+  chart.task("sign")
+  chart.end("signed")
+  chart.path(["drafted", "approvals", "sign", "signed"])
+
+  contract = Contract { approvers: ["legal", "finance", "sales", "audit"], needed: 2 }
+  var (process, actions) = chart.build().start(contract)
+  loop {
+    for action in actions {
+      match action {
+        :begin(task) => Console.print("  begin {task.name} {task.items.map(item => item.text)}")
+        :cancel(task) => Console.print("  cancel {task.name} {task.items.map(item => item.text)}")
+        :set_timer(_) | :clear_timer(_) => panic("this chart only has tasks")
+      }
+    }
+
+    oldest = process.tasks().first() else break
+    Console.print("done: {oldest.name} {oldest.items.map(item => item.text)}")
+    actions = process.complete(oldest.id, contract)
+  }
+
+  Console.print("{process.status()}")
+}
+```
+```
+  begin approve ["legal"]
+  begin approve ["finance"]
+done: approve ["legal"]
+  begin approve ["sales"]
+done: approve ["finance"]
+  cancel approve ["sales"]
+  begin sign []
+done: sign []
+complete
+```
+
+- **Items.** Each token that arrives reads its own list of texts, once, from that report's data. The
+  items start in order, and equal texts are separate items. With an empty list, it leaves at once.
+- **`limit`** is how many of one token's items may run at once. When one ends, the next starts in
+  the same report. By default there's no limit, and `build` refuses a limit of 0.
+- **`enough`** is asked each time that an item ends, before another starts. If it holds, the running
+  items are stopped, the others never start, and the token leaves by its arrow. So any report that
+  ends an item can cancel the work of others.
+- **Which item.** Each task, timer, position and waiting merge has `items`, the ones that it's
+  inside, outermost first. An `Item` has its `text`, and its `index` in the list, counting from 0.
+- **Inside,** these steps nest with each other and with subprocesses. A nested list and a nested
+  `enough` are passed the items around them. So is the condition of an arrow that you add with
+  `arrow_if_items(from, to, condition)`. A merge sees only its own item's tokens.
+- **From outside,** it's one piece of work. Merges see one token, and an interruption or a deadline
+  on the step covers all its items.
 
 ## Running a process
 `flow.start(data)` returns a `Process` and its first actions. Each report returns more: `:begin` or
@@ -81,7 +157,8 @@ A report is also refused if a choice has no arrow to take, or if it passes one s
 times, as a loop with nothing to wait for would. Each of the process's other tokens adds one to that
 limit, so any number of them can pass a step once each. Tokens that a report makes by splitting
 don't, so if one could make 1,000 more and send them all straight through one gateway or subprocess,
-raise the limit with `build(max_passes: n)`.
+raise the limit with `build(max_passes: n)`. Inside a for-each step, passes are counted apart for
+each place in the list, so a list can be of any length.
 
 | Call | What it's for |
 |-|-|
@@ -90,16 +167,18 @@ raise the limit with `build(max_passes: n)`.
 | `interrupt(name, data)` | An interruption, for every current run of the step that it's on. |
 | `interrupt_at(task.id, name, data)` | The same, for just the run around that task. A repeat can't hit a later run. |
 | `cancel()` | Gives up on the whole process. |
-| `status()` | `running`, `complete`, `canceled`, or `stuck` if tokens remain but no task or timer does. Only interrupting a subprocess can free a stuck process. |
+| `status()` | `running`, `complete`, `canceled`, or `stuck` if tokens remain but no task or timer does. Only interrupting a subprocess or a for-each step can free a stuck process. |
 | `waiting()` | Each waiting merge, the inputs that it needs and the tokens that could fill them. |
 | `tasks()`, `timers()`, `positions()` | What's open, and where every token is. |
+| `progress()` | For each token at a for-each step, the items that have ended, are running and are still to start. |
 | `snapshot()`, `flow.resume(snapshot)` | Saving a process as JSON or bytes, and carrying on. |
 
 Save the snapshot and its actions in one transaction, so that a crash can't lose either. Actions can
 be written as bytes, but JSON has no form for a timer's `Duration`, so there use your own record.
 A snapshot doesn't say when a timer was set, so store its due time yourself. It only resumes with a
 chart that has the same steps and arrows in the same order, so keep an old chart until its processes
-have ended.
+have ended. A token at a for-each step keeps the list and the limit that it arrived with, even if
+the chart's have changed.
 
 A report takes time in proportion to the live tokens. That's about a microsecond with one token, and
 0.4 ms with 5,000 branches into one merge. It pays that again for each merge that it lets proceed
@@ -108,70 +187,92 @@ waiting inclusive merge also adds one search of the chart, and a byte for each s
 returns. `waiting()` searches once for each empty input, which is 14 ms for 5,000 of them.
 [test/growth.stet](test/growth.stet) checks that no call's time grows faster than this.
 
+A list's items end together and share a turn at their merges, so starting 10,000 takes about 20 ms,
+and [test/long_lists.stet](test/long_lists.stet) runs lists of that size. Merges in a subprocess or
+a list that's inside each item still go one at a time. Freeing 10,000 of those in one report takes
+20 s, so give such a step a limit. An endless loop goes round in every running item before it's
+refused. With 10,000 items, that's a second or two, or 9 s if one interruption sends them all in.
+
 ## What's proved
 **Charts**
 - A built flow has exactly the steps and arrows that the chart recorded, in order. Everything below
-  is stated over those arrows, deadlines and interruptions. Adding a subprocess keeps all its steps,
-  arrows and conditions.
-- In a built flow, names are unique, the chart and each subprocess have one start, only an end has
-  no way out, and nothing crosses the edge of a subprocess. Only an exclusive or inclusive step has
-  an arrow with a condition, or an `otherwise`.
+  is stated over those arrows, deadlines and interruptions. Adding a subprocess or a for-each step
+  keeps all its steps, arrows and conditions.
+- In a built flow, names are unique, the chart and each inner one have one start, only an end has
+  no way out, nothing crosses the edge of an inner chart, and no limit is 0. Only an exclusive or
+  inclusive step has an arrow with a condition, or an `otherwise`.
 
 **Tokens**
 - Starting, and each accepted report, move tokens only as [engine/legal.stet](engine/legal.stet)
   allows, until all of them have to wait. A token takes exactly the arrows that the table above
   gives, and one token arrives by each.
 - No token is lost on the way. Apart from the work that you report or interrupt, a token only goes
-  by reaching an end, by being joined at a merge, or when the run that it stands for is empty.
+  by reaching an end, by being joined at a merge, when nothing is left inside it, or when a list
+  that it's inside has had enough.
 - A merge proceeds only when no token is moving, and its rule allows it. After each report, every
   merge that still holds a token has to wait by that rule. An inclusive merge waits for exactly the
   tokens that could reach an empty input and no filled one.
 - Merges take their turns in the order that [NOTES.md](NOTES.md) gives, and each joins the oldest
   token on each filled input.
 - A process is complete exactly when no tokens remain and you didn't cancel it. No token outlives
-  the run of a subprocess that it's in, and no run is left waiting once it's empty.
+  the run of an inner chart that it's in, and no run is left waiting once it's empty.
 - A process is `running` exactly when a task is open or a timer is set.
+
+**Items**
+- A token gets its list as it arrives, with the step's limit, and neither changes after that. No
+  more than the limit are ever running, and after each report, no item is waiting while there's room.
+- Items start in order, each with one token at the inner start, and none starts twice. An item ends
+  when its run is empty.
+- A list stops early exactly when its `enough` holds for one of the counts that its ended items go
+  through, and that's decided before another starts. Otherwise, unless the step or one around it is
+  stopped, its token only leaves when every item has ended. It leaves once, with nothing left inside.
 
 **Actions**
 - The actions begin each new task once and set each new timer once. They cancel or clear, once,
   each one that goes without being reported. There are no others, and all the stops come first.
-  Each has the right id and name, a task has its run, and a timer has its duration.
+  Each has the right id and name, a task has its run, and a timer has its duration. Each has the
+  items that it's inside.
 - An accepted interruption cancels each open task inside the interrupted runs exactly once, at any
-  depth, and no other task. So does a timer that fires. Completing a task cancels none.
+  depth. So does a timer that fires. Any other task that a report cancels is inside a for-each step
+  that has an `enough`.
 - `tasks()` and `timers()` list exactly what's open, and a process never uses an id twice.
 
 **Refusals**
 - A report is accepted only if it's about an open task, a timer that's set, or an interruption on
   work that's running. Such a report is refused only if its moves bring a token to a choice with no
-  arrow to take, or past the limit on passes, and the refusal names that step.
-- A refused report changes nothing, and no report runs forever unless one of your conditions does.
+  arrow to take, or past the limit on passes, and the refusal names that step. Passes at other
+  places in a list don't count toward that limit.
+- A refused report changes nothing, and no report runs forever unless one of your functions does.
 
 **Saving**
 - A process's own flow accepts its snapshot, and gives back the same tokens in the same order, with
-  the same next id and the same canceled state. That's for a process with fewer than 2^56 ids used.
+  the same lists and progress, the same next id and the same canceled state. That's for a process
+  with fewer than 2^56 ids used.
 - Whatever a snapshot holds, `resume` doesn't panic or hang, and refuses one with another chart's
-  fingerprint. A process that it returns has just the snapshot's tokens, none of them where one
-  couldn't be waiting. It runs by the conditions, durations and `max_passes` of the flow that
-  resumed it.
+  fingerprint. A process that it returns has just the snapshot's tokens and lists, with no token
+  where one couldn't be waiting. It runs by the conditions, durations and `max_passes` of the flow
+  that resumed it.
 
 **Where the proofs stop**
-- They cover the calls that return or are refused. A report can panic if one of your conditions
+- They cover the calls that return or are refused. A report can panic if one of your functions
   does, and it isn't proved as a whole not to panic otherwise. Its bounds, and that a conditional
-  arrow has its condition, are checked at run time where they aren't proved.
+  arrow has its condition and a for-each step its list, are checked at run time where they aren't
+  proved.
 - They're checked with sample data types and conditions. Your own `stet prove` or release proves
   some of them again for yours, which takes about a minute the first time.
 
 ## What's only tested
 - That each of a chart's one-line calls records what you passed it, that `build` accepts a good
   chart, which mistake it reports, and its checks for unreachable steps and arrows never taken.
-- That the condition which is called for an arrow is the one that you gave it.
-- `waiting()` and `positions()`, that actions, tasks and timers are listed oldest first, and that
-  `tasks()` has no task twice.
+- That the condition, list or `enough` which is called is the one that you gave, and is passed the
+  items around it.
+- `waiting()`, `positions()` and `progress()`, that actions, tasks and timers are listed oldest first,
+  and that `tasks()` has no task twice.
 - How long a call takes.
 - Writing a snapshot as JSON or bytes, and the fingerprint: that it tells charts apart, and hasn't
   changed since snapshots were first saved. It's a 64-bit hash, so it isn't meant to stop a forger.
 
-Besides examples, the tests run random charts with loops and nested subprocesses against a plain
-model of the spec, save and resume them at each step, and run very large charts through the built
-package. `slow/importer.sh` proves and runs a new program that imports it. The gate leaves that
-out, so run it after you change a proof.
+Besides examples, the tests run random charts with loops, nested subprocesses and for-each steps
+against a plain model of the spec, save and resume them at each step, and run very large charts
+through the built package. `slow/importer.sh` proves and runs a new program that imports it. The
+gate leaves that out, so run it after you change a proof.

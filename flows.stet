@@ -46,7 +46,7 @@ pub type Process<Data> { flow: Flow<Data>, tokens: Tokens, is_canceled: Bool = f
 
 pub type Status =
   | running   // A task is open, or a timer is set.
-  | stuck     // Tokens remain, and only interrupting a subprocess could move them.
+  | stuck     // Tokens remain, and only an interruption could move them.
   | complete  // No tokens remain.
   | canceled  // The caller gave up on it before it was complete.
 

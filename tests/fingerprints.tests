@@ -22,7 +22,7 @@ type Change =
   | order_of_arrows
   | extra_arrow
 
-// Has every kind of step.
+// Has every kind of step that the first version had.
 fn claims_desk(change: Change = :nothing) -> Chart<Text> {
   var inner = Chart<Text>.new()
   if change is :start_and_end { inner.end("assessed") }
