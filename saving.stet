@@ -99,11 +99,6 @@ pub fn Flow.resume(self, snapshot: Snapshot) -> Process<Data> fails ResumeError 
   }
 
   var restored = Tokens.restore(entries, snapshot.next_id) else fail :damaged
-  prove every saved: Process<Data> {
-    if snapshot.records(saved) {
-      every token in snapshot.tokens { token.has_possible_list() }
-    }
-  }
 
   restore_lists(edit restored, snapshot.tokens)
   prove every saved: Process<Data> {
@@ -133,8 +128,6 @@ fn restore_lists(edit restored: Tokens, saved: [SavedToken]) fails ResumeError {
   }
 
   for done, token in saved {
-    invariant identical(restored.by_id, old restored.by_id)
-      and restored.next_id == old restored.next_id
     invariant every at, other in saved {
       if at < done {
         other.has_possible_list() and records_list(other.list, restored.lists.get(Id(other.id)))

@@ -77,8 +77,6 @@ pub fn ItemList.restore(texts: [Text], limit: Size?, started: Size, running: [Si
   if started > texts.size { return none }
   if limit is some(most) and (most == 0 or running.size > most) { return none }
   for at, index in running {
-    invariant is_ascending(running[..at]) and every earlier in running[..at] { earlier < started }
-
     if index >= started or (at > 0 and running[at - 1] >= index) { return none }
   }
 
@@ -109,11 +107,6 @@ pub fn ItemList.fill(edit self) {
 
   while @may_start_next() {
     decreases @texts.size - @started
-    invariant @has_items_of(old self) and @started >= old @started
-    invariant @started + @room() == old @started + (old self).room()
-    invariant every index: Size {
-      @running.has(index) == ((old @running).has(index) or old @started <= index < @started)
-    }
 
     @running.push(@started)
     @started += 1

@@ -422,12 +422,9 @@ pub proof fn no_item_is_repeated_or_skipped(
       or is_cut_short(layout, before.resting, id, answers)
   }
 
-  unfold is_move(layout, before, after, answers)
-  if not before.is_still() {
-    prove identical(after.resting.lists.get(id), earlier)
-  } else if has_empty_item(before.resting) {
+  if before.is_still() and has_empty_item(before.resting) {
     unfold items_end(layout, before.resting, after.resting, answers)
-  } else {
+  } else if before.is_still() {
     waiting_keeps_the_list(layout, before.resting, after.resting, after.leaving, id)
   }
 }

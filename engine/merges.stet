@@ -257,11 +257,10 @@ fn first_ready(
 
   var turn = List<Merge>()
   for done, merge in merges {
-    invariant memo.is_true_of(layout)
+    // `turn` is the answer for the merges so far.
     invariant are_first(layout, tokens, merges[..done], runs is not none, turn)
 
     proof one_more_listed(layout, tokens, merges[..done], merge, runs is not none, turn)
-    prove identical(merges[..done + 1], merges[..done] + [merge])
     if merge.is_inclusive(layout) != (runs is not none) or not merge.may_share(turn) { continue }
     is_ready = match runs {
       some(grouped) => merge.waits_for_none(layout, tokens, grouped[merge.within], edit memo)

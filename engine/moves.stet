@@ -113,8 +113,6 @@ pub proof fn same_tokens_rest_alike(layout: Layout, tokens: Tokens, same: Tokens
   }
 
   prove every run: Run { has_tokens(same, run) == has_tokens(tokens, run) }
-  prove every id: Id { is_occupied(same, id) == is_occupied(tokens, id) }
-  prove not has_empty_item(same) and not has_room(same)
   prove every _, token in tokens.by_id {
     merges.may_proceed(layout, same, token.step, token.within)
       == merges.may_proceed(layout, tokens, token.step, token.within)

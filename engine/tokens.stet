@@ -292,16 +292,7 @@ fn add_runs(edit runs: List<Run>, token: Id, first: Size, end: Size) {
         or (run.token == token and run.item is some(item) and first <= item < end))
   }
 
-  for next in first..end {
-    invariant are_ascending(runs)
-    invariant every run: Run {
-      runs.has(run)
-        == ((old runs).has(run)
-          or (run.token == token and run.item is some(item) and first <= item < next))
-    }
-
-    runs.push(Run { token, item: next })
-  }
+  for next in first..end { runs.push(Run { token, item: next }) }
 }
 
 pub spec fn are_ascending(runs: [Run]) -> Bool {

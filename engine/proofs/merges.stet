@@ -70,7 +70,6 @@ proof fn first_ones_are_next(
   claim is_turn(layout, tokens, turn)
   claim if turn.size == 0 { none_may_proceed(layout, tokens) }
 
-  unfold are_first(layout, tokens, merges, are_inclusive, turn)
   prove every merge in turn {
     merge.matches(tokens)
       and not merge.filled.is_empty()
@@ -131,14 +130,9 @@ proof fn one_more_listed(
     if joins { turn + [merge] } else { turn },
   )
 
-  unfold are_first(layout, tokens, earlier, are_inclusive, turn)
   prove every member in turn { not merge.is_listed_before(member) and member.has_a_run() }
   if joins {
     prove every member in turn { is_earlier_run(member.within, merge.within) }
-    prove are_in_item_order(turn + [merge])
-    prove are_first(layout, tokens, earlier + [merge], are_inclusive, turn + [merge])
-  } else {
-    prove are_first(layout, tokens, earlier + [merge], are_inclusive, turn)
   }
 }
 

@@ -18,7 +18,6 @@ proof fn one_more_move(
   require leads_to(layout, first, before, answers), is_move(layout, before, after, answers)
   claim leads_to(layout, first, after, answers)
 
-  unfold leads_to(layout, first, before, answers)
   prove every story: Story {
     if story.goes(layout, first, before, answers) { leads_to(layout, first, after, answers) }
   } by {
@@ -216,7 +215,6 @@ proof fn waiting_keeps_the_list(
 
   unfold stops_waiting(layout, before, after, leaving)
   if any other, _ in before.by_id { is_finished(layout, before, other) } {
-    unfold is_finished(layout, before, id)
     prove earlier.running.is_empty()
       or has_tokens(before, Run { token: id, item: earlier.running[0] })
     prove is_finished(layout, before, id) or identical(after.lists.get(id), earlier)
@@ -227,6 +225,5 @@ proof fn waiting_keeps_the_list(
     }
   } else {
     prove before.by_id[id].input is none
-    prove identical(after.lists.get(id), earlier)
   }
 }

@@ -15,9 +15,6 @@ pub proof fn one_fewer_left(passed: [Place], place: Place, steps: Int, limit: In
   require passed.count_of(place) < limit, place.indexes.size < steps
   claim left(passed + [place], steps, limit) < left(passed, steps, limit)
 
-  unfold left(passed, steps, limit)
-  unfold left(passed + [place], steps, limit)
-  count_same(passed, other => path_of(other) == path_of(place), other => other == place)
   one_fewer_under(passed, place, [], steps, 1 << 56, limit)
 }
 
@@ -57,8 +54,6 @@ proof fn one_fewer_under(
   claim left_under(passed + [place], path, depth, last, limit)
     <= left_under(passed, path, depth, last, limit)
       - Int(is_under(path_of(place), path, depth, last))
-
-  prove times_at(passed + [place], path) == times_at(passed, path) + Int(path_of(place) == path)
 
   if depth > 0 {
     one_fewer_under(passed, place, path + [last], depth - 1, 1 << 56, limit)
