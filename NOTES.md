@@ -29,7 +29,8 @@ None.
 - Merges are decided only when no token is moving, and one at a time. Parallel ones go before
   inclusive ones. Within each kind, those in the newest run of a subprocess go first, so inner ones
   go before those around them. Within one run, they go in the order that they were added.
-- The items of one token's list share a turn: each lets its own next merge proceed, in list order.
+- The items of one token's list share a turn. When a merge that's directly in one of them goes, so
+  does the next of that kind in each of the others, in list order.
 - A merge only sees tokens in its own run of a subprocess or an item. A subprocess or a for-each
   step counts as one token to the merges around it.
 - Every token that reaches a task or a subprocess starts it again, even if it's already running.

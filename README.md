@@ -223,9 +223,9 @@ refused. With 10,000 items, that's a second or two, or 9 s if one interruption s
   more than the limit are ever running, and after each report, no item is waiting while there's room.
 - Items start in order, each with one token at the inner start, and none starts twice. An item ends
   when its run is empty.
-- A list stops early exactly when its `enough` holds for one of the counts that its ended items go
-  through, and that's decided before another starts. Otherwise, unless the step or one around it is
-  stopped, its token only leaves when every item has ended. It leaves once, with nothing left inside.
+- A list has had enough exactly when its `enough` holds for one of the counts that its ended items
+  go through, and that's decided before another starts. Otherwise, unless the step or one around it
+  is stopped, its token only leaves when every item has ended. It leaves once, with nothing inside.
 
 **Actions**
 - The actions begin each new task once and set each new timer once. They cancel or clear, once,
