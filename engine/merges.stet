@@ -320,7 +320,7 @@ fn Merge.waits_for_none(
 
   last = memo.last_awaited.get((@step, @within)) else Id(0)
   awaited = find_awaited(peers, is_awaited, last) else return true
-  memo.last_awaited[(@step, @within)] = awaited.key
+  if awaited.key != last { memo.last_awaited[(@step, @within)] = awaited.key }
   false
 }
 

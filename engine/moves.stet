@@ -233,7 +233,8 @@ pub fn is_at_rest(layout: Layout, tokens: Tokens) -> Bool {
 
   if not tokens.by_id.all((_, token) => can_rest(layout, tokens, token)) { return false }
   if not tokens.lists.all((id, _) => is_at_for_each(layout, tokens, id)) { return false }
-  if has_idle_item(tokens, occupied_runs(tokens)) or has_item_to_start(tokens) { return false }
+  if not tokens.lists.is_empty() and has_idle_item(tokens, occupied_runs(tokens)) { return false }
+  if has_item_to_start(tokens) { return false }
 
   finished = finished_runs(layout, tokens)
   prove finished.is_empty() or is_finished(layout, tokens, finished[0])
@@ -255,7 +256,8 @@ pub fn can_rest(layout: Layout, tokens: Tokens, token: Token) -> Bool {
     none => step.inside is none
     some(run) => tokens.by_id.get(run.token) is some(outer)
       and step.inside == outer.step
-      and is_going(layout, tokens, run)
+      and layout.steps.get(outer.step) is some(host)
+      and is_going(tokens, run, host.kind)
   }
 
   is_in_run and match token.input {
@@ -264,21 +266,15 @@ pub fn can_rest(layout: Layout, tokens: Tokens, token: Token) -> Bool {
   }
 }
 
-fn is_going(layout: Layout, tokens: Tokens, run: Run) -> Bool {
-  match run.item {
-    none => kind_at(layout, tokens, run.token) == :subprocess
-    some(item) => is_at_for_each(layout, tokens, run.token)
-      and tokens.lists.get(run.token) is some(list)
-      and list.is_running(item)
-  }
+// Whether a run is still going, given the kind of step that its token is at.
+fn is_going(tokens: Tokens, run: Run, kind: Kind) -> Bool {
+  item = run.item else return kind is :subprocess
+  kind is :for_each(_, _) and tokens.lists.get(run.token) is some(list) and list.is_running(item)
 }
 
 fn is_at_for_each(layout: Layout, tokens: Tokens, id: Id) -> Bool {
-  kind_at(layout, tokens, id) is some(:for_each(_, _))
-}
-
-fn kind_at(layout: Layout, tokens: Tokens, id: Id) -> read Kind? {
-  layout.steps.get(try tokens.by_id.get(id)?.step)?.kind
+  tokens.by_id.get(id) is some(token)
+    and layout.steps.get(token.step)?.kind is some(:for_each(_, _))
 }
 
 fn is_run(layout: Layout, token: Token) -> Bool {
