@@ -21,10 +21,14 @@ None.
    limit run at once.
 8. A token leaves a for-each step once at most, and by then each task and timer inside has been
    reported, or canceled or cleared exactly once.
+9. Firing a reminder never cancels a task or clears a timer.
+10. Each reminder that's set either goes off once or is cleared once, never both.
 
 ## Other rules that a user would notice
-- "Could reach" follows arrows, deadlines and interruptions, and ignores conditions. A route never
-  passes through the merge that is being decided.
+- "Could reach" follows arrows, deadlines, interruptions and reminders, and ignores conditions. A
+  route never passes through the merge that is being decided.
+- A reminder that has gone off is no longer a route for its token, unless the token could come back
+  to that step and get a new one. So firing a reminder can let a merge proceed.
 - A merge joins the oldest token on each filled input. Any others wait for its next turn.
 - Merges are decided only when no token is moving, and one at a time. Parallel ones go before
   inclusive ones. Within each kind, those in the newest run of a subprocess go first, so inner ones
@@ -42,8 +46,7 @@ None.
   it cut its work short.
 - All the items that there's room for start together, so a choice with no arrow in any of them
   refuses the report, even if an earlier one would have been enough.
-- An interruption or a deadline always stops the work that it's on. There are no reminders that
-  leave it running.
+- If firing a reminder is refused because its new token can't move on, the reminder is still set.
 - A report's actions stop old work before they start new work, oldest first. They leave out the
   task or timer that was reported, and any work that begins and stops within the report.
 - Timers fire in the order that they're reported, whatever their durations.
