@@ -113,6 +113,12 @@ pub fn Chart.deadline(edit self, name: Str, on: Str, after: Duration) {
   @add_step(name, :deadline(on, after))
 }
 
+// Like `deadline`, but the work at `on` carries on untouched. When the timer fires, one new token
+// leaves by the arrow from `name`. That happens once at most for each token that arrives at `on`.
+pub fn Chart.reminder(edit self, name: Str, on: Str, after: Duration) {
+  @add_step(name, :reminder(on, after))
+}
+
 // Adds an arrow that always applies.
 pub fn Chart.arrow(edit self, from: Str, to: Str) { @add_arrow(from, to, :always, none) }
 

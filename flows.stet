@@ -16,7 +16,7 @@ import ./engine/layout { Layout }
 import ./engine/merges
 import ./engine/moves
 import ./engine/refusal
-import ./engine/tokens { Run, Token, Tokens }
+import ./engine/tokens { Reminder, Run, Token, Tokens }
 
 pub type Action = actions.Action
 pub type ChartError = layout.ChartError
@@ -146,7 +146,16 @@ pub fn Process.fire(edit self, id: TimerId, data: Data) -> List<Action> fails Re
 
   token = @tokens.by_id.get(id.token) else fail :no_such_timer(id)
   step = @flow.layout.find_timer(token.step, id.name) else fail :no_such_timer(id)
-  @divert([id.token], step, data, :timer(id))
+  if @flow.layout.steps[step].kind is not :reminder(_, _) {
+    return @divert([id.token], step, data, :timer(id))
+  }
+
+  reminder = Reminder { token: id.token, step }
+  if @tokens.spent.has(reminder) { fail :no_such_timer(id) }
+
+  var remaining = copy @tokens
+  remaining.spend(reminder)
+  @advance(remaining, [Token { step, within: token.within }], data, :timer(id))
 }
 
 // Reports an interruption, which stops every run of the step that it's on. It's refused if there

@@ -9,6 +9,7 @@ spec fn Process.is_open(self, id: Id) -> Bool { actions.is_open(@flow.layout, @t
 spec fn Process.is_set(self, id: TimerId) -> Bool {
   @tokens.by_id.get(id.token) is some(token)
     and @flow.layout.timer_at(token.step, id.name) is not none
+    and not actions.is_spent(@flow.layout, @tokens, id)
 }
 
 // Whether `changes` tell the caller exactly how the open tasks and timers differ from those of

@@ -7,7 +7,7 @@ part proofs/actions
 
 import ./items { Item }
 import ./layout { Layout }
-import ./tokens { Id, Token, TimerId, Tokens }
+import ./tokens { Id, Reminder, Token, TimerId, Tokens }
 
 // `within` is the token at the subprocess or for-each step that the task is directly in, if any.
 // `items` are all those that it's inside, outermost first.
@@ -43,10 +43,16 @@ pub spec fn has_task(layout: Layout, tokens: Tokens, task: Task) -> Bool {
     and task.items == tokens.items_outside(token.within)
 }
 
-// Whether a token is at a step that sets this timer, for this long.
+// Whether a timer is a reminder that has already gone off.
+pub spec fn is_spent(layout: Layout, tokens: Tokens, id: TimerId) -> Bool {
+  layout.step_named(id.name) is some(step) and tokens.spent.has(Reminder { token: id.token, step })
+}
+
+// Whether a token is at a step that sets this timer, for this long, and it hasn't gone off.
 pub spec fn has_timer(layout: Layout, tokens: Tokens, timer: Timer) -> Bool {
   tokens.by_id.get(timer.id.token) is some(token)
     and layout.timer_at(token.step, timer.id.name) == timer.after
+    and not is_spent(layout, tokens, timer.id)
     and timer.items == tokens.items_outside(token.within)
 }
 
@@ -118,11 +124,13 @@ pub fn timers_of(layout: Layout, tokens: Tokens, id: Id, token: Token) -> List<T
     result.count_of(timer) == Int(
       timer.id.token == id
         and layout.timer_at(token.step, timer.id.name) == timer.after
+        and not is_spent(layout, tokens, timer.id)
         and timer.items == tokens.items_outside(token.within)
     )
   }
 
-  layout.steps[token.step].timers.map(timer => {
+  layout.steps[token.step].timers.filter_map(timer => {
+    if tokens.spent.has(Reminder { token: id, step: timer.step }) { return none }
     Timer {
       id: TimerId { token: id, name: layout.steps[timer.step].name },
       after: timer.after,

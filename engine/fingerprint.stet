@@ -30,6 +30,7 @@ fn kind_code(kind: Kind) -> Text {
     :timer(_) => "timer"
     :interruption(on) => "interruption {counted(on)}"
     :deadline(on, _) => "deadline {counted(on)}"
+    :reminder(on, _) => "reminder {counted(on)}"
   }
 }
 

@@ -20,6 +20,7 @@ pub type Kind =
   | timer(Duration)
   | interruption(on: Text)
   | deadline(on: Text, after: Duration)
+  | reminder(on: Text, after: Duration)
 
 pub type Guard = always | conditional | otherwise
 
@@ -38,7 +39,7 @@ pub data Step {
   timers: List<StepTimer> = [],        // These run while a token rests here.
 }
 
-// When this timer fires, the token leaves by the arrow from `step`.
+// When this timer fires, a token leaves by the arrow from `step`.
 pub data StepTimer { step: StepIndex, after: Duration }
 
 pub data Arrow { from: StepIndex, to: StepIndex, guard: Guard }
@@ -136,7 +137,9 @@ pub fn Layout.new(draft: Draft) -> Layout fails ChartError {
 
 fn Kind.is_gateway(self) -> Bool { self is :exclusive | :parallel | :inclusive }
 
-fn Kind.takes_arrows(self) -> Bool { self is not (:start | :interruption(_) | :deadline(_, _)) }
+fn Kind.takes_arrows(self) -> Bool {
+  self is not (:start | :interruption(_) | :deadline(_, _) | :reminder(_, _))
+}
 
 // Whether a token waits here for the caller, and so can be interrupted.
 pub fn Kind.is_activity(self) -> Bool { self is :task | :timer(_) | :subprocess | :for_each(_, _) }
@@ -287,7 +290,7 @@ fn Wiring.attach(edit self, index: StepIndex, kind: Kind) fails ChartError {
 
   match kind {
     :timer(after) => @steps[index].timers.push(StepTimer { step: index, after })
-    :deadline(on, after) => {
+    :deadline(on, after) | :reminder(on, after) => {
       host = @link_to_host(index, on)
       @steps[host].timers.push(StepTimer { step: index, after })
     }

@@ -229,7 +229,7 @@ spec fn arrives(
     :for_each(_, _) =>
       after.resting.adds_to(before.resting, token, list) and after.leaving == before.leaving
     :end => identical(after.resting, before.resting) and after.leaving == before.leaving
-    :start | :interruption(_) | :deadline(_, _) => false
+    :start | :interruption(_) | :deadline(_, _) | :reminder(_, _) => false
   }
 }
 

@@ -44,7 +44,7 @@ spec fn are_same_steps(steps: [Step], others: [Step]) -> Bool {
 }
 
 // Whether a token at `step` could go straight to `next`: by an arrow, or because `next` is an
-// interruption or a deadline on it.
+// interruption, a deadline or a reminder on it.
 pub spec fn Layout.leads_to(self, step: Int, next: Int) -> Bool {
   0 <= step < @steps.size
     and 0 <= next < @steps.size
@@ -56,7 +56,7 @@ spec fn has_arrow(arrows: [Arrow], from: Int, to: Int) -> Bool {
 }
 
 spec fn is_on(kind: Kind, host: Str) -> Bool {
-  kind is :interruption(on) | :deadline(on, _) and on == host
+  kind is :interruption(on) | :deadline(on, _) | :reminder(on, _) and on == host
 }
 
 // Whether `arrow` is one of the chart's arrows, and leads to `step`.
@@ -94,12 +94,16 @@ pub spec fn Layout.timer_at(self, host: Int, name: Str) -> Duration? {
   duration_of(@steps, try @step_named(name), host)
 }
 
-// A timer step sets its own timer, and a deadline's is set by the step that it's on.
+pub spec fn Layout.is_reminder(self, name: Str) -> Bool {
+  @step_named(name) is some(index) and @steps.get(index)?.kind is some(:reminder(_, _))
+}
+
+// A timer step sets its own timer. A deadline's or a reminder's is set by the step that it's on.
 spec fn duration_of(steps: [Step], timer: Int, host: Int) -> Duration? {
   if not (0 <= timer < steps.size and 0 <= host < steps.size) { return none }
   match steps[timer].kind {
     :timer(after) if timer == host => after
-    :deadline(on, after) if on == steps[host].name => after
+    :deadline(on, after) | :reminder(on, after) if on == steps[host].name => after
     else => none
   }
 }
@@ -132,7 +136,7 @@ pub spec fn is_ascending(indexes: [Size]) -> Bool {
 }
 
 // Whether each step lists just the steps that lead to it. Only the first `attached` steps count as
-// interruptions or deadlines, since those are linked one at a time.
+// interruptions, deadlines or reminders, since those are linked one at a time.
 spec fn list_their_predecessors(steps: [Step], arrows: [Arrow], attached: Int) -> Bool {
   every next, step in steps {
     every from: StepIndex {
@@ -158,7 +162,7 @@ spec fn list_their_timers(steps: [Step], attached: Int) -> Bool {
   }
 }
 
-// Whether no arrow, interruption or deadline crosses the edge of a subprocess.
+// Whether no arrow, interruption, deadline or reminder crosses the edge of a subprocess.
 spec fn stay_inside(steps: [Step]) -> Bool {
   every step in steps {
     every from in step.predecessors { from < steps.size and steps[from].inside == step.inside }
@@ -183,7 +187,8 @@ spec fn has_its_arrows(step: Step) -> Bool {
     :end => step.outputs.size == 0
     :exclusive | :parallel | :inclusive => step.outputs.size >= 1
     :task | :timer(_) | :subprocess | :for_each(_, _) => step.outputs.size == 1
-    :start | :interruption(_) | :deadline(_, _) => step.outputs.size == 1 and step.inputs.size == 0
+    :start | :interruption(_) | :deadline(_, _) | :reminder(_, _) =>
+      step.outputs.size == 1 and step.inputs.size == 0
   }
 }
 
@@ -198,9 +203,9 @@ spec fn has_its_guards(step: Step, arrows: [Arrow]) -> Bool {
     or every output in step.outputs { arrows.get(output)?.guard == :always }
 }
 
-// An interruption or a deadline has to be on a step where work is done.
+// An interruption, a deadline or a reminder has to be on a step where work is done.
 spec fn has_its_host(kind: Kind, steps: [Step], indexes: Map<Text, StepIndex>) -> Bool {
-  if kind is :interruption(on) | :deadline(on, _) {
+  if kind is :interruption(on) | :deadline(on, _) | :reminder(on, _) {
     indexes.get(on) is some(host)
       and host < steps.size
       and steps[host].kind is :task | :timer(_) | :subprocess | :for_each(_, _)
@@ -215,5 +220,5 @@ pub proof fn Layout.arrow_stays_inside(self, arrow: ArrowIndex) {
   from = @arrows[arrow].from
   to = @arrows[arrow].to
   claim from < @steps.size and to < @steps.size and @steps[from].inside == @steps[to].inside
-  claim @steps[to].kind is not (:start | :interruption(_) | :deadline(_, _))
+  claim @steps[to].kind is not (:start | :interruption(_) | :deadline(_, _) | :reminder(_, _))
 }

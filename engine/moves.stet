@@ -375,7 +375,7 @@ fn arrive(
   match layout.steps[token.step].kind {
     _ if layout.joins_at(token.step) =>
       put_to_rest(layout, edit tokens, Token { ..token, input: arrow })
-    :start | :interruption(_) | :deadline(_, _) =>
+    :start | :interruption(_) | :deadline(_, _) | :reminder(_, _) =>
       panic("a checked chart has no arrow into such a step")
     :exclusive | :parallel | :inclusive => traffic.leaving.push_back(token)
     :task | :timer(_) => put_to_rest(layout, edit tokens, token)

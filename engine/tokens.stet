@@ -27,11 +27,16 @@ pub data Token {
 // The token that this one is directly inside.
 pub fn Token.host(self) -> Id? { @within?.token }
 
+// The reminder at `step`, which was set for this token.
+pub data Reminder { token: Id, step: StepIndex }
+
 // The tokens are kept in the order that they arrived. Each one at a for-each step has a list, until
-// it has had enough and is about to leave.
+// it has had enough and is about to leave. `spent` has their reminders that have gone off. Those
+// aren't in each Token, which would then be slower to copy.
 pub type Tokens {
   pub readonly by_id: Map<Id, Token>,
   pub readonly lists: Map<Id, ItemList>,
+  pub readonly spent: Set<Reminder>,
   pub readonly next_id: Int,
 }
   claim @next_id >= 1
@@ -41,6 +46,7 @@ pub type Tokens {
 
   claim is_oldest_first(@by_id.entry_list())
   claim every id, _ in @lists { @by_id.has(id) }
+  claim every reminder in @spent { @by_id.has(reminder.token) }
 
 pub type Entry = MapEntry<Id, Token>
 pub type Runs = Map<Run?, List<Entry>>
@@ -198,7 +204,9 @@ pub spec fn Tokens.adds_to(self, earlier: Tokens, token: Token, list: ItemList?)
   }
 }
 
-pub fn Tokens.new() -> Tokens { Tokens { by_id: Map(), lists: Map(), next_id: 1 } }
+pub fn Tokens.new() -> Tokens {
+  Tokens { by_id: Map(), lists: Map(), spent: Set(), next_id: 1 }
+}
 
 // Rebuilds saved tokens, or returns none if calls of `add` couldn't have made them.
 pub fn Tokens.restore(entries: [(Id, Token)], next_id: Int) -> Tokens? {
@@ -223,7 +231,7 @@ pub fn Tokens.restore(entries: [(Id, Token)], next_id: Int) -> Tokens? {
     previous = Int(id)
   }
 
-  Tokens { by_id, lists: Map(), next_id }
+  Tokens { by_id, lists: Map(), spent: Set(), next_id }
 }
 
 pub fn Tokens.add(edit self, token: Token, take list: ItemList?) -> Id {
@@ -245,6 +253,13 @@ pub fn Tokens.give_list(edit self, id: Id, take list: ItemList) {
   }
 
   @lists[id] = list
+}
+
+// Records that a reminder has gone off.
+pub fn Tokens.spend(edit self, reminder: Reminder) {
+  proved require @by_id.has(reminder.token)
+
+  @spent.add(reminder)
 }
 
 // Starts every item that may start now, and returns their runs.
@@ -353,6 +368,7 @@ pub fn Tokens.remove(edit self, ids: Set<Id>) {
 
   @by_id.retain((id, _) => not ids.has(id))
   if not @lists.is_empty() { @lists.retain((id, _) => not ids.has(id)) }
+  if not @spent.is_empty() { @spent.retain(reminder => not ids.has(reminder.token)) }
 }
 
 // The tokens that are left once `roots` and everything inside them are gone.
@@ -385,6 +401,7 @@ pub fn Tokens.without_subtrees(self, roots: Set<Id>) -> Tokens {
   Tokens {
     by_id: @by_id.filter((id, _) => not gone.has(id)),
     lists: @lists.filter((id, _) => not gone.has(id)),
+    spent: @spent.filter(reminder => not gone.has(reminder.token)),
     next_id: @next_id,
   }
 }

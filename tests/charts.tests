@@ -1,7 +1,7 @@
 // The mistakes that `build` finds in a chart.
 
-import flows { Chart }
-import ./helpers { says, with_tasks }
+import flows { Chart, ChartError }
+import ./helpers { just, says, with_tasks }
 
 fn one_task() -> Chart<Text> {
   var chart = Chart<Text>.new()
@@ -156,4 +156,42 @@ test "an interruption is on a step that does work, and no arrow enters it" {
   entered.interruption("stop", "pack")
   entered.path(["stop", "stop"])
   expect entered.build() fails :takes_no_arrows("stop")
+}
+
+type Mistake = on_a_choice | on_nothing | in_another_chart | no_way_out | two_ways_out | entered
+
+test "a reminder is refused for the same mistakes as a deadline" {
+  cases: List<(Mistake, ChartError)> = [
+    (:on_a_choice, :not_interruptible("which")),
+    (:on_nothing, :unknown_step("reveiw")),
+    (:in_another_chart, :leaves_subprocess("review", "nudge")),
+    (:no_way_out, :dead_end("nudge")),
+    (:two_ways_out, :several_outputs("nudge")),
+    (:entered, :takes_no_arrows("nudge")),
+  ]
+  (mistake, expected) = each(cases)
+
+  var chart = with_tasks("")
+  chart.exclusive("which")
+  chart.subprocess("work", just("review"))
+  chart.path(["in", "which"])
+  chart.otherwise("which", "work")
+  chart.arrow("work", "out")
+  on = match mistake {
+    :on_a_choice => "which"
+    :on_nothing => "reveiw"
+    :in_another_chart => "review"
+    else => "work"
+  }
+
+  if each(true, false) {
+    chart.reminder("nudge", on, 48h)
+  } else {
+    chart.deadline("nudge", on, 48h)
+  }
+
+  if mistake is not :no_way_out { chart.arrow("nudge", "out") }
+  if mistake is :two_ways_out { chart.arrow("nudge", "work") }
+  if mistake is :entered { chart.arrow_if("which", "nudge", says(_, "nudge")) }
+  expect chart.build() fails expected
 }

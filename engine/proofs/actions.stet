@@ -18,6 +18,7 @@ spec fn is_about(action: Action, layout: Layout, tokens: Tokens, id: Id, token: 
       and task.items == tokens.items_outside(token.within)
     :set_timer(timer) | :clear_timer(timer) => layout.timer_at(token.step, timer.id.name)
         == timer.after
+      and not is_spent(layout, tokens, timer.id)
       and timer.items == tokens.items_outside(token.within)
   }
 }
