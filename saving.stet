@@ -4,13 +4,19 @@ part of flows
 
 // The whole state of a process, which can be written as JSON or bytes, alone or in a caller's own
 // record. It doesn't include the flow, or the caller's data.
-pub type Snapshot { chart: Text, tokens: List<SavedToken>, next_id: Int, is_canceled: Bool }
+pub type Snapshot {
+  chart: Text,
+  tokens: List<SavedToken>,
+  next_id: Int,
+  is_canceled: Bool,
+  spent: List<SavedReminder>?,  // The reminders that have gone off, if there are any.
+}
 
 pub Snapshot is Json, Bytes { is_saved = true }
 pub Snapshot is Equal
 
-// These are apart from Token and ItemList, so that a change to the engine doesn't change what's
-// saved.
+// These are apart from Token, ItemList and Reminder, so that a change to the engine doesn't change
+// what's saved.
 data SavedToken {
   id: Int,
   step: Size,
@@ -21,6 +27,7 @@ data SavedToken {
 }
 
 data SavedList { items: List<Text>, limit: Size?, started: Size, running: List<Size> }
+data SavedReminder { token: Int, step: Size }
 
 pub type ResumeError = different_chart | damaged
 
@@ -50,11 +57,14 @@ pub fn Process.snapshot(self) -> Snapshot {
     }),
   })
 
+  spent =
+    @tokens.spent.map(reminder => SavedReminder { token: Int(reminder.token), step: reminder.step })
   Snapshot {
     chart: @flow.fingerprint,
     tokens: saved,
     next_id: @tokens.next_id,
     is_canceled: @is_canceled,
+    spent: if spent.is_empty() { none } else { spent },
   }
 }
 
@@ -101,6 +111,7 @@ pub fn Flow.resume(self, snapshot: Snapshot) -> Process<Data> fails ResumeError 
   var restored = Tokens.restore(entries, snapshot.next_id) else fail :damaged
 
   restore_lists(edit restored, snapshot.tokens)
+  if snapshot.spent is some(spent) { restore_spent(@layout, edit restored, spent) }
   prove every saved: Process<Data> {
     if snapshot.records(saved) { restored.is_same_as(saved.tokens) }
   }
@@ -139,6 +150,14 @@ fn restore_lists(edit restored: Tokens, saved: [SavedToken]) fails ResumeError {
     SavedList { items: texts, limit, started, running } = token.list else continue
     list = ItemList.restore(texts, limit, started, running) else fail :damaged
     restored.give_list(Id(token.id), list)
+  }
+}
+
+fn restore_spent(layout: Layout, edit restored: Tokens, saved: [SavedReminder]) fails ResumeError {
+  for reminder in saved {
+    token = restored.by_id.get(Id(reminder.token)) else fail :damaged
+    if not layout.is_reminder_on(reminder.step, token.step) { fail :damaged }
+    restored.spend(Reminder { token: Id(reminder.token), step: reminder.step })
   }
 }
 

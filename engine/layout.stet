@@ -222,6 +222,10 @@ pub fn Layout.find_timer(self, step: StepIndex, name: Str) -> StepIndex? {
   @steps[step].timers.first_where(timer => @steps[timer.step].name == name)?.step
 }
 
+pub fn Layout.is_reminder_on(self, step: StepIndex, host: StepIndex) -> Bool {
+  @steps.get(step)?.kind is some(:reminder(on, _)) and @indexes.get(on) == host
+}
+
 fn Wiring.new(drafted: [DraftStep]) -> Wiring fails ChartError {
   claim if succeeds {
     have_steps(result.steps, drafted)

@@ -17,6 +17,8 @@ type Change =
   | interruption_moved
   | deadline_moved
   | deadline_to_interruption
+  | deadline_to_reminder
+  | deadline_to_reminder_elsewhere
   | arrow_source
   | arrow_target
   | order_of_arrows
@@ -57,6 +59,8 @@ fn claims_desk(change: Change = :nothing) -> Chart<Text> {
   match change {
     :deadline_moved => chart.deadline("late", "pay", 48h)
     :deadline_to_interruption => chart.interruption("late", "assess")
+    :deadline_to_reminder => chart.reminder("late", "assess", 48h)
+    :deadline_to_reminder_elsewhere => chart.reminder("late", "pay", 48h)
     else => chart.deadline("late", "assess", 48h)
   }
 

@@ -158,3 +158,43 @@ test "a snapshot with a damaged list is refused" {
   snapshot = json.decode<Snapshot>(saved_list.replace(good, bad))
   expect shipping(limit: 2).build().resume(snapshot) fails :damaged
 }
+
+fn reminded_order() -> Chart<Text> {
+  var chart = order()
+  chart.reminder("nudge", "prepare", 5s)
+  chart.reminder("warn", "prepare", 10s)
+  for name in ["nudge", "warn"] { chart.arrow(name, "out") }
+  chart
+}
+
+// An order whose "nudge" has gone off. Later versions have to read this too.
+const saved_reminder = `{"chart":"ae8f2032a2e01fbc","tokens":[{"id":1,"step":3},`
+  + `{"id":2,"step":8,"within":1},{"id":3,"step":9,"within":1}],`
+  + `"next_id":4,"is_canceled":false,"spent":[{"token":1,"step":11}]}`
+
+test "a snapshot keeps which reminders have gone off" {
+  flow = reminded_order().build()
+  var (process, _) = flow.start("")
+  nudge = process.timers()[1].id
+  _ = process.fire(nudge, "")
+  expect json.encode(process.snapshot()) == saved_reminder
+  expect bytes.try_decode<Snapshot>(bytes.encode(process.snapshot())) == process.snapshot()
+
+  var resumed = flow.resume(json.decode<Snapshot>(saved_reminder))
+  expect resumed.timers().map(timer => timer.id.name) == ["late", "warn"]
+  expect resumed.fire(nudge, "") fails :no_such_timer(_)
+  expect fire(edit resumed, "late") == "clear warn, cancel pick, cancel label"
+  expect not json.encode(resumed.snapshot()).contains("spent")
+}
+
+test "a snapshot is refused if what has gone off isn't a reminder on that token's step" {
+  bad = each(
+    `"token":9,"step":11`,  // There's no such token.
+    `"token":2,"step":11`,  // This token is at "pick".
+    `"token":1,"step":10`,  // This is the deadline.
+    `"token":1,"step":99`,
+  )
+
+  snapshot = json.decode<Snapshot>(saved_reminder.replace(`"token":1,"step":11`, bad))
+  expect reminded_order().build().resume(snapshot) fails :damaged
+}
