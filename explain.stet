@@ -75,7 +75,7 @@ pub fn Process.waiting(self) -> List<WaitingMerge> {
 fn Process.explain(self, merge: merges.Merge, peers: [tokens.Entry]) -> WaitingMerge {
   step = @flow.layout.steps[merge.step]
   filled = step.inputs.filter(input => merge.filled.has(input))
-  needs = merge.needs(@flow.layout, peers).map(((input, ids)) => {
+  needs = merge.needs(@flow.layout, @tokens, peers).map(((input, ids)) => {
     Need { input: @flow.layout.source_name(input), tokens: ids.map(id => @position_of(id)) }
   })
 

@@ -37,6 +37,7 @@ pub data Step {
   outputs: List<ArrowIndex> = [],
   predecessors: List<StepIndex> = [],  // The steps that a token could come here from.
   timers: List<StepTimer> = [],        // These run while a token rests here.
+  attached: List<StepIndex> = [],      // The interruptions, deadlines and reminders on this step.
 }
 
 // When this timer fires, a token leaves by the arrow from `step`.
@@ -54,6 +55,7 @@ pub type Layout {
   claim list_their_arrows(@steps, @arrows)
   claim list_their_predecessors(@steps, @arrows, @steps.size)
   claim list_their_timers(@steps, @steps.size)
+  claim list_what_is_on_them(@steps, @steps.size)
   claim stay_inside(@steps)
   claim every step in @steps { has_its_host(step.kind, @steps, @indexes) }
   claim have_starts(@steps, @starts)
@@ -252,6 +254,7 @@ fn Wiring.index_of(self, name: Str) -> StepIndex fails ChartError {
 fn Wiring.add_arrow(edit self, arrow: DraftArrow) fails ChartError {
   proved require are_indexed(@steps, @indexes), list_their_arrows(@steps, @arrows)
   proved require list_their_predecessors(@steps, @arrows, 0), list_their_timers(@steps, 0)
+  proved require list_what_is_on_them(@steps, 0)
   claim if succeeds {
     are_same_steps(@steps, old @steps) and identical(@indexes, old @indexes)
   }
@@ -266,6 +269,7 @@ fn Wiring.add_arrow(edit self, arrow: DraftArrow) fails ChartError {
   claim if succeeds { list_their_arrows(@steps, @arrows) }
   claim if succeeds { list_their_predecessors(@steps, @arrows, 0) }
   claim if succeeds { list_their_timers(@steps, 0) }
+  claim if succeeds { list_what_is_on_them(@steps, 0) }
 
   from = @index_of(arrow.from)
   to = @index_of(arrow.to)
@@ -280,6 +284,7 @@ fn Wiring.attach(edit self, index: StepIndex, kind: Kind) fails ChartError {
   proved require index < @steps.size and @steps[index].kind == kind
   proved require are_indexed(@steps, @indexes), list_their_arrows(@steps, @arrows)
   proved require list_their_predecessors(@steps, @arrows, index), list_their_timers(@steps, index)
+  proved require list_what_is_on_them(@steps, index)
   claim if succeeds {
     are_same_steps(@steps, old @steps)
       and identical(@indexes, old @indexes)
@@ -290,6 +295,7 @@ fn Wiring.attach(edit self, index: StepIndex, kind: Kind) fails ChartError {
   claim if succeeds { list_their_arrows(@steps, @arrows) }
   claim if succeeds { list_their_predecessors(@steps, @arrows, index + 1) }
   claim if succeeds { list_their_timers(@steps, index + 1) }
+  claim if succeeds { list_what_is_on_them(@steps, index + 1) }
   claim if succeeds { has_its_host(kind, @steps, @indexes) }
 
   match kind {
@@ -314,6 +320,7 @@ fn Wiring.link_to_host(edit self, index: StepIndex, on: Str) -> StepIndex fails 
   host = @index_of(on)
   if not @steps[host].kind.is_activity() { fail :not_interruptible(on) }
   @link(host, index)
+  @steps[host].attached.push(index)
   host
 }
 

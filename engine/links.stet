@@ -162,6 +162,16 @@ spec fn list_their_timers(steps: [Step], attached: Int) -> Bool {
   }
 }
 
+// Whether each step lists just those of the first `attached` steps that are on it.
+spec fn list_what_is_on_them(steps: [Step], attached: Int) -> Bool {
+  every step in steps {
+    every next: StepIndex {
+      step.attached.has(next)
+        == (next < attached and next < steps.size and is_on(steps[next].kind, step.name))
+    }
+  }
+}
+
 // Whether no arrow, interruption, deadline or reminder crosses the edge of a subprocess.
 spec fn stay_inside(steps: [Step]) -> Bool {
   every step in steps {

@@ -3,7 +3,7 @@
 part proofs/merges
 
 import ./layout { ArrowIndex, Layout, StepIndex }
-import ./routes
+import ./routes { Routes }
 import ./tokens { Entry, Id, Run, Runs, Token, Tokens, is_earlier_run }
 
 // A merge that has a token on at least one input. `filled` has the oldest token on each such input,
@@ -14,20 +14,23 @@ pub data Merge { step: StepIndex, within: Run?, filled: Map<ArrowIndex, Id> }
 // A merge's inputs, by whether they have a token.
 data Inputs { merge: StepIndex, empty: List<ArrowIndex>, filled: List<ArrowIndex> }
 
+// The routes to a merge's empty inputs, and those to its filled ones.
+data Approaches { empty: Routes, filled: Routes }
+
 // What one report has found out about inclusive merges. Each one that waits is asked again whenever
 // another proceeds, so without this, freeing a chain of them would take time in the cube of their
 // number.
 pub type Memo {
-  awaited_steps: Map<Inputs, List<Bool>>,
+  approaches: Map<Inputs, Approaches>,
   last_awaited: Map<(StepIndex, Run?), Id>,  // This only says where to look first.
 }
 
-pub fn Memo.new() -> Memo { Memo { awaited_steps: Map(), last_awaited: Map() } }
+pub fn Memo.new() -> Memo { Memo { approaches: Map(), last_awaited: Map() } }
 
 pub spec fn Memo.is_true_of(self, layout: Layout) -> Bool {
   opaque
 
-  every inputs, is_awaited in @awaited_steps { inputs.has_awaited_steps(layout, is_awaited) }
+  every inputs, approaches in @approaches { inputs.has_approaches(layout, approaches) }
 }
 
 // Whether a token is on one of the inputs of the merge at `step`, in the run `within`.
@@ -45,16 +48,18 @@ pub spec fn waits_for(
   tokens: Tokens,
   step: StepIndex,
   within: Run?,
-  token: Token,
+  id: Id,
 ) -> Bool {
-  token.within == within
+  tokens.by_id.get(id) is some(token)
+    and token.within == within
     and step < layout.steps.size
     and (any input in layout.steps[step].inputs {
       not is_filled(tokens, step, within, input)
-        and routes.could_reach(layout, token.step, step, input)
+        and routes.token_could_reach(layout, tokens, id, step, input)
     })
     and not any input in layout.steps[step].inputs {
-      is_filled(tokens, step, within, input) and routes.could_reach(layout, token.step, step, input)
+      is_filled(tokens, step, within, input)
+        and routes.token_could_reach(layout, tokens, id, step, input)
     }
 }
 
@@ -64,7 +69,7 @@ pub spec fn may_proceed(layout: Layout, tokens: Tokens, step: StepIndex, within:
 
   if step >= layout.steps.size { return false }
   if layout.steps[step].kind is :inclusive {
-    not any _, token in tokens.by_id { waits_for(layout, tokens, step, within, token) }
+    not any id, _ in tokens.by_id { waits_for(layout, tokens, step, within, id) }
   } else {
     every input in layout.steps[step].inputs { is_filled(tokens, step, within, input) }
   }
@@ -304,40 +309,33 @@ fn Merge.waits_for_none(
 
   proof unfold may_proceed(layout, tokens, @step, @within)
   inputs = @inputs(layout)
-  if not memo.awaited_steps.has(inputs) {
-    memo.awaited_steps[inputs] = inputs.awaited_steps(layout)
-  }
+  if not memo.approaches.has(inputs) { memo.approaches[inputs] = inputs.approaches(layout) }
 
-  is_awaited = memo.awaited_steps[inputs]
+  approaches = memo.approaches[inputs]
   prove every input in layout.steps[@step].inputs {
     @filled.has(input) == is_filled(tokens, @step, @within, input)
   }
 
-  prove every _, token in tokens.by_id {
-    waits_for(layout, tokens, @step, @within, token)
-      == (token.within == @within and is_awaited[token.step])
-  }
-
   last = memo.last_awaited.get((@step, @within)) else Id(0)
-  awaited = find_awaited(peers, is_awaited, last) else return true
+  awaited = find_awaited(layout, tokens, peers, approaches, last) else return true
   if awaited.key != last { memo.last_awaited[(@step, @within)] = awaited.key }
   false
 }
 
-// Finds a token at one of the flagged steps. Those older than `last` have already been passed over,
-// so they're tried only if no other is.
-fn find_awaited(peers: [Entry], is_awaited: [Bool], last: Id) -> Entry? {
-  proved require every peer in peers { peer.value.step < is_awaited.size }
+// Finds a token that an inclusive merge waits for. Those older than `last` have already been passed
+// over, so they're tried only if no other is.
+fn find_awaited(
+  layout: Layout,
+  tokens: Tokens,
+  peers: [Entry],
+  approaches: Approaches,
+  last: Id,
+) -> Entry? {
   claim never panics
-  claim if result is some(found) {
-    peers.has(found) and is_awaited[found.value.step]
-  } else {
-    every peer in peers { not is_awaited[peer.value.step] }
-  }
 
   from = peers.partition_point(peer => Int(peer.key) < Int(last))
-  peers[from..].first_where(peer => is_awaited[peer.value.step])
-    else peers[..from].first_where(peer => is_awaited[peer.value.step])
+  peers[from..].first_where(peer => approaches.is_awaited(layout, tokens, peer))
+    else peers[..from].first_where(peer => approaches.is_awaited(layout, tokens, peer))
 }
 
 fn Merge.inputs(self, layout: Layout) -> Inputs {
@@ -349,40 +347,45 @@ fn Merge.inputs(self, layout: Layout) -> Inputs {
   }
 }
 
-// Returns a flag for each step, which is set if an inclusive merge waits for a token there. It
-// doesn't for one that could reach a filled input, since that belongs to the merge's next turn.
-fn Inputs.awaited_steps(self, layout: Layout) -> List<Bool> {
+fn Inputs.approaches(self, layout: Layout) -> Approaches {
   proved require every input in @empty + @filled { input < layout.arrows.size }
   claim never panics
-  claim @has_awaited_steps(layout, result)
+  claim @has_approaches(layout, result)
 
-  reaches_empty = routes.leading_to(layout, @merge, @empty)
-  reaches_filled = routes.leading_to(layout, @merge, @filled)
-  List.filled_by(layout.steps.size, step => reaches_empty[step] and not reaches_filled[step])
+  Approaches { empty: Routes(layout, @merge, @empty), filled: Routes(layout, @merge, @filled) }
 }
 
-spec fn Inputs.has_awaited_steps(self, layout: Layout, is_awaited: [Bool]) -> Bool {
-  is_awaited.size == layout.steps.size and every step in 0..is_awaited.size {
-    is_awaited[step]
-      == (routes.could_reach_any(layout, step, @merge, @empty)
-        and not routes.could_reach_any(layout, step, @merge, @filled))
-  }
+spec fn Inputs.has_approaches(self, layout: Layout, approaches: Approaches) -> Bool {
+  approaches.empty.are_to(layout, @merge, @empty)
+    and approaches.filled.are_to(layout, @merge, @filled)
+}
+
+// Whether an inclusive merge waits for a token in its run. It doesn't for one that could reach a
+// filled input, since that belongs to the merge's next turn.
+fn Approaches.is_awaited(self, layout: Layout, tokens: Tokens, peer: Entry) -> Bool {
+  @empty.are_open_to(layout, tokens, peer) and not @filled.are_open_to(layout, tokens, peer)
 }
 
 // Each empty input that holds the merge up, with those of the tokens in its run that could fill it.
-pub fn Merge.needs(self, layout: Layout, peers: [Entry]) -> List<(ArrowIndex, List<Id>)> {
+pub fn Merge.needs(
+  self,
+  layout: Layout,
+  tokens: Tokens,
+  peers: [Entry],
+) -> List<(ArrowIndex, List<Id>)> {
   is_inclusive = @is_inclusive(layout)
   var candidates = copy peers
   if is_inclusive {
-    is_awaited = @inputs(layout).awaited_steps(layout)
-    candidates.retain(peer => is_awaited[peer.value.step])
+    approaches = @inputs(layout).approaches(layout)
+    candidates.retain(peer => approaches.is_awaited(layout, tokens, peer))
   }
 
   var needs = List<(ArrowIndex, List<Id>)>()
   for input in layout.steps[@step].inputs {
     if @filled.has(input) { continue }
-    reaches_input = routes.leading_to(layout, @step, [input])
-    could_fill = candidates.filter(peer => reaches_input[peer.value.step]).map(peer => peer.key)
+    to_input = Routes(layout, @step, [input])
+    could_fill =
+      candidates.filter(peer => to_input.are_open_to(layout, tokens, peer)).map(peer => peer.key)
     if not is_inclusive or not could_fill.is_empty() { needs.push((input, could_fill)) }
   }
 

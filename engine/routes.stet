@@ -3,9 +3,11 @@
 
 part proofs/routes
 
-import ./layout { ArrowIndex, Layout, StepIndex }
+import ./layout { ArrowIndex, Layout, StepIndex, is_ascending }
+import ./tokens { Entry, Id, Reminder, Tokens }
 
-// Whether a token at `step` could get to the arrow `input` without passing through `merge`.
+// Whether a token that arrives at `step` could get to the arrow `input` without passing through
+// `merge`.
 pub spec fn could_reach(layout: Layout, step: Int, merge: Int, input: Int) -> Bool {
   any hops: Hops { reaches_within(layout, step, merge, input, hops.count) }
 }
@@ -26,9 +28,60 @@ pub spec fn could_reach_any(layout: Layout, step: Int, merge: Int, inputs: [Arro
   any input in inputs { could_reach(layout, step, merge, input) }
 }
 
+// The same for a token that's resting. It can't set off by a reminder that has already gone off,
+// though it gets a new one if it comes back.
+pub spec fn token_could_reach(
+  layout: Layout,
+  tokens: Tokens,
+  id: Id,
+  merge: Int,
+  input: Int,
+) -> Bool {
+  step = tokens.by_id.get(id)?.step else return false
+  step != merge
+    and (layout.leaves(input, step) or any next: StepIndex {
+      layout.leads_to(step, next)
+        and not tokens.spent.has(Reminder { token: id, step: next })
+        and could_reach(layout, next, merge, input)
+    })
+}
+
+// The routes to some of a merge's inputs, which are in the chart's order.
+pub data Routes { merge: StepIndex, inputs: List<ArrowIndex>, is_on_one: List<Bool> }
+
+pub spec fn Routes.are_to(self, layout: Layout, merge: StepIndex, inputs: [ArrowIndex]) -> Bool {
+  @merge == merge
+    and @inputs == inputs
+    and is_ascending(inputs)
+    and @is_on_one.size == layout.steps.size
+    and every step in 0..@is_on_one.size {
+      @is_on_one[step] == could_reach_any(layout, step, merge, inputs)
+    }
+}
+
+pub fn Routes.new(layout: Layout, merge: StepIndex, take inputs: List<ArrowIndex>) -> Routes {
+  Routes { merge, is_on_one: leading_to(layout, merge, inputs), inputs }
+}
+
+// Whether a resting token could reach one of the inputs.
+pub fn Routes.are_open_to(self, layout: Layout, tokens: Tokens, entry: Entry) -> Bool {
+  if not @is_on_one[entry.value.step] { return false }
+
+  step = layout.steps[entry.value.step]
+  if tokens.spent.is_empty() or step.attached.is_empty() { return true }
+  step.outputs.any(arrow => @is_on_one[layout.arrows[arrow].to] or @ends_with(arrow))
+    or step.attached.any(
+      next => @is_on_one[next] and not tokens.spent.has(Reminder { token: entry.key, step: next })
+    )
+}
+
+fn Routes.ends_with(self, arrow: ArrowIndex) -> Bool {
+  @inputs.get(@inputs.partition_point(input => input < arrow)) == arrow
+}
+
 // Returns a flag for each step, which is set if a token there could reach one of `inputs` without
 // passing through `merge`.
-pub fn leading_to(layout: Layout, merge: StepIndex, inputs: [ArrowIndex]) -> List<Bool> {
+fn leading_to(layout: Layout, merge: StepIndex, inputs: [ArrowIndex]) -> List<Bool> {
   proved require every input in inputs { input < layout.arrows.size }
   claim never panics
   claim terminates
