@@ -3,7 +3,7 @@
 import flows { Action, Process, Progress, Snapshot, Task, Timer }
 import json
 import random { Rng }
-import ./sketches { Node, random_sketch, to_chart }
+import ./sketches { Node, is_reminder, random_sketch, to_chart }
 
 pub const max_passes = 12
 
@@ -18,6 +18,9 @@ pub fn random_report(edit rng: Rng, nodes: [Node], tasks: [Task], timers: [Timer
     if rng.chance(0.5) and rng.choice(tasks) is some(task) { return :interrupt_at(task, node.name) }
     return :interrupt(node.name)
   }
+
+  reminders = timers.filter(timer => is_reminder(nodes, timer.id.name))
+  if rng.choice(reminders) is some(timer) and rng.chance(0.4) { return :fire(timer) }
 
   if (tasks.is_empty() or rng.chance(0.15)) and rng.choice(timers) is some(timer) {
     return :fire(timer)
@@ -85,8 +88,8 @@ fn check_progress(nodes: [Node], before: [Progress], after: [Progress]) {
   }
 }
 
-fn drive(edit rng: Rng, has_lists: Bool) {
-  nodes = random_sketch(edit rng, has_lists)
+fn drive(edit rng: Rng, has_lists: Bool, has_reminders: Bool = false) {
+  nodes = random_sketch(edit rng, has_lists, has_reminders)
   flow = to_chart(nodes).build(max_passes)
   var (process, first_actions) = flow.start(u8(rng.below(256))) catch _ { return }
   var ledger = Ledger {}
@@ -110,7 +113,13 @@ fn drive(edit rng: Rng, has_lists: Bool) {
     expect make(edit resumed, chosen, data) == outcome and resumed.snapshot() == process.snapshot()
     if outcome is some(actions) {
       if chosen is :complete(task) { strike(edit ledger.tasks, task) }
-      if chosen is :fire(timer) { strike(edit ledger.timers, timer) }
+      if chosen is :fire(timer) {
+        strike(edit ledger.timers, timer)
+        if is_reminder(nodes, timer.id.name) {
+          expect actions.all(action => action is :begin(_) | :set_timer(_))
+        }
+      }
+
       ledger.apply(actions)
     } else {
       expect process.snapshot() == before
@@ -134,4 +143,11 @@ test "all work starts once and ends once, whatever is refused, saved or resumed"
 test "so does the work for a list's items, and no item starts twice or past the limit" (seed: u64) {
   var rng = random.new(seed)
   for _ in 0..10 { drive(edit rng, has_lists: true) }
+}
+
+test "a reminder goes off once or is cleared once, and firing one stops nothing" (seed: u64) {
+  var rng = random.new(seed)
+  for _ in 0..10 {
+    drive(edit rng, has_lists: rng.chance(0.5), has_reminders: true)
+  }
 }

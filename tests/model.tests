@@ -5,7 +5,9 @@ import flows { Action, Id, Item, Process, Tally }
 import random { Rng }
 import ./helpers { marks }
 import ./ledger { Report, crowded, make, max_passes, random_report }
-import ./sketches { Node, has_bit, has_item_bit, is_enough, items_of, random_sketch, to_chart }
+import ./sketches {
+  Node, has_bit, has_item_bit, is_enough, is_reminder, items_of, random_sketch, to_chart,
+}
 
 // `runs` has the numbers of all the subprocess tokens around this one, outermost first. A token at
 // a for-each step is followed there by the number of an item's run.
@@ -20,6 +22,7 @@ data Model {
   count: Int = 0,
   lists: Map<Int, Checklist> = Map(),
   items: Map<Int, Item> = Map(),
+  gone_off: Set<(Int, Text)> = Set(),  // A token's number, and the name of one of its reminders.
   // These are about the latest report.
   data: u8 = 0,
   other_tokens: Int = 0,
@@ -100,17 +103,28 @@ fn Model.begin(edit self, inside: Text?, runs: [Int]) fails Refused {
   @leave(start, runs)
 }
 
+fn Model.next_steps(self, name: Str) -> List<Text> {
+  @node(name).exits.map(exit => exit.to)
+    + @nodes.filter(node => node.on == name).map(node => node.name)
+}
+
+// The reminders that are set for a token.
+fn Model.reminders(self, token: Token) -> List<Text> {
+  @next_steps(token.at)
+    .filter(name => is_reminder(@nodes, name) and not @gone_off.has((token.number, name)))
+}
+
 fn Model.could_reach(self, token: Token, merge: Str, input: Str) -> Bool {
-  var seen: List<Text> = [token.at], at = 0
+  if token.at == merge { return false }
+  if token.at == input { return true }
+
+  var seen = @next_steps(token.at).filter(name => not @gone_off.has((token.number, name))), at = 0
   while at < seen.size {
     name = copy seen[at]
     at += 1
     if name == merge { continue }
     if name == input { return true }
-    for exit in @node(name).exits { _ = seen.push_unique(exit.to) }
-    for node in @nodes {
-      if node.on == name { _ = seen.push_unique(node.name) }
-    }
+    for next in @next_steps(name) { _ = seen.push_unique(next) }
   }
 
   false
@@ -205,13 +219,29 @@ fn Model.step(edit self, runs: [Int]) -> Bool fails Refused {
   false
 }
 
-// What happens when `stopped` leave by the step `way_out`.
+// What happens when `stopped` leave by the step `way_out`. If that's a reminder, they stay, and a
+// new token leaves.
 fn Model.after(self, stopped: [Token], way_out: Str, data: u8) -> Outcome {
   if stopped.is_empty() { return :refused(Refused { is_certain: true }) }
 
-  var next = Model { nodes: @nodes, count: @count, lists: @lists, items: @items, data }
-  next.tokens =
-    @tokens.filter(token => not stopped.any(root => root == token or token.runs.has(root.number)))
+  var next = Model {
+    nodes: @nodes,
+    count: @count,
+    lists: @lists,
+    items: @items,
+    gone_off: @gone_off,
+    data,
+  }
+
+  next.tokens = @tokens
+  for root in stopped {
+    if not is_reminder(@nodes, way_out) {
+      next.tokens.retain(token => token != root and not token.runs.has(root.number))
+    } else {
+      next.gone_off.add((root.number, way_out))
+    }
+  }
+
   next.other_tokens = next.tokens.size + stopped.size - 1
   {
     for token in stopped { next.leave(way_out, token.runs) }
@@ -245,7 +275,9 @@ fn Model.outcomes(self, report: Report, data: u8) -> List<Outcome> {
   }
 
   host = @node(way_out).on else way_out
-  @tokens.filter(token => @label(token) == label).map(named => {
+  meant =
+    @tokens.filter(token => @label(token) == label and not @gone_off.has((token.number, way_out)))
+  meant.map(named => {
     stopped =
       @tokens.filter(token => token.at == host and (token == named or named.runs.has(token.number)))
     @after(stopped, way_out, data)
@@ -263,24 +295,28 @@ fn Model.picture(self, runs: [Int]) -> Text {
       @picture(inner)
     }
 
-    "{@label(token)}<{token.came_from else ""}>({contents})"
+    "{@label(token)}<{token.came_from else ""}>{@reminders(token)}({contents})"
   })
 
   merges = @nodes.filter_map(node => "{node.name} needs {(try @reasons(node, runs)).join(" and ")}")
   (tokens + merges).sorted().join(" ")
 }
 
-fn picture(process: Process<u8>, within: Id?, around: [Item]) -> Text {
+fn picture(nodes: [Node], process: Process<u8>, within: Id?, around: [Item]) -> Text {
   here = process.positions().filter(token => token.within == within and token.items == around)
   tokens = here.map(token => {
     contents = if process.progress().first_where(list => list.token == token) is some(list) {
-      running = list.running.map(item => "{item}: {picture(process, token.id, around + [item])}")
+      running =
+        list.running.map(item => "{item}: {picture(nodes, process, token.id, around + [item])}")
       "{list.ended} {running.join(", ")} {list.to_start}"
     } else {
-      picture(process, token.id, around)
+      picture(nodes, process, token.id, around)
     }
 
-    "{token.step}{marks(token.items)}<{token.came_from else ""}>({contents})"
+    timers =
+      process.timers().filter(timer => timer.id.token == token.id).map(timer => timer.id.name)
+    reminders = timers.filter(name => is_reminder(nodes, name))
+    "{token.step}{marks(token.items)}<{token.came_from else ""}>{reminders}({contents})"
   })
 
   waiting = process.waiting().filter(merge => merge.within == within and merge.items == around)
@@ -300,7 +336,8 @@ fn Model.agrees(self, process: Process<u8>, actions: [Action]) -> Bool {
     :set_timer(_) | :clear_timer(_) => none
   })
 
-  @task_actions.sorted() == task_actions.sorted() and @picture([]) == picture(process, none, [])
+  @task_actions.sorted() == task_actions.sorted()
+    and @picture([]) == picture(@nodes, process, none, [])
 }
 
 fn started_model(nodes: [Node], data: u8) -> Outcome {
@@ -316,8 +353,8 @@ fn started_model(nodes: [Node], data: u8) -> Outcome {
   :accepted(model)
 }
 
-fn compare(edit rng: Rng, has_lists: Bool) {
-  nodes = random_sketch(edit rng, has_lists)
+fn compare(edit rng: Rng, has_lists: Bool, has_reminders: Bool = false) {
+  nodes = random_sketch(edit rng, has_lists, has_reminders)
   flow = to_chart(nodes).build(max_passes)
   first_data = u8(rng.below(256))
   var model = match started_model(nodes, first_data) {
@@ -360,4 +397,11 @@ test "random charts run as a plain model of the spec does" (seed: u64) {
 test "so do random charts with for-each steps" (seed: u64) {
   var rng = random.new(seed)
   for _ in 0..4 { compare(edit rng, has_lists: true) }
+}
+
+test "so do random charts with reminders" (seed: u64) {
+  var rng = random.new(seed)
+  for _ in 0..4 {
+    compare(edit rng, has_lists: rng.chance(0.5), has_reminders: true)
+  }
 }

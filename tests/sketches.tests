@@ -15,6 +15,7 @@ pub type Kind =
   | for_each
   | interruption
   | deadline
+  | reminder
 
 // The data is one byte, and a condition tests one of its bits, which items can flip.
 pub type Guard = always | bit(u8) | item_bit(u8) | otherwise
@@ -25,10 +26,14 @@ pub data Node {
   name: Text,
   kind: Kind,
   inside: Text?,
-  on: Text? = none,  // The step that an interruption or a deadline is on.
+  on: Text? = none,  // The step that an interruption, a deadline or a reminder is on.
   exits: List<Exit> = [],
   limit: Size? = none,
   has_enough: Bool = false,
+}
+
+pub fn is_reminder(nodes: [Node], name: Str) -> Bool {
+  nodes.any(node => node.name == name and node.kind is :reminder)
 }
 
 pub fn has_bit(data: u8, mask: u8) -> Bool { (data & mask) != 0 }
@@ -61,8 +66,8 @@ fn stirred(data: u8, around: [Item]) -> u8 {
   bits
 }
 
-pub fn random_sketch(edit rng: Rng, has_lists: Bool) -> List<Node> {
-  var nodes = random_level(edit rng, none, 0)
+pub fn random_sketch(edit rng: Rng, has_lists: Bool, has_reminders: Bool) -> List<Node> {
+  var nodes = random_level(edit rng, none, 0, has_reminders)
   if not has_lists { return nodes }
 
   for edit node in nodes {
@@ -80,7 +85,7 @@ pub fn random_sketch(edit rng: Rng, has_lists: Bool) -> List<Node> {
 }
 
 // Gives each node its exits in turn, and adds nodes only as they're led to, so all can be reached.
-fn random_level(edit rng: Rng, inside: Text?, depth: Int) -> List<Node> {
+fn random_level(edit rng: Rng, inside: Text?, depth: Int, has_reminders: Bool) -> List<Node> {
   budget = rng.between(4, 16 - depth * 4)
   var nodes: List<Node> = []
   _ = add_node(edit nodes, :start, inside)
@@ -101,11 +106,16 @@ fn random_level(edit rng: Rng, inside: Text?, depth: Int) -> List<Node> {
       nodes[added].on = nodes[at].name
     }
 
+    while has_reminders and kind is :task | :timer | :subprocess and rng.chance(0.4) {
+      added = add_node(edit nodes, :reminder, inside)
+      nodes[added].on = nodes[at].name
+    }
+
     at += 1
   }
 
   for node in nodes.filter(node => node.kind is :subprocess) {
-    nodes.append(random_level(edit rng, node.name, depth + 1))
+    nodes.append(random_level(edit rng, node.name, depth + 1, has_reminders))
   }
 
   nodes
@@ -128,7 +138,8 @@ fn random_target(
   is_full = nodes.size >= budget
   if is_full or rng.chance(0.4) {
     pool = if rng.chance(0.12) { nodes[..] } else { nodes[from + 1..] }
-    enterable = pool.filter(node => node.kind is not (:start | :interruption | :deadline))
+    enterable =
+      pool.filter(node => node.kind is not (:start | :interruption | :deadline | :reminder))
     joins = enterable.filter(node => node.kind is :inclusive)
     if rng.choice(if rng.chance(0.7) { joins } else { enterable }) is some(node) {
       return node.name
@@ -187,6 +198,7 @@ pub fn to_chart(nodes: [Node], inside: Text? = none) -> Chart<u8> {
       :for_each => chart.for_each(name, to_chart(nodes, name), items_of, node.limit)
       :interruption => chart.interruption(name, node.on else panic("it has a host"))
       :deadline => chart.deadline(name, node.on else panic("it has a host"), 1s)
+      :reminder => chart.reminder(name, node.on else panic("it has a host"), 1s)
     }
 
     for exit in node.exits {
