@@ -6,14 +6,14 @@ import unix
 const small = 64
 const factor = 16
 
-type Shape = fan | runs | nest | ladder | gauntlet
-type Call = complete | fire | interrupt_at | interrupt | resume | waiting
+type Shape = fan | reminded | runs | nest | ladder | gauntlet
+type Call = complete | fire | remind | interrupt_at | interrupt | resume | waiting
 
 // A call's time may grow as this power of the chart's size.
 table power(shape: Shape, call: Call) -> Int {
   :ladder or :gauntlet | _          => 2  // Many merges each search the whole chart.
   :runs or :nest       | :interrupt => 2  // Every run ends.
-  :fan                 | :waiting   => 2  // There's a search for each empty input.
+  :fan or :reminded    | :waiting   => 2  // There's a search for each empty input.
   _                    | _          => 1
 }
 
@@ -31,10 +31,11 @@ fn framed(name: Str) -> Chart<Int> {
 fn add_key(edit chart: Chart<Int>, from: Str, to: Str) {
   chart.task("key")
   chart.deadline("late", "key", 1h)
+  chart.reminder("nudge", "key", 1h)
   chart.interruption("stop", "key")
   chart.exclusive("key done")
   chart.path([from, "key", "key done", to])
-  for way_out in ["late", "stop"] { chart.arrow(way_out, "key done") }
+  for way_out in ["late", "nudge", "stop"] { chart.arrow(way_out, "key done") }
 }
 
 // One merge waits for many tasks.
@@ -46,6 +47,17 @@ fn fan(count: Int) -> Chart<Int> {
   for n in 0..count {
     chart.task("task {n}")
     chart.path(["fan split", "task {n}", "join"])
+  }
+
+  chart
+}
+
+// The same, but each task has a reminder, which goes off before the call.
+fn reminded(count: Int) -> Chart<Int> {
+  var chart = fan(count)
+  for n in 0..count {
+    chart.reminder("early {n}", "task {n}", 1s)
+    chart.arrow("early {n}", "fan out")
   }
 
   chart
@@ -113,6 +125,7 @@ fn gauntlet(count: Int) -> Chart<Int> {
 fn Shape.chart(self, count: Int) -> Chart<Int> {
   match self {
     :fan => fan(count)
+    :reminded => reminded(count)
     :runs => runs(count)
     :nest => nest(count)
     :ladder => ladder(count)
@@ -123,14 +136,17 @@ fn Shape.chart(self, count: Int) -> Chart<Int> {
 // The nanoseconds that a call takes on a new process. It's the best of a few tries, and counts only
 // this thread's work, since the machine may be busy.
 fn time_of(call: Call, flow: Flow<Int>) -> Int {
-  (fresh, _) = flow.start(0)
+  var (fresh, _) = flow.start(0)
+  for timer in fresh.timers().filter(timer => timer.after == 1s) { _ = fresh.fire(timer.id, 0) }
   key = fresh.timers()[0].id
+  nudge = fresh.timers()[1].id
   times = List.filled_by(3, _ => {
     var process = copy fresh
     started = unix.Process.read_clock(:thread)
     match call {
       :complete => _ = process.complete(key.token, 0)
       :fire => _ = process.fire(key, 0)
+      :remind => _ = process.fire(nudge, 0)
       :interrupt_at => _ = process.interrupt_at(key.token, "stop", 0)
       :interrupt => _ = process.interrupt("stop", 0)
       :resume => _ = flow.resume(process.snapshot())

@@ -78,7 +78,38 @@ fn tasks_begun(work: Work, limit: Size?) -> Int? {
   actions.size
 }
 
+// Fires every item's reminder, whose token then waits at a merge for that item's task.
+fn remind_all(size: Size) {
+  var line = framed("line")
+  line.task("pick")
+  line.reminder("nudge", "pick", 1h)
+  line.inclusive("join")
+  line.path(["line in", "pick", "join", "line out"])
+  line.arrow("nudge", "join")
+  var chart = framed("all")
+  chart.for_each("lines", line, numbers(_, _, size))
+  chart.path(["all in", "lines", "all out"])
+  flow = chart.build()
+
+  var (process, _) = flow.start(0)
+  var slowest = 0s
+  for timer in process.timers() {
+    reported = Clock.monotonic()
+    if not process.fire(timer.id, 0).is_empty() { fail Wrong { what: "a reminder gave an action" } }
+    slowest = max(slowest, Clock.monotonic() - reported)
+  }
+
+  process = flow.resume(process.snapshot())
+  what = "{size} reminders: slowest report {slowest.micros()} us"
+  if process.waiting().size != size or process.cancel().size != size or slowest > 10s {
+    fail Wrong { what }
+  }
+
+  Console.print(what)
+}
+
 fn main() {
+  remind_all(2_000)
   limits: List<Size?> = [none, 1]
   for work in Work.all {
     for limit in limits {
