@@ -129,14 +129,25 @@ pub fn timers_of(layout: Layout, tokens: Tokens, id: Id, token: Token) -> List<T
     )
   }
 
-  layout.steps[token.step].timers.filter_map(timer => {
-    if tokens.spent.has(Reminder { token: id, step: timer.step }) { return none }
+  var timers = layout.steps[token.step].timers.map(timer => {
     Timer {
       id: TimerId { token: id, name: layout.steps[timer.step].name },
       after: timer.after,
       items: tokens.items_around(token.within),
     }
   })
+
+  if not tokens.spent.is_empty() {
+    timers.retain(timer => not has_gone_off(layout, tokens, timer.id))
+  }
+
+  timers
+}
+
+fn has_gone_off(layout: Layout, tokens: Tokens, id: TimerId) -> Bool {
+  claim result == is_spent(layout, tokens, id)
+
+  layout.find_step(id.name) is some(step) and tokens.spent.has(Reminder { token: id.token, step })
 }
 
 // Stops the work of the tokens that have gone, and then starts that of the new ones.

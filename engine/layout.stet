@@ -215,6 +215,12 @@ pub fn Layout.find_interruption(self, name: Str) -> (StepIndex, StepIndex)? {
   if @steps[index].kind is :interruption(on) { (index, @indexes[on]) } else { none }
 }
 
+pub fn Layout.find_step(self, name: Str) -> StepIndex? {
+  claim result == @step_named(name)
+
+  @indexes.get(name)
+}
+
 // The timer with this name, if it's one that runs while a token rests at `step`.
 pub fn Layout.find_timer(self, step: StepIndex, name: Str) -> StepIndex? {
   proved require step < @steps.size

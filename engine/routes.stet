@@ -65,11 +65,15 @@ pub fn Routes.new(layout: Layout, merge: StepIndex, take inputs: List<ArrowIndex
 
 // Whether a resting token could reach one of the inputs.
 pub fn Routes.are_open_to(self, layout: Layout, tokens: Tokens, entry: Entry) -> Bool {
-  if not @is_on_one[entry.value.step] { return false }
+  @is_on_one[entry.value.step]
+    and (tokens.spent.is_empty() or @are_still_open_to(layout, tokens, entry))
+}
 
+// Whether a token that could reach an input when it arrived has a first move left that leads there.
+fn Routes.are_still_open_to(self, layout: Layout, tokens: Tokens, entry: Entry) -> Bool {
   step = layout.steps[entry.value.step]
-  if tokens.spent.is_empty() or step.attached.is_empty() { return true }
-  step.outputs.any(arrow => @is_on_one[layout.arrows[arrow].to] or @ends_with(arrow))
+  step.attached.is_empty()
+    or step.outputs.any(arrow => @is_on_one[layout.arrows[arrow].to] or @ends_with(arrow))
     or step.attached.any(
       next => @is_on_one[next] and not tokens.spent.has(Reminder { token: entry.key, step: next })
     )
