@@ -41,6 +41,7 @@ pub type Flow<Data> {
 pub type Process<Data> { flow: Flow<Data>, tokens: Tokens, is_canceled: Bool = false }
   claim moves.is_sound(@flow.layout, @tokens)
   claim moves.is_settled(@flow.layout, @tokens)
+  claim @tokens.has_spent_only_reminders(@flow.layout)
   claim not @is_canceled or @tokens.by_id.is_empty()
   claim every method except [cancel] { @is_canceled == old @is_canceled }
 
@@ -126,36 +127,40 @@ pub fn Process.fire(edit self, id: TimerId, data: Data) -> List<Action> fails Re
     (old self).is_set(id) and not @is_set(id) and @follows(old self, result, :timer(id))
   }
 
-  claim if succeeds {
+  claim if succeeds and @flow.layout.is_reminder(id.name) {
+    any first: moves.Scene {
+      (old self).reminds(id, first) and @flow.comes_to_rest(first, data, @tokens)
+    }
+  }
+
+  claim if succeeds and not @flow.layout.is_reminder(id.name) {
     every task: Id {
       (old self).cancels_if((old @tokens).is_inside(task, id.token), result, task)
     }
   }
 
-  claim if succeeds {
+  claim if succeeds and not @flow.layout.is_reminder(id.name) {
     (old self).moves_on([id.token], @flow.layout.step_named(id.name), data, @tokens)
   }
 
   claim if fails why {
-    if @is_set(id) {
-      @is_blocked([id.token], @flow.layout.step_named(id.name), data, why)
-    } else {
+    if not @is_set(id) {
       why == :no_such_timer(id)
+    } else if @flow.layout.is_reminder(id.name) {
+      any first: moves.Scene { @reminds(id, first) and @flow.gets_blocked(first, data, why) }
+    } else {
+      @is_blocked([id.token], @flow.layout.step_named(id.name), data, why)
     }
   }
 
   token = @tokens.by_id.get(id.token) else fail :no_such_timer(id)
   step = @flow.layout.find_timer(token.step, id.name) else fail :no_such_timer(id)
-  if @flow.layout.steps[step].kind is not :reminder(_, _) {
-    return @divert([id.token], step, data, :timer(id))
+  if @flow.layout.steps[step].kind is :reminder(_, _) {
+    if @tokens.spent.has(Reminder { token: id.token, step }) { fail :no_such_timer(id) }
+    return @remind(id, step, data)
   }
 
-  reminder = Reminder { token: id.token, step }
-  if @tokens.spent.has(reminder) { fail :no_such_timer(id) }
-
-  var remaining = copy @tokens
-  remaining.spend(reminder)
-  @advance(remaining, [Token { step, within: token.within }], data, :timer(id))
+  @divert([id.token], step, data, :timer(id))
 }
 
 // Reports an interruption, which stops every run of the step that it's on. It's refused if there
@@ -215,7 +220,8 @@ pub fn Process.status(self) -> Status {
   timers = @timers()
   prove every id: TimerId {
     if @tokens.by_id.get(id.token) is some(token)
-        and @flow.layout.timer_at(token.step, id.name) is some(after) {
+        and @flow.layout.timer_at(token.step, id.name) is some(after)
+        and not actions.is_spent(@flow.layout, @tokens, id) {
       timers.count_of(Timer { id, after, items: @tokens.items_outside(token.within) }) == 1
     }
   }
@@ -274,6 +280,31 @@ fn Process.interrupt_runs(edit self, name: Str, around: Id?, data: Data) -> List
   @divert(runs, way_out, data, :nothing)
 }
 
+// Sends a new token on from the reminder at `step`, and leaves the one that it was set for alone.
+fn Process.remind(edit self, id: TimerId, step: layout.StepIndex, data: Data) -> List<Action>
+    fails Refusal {
+  proved require @is_set(id) and @flow.layout.step_named(id.name) == step
+  proved require @flow.layout.reminds(step, @tokens.by_id[id.token].step)
+  claim terminates
+  claim if fails { identical(self, old self) }
+  claim if succeeds { not @is_set(id) and @follows(old self, result, :timer(id)) }
+  claim if succeeds {
+    any first: moves.Scene {
+      (old self).reminds(id, first) and @flow.comes_to_rest(first, data, @tokens)
+    }
+  }
+
+  claim if fails why {
+    any first: moves.Scene { @reminds(id, first) and @flow.gets_blocked(first, data, why) }
+  }
+
+  leaving = Token { step, within: @tokens.by_id[id.token].within }
+  var remaining = copy @tokens
+  remaining.spend(Reminder { token: id.token, step })
+  prove @reminds(id, moves.Scene { resting: remaining, leaving: [leaving] })
+  @advance(remaining, [leaving], data, :timer(id))
+}
+
 // Stops these tokens and everything inside them, and sends them on from the step `way_out`.
 fn Process.divert(
   edit self,
@@ -285,6 +316,7 @@ fn Process.divert(
   proved require not ids.is_empty()
     and ids.all(id => @tokens.by_id.has(id))
     and reported is not :task(_)
+    and (reported is not :timer(timer) or ids.has(timer.token))
   proved require every id in ids { @tokens.by_id[id].step == @tokens.by_id[ids[0]].step }
   proved require way_out < @flow.layout.steps.size
     and @flow.layout.steps.get(@tokens.by_id[ids[0]].step) is some(host)
@@ -337,6 +369,7 @@ fn Process.divert(
   spec kept = remaining
   changes = @advance(remaining, leaving, data, reported)
   proof tokens.follows_what_was_pruned(before, kept, @tokens)
+  prove actions.spend_only(@flow.layout, before, @tokens, reported)
   changes
 }
 
@@ -351,6 +384,7 @@ fn Process.advance(
 ) -> List<Action> fails Refusal {
   proved require moves.is_sound(@flow.layout, remaining) and leaving.size > 0 and not @is_canceled
   proved require every token in leaving { moves.is_in_its_run(@flow.layout, remaining, token) }
+  proved require remaining.has_spent_only_reminders(@flow.layout)
   claim terminates
   claim if fails { identical(self, old self) }
   claim if succeeds { moves.is_safe_change(@flow.layout, old remaining, @tokens) }

@@ -13,7 +13,7 @@ spec fn Process.is_set(self, id: TimerId) -> Bool {
 }
 
 // Whether `changes` tell the caller exactly how the open tasks and timers differ from those of
-// `earlier`, and no id has been used again.
+// `earlier`, no id has been used again, and no reminder has gone off unless it was reported.
 spec fn Process.follows(
   self,
   earlier: Process<Data>,
@@ -22,6 +22,7 @@ spec fn Process.follows(
 ) -> Bool {
   identical(@flow, earlier.flow)
     and @tokens.follows(earlier.tokens)
+    and actions.spend_only(@flow.layout, earlier.tokens, @tokens, reported)
     and actions.account_for(changes, @flow.layout, earlier.tokens, @tokens, reported)
     and actions.are_due(changes, @flow.layout, earlier.tokens, @tokens, reported)
 }
@@ -56,11 +57,17 @@ spec fn Snapshot.records<Data>(self, process: Process<Data>) -> Bool {
   @chart == process.flow.fingerprint
     and @next_id == process.tokens.next_id
     and @is_canceled == process.is_canceled
+    and (every reminder: Reminder { process.tokens.spent.has(reminder) == @has_spent(reminder) })
     and @tokens.size == process.tokens.by_id.size
     and every index, entry in process.tokens.by_id.entry_list() {
       @tokens[index].records(entry.key, entry.value)
         and records_list(@tokens[index].list, process.tokens.lists.get(entry.key))
     }
+}
+
+spec fn Snapshot.has_spent(self, reminder: Reminder) -> Bool {
+  @spent is some(saved)
+    and saved.has(SavedReminder { token: Int(reminder.token), step: reminder.step })
 }
 
 spec fn SavedToken.records(self, id: Id, token: Token) -> Bool {
@@ -82,6 +89,10 @@ spec fn records_list(saved: SavedList?, kept: ItemList?) -> Bool {
 spec fn SavedToken.has_possible_list(self) -> Bool {
   @list is not some(list)
     or items.is_possible(list.items.size, list.limit, list.started, list.running)
+}
+
+spec fn SavedReminder.could_be_in(self, chart: Layout, restored: Tokens) -> Bool {
+  restored.by_id.get(Id(@token)) is some(token) and chart.reminds(@step, token.step)
 }
 
 // A snapshot that counts past 2^56 ids is taken to be damaged.
@@ -133,6 +144,7 @@ spec fn Process.sets_off(
     and first.passed.size == 0
     and first.resting.next_id == @tokens.next_id
     and first.resting.keeps_lists_of(@tokens)
+    and first.resting.keeps_reminders_of(@tokens)
     and first.leaving.size == stopped.size
     and (every at, token in first.leaving {
       token.step == way_out
@@ -147,6 +159,17 @@ spec fn Process.sets_off(
           @tokens.by_id.get(id)
         }
     }
+}
+
+// Whether `first` has every token where it was, with this reminder gone off, and one new token
+// that's leaving the reminder in the same run as the token that it was set for.
+spec fn Process.reminds(self, id: TimerId, first: moves.Scene) -> Bool {
+  step = @flow.layout.step_named(id.name) else return false
+  token = @tokens.by_id.get(id.token) else return false
+  first.crossing.size == 0
+    and first.passed.size == 0
+    and first.resting.spends(@tokens, Reminder { token: id.token, step })
+    and first.leaving == [Token { step, within: token.within }]
 }
 
 // The runs that an interruption applies to, oldest first.

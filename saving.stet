@@ -111,7 +111,21 @@ pub fn Flow.resume(self, snapshot: Snapshot) -> Process<Data> fails ResumeError 
   var restored = Tokens.restore(entries, snapshot.next_id) else fail :damaged
 
   restore_lists(edit restored, snapshot.tokens)
-  if snapshot.spent is some(spent) { restore_spent(@layout, edit restored, spent) }
+  if snapshot.spent is some(spent) {
+    prove every saved: Process<Data> {
+      if identical(saved.flow, self) and snapshot.records(saved) {
+        every reminder in spent { reminder.could_be_in(@layout, restored) }
+      }
+    } by {
+      prove every id: Id { restored.by_id.get(id) == saved.tokens.by_id.get(id) }
+      prove every reminder in spent {
+        saved.tokens.spent.has(Reminder { token: Id(reminder.token), step: reminder.step })
+      }
+    }
+
+    restore_spent(@layout, edit restored, spent)
+  }
+
   prove every saved: Process<Data> {
     if snapshot.records(saved) { restored.is_same_as(saved.tokens) }
   }
@@ -134,6 +148,7 @@ fn restore_lists(edit restored: Tokens, saved: [SavedToken]) fails ResumeError {
   claim never fails :different_chart
   claim succeeds == every token in saved { token.has_possible_list() }
   claim identical(restored.by_id, old restored.by_id) and restored.next_id == old restored.next_id
+  claim identical(restored.spent, old restored.spent)
   claim if succeeds {
     every token in saved { records_list(token.list, restored.lists.get(Id(token.id))) }
   }
@@ -154,6 +169,19 @@ fn restore_lists(edit restored: Tokens, saved: [SavedToken]) fails ResumeError {
 }
 
 fn restore_spent(layout: Layout, edit restored: Tokens, saved: [SavedReminder]) fails ResumeError {
+  proved require restored.spent.is_empty()
+  claim never fails :different_chart
+  claim succeeds == every reminder in saved { reminder.could_be_in(layout, restored) }
+  claim identical(restored.by_id, old restored.by_id)
+    and identical(restored.lists, old restored.lists)
+    and restored.next_id == old restored.next_id
+  claim if succeeds {
+    every reminder: Reminder {
+      restored.spent.has(reminder)
+        == saved.has(SavedReminder { token: Int(reminder.token), step: reminder.step })
+    }
+  }
+
   for reminder in saved {
     token = restored.by_id.get(Id(reminder.token)) else fail :damaged
     if not layout.is_reminder_on(reminder.step, token.step) { fail :damaged }

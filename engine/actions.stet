@@ -56,6 +56,19 @@ pub spec fn has_timer(layout: Layout, tokens: Tokens, timer: Timer) -> Bool {
     and timer.items == tokens.items_outside(token.within)
 }
 
+// Whether the reminders that have gone off for the tokens in `after` are those that had before, and
+// any that was reported.
+pub spec fn spend_only(layout: Layout, before: Tokens, after: Tokens, reported: Reported) -> Bool {
+  every reminder: Reminder {
+    after.spent.has(reminder)
+      == (after.by_id.has(reminder.token)
+        and (before.spent.has(reminder)
+          or (reported is :timer(id)
+            and id.token == reminder.token
+            and layout.step_named(id.name) == reminder.step)))
+  }
+}
+
 // Whether an action starts the work of a new token, or stops that of one that has gone.
 spec fn is_due(
   action: Action,
@@ -136,6 +149,14 @@ pub fn timers_of(layout: Layout, tokens: Tokens, id: Id, token: Token) -> List<T
       items: tokens.items_around(token.within),
     }
   })
+
+  prove every timer: Timer {
+    timers.count_of(timer) == Int(
+      timer.id.token == id
+        and layout.timer_at(token.step, timer.id.name) == timer.after
+        and timer.items == tokens.items_outside(token.within)
+    )
+  }
 
   if not tokens.spent.is_empty() {
     timers.retain(timer => not has_gone_off(layout, tokens, timer.id))

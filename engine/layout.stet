@@ -231,6 +231,8 @@ pub fn Layout.find_timer(self, step: StepIndex, name: Str) -> StepIndex? {
 }
 
 pub fn Layout.is_reminder_on(self, step: StepIndex, host: StepIndex) -> Bool {
+  claim result == @reminds(step, host)
+
   @steps.get(step)?.kind is some(:reminder(on, _)) and @indexes.get(on) == host
 }
 

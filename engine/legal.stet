@@ -99,10 +99,11 @@ spec fn Story.goes(self, layout: Layout, first: Scene, last: Scene, answers: any
 }
 
 // In any scene there's at most one thing to do. A token only stops waiting when no other is
-// moving, so that a merge's rule sees them all.
+// moving, so that a merge's rule sees them all. No move sets off a reminder or sets one again.
 spec fn is_move(layout: Layout, before: Scene, after: Scene, answers: any Answers) -> Bool {
   opaque
 
+  if not after.resting.keeps_reminders_of(before.resting) { return false }
   if before.crossing.size > 0 {
     list = after.resting.lists.get(Id(before.resting.next_id))
     arrives(layout, before.crossing[0], before.within, before, after, list)
@@ -239,6 +240,7 @@ spec fn items_end(layout: Layout, before: Tokens, after: Tokens, answers: any An
   opaque
 
   after.next_id == before.next_id
+    and after.keeps_reminders_of(before)
     and (every id: Id {
       after.by_id.get(id)
         == if is_cut_short(layout, before, id, answers) { none } else { before.by_id.get(id) }

@@ -48,7 +48,15 @@ spec fn are_same_steps(steps: [Step], others: [Step]) -> Bool {
 pub spec fn Layout.leads_to(self, step: Int, next: Int) -> Bool {
   0 <= step < @steps.size
     and 0 <= next < @steps.size
-    and (has_arrow(@arrows, step, next) or is_on(@steps[next].kind, @steps[step].name))
+    and (@has_arrow(step, next) or @is_on(next, step))
+}
+
+pub spec fn Layout.has_arrow(self, from: Int, to: Int) -> Bool { has_arrow(@arrows, from, to) }
+
+pub spec fn Layout.is_on(self, step: Int, host: Int) -> Bool {
+  0 <= step < @steps.size
+    and 0 <= host < @steps.size
+    and is_on(@steps[step].kind, @steps[host].name)
 }
 
 spec fn has_arrow(arrows: [Arrow], from: Int, to: Int) -> Bool {
@@ -96,6 +104,14 @@ pub spec fn Layout.timer_at(self, host: Int, name: Str) -> Duration? {
 
 pub spec fn Layout.is_reminder(self, name: Str) -> Bool {
   @step_named(name) is some(index) and @steps.get(index)?.kind is some(:reminder(_, _))
+}
+
+// Whether `step` is a reminder on `host`.
+pub spec fn Layout.reminds(self, step: StepIndex, host: StepIndex) -> Bool {
+  step < @steps.size
+    and host < @steps.size
+    and @steps[step].kind is :reminder(on, _)
+    and on == @steps[host].name
 }
 
 // A timer step sets its own timer. A deadline's or a reminder's is set by the step that it's on.

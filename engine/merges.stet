@@ -2,9 +2,9 @@
 
 part proofs/merges
 
-import ./layout { ArrowIndex, Layout, StepIndex }
+import ./layout { ArrowIndex, Layout, StepIndex, is_ascending }
 import ./routes { Routes }
-import ./tokens { Entry, Id, Run, Runs, Token, Tokens, is_earlier_run }
+import ./tokens { Entry, Id, Reminder, Run, Runs, Token, Tokens, is_earlier_run }
 
 // A merge that has a token on at least one input. `filled` has the oldest token on each such input,
 // and those are the ones that the merge joins. Any others wait for its next turn. Each run of a
@@ -316,6 +316,11 @@ fn Merge.waits_for_none(
     @filled.has(input) == is_filled(tokens, @step, @within, input)
   }
 
+  prove every id, token in tokens.by_id {
+    waits_for(layout, tokens, @step, @within, id)
+      == (token.within == @within and approaches.awaits(layout, tokens, id))
+  }
+
   last = memo.last_awaited.get((@step, @within)) else Id(0)
   awaited = find_awaited(layout, tokens, peers, approaches, last) else return true
   if awaited.key != last { memo.last_awaited[(@step, @within)] = awaited.key }
@@ -331,7 +336,15 @@ fn find_awaited(
   approaches: Approaches,
   last: Id,
 ) -> Entry? {
+  proved require tokens.are_on(layout)
+    and every peer in peers { tokens.by_id.get(peer.key) == peer.value }
+  proved require approaches.are_true_of(layout)
   claim never panics
+  claim if result is some(found) {
+    peers.has(found) and approaches.awaits(layout, tokens, found.key)
+  } else {
+    every peer in peers { not approaches.awaits(layout, tokens, peer.key) }
+  }
 
   from = peers.partition_point(peer => Int(peer.key) < Int(last))
   peers[from..].first_where(peer => approaches.is_awaited(layout, tokens, peer))
@@ -349,6 +362,7 @@ fn Merge.inputs(self, layout: Layout) -> Inputs {
 
 fn Inputs.approaches(self, layout: Layout) -> Approaches {
   proved require every input in @empty + @filled { input < layout.arrows.size }
+  proved require is_ascending(@empty) and is_ascending(@filled)
   claim never panics
   claim @has_approaches(layout, result)
 
@@ -360,9 +374,24 @@ spec fn Inputs.has_approaches(self, layout: Layout, approaches: Approaches) -> B
     and approaches.filled.are_to(layout, @merge, @filled)
 }
 
+spec fn Approaches.are_true_of(self, layout: Layout) -> Bool {
+  @empty.are_to(layout, @empty.merge, @empty.inputs)
+    and @filled.are_to(layout, @filled.merge, @filled.inputs)
+}
+
+spec fn Approaches.awaits(self, layout: Layout, tokens: Tokens, id: Id) -> Bool {
+  routes.token_could_reach_any(layout, tokens, id, @empty.merge, @empty.inputs)
+    and not routes.token_could_reach_any(layout, tokens, id, @filled.merge, @filled.inputs)
+}
+
 // Whether an inclusive merge waits for a token in its run. It doesn't for one that could reach a
 // filled input, since that belongs to the merge's next turn.
 fn Approaches.is_awaited(self, layout: Layout, tokens: Tokens, peer: Entry) -> Bool {
+  proved require @are_true_of(layout)
+  proved require tokens.by_id.get(peer.key) == peer.value and peer.value.step < layout.steps.size
+  claim never panics
+  claim result == @awaits(layout, tokens, peer.key)
+
   @empty.are_open_to(layout, tokens, peer) and not @filled.are_open_to(layout, tokens, peer)
 }
 
@@ -373,6 +402,8 @@ pub fn Merge.needs(
   tokens: Tokens,
   peers: [Entry],
 ) -> List<(ArrowIndex, List<Id>)> {
+  proved require tokens.are_on(layout) and tokens.are_of_run(peers, @within)
+
   is_inclusive = @is_inclusive(layout)
   var candidates = copy peers
   if is_inclusive {

@@ -88,14 +88,17 @@ spec fn has_room(tokens: Tokens) -> Bool {
   any _, list in tokens.lists { list.room() > 0 }
 }
 
-// What moving never does: leave a token without its run, use an id again, run an item again, or
-// remove a task that no "enough" is around.
+// What moving never does: leave a token without its run, use an id again, run an item again,
+// change which reminders have gone off, or remove a task that no "enough" is around.
 pub spec fn is_safe_change(layout: Layout, before: Tokens, after: Tokens) -> Bool {
-  is_sound(layout, after) and after.follows(before) and every id, token in before.by_id {
-    not layout.is_task(token.step)
-      or after.by_id.get(id) == token
-      or layout.may_be_cut_short(token.step)
-  }
+  is_sound(layout, after)
+    and after.follows(before)
+    and after.keeps_reminders_of(before)
+    and every id, token in before.by_id {
+      not layout.is_task(token.step)
+        or after.by_id.get(id) == token
+        or layout.may_be_cut_short(token.step)
+    }
 }
 
 pub proof fn removal_is_sound(layout: Layout, whole: Tokens, rest: Tokens) {

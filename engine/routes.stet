@@ -40,10 +40,23 @@ pub spec fn token_could_reach(
   step = tokens.by_id.get(id)?.step else return false
   step != merge
     and (layout.leaves(input, step) or any next: StepIndex {
-      layout.leads_to(step, next)
-        and not tokens.spent.has(Reminder { token: id, step: next })
-        and could_reach(layout, next, merge, input)
+      could_go(layout, tokens, id, step, next) and could_reach(layout, next, merge, input)
     })
+}
+
+spec fn could_go(layout: Layout, tokens: Tokens, id: Id, step: StepIndex, next: StepIndex) -> Bool {
+  layout.has_arrow(step, next)
+    or (layout.is_on(next, step) and not tokens.spent.has(Reminder { token: id, step: next }))
+}
+
+pub spec fn token_could_reach_any(
+  layout: Layout,
+  tokens: Tokens,
+  id: Id,
+  merge: Int,
+  inputs: [ArrowIndex],
+) -> Bool {
+  any input in inputs { token_could_reach(layout, tokens, id, merge, input) }
 }
 
 // The routes to some of a merge's inputs, which are in the chart's order.
@@ -60,18 +73,49 @@ pub spec fn Routes.are_to(self, layout: Layout, merge: StepIndex, inputs: [Arrow
 }
 
 pub fn Routes.new(layout: Layout, merge: StepIndex, take inputs: List<ArrowIndex>) -> Routes {
+  proved require is_ascending(inputs) and every input in inputs { input < layout.arrows.size }
+  claim never panics
+  claim result.are_to(layout, merge, old inputs)
+
   Routes { merge, is_on_one: leading_to(layout, merge, inputs), inputs }
 }
 
 // Whether a resting token could reach one of the inputs.
 pub fn Routes.are_open_to(self, layout: Layout, tokens: Tokens, entry: Entry) -> Bool {
+  proved require @are_to(layout, @merge, @inputs)
+  proved require tokens.by_id.get(entry.key) == entry.value and entry.value.step < layout.steps.size
+  claim never panics
+  claim result == token_could_reach_any(layout, tokens, entry.key, @merge, @inputs)
+
+  proof spending_only_closes_routes(layout, tokens, entry, @merge, @inputs)
   @is_on_one[entry.value.step]
     and (tokens.spent.is_empty() or @are_still_open_to(layout, tokens, entry))
 }
 
 // Whether a token that could reach an input when it arrived has a first move left that leads there.
 fn Routes.are_still_open_to(self, layout: Layout, tokens: Tokens, entry: Entry) -> Bool {
+  proved require @are_to(layout, @merge, @inputs)
+    and could_reach_any(layout, entry.value.step, @merge, @inputs)
+  proved require tokens.by_id.get(entry.key) == entry.value and entry.value.step < layout.steps.size
+  claim never panics
+  claim result == token_could_reach_any(layout, tokens, entry.key, @merge, @inputs)
+
+  proof spending_only_closes_routes(layout, tokens, entry, @merge, @inputs)
   step = layout.steps[entry.value.step]
+  prove entry.value.step != @merge
+  prove every next: StepIndex {
+    step.attached.has(next) == layout.is_on(next, entry.value.step)
+  }
+
+  prove every arrow: ArrowIndex {
+    step.outputs.has(arrow) == layout.leaves(arrow, entry.value.step)
+  }
+
+  prove every next: StepIndex {
+    layout.has_arrow(entry.value.step, next)
+      == any arrow in step.outputs { layout.arrows[arrow].to == next }
+  }
+
   step.attached.is_empty()
     or step.outputs.any(arrow => @is_on_one[layout.arrows[arrow].to] or @ends_with(arrow))
     or step.attached.any(
@@ -80,6 +124,8 @@ fn Routes.are_still_open_to(self, layout: Layout, tokens: Tokens, entry: Entry) 
 }
 
 fn Routes.ends_with(self, arrow: ArrowIndex) -> Bool {
+  claim if is_ascending(@inputs) { result == @inputs.has(arrow) }
+
   @inputs.get(@inputs.partition_point(input => input < arrow)) == arrow
 }
 

@@ -79,12 +79,37 @@ pub spec fn Tokens.are_listed_in(self, entries: [(Id, Token)]) -> Bool {
     and every index, entry in @by_id.entry_list() { entries[index] == (entry.key, entry.value) }
 }
 
-// Whether these are the same tokens in the same order, with the same lists, and would be given the
-// same ids next.
+// Whether these are the same tokens in the same order, with the same lists and reminders, and would
+// be given the same ids next.
 pub spec fn Tokens.is_same_as(self, other: Tokens) -> Bool {
   @by_id.entry_list() == other.by_id.entry_list()
     and @next_id == other.next_id
     and @keeps_lists_of(other)
+    and @keeps_reminders_of(other)
+}
+
+// Whether just the same reminders have gone off for each of these tokens as have in `other`.
+pub spec fn Tokens.keeps_reminders_of(self, other: Tokens) -> Bool {
+  every reminder: Reminder {
+    @spent.has(reminder) == (@by_id.has(reminder.token) and other.spent.has(reminder))
+  }
+}
+
+// Whether these are the tokens of `earlier`, once this reminder has gone off too.
+pub spec fn Tokens.spends(self, earlier: Tokens, reminder: Reminder) -> Bool {
+  identical(@by_id, earlier.by_id)
+    and identical(@lists, earlier.lists)
+    and @next_id == earlier.next_id
+    and every other: Reminder {
+      @spent.has(other) == (earlier.spent.has(other) or other == reminder)
+    }
+}
+
+// Whether all that has gone off for each token is reminders on the step where it rests.
+pub spec fn Tokens.has_spent_only_reminders(self, layout: Layout) -> Bool {
+  every reminder in @spent {
+    @by_id.get(reminder.token) is some(token) and layout.reminds(reminder.step, token.step)
+  }
 }
 
 // Whether each of these tokens has the list that it has in `other`, or none if it has none there.
@@ -154,6 +179,7 @@ pub spec fn Tokens.fills_lists_of(self, earlier: Tokens) -> Bool {
 // Whether these differ from `earlier` only in how far their lists have got.
 spec fn Tokens.has_tokens_of(self, earlier: Tokens) -> Bool {
   identical(@by_id, earlier.by_id)
+    and identical(@spent, earlier.spent)
     and @next_id == earlier.next_id
     and every id: Id { @lists.has(id) == earlier.lists.has(id) }
 }
@@ -181,16 +207,20 @@ pub spec fn Tokens.follows(self, earlier: Tokens) -> Bool {
 
 // Whether these are some of the tokens of `whole`, including every run that one of them is in.
 pub spec fn Tokens.is_pruned_from(self, whole: Tokens) -> Bool {
-  @next_id == whole.next_id and @keeps_lists_of(whole) and every id, token in @by_id {
-    whole.by_id.get(id) == token
-      and (token.host() is not some(host) or @by_id.get(host) == whole.by_id.get(host))
-  }
+  @next_id == whole.next_id
+    and @keeps_lists_of(whole)
+    and @keeps_reminders_of(whole)
+    and every id, token in @by_id {
+      whole.by_id.get(id) == token
+        and (token.host() is not some(host) or @by_id.get(host) == whole.by_id.get(host))
+    }
 }
 
 pub proof fn follows_what_was_pruned(whole: Tokens, rest: Tokens, later: Tokens) {
   require rest.is_pruned_from(whole), later.follows(rest)
   claim later.follows(whole)
   claim every id, _ in whole.by_id { rest.by_id.has(id) or not later.by_id.has(id) }
+  claim if later.keeps_reminders_of(rest) { later.keeps_reminders_of(whole) }
 }
 
 // Whether these are the tokens of `earlier`, and `token` under the next id.
@@ -212,7 +242,10 @@ pub fn Tokens.new() -> Tokens {
 pub fn Tokens.restore(entries: [(Id, Token)], next_id: Int) -> Tokens? {
   claim (result is not none) == could_be_added(entries, next_id)
   claim if result is some(tokens) {
-    tokens.are_listed_in(entries) and tokens.next_id == next_id and tokens.lists.is_empty()
+    tokens.are_listed_in(entries)
+      and tokens.next_id == next_id
+      and tokens.lists.is_empty()
+      and tokens.spent.is_empty()
   }
 
   // No process could count past a Size, and one that claimed to might overflow.
@@ -247,7 +280,7 @@ pub fn Tokens.add(edit self, token: Token, take list: ItemList?) -> Id {
 // Gives a restored token its list.
 pub fn Tokens.give_list(edit self, id: Id, take list: ItemList) {
   proved require @by_id.has(id)
-  claim identical(@by_id, old @by_id) and @next_id == old @next_id
+  claim identical(@by_id, old @by_id) and @next_id == old @next_id and identical(@spent, old @spent)
   claim every other: Id {
     identical(@lists.get(other), if other == id { old list } else { (old @lists).get(other) })
   }
@@ -258,6 +291,7 @@ pub fn Tokens.give_list(edit self, id: Id, take list: ItemList) {
 // Records that a reminder has gone off.
 pub fn Tokens.spend(edit self, reminder: Reminder) {
   proved require @by_id.has(reminder.token)
+  claim @spends(old self, reminder)
 
   @spent.add(reminder)
 }
@@ -329,7 +363,7 @@ pub fn Tokens.end_items(edit self, occupied: Set<Run>) {
 
 // Takes their lists from these tokens, with everything that's inside them. The tokens stay.
 pub fn Tokens.drop_lists(edit self, ids: Set<Id>) {
-  claim @next_id == old @next_id
+  claim @next_id == old @next_id and @keeps_reminders_of(old self)
   claim every id: Id {
     @by_id.get(id) == if (old self).is_within_any(id, ids) { none } else { (old @by_id).get(id) }
   }
@@ -361,7 +395,7 @@ pub spec fn Tokens.is_within_any(self, id: Id, roots: Set<Id>) -> Bool {
 }
 
 pub fn Tokens.remove(edit self, ids: Set<Id>) {
-  claim @next_id == old @next_id and @keeps_lists_of(old self)
+  claim @next_id == old @next_id and @keeps_lists_of(old self) and @keeps_reminders_of(old self)
   claim every id: Id {
     @by_id.get(id) == if ids.has(id) { none } else { (old @by_id).get(id) }
   }

@@ -90,6 +90,7 @@ proof fn first_ones_are_next(
   prove every merge in turn { is_next(layout, tokens, merge.step, merge.within) }
 }
 
+// A merge only sees the tokens in its own run.
 pub proof fn same_tokens_decide_alike(
   layout: Layout,
   tokens: Tokens,
@@ -97,13 +98,24 @@ pub proof fn same_tokens_decide_alike(
   step: StepIndex,
   within: Run?,
 ) {
-  require every id: Id { same.by_id.get(id) == tokens.by_id.get(id) }
+  require every id, token in tokens.by_id { token.within != within or same.by_id.get(id) == token }
+  require every id, token in same.by_id { token.within != within or tokens.by_id.get(id) == token }
+  require every reminder: Reminder {
+    if tokens.by_id.get(reminder.token) is some(token) and token.within == within {
+      same.spent.has(reminder) == tokens.spent.has(reminder)
+    }
+  }
+
   claim may_proceed(layout, same, step, within) == may_proceed(layout, tokens, step, within)
 
   unfold may_proceed(layout, same, step, within)
   unfold may_proceed(layout, tokens, step, within)
   prove every input: ArrowIndex {
     is_filled(same, step, within, input) == is_filled(tokens, step, within, input)
+  }
+
+  prove every id: Id {
+    waits_for(layout, same, step, within, id) == waits_for(layout, tokens, step, within, id)
   }
 }
 

@@ -54,6 +54,78 @@ proof fn one_more_hop(layout: Layout, step: Int, next: Int, merge: Int, inputs: 
   }
 }
 
+spec fn could_set_off(layout: Layout, step: Int, merge: Int, input: Int) -> Bool {
+  step != merge
+    and (layout.leaves(input, step) or any next: StepIndex {
+      layout.leads_to(step, next) and could_reach(layout, next, merge, input)
+    })
+}
+
+// A route is either one arrow, or a first move and a route from there.
+proof fn first_hop(layout: Layout, step: Int, merge: Int, input: ArrowIndex) {
+  claim could_reach(layout, step, merge, input) == could_set_off(layout, step, merge, input)
+
+  if step != merge and layout.leaves(input, step) {
+    names_hops(layout, step, merge, input, Hops { count: 0 })
+  }
+
+  prove every next: StepIndex {
+    if step != merge and layout.leads_to(step, next) and could_reach(layout, next, merge, input) {
+      could_reach(layout, step, merge, input)
+    }
+  } by {
+    one_more_hop(layout, step, next, merge, [input])
+  }
+
+  prove every hops: Hops {
+    if reaches_within(layout, step, merge, input, hops.count) {
+      could_set_off(layout, step, merge, input)
+    }
+  } by {
+    prove every next in 0..layout.steps.size {
+      if reaches_within(layout, next, merge, input, hops.count - 1) {
+        could_reach(layout, next, merge, input)
+      }
+    } by {
+      names_hops(layout, next, merge, input, Hops { count: hops.count - 1 })
+    }
+  }
+}
+
+// A resting token could reach no more than one that arrives at its step, and just as much until one
+// of its reminders goes off.
+proof fn spending_only_closes_routes(
+  layout: Layout,
+  tokens: Tokens,
+  entry: Entry,
+  merge: Int,
+  inputs: [ArrowIndex],
+) {
+  require tokens.by_id.get(entry.key) == entry.value and entry.value.step < layout.steps.size
+
+  step = entry.value.step
+  is_open = token_could_reach_any(layout, tokens, entry.key, merge, inputs)
+  claim not is_open or could_reach_any(layout, step, merge, inputs)
+  claim if every next: StepIndex {
+    not layout.is_on(next, step) or not tokens.spent.has(Reminder { token: entry.key, step: next })
+  } {
+    is_open == could_reach_any(layout, step, merge, inputs)
+  }
+
+  claim is_open
+    == (step != merge
+      and ((any input in inputs { layout.leaves(input, step) }) or any next: StepIndex {
+        could_go(layout, tokens, entry.key, step, next)
+          and could_reach_any(layout, next, merge, inputs)
+      }))
+
+  prove every input in inputs {
+    could_reach(layout, step, merge, input) == could_set_off(layout, step, merge, input)
+  } by {
+    first_hop(layout, step, merge, input)
+  }
+}
+
 proof fn closed_has_within(
   layout: Layout,
   merge: Int,
