@@ -127,6 +127,7 @@ pub fn Process.fire(edit self, id: TimerId, data: Data) -> List<Action> fails Re
     (old self).is_set(id) and not @is_set(id) and @follows(old self, result, :timer(id))
   }
 
+  claim if succeeds and @flow.layout.is_reminder(id.name) { @stops_nothing(old self, result, id) }
   claim if succeeds and @flow.layout.is_reminder(id.name) {
     any first: moves.Scene {
       (old self).reminds(id, first) and @flow.comes_to_rest(first, data, @tokens)
@@ -288,6 +289,7 @@ fn Process.remind(edit self, id: TimerId, step: layout.StepIndex, data: Data) ->
   claim terminates
   claim if fails { identical(self, old self) }
   claim if succeeds { not @is_set(id) and @follows(old self, result, :timer(id)) }
+  claim if succeeds { @stops_nothing(old self, result, id) }
   claim if succeeds {
     any first: moves.Scene {
       (old self).reminds(id, first) and @flow.comes_to_rest(first, data, @tokens)
@@ -301,8 +303,25 @@ fn Process.remind(edit self, id: TimerId, step: layout.StepIndex, data: Data) ->
   leaving = Token { step, within: @tokens.by_id[id.token].within }
   var remaining = copy @tokens
   remaining.spend(Reminder { token: id.token, step })
-  prove @reminds(id, moves.Scene { resting: remaining, leaving: [leaving] })
-  @advance(remaining, [leaving], data, :timer(id))
+  spec first = moves.Scene { resting: remaining, leaving: [leaving] }
+  spec before = @tokens
+  prove @reminds(id, first)
+  changes = @advance(remaining, [leaving], data, :timer(id))
+  proof moves.a_reminder_stops_no_work(
+    @flow.layout,
+    before,
+    Reminder { token: id.token, step },
+    first,
+    @tokens,
+    @flow.max_passes,
+    Asked { flow: @flow, data },
+  )
+  prove every other, token in before.by_id {
+    @flow.layout.is_merge(token.step) or @tokens.by_id.get(other) == token
+  }
+
+  proof actions.nothing_is_stopped(changes, @flow.layout, before, @tokens, :timer(id))
+  changes
 }
 
 // Stops these tokens and everything inside them, and sends them on from the step `way_out`.

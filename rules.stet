@@ -52,6 +52,19 @@ spec fn Process.cancels_if(self, is_stopped: Bool, changes: [Action], id: Id) ->
   times == 0 or (times == 1 and @flow.layout.may_be_cut_short(@tokens.by_id[id].step))
 }
 
+// Whether `changes` only start work, and each task and timer of `earlier` but the one that `fired`
+// is still there, with the same id.
+spec fn Process.stops_nothing(
+  self,
+  earlier: Process<Data>,
+  changes: [Action],
+  fired: TimerId,
+) -> Bool {
+  (every action in changes { action is :begin(_) | :set_timer(_) })
+    and (every id: Id { not earlier.is_open(id) or @is_open(id) })
+    and every id: TimerId { not earlier.is_set(id) or id == fired or @is_set(id) }
+}
+
 // Whether a snapshot has everything about a process except its flow.
 spec fn Snapshot.records<Data>(self, process: Process<Data>) -> Bool {
   @chart == process.flow.fingerprint

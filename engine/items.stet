@@ -58,6 +58,14 @@ pub spec fn ItemList.is_left_of(self, earlier: ItemList, is_busy: fn(Size) -> Bo
   }
 }
 
+pub proof fn alike_lists_are_identical(a: ItemList, b: ItemList) {
+  require a.has_items_of(b), a.started == b.started
+  require every index: Size { a.running.has(index) == b.running.has(index) }
+  claim identical(a, b)
+
+  same_members_sorted(a.running, b.running, (x, y) => x < y)
+}
+
 pub fn ItemList.new(take texts: List<Text>, limit: Size?) -> ItemList {
   proved require limit != 0
 

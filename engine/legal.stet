@@ -373,7 +373,7 @@ spec fn is_joined(tokens: Tokens, merged: Token, id: Id) -> Bool {
     and not any older, other in tokens.by_id { Int(older) < Int(id) and other == token }
 }
 
-// The next three claims test the moves themselves, by what must never happen to a user's work.
+// The next four claims test the moves themselves, by what must never happen to a user's work.
 
 // A token that's waiting never vanishes. It only goes when nothing else is moving, and then either
 // the merge that it's at sends a token on, or nothing is left inside it and it moves on, or it's
@@ -444,4 +444,42 @@ pub proof fn only_an_end_takes_the_last_token(
     and layout.steps.get(arrow.to)?.kind == :end
 
   prove not after.resting.by_id.has(Id(before.resting.next_id))
+}
+
+// When a reminder goes off, whatever its token goes on to do, all the work that was running still
+// is. The only tokens that can go are those that were waiting at merges.
+pub proof fn a_reminder_stops_no_work(
+  layout: Layout,
+  was: Tokens,
+  reminder: Reminder,
+  first: Scene,
+  after: Tokens,
+  max_passes: Size,
+  answers: any Answers,
+) {
+  require is_sound(layout, was), is_settled(layout, was), was.by_id.has(reminder.token)
+  require was.by_id[reminder.token].input is none,
+    first.resting.spends(was, reminder),
+    first.crossing.size == 0
+  require every token in first.leaving { token.within == was.by_id[reminder.token].within }
+  require comes_to_rest(layout, first, after, max_passes, answers)
+  claim every id, token in was.by_id { token.input is not none or after.by_id.get(id) == token }
+
+  prove stays_near(was, reminder.token, first)
+  prove every last: Scene {
+    if leads_to(layout, first, last, answers) {
+      differs_only_near(was, reminder.token, last.resting)
+    }
+  } by {
+    unfold leads_to(layout, first, last, answers)
+    prove every story: Story {
+      if story.goes(layout, first, last, answers) {
+        differs_only_near(was, reminder.token, last.resting)
+      }
+    } by {
+      story_stays_near(layout, was, reminder.token, story, story.scenes.size - 1, answers)
+    }
+  }
+
+  unfold comes_to_rest(layout, first, after, max_passes, answers)
 }

@@ -1,13 +1,13 @@
 // Moves tokens along the arrows until each one has to wait.
 
-part for_each, legal, proofs/moves
+part for_each, legal, proofs/moves, proofs/reminders
 
 import ./items { ItemList, Tally }
 import ./layout { ArrowIndex, Kind, Layout, StepIndex, is_ascending }
 import ./merges
 import ./passes { Passes, Place }
 import ./refusal { Refusal }
-import ./tokens { Id, Run, Token, Tokens, is_earlier_run }
+import ./tokens { Id, Reminder, Run, Token, Tokens, is_earlier_run }
 
 // What the chart's author says about the data in one report. Each question is about a token in
 // the run `within`, so the answer can depend on the items around it.

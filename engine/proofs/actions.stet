@@ -87,3 +87,19 @@ proof fn due_actions_account_for(
     }
   }
 }
+
+// Tokens at merges have no work, so if only those have gone, there's nothing to stop.
+pub proof fn nothing_is_stopped(
+  actions: [Action],
+  layout: Layout,
+  before: Tokens,
+  after: Tokens,
+  reported: Reported,
+) {
+  require are_due(actions, layout, before, after, reported)
+  require every id, token in before.by_id { layout.is_merge(token.step) or after.by_id.has(id) }
+  claim every action in actions { action is :begin(_) | :set_timer(_) }
+
+  unfold are_due(actions, layout, before, after, reported)
+  prove every action in actions { is_due(action, layout, before, after, reported) }
+}
