@@ -6,11 +6,7 @@ part of flows
 spec fn Process.is_open(self, id: Id) -> Bool { actions.is_open(@flow.layout, @tokens, id) }
 
 // Whether a timer has been set, and hasn't yet fired or been cleared.
-spec fn Process.is_set(self, id: TimerId) -> Bool {
-  @tokens.by_id.get(id.token) is some(token)
-    and @flow.layout.timer_at(token.step, id.name) is not none
-    and not actions.is_spent(@flow.layout, @tokens, id)
-}
+spec fn Process.is_set(self, id: TimerId) -> Bool { actions.is_set(@flow.layout, @tokens, id) }
 
 // Whether `changes` tell the caller exactly how the open tasks and timers differ from those of
 // `earlier`, no id has been used again, and no reminder has gone off unless it was reported.

@@ -29,6 +29,14 @@ pub spec fn times_canceled(actions: [Action], id: Id) -> Int {
   actions.count(action => action is :cancel(task) and task.id == id)
 }
 
+pub spec fn times_set(actions: [Action], id: TimerId) -> Int {
+  actions.count(action => action is :set_timer(timer) and timer.id == id)
+}
+
+pub spec fn times_cleared(actions: [Action], id: TimerId) -> Int {
+  actions.count(action => action is :clear_timer(timer) and timer.id == id)
+}
+
 pub spec fn is_open(layout: Layout, tokens: Tokens, id: Id) -> Bool {
   tokens.by_id.get(id) is some(token) and layout.is_task(token.step)
 }
@@ -46,6 +54,12 @@ pub spec fn has_task(layout: Layout, tokens: Tokens, task: Task) -> Bool {
 // Whether a timer is a reminder that has already gone off.
 pub spec fn is_spent(layout: Layout, tokens: Tokens, id: TimerId) -> Bool {
   layout.step_named(id.name) is some(step) and tokens.spent.has(Reminder { token: id.token, step })
+}
+
+pub spec fn is_set(layout: Layout, tokens: Tokens, id: TimerId) -> Bool {
+  tokens.by_id.get(id.token) is some(token)
+    and layout.timer_at(token.step, id.name) is not none
+    and not is_spent(layout, tokens, id)
 }
 
 // Whether a token is at a step that sets this timer, for this long, and it hasn't gone off.
@@ -124,6 +138,34 @@ pub spec fn account_for(
           0
         })
   }
+}
+
+// Each timer that's set, a reminder included, either goes off once or is cleared once, never both.
+// Every accepted report claims what's required here. After one, a timer that was set has gone off,
+// been cleared or stayed set, and just one of those. Any other is only set for a new token.
+pub proof fn a_timer_ends_once(
+  actions: [Action],
+  layout: Layout,
+  before: Tokens,
+  after: Tokens,
+  reported: Reported,
+  id: TimerId,
+) {
+  require after.follows(before), spend_only(layout, before, after, reported)
+  require are_due(actions, layout, before, after, reported)
+  require reported is not :timer(fired)
+    or (is_set(layout, before, fired) and not is_set(layout, after, fired))
+
+  sets = times_set(actions, id)
+  ends = Int(reported == :timer(id)) + times_cleared(actions, id)
+  remains = Int(is_set(layout, after, id))
+  claim if is_set(layout, before, id) {
+    sets == 0 and ends + remains == 1
+  } else {
+    ends == 0 and sets == remains and (sets == 0 or Int(id.token) >= before.next_id)
+  }
+
+  count_timer_actions(actions, layout, before, after, reported, id)
 }
 
 pub fn task_of(layout: Layout, tokens: Tokens, id: Id, token: Token) -> Task? {

@@ -103,3 +103,43 @@ pub proof fn nothing_is_stopped(
   unfold are_due(actions, layout, before, after, reported)
   prove every action in actions { is_due(action, layout, before, after, reported) }
 }
+
+// An id names one timer, so only one action that sets it can be due, and only one that clears it.
+proof fn count_timer_actions(
+  actions: [Action],
+  layout: Layout,
+  before: Tokens,
+  after: Tokens,
+  reported: Reported,
+  id: TimerId,
+) {
+  require are_due(actions, layout, before, after, reported)
+  claim times_set(actions, id) == Int(is_set(layout, after, id) and not before.by_id.has(id.token))
+  claim times_cleared(actions, id)
+    == Int(is_set(layout, before, id) and not after.by_id.has(id.token) and reported != :timer(id))
+
+  unfold are_due(actions, layout, before, after, reported)
+  prove every action in actions { is_due(action, layout, before, after, reported) }
+  if after.by_id.get(id.token) is some(token)
+      and layout.timer_at(token.step, id.name) is some(time) {
+    set: Action = :set_timer(Timer { id, after: time, items: after.items_outside(token.within) })
+    count_same(
+      actions,
+      action => action is :set_timer(timer) and timer.id == id,
+      action => action == set,
+    )
+    prove times_set(actions, id) == actions.count_of(set)
+  }
+
+  if before.by_id.get(id.token) is some(token)
+      and layout.timer_at(token.step, id.name) is some(time) {
+    cleared: Action =
+      :clear_timer(Timer { id, after: time, items: before.items_outside(token.within) })
+    count_same(
+      actions,
+      action => action is :clear_timer(timer) and timer.id == id,
+      action => action == cleared,
+    )
+    prove times_cleared(actions, id) == actions.count_of(cleared)
+  }
+}
