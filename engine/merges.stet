@@ -405,10 +405,11 @@ pub fn Merge.needs(
   proved require tokens.are_on(layout) and tokens.are_of_run(peers, @within)
 
   is_inclusive = @is_inclusive(layout)
-  var candidates = copy peers
-  if is_inclusive {
+  candidates = if is_inclusive {
     approaches = @inputs(layout).approaches(layout)
-    candidates.retain(peer => approaches.is_awaited(layout, tokens, peer))
+    peers.filter(peer => approaches.is_awaited(layout, tokens, peer))
+  } else {
+    copy peers
   }
 
   var needs = List<(ArrowIndex, List<Id>)>()

@@ -43,12 +43,14 @@ fn main() {
   chart.subprocess("prepare", order_lines)
   chart.interruption("withdrawn", "prepare")
   chart.timer("cool off", 1h)
+  chart.reminder("nudge", "prepare", 2h)
   chart.inclusive("ready")
   chart.end("closed")
   chart.path(["ordered", "extras", "prepare", "ready", "closed"])
   chart.arrow_if("extras", "cool off", costs_over(_, 50_000))
   chart.arrow("cool off", "ready")
   chart.arrow("withdrawn", "closed")
+  chart.arrow("nudge", "ready")
 
   order = Order { dollars: 900, lines: ["bolt", "nut"] }
   flow = chart.build()
@@ -57,6 +59,7 @@ fn main() {
   _ = withdrawn.interrupt("withdrawn", order)
   _ = withdrawn_at.interrupt_at(process.tasks()[0].id, "withdrawn", order)
   _ = canceled.cancel()
+  _ = process.fire(process.timers()[0].id, order)
   for list in process.progress() { Console.print("{list.running.size} running") }
   _ = process.complete(process.tasks()[0].id, order)
   for merge in process.waiting() { Console.print("{merge}") }
