@@ -73,8 +73,6 @@ pub fn Process.waiting(self) -> List<WaitingMerge> {
 }
 
 fn Process.explain(self, merge: merges.Merge, peers: [tokens.Entry]) -> WaitingMerge {
-  proved require @tokens.are_of_run(peers, merge.within)
-
   step = @flow.layout.steps[merge.step]
   filled = step.inputs.filter(input => merge.filled.has(input))
   needs = merge.needs(@flow.layout, @tokens, peers).map(((input, ids)) => {

@@ -388,7 +388,8 @@ fn Process.divert(
   spec kept = remaining
   changes = @advance(remaining, leaving, data, reported)
   proof tokens.follows_what_was_pruned(before, kept, @tokens)
-  prove actions.spend_only(@flow.layout, before, @tokens, reported)
+  prove reported is not :timer(timer) or not kept.by_id.has(timer.token)
+  proof actions.none_is_spent(@flow.layout, before, @tokens, reported)
   changes
 }
 

@@ -55,11 +55,11 @@ pub spec fn waits_for(
     and step < layout.steps.size
     and (any input in layout.steps[step].inputs {
       not is_filled(tokens, step, within, input)
-        and routes.token_could_reach(layout, tokens, id, step, input)
+        and routes.token_could_reach(layout, tokens, Entry { key: id, value: token }, step, input)
     })
     and not any input in layout.steps[step].inputs {
       is_filled(tokens, step, within, input)
-        and routes.token_could_reach(layout, tokens, id, step, input)
+        and routes.token_could_reach(layout, tokens, Entry { key: id, value: token }, step, input)
     }
 }
 
@@ -316,9 +316,8 @@ fn Merge.waits_for_none(
     @filled.has(input) == is_filled(tokens, @step, @within, input)
   }
 
-  prove every id, token in tokens.by_id {
-    waits_for(layout, tokens, @step, @within, id)
-      == (token.within == @within and approaches.awaits(layout, tokens, id))
+  prove every peer in peers {
+    waits_for(layout, tokens, @step, @within, peer.key) == approaches.awaits(layout, tokens, peer)
   }
 
   last = memo.last_awaited.get((@step, @within)) else Id(0)
@@ -336,14 +335,13 @@ fn find_awaited(
   approaches: Approaches,
   last: Id,
 ) -> Entry? {
-  proved require tokens.are_on(layout)
-    and every peer in peers { tokens.by_id.get(peer.key) == peer.value }
+  proved require every peer in peers { peer.value.step < layout.steps.size }
   proved require approaches.are_true_of(layout)
   claim never panics
   claim if result is some(found) {
-    peers.has(found) and approaches.awaits(layout, tokens, found.key)
+    peers.has(found) and approaches.awaits(layout, tokens, found)
   } else {
-    every peer in peers { not approaches.awaits(layout, tokens, peer.key) }
+    every peer in peers { not approaches.awaits(layout, tokens, peer) }
   }
 
   from = peers.partition_point(peer => Int(peer.key) < Int(last))
@@ -379,18 +377,18 @@ spec fn Approaches.are_true_of(self, layout: Layout) -> Bool {
     and @filled.are_to(layout, @filled.merge, @filled.inputs)
 }
 
-spec fn Approaches.awaits(self, layout: Layout, tokens: Tokens, id: Id) -> Bool {
-  routes.token_could_reach_any(layout, tokens, id, @empty.merge, @empty.inputs)
-    and not routes.token_could_reach_any(layout, tokens, id, @filled.merge, @filled.inputs)
+spec fn Approaches.awaits(self, layout: Layout, tokens: Tokens, peer: Entry) -> Bool {
+  routes.token_could_reach_any(layout, tokens, peer, @empty.merge, @empty.inputs)
+    and not routes.token_could_reach_any(layout, tokens, peer, @filled.merge, @filled.inputs)
 }
 
 // Whether an inclusive merge waits for a token in its run. It doesn't for one that could reach a
 // filled input, since that belongs to the merge's next turn.
 fn Approaches.is_awaited(self, layout: Layout, tokens: Tokens, peer: Entry) -> Bool {
   proved require @are_true_of(layout)
-  proved require tokens.by_id.get(peer.key) == peer.value and peer.value.step < layout.steps.size
+  proved require peer.value.step < layout.steps.size
   claim never panics
-  claim result == @awaits(layout, tokens, peer.key)
+  claim result == @awaits(layout, tokens, peer)
 
   @empty.are_open_to(layout, tokens, peer) and not @filled.are_open_to(layout, tokens, peer)
 }
@@ -402,14 +400,13 @@ pub fn Merge.needs(
   tokens: Tokens,
   peers: [Entry],
 ) -> List<(ArrowIndex, List<Id>)> {
-  proved require tokens.are_on(layout) and tokens.are_of_run(peers, @within)
+  require peers.all(peer => peer.value.step < layout.steps.size)
 
   is_inclusive = @is_inclusive(layout)
-  candidates = if is_inclusive {
+  var candidates = copy peers
+  if is_inclusive {
     approaches = @inputs(layout).approaches(layout)
-    peers.filter(peer => approaches.is_awaited(layout, tokens, peer))
-  } else {
-    copy peers
+    candidates.retain(peer => approaches.is_awaited(layout, tokens, peer))
   }
 
   var needs = List<(ArrowIndex, List<Id>)>()

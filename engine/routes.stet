@@ -33,14 +33,14 @@ pub spec fn could_reach_any(layout: Layout, step: Int, merge: Int, inputs: [Arro
 pub spec fn token_could_reach(
   layout: Layout,
   tokens: Tokens,
-  id: Id,
+  entry: Entry,
   merge: Int,
   input: Int,
 ) -> Bool {
-  step = tokens.by_id.get(id)?.step else return false
+  step = entry.value.step
   step != merge
     and (layout.leaves(input, step) or any next: StepIndex {
-      could_go(layout, tokens, id, step, next) and could_reach(layout, next, merge, input)
+      could_go(layout, tokens, entry.key, step, next) and could_reach(layout, next, merge, input)
     })
 }
 
@@ -52,11 +52,11 @@ spec fn could_go(layout: Layout, tokens: Tokens, id: Id, step: StepIndex, next: 
 pub spec fn token_could_reach_any(
   layout: Layout,
   tokens: Tokens,
-  id: Id,
+  entry: Entry,
   merge: Int,
   inputs: [ArrowIndex],
 ) -> Bool {
-  any input in inputs { token_could_reach(layout, tokens, id, merge, input) }
+  any input in inputs { token_could_reach(layout, tokens, entry, merge, input) }
 }
 
 // The routes to some of a merge's inputs, which are in the chart's order.
@@ -83,9 +83,9 @@ pub fn Routes.new(layout: Layout, merge: StepIndex, take inputs: List<ArrowIndex
 // Whether a resting token could reach one of the inputs.
 pub fn Routes.are_open_to(self, layout: Layout, tokens: Tokens, entry: Entry) -> Bool {
   proved require @are_to(layout, @merge, @inputs)
-  proved require tokens.by_id.get(entry.key) == entry.value and entry.value.step < layout.steps.size
+  proved require entry.value.step < layout.steps.size
   claim never panics
-  claim result == token_could_reach_any(layout, tokens, entry.key, @merge, @inputs)
+  claim result == token_could_reach_any(layout, tokens, entry, @merge, @inputs)
 
   proof spending_only_closes_routes(layout, tokens, entry, @merge, @inputs)
   @is_on_one[entry.value.step]
@@ -96,9 +96,9 @@ pub fn Routes.are_open_to(self, layout: Layout, tokens: Tokens, entry: Entry) ->
 fn Routes.are_still_open_to(self, layout: Layout, tokens: Tokens, entry: Entry) -> Bool {
   proved require @are_to(layout, @merge, @inputs)
     and could_reach_any(layout, entry.value.step, @merge, @inputs)
-  proved require tokens.by_id.get(entry.key) == entry.value and entry.value.step < layout.steps.size
+  proved require entry.value.step < layout.steps.size
   claim never panics
-  claim result == token_could_reach_any(layout, tokens, entry.key, @merge, @inputs)
+  claim result == token_could_reach_any(layout, tokens, entry, @merge, @inputs)
 
   proof spending_only_closes_routes(layout, tokens, entry, @merge, @inputs)
   step = layout.steps[entry.value.step]

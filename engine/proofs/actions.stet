@@ -143,3 +143,10 @@ proof fn count_timer_actions(
     prove times_cleared(actions, id) == actions.count_of(cleared)
   }
 }
+
+// A timer that was reported and whose token has gone leaves nothing to remember.
+pub proof fn none_is_spent(layout: Layout, before: Tokens, after: Tokens, reported: Reported) {
+  require after.keeps_reminders_of(before)
+  require reported is not :timer(id) or not after.by_id.has(id.token)
+  claim spend_only(layout, before, after, reported)
+}

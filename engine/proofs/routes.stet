@@ -101,10 +101,10 @@ proof fn spending_only_closes_routes(
   merge: Int,
   inputs: [ArrowIndex],
 ) {
-  require tokens.by_id.get(entry.key) == entry.value and entry.value.step < layout.steps.size
+  require entry.value.step < layout.steps.size
 
   step = entry.value.step
-  is_open = token_could_reach_any(layout, tokens, entry.key, merge, inputs)
+  is_open = token_could_reach_any(layout, tokens, entry, merge, inputs)
   claim not is_open or could_reach_any(layout, step, merge, inputs)
   claim if every next: StepIndex {
     not layout.is_on(next, step) or not tokens.spent.has(Reminder { token: entry.key, step: next })
