@@ -69,10 +69,33 @@ first mistake, such as a misspelled name, a dead end or an arrow that could neve
 | `for_each(name, chart, items)` | It starts a run of the inner chart for each item of a list, and waits until they have all ended. |
 | `interruption(name, on)` | When you report it, the work at `on` is canceled, and its token leaves from here. |
 | `deadline(name, on, after)` | The same, when a timer fires that was set as the token reached `on`. |
+| `reminder(name, on, after)` | When such a timer fires, the work at `on` carries on, and one new token leaves from here. |
 
 Join steps with `arrow(from, to)` or `path([a, b, c])`. An exclusive or inclusive step can also have
 `arrow_if(from, to, condition)` and `otherwise(from, to)`. A condition is a named function of your
 data, and sees the data that came with the latest report.
+
+## Deadlines and reminders
+Each goes on a task, a timer, a subprocess or a for-each step, and has one arrow out. Its timer is
+set when a token arrives at that step, and is cleared if the work ends or is stopped first. A step
+can have several of each, and one on a for-each step is set once for the whole list. A deadline
+stops the work, and a reminder leaves it running:
+
+```stet
+chart.reminder("nudge", on: "review", after: 48h)
+chart.path(["nudge", "chase", "chased"])
+chart.deadline("late", on: "review", after: 120h)
+chart.arrow("late", "reassign")
+```
+
+- **Firing a reminder** cancels no task and clears no timer. The work keeps its ids, and its other
+  timers stay set.
+- **The new token** is in the same run and the same items as the one at the step. It carries on even
+  if that work ends, so its subprocess, item or process isn't over until it has ended too.
+- **It goes off once at most** for each arrival. After that it isn't in `timers()`, and firing it is
+  refused. A token that comes back to the step gets a new one.
+- **An inclusive merge** counts a reminder that's set as a route for the token at its step. Once it
+  has gone off, it only counts if that token could come back and get a new one.
 
 ## Running a chart for each item
 A for-each step is for work whose amount is only known when a token gets there, such as an order's
@@ -183,8 +206,8 @@ the chart's have changed.
 A report takes time in proportion to the live tokens. That's about a microsecond with one token, and
 0.4 ms with 5,000 branches into one merge. It pays that again for each merge that it lets proceed
 and each subprocess that it ends, so freeing a chain of 1,000 waiting merges takes 0.1 s. Each
-waiting inclusive merge also adds one search of the chart, and a byte for each step until the report
-returns. `waiting()` searches once for each empty input, which is 14 ms for 5,000 of them.
+waiting inclusive merge also adds one search of the chart, and two bytes for each step until the
+report returns. `waiting()` searches once for each empty input, which is 14 ms for 5,000 of them.
 [test/growth.stet](test/growth.stet) checks that no call's time grows faster than this.
 
 A list's items end together and share a turn at their merges, so starting 10,000 takes about 20 ms,
@@ -196,8 +219,8 @@ refused. With 10,000 items, that's a second or two, or 9 s if one interruption s
 ## What's proved
 **Charts**
 - A built flow has exactly the steps and arrows that the chart recorded, in order. Everything below
-  is stated over those arrows, deadlines and interruptions. Adding a subprocess or a for-each step
-  keeps all its steps, arrows and conditions.
+  is stated over those arrows, deadlines, reminders and interruptions. Adding a subprocess or a
+  for-each step keeps all its steps, arrows and conditions.
 - In a built flow, names are unique, the chart and each inner one have one start, only an end has
   no way out, nothing crosses the edge of an inner chart, and no limit is 0. Only an exclusive or
   inclusive step has an arrow with a condition, or an `otherwise`.
@@ -227,14 +250,22 @@ refused. With 10,000 items, that's a second or two, or 9 s if one interruption s
   go through, and that's decided before another starts. Otherwise, unless the step or one around it
   is stopped, its token only leaves when every item has ended. It leaves once, with nothing inside.
 
+**Reminders**
+- Firing a reminder sends one new token from it, in the run of the token that it was set for.
+  Whatever that token goes on to do, the report cancels no task and clears no timer. Each task that
+  was open still is, and each other timer is still set, with the same id.
+- Each timer that's set, a reminder included, stays set until it either goes off or is cleared. Just
+  one of those happens, once, and it's never set again. A token that arrives has all its step's
+  timers set.
+
 **Actions**
 - The actions begin each new task once and set each new timer once. They cancel or clear, once,
   each one that goes without being reported. There are no others, and all the stops come first.
   Each has the right id and name, a task has its run, and a timer has its duration. Each has the
   items that it's inside.
 - An accepted interruption cancels each open task inside the interrupted runs exactly once, at any
-  depth. So does a timer that fires. Any other task that a report cancels is inside a for-each step
-  that has an `enough`.
+  depth. So does a deadline that fires. Any other task that a report cancels is inside a for-each
+  step that has an `enough`.
 - `tasks()` and `timers()` list exactly what's open, and a process never uses an id twice.
 
 **Refusals**
@@ -246,12 +277,12 @@ refused. With 10,000 items, that's a second or two, or 9 s if one interruption s
 
 **Saving**
 - A process's own flow accepts its snapshot, and gives back the same tokens in the same order, with
-  the same lists and progress, the same next id and the same canceled state. That's for a process
-  with fewer than 2^56 ids used.
+  the same lists and progress, the same reminders gone off, the same next id and the same canceled
+  state. That's for a process with fewer than 2^56 ids used.
 - Whatever a snapshot holds, `resume` doesn't panic or hang, and refuses one with another chart's
-  fingerprint. A process that it returns has just the snapshot's tokens and lists, with no token
-  where one couldn't be waiting. It runs by the conditions, durations and `max_passes` of the flow
-  that resumed it.
+  fingerprint. A process that it returns has just the snapshot's tokens, lists and spent reminders,
+  with no token where one couldn't be waiting. It runs by the conditions, durations and `max_passes`
+  of the flow that resumed it.
 
 **Where the proofs stop**
 - They cover the calls that return or are refused. A report can panic if one of your functions
@@ -272,7 +303,7 @@ refused. With 10,000 items, that's a second or two, or 9 s if one interruption s
 - Writing a snapshot as JSON or bytes, and the fingerprint: that it tells charts apart, and hasn't
   changed since snapshots were first saved. It's a 64-bit hash, so it isn't meant to stop a forger.
 
-Besides examples, the tests run random charts with loops, nested subprocesses and for-each steps
-against a plain model of the spec, save and resume them at each step, and run very large charts
-through the built package. `slow/importer.sh` proves and runs a new program that imports it. The
-gate leaves that out, so run it after you change a proof.
+Besides examples, the tests run random charts with loops, reminders, nested subprocesses and
+for-each steps against a plain model of the spec, save and resume them at each step, and run very
+large charts through the built package. `slow/importer.sh` proves and runs a new program that
+imports it. The gate leaves that out, so run it after you change a proof.
