@@ -465,13 +465,11 @@ pub proof fn a_reminder_stops_no_work(
   require comes_to_rest(layout, first, after, max_passes, answers)
   claim every id, token in was.by_id { token.input is not none or after.by_id.get(id) == token }
 
-  prove stays_near(was, reminder.token, first)
   prove every last: Scene {
     if leads_to(layout, first, last, answers) {
       differs_only_near(was, reminder.token, last.resting)
     }
   } by {
-    unfold leads_to(layout, first, last, answers)
     prove every story: Story {
       if story.goes(layout, first, last, answers) {
         differs_only_near(was, reminder.token, last.resting)
@@ -480,6 +478,4 @@ pub proof fn a_reminder_stops_no_work(
       story_stays_near(layout, was, reminder.token, story, story.scenes.size - 1, answers)
     }
   }
-
-  unfold comes_to_rest(layout, first, after, max_passes, answers)
 }

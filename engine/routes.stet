@@ -102,18 +102,12 @@ fn Routes.are_still_open_to(self, layout: Layout, tokens: Tokens, entry: Entry) 
 
   proof spending_only_closes_routes(layout, tokens, entry, @merge, @inputs)
   step = layout.steps[entry.value.step]
-  prove entry.value.step != @merge
   prove every next: StepIndex {
     step.attached.has(next) == layout.is_on(next, entry.value.step)
   }
 
   prove every arrow: ArrowIndex {
     step.outputs.has(arrow) == layout.leaves(arrow, entry.value.step)
-  }
-
-  prove every next: StepIndex {
-    layout.has_arrow(entry.value.step, next)
-      == any arrow in step.outputs { layout.arrows[arrow].to == next }
   }
 
   step.attached.is_empty()

@@ -123,11 +123,6 @@ proof fn count_timer_actions(
   if after.by_id.get(id.token) is some(token)
       and layout.timer_at(token.step, id.name) is some(time) {
     set: Action = :set_timer(Timer { id, after: time, items: after.items_outside(token.within) })
-    count_same(
-      actions,
-      action => action is :set_timer(timer) and timer.id == id,
-      action => action == set,
-    )
     prove times_set(actions, id) == actions.count_of(set)
   }
 

@@ -82,7 +82,6 @@ proof fn move_stays_near(
     is_move(layout, before, after, answers)
   claim stays_near(was, held, after)
 
-  unfold is_move(layout, before, after, answers)
   if before.crossing.size > 0 {
     arriving_stays_near(
       layout,
@@ -120,11 +119,6 @@ proof fn old_runs_go_on(layout: Layout, was: Tokens, held: Id, now: Tokens) {
   require rests_with(layout, was, held), differs_only_near(was, held, now)
   claim every run: Run { not has_tokens(was, run) or has_tokens(now, run) }
   claim every id: Id { not is_occupied(was, id) or is_occupied(now, id) }
-
-  prove now.by_id.get(held) == was.by_id.get(held)
-  prove every id, token in was.by_id {
-    now.by_id.get(id) == token or token.within == was.by_id[held].within
-  }
 }
 
 proof fn runs_are_older(tokens: Tokens, inner: Id, outer: Id) {
@@ -232,8 +226,6 @@ proof fn starting_stays_near(
   } by {
     if Int(id) < was.next_id { items.alike_lists_are_identical(list, before.lists[id]) }
   }
-
-  prove every token in leaving { token.within is some(run) and before.may_start(run) }
 }
 
 proof fn merging_stays_near(

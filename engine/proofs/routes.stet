@@ -65,30 +65,12 @@ spec fn could_set_off(layout: Layout, step: Int, merge: Int, input: Int) -> Bool
 proof fn first_hop(layout: Layout, step: Int, merge: Int, input: ArrowIndex) {
   claim could_reach(layout, step, merge, input) == could_set_off(layout, step, merge, input)
 
-  if step != merge and layout.leaves(input, step) {
-    names_hops(layout, step, merge, input, Hops { count: 0 })
-  }
-
   prove every next: StepIndex {
     if step != merge and layout.leads_to(step, next) and could_reach(layout, next, merge, input) {
       could_reach(layout, step, merge, input)
     }
   } by {
     one_more_hop(layout, step, next, merge, [input])
-  }
-
-  prove every hops: Hops {
-    if reaches_within(layout, step, merge, input, hops.count) {
-      could_set_off(layout, step, merge, input)
-    }
-  } by {
-    prove every next in 0..layout.steps.size {
-      if reaches_within(layout, next, merge, input, hops.count - 1) {
-        could_reach(layout, next, merge, input)
-      }
-    } by {
-      names_hops(layout, next, merge, input, Hops { count: hops.count - 1 })
-    }
   }
 }
 
