@@ -233,8 +233,10 @@ refused. With 10,000 items, that's a second or two, or 9 s if one interruption s
   by reaching an end, by being joined at a merge, when nothing is left inside it, or when a list
   that it's inside has had enough.
 - A merge proceeds only when no token is moving, and its rule allows it. After each report, every
-  merge that still holds a token has to wait by that rule. An inclusive merge waits for exactly the
-  tokens that could reach an empty input and no filled one.
+  merge that still holds a token has to wait by that rule.
+- An inclusive merge waits for exactly the tokens that could reach an empty input and no filled one,
+  whatever the conditions on the way. So it doesn't wait for work whose reminder could still reach a
+  filled input, and it can proceed again when that work ends.
 - Merges take their turns in the order that [NOTES.md](NOTES.md) gives, and each joins the oldest
   token on each filled input.
 - A process is complete exactly when no tokens remain and you didn't cancel it. No token outlives
@@ -246,9 +248,11 @@ refused. With 10,000 items, that's a second or two, or 9 s if one interruption s
   more than the limit are ever running, and after each report, no item is waiting while there's room.
 - Items start in order, each with one token at the inner start, and none starts twice. An item ends
   when its run is empty.
-- A list has had enough exactly when its `enough` holds for one of the counts that its ended items
-  go through, and that's decided before another starts. Otherwise, unless the step or one around it
-  is stopped, its token only leaves when every item has ended. It leaves once, with nothing inside.
+- A list has had enough exactly when `enough` holds as an item ends, and that's decided before
+  another starts. Items that end together are counted one at a time. An item that a deadline or an
+  interruption cut short counts like any other once its run is empty.
+- Unless it has had enough, or the step or one around it is stopped, a token only leaves a for-each
+  step when every item has ended. It leaves once, with nothing inside.
 
 **Reminders**
 - Firing a reminder sends one new token from it, in the run of the token that it was set for.
@@ -271,8 +275,8 @@ refused. With 10,000 items, that's a second or two, or 9 s if one interruption s
 **Refusals**
 - A report is accepted only if it's about an open task, a timer that's set, or an interruption on
   work that's running. Such a report is refused only if its moves bring a token to a choice with no
-  arrow to take, or past the limit on passes, and the refusal names that step. Passes at other
-  places in a list don't count toward that limit.
+  arrow to take, or past the limit on passes, and the refusal names that step. The passes of a
+  list's other items don't count toward that limit.
 - A refused report changes nothing, and no report runs forever unless one of your functions does.
 
 **Saving**
@@ -280,15 +284,17 @@ refused. With 10,000 items, that's a second or two, or 9 s if one interruption s
   the same lists and progress, the same reminders gone off, the same next id and the same canceled
   state. That's for a process with fewer than 2^56 ids used.
 - Whatever a snapshot holds, `resume` doesn't panic or hang, and refuses one with another chart's
-  fingerprint. A process that it returns has just the snapshot's tokens, lists and spent reminders,
-  with no token where one couldn't be waiting. It runs by the conditions, durations and `max_passes`
-  of the flow that resumed it.
+  fingerprint, which is a hash of its steps and arrows.
+- A resumed process has just the snapshot's tokens, lists and fired reminders, and each token is at
+  a step where it has to wait. That doesn't catch all damage, such as a missing token. The process
+  runs by the conditions, durations and `max_passes` of the flow that resumed it.
 
 **Where the proofs stop**
-- They cover the calls that return or are refused. A report can panic if one of your functions
-  does, and it isn't proved as a whole not to panic otherwise. Its bounds, and that a conditional
-  arrow has its condition and a for-each step its list, are checked at run time where they aren't
-  proved.
+- Each "once" is about one `Process` value. A copy, or an older snapshot that you resume, knows
+  nothing of later reports. It accepts them again, and can give the same ids to other work.
+- They cover the calls that return or are refused. A report panics if one of your functions does.
+  It isn't proved never to panic otherwise, since some of the package's own checks are made at run
+  time.
 - They're checked with sample data types and conditions. Your own `stet prove` or release proves
   some of them again for yours, which takes about a minute the first time.
 
@@ -300,8 +306,10 @@ refused. With 10,000 items, that's a second or two, or 9 s if one interruption s
 - `waiting()`, `positions()` and `progress()`, that actions, tasks and timers are listed oldest first,
   and that `tasks()` has no task twice.
 - How long a call takes.
-- Writing a snapshot as JSON or bytes, and the fingerprint: that it tells charts apart, and hasn't
-  changed since snapshots were first saved. It's a 64-bit hash, so it isn't meant to stop a forger.
+- Writing a snapshot as JSON or bytes. That a snapshot is still accepted if an earlier version saved
+  it, or if the chart's conditions, durations or limits have changed.
+- That the fingerprint tells charts apart, and hasn't changed since snapshots were first saved. It
+  has 64 bits, so it isn't meant to stop a forger.
 
 Besides examples, the tests run random charts with loops, reminders, nested subprocesses and
 for-each steps against a plain model of the spec, save and resume them at each step, and run very
