@@ -64,3 +64,66 @@ Each of these follows SPEC.md, README.md or NOTES.md, and could still hurt a use
 7. **Two refusals come from charts with no loop.** A split that sends 1,001 tokens through one
    gateway is refused, unless `max_passes` is raised. So is a list whose second item meets a choice
    with no arrow, though its first item would have been enough.
+
+## 2027-01-07, at be59da1
+This looked where the review above didn't. I found no wrong answer, lost data or panic. I found one
+more way for an endless loop to be slow, and this one also takes gigabytes. The code hasn't changed
+since that review, so its two bugs are still open.
+
+### What I tried
+- 10,000 random charts run by the first version (dccb6c9) and by this one, which read the old one's
+  JSON, and its bytes inside a caller's record with the actions. All 52,171 snapshots resumed, and
+  the actions, statuses and explanations were the same.
+- 3.5 million real snapshots of charts with lists and reminders, with a few digits changed. The
+  521,569 that resumed were then run, explained and saved again, with no panic.
+- 300,000 charts with stray arrows and steps added, and a chart inside itself. The 10,604 that built
+  ran with no panic.
+- 60,000 random charts with the default `max_passes`, where the gate's random charts use 12. The
+  slowest report took 3.4 s.
+- An importer with floats, maps and a tree in its data, and with functions that recurse or loop. It
+  ran, and `stet prove` passed. Ids sent as JSON and as plain numbers, and 200 tasks that share a
+  flow.
+- Completing every item of a long list, saving after each report, small reports after a million
+  items have gone, and a large item around a long list.
+- Ordinary slips in drawing a chart, and a bad item among good ones.
+
+### Bugs
+**1. An endless loop that leaves a task behind takes gigabytes before it's refused.**
+- Input: each of n items waits at a task "pick". An interruption on it leads to an exclusive step
+  "retry", and then to a parallel split. One branch is a task "notify", and the other is a choice
+  that the data always sends back to "retry". There's no merge. Call `interrupt`.
+- Right: `too_many_passes`, in about the 9 s that README.md gives for 10,000 items that one
+  interruption sends into a loop, and without much memory. The limit on passes is there so that a
+  mistake in one chart doesn't take its caller down.
+- Seen: that refusal, after 45 s and 6.9 GB for n = 10,000. It's 773 MB for 3,000 and 125 MB for
+  1,000. At that rate 20,000 would need over 25 GB, so I didn't run it. A caller with less memory
+  than it needs would get no refusal. When `start` sends 10,000 items in, it's 5 s and 668 MB.
+
+### For the owner to decide
+Each of these follows SPEC.md, README.md or NOTES.md, and could still hurt a user.
+1. **A way back that's never taken can start the next step early, and twice.** I added an
+   interruption "changed" on "insure" to README.md's first chart, with an arrow back to "extras",
+   and never reported it. Completing "pack" begins "ship" while "insure" is still open, and
+   completing "insure" begins "ship" again. It's the merge rule, as in point 1 above, but it needs
+   no reminder, and README.md only warns of it for reminders.
+2. **Two paths that overlap do the work twice.** With `path(["split", "pack", "ready", "ship"])` and
+   `path(["split", "insure", "ready", "ship"])`, the parallel merge "ready" has two arrows to
+   "ship". `build` accepts that, and one report begins "ship" twice. The same slip after a task is
+   refused.
+3. **A rework arrow back to a parallel split stops every process at its start.** The split now has
+   two inputs, so it's a merge that nothing can ever fill. `build` accepts it, and `start` succeeds
+   with no actions. Only `status()` and `waiting()` show that it's stuck.
+4. **One bad item can block the good one before it.** The list is "book", "bok", "book", the limit
+   is 1, and a choice on the item's text has no arrow for "bok". Completing the first item's task is
+   refused, and so is interrupting it. Corrected data doesn't help, since the token keeps its list.
+   The refusal names the choice but not the item, so it seems to be about the first.
+5. **An approval doesn't count until its "chase" is done.** I gave README.md's two-approvals chart a
+   reminder on "approve" that leads to "chase", and a deadline on "approvals". Legal is chased, and
+   then legal and finance both approve. That asks sales, and doesn't begin "sign". If the deadline
+   then fires, the contract leaves as late, with two approvals. The ticket's case 6 asks for this.
+6. **Saving after each report makes a long list quadratic, even with a limit.** Each snapshot has
+   the whole list. With a limit of 1, completing 50,000 items takes 0.06 s. Encoding a snapshot as
+   bytes after each report makes that 41 s, and 14 GB in all. README.md gives no cost for saving.
+7. **`interrupt_at` can't stop just one item by an interruption on the for-each step.** Given b's
+   task, it cancels a, b and c. README.md says that such an interruption covers all the items, but
+   also that the call is "for just the run around that task", and that each item has a run.
