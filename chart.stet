@@ -124,7 +124,7 @@ pub fn Chart.arrow(edit self, from: Str, to: Str) { @add_arrow(from, to, :always
 
 // Adds an arrow from each of these steps to the next.
 pub fn Chart.path(edit self, names: [Str]) {
-  for at in 1..names.size { @arrow(names[at - 1], names[at]) }
+  for at in 1..names.size { @add_arrow(names[at - 1], names[at], :always, none, is_on_path: true) }
 }
 
 // Adds an arrow from an exclusive or inclusive gateway. It applies if `holds` is true of the data
@@ -150,6 +150,7 @@ pub fn Chart.otherwise(edit self, from: Str, to: Str) { @add_arrow(from, to, :ot
 pub fn Chart.build(self, max_passes: Size = 1_000) -> Flow<Data> fails ChartError {
   claim if succeeds { result.layout.is_drawn_from(@draft) }
   claim if succeeds { result.layout.has_guards_only_on_choices() }
+  claim if succeeds { not layout.paths_overlap(@draft.arrows) }
   claim if succeeds {
     identical(result.conditions, Frozen.of(@conditions))
       and identical(result.listings, Frozen.of(@listings))
@@ -197,9 +198,10 @@ fn Chart.add_arrow(
   to: Str,
   guard: layout.Guard,
   take condition: Condition<Data>?,
+  is_on_path: Bool = false,
 ) {
   proved require (guard is :conditional) == (condition is not none)
 
-  @draft.arrows.push(layout.DraftArrow { from, to, guard })
+  @draft.arrows.push(layout.DraftArrow { from, to, guard, is_on_path })
   @conditions.push(condition)
 }

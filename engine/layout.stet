@@ -27,7 +27,7 @@ pub type Guard = always | conditional | otherwise
 // A chart as its author described it, where steps refer to each other by name.
 pub data Draft { steps: List<DraftStep> = [], arrows: List<DraftArrow> = [] }
 pub data DraftStep { name: Text, kind: Kind, inside: StepIndex? = none }
-pub data DraftArrow { from: Text, to: Text, guard: Guard }
+pub data DraftArrow { from: Text, to: Text, guard: Guard, is_on_path: Bool = false }
 
 pub data Step {
   name: Text,
@@ -108,6 +108,7 @@ pub fn Layout.new(draft: Draft) -> Layout fails ChartError {
   proved require draft.has_outer_steps_first()
   claim if succeeds { result.is_drawn_from(draft) }
   claim if succeeds { result.has_guards_only_on_choices() }
+  claim if succeeds { not paths_overlap(draft.arrows) }
 
   var wiring = Wiring.new(draft.steps)
   for done, arrow in draft.arrows {

@@ -14,6 +14,18 @@ pub spec fn Draft.has_outer_steps_first(self) -> Bool {
   every index, step in @steps { step.inside is not some(outer) or outer < index }
 }
 
+// Whether paths give the same arrow more than once.
+pub spec fn paths_overlap(arrows: [DraftArrow]) -> Bool {
+  any later in 0..arrows.size {
+    any earlier in 0..later {
+      arrows[earlier].is_on_path
+        and arrows[later].is_on_path
+        and arrows[earlier].from == arrows[later].from
+        and arrows[earlier].to == arrows[later].to
+    }
+  }
+}
+
 spec fn have_steps(steps: [Step], drafted: [DraftStep]) -> Bool {
   steps.size == drafted.size and every index, step in steps {
     step.name == drafted[index].name

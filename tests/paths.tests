@@ -2,6 +2,7 @@
 
 import flows { Chart, Snapshot }
 import json
+import random
 import ./helpers { finish, framed, listed, started, with_tasks }
 
 type Gateway = parallel | inclusive | exclusive
@@ -74,4 +75,29 @@ test "a process that was saved from overlapping paths resumes once the repeat is
   chart.arrow("ready", "ship")
   var process = chart.build().resume(json.decode<Snapshot>(saved_overlap))
   expect finish(edit process, "insure") == "begin ship, begin ship"
+}
+
+test "paths build as their arrows would on their own, unless they repeat one" (seed: u64) {
+  var rng = random.new(seed), drawn = with_tasks("")
+  names: List<Text> = ["a", "b", "c"]
+  for name in names {
+    if rng.chance(0.9) { drawn.parallel(name) } else { drawn.exclusive(name) }
+    if rng.chance(0.95) { drawn.arrow(name, "out") }
+  }
+
+  drawn.arrow("in", "a")
+  var by_arrows = copy drawn, on_paths = Set<Text>(), repeats = List<Text>()
+  for _ in 0..rng.between(2, 4) {
+    route = List.filled_by(rng.between(2, 4), _ => names[rng.below(names.size)])
+    is_path = rng.chance(0.6)
+    if is_path { drawn.path(route) }
+    for at in 1..route.size {
+      by_arrows.arrow(route[at - 1], route[at])
+      if not is_path { drawn.arrow(route[at - 1], route[at]) }
+      arrow = "the arrow from \"{route[at - 1]}\" to \"{route[at]}\""
+      if is_path and not on_paths.add(arrow) { repeats.push("paths give {arrow} more than once") }
+    }
+  }
+
+  expect mistake_in(drawn) == (mistake_in(by_arrows) else repeats.first())
 }
