@@ -23,6 +23,7 @@ None.
    reported, or canceled or cleared exactly once.
 9. Firing a reminder never cancels a task or clears a timer.
 10. Each reminder that's set either goes off once or is cleared once, never both.
+11. A chart in which paths repeat an arrow is never built.
 
 ## Other rules that a user would notice
 - "Could reach" follows arrows, deadlines, interruptions and reminders, and ignores conditions. A
@@ -39,6 +40,8 @@ None.
   step counts as one token to the merges around it.
 - Every token that reaches a task or a subprocess starts it again, even if it's already running.
 - Only a gateway may have several arrows out, and no arrow crosses the edge of an inner chart.
+- One path that repeats its own arrow is refused like two that overlap. That's the last thing that
+  `build` checks, so any other mistake is reported first.
 - Items end and start only when no token is moving, and before any merge is decided. If several end
   together, "enough" is asked for each of them before any other starts. It isn't asked of an empty
   list.

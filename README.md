@@ -75,6 +75,11 @@ Join steps with `arrow(from, to)` or `path([a, b, c])`. An exclusive or inclusiv
 `arrow_if(from, to, condition)` and `otherwise(from, to)`. A condition is a named function of your
 data, and sees the data that came with the latest report.
 
+Paths may meet, but `build` refuses a chart in which they give the same arrow more than once, with
+`:repeated_arrow(from, to)`. Each copy would carry a token, and the next step would be done twice.
+If you want that, add the repeat with `arrow`. Doing so in the same order also rebuilds such a chart
+for the processes that were saved from it.
+
 ## Deadlines and reminders
 Each goes on a task, a timer, a subprocess or a for-each step, and has one arrow out. Its timer is
 set when a token arrives at that step, and is cleared if the work ends or is stopped first. A step
@@ -224,6 +229,7 @@ refused. With 10,000 items, that's a second or two, or 9 s if one interruption s
 - In a built flow, names are unique, the chart and each inner one have one start, only an end has
   no way out, nothing crosses the edge of an inner chart, and no limit is 0. Only an exclusive or
   inclusive step has an arrow with a condition, or an `otherwise`.
+- A chart is never built if it recorded the same arrow twice as part of a path.
 
 **Tokens**
 - Starting, and each accepted report, move tokens only as [engine/legal.stet](engine/legal.stet)
@@ -299,8 +305,8 @@ refused. With 10,000 items, that's a second or two, or 9 s if one interruption s
   some of them again for yours, which takes about a minute the first time.
 
 ## What's only tested
-- That each of a chart's one-line calls records what you passed it, that `build` accepts a good
-  chart, which mistake it reports, and its checks for unreachable steps and arrows never taken.
+- That `path` and each of a chart's one-line calls record what you passed them, that `build` accepts
+  a good chart, which mistake it reports, and its checks for unreachable steps and arrows never taken.
 - That the condition, list or `enough` which is called is the one that you gave, and is passed the
   items around it.
 - `waiting()`, `positions()` and `progress()`, that actions, tasks and timers are listed oldest first,

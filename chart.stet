@@ -119,12 +119,15 @@ pub fn Chart.reminder(edit self, name: Str, on: Str, after: Duration) {
   @add_step(name, :reminder(on, after))
 }
 
-// Adds an arrow that always applies.
+// Adds an arrow that always applies. It may repeat another, and then each carries a token.
 pub fn Chart.arrow(edit self, from: Str, to: Str) { @add_arrow(from, to, :always, none) }
 
-// Adds an arrow from each of these steps to the next.
+// Adds an arrow from each of these steps to the next. `build` refuses a chart in which paths give
+// the same arrow more than once.
 pub fn Chart.path(edit self, names: [Str]) {
-  for at in 1..names.size { @add_arrow(names[at - 1], names[at], :always, none, is_on_path: true) }
+  for at in 1..names.size {
+    @add_arrow(names[at - 1], names[at], :always, none, is_on_path: true)
+  }
 }
 
 // Adds an arrow from an exclusive or inclusive gateway. It applies if `holds` is true of the data

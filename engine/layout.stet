@@ -81,6 +81,7 @@ pub type ChartError =
   | never_taken(from: Text, to: Text)
   | unreachable(Text)
   | zero_limit(Text)
+  | repeated_arrow(from: Text, to: Text)
 
 pub ChartError is Shown {
   fn text(self) -> Text {
@@ -100,6 +101,7 @@ pub ChartError is Shown {
       :never_taken(from, to) => "the arrow from \"{from}\" to \"{to}\" would never be taken"
       :unreachable(name) => "nothing leads from the start to \"{name}\""
       :zero_limit(name) => "\"{name}\" has a limit of 0, so none of its items could run"
+      :repeated_arrow(from, to) => "paths give the arrow from \"{from}\" to \"{to}\" more than once"
     }
   }
 }
@@ -135,6 +137,7 @@ pub fn Layout.new(draft: Draft) -> Layout fails ChartError {
 
   layout = Layout { steps, arrows, indexes, starts }
   layout.check_reachable()
+  check_paths(draft.arrows)
   layout
 }
 
@@ -414,4 +417,22 @@ fn Layout.check_reachable(self) fails ChartError {
   // allow(slow-guard): it looks once at each start, when the chart is built.
   is_reached = backward.reversed().reached(@starts.map((_, start) => Int(start)))
   if is_reached.find(false) is some(index) { fail :unreachable(@steps[index].name) }
+}
+
+// Paths that overlap look like one arrow to their author, but would each send a token along it.
+fn check_paths(arrows: [DraftArrow]) fails ChartError {
+  claim fails == paths_overlap(arrows)
+
+  var given = Set<(Text, Text)>()
+  for done, arrow in arrows {
+    invariant not paths_overlap(arrows[..done]) and every ends: (Text, Text) {
+      given.has(ends) == any earlier in arrows[..done] {
+        earlier.is_on_path and (earlier.from, earlier.to) == ends
+      }
+    }
+
+    if arrow.is_on_path and not given.add((arrow.from, arrow.to)) {
+      fail :repeated_arrow(arrow.from, arrow.to)
+    }
+  }
 }

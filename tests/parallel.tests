@@ -57,7 +57,7 @@ test "a loop that multiplies its tokens is refused" {
   chart.exclusive("again")
   chart.parallel("split")
   chart.path(["in", "again", "split", "again"])
-  chart.path(["split", "again"])
+  chart.arrow("split", "again")
   chart.path(["split", "spam", "out"])
   expect chart.build().start("") fails :too_many_passes("again", _)
 }

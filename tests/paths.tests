@@ -45,6 +45,7 @@ test "paths that give the same arrow twice are refused, in an inner chart too" {
   }
 
   for chart in [inner, outer] {
+    expect chart.build() fails :repeated_arrow("ready", "ship")
     expect mistake_in(chart) == `paths give the arrow from "ready" to "ship" more than once`
   }
 }
