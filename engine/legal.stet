@@ -65,8 +65,9 @@ spec fn is_blocked(
   token = scene.leaving.first() else return false
   step = token.step
   scene.crossing.size == 0 and step < layout.steps.size and match refusal {
-    :no_arrow_applies(name) =>
-      name == layout.steps[step].name and are_taken(layout, scene.resting, token, [], answers)
+    :no_arrow_applies(name, around) => name == layout.steps[step].name
+      and around == scene.resting.items_outside(token.within)
+      and are_taken(layout, scene.resting, token, [], answers)
     :too_many_passes(name, limit) => name == layout.steps[step].name
       and limit == max_passes
       and any place: Place {

@@ -35,7 +35,7 @@ test "the otherwise arrow is taken only if no other applies" {
 test "a report that leaves a choice with no arrow is refused, and can be made again" {
   var process = started(triage().build(), "begin assess")
   before = process.tasks()
-  expect finish(edit process, "assess") fails :no_arrow_applies("how bad")
+  expect finish(edit process, "assess") fails :no_arrow_applies("how bad", [])
   expect process.tasks() == before
   expect finish(edit process, "assess", "page") == "begin page"
 }

@@ -32,7 +32,7 @@ test "a split needs some arrow to take" {
   var chart = some_of_three()
   chart.arrow("c", "join")
   chart.arrow("after", "out")
-  expect chart.build().start("") fails :no_arrow_applies("split")
+  expect chart.build().start("") fails :no_arrow_applies("split", [])
   chart.otherwise("split", "join")
   _ = started(chart.build(), "begin after")
   _ = started(chart.build(), "begin b", "b")

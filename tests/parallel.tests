@@ -48,7 +48,7 @@ test "a refusal on one branch undoes the merge and the other branches" {
   chart.arrow_if("paid", "bill", says(_, "unpaid"))
   chart.arrow("bill", "out")
   var process = started(chart.build(), "begin pack")
-  expect finish(edit process, "pack") fails :no_arrow_applies("paid")
+  expect finish(edit process, "pack") fails :no_arrow_applies("paid", [])
   expect finish(edit process, "pack", "unpaid") == "begin ship, begin bill"
 }
 

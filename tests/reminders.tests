@@ -162,7 +162,7 @@ test "a reminder whose token has no arrow to take is refused, and stays set" {
   chart.arrow_if("who", "chase", says(_, "known"))
   chart.arrow("chase", "out")
   var process = started(chart.build(), "begin review, set nudge 172800s")
-  expect fire(edit process, "nudge") fails :no_arrow_applies("who")
+  expect fire(edit process, "nudge") fails :no_arrow_applies("who", [])
   expect process.interrupt("nudge", "known") fails :no_such_interruption("nudge")
   expect fire(edit process, "nudge", "known") == "begin chase"
 }
