@@ -24,6 +24,7 @@ None.
 9. Firing a reminder never cancels a task or clears a timer.
 10. Each reminder that's set either goes off once or is cleared once, never both.
 11. A chart in which paths repeat an arrow is never built.
+12. A refusal for a choice with no arrow gives exactly the items around a token that's blocked there.
 
 ## Other rules that a user would notice
 - "Could reach" follows arrows, deadlines, interruptions and reminders, and ignores conditions. A

@@ -181,7 +181,12 @@ complete
 `flow.start(data)` returns a `Process` and its first actions. Each report returns more: `:begin` or
 `:cancel` a task, and `:set_timer` or `:clear_timer`. A report that can't be applied fails with a
 `Refusal` and changes nothing. Expect some, since a task can finish just as it's being canceled.
-A report is also refused if a choice has no arrow to take, or if it passes one step more than 1,000
+
+A report is also refused if a choice has no arrow to take. `:no_arrow_applies(step, items)` gives
+the choice and the items that the blocked token is inside, outermost first, and so do its words.
+That may not be the item that you reported on, since the next one starts in the same report.
+
+A report is refused too if it passes one step more than 1,000
 times, as a loop with nothing to wait for would. Each of the process's other tokens adds one to that
 limit, so any number of them can pass a step once each. Tokens that a report makes by splitting
 don't, so if one could make 1,000 more and send them all straight through one gateway or subprocess,
@@ -283,6 +288,8 @@ refused. With 10,000 items, that's a second or two, or 9 s if one interruption s
   work that's running. Such a report is refused only if its moves bring a token to a choice with no
   arrow to take, or past the limit on passes, and the refusal names that step. The passes of a
   list's other items don't count toward that limit.
+- A refusal for a choice with no arrow gives exactly the items around a token that's blocked there.
+  Its words are only tested.
 - A refused report changes nothing, and no report runs forever unless one of your functions does.
 
 **Saving**

@@ -175,7 +175,10 @@ pub fn advance(
     if traffic.passes.add(place) > pass_limit { fail :too_many_passes(step.name, max_passes) }
 
     arrows = arrows_to_take(layout, tokens, token, answers)
-    if arrows.is_empty() { fail :no_arrow_applies(step.name, []) }
+    if arrows.is_empty() {
+      fail :no_arrow_applies(step.name, tokens.items_around(token.within))
+    }
+
     spec departed = Scene {
       resting: tokens,
       leaving: traffic.leaving.items(),

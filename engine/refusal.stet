@@ -17,8 +17,16 @@ pub Refusal is Shown {
       :no_such_timer(id) => "the timer \"{id.name}\" isn't set for token {Int(id.token)}"
       :no_such_interruption(name) => "the chart has no interruption named \"{name}\""
       :nothing_to_interrupt(name) => "the work that \"{name}\" would interrupt isn't running"
-      :no_arrow_applies(name, _) => "no arrow from \"{name}\" applies, and it has no `otherwise`"
+      :no_arrow_applies(name, around) =>
+        "no arrow from \"{name}\" applies, and it has no `otherwise`{which_item(around)}"
       :too_many_passes(name, limit) => "one report passed \"{name}\" over {limit} times (max_passes), so it may be in an endless loop"
     }
   }
+}
+
+fn which_item(around: [Item]) -> Text {
+  if around.is_empty() { return "" }
+
+  places = around.map(item => "\"{item.text}\" at place {item.index}")
+  " (in item {places.join(", then ")}, counting from 0)"
 }

@@ -40,6 +40,10 @@ const no_arrow = "no arrow from \"kind?\" applies, and it has no `otherwise`"
 test "a refusal names the bad item, and not the good one that was reported" {
   var process = started(shipping(line(), limit: 1).build(), "begin pick book#0", "book bok book")
   before = process.tasks()
+  bad: List<Item> = [Item { text: "bok", index: 1 }]
+  expect finish(edit process, "pick book#0") fails :no_arrow_applies("kind?", bad)
+  expect shipping(line()).build().start("book bok book") fails :no_arrow_applies("kind?", bad)
+
   words = finish(edit process, "pick book#0") catch e { "{e}" }
   expect words == no_arrow + ` (in item "bok" at place 1, counting from 0)`
   expect process.tasks() == before
@@ -47,10 +51,13 @@ test "a refusal names the bad item, and not the good one that was reported" {
 }
 
 test "it names every item around the token, outermost first" {
+  around: List<Item> = [Item { text: "south", index: 1 }, Item { text: "bok", index: 2 }]
+  expect warehouses().build().start("north south") fails :no_arrow_applies("kind?", around)
   expect refusal_to_start(warehouses(), "north south")
     == no_arrow + ` (in item "south" at place 1, then "bok" at place 2, counting from 0)`
 }
 
 test "outside any list, it only names the choice" {
+  expect line().build().start("") fails :no_arrow_applies("kind?", [])
   expect refusal_to_start(line(), "") == no_arrow
 }

@@ -1,5 +1,6 @@
 // Running only a few of a list's items at once.
 
+import flows { Item }
 import ./helpers {
   describe, finish, fire, framed, just, listed, progress, says, shipping, started, task_id,
   with_tasks,
@@ -55,7 +56,7 @@ test "a report is refused whole if the next item has no arrow to take" {
   inner.arrow("pick", "line out")
   var process = started(shipping(inner, limit: 1).build(), "begin pick a#0", "a b; stock")
   a = task_id(process, "pick a#0")
-  expect process.complete(a, "") fails :no_arrow_applies("in stock", [])
+  expect process.complete(a, "") fails :no_arrow_applies("in stock", [Item { text: "b", index: 1 }])
   expect task_id(process, "pick a#0") == a
   expect progress(process) == ["lines: ended; running a#0; to start b#1"]
   expect describe(process.complete(a, "stock")) == "begin pick b#1"
