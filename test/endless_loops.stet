@@ -1,0 +1,87 @@
+// Sends long lists into endless loops, and fails if a refusal takes over ten seconds.
+
+import flows { Chart, Item, Process }
+import unix
+
+const count = 10_000
+
+type Wrong { what: Text }
+
+Wrong is Shown {
+  fn text(self) -> Text { @what }
+}
+
+fn numbers(_loops: Bool, _around: [Item], size: Size) -> List<Text> {
+  List.filled_by(size, n => "{n}")
+}
+
+fn is_true(loops: Bool) -> Bool { loops }
+
+fn framed(name: Str) -> Chart<Bool> {
+  var chart = Chart<Bool>.new()
+  chart.start("{name} in")
+  chart.end("{name} out")
+  chart
+}
+
+// Adds the choice "again", which leads back to `back` if the data is true.
+fn add_loop(edit chart: Chart<Bool>, back: Str, onward: Str) {
+  chart.exclusive("again")
+  chart.arrow_if("again", back, is_true)
+  chart.otherwise("again", onward)
+}
+
+// Each item waits at "pick", and the interruption "redo" sends it to "retry", which isn't added.
+fn retrying() -> Chart<Bool> {
+  var line = framed("line")
+  line.task("pick")
+  line.interruption("redo", "pick")
+  line.path(["line in", "pick", "line out"])
+  line.arrow("redo", "retry")
+  add_loop(edit line, "retry", "line out")
+  line
+}
+
+fn started(line: Chart<Bool>) -> Process<Bool> {
+  var chart = framed("all")
+  chart.for_each("lines", line, numbers(_, _, count))
+  chart.path(["all in", "lines", "all out"])
+  chart.build().start(true).0
+}
+
+// The time counts only this thread's work, since the machine may be busy.
+fn expect_refusal(name: Str, report: fn() fails flows.Refusal) {
+  before = unix.Process.read_clock(:thread)
+  report() catch :too_many_passes(_, _) {
+    ms = (unix.Process.read_clock(:thread) - before) / 1_000_000
+    what = "{name}: refused after {ms} ms"
+    if ms > 10_000 { fail Wrong { what } }
+    Console.print(what)
+    return
+  }
+
+  fail Wrong { what: "{name}: not refused" }
+}
+
+fn leave_a_task_each_time() {
+  var line = retrying()
+  line.exclusive("retry")
+  line.parallel("split")
+  line.task("notify")
+  line.path(["retry", "split", "notify", "line out"])
+  line.arrow("split", "again")
+  var process = started(line)
+  picks = process.tasks()
+  expect_refusal("a task each time", () => { _ = process.interrupt("redo", true) })
+  if picks.size != count or process.tasks() != picks { fail Wrong { what: "the picks changed" } }
+
+  actions = process.interrupt("redo", false)
+  notices = process.tasks()
+  if actions != picks.map(task => flows.Action.cancel(task)) + notices.map(task => :begin(task))
+      or notices.map(task => task.items) != picks.map(task => task.items)
+      or notices.any(task => task.name != "notify") {
+    fail Wrong { what: "the picks weren't each replaced by a notice" }
+  }
+}
+
+fn main() { leave_a_task_each_time() }
