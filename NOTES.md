@@ -14,7 +14,7 @@ None.
    The same goes for setting a timer, and then firing or clearing it.
 5. A report that is refused, such as a late or repeated one, changes nothing. A report about
    open work is only refused for a choice with no arrow to take, or for too many passes. It's never
-   refused just because a list is long.
+   refused just because a list is long. An endless loop is always refused.
 6. A process that I save and resume carries on as if it had never stopped. A token keeps the list
    and the limit that it arrived with.
 7. No item is run twice, none is skipped unless its step is stopped early, and no more than the
@@ -41,6 +41,10 @@ None.
   step counts as one token to the merges around it.
 - Every token that reaches a task or a subprocess starts it again, even if it's already running.
 - Only a gateway may have several arrows out, and no arrow crosses the edge of an inner chart.
+- Passes are counted for each step and place, where a place is the indexes of the items around a
+  token. The limit is `max_passes`, plus one for each token but the first that shares it as the
+  report begins. A token shares the limit of its own place and of those nested in it, in any list.
+  One that stays at a task or a timer shares no limit inside an item.
 - One path that repeats its own arrow is refused like two that overlap. That's the last thing that
   `build` checks, so any other mistake is reported first.
 - Items end and start only when no token is moving, and before any merge is decided. If several end

@@ -186,12 +186,18 @@ A report is also refused if a choice has no arrow to take. `:no_arrow_applies(st
 the choice and the items that the blocked token is inside, outermost first, and so do its words.
 That may not be the item that you reported on, since the next one starts in the same report.
 
-A report is refused too if it passes one step more than 1,000
-times, as a loop with nothing to wait for would. Each of the process's other tokens adds one to that
-limit, so any number of them can pass a step once each. Tokens that a report makes by splitting
-don't, so if one could make 1,000 more and send them all straight through one gateway or subprocess,
-raise the limit with `build(max_passes: n)`. Inside a for-each step, passes are counted apart for
-each place in the list, so a list can be of any length.
+A report is refused too if it passes one step more than 1,000 times, as a loop with nothing to wait
+for would. Inside a for-each step, passes are counted apart for each place in the list, so a list can
+be of any length. The process's other tokens add to the limit, so that any number of them can pass a
+step once each:
+
+- **Outside any item,** each other token that's outside any item adds one.
+- **In an item,** each other token that could get there adds one. That's a token at the same place in
+  a list, or outside that list, which the report sets moving or which isn't at a task or a timer.
+  Tokens at a list's other places add nothing.
+
+Tokens that a report makes by splitting don't add to it. So if one could make 1,000 more and send
+them all straight through one gateway or subprocess, raise the limit with `build(max_passes: n)`.
 
 | Call | What it's for |
 |-|-|
@@ -287,7 +293,7 @@ refused. With 10,000 items, that's a second or two, or 9 s if one interruption s
 - A report is accepted only if it's about an open task, a timer that's set, or an interruption on
   work that's running. Such a report is refused only if its moves bring a token to a choice with no
   arrow to take, or past the limit on passes, and the refusal names that step. The passes of a
-  list's other items don't count toward that limit.
+  list's other items don't count toward that limit, and their tokens don't add to it.
 - A refusal for a choice with no arrow gives exactly the items around a token that's blocked there.
   Its words are only tested.
 - A refused report changes nothing, and no report runs forever unless one of your functions does.

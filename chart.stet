@@ -148,8 +148,9 @@ pub fn Chart.otherwise(edit self, from: Str, to: Str) { @add_arrow(from, to, :ot
 // Checks the chart, and fails with the first mistake that it finds.
 //
 // A loop with nothing to wait for would run forever. So a report is refused if it sends tokens on
-// from one step more than `max_passes` times, plus once for each other token in the process.
-// Inside a for-each step, that's counted apart for each place in the list.
+// from one step more than `max_passes` times, plus once for each other token that could pass it.
+// Inside a for-each step, that's counted apart for each place in the list, and tokens at its other
+// places add nothing.
 pub fn Chart.build(self, max_passes: Size = 1_000) -> Flow<Data> fails ChartError {
   claim if succeeds { result.layout.is_drawn_from(@draft) }
   claim if succeeds { result.layout.has_guards_only_on_choices() }

@@ -14,10 +14,10 @@ pub spec data Scene {
 
 pub spec fn Scene.is_still(self) -> Bool { @leaving.size == 0 and @crossing.size == 0 }
 
-// How often tokens may leave one place, in the report that begins with this scene. It takes no loop
-// for each token to pass once, so `max_passes` is for one of them, and each other adds a pass.
-spec fn Scene.pass_limit(self, max_passes: Size) -> Int {
-  max_passes + @resting.by_id.size + @leaving.size - 1
+// How often tokens may leave a place, in the report that begins with this scene. `max_passes` is
+// for one of the tokens that share that limit, and each other adds a pass.
+spec fn Scene.pass_limit(self, layout: Layout, place: Place, max_passes: Size) -> Int {
+  max_passes + max(crowds.size_at(layout, @resting, @leaving, place) - 1, 0)
 }
 
 // Whether legal moves lead from `first` until every token has to wait, which leaves `tokens`.
@@ -34,7 +34,9 @@ pub spec fn comes_to_rest(
     leads_to(layout, first, last, answers)
       and last.is_still()
       and identical(last.resting, tokens)
-      and every place: Place { last.passed.count_of(place) <= first.pass_limit(max_passes) }
+      and every place: Place {
+        last.passed.count_of(place) <= first.pass_limit(layout, place, max_passes)
+      }
   }
 }
 
@@ -72,7 +74,7 @@ spec fn is_blocked(
       and limit == max_passes
       and any place: Place {
         is_place_of(place, scene.resting, token)
-          and scene.passed.count_of(place) == first.pass_limit(max_passes)
+          and scene.passed.count_of(place) == first.pass_limit(layout, place, max_passes)
       }
     else => false
   }

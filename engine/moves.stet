@@ -2,6 +2,7 @@
 
 part for_each, legal, proofs/moves, proofs/reminders
 
+import ./crowds { Crowd }
 import ./items { ItemList, Tally }
 import ./layout { ArrowIndex, Kind, Layout, StepIndex, is_ascending }
 import ./merges
@@ -146,8 +147,9 @@ pub fn advance(
   spec var scene = first
   proof no_moves(layout, first, answers)
 
-  pass_limit = max_passes + tokens.by_id.size + leaving.size - 1
-  var traffic = Traffic {}, memo = merges.Memo.new()
+  spec highest_limit = max_passes + tokens.by_id.size + leaving.size
+  resting = copy tokens
+  var traffic = Traffic {}, memo = merges.Memo.new(), crowd = Crowd.new()
   for done, token in leaving {
     invariant traffic.leaving.items() == leaving[..done]
 
@@ -155,7 +157,7 @@ pub fn advance(
   }
 
   while traffic.leaving.pop_front() is some(token) {
-    decreases passes.left(scene.passed, layout.steps.size, pass_limit)
+    decreases passes.left(scene.passed, layout.steps.size, highest_limit)
 
     // Each arrival and each release is a safe change, and so all of them together are too.
     invariant is_safe_change(layout, old tokens, tokens)
@@ -166,13 +168,20 @@ pub fn advance(
       and scene.leaving == traffic.leaving.items()
       and scene.crossing.size == 0
     invariant every place: Place {
-      traffic.passes.at(place) == scene.passed.count_of(place) <= pass_limit
+      traffic.passes.at(place)
+        == scene.passed.count_of(place)
+        <= first.pass_limit(layout, place, max_passes)
     }
+
+    invariant crowd.is_true_of(layout, resting, leaving)
 
     step = layout.steps[token.step]
     place = Place { step: token.step, indexes: tokens.indexes_around(token.within) }
     prove is_place_of(place, tokens, token)
-    if traffic.passes.add(place) > pass_limit { fail :too_many_passes(step.name, max_passes) }
+    extra = traffic.passes.add(place) - max_passes
+    if extra > 0 and extra > crowd.extra_passes(layout, resting, leaving, place) {
+      fail :too_many_passes(step.name, max_passes)
+    }
 
     arrows = arrows_to_take(layout, tokens, token, answers)
     if arrows.is_empty() {
@@ -188,7 +197,7 @@ pub fn advance(
     }
 
     proof few_items_are_around(layout, tokens, token)
-    proof passes.one_fewer_left(scene.passed, place, layout.steps.size, pass_limit)
+    proof passes.one_fewer_left(scene.passed, place, layout.steps.size, highest_limit)
     proof one_more_move(layout, first, scene, departed, answers)
     spec scene = departed
     spec counted = traffic.passes

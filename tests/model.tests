@@ -25,7 +25,7 @@ data Model {
   gone_off: Set<(Int, Text)> = Set(),  // A token's number, and the name of one of its reminders.
   // These are about the latest report.
   data: u8 = 0,
-  other_tokens: Int = 0,
+  crowd: List<(List<Size>, Bool)> = [],  // Each first token's indexes, and whether it could move.
   passed: List<Text> = [],
   task_actions: List<Text> = [],
 }
@@ -42,6 +42,8 @@ fn Model.refusal(self, runs: [Int]) -> Refused {
 }
 
 fn Model.around(self, runs: [Int]) -> List<Item> { runs.filter_map(run => @items.get(run)) }
+
+fn Model.indexes(self, runs: [Int]) -> List<Size> { @around(runs).map(item => item.index) }
 
 fn Model.label(self, token: Token) -> Text { token.at + marks(@around(token.runs)) }
 
@@ -60,9 +62,14 @@ fn Model.put(edit self, at: Str, runs: [Int], came_from: Text? = none) {
 
 fn Model.leave(edit self, name: Str, runs: [Int]) fails Refused {
   around = @around(runs)
-  place = "{name} {around.map(item => item.index)}"
+  indexes = @indexes(runs)
+  place = "{name} {indexes}"
   @passed.push(place)
-  if @passed.count(other => other == place) > max_passes + @other_tokens { fail @refusal(runs) }
+  sharing = @crowd.count(
+    ((home, could_move)) => home == indexes.first_items(home.size)
+      and (could_move or indexes.is_empty())
+  )
+  if @passed.count(other => other == place) > max_passes + sharing - 1 { fail @refusal(runs) }
 
   node = @node(name)
   var exits = node.exits.filter(exit => match exit.guard {
@@ -242,7 +249,8 @@ fn Model.after(self, stopped: [Token], way_out: Str, data: u8) -> Outcome {
     }
   }
 
-  next.other_tokens = next.tokens.size + stopped.size - 1
+  next.crowd = stopped.map(token => (@indexes(token.runs), true))
+    + next.tokens.map(token => (@indexes(token.runs), @node(token.at).kind is not (:task | :timer)))
   {
     for token in stopped { next.leave(way_out, token.runs) }
     while next.step([]) {}
@@ -341,7 +349,7 @@ fn Model.agrees(self, process: Process<u8>, actions: [Action]) -> Bool {
 }
 
 fn started_model(nodes: [Node], data: u8) -> Outcome {
-  var model = Model { nodes, data }
+  var model = Model { nodes, data, crowd: [([], true)] }
   {
     model.begin(none, [])
     while model.step([]) {}
