@@ -469,10 +469,28 @@ pub fn Tokens.items_around(self, within: Run?) -> List<Item> {
   items
 }
 
+// Just their indexes. Every pass needs these, so it mustn't take longer for items with long texts.
 pub fn Tokens.indexes_around(self, within: Run?) -> List<Size> {
+  claim terminates
   claim result == @items_outside(within).map(item => item.index)
 
-  if @lists.is_empty() { [] } else { @items_around(within).map(item => item.index) }
+  if @lists.is_empty() { return [] }
+
+  var indexes = List<Size>(), current = within
+  while current is some(run) and @by_id.get(run.token) is some(host) {
+    decreases max(Int(current?.token else Id(0)), 0)
+    invariant @items_outside(current).map(item => item.index) + indexes.reversed()
+      == @items_outside(within).map(item => item.index)
+
+    if run.item is some(index) and @lists.get(run.token) is some(list) and index < list.texts.size {
+      indexes.push(index)
+    }
+
+    current = host.within
+  }
+
+  indexes.reverse()
+  indexes
 }
 
 // The item that a run is for, or none if it's a run of a subprocess.
