@@ -1,6 +1,6 @@
 // Sends long lists into endless loops, and fails if a refusal takes over ten seconds.
 
-import flows { Chart, Item, Process }
+import flows { Chart, Flow, Item, Process }
 import unix
 
 const count = 10_000
@@ -16,6 +16,7 @@ fn numbers(_loops: Bool, _around: [Item], size: Size) -> List<Text> {
 }
 
 fn is_true(loops: Bool) -> Bool { loops }
+fn is_never(_loops: Bool) -> Bool { false }
 
 fn framed(name: Str) -> Chart<Bool> {
   var chart = Chart<Bool>.new()
@@ -84,4 +85,46 @@ fn leave_a_task_each_time() {
   }
 }
 
-fn main() { leave_a_task_each_time() }
+fn pass_a_merge_each_time() {
+  var line = retrying()
+  line.inclusive("retry")
+  line.arrow("retry", "again")
+  var process = started(line)
+  picks = process.tasks()
+  expect_refusal("a merge each time", () => { _ = process.interrupt("redo", true) })
+  if process.tasks() != picks { fail Wrong { what: "the picks changed" } }
+}
+
+// The loop is around a list. Each item is a subprocess, which skips its task and passes a merge.
+fn around_merges(size: Size) -> Flow<Bool> {
+  var check = framed("check"), line = framed("line"), chart = framed("all")
+  check.inclusive("needed")
+  check.task("inspect")
+  check.inclusive("checked")
+  check.arrow("check in", "needed")
+  check.arrow_if("needed", "inspect", is_never)
+  check.otherwise("needed", "checked")
+  check.path(["inspect", "checked", "check out"])
+  line.subprocess("check", check)
+  line.path(["line in", "check", "line out"])
+  chart.for_each("lines", line, numbers(_, _, size))
+  chart.path(["all in", "lines", "again"])
+  add_loop(edit chart, "lines", "all out")
+  chart.build()
+}
+
+fn run_a_list_each_time() {
+  flow = around_merges(1_000)
+  expect_refusal("a list of merges each time", () => { _ = flow.start(true) })
+
+  (process, actions) = around_merges(count).start(false)
+  if not actions.is_empty() or process.status() != :complete {
+    fail Wrong { what: "with no loop, the list didn't end" }
+  }
+}
+
+fn main() {
+  leave_a_task_each_time()
+  pass_a_merge_each_time()
+  run_a_list_each_time()
+}
