@@ -33,10 +33,11 @@ None.
   to that step and get a new one. So firing a reminder can let a merge proceed.
 - A merge joins the oldest token on each filled input. Any others wait for its next turn.
 - Merges are decided only when no token is moving, and one at a time. Parallel ones go before
-  inclusive ones. Within each kind, those in the newest run of a subprocess go first, so inner ones
-  go before those around them. Within one run, they go in the order that they were added.
-- The items of one token's list share a turn. When a merge that's directly in one of them goes, so
-  does the next of that kind in each of the others, in list order.
+  inclusive ones. Within each kind, those in the newest run of a subprocess or a list go first, so
+  inner ones go before those around them. Within one run, they go in the order that they were added.
+- Merges of one kind that are in different items don't wait for each other, however deep they are.
+  They share a turn, newest run first, and a list's items in order. Two merges are in different items
+  if each is inside an item that the other is outside of.
 - A merge only sees tokens in its own run of a subprocess or an item. A subprocess or a for-each
   step counts as one token to the merges around it.
 - Every token that reaches a task or a subprocess starts it again, even if it's already running.
@@ -53,7 +54,8 @@ None.
 - An item has ended when no tokens remain in its run, even if a deadline or an interruption inside
   it cut its work short.
 - All the items that there's room for start together, so a choice with no arrow in any of them
-  refuses the report, even if an earlier one would have been enough.
+  refuses the report, even if an earlier one would have been enough. So does one after any of the
+  merges that share a turn.
 - If firing a reminder is refused because its new token can't move on, the reminder is still set.
 - A report's actions stop old work before they start new work, oldest first. They leave out the
   task or timer that was reported, and any work that begins and stops within the report.

@@ -355,7 +355,11 @@ spec fn merges_proceed(layout: Layout, before: Tokens, after: Tokens, leaving: [
         any merged in leaving { merged.step == token.step and merged.within == token.within }
       }
     })
-    and are_in_order(leaving)
+    and (every later in 0..leaving.size {
+      every earlier in 0..later {
+        merges.run_goes_before(leaving[earlier].within, leaving[later].within)
+      }
+    })
     and after.keeps_lists_of(before)
     and every id: Id {
       after.by_id.get(id)

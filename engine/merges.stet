@@ -2,9 +2,10 @@
 
 part proofs/merges
 
+import ./ahead { Ahead }
 import ./layout { ArrowIndex, Layout, StepIndex, is_ascending }
 import ./routes { Routes }
-import ./tokens { Entry, Id, Reminder, Run, Runs, Token, Tokens, is_earlier_run }
+import ./tokens { Entry, Id, Reminder, Run, Runs, Token, Tokens }
 
 // A merge that has a token on at least one input. `filled` has the oldest token on each such input,
 // and those are the ones that the merge joins. Any others wait for its next turn. Each run of a
@@ -89,12 +90,12 @@ pub spec fn is_next(layout: Layout, tokens: Tokens, step: StepIndex, within: Run
     and may_proceed(layout, tokens, step, within)
     and every _, other in tokens.by_id {
       if other.input is not none and may_proceed(layout, tokens, other.step, other.within) {
-        not goes_before(layout, other, Token { step, within })
+        not goes_before(layout, tokens, other, Token { step, within })
       }
     }
 }
 
-// Whether `turn` has each merge whose turn it is, once, in the order of their items.
+// Whether `turn` has each merge whose turn it is, once, in the order of their runs.
 pub spec fn is_turn(layout: Layout, tokens: Tokens, turn: [Merge]) -> Bool {
   (every merge in turn {
     merge.matches(tokens)
@@ -106,13 +107,21 @@ pub spec fn is_turn(layout: Layout, tokens: Tokens, turn: [Merge]) -> Bool {
         any merge in turn { merge.step == token.step and merge.within == token.within }
       }
     })
-    and are_in_item_order(turn)
+    and are_in_run_order(turn)
 }
 
-spec fn are_in_item_order(turn: [Merge]) -> Bool {
+spec fn are_in_run_order(turn: [Merge]) -> Bool {
   every later in 0..turn.size {
-    every earlier in 0..later { is_earlier_run(turn[earlier].within, turn[later].within) }
+    every earlier in 0..later { run_goes_before(turn[earlier].within, turn[later].within) }
   }
+}
+
+// The newest token's runs go first, in the order of its list, and the outer chart goes last.
+pub spec fn run_goes_before(a: Run?, b: Run?) -> Bool {
+  first = a else return false
+  second = b else return true
+  if first.token != second.token { return Int(first.token) > Int(second.token) }
+  second.item is some(later) and (first.item is not some(earlier) or earlier < later)
 }
 
 spec fn has_token(tokens: Tokens, step: StepIndex, within: Run?) -> Bool {
@@ -122,13 +131,13 @@ spec fn has_token(tokens: Tokens, step: StepIndex, within: Run?) -> Bool {
 }
 
 // Parallel merges go first, then those in the newest run, and then those that were added first.
-// Of two in different items of one list, neither goes first.
-spec fn goes_before(layout: Layout, a: Token, b: Token) -> Bool {
+// Of two of one kind that are in different items, neither goes first.
+spec fn goes_before(layout: Layout, tokens: Tokens, a: Token, b: Token) -> Bool {
   a_is_inclusive = layout.steps.get(a.step)?.kind == :inclusive
   b_is_inclusive = layout.steps.get(b.step)?.kind == :inclusive
   if a_is_inclusive != b_is_inclusive { return b_is_inclusive }
-  if a.host() == b.host() { return a.within == b.within and a.step < b.step }
-  a.within is some(run) and (b.within is not some(other) or Int(run.token) > Int(other.token))
+  if a.within == b.within { return a.step < b.step }
+  run_goes_before(a.within, b.within) and not tokens.are_apart(a.within, b.within)
 }
 
 // Whether `filled` has the oldest token from each filled input, and nothing else.
@@ -217,7 +226,7 @@ spec fn Merge.is_listed_before(self, other: Merge) -> Bool {
 }
 
 // The merges that should proceed next, if any may. Only one goes at a time, since the tokens that
-// it sends on can hold up another. They can't in another item's run, so the items of a list share a
+// it sends on can hold up another. They can't in another item, so merges in different items share a
 // turn, which saves a search for each. Parallel merges go first, as nothing can hold up a full one.
 pub fn next_ready(layout: Layout, tokens: Tokens, edit memo: Memo) -> List<Merge> {
   proved require tokens.are_on(layout), memo.is_true_of(layout)
@@ -245,8 +254,8 @@ pub fn next_ready(layout: Layout, tokens: Tokens, edit memo: Memo) -> List<Merge
   inclusive
 }
 
-// The first of `merges` that may proceed, and the first in each other item of its list. With
-// `runs`, it looks at the inclusive ones, and otherwise at the parallel ones.
+// Those of `merges` that may proceed, and are in a different item from each earlier one that may.
+// With `runs`, it looks at the inclusive ones, and otherwise at the parallel ones.
 fn first_ready(
   layout: Layout,
   tokens: Tokens,
@@ -260,28 +269,29 @@ fn first_ready(
   claim memo.is_true_of(layout)
   claim are_first(layout, tokens, merges, runs is not none, result)
 
-  var turn = List<Merge>()
+  var turn = List<Merge>(), ahead = Ahead.new()
   for done, merge in merges {
-    // `turn` is the answer for the merges so far.
+    // `turn` is the answer for the merges so far, and `ahead` has the runs of all that are ready.
     invariant are_first(layout, tokens, merges[..done], runs is not none, turn)
+    invariant ahead.is_true_of(tokens) and every within: Run? {
+      ahead.holds_up(tokens, within)
+        == is_held_up(layout, tokens, merges[..done], runs is not none, within)
+    }
 
     proof one_more_listed(layout, tokens, merges[..done], merge, runs is not none, turn)
-    if merge.is_inclusive(layout) != (runs is not none) or not merge.may_share(turn) { continue }
+    if merge.is_inclusive(layout) != (runs is not none) or ahead.covers(tokens, merge.within) {
+      continue
+    }
+
     is_ready = match runs {
       some(grouped) => merge.waits_for_none(layout, tokens, grouped[merge.within], edit memo)
       none => merge.is_full(layout, tokens)
     }
 
-    if is_ready { turn.push(merge) }
+    if is_ready and ahead.add(tokens, merge.within) { turn.push(merge) }
   }
 
   turn
-}
-
-// Whether this could proceed with the merges in `turn`, which are all listed before it.
-fn Merge.may_share(self, turn: [Merge]) -> Bool {
-  last = turn.last() else return true
-  @within?.token == last.within?.token and @within != last.within
 }
 
 // Whether a parallel merge may proceed.

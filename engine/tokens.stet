@@ -162,6 +162,24 @@ pub spec fn Tokens.items_outside(self, within: Run?) -> [Item] {
   outer + [Item { text, index }]
 }
 
+// The runs of those items, innermost first.
+pub spec fn Tokens.item_runs_outside(self, within: Run?) -> [Run] {
+  decreases max(Int(within?.token else Id(0)), 0)
+
+  run = within else return []
+  host = @by_id.get(run.token) else return []
+  outer = @item_runs_outside(host.within)
+  if run.item is none { outer } else { [run] + outer }
+}
+
+// Whether two runs are in different items: each is in an item that the other is outside of.
+pub spec fn Tokens.are_apart(self, a: Run?, b: Run?) -> Bool {
+  @item_runs_outside(a).first() is some(item_of_a)
+    and @item_runs_outside(b).first() is some(item_of_b)
+    and not @item_runs_outside(b).has(item_of_a)
+    and not @item_runs_outside(a).has(item_of_b)
+}
+
 // Whether `run` is that of an item which its list has room to start now.
 pub spec fn Tokens.may_start(self, run: Run) -> Bool {
   @lists.get(run.token) is some(list)
@@ -491,6 +509,24 @@ pub fn Tokens.indexes_around(self, within: Run?) -> List<Size> {
 
   indexes.reverse()
   indexes
+}
+
+// The runs of the items that a token in the run `within` is inside, innermost first.
+pub fn Tokens.item_runs_around(self, within: Run?) -> List<Run> {
+  claim never panics
+  claim terminates
+  claim result == @item_runs_outside(within)
+
+  var runs = List<Run>(), current = within
+  while current is some(run) and @by_id.get(run.token) is some(host) {
+    decreases max(Int(current?.token else Id(0)), 0)
+    invariant runs + @item_runs_outside(current) == @item_runs_outside(within)
+
+    if run.item is not none { runs.push(run) }
+    current = host.within
+  }
+
+  runs
 }
 
 // The item that a run is for, or none if it's a run of a subprocess.

@@ -22,8 +22,24 @@ spec fn Merge.is_ready(self, layout: Layout, tokens: Tokens, is_inclusive: Bool)
 
 spec fn Merge.age(self) -> Int { Int(@within?.token else Id(0)) }
 
-// Whether `turn` has the first ready merge of one kind in each run of the newest token that has
-// any.
+// Whether one of `merges` is ready, and isn't in a different item from the run `within`.
+spec fn is_held_up(
+  layout: Layout,
+  tokens: Tokens,
+  merges: [Merge],
+  are_inclusive: Bool,
+  within: Run?,
+) -> Bool {
+  any other in merges {
+    other.is_ready(layout, tokens, are_inclusive) and not tokens.are_apart(other.within, within)
+  }
+}
+
+spec fn Merge.is_ahead_of(self, tokens: Tokens, other: Merge) -> Bool {
+  @is_listed_before(other) and not tokens.are_apart(@within, other.within)
+}
+
+// Whether `turn` has just the ready merges of one kind that no other is ahead of.
 spec fn are_first(
   layout: Layout,
   tokens: Tokens,
@@ -36,14 +52,18 @@ spec fn are_first(
   (every merge in turn {
     (any listed in merges { identical(listed, merge) })
       and merge.is_ready(layout, tokens, are_inclusive)
-      and merge.age() == turn[0].age()
+      and every other in merges {
+        not (other.is_ready(layout, tokens, are_inclusive) and other.is_ahead_of(tokens, merge))
+      }
   })
-    and are_in_item_order(turn)
-    and every other in merges {
-      if other.is_ready(layout, tokens, are_inclusive) {
+    and are_in_run_order(turn)
+    and every merge in merges {
+      if merge.is_ready(layout, tokens, are_inclusive) {
         turn.size > 0
-          and (other.age() < turn[0].age()
-            or any merge in turn { merge.within == other.within and merge.step <= other.step })
+          and ((any member in turn { member.within == merge.within and member.step == merge.step })
+            or any other in merges {
+              other.is_ready(layout, tokens, are_inclusive) and other.is_ahead_of(tokens, merge)
+            })
       }
     }
 }
@@ -77,13 +97,10 @@ proof fn first_ones_are_next(
       and merge.has_a_run()
   }
 
-  // Each merge that may proceed is in the turn, or one in the turn goes before it.
+  // Each merge that may proceed is in the turn, or another goes before it.
   prove every _, token in tokens.by_id {
-    if token.input is not none and may_proceed(layout, tokens, token.step, token.within) {
-      any merge in turn {
-        (merge.step == token.step and merge.within == token.within)
-          or goes_before(layout, Token { step: merge.step, within: merge.within }, token)
-      }
+    if is_next(layout, tokens, token.step, token.within) {
+      any merge in turn { merge.step == token.step and merge.within == token.within }
     }
   }
 
@@ -119,7 +136,7 @@ pub proof fn same_tokens_decide_alike(
   }
 }
 
-// A merge that is listed next either joins the turn, or is behind one that's already in it.
+// A merge that is listed next either joins the turn, or is behind an earlier one.
 proof fn one_more_listed(
   layout: Layout,
   tokens: Tokens,
@@ -133,7 +150,7 @@ proof fn one_more_listed(
   require merge.has_a_run()
 
   joins = merge.is_ready(layout, tokens, are_inclusive)
-    and (turn.last() is not some(last) or merge.is_beside(last))
+    and not is_held_up(layout, tokens, earlier, are_inclusive, merge.within)
   claim are_first(
     layout,
     tokens,
@@ -144,12 +161,8 @@ proof fn one_more_listed(
 
   prove every member in turn { not merge.is_listed_before(member) and member.has_a_run() }
   if joins {
-    prove every member in turn { is_earlier_run(member.within, merge.within) }
+    prove every member in turn { run_goes_before(member.within, merge.within) }
   }
 }
 
 spec fn Merge.has_a_run(self) -> Bool { @within is none or @age() > 0 }
-
-spec fn Merge.is_beside(self, other: Merge) -> Bool {
-  @within?.token == other.within?.token and @within != other.within
-}
