@@ -318,6 +318,8 @@ fn Merge.waits_for_none(
   claim result == may_proceed(layout, tokens, @step, @within)
 
   proof unfold may_proceed(layout, tokens, @step, @within)
+  if peers.all(peer => peer.value.step == @step) { return true }
+
   inputs = @inputs(layout)
   if not memo.approaches.has(inputs) { memo.approaches[inputs] = inputs.approaches(layout) }
 

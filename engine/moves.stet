@@ -149,7 +149,7 @@ pub fn advance(
 
   spec highest_limit = max_passes + tokens.by_id.size + leaving.size
   resting = copy tokens
-  var traffic = Traffic {}, memo = merges.Memo.new(), crowd = Crowd.new()
+  var traffic = Traffic {}, memo = merges.Memo.new(), crowd = Crowd.new(), spare = List<Size>()
   for done, token in leaving {
     invariant traffic.leaving.items() == leaving[..done]
 
@@ -176,7 +176,7 @@ pub fn advance(
     invariant crowd.is_true_of(layout, resting, leaving)
 
     step = layout.steps[token.step]
-    place = Place { step: token.step, indexes: tokens.indexes_around(token.within) }
+    place = Place { step: token.step, indexes: tokens.indexes_around(token.within, spare) }
     prove is_place_of(place, tokens, token)
     extra = traffic.passes.add(place) - max_passes
     if extra > 0 and extra > crowd.extra_passes(layout, resting, leaving, place) {
@@ -201,6 +201,7 @@ pub fn advance(
     proof one_more_move(layout, first, scene, departed, answers)
     spec scene = departed
     spec counted = traffic.passes
+    spare = take place.indexes
 
     for done, arrow in arrows {
       invariant is_safe_change(layout, old tokens, tokens)

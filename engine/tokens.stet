@@ -487,14 +487,16 @@ pub fn Tokens.items_around(self, within: Run?) -> List<Item> {
   items
 }
 
-// Just their indexes. Every pass needs these, so it mustn't take longer for items with long texts.
-pub fn Tokens.indexes_around(self, within: Run?) -> List<Size> {
+// Just their indexes. Every pass needs these, so it copies no texts, and reuses the memory of
+// `spare`.
+pub fn Tokens.indexes_around(self, within: Run?, take spare: List<Size> = []) -> List<Size> {
   claim terminates
   claim result == @items_outside(within).map(item => item.index)
 
   if @lists.is_empty() { return [] }
 
-  var indexes = List<Size>(), current = within
+  var indexes = spare, current = within
+  indexes.clear()
   while current is some(run) and @by_id.get(run.token) is some(host) {
     decreases max(Int(current?.token else Id(0)), 0)
     invariant @items_outside(current).map(item => item.index) + indexes.reversed()

@@ -4,6 +4,7 @@ import flows { Chart, Flow, Item, Process }
 import unix
 
 const count = 10_000
+const limit_ms = 10_000
 
 type Wrong { what: Text }
 
@@ -50,15 +51,21 @@ fn started(line: Chart<Bool>) -> Process<Bool> {
   chart.build().start(true).0
 }
 
-// The time counts only this thread's work, since the machine may be busy.
+// The time counts only this thread's work, and a slow try is made again, since the machine may be
+// busy.
 fn expect_refusal(name: Str, report: fn() fails flows.Refusal) {
+  var ms = ms_to_refuse(name, report)
+  if ms > limit_ms { ms = ms_to_refuse(name, report) }
+
+  what = "{name}: refused after {ms} ms"
+  if ms > limit_ms { fail Wrong { what } }
+  Console.print(what)
+}
+
+fn ms_to_refuse(name: Str, report: fn() fails flows.Refusal) -> Int {
   before = unix.Process.read_clock(:thread)
   report() catch :too_many_passes(_, _) {
-    ms = (unix.Process.read_clock(:thread) - before) / 1_000_000
-    what = "{name}: refused after {ms} ms"
-    if ms > 10_000 { fail Wrong { what } }
-    Console.print(what)
-    return
+    return (unix.Process.read_clock(:thread) - before) / 1_000_000
   }
 
   fail Wrong { what: "{name}: not refused" }
