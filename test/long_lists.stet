@@ -1,6 +1,7 @@
 // Runs long lists through the built package, and fails if a report takes over ten seconds.
 
 import flows { Chart, Item }
+import unix
 
 const count = 10_000
 
@@ -108,7 +109,43 @@ fn remind_all(size: Size) {
   Console.print(what)
 }
 
+// One list begins a task for each item, while another skips its items one at a time.
+fn skip_beside_tasks(size: Size) {
+  var check = framed("check"), chart = framed("all")
+  check.exclusive("needed")
+  check.task("inspect")
+  check.arrow("check in", "needed")
+  check.arrow_if("needed", "check out", is_zero)
+  check.otherwise("needed", "inspect")
+  check.arrow("inspect", "check out")
+  chart.parallel("split")
+  chart.for_each("lines", Work.a_task.chart(), numbers(_, _, size))
+  chart.for_each("checks", check, numbers(_, _, size), limit: 1)
+  chart.path(["all in", "split", "lines", "all out"])
+  chart.path(["split", "checks", "all out"])
+  flow = chart.build()
+
+  before = unix.Process.read_clock(:thread)
+  (process, actions) = flow.start(0)
+  ms = (unix.Process.read_clock(:thread) - before) / 1_000_000
+  what = "{size} skipped beside {size} tasks: {ms} ms"
+  begun = actions.map(action => if action is :begin(task) {
+    "{task.name} {task.items[0].text}"
+  } else {
+    ""
+  })
+
+  if begun != List.filled_by(size, n => "first {n}")
+      or process.progress().map(list => list.token.step) != ["lines"]
+      or ms > 2_000 {
+    fail Wrong { what }
+  }
+
+  Console.print(what)
+}
+
 fn main() {
+  skip_beside_tasks(50_000)
   remind_all(2_000)
   limits: List<Size?> = [none, 1]
   for work in Work.all {
