@@ -1,6 +1,6 @@
 // Starts lists of two lengths, and fails if the time grows faster than the list does.
 
-import flows { Chart, Item }
+import flows { Chart, Item, Tally }
 import unix
 
 const small = 250
@@ -14,6 +14,10 @@ type Layer = nothing | a_subprocess | two_subprocesses | a_list | a_limited_list
 fn numbers(_data: Int, _around: [Item], size: Size) -> List<Text> {
   List.filled_by(size, n => "{n}")
 }
+
+fn is_early(_data: Int, around: [Item], count: Size) -> Bool { around[0].index < count }
+
+fn is_all(_data: Int, tally: Tally, _around: [Item]) -> Bool { tally.ended == tally.total }
 
 // A chart that begins with a parallel split.
 fn framed(name: Str) -> Chart<Int> {
@@ -96,6 +100,57 @@ fn merges_grow_evenly() -> Bool {
   are_even
 }
 
+// A task, and a merge that waits for it.
+fn waiting() -> Chart<Int> {
+  var chart = merging(:inclusive)
+  chart.task("pick")
+  chart.path(["join split", "pick", "join"])
+  chart
+}
+
+// Items before `first_skipped` wait at a task, and the others go straight to the end.
+fn checking(first_skipped: Size) -> Chart<Int> {
+  var chart = framed("check")
+  chart.exclusive("needed")
+  chart.task("inspect")
+  chart.arrow("check split", "needed")
+  chart.arrow_if_items("needed", "inspect", is_early(_, _, first_skipped))
+  chart.otherwise("needed", "check out")
+  chart.arrow("inspect", "check out")
+  chart
+}
+
+// How a list of checks is limited. With `behind_tasks`, its own open tasks leave room for one item.
+type Limit = one | a_few | one_with_enough | behind_tasks
+
+fn Limit.add_checks(self, edit chart: Chart<Int>, size: Size) {
+  match self {
+    :one => chart.for_each("checks", checking(0), numbers(_, _, size), 1)
+    :a_few => chart.for_each("checks", checking(0), numbers(_, _, size), 3)
+    :one_with_enough => chart.for_each("checks", checking(0), numbers(_, _, size), 1, is_all)
+    :behind_tasks => chart.for_each("checks", checking(size), numbers(_, _, 2 * size), size + 1)
+  }
+}
+
+// Skipping an item takes no longer for any other work that's open.
+fn skipping_grows_evenly() -> Bool {
+  var are_even = true
+  for limit in Limit.all {
+    for layer in Layer.all {
+      is_even = grows_evenly("skipping {limit} beside {layer}", size => {
+        var chart = listed("lines", layer.around("layer", waiting()), size)
+        limit.add_checks(edit chart, size)
+        chart.path(["lines split", "checks", "lines out"])
+        chart
+      })
+
+      if not is_even { are_even = false }
+    }
+  }
+
+  are_even
+}
+
 fn main() -> u8 {
-  if merges_grow_evenly() { 0 } else { 1 }
+  if merges_grow_evenly() and skipping_grows_evenly() { 0 } else { 1 }
 }
