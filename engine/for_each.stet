@@ -20,15 +20,18 @@ fn list_on_arrival(
 }
 
 // Starts every item that there's room for, with a token that leaves the inner chart's start.
-fn start_items(layout: Layout, edit tokens: Tokens, edit traffic: Traffic) {
+fn start_items(layout: Layout, edit tokens: Tokens, edit traffic: Traffic, batch: Batch) {
   proved require is_sound(layout, tokens) and traffic.leaving.is_empty()
+  proved require not has_empty_item(tokens) and batch.may_start(layout, tokens)
   claim never panics
   claim are_in_their_runs(layout, tokens, traffic)
   claim is_safe_change(layout, old tokens, tokens)
   claim items_start(layout, old tokens, tokens, traffic.leaving.items())
   claim if has_room(old tokens) { traffic.leaving.size > 0 }
+  claim batch.is_true_of(layout, tokens)
 
-  runs = tokens.start_items()
+  runs = tokens.start_items(batch.openings)
+  proof new_items_are_empty(layout, old tokens, tokens, batch.openings)
   for done, run in runs {
     invariant traffic.leaving.size == done and every at, token in traffic.leaving.items() {
       token.within == runs[at] and token.input is none and starts_its_run(layout, tokens, token)
@@ -44,10 +47,11 @@ fn start_items(layout: Layout, edit tokens: Tokens, edit traffic: Traffic) {
 }
 
 // Ends the items in whose runs no tokens remain, and drops the rest of each list that has then had
-// enough.
-fn end_items(layout: Layout, edit tokens: Tokens, answers: any Answers) {
-  proved require is_sound(layout, tokens)
+// enough. It keeps the batch only if that was skipped, and so is to start again.
+fn end_items(layout: Layout, edit tokens: Tokens, edit batch: Batch, answers: any Answers) {
+  proved require is_sound(layout, tokens) and batch.is_true_of(layout, tokens)
   claim terminates
+  claim batch.openings.is_empty() or batch.may_start(layout, tokens)
   claim is_safe_change(layout, old tokens, tokens) and not has_empty_item(tokens)
   claim if has_empty_item(old tokens) {
     items_end(layout, old tokens, tokens, answers)
@@ -55,19 +59,31 @@ fn end_items(layout: Layout, edit tokens: Tokens, answers: any Answers) {
     identical(tokens, old tokens)
   }
 
+  if batch.was_skipped(layout, tokens, answers) {
+    tokens.reopen(batch.openings)
+    proof skipped_items_end(layout, old tokens, tokens, batch.openings, answers)
+    proof skipped_items_leave_room(layout, old tokens, tokens, batch.openings)
+    proof ending_is_safe(layout, old tokens, tokens, answers)
+    return
+  }
+
+  batch.openings.clear()
   if tokens.lists.is_empty() { return }
 
   occupied = occupied_runs(tokens)
   if not has_idle_item(tokens, occupied) { return }
 
   var satisfied = Set<Id>()
-  for id, _ in tokens.lists {
+  for id, list in tokens.lists {
     invariant every other: Id {
       satisfied.has(other)
         == (not _rest.has(other) and has_had_enough(layout, tokens, other, answers))
     }
 
-    if ask_enough(layout, tokens, id, occupied, answers) { satisfied.add(id) }
+    if layout.steps[tokens.by_id[id].step].kind is not :for_each(_, true) { continue }
+    busy = list.running.count(item => occupied.has(Run { token: id, item }))
+    prove busy == list.running.count(item => has_tokens(tokens, Run { token: id, item }))
+    if ask_enough(layout, tokens, id, busy, answers) { satisfied.add(id) }
   }
 
   prove every id: Id {
@@ -93,24 +109,17 @@ fn end_items(layout: Layout, edit tokens: Tokens, answers: any Answers) {
   proof ending_is_safe(layout, before, tokens, answers)
 }
 
-// Asks a token's "enough" once for each of its items that is ending.
-fn ask_enough(
-  layout: Layout,
-  tokens: Tokens,
-  id: Id,
-  occupied: Set<Run>,
-  answers: any Answers,
-) -> Bool {
+// Asks a token's "enough" once for each of its items that is ending. `busy` others are running.
+fn ask_enough(layout: Layout, tokens: Tokens, id: Id, busy: Int, answers: any Answers) -> Bool {
   proved require is_sound(layout, tokens) and tokens.lists.has(id)
-  proved require every run: Run { occupied.has(run) == has_tokens(tokens, run) }
+  proved require busy
+    == tokens.lists[id].running.count(item => has_tokens(tokens, Run { token: id, item }))
   claim result == has_had_enough(layout, tokens, id, answers)
 
   token = tokens.by_id[id]
   if layout.steps[token.step].kind is not :for_each(_, true) { return false }
 
   list = tokens.lists[id]
-  busy = list.running.count(item => occupied.has(Run { token: id, item }))
-  prove busy == list.running.count(item => has_tokens(tokens, Run { token: id, item }))
   proof unfold has_had_enough(layout, tokens, id, answers)
   first = list.started - list.running.size
   for earlier in first..list.started - busy {

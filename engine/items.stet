@@ -46,9 +46,21 @@ pub spec fn ItemList.follows(self, earlier: ItemList) -> Bool {
 
 // Whether this is `earlier` once its next items have started, as many as there was room for.
 pub spec fn ItemList.is_filled_from(self, earlier: ItemList) -> Bool {
-  @has_items_of(earlier) and @started == earlier.started + earlier.room() and every index: Size {
-    @running.has(index) == (earlier.running.has(index) or earlier.started <= index < @started)
-  }
+  @has_items_of(earlier)
+    and @started == earlier.started + earlier.room()
+    and earlier.running.is_prefix_of(@running)
+    and @running.size == earlier.running.size + earlier.room()
+    and every index: Size {
+      @running.has(index) == (earlier.running.has(index) or earlier.started <= index < @started)
+    }
+}
+
+// Whether this is `earlier` once all but the first `busy` of its running items have ended.
+pub spec fn ItemList.keeps_oldest_of(self, earlier: ItemList, busy: Size) -> Bool {
+  @has_items_of(earlier)
+    and @started == earlier.started
+    and @running.size == busy
+    and @running.is_prefix_of(earlier.running)
 }
 
 // Whether this is `earlier` once each running item for which `is_busy` is false has ended.
@@ -126,4 +138,12 @@ pub fn ItemList.end_idle(edit self, is_busy: fn(Size) -> Bool) {
   claim @is_left_of(old self, is_busy)
 
   @running.retain(is_busy)
+}
+
+// Ends all but the first `busy` of the running items.
+pub fn ItemList.end_newest(edit self, busy: Size) {
+  proved require busy <= @running.size
+  claim @keeps_oldest_of(old self, busy)
+
+  @running.truncate(busy)
 }

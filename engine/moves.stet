@@ -1,6 +1,6 @@
 // Moves tokens along the arrows until each one has to wait.
 
-part for_each, legal, proofs/moves, proofs/reminders
+part batches, for_each, legal, proofs/batches, proofs/moves, proofs/reminders
 
 import ./crowds { Crowd }
 import ./items { ItemList, Tally }
@@ -8,7 +8,7 @@ import ./layout { ArrowIndex, Kind, Layout, StepIndex, is_ascending }
 import ./merges
 import ./passes { Passes, Place }
 import ./refusal { Refusal }
-import ./tokens { Id, Reminder, Run, Token, Tokens, is_earlier_run }
+import ./tokens { Id, Opening, Reminder, Run, Token, Tokens, are_oldest_first, is_earlier_run }
 
 // What the chart's author says about the data in one report. Each question is about a token in
 // the run `within`, so the answer can depend on the items around it.
@@ -149,7 +149,8 @@ pub fn advance(
 
   spec highest_limit = max_passes + tokens.by_id.size + leaving.size
   resting = copy tokens
-  var traffic = Traffic {}, memo = merges.Memo.new(), crowd = Crowd.new(), spare = List<Size>()
+  var traffic = Traffic {}, memo = merges.Memo.new(), crowd = Crowd.new(), batch = Batch {}
+  var spare = List<Size>()
   for done, token in leaving {
     invariant traffic.leaving.items() == leaving[..done]
 
@@ -173,7 +174,7 @@ pub fn advance(
         <= first.pass_limit(layout, place, max_passes)
     }
 
-    invariant crowd.is_true_of(layout, resting, leaving)
+    invariant crowd.is_true_of(layout, resting, leaving) and batch.is_true_of(layout, tokens)
 
     step = layout.steps[token.step]
     place = Place { step: token.step, indexes: tokens.indexes_around(token.within, spare) }
@@ -211,7 +212,7 @@ pub fn advance(
       invariant scene.crossing == arrows[done..]
         and scene.within == token.within
         and scene.passed == departed.passed
-      invariant identical(traffic.passes, counted)
+      invariant identical(traffic.passes, counted) and batch.is_true_of(layout, tokens)
 
       list = list_on_arrival(layout, tokens, arrow, token.within, answers)
       arrive(layout, edit tokens, edit traffic, arrow, token.within, list)
@@ -228,13 +229,13 @@ pub fn advance(
     }
 
     if traffic.leaving.is_empty() {
-      end_items(layout, edit tokens, answers)
+      end_items(layout, edit tokens, edit batch, answers)
       proof safe_changes_add_up(layout, old tokens, scene.resting, tokens)
       spec ended = Scene { ..scene, resting: tokens }
       proof if has_empty_item(scene.resting) { one_more_move(layout, first, scene, ended, answers) }
       spec scene = if has_empty_item(scene.resting) { ended } else { scene }
 
-      release(layout, edit tokens, edit traffic, edit memo)
+      release(layout, edit tokens, edit traffic, edit memo, edit batch)
       proof safe_changes_add_up(layout, old tokens, ended.resting, tokens)
       spec released = Scene { ..scene, resting: tokens, leaving: traffic.leaving.items() }
       proof if not released.is_still() { one_more_move(layout, first, scene, released, answers) }
@@ -406,17 +407,30 @@ fn arrive(
 
 // Sets tokens moving that no longer have to wait. It's called only when all the others are at rest,
 // so that a merge sees every token, and every choice that can be made has been.
-fn release(layout: Layout, edit tokens: Tokens, edit traffic: Traffic, edit memo: merges.Memo) {
+fn release(
+  layout: Layout,
+  edit tokens: Tokens,
+  edit traffic: Traffic,
+  edit memo: merges.Memo,
+  edit batch: Batch,
+) {
   proved require is_sound(layout, tokens) and traffic.leaving.is_empty() and memo.is_true_of(layout)
   proved require not has_empty_item(tokens)
+  proved require batch.openings.is_empty() or batch.may_start(layout, tokens)
   claim never panics
-  claim memo.is_true_of(layout)
+  claim memo.is_true_of(layout) and batch.is_true_of(layout, tokens)
   claim are_in_their_runs(layout, tokens, traffic)
   claim is_safe_change(layout, old tokens, tokens)
   claim if traffic.leaving.is_empty() {
     identical(tokens, old tokens) and is_settled(layout, tokens)
   } else {
     stops_waiting(layout, old tokens, tokens, traffic.leaving.items())
+  }
+
+  if not batch.openings.is_empty() {
+    prove tokens.lists[batch.openings[0].token].room() > 0
+    start_items(layout, edit tokens, edit traffic, batch)
+    return
   }
 
   proof unfinished_runs_are_occupied(layout, tokens)
@@ -437,7 +451,8 @@ fn release(layout: Layout, edit tokens: Tokens, edit traffic: Traffic, edit memo
         .map(entry => entry.value)
     use_up(layout, edit tokens, finished)
   } else if has_item_to_start(tokens) {
-    start_items(layout, edit tokens, edit traffic)
+    batch = Batch { openings: tokens.openings(), next_id: tokens.next_id }
+    start_items(layout, edit tokens, edit traffic, batch)
   } else {
     turn = merges.next_ready(layout, tokens, edit memo)
     if not turn.is_empty() { join(layout, edit tokens, edit traffic, turn) }

@@ -30,6 +30,9 @@ pub fn Token.host(self) -> Id? { @within?.token }
 // The reminder at `step`, which was set for this token.
 pub data Reminder { token: Id, step: StepIndex }
 
+// A token whose list has room to start items, and how many it already has running.
+pub data Opening { token: Id, busy: Size }
+
 // The tokens are kept in the order that they arrived. Each one at a for-each step has a list, until
 // it has had enough and is about to leave. `spent` has their reminders that have gone off. Those
 // aren't in each Token, which would then be slower to copy.
@@ -187,6 +190,39 @@ pub spec fn Tokens.may_start(self, run: Run) -> Bool {
     and list.started <= item < list.started + list.room()
 }
 
+// Whether `openings` has just the lists that have room, oldest first.
+pub spec fn Tokens.has_openings(self, openings: [Opening]) -> Bool {
+  are_oldest_first(openings)
+    and (every opening in openings {
+      @lists.get(opening.token) is some(list)
+        and list.room() > 0
+        and list.running.size == opening.busy
+    })
+    and every id, list in @lists {
+      list.room() == 0 or any opening in openings { opening.token == id }
+    }
+}
+
+pub spec fn are_oldest_first(openings: [Opening]) -> Bool {
+  every later in 0..openings.size {
+    every earlier in 0..later { Int(openings[earlier].token) < Int(openings[later].token) }
+  }
+}
+
+// Whether these are the tokens of `earlier`, once the items that started in `openings` have ended.
+pub spec fn Tokens.reopens(self, earlier: Tokens, openings: [Opening]) -> Bool {
+  @has_tokens_of(earlier)
+    and (every opening in openings {
+      @lists.get(opening.token) is some(list)
+        and earlier.lists.get(opening.token) is some(was)
+        and list.keeps_oldest_of(was, opening.busy)
+    })
+    and every id: Id {
+      identical(@lists.get(id), earlier.lists.get(id))
+        or any opening in openings { opening.token == id }
+    }
+}
+
 // Whether these are the tokens of `earlier`, once every item that may start has started.
 pub spec fn Tokens.fills_lists_of(self, earlier: Tokens) -> Bool {
   @has_tokens_of(earlier) and every id, list in @lists {
@@ -314,35 +350,68 @@ pub fn Tokens.spend(edit self, reminder: Reminder) {
   @spent.add(reminder)
 }
 
+// The lists that have room to start items, oldest first.
+pub fn Tokens.openings(self) -> List<Opening> {
+  claim never panics
+  claim @has_openings(result)
+
+  var openings = List<Opening>()
+  for token, _ in @by_id {
+    invariant every seen, _ in @by_id {
+      _rest.has(seen) or every later, _ in _rest { Int(seen) < Int(later) }
+    }
+
+    invariant are_oldest_first(openings) and every opening in openings {
+      not _rest.has(opening.token)
+        and @lists.get(opening.token) is some(list)
+        and list.room() > 0
+        and list.running.size == opening.busy
+    }
+
+    invariant every id, list in @lists {
+      _rest.has(id) or list.room() == 0 or any opening in openings { opening.token == id }
+    }
+
+    if @lists.get(token) is some(list) and list.may_start_next() {
+      openings.push(Opening { token, busy: list.running.size })
+    }
+  }
+
+  openings
+}
+
 // Starts every item that may start now, and returns their runs.
-pub fn Tokens.start_items(edit self) -> List<Run> {
+pub fn Tokens.start_items(edit self, openings: [Opening]) -> List<Run> {
+  proved require @has_openings(openings)
   claim never panics
   claim @fills_lists_of(old self)
   claim every run: Run { result.has(run) == (old self).may_start(run) }
   claim are_ascending(result)
 
   var runs = List<Run>()
-  for token, _ in @by_id {
-    invariant every seen, _ in @by_id {
-      _rest.has(seen) or every later, _ in _rest { Int(seen) < Int(later) }
-    }
-
+  for done, opening in openings {
     invariant every id: Id { @lists.has(id) == (old @lists).has(id) }
     invariant every id, list in @lists {
       (old @lists).get(id) is some(was)
-        and if _rest.has(id) { identical(list, was) } else { list.is_filled_from(was) }
+        and if any later in openings[done..] { later.token == id } {
+          identical(list, was)
+        } else {
+          list.is_filled_from(was)
+        }
     }
 
     invariant every run: Run {
-      runs.has(run) == (not _rest.has(run.token) and (old self).may_start(run))
+      runs.has(run)
+        == ((old self).may_start(run)
+          and any earlier in openings[..done] { earlier.token == run.token })
     }
 
     invariant are_ascending(runs)
 
-    edit list = @lists.get(token) else continue
+    edit list = @lists[opening.token]
     first = list.started
     list.fill()
-    add_runs(edit runs, token, first, list.started)
+    add_runs(edit runs, opening.token, first, list.started)
   }
 
   runs
@@ -377,6 +446,21 @@ pub fn Tokens.end_items(edit self, occupied: Set<Run>) {
   }
 
   for token, edit list in @lists { list.end_idle(item => occupied.has(Run { token, item })) }
+}
+
+// Ends the items that started in these openings.
+pub fn Tokens.reopen(edit self, openings: [Opening]) {
+  proved require are_oldest_first(openings) and every opening in openings {
+    @lists.get(opening.token) is some(list) and opening.busy <= list.running.size
+  }
+
+  claim @reopens(old self, openings)
+
+  for done, opening in openings {
+    invariant @reopens(old self, openings[..done])
+
+    @lists[opening.token].end_newest(opening.busy)
+  }
 }
 
 // Takes their lists from these tokens, with everything that's inside them. The tokens stay.

@@ -1,6 +1,6 @@
 // Running only a few of a list's items at once.
 
-import flows { Item }
+import flows { Item, Tally }
 import ./helpers {
   describe, finish, fire, framed, just, listed, progress, says, shipping, started, task_id,
   with_tasks,
@@ -78,4 +78,30 @@ test "the step has one deadline, and each item has its own" {
   expect fire(edit process, "slow a#0") == "cancel pick a#0, begin pick c#2, set slow c#2 5s"
   expect fire(edit process, "late")
     == "cancel pick b#1, clear slow b#1, cancel pick c#2, clear slow c#2, begin chase"
+}
+
+fn is_item(_data: Text, around: [Item], text: Str) -> Bool { around[0].text == text }
+
+fn is_stop(data: Text, tally: Tally, _around: [Item]) -> Bool { says(data, "stop{tally.ended}") }
+
+test "skipped items make way for those that have work, until the list ends or has had enough" {
+  var inner = framed("line"), chart = with_tasks("ship")
+  inner.exclusive("needed")
+  inner.task("pick")
+  inner.arrow("line in", "needed")
+  inner.arrow_if_items("needed", "pick", is_item(_, _, "x"))
+  inner.arrow_if_items("needed", "line out", is_item(_, _, "-"))
+  inner.arrow("pick", "line out")
+  chart.for_each("lines", inner, listed, 2, is_stop)
+  chart.path(["in", "lines", "ship", "out"])
+  flow = chart.build()
+
+  var process = started(flow, "begin pick x#3, begin pick x#7", "- - - x - - - x - - - -")
+  expect finish(edit process, "pick x#3") == ""
+  expect finish(edit process, "pick x#7") == "begin ship"
+  _ = started(flow, "begin ship", "- - - - x bad; stop3")
+  _ = started(flow, "begin ship", "x - - - bad; stop3")
+  expect flow.start("x - - - bad; stop4") fails :no_arrow_applies("needed", [
+    Item { text: "bad", index: 4 },
+  ])
 }

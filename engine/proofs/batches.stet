@@ -1,0 +1,93 @@
+// Why a batch that was skipped can end and start again without a look at the other tokens.
+
+part of moves
+
+proof fn the_older_items_are_busy(
+  layout: Layout,
+  tokens: Tokens,
+  openings: [Opening],
+  opening: Opening,
+) {
+  require have_just_started(layout, tokens, openings), openings.has(opening)
+  claim tokens.lists.get(opening.token) is some(list)
+    and opening.busy
+      == list.running.count(item => has_tokens(tokens, Run { token: opening.token, item }))
+
+  running = tokens.lists[opening.token].running
+  prove running == running[..opening.busy] + running[opening.busy..]
+  prove running[..opening.busy].count(item => has_tokens(tokens, Run {
+    token: opening.token,
+    item,
+  })) == opening.busy
+
+  prove running[opening.busy..].count(item => has_tokens(tokens, Run {
+    token: opening.token,
+    item,
+  })) == 0
+}
+
+proof fn skipped_items_end(
+  layout: Layout,
+  before: Tokens,
+  after: Tokens,
+  openings: [Opening],
+  answers: any Answers,
+) {
+  require is_sound(layout, before), openings.size > 0, go_on(layout, before, openings, answers)
+  require after.reopens(before, openings)
+  claim has_empty_item(before) and items_end(layout, before, after, answers)
+
+  unfold have_just_started(layout, before, openings)
+  first = openings[0]
+  prove not has_tokens(before, Run {
+    token: first.token,
+    item: before.lists[first.token].running[first.busy],
+  })
+
+  prove every id: Id { not has_had_enough(layout, before, id, answers) } by {
+    unfold has_had_enough(layout, before, id, answers)
+  }
+
+  prove every id: Id { not is_cut_short(layout, before, id, answers) }
+  prove every id, list in after.lists {
+    list.is_left_of(before.lists[id], item => has_tokens(before, Run { token: id, item }))
+  }
+
+  unfold items_end(layout, before, after, answers)
+}
+
+// A list with more to start was at its limit, so it has room again.
+proof fn skipped_items_leave_room(
+  layout: Layout,
+  before: Tokens,
+  after: Tokens,
+  openings: [Opening],
+) {
+  require have_just_started(layout, before, openings), after.reopens(before, openings)
+  require every opening in openings {
+    before.lists.get(opening.token) is some(list) and list.started < list.texts.size
+  }
+
+  claim after.has_openings(openings)
+  claim every id, _ in after.by_id { not is_finished(layout, after, id) }
+
+  unfold have_just_started(layout, before, openings)
+  prove every opening in openings {
+    before.lists[opening.token].room() == 0
+      and opening.busy < before.lists[opening.token].running.size
+      and after.lists[opening.token].keeps_oldest_of(before.lists[opening.token], opening.busy)
+  }
+
+  prove every opening in openings { after.lists[opening.token].room() > 0 }
+}
+
+proof fn new_items_are_empty(layout: Layout, before: Tokens, after: Tokens, openings: [Opening]) {
+  require is_sound(layout, before), not has_empty_item(before), before.has_openings(openings)
+  require every id, _ in before.by_id { not is_finished(layout, before, id) }
+  require after.fills_lists_of(before)
+  claim have_just_started(layout, after, openings)
+
+  prove every run: Run { has_tokens(after, run) == has_tokens(before, run) }
+
+  unfold have_just_started(layout, after, openings)
+}
