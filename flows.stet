@@ -10,6 +10,7 @@ part chart, explain, rules, saving
 import bytes { Bytes }
 import json { Json }
 import ./engine/actions
+import ./engine/crowds { Crowd }
 import ./engine/fingerprint
 import ./engine/items { ItemList }
 import ./engine/layout { Layout }
@@ -78,7 +79,7 @@ pub fn Flow.start(self, data: Data) -> (Process<Data>, List<Action>) fails Refus
 
   var process = Process { flow: self, tokens: Tokens.new() }
   first_actions =
-    process.advance(Tokens.new(), [Token { step: @layout.start_of(none), within: none }], data)
+    process.advance([], Tokens.new(), [Token { step: @layout.start_of(none), within: none }], data)
   (process, first_actions)
 }
 
@@ -116,7 +117,7 @@ pub fn Process.complete(edit self, id: Id, data: Data) -> List<Action> fails Ref
   }
 
   prove @sets_off([id], token.step, moves.Scene { resting: remaining, leaving: [token] })
-  @advance(remaining, [token], data, :task(id))
+  @advance([id], remaining, [token], data, :task(id))
 }
 
 // Reports that a timer has run out. One that was cleared, or has already fired, is refused.
@@ -306,7 +307,7 @@ fn Process.remind(edit self, id: TimerId, step: layout.StepIndex, data: Data) ->
   spec first = moves.Scene { resting: remaining, leaving: [leaving] }
   spec before = @tokens
   prove @reminds(id, first)
-  changes = @advance(remaining, [leaving], data, :timer(id))
+  changes = @advance([], remaining, [leaving], data, :timer(id))
   proof moves.a_reminder_stops_no_work(
     @flow.layout,
     before,
@@ -386,17 +387,18 @@ fn Process.divert(
   prove @sets_off(ids, way_out, moves.Scene { resting: remaining, leaving })
   spec before = @tokens
   spec kept = remaining
-  changes = @advance(remaining, leaving, data, reported)
+  changes = @advance(ids, remaining, leaving, data, reported)
   proof tokens.follows_what_was_pruned(before, kept, @tokens)
   prove reported is not :timer(timer) or not kept.by_id.has(timer.token)
   proof actions.none_is_spent(@flow.layout, before, @tokens, reported)
   changes
 }
 
-// Finishes a report. `remaining` is the tokens that it left where they were, and `leaving` is those
-// that it set moving. The process only changes once nothing more can fail.
+// Finishes a report. `remaining` is the tokens that aren't inside those that it `stopped`, and
+// `leaving` is those that it set moving. The process only changes once nothing more can fail.
 fn Process.advance(
   edit self,
+  stopped: [Id],
   take remaining: Tokens,
   leaving: [Token],
   data: Data,
@@ -405,6 +407,7 @@ fn Process.advance(
   proved require moves.is_sound(@flow.layout, remaining) and leaving.size > 0 and not @is_canceled
   proved require every token in leaving { moves.is_in_its_run(@flow.layout, remaining, token) }
   proved require remaining.has_spent_only_reminders(@flow.layout)
+  proved require remaining.are_left_of(@tokens, stopped)
   claim terminates
   claim if fails { identical(self, old self) }
   claim if succeeds { moves.is_safe_change(@flow.layout, old remaining, @tokens) }
@@ -422,8 +425,12 @@ fn Process.advance(
     @flow.gets_blocked(moves.Scene { resting: remaining, leaving }, data, why)
   }
 
-  var next = remaining
-  moves.advance(@flow.layout, edit next, leaving, @flow.max_passes, Asked { flow: @flow, data })
+  var next = remaining, crowd = Crowd.new(@tokens, stopped)
+  moves.advance(@flow.layout, edit next, leaving, @flow.max_passes, edit crowd, Asked {
+    flow: @flow,
+    data,
+  })
+
   changes = actions.between(@flow.layout, @tokens, next, reported)
   @tokens = next
   changes

@@ -7,7 +7,7 @@ part proofs/crowds
 
 import ./layout { Layout }
 import ./passes { Place }
-import ./tokens { Run, Token, Tokens }
+import ./tokens { Id, Run, Token, Tokens }
 
 // How many tokens share the limit at a place. Inside an item, a token at a task or a timer isn't
 // one of them, since only another report can move it.
@@ -31,36 +31,50 @@ spec fn encloses(resting: Tokens, within: Run?, place: Place) -> Bool {
   resting.items_outside(within).map(item => item.index).is_prefix_of(place.indexes)
 }
 
-// Few reports pass any place over `max_passes` times, so the tokens are only counted once one does.
-pub type Crowd { counts: Counts? }
+// The tokens from before a report, and those of them that it stopped. Few reports pass any place
+// over `max_passes` times, so the rest are only copied and counted once one does.
+pub type Crowd { earlier: read Tokens, stopped: [Id], counts: Counts? }
 
 // `free` counts the tokens that could move, by the indexes of the items around them. `held` counts
 // the others that are outside any item.
 type Counts { free: Map<List<Size>, Int> = Map(), held: Int = 0 }
 
-pub fn Crowd.new() -> Crowd { Crowd { counts: none } }
+pub fn Crowd.new(earlier: Tokens, stopped: [Id]) -> Crowd {
+  Crowd { earlier, stopped, counts: none }
+}
 
+// Whether this is the crowd of a report that begins with these tokens.
 pub spec fn Crowd.is_true_of(self, layout: Layout, resting: Tokens, leaving: [Token]) -> Bool {
   opaque
 
-  @counts is not some(counts)
-    or every place: Place { counts.at(place) == size_at(layout, resting, leaving, place) }
+  resting.are_on(layout)
+    and resting.are_left_of(@earlier, @stopped)
+    and (@counts is not some(counts)
+      or every place: Place { counts.at(place) == size_at(layout, resting, leaving, place) })
 }
 
 // How many passes the tokens add at a place. `max_passes` is for one of them.
 pub fn Crowd.extra_passes(
   edit self,
   layout: Layout,
-  resting: Tokens,
+  resting: ProofOnly<Tokens>,
   leaving: [Token],
   place: Place,
 ) -> Int {
-  proved require resting.are_on(layout) and @is_true_of(layout, resting, leaving)
+  proved require @is_true_of(layout, resting, leaving)
   claim terminates
   claim @is_true_of(layout, resting, leaving)
   claim result == max(size_at(layout, resting, leaving, place) - 1, 0)
 
-  counts = @counts.take() else Counts.new(layout, resting, leaving)
+  counts = if @counts.take() is some(known) {
+    known
+  } else {
+    remaining = @earlier.without_subtrees(Set.of(@stopped))
+    prove every id: Id { remaining.by_id.get(id) == resting.by_id.get(id) }
+    proof same_tokens_count_alike(layout, resting, remaining, leaving)
+    Counts.new(layout, remaining, leaving)
+  }
+
   size = counts.total_at(place)
   @counts = counts
   max(size - 1, 0)

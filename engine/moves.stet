@@ -132,12 +132,14 @@ pub fn advance(
   edit tokens: Tokens,
   leaving: [Token],
   max_passes: Size,
+  edit crowd: Crowd,
   answers: any Answers,
 ) fails Refusal {
   spec first = Scene { resting: old tokens, leaving }
 
   proved require is_sound(layout, tokens) and leaving.size > 0
   proved require every token in leaving { is_in_its_run(layout, tokens, token) }
+  proved require crowd.is_true_of(layout, tokens, leaving)
   claim terminates
   claim is_safe_change(layout, old tokens, tokens)
   claim if succeeds { is_settled(layout, tokens) }
@@ -148,9 +150,7 @@ pub fn advance(
   proof no_moves(layout, first, answers)
 
   spec highest_limit = max_passes + tokens.by_id.size + leaving.size
-  resting = copy tokens
-  var traffic = Traffic {}, memo = merges.Memo.new(), crowd = Crowd.new(), batch = Batch {}
-  var spare = List<Size>()
+  var traffic = Traffic {}, memo = merges.Memo.new(), batch = Batch {}, spare = List<Size>()
   for done, token in leaving {
     invariant traffic.leaving.items() == leaving[..done]
 
@@ -174,13 +174,13 @@ pub fn advance(
         <= first.pass_limit(layout, place, max_passes)
     }
 
-    invariant crowd.is_true_of(layout, resting, leaving) and batch.is_true_of(layout, tokens)
+    invariant crowd.is_true_of(layout, first.resting, leaving) and batch.is_true_of(layout, tokens)
 
     step = layout.steps[token.step]
     place = Place { step: token.step, indexes: tokens.indexes_around(token.within, spare) }
     prove is_place_of(place, tokens, token)
     extra = traffic.passes.add(place) - max_passes
-    if extra > 0 and extra > crowd.extra_passes(layout, resting, leaving, place) {
+    if extra > 0 and extra > crowd.extra_passes(layout, proof_only(first.resting), leaving, place) {
       fail :too_many_passes(step.name, max_passes)
     }
 

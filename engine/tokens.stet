@@ -270,6 +270,16 @@ pub spec fn Tokens.is_pruned_from(self, whole: Tokens) -> Bool {
     }
 }
 
+// Whether these are the tokens of `whole`, without `roots` and everything inside them.
+pub spec fn Tokens.are_left_of(self, whole: Tokens, roots: [Id]) -> Bool {
+  opaque
+
+  @keeps_lists_of(whole) and every id: Id {
+    @by_id.get(id)
+      == if roots.any(root => whole.is_inside(id, root)) { none } else { whole.by_id.get(id) }
+  }
+}
+
 pub proof fn follows_what_was_pruned(whole: Tokens, rest: Tokens, later: Tokens) {
   require rest.is_pruned_from(whole), later.follows(rest)
   claim later.follows(whole)

@@ -36,3 +36,31 @@ proof fn one_more_free(
 
   if depths > 0 { one_more_free(before, after, added, indexes, depths - 1) }
 }
+
+proof fn same_tokens_count_alike(layout: Layout, tokens: Tokens, same: Tokens, leaving: [Token]) {
+  require every id: Id { same.by_id.get(id) == tokens.by_id.get(id) }
+  require same.keeps_lists_of(tokens)
+  claim every place: Place {
+    size_at(layout, same, leaving, place) == size_at(layout, tokens, leaving, place)
+  }
+
+  same_members_sorted(
+    same.by_id.entry_list(),
+    tokens.by_id.entry_list(),
+    (a, b) => Int(a.key) < Int(b.key),
+  )
+  prove every within: Run? { same.items_outside(within) == tokens.items_outside(within) } by {
+    same_items_are_around(tokens, same, within)
+  }
+}
+
+proof fn same_items_are_around(tokens: Tokens, same: Tokens, within: Run?) {
+  decreases max(Int(within?.token else Id(0)), 0)
+  require every id: Id { same.by_id.get(id) == tokens.by_id.get(id) }
+  require same.keeps_lists_of(tokens)
+  claim same.items_outside(within) == tokens.items_outside(within)
+
+  if within is some(run) and tokens.by_id.get(run.token) is some(host) {
+    same_items_are_around(tokens, same, host.within)
+  }
+}
