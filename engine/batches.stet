@@ -50,7 +50,7 @@ fn Batch.was_skipped(self, layout: Layout, tokens: Tokens, answers: any Answers)
   proved require is_sound(layout, tokens) and @is_true_of(layout, tokens)
   claim terminates
   claim if result {
-    @openings.size > 0 and go_on(layout, tokens, @openings, answers)
+    @openings.size > 0 and @next_id == tokens.next_id and go_on(layout, tokens, @openings, answers)
   }
 
   if @openings.is_empty() or @next_id != tokens.next_id { return false }

@@ -46,8 +46,8 @@ fn start_items(layout: Layout, edit tokens: Tokens, edit traffic: Traffic, batch
   }
 }
 
-// Ends the items in whose runs no tokens remain, and drops the rest of each list that has then had
-// enough. It keeps the batch only if that was skipped, and so is to start again.
+// Ends the items in whose runs no tokens remain. It keeps the batch only if that was skipped, and
+// so is to start again.
 fn end_items(layout: Layout, edit tokens: Tokens, edit batch: Batch, answers: any Answers) {
   proved require is_sound(layout, tokens) and batch.is_true_of(layout, tokens)
   claim terminates
@@ -64,10 +64,24 @@ fn end_items(layout: Layout, edit tokens: Tokens, edit batch: Batch, answers: an
     proof skipped_items_end(layout, old tokens, tokens, batch.openings, answers)
     proof skipped_items_leave_room(layout, old tokens, tokens, batch.openings)
     proof ending_is_safe(layout, old tokens, tokens, answers)
-    return
+  } else {
+    batch.openings.clear()
+    end_idle_items(layout, edit tokens, answers)
+  }
+}
+
+// Finds those items by looking at every token, and drops the rest of each list that has then had
+// enough.
+fn end_idle_items(layout: Layout, edit tokens: Tokens, answers: any Answers) {
+  proved require is_sound(layout, tokens)
+  claim terminates
+  claim is_safe_change(layout, old tokens, tokens) and not has_empty_item(tokens)
+  claim if has_empty_item(old tokens) {
+    items_end(layout, old tokens, tokens, answers)
+  } else {
+    identical(tokens, old tokens)
   }
 
-  batch.openings.clear()
   if tokens.lists.is_empty() { return }
 
   occupied = occupied_runs(tokens)

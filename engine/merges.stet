@@ -321,6 +321,8 @@ fn Merge.waits_for_none(
   if peers.all(peer => peer.value.step == @step) { return true }
 
   inputs = @inputs(layout)
+  prove every input in inputs.empty { input < layout.arrows.size }
+  prove every input in inputs.filled { input < layout.arrows.size }
   if not memo.approaches.has(inputs) { memo.approaches[inputs] = inputs.approaches(layout) }
 
   approaches = memo.approaches[inputs]

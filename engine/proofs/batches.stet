@@ -49,11 +49,34 @@ proof fn skipped_items_end(
   }
 
   prove every id: Id { not is_cut_short(layout, before, id, answers) }
+  prove every opening in openings {
+    after.lists[opening.token].is_left_of(
+      before.lists[opening.token],
+      item => has_tokens(before, Run { token: opening.token, item }),
+    )
+  } by {
+    the_busy_items_are_left(
+      before,
+      opening,
+      before.lists[opening.token],
+      after.lists[opening.token],
+    )
+  }
+
   prove every id, list in after.lists {
     list.is_left_of(before.lists[id], item => has_tokens(before, Run { token: id, item }))
   }
 
   unfold items_end(layout, before, after, answers)
+}
+
+proof fn the_busy_items_are_left(tokens: Tokens, opening: Opening, was: ItemList, list: ItemList) {
+  require list.keeps_oldest_of(was, opening.busy)
+  require every at, item in was.running {
+    has_tokens(tokens, Run { token: opening.token, item }) == (at < opening.busy)
+  }
+
+  claim list.is_left_of(was, item => has_tokens(tokens, Run { token: opening.token, item }))
 }
 
 // A list with more to start was at its limit, so it has room again.

@@ -26,15 +26,20 @@ proof fn one_more_free(
 ) {
   decreases max(depths, 0)
   require 0 <= depths <= indexes.size + 1
-  require every key: List<Size> {
-    (after.get(key) else 0) == (before.get(key) else 0) + Int(key == added)
+  require every depth in 0..depths {
+    (after.get(indexes[..depth]) else 0)
+      == (before.get(indexes[..depth]) else 0) + Int(indexes[..depth] == added)
   }
 
   claim free_within(after, indexes, depths)
     == free_within(before, indexes, depths)
       + Int(added.size < depths and added.is_prefix_of(indexes))
 
-  if depths > 0 { one_more_free(before, after, added, indexes, depths - 1) }
+  if depths > 0 {
+    one_more_free(before, after, added, indexes, depths - 1)
+    prove (indexes[..depths - 1] == added)
+      == (added.size == depths - 1 and added.is_prefix_of(indexes))
+  }
 }
 
 proof fn same_tokens_count_alike(layout: Layout, tokens: Tokens, same: Tokens, leaving: [Token]) {

@@ -98,13 +98,39 @@ proof fn first_ones_are_next(
   }
 
   // Each merge that may proceed is in the turn, or another goes before it.
-  prove every _, token in tokens.by_id {
-    if is_next(layout, tokens, token.step, token.within) {
-      any merge in turn { merge.step == token.step and merge.within == token.within }
+  prove every merge in merges {
+    if is_next(layout, tokens, merge.step, merge.within) {
+      any member in turn { member.step == merge.step and member.within == merge.within }
+    }
+  } by {
+    prove not is_next(layout, tokens, merge.step, merge.within)
+      or merge.is_ready(layout, tokens, are_inclusive)
+    prove every other in merges {
+      if other.is_ready(layout, tokens, are_inclusive)
+          and merge.is_ready(layout, tokens, are_inclusive)
+          and other.is_ahead_of(tokens, merge) {
+        not is_next(layout, tokens, merge.step, merge.within)
+      }
+    } by {
+      one_ahead_goes_before(layout, tokens, other, merge, are_inclusive)
     }
   }
 
   prove every merge in turn { is_next(layout, tokens, merge.step, merge.within) }
+}
+
+proof fn one_ahead_goes_before(
+  layout: Layout,
+  tokens: Tokens,
+  first: Merge,
+  second: Merge,
+  are_inclusive: Bool,
+) {
+  require first.is_ready(layout, tokens, are_inclusive),
+    second.is_ready(layout, tokens, are_inclusive)
+  require first.is_ahead_of(tokens, second), first.has_a_run(), second.has_a_run()
+  require has_token(tokens, first.step, first.within)
+  claim not is_next(layout, tokens, second.step, second.within)
 }
 
 // A merge only sees the tokens in its own run.
