@@ -1,6 +1,6 @@
 // Sends long lists into endless loops, and fails if a refusal takes over ten seconds.
 
-import flows { Chart, Flow, Item, Process }
+import flows { Chart, Flow, Item }
 import unix
 
 const count = 10_000
@@ -44,11 +44,11 @@ fn retrying() -> Chart<Bool> {
   line
 }
 
-fn started(line: Chart<Bool>) -> Process<Bool> {
+fn listed(line: Chart<Bool>, size: Size) -> Flow<Bool> {
   var chart = framed("all")
-  chart.for_each("lines", line, numbers(_, _, count))
+  chart.for_each("lines", line, numbers(_, _, size))
   chart.path(["all in", "lines", "all out"])
-  chart.build().start(true).0
+  chart.build()
 }
 
 // The time counts only this thread's work, and a slow try is made again, since the machine may be
@@ -78,7 +78,7 @@ fn leave_a_task_each_time() {
   line.task("notify")
   line.path(["retry", "split", "notify", "line out"])
   line.arrow("split", "again")
-  var process = started(line)
+  var (process, _) = listed(line, count).start(true)
   picks = process.tasks()
   expect_refusal("a task each time", () => { _ = process.interrupt("redo", true) })
   if picks.size != count or process.tasks() != picks { fail Wrong { what: "the picks changed" } }
@@ -96,7 +96,7 @@ fn pass_a_merge_each_time() {
   var line = retrying()
   line.inclusive("retry")
   line.arrow("retry", "again")
-  var process = started(line)
+  var (process, _) = listed(line, count).start(true)
   picks = process.tasks()
   expect_refusal("a merge each time", () => { _ = process.interrupt("redo", true) })
   if process.tasks() != picks { fail Wrong { what: "the picks changed" } }
@@ -130,8 +130,48 @@ fn run_a_list_each_time() {
   }
 }
 
+// Where the merge in a loop is, and where the loop is in each item.
+type Nesting = in_the_item | in_a_subprocess | in_a_list | around_a_subprocess | around_a_list
+
+fn Nesting.add(self, edit chart: Chart<Bool>, name: Str, inner: Chart<Bool>) {
+  if self is :in_a_list | :around_a_list {
+    chart.for_each(name, inner, numbers(_, _, 2))
+  } else {
+    chart.subprocess(name, inner)
+  }
+}
+
+fn Nesting.line(self) -> Chart<Bool> {
+  var looping = framed("loop"), joining = framed("join"), line = framed("line")
+  looping.parallel("split")
+  looping.task("notify")
+  looping.path(["loop in", "retry", "split", "notify", "loop out"])
+  looping.arrow("split", "again")
+  add_loop(edit looping, "retry", "loop out")
+  if self is :around_a_subprocess | :around_a_list {
+    joining.parallel("part")
+    joining.parallel("meet")
+    joining.path(["join in", "part", "meet", "join out"])
+    joining.arrow("part", "meet")
+    @add(edit looping, "retry", joining)
+    return looping
+  }
+
+  looping.inclusive("retry")
+  if self is :in_the_item { return looping }
+  @add(edit line, "work", looping)
+  line.path(["line in", "work", "line out"])
+  line
+}
+
+fn pass_a_merge_and_leave_a_task(nesting: Nesting) {
+  flow = listed(nesting.line(), 1_000)
+  expect_refusal("a merge and a task each time, {nesting}", () => { _ = flow.start(true) })
+}
+
 fn main() {
   leave_a_task_each_time()
   pass_a_merge_each_time()
   run_a_list_each_time()
+  for nesting in Nesting.all { pass_a_merge_and_leave_a_task(nesting) }
 }
