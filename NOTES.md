@@ -24,7 +24,8 @@ None.
 9. Firing a reminder never cancels a task or clears a timer.
 10. Each reminder that's set either goes off once or is cleared once, never both.
 11. A chart in which paths repeat an arrow is never built.
-12. A refusal for a choice with no arrow gives exactly the items around a token that's blocked there.
+12. A refusal for a choice with no arrow gives exactly the items around a token that's blocked
+    there.
 
 ## Other rules that a user would notice
 - "Could reach" follows arrows, deadlines, interruptions and reminders, and ignores conditions. A
@@ -36,8 +37,11 @@ None.
   inclusive ones. Within each kind, those in the newest run of a subprocess or a list go first, so
   inner ones go before those around them. Within one run, they go in the order that they were added.
 - Merges of one kind that are in different items don't wait for each other, however deep they are.
-  They share a turn, newest run first, and a list's items in order. Two merges are in different items
-  if each is inside an item that the other is outside of.
+  They share a turn, newest run first, and a list's items in order. Two merges are in different
+  items if each is inside an item that the other is outside of.
+- If the first merge of a shared turn has already gone twice at its place in this report, its item
+  runs ahead, and the others wait while it has a merge whose turn it is. Another can take the lead
+  in the same way once it has gone twice as often as that one had.
 - A merge only sees tokens in its own run of a subprocess or an item. A subprocess or a for-each
   step counts as one token to the merges around it.
 - Every token that reaches a task or a subprocess starts it again, even if it's already running.
@@ -55,7 +59,8 @@ None.
   it cut its work short.
 - All the items that there's room for start together, so a choice with no arrow in any of them
   refuses the report, even if an earlier one would have been enough. So does one after any of the
-  merges that share a turn.
+  merges that share a turn. An item in an endless loop refuses it too, unless another's turns come
+  soon enough for "enough" to stop it.
 - If firing a reminder is refused because its new token can't move on, the reminder is still set.
 - A report's actions stop old work before they start new work, oldest first. They leave out the
   task or timer that was reported, and any work that begins and stops within the report.

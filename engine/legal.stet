@@ -101,8 +101,9 @@ spec fn Story.goes(self, layout: Layout, first: Scene, last: Scene, answers: any
     and every at in 1..@scenes.size { is_move(layout, @scenes[at - 1], @scenes[at], answers) }
 }
 
-// In any scene there's at most one thing to do. A token only stops waiting when no other is
-// moving, so that a merge's rule sees them all. No move sets off a reminder or sets one again.
+// In any scene there's at most one thing to do, except for which items' merges go first. A token
+// only stops waiting when no other is moving, so that a merge's rule sees them all. No move sets
+// off a reminder or sets one again.
 spec fn is_move(layout: Layout, before: Scene, after: Scene, answers: any Answers) -> Bool {
   opaque
 
@@ -345,16 +346,12 @@ spec fn are_in_order(tokens: [Token]) -> Bool {
   }
 }
 
-// One token leaves each merge whose turn it is, in place of those that it joins.
+// One token leaves each of some merges whose turn it is, in place of those that it joins. If it's
+// the turn of several, they're in different items, and any of them may go first.
 spec fn merges_proceed(layout: Layout, before: Tokens, after: Tokens, leaving: [Token]) -> Bool {
   (every token in leaving {
     token.input is none and merges.is_next(layout, before, token.step, token.within)
   })
-    and (every _, token in before.by_id {
-      if merges.is_next(layout, before, token.step, token.within) {
-        any merged in leaving { merged.step == token.step and merged.within == token.within }
-      }
-    })
     and (every later in 0..leaving.size {
       every earlier in 0..later {
         merges.run_goes_before(leaving[earlier].within, leaving[later].within)

@@ -95,22 +95,25 @@ pub spec fn is_next(layout: Layout, tokens: Tokens, step: StepIndex, within: Run
     }
 }
 
-// Whether `turn` has each merge whose turn it is, once, in the order of their runs.
-pub spec fn is_turn(layout: Layout, tokens: Tokens, turn: [Merge]) -> Bool {
+// Whether `turn` has only merges whose turn it is, once each, in the order of their runs.
+pub spec fn are_next(layout: Layout, tokens: Tokens, turn: [Merge]) -> Bool {
   (every merge in turn {
     merge.matches(tokens)
       and not merge.filled.is_empty()
       and is_next(layout, tokens, merge.step, merge.within)
-  })
-    and (every _, token in tokens.by_id {
-      if is_next(layout, tokens, token.step, token.within) {
-        any merge in turn { merge.step == token.step and merge.within == token.within }
-      }
-    })
-    and are_in_run_order(turn)
+  }) and are_in_run_order(turn)
 }
 
-spec fn are_in_run_order(turn: [Merge]) -> Bool {
+// Whether it also has all of them.
+pub spec fn is_turn(layout: Layout, tokens: Tokens, turn: [Merge]) -> Bool {
+  are_next(layout, tokens, turn) and every _, token in tokens.by_id {
+    if is_next(layout, tokens, token.step, token.within) {
+      any merge in turn { merge.step == token.step and merge.within == token.within }
+    }
+  }
+}
+
+pub spec fn are_in_run_order(turn: [Merge]) -> Bool {
   every later in 0..turn.size {
     every earlier in 0..later { run_goes_before(turn[earlier].within, turn[later].within) }
   }

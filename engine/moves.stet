@@ -5,6 +5,7 @@ part batches, for_each, legal, proofs/batches, proofs/moves, proofs/reminders
 import ./crowds { Crowd }
 import ./items { ItemList, Tally }
 import ./layout { ArrowIndex, Kind, Layout, StepIndex, is_ascending }
+import ./lead { Lead }
 import ./merges
 import ./passes { Passes, Place }
 import ./refusal { Refusal }
@@ -24,7 +25,11 @@ pub trait Answers {
 }
 
 // The tokens that are in motion during one report.
-type Traffic { leaving: Deque<Token> = Deque(), passes: Passes = Passes.new() }
+type Traffic {
+  leaving: Deque<Token> = Deque(),
+  passes: Passes = Passes.new(),
+  lead: Lead = Lead.new(),
+}
 
 // Whether every token is somewhere that it can rest. In particular, none has outlived its run.
 pub spec fn is_sound(layout: Layout, tokens: Tokens) -> Bool {
@@ -454,15 +459,18 @@ fn release(
     batch = Batch { openings: tokens.openings(), next_id: tokens.next_id }
     start_items(layout, edit tokens, edit traffic, batch)
   } else {
-    turn = merges.next_ready(layout, tokens, edit memo)
-    if not turn.is_empty() { join(layout, edit tokens, edit traffic, turn) }
+    var turn = merges.next_ready(layout, tokens, edit memo)
+    if turn.is_empty() { return }
+
+    traffic.lead.narrow(tokens, traffic.passes, edit turn)
+    join(layout, edit tokens, edit traffic, turn)
   }
 }
 
 // Sends one token on from each of these merges, in place of those that it joins.
 fn join(layout: Layout, edit tokens: Tokens, edit traffic: Traffic, turn: [merges.Merge]) {
   proved require is_sound(layout, tokens) and traffic.leaving.is_empty()
-  proved require merges.is_turn(layout, tokens, turn)
+  proved require merges.are_next(layout, tokens, turn)
   claim never panics
   claim are_in_their_runs(layout, tokens, traffic)
   claim is_safe_change(layout, old tokens, tokens) and tokens.next_id == old tokens.next_id

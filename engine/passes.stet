@@ -22,6 +22,14 @@ pub spec fn Passes.at(self, place: Place) -> Int {
   }
 }
 
+pub fn Passes.count(self, place: Place) -> Int {
+  if place.indexes.is_empty() {
+    @outside.get(place.step) else 0
+  } else {
+    @in_items.get(place) else 0
+  }
+}
+
 // Counts one more pass, and returns how many that place has now had.
 pub fn Passes.add(edit self, place: Place) -> Int {
   claim result == @at(place)

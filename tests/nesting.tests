@@ -91,3 +91,20 @@ test "merges in different items share a turn, and the others keep their order" {
     "a b",
   )
 }
+
+test "an item whose merge keeps coming round runs ahead, and the others then catch up" {
+  var line = framed("line")
+  line.parallel("split")
+  line.parallel("join")
+  line.task("pick")
+  line.path(["line in", "split"])
+  line.path(["join", "pick", "line out"])
+  for side in ["left", "right"] {
+    line.exclusive(side)
+    line.arrow(side, "join")
+    for _ in 0..4 { line.arrow("split", side) }
+  }
+
+  (process, _) = shipping(line).build().start("a b c")
+  expect process.tasks().map(task => task.items[0].text).join("") == "abcabcaabcbc"
+}
