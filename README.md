@@ -187,14 +187,14 @@ the choice and the items that the blocked token is inside, outermost first, and 
 That may not be the item that you reported on, since the next one starts in the same report.
 
 A report is refused too if it passes one step more than 1,000 times, as a loop with nothing to wait
-for would. Inside a for-each step, passes are counted apart for each place in the list, so a list can
-be of any length. The process's other tokens add to the limit, so that any number of them can pass a
-step once each:
+for would. Inside a for-each step, passes are counted apart for each place in the list, so a list
+can be of any length. The process's other tokens add to the limit, so that any number of them can
+pass a step once each:
 
 - **Outside any item,** each other token that's outside any item adds one.
-- **In an item,** each other token that could get there adds one. That's a token at the same place in
-  a list, or outside that list, which the report sets moving or which isn't at a task or a timer.
-  Tokens at a list's other places add nothing.
+- **In an item,** each other token that could get there adds one. That's one whose items have the
+  same indexes, or just the outermost of them, or that's in no item. One that stays at a task or a
+  timer adds nothing, and nor does one in another item of the same list.
 
 Tokens that a report makes by splitting don't add to it. So if one could make 1,000 more and send
 them all straight through one gateway or subprocess, raise the limit with `build(max_passes: n)`.
@@ -226,11 +226,31 @@ waiting inclusive merge also adds one search of the chart, and two bytes for eac
 report returns. `waiting()` searches once for each empty input, which is 14 ms for 5,000 of them.
 [test/growth.stet](test/growth.stet) checks that no call's time grows faster than this.
 
-A list's items end together and share a turn at their merges, so starting 10,000 takes about 20 ms,
-and [test/long_lists.stet](test/long_lists.stet) runs lists of that size. Merges in a subprocess or
-a list that's inside each item still go one at a time. Freeing 10,000 of those in one report takes
-20 s, so give such a step a limit. An endless loop goes round in every running item before it's
-refused. With 10,000 items, that's a second or two, or 9 s if one interruption sends them all in.
+A list's items end together, and merges in different items share a turn however deep they are. So
+starting 10,000 items takes about 20 ms. With a limit, an item that goes straight to its end costs
+nothing for the other tokens, so skipping 50,000 beside 50,000 open tasks takes 0.1 s.
+[test/long_lists.stet](test/long_lists.stet) runs lists of those sizes, and
+[test/list_growth.stet](test/list_growth.stet) checks that the time grows evenly with a list.
+
+An endless loop goes round about `max_passes` times in every running item before it's refused. With
+10,000 items, that takes half a second, or 3 s and 700 MB if it leaves a task behind each time. If
+the loop has a merge, one item runs ahead while the others wait, but each of its turns looks at
+every token. That's 3 to 7 s for 10,000 items, and 15 s if each has two more inside. A loop around
+1,000 items with merges takes under a second. [test/endless_loops.stet](test/endless_loops.stet)
+runs such loops. Their time and memory grow with the number of running items and with `max_passes`,
+so a limit or a lower `max_passes` cuts both.
+
+A report can still be slow where it looks at many tokens many times:
+
+- **Skipped items that pass a merge, a subprocess or a list of their own,** under a small limit,
+  while much other work is open. Each then pays for every live token. Skipping 10,000 one at a time
+  beside 10,000 tasks takes 11 s. Skip them with an exclusive choice that leads to the inner end,
+  leave them out of the list, or raise the limit.
+- **An endless loop in each item that has an inner chart but no merge, and leaves work behind.** All
+  the items go round, and each time pays for all that's been left. 1,000 items take 26 s.
+- **An endless loop among thousands of tokens that add to its limit,** since it goes round once more
+  for each, and in every item if they're outside its list.
+- **Thousands of merges in one item, or outside any,** which go one at a time, as above.
 
 ## What's proved
 **Charts**
@@ -255,7 +275,7 @@ refused. With 10,000 items, that's a second or two, or 9 s if one interruption s
   whatever the conditions on the way. So it doesn't wait for work whose reminder could still reach a
   filled input, and it can proceed again when that work ends.
 - Merges take their turns in the order that [NOTES.md](NOTES.md) gives, and each joins the oldest
-  token on each filled input.
+  token on each filled input. Which of those in different items go first is only tested.
 - A process is complete exactly when no tokens remain and you didn't cancel it. No token outlives
   the run of an inner chart that it's in, and no run is left waiting once it's empty.
 - A process is `running` exactly when a task is open or a timer is set.
@@ -319,12 +339,14 @@ refused. With 10,000 items, that's a second or two, or 9 s if one interruption s
 
 ## What's only tested
 - That `path` and each of a chart's one-line calls record what you passed them, that `build` accepts
-  a good chart, which mistake it reports, and its checks for unreachable steps and arrows never taken.
+  a good chart, which mistake it reports, and its checks for unreachable steps and arrows never
+  taken.
 - That the condition, list or `enough` which is called is the one that you gave, and is passed the
   items around it.
 - `waiting()`, `positions()` and `progress()`, that actions, tasks and timers are listed oldest first,
   and that `tasks()` has no task twice.
-- How long a call takes.
+- That the limit on passes lets any number of tokens pass a step once each.
+- How long a call takes. Its memory is only measured by hand.
 - Writing a snapshot as JSON or bytes. That a snapshot is still accepted if an earlier version saved
   it, or if the chart's conditions, durations or limits have changed.
 - That the fingerprint tells charts apart, and hasn't changed since snapshots were first saved. It
