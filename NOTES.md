@@ -14,7 +14,7 @@ None.
    The same goes for setting a timer, and then firing or clearing it.
 5. A report that is refused, such as a late or repeated one, changes nothing. A report about
    open work is only refused for a choice with no arrow to take, or for too many passes. It's never
-   refused just because a list is long. An endless loop is always refused.
+   refused just because a list is long. One that would loop forever is refused.
 6. A process that I save and resume carries on as if it had never stopped. A token keeps the list
    and the limit that it arrived with.
 7. No item is run twice, none is skipped unless its step is stopped early, and no more than the

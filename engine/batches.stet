@@ -55,9 +55,7 @@ fn Batch.was_skipped(self, layout: Layout, tokens: Tokens, answers: any Answers)
 
   if @openings.is_empty() or @next_id != tokens.next_id { return false }
 
-  for done, opening in @openings {
-    invariant every earlier in @openings[..done] { goes_on(layout, tokens, earlier.token, answers) }
-
+  for opening in @openings {
     proof the_older_items_are_busy(layout, tokens, @openings, opening)
     if not tokens.lists[opening.token].has_more_to_start() { return false }
     if ask_enough(layout, tokens, opening.token, opening.busy, answers) { return false }

@@ -135,11 +135,7 @@ fn Counts.total_at(self, place: Place) -> Int {
   claim result == @at(place)
 
   var total = 0
-  for depth in 0..place.indexes.size + 1 {
-    invariant total == free_within(@free, place.indexes, depth)
-
-    total += @free.get(place.indexes[..depth]) else 0
-  }
+  for depth in 0..place.indexes.size + 1 { total += @free.get(place.indexes[..depth]) else 0 }
 
   if place.indexes.is_empty() { total + @held } else { total }
 }

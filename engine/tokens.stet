@@ -367,10 +367,6 @@ pub fn Tokens.openings(self) -> List<Opening> {
 
   var openings = List<Opening>()
   for token, _ in @by_id {
-    invariant every seen, _ in @by_id {
-      _rest.has(seen) or every later, _ in _rest { Int(seen) < Int(later) }
-    }
-
     invariant are_oldest_first(openings) and every opening in openings {
       not _rest.has(opening.token)
         and @lists.get(opening.token) is some(list)

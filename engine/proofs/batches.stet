@@ -14,16 +14,10 @@ proof fn the_older_items_are_busy(
       == list.running.count(item => has_tokens(tokens, Run { token: opening.token, item }))
 
   running = tokens.lists[opening.token].running
-  prove running == running[..opening.busy] + running[opening.busy..]
   prove running[..opening.busy].count(item => has_tokens(tokens, Run {
     token: opening.token,
     item,
   })) == opening.busy
-
-  prove running[opening.busy..].count(item => has_tokens(tokens, Run {
-    token: opening.token,
-    item,
-  })) == 0
 }
 
 proof fn skipped_items_end(
@@ -100,8 +94,6 @@ proof fn skipped_items_leave_room(
       and opening.busy < before.lists[opening.token].running.size
       and after.lists[opening.token].keeps_oldest_of(before.lists[opening.token], opening.busy)
   }
-
-  prove every opening in openings { after.lists[opening.token].room() > 0 }
 }
 
 proof fn new_items_are_empty(layout: Layout, before: Tokens, after: Tokens, openings: [Opening]) {

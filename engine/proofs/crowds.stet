@@ -35,11 +35,7 @@ proof fn one_more_free(
     == free_within(before, indexes, depths)
       + Int(added.size < depths and added.is_prefix_of(indexes))
 
-  if depths > 0 {
-    one_more_free(before, after, added, indexes, depths - 1)
-    prove (indexes[..depths - 1] == added)
-      == (added.size == depths - 1 and added.is_prefix_of(indexes))
-  }
+  if depths > 0 { one_more_free(before, after, added, indexes, depths - 1) }
 }
 
 proof fn same_tokens_count_alike(layout: Layout, tokens: Tokens, same: Tokens, leaving: [Token]) {

@@ -97,7 +97,8 @@ proof fn first_ones_are_next(
       and merge.has_a_run()
   }
 
-  // Each merge that may proceed is in the turn, or another goes before it.
+  // Each merge that may proceed is in the turn, or another goes before it. The inner steps keep
+  // this short enough for a program that imports the package to prove.
   prove every merge in merges {
     if is_next(layout, tokens, merge.step, merge.within) {
       any member in turn { member.step == merge.step and member.within == merge.within }

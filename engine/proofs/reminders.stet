@@ -221,11 +221,6 @@ proof fn starting_stays_near(
   claim every token in leaving { is_near(was, held, token.within) }
 
   prove every id, list in before.lists { Int(id) >= was.next_id or list.room() == 0 }
-  prove every id, list in after.lists {
-    Int(id) >= was.next_id or identical(before.lists.get(id), list)
-  } by {
-    if Int(id) < was.next_id { items.alike_lists_are_identical(list, before.lists[id]) }
-  }
 }
 
 proof fn merging_stays_near(
