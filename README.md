@@ -100,7 +100,8 @@ chart.arrow("late", "reassign")
 - **It goes off once at most** for each arrival. After that it isn't in `timers()`, and firing it is
   refused. A token that comes back to the step gets a new one.
 - **An inclusive merge** counts a reminder that's set as a route for the token at its step. Once it
-  has gone off, it only counts if that token could come back and get a new one.
+  has gone off, it only counts if that token could come back and get a new one. So firing a reminder
+  can let a merge proceed.
 
 ## Running a chart for each item
 A for-each step is for work whose amount is only known when a token gets there, such as an order's
@@ -163,7 +164,8 @@ complete
 ```
 
 - **Items.** Each token that arrives reads its own list of texts, once, from that report's data. The
-  items start in order, and equal texts are separate items. With an empty list, it leaves at once.
+  items start in order, and equal texts are separate items. With an empty list, it leaves at once,
+  and `enough` isn't asked.
 - **`limit`** is how many of one token's items may run at once. When one ends, the next starts in
   the same report. By default there's no limit, and `build` refuses a limit of 0.
 - **`enough`** is asked each time that an item ends, before another starts. If it holds, the running
@@ -188,13 +190,13 @@ That may not be the item that you reported on, since the next one starts in the 
 
 A report is refused too if it passes one step more than 1,000 times, as a loop with nothing to wait
 for would. Inside a for-each step, passes are counted apart for each place in the list, so a list
-can be of any length. The process's other tokens add to the limit, so that any number of them can
-pass a step once each:
+can be of any length. The other tokens that the report begins with add to the limit, so that any
+number of them can pass a step once each:
 
 - **Outside any item,** each other token that's outside any item adds one.
 - **In an item,** each other token that could get there adds one. That's one whose items have the
-  same indexes, or just the outermost of them, or that's in no item. One that stays at a task or a
-  timer adds nothing, and nor does one in another item of the same list.
+  same indexes in any list, or just the outermost of them, or that's in no item. One that stays at a
+  task or a timer adds nothing, and nor does one in another item of the same list.
 
 Tokens that a report makes by splitting don't add to it. So if one could make 1,000 more and send
 them all straight through one gateway or subprocess, raise the limit with `build(max_passes: n)`.
@@ -203,7 +205,7 @@ them all straight through one gateway or subprocess, raise the limit with `build
 |-|-|
 | `complete(task.id, data)` | A task is done. |
 | `fire(timer.id, data)` | A timer has run out. |
-| `interrupt(name, data)` | An interruption, for every current run of the step that it's on. |
+| `interrupt(name, data)` | An interruption, for every current run of the step that it's on. It's refused if there's none, and isn't kept for later. |
 | `interrupt_at(task.id, name, data)` | The same, for just the run around that task. A repeat can't hit a later run. |
 | `cancel()` | Gives up on the whole process. |
 | `status()` | `running`, `complete`, `canceled`, or `stuck` if tokens remain but no task or timer does. Only interrupting a subprocess or a for-each step can free a stuck process. |
@@ -217,7 +219,7 @@ be written as bytes, but JSON has no form for a timer's `Duration`, so there use
 A snapshot doesn't say when a timer was set, so store its due time yourself. It only resumes with a
 chart that has the same steps and arrows in the same order, so keep an old chart until its processes
 have ended. A token at a for-each step keeps the list and the limit that it arrived with, even if
-the chart's have changed.
+the chart's have changed. Ids are unique within one process, and not across processes.
 
 A report takes time in proportion to the live tokens. That's about a microsecond with one token, and
 0.4 ms with 5,000 branches into one merge. It pays that again for each merge that it lets proceed
@@ -275,7 +277,8 @@ A report can still be slow where it looks at many tokens many times:
   whatever the conditions on the way. So it doesn't wait for work whose reminder could still reach a
   filled input, and it can proceed again when that work ends.
 - Merges take their turns in the order that [NOTES.md](NOTES.md) gives, and each joins the oldest
-  token on each filled input. Which of those in different items go first is only tested.
+  token on each filled input. Any others wait for its next turn. Which merges in different items go
+  first is only tested.
 - A process is complete exactly when no tokens remain and you didn't cancel it. No token outlives
   the run of an inner chart that it's in, and no run is left waiting once it's empty.
 - A process is `running` exactly when a task is open or a timer is set.
