@@ -1,7 +1,7 @@
 // What a process says about its tokens and its waiting merges.
 
 import flows { Chart, Process }
-import ./helpers { finish, in_parallel, says, started, task_id, with_tasks }
+import ./helpers { finish, framed, in_parallel, listed, marks, says, started, task_id, with_tasks }
 
 fn explained(process: Process<Text>) -> Text {
   process.waiting().map(merge => "{merge}").join("; ")
@@ -69,4 +69,44 @@ test "two arrows from one step are separate inputs" {
   chart.path(["either", "join", "out"])
   expect explained(started(chart.build(), "", each("yes", "no")))
     == `"join" has "either" and waits for "either" (which no token can reach)`
+}
+
+test "a merge's inputs are named in the order of their arrows, and not of arrival" {
+  var chart = with_tasks("pack insure label")
+  chart.parallel("split")
+  chart.parallel("ready")
+  chart.arrow("in", "split")
+  for task in ["pack", "insure", "label"] { chart.path(["split", task, "ready"]) }
+  chart.arrow("ready", "out")
+  var process = started(chart.build(), "begin pack, begin insure, begin label")
+  for task in ["label", "pack"] { _ = finish(edit process, task) }
+  expect explained(process)
+    == `"ready" has "pack", "label" and waits for "insure" (token at "insure")`
+}
+
+// Does `task` beside the step `other`, which the test adds, and joins them at a parallel merge.
+fn beside(task: Str, other: Str, merge: Str) -> Chart<Text> {
+  var chart = framed(merge)
+  chart.parallel("{merge} split")
+  chart.task(task)
+  chart.parallel(merge)
+  chart.path(["{merge} in", "{merge} split", task, merge, "{merge} out"])
+  chart.path(["{merge} split", other, merge])
+  chart
+}
+
+test "merges are listed newest run first, and a list's items in order" {
+  var picking = beside("pick", "check", "picked")
+  picking.task("check")
+  var line = beside("wrap", "picking", "boxed")
+  line.subprocess("picking", picking)
+  var chart = beside("bill", "lines", "done")
+  chart.for_each("lines", line, listed)
+  var (process, _) = chart.build().start("a b")
+  for task in ["bill", "wrap b#1", "wrap a#0", "pick a#0", "pick b#1"] {
+    _ = finish(edit process, task)
+  }
+
+  expect process.waiting().map(merge => merge.name + marks(merge.items))
+    == ["picked b#1", "picked a#0", "boxed a#0", "boxed b#1", "done"]
 }
