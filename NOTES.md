@@ -45,8 +45,9 @@ None.
   They share a turn, newest run first, and a list's items in order. Two merges are in different
   items if each is inside an item that the other is outside of.
 - If the first merge of a shared turn has already gone twice at its place in this report, its item
-  runs ahead, and the others wait while it has a merge whose turn it is. Another can take the lead
-  in the same way once it has gone twice as often as that one had.
+  takes the lead and runs ahead. The others wait while it has a merge whose turn it is, and then
+  while an item around it has. The lead can be taken again in the same way, by that item or another,
+  after twice as many turns as it was last taken with.
 - `waiting()` lists merges in the same order of runs, whatever their kinds. It names each one's
   inputs in the order that their arrows were added.
 

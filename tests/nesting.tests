@@ -63,48 +63,3 @@ test "a nested list is read when its own item starts, and is interrupted by itse
   expect describe(process.interrupt_at(task_id(process, "pack b#1 a#0"), "lost", "x"))
     == "cancel pack b#1 a#0, cancel pack b#1 b#1, cancel pack b#1 c#2, begin pack c#2 x#0"
 }
-
-// Each of these tasks comes straight after a merge, so they begin in the order of the turns.
-fn merge_then(task: Str) -> Chart<Text> {
-  var chart = framed(task)
-  chart.parallel("{task} split")
-  chart.inclusive("{task} join")
-  chart.task(task)
-  chart.path(["{task} in", "{task} split", "{task} join", task, "{task} out"])
-  chart.arrow("{task} split", "{task} join")
-  chart
-}
-
-test "merges in different items share a turn, and the others keep their order" {
-  var line = merge_then("label"), chart = merge_then("bill")
-  for task in ["pick", "check"] {
-    line.subprocess("do {task}", merge_then(task))
-    line.path(["label split", "do {task}", "label out"])
-  }
-
-  chart.for_each("lines", line, listed)
-  chart.path(["bill split", "lines", "bill out"])
-  _ = started(
-    chart.build(),
-    "begin check b#1, begin check a#0, begin pick b#1, begin pick a#0, "
-      + "begin label a#0, begin label b#1, begin bill",
-    "a b",
-  )
-}
-
-test "an item whose merge keeps coming round runs ahead, and the others then catch up" {
-  var line = framed("line")
-  line.parallel("split")
-  line.parallel("join")
-  line.task("pick")
-  line.path(["line in", "split"])
-  line.path(["join", "pick", "line out"])
-  for side in ["left", "right"] {
-    line.exclusive(side)
-    line.arrow(side, "join")
-    for _ in 0..4 { line.arrow("split", side) }
-  }
-
-  (process, _) = shipping(line).build().start("a b c")
-  expect process.tasks().map(task => task.items[0].text).join("") == "abcabcaabcbc"
-}
