@@ -227,3 +227,26 @@ proof fn waiting_keeps_the_list(
     prove before.by_id[id].input is none
   }
 }
+
+pub proof fn removal_is_sound(layout: Layout, whole: Tokens, rest: Tokens) {
+  require is_sound(layout, whole), rest.is_pruned_from(whole)
+  claim is_sound(layout, rest)
+}
+
+pub proof fn same_tokens_rest_alike(layout: Layout, tokens: Tokens, same: Tokens) {
+  require is_sound(layout, tokens), is_settled(layout, tokens), same.is_same_as(tokens)
+  claim is_sound(layout, same), is_settled(layout, same)
+
+  prove every id: Id {
+    same.by_id.get(id) == tokens.by_id.get(id)
+      and identical(same.lists.get(id), tokens.lists.get(id))
+  }
+
+  prove every run: Run { has_tokens(same, run) == has_tokens(tokens, run) }
+  prove every _, token in tokens.by_id {
+    merges.may_proceed(layout, same, token.step, token.within)
+      == merges.may_proceed(layout, tokens, token.step, token.within)
+  } by {
+    merges.same_tokens_decide_alike(layout, tokens, same, token.step, token.within)
+  }
+}
