@@ -425,8 +425,9 @@ fn Process.advance(
     @flow.gets_blocked(moves.Scene { resting: remaining, leaving }, data, why)
   }
 
-  var next = remaining, crowd = Crowd.new(@tokens, stopped)
-  moves.advance(@flow.layout, edit next, leaving, @flow.max_passes, edit crowd, Asked {
+  crowd = Crowd.new(leaving, proof_only(remaining), @tokens, stopped)
+  var next = remaining
+  moves.advance(@flow.layout, edit next, leaving, @flow.max_passes, crowd, Asked {
     flow: @flow,
     data,
   })

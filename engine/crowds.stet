@@ -31,48 +31,64 @@ spec fn encloses(resting: Tokens, within: Run?, place: Place) -> Bool {
   resting.items_outside(within).map(item => item.index).is_prefix_of(place.indexes)
 }
 
-// The tokens from before a report, and those of them that it stopped. Few reports pass any place
-// over `max_passes` times, so the rest are only copied and counted once one does.
-pub type Crowd { earlier: read Tokens, stopped: [Id], counts: Counts? }
+// The tokens that a report begins with. Those `leaving` are on their way, and those `resting` are
+// the `earlier` ones, less any that it `stopped`. Few reports pass any place over `max_passes`
+// times, so the resting ones are only copied and counted once one does.
+pub type Crowd {
+  pub readonly leaving: [Token],
+  pub readonly resting: ProofOnly<Tokens>,
+  earlier: read Tokens,
+  stopped: [Id],
+  counts: Counts?,
+}
 
 // `free` counts the tokens that could move, by the indexes of the items around them. `held` counts
 // the others that are outside any item.
 type Counts { free: Map<List<Size>, Int> = Map(), held: Int = 0 }
 
-pub fn Crowd.new(earlier: Tokens, stopped: [Id]) -> Crowd {
-  Crowd { earlier, stopped, counts: none }
+pub fn Crowd.new(
+  leaving: [Token],
+  resting: ProofOnly<Tokens>,
+  earlier: Tokens,
+  stopped: [Id],
+) -> Crowd {
+  Crowd { leaving, resting, earlier, stopped, counts: none }
 }
 
 // Whether this is the crowd of a report that begins with these tokens.
-pub spec fn Crowd.is_true_of(self, layout: Layout, resting: Tokens, leaving: [Token]) -> Bool {
+pub spec fn Crowd.is_of(self, resting: Tokens, leaving: [Token]) -> Bool {
+  identical(@resting, resting) and @leaving == leaving
+}
+
+// Whether the resting tokens can be had from the earlier ones, and any counts are right.
+pub spec fn Crowd.is_valid(self, layout: Layout) -> Bool {
   opaque
 
-  resting.are_on(layout)
-    and resting.are_left_of(@earlier, @stopped)
-    and (@counts is not some(counts)
-      or every place: Place { counts.at(place) == size_at(layout, resting, leaving, place) })
+  @resting.are_on(layout)
+    and @resting.are_left_of(@earlier, @stopped)
+    and (@counts is not some(counts) or every place: Place {
+      counts.at(place) == size_at(layout, @resting, @leaving, place)
+    })
 }
 
 // How many passes the tokens add at a place. `max_passes` is for one of them.
-pub fn Crowd.extra_passes(
-  edit self,
-  layout: Layout,
-  resting: ProofOnly<Tokens>,
-  leaving: [Token],
-  place: Place,
-) -> Int {
-  proved require @is_true_of(layout, resting, leaving)
+pub spec fn Crowd.extra_at(self, layout: Layout, place: Place) -> Int {
+  max(size_at(layout, @resting, @leaving, place) - 1, 0)
+}
+
+pub fn Crowd.extra_passes(edit self, layout: Layout, place: Place) -> Int {
+  proved require @is_valid(layout)
   claim terminates
-  claim @is_true_of(layout, resting, leaving)
-  claim result == max(size_at(layout, resting, leaving, place) - 1, 0)
+  claim @is_valid(layout) and @is_of(old @resting, old @leaving)
+  claim result == @extra_at(layout, place)
 
   counts = if @counts.take() is some(known) {
     known
   } else {
     remaining = @earlier.without_subtrees(Set.of(@stopped))
-    prove every id: Id { remaining.by_id.get(id) == resting.by_id.get(id) }
-    proof same_tokens_count_alike(layout, resting, remaining, leaving)
-    Counts.new(layout, remaining, leaving)
+    prove every id: Id { remaining.by_id.get(id) == @resting.by_id.get(id) }
+    proof same_tokens_count_alike(layout, @resting, remaining, @leaving)
+    Counts.new(layout, remaining, @leaving)
   }
 
   size = counts.total_at(place)

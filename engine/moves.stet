@@ -8,6 +8,7 @@ import ./items { ItemList, Tally }
 import ./layout { ArrowIndex, Kind, Layout, StepIndex, is_ascending }
 import ./lead { Lead }
 import ./merges
+import ./pass_limit { PassLimit }
 import ./passes { Passes, Place }
 import ./refusal { Refusal }
 import ./tokens { Id, Opening, Reminder, Run, Token, Tokens, are_oldest_first, is_earlier_run }
@@ -26,11 +27,7 @@ pub trait Answers {
 }
 
 // The tokens that are in motion during one report.
-type Traffic {
-  leaving: Deque<Token> = Deque(),
-  passes: Passes = Passes.new(),
-  lead: Lead = Lead.new(),
-}
+type Traffic { leaving: Deque<Token> = Deque(), lead: Lead = Lead.new() }
 
 spec fn are_in_their_runs(layout: Layout, tokens: Tokens, traffic: Traffic) -> Bool {
   every token in traffic.leaving.items() { is_in_its_run(layout, tokens, token) }
@@ -43,14 +40,14 @@ pub fn advance(
   edit tokens: Tokens,
   leaving: [Token],
   max_passes: Size,
-  edit crowd: Crowd,
+  take crowd: Crowd,
   answers: any Answers,
 ) fails Refusal {
   spec first = Scene { resting: old tokens, leaving }
 
   proved require is_sound(layout, tokens) and leaving.size > 0
   proved require every token in leaving { is_in_its_run(layout, tokens, token) }
-  proved require crowd.is_true_of(layout, tokens, leaving)
+  proved require crowd.is_valid(layout) and crowd.is_of(tokens, leaving)
   claim terminates
   claim is_safe_change(layout, old tokens, tokens)
   claim if succeeds { is_settled(layout, tokens) }
@@ -61,7 +58,8 @@ pub fn advance(
   proof no_moves(layout, first, answers)
 
   spec highest_limit = max_passes + tokens.by_id.size + leaving.size
-  var traffic = Traffic {}, memo = merges.Memo.new(), batch = Batch {}, spare = List<Size>()
+  var traffic = Traffic {}, memo = merges.Memo.new(), batch = Batch {}
+  var limit = PassLimit.new(max_passes, crowd)
   for done, token in leaving {
     invariant traffic.leaving.items() == leaving[..done]
 
@@ -80,20 +78,16 @@ pub fn advance(
       and scene.leaving == traffic.leaving.items()
       and scene.crossing.size == 0
     invariant every place: Place {
-      traffic.passes.at(place)
+      limit.passes.at(place)
         == scene.passed.count_of(place)
         <= first.pass_limit(layout, place, max_passes)
     }
 
-    invariant crowd.is_true_of(layout, first.resting, leaving) and batch.is_true_of(layout, tokens)
+    invariant limit.max_passes == max_passes and batch.is_true_of(layout, tokens)
+    invariant limit.crowd.is_valid(layout) and limit.crowd.is_of(first.resting, leaving)
 
     step = layout.steps[token.step]
-    place = Place { step: token.step, indexes: tokens.indexes_around(token.within, spare) }
-    prove is_place_of(place, tokens, token)
-    extra = traffic.passes.add(place) - max_passes
-    if extra > 0 and extra > crowd.extra_passes(layout, proof_only(first.resting), leaving, place) {
-      fail :too_many_passes(step.name, max_passes)
-    }
+    if not limit.add_pass(layout, tokens, token) { fail :too_many_passes(step.name, max_passes) }
 
     arrows = arrows_to_take(layout, tokens, token, answers)
     if arrows.is_empty() {
@@ -105,15 +99,13 @@ pub fn advance(
       leaving: traffic.leaving.items(),
       crossing: arrows,
       within: token.within,
-      passed: scene.passed + [place],
+      passed: scene.passed + [limit.latest],
     }
 
     proof few_items_are_around(layout, tokens, token)
-    proof passes.one_fewer_left(scene.passed, place, layout.steps.size, highest_limit)
+    proof passes.one_fewer_left(scene.passed, limit.latest, layout.steps.size, highest_limit)
     proof one_more_move(layout, first, scene, departed, answers)
     spec scene = departed
-    spec counted = traffic.passes
-    spare = take place.indexes
 
     for done, arrow in arrows {
       invariant is_safe_change(layout, old tokens, tokens)
@@ -123,7 +115,7 @@ pub fn advance(
       invariant scene.crossing == arrows[done..]
         and scene.within == token.within
         and scene.passed == departed.passed
-      invariant identical(traffic.passes, counted) and batch.is_true_of(layout, tokens)
+      invariant batch.is_true_of(layout, tokens)
 
       list = list_on_arrival(layout, tokens, arrow, token.within, answers)
       arrive(layout, edit tokens, edit traffic, arrow, token.within, list)
@@ -146,7 +138,7 @@ pub fn advance(
       proof if has_empty_item(scene.resting) { one_more_move(layout, first, scene, ended, answers) }
       spec scene = if has_empty_item(scene.resting) { ended } else { scene }
 
-      release(layout, edit tokens, edit traffic, edit memo, edit batch)
+      release(layout, edit tokens, edit traffic, limit.passes, edit memo, edit batch)
       proof safe_changes_add_up(layout, old tokens, ended.resting, tokens)
       spec released = Scene { ..scene, resting: tokens, leaving: traffic.leaving.items() }
       proof if not released.is_still() { one_more_move(layout, first, scene, released, answers) }

@@ -8,6 +8,7 @@ fn release(
   layout: Layout,
   edit tokens: Tokens,
   edit traffic: Traffic,
+  counted: Passes,
   edit memo: merges.Memo,
   edit batch: Batch,
 ) {
@@ -54,7 +55,7 @@ fn release(
     var turn = merges.next_ready(layout, tokens, edit memo)
     if turn.is_empty() { return }
 
-    traffic.lead.narrow(tokens, traffic.passes, edit turn)
+    traffic.lead.narrow(tokens, counted, edit turn)
     join(layout, edit tokens, edit traffic, turn)
   }
 }

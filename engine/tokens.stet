@@ -577,16 +577,25 @@ pub fn Tokens.items_around(self, within: Run?) -> List<Item> {
   items
 }
 
-// Just their indexes. Every pass needs these, so it copies no texts, and reuses the memory of
-// `spare`.
-pub fn Tokens.indexes_around(self, within: Run?, take spare: List<Size> = []) -> List<Size> {
-  claim terminates
+// Just their indexes.
+pub fn Tokens.indexes_around(self, within: Run?) -> List<Size> {
   claim result == @items_outside(within).map(item => item.index)
 
-  if @lists.is_empty() { return [] }
+  var indexes = List<Size>()
+  @write_indexes_around(within, edit indexes)
+  indexes
+}
 
-  var indexes = spare, current = within
+// The same, written over `indexes`. Every pass needs these, so it copies no texts, and lets its
+// caller reuse one list.
+pub fn Tokens.write_indexes_around(self, within: Run?, edit indexes: List<Size>) {
+  claim terminates
+  claim indexes == @items_outside(within).map(item => item.index)
+
   indexes.clear()
+  if @lists.is_empty() { return }
+
+  var current = within
   while current is some(run) and @by_id.get(run.token) is some(host) {
     decreases max(Int(current?.token else Id(0)), 0)
     invariant @items_outside(current).map(item => item.index) + indexes.reversed()
@@ -600,7 +609,6 @@ pub fn Tokens.indexes_around(self, within: Run?, take spare: List<Size> = []) ->
   }
 
   indexes.reverse()
-  indexes
 }
 
 // The runs of the items that a token in the run `within` is inside, innermost first.
