@@ -5,15 +5,14 @@
 part of moves
 
 // The lists whose items were the last to start, and the id that the next token would then have got.
-// It has no openings if the last tokens to be released weren't those of new items.
-type Batch { openings: List<Opening> = [], next_id: Int = 0 }
+type Batch { openings: List<Opening>, next_id: Int }
 
 spec fn Batch.is_true_of(self, layout: Layout, tokens: Tokens) -> Bool {
   opaque
 
-  @openings.is_empty()
-    or @next_id < tokens.next_id
-    or (@next_id == tokens.next_id and have_just_started(layout, tokens, @openings))
+  @openings.size > 0
+    and (@next_id < tokens.next_id
+      or (@next_id == tokens.next_id and have_just_started(layout, tokens, @openings)))
 }
 
 // Whether the items that started in `openings` have no tokens yet, and nothing else is due to end
@@ -38,22 +37,15 @@ spec fn have_just_started(layout: Layout, tokens: Tokens, openings: [Opening]) -
     }
 }
 
-// Whether the next thing to do is to start the batch's items.
-spec fn Batch.may_start(self, layout: Layout, tokens: Tokens) -> Bool {
-  @next_id == tokens.next_id
-    and tokens.has_openings(@openings)
-    and every id, _ in tokens.by_id { not is_finished(layout, tokens, id) }
-}
-
 // Whether every item in the batch has ended, and each of its lists goes on to others.
 fn Batch.was_skipped(self, layout: Layout, tokens: Tokens, answers: any Answers) -> Bool {
   proved require is_sound(layout, tokens) and @is_true_of(layout, tokens)
   claim terminates
   claim if result {
-    @openings.size > 0 and @next_id == tokens.next_id and go_on(layout, tokens, @openings, answers)
+    @openings.size > 0 and go_on(layout, tokens, @openings, answers)
   }
 
-  if @openings.is_empty() or @next_id != tokens.next_id { return false }
+  if @next_id != tokens.next_id { return false }
 
   for opening in @openings {
     proof the_older_items_are_busy(layout, tokens, @openings, opening)
@@ -62,6 +54,29 @@ fn Batch.was_skipped(self, layout: Layout, tokens: Tokens, answers: any Answers)
   }
 
   true
+}
+
+// Ends the items of a batch that was skipped, and starts as many again in the same lists.
+fn Report.start_next_batch(
+  edit self,
+  layout: Layout,
+  edit tokens: Tokens,
+  take skipped: Batch,
+  answers: any Answers,
+) {
+  proved require @is_true_of(layout, tokens, answers) and @trail.last.is_still()
+  proved require skipped.openings.size > 0 and go_on(layout, tokens, skipped.openings, answers)
+  claim @is_true_of(layout, tokens, answers) and @continues(old self) and @has_crossed()
+  claim @leaving.size > 0
+
+  tokens.reopen(skipped.openings)
+  proof skipped_items_end(layout, old tokens, tokens, skipped.openings, answers)
+  proof skipped_items_leave_room(layout, old tokens, tokens, skipped.openings)
+  proof ending_is_safe(layout, old tokens, tokens, answers)
+  @trail.add(layout, proof_only(@scene(tokens)), answers)
+
+  @batch = start_items(layout, edit tokens, edit @leaving, take skipped.openings)
+  @trail.add(layout, proof_only(@scene(tokens)), answers)
 }
 
 spec fn go_on(layout: Layout, tokens: Tokens, openings: [Opening], answers: any Answers) -> Bool {

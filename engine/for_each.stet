@@ -20,59 +20,49 @@ fn list_on_arrival(
 }
 
 // Starts every item that there's room for, with a token that leaves the inner chart's start.
-fn start_items(layout: Layout, edit tokens: Tokens, edit traffic: Traffic, batch: Batch) {
-  proved require is_sound(layout, tokens) and traffic.leaving.is_empty()
-  proved require not has_empty_item(tokens) and batch.may_start(layout, tokens)
+fn start_items(
+  layout: Layout,
+  edit tokens: Tokens,
+  edit leaving: Deque<Token>,
+  take openings: List<Opening>,
+) -> Batch {
+  proved require is_sound(layout, tokens) and leaving.is_empty()
+  proved require not has_empty_item(tokens) and are_next_to_start(layout, tokens, openings)
   claim never panics
-  claim are_in_their_runs(layout, tokens, traffic)
+  claim are_in_their_runs(layout, tokens, leaving)
   claim is_safe_change(layout, old tokens, tokens)
-  claim items_start(layout, old tokens, tokens, traffic.leaving.items())
-  claim if has_room(old tokens) { traffic.leaving.size > 0 }
-  claim batch.is_true_of(layout, tokens)
+  claim items_start(layout, old tokens, tokens, leaving.items())
+  claim leaving.size > 0 and stops_waiting(layout, old tokens, tokens, leaving.items())
+  claim result.is_true_of(layout, tokens)
 
-  runs = tokens.start_items(batch.openings)
-  proof new_items_are_empty(layout, old tokens, tokens, batch.openings)
+  runs = tokens.start_items(openings)
+  proof new_items_are_empty(layout, old tokens, tokens, openings)
   for done, run in runs {
-    invariant traffic.leaving.size == done and every at, token in traffic.leaving.items() {
+    invariant leaving.size == done and every at, token in leaving.items() {
       token.within == runs[at] and token.input is none and starts_its_run(layout, tokens, token)
     }
 
     start = layout.start_of(tokens.by_id[run.token].step)
-    traffic.leaving.push_back(Token { step: start, within: run })
+    leaving.push_back(Token { step: start, within: run })
   }
 
   prove every id, list in (old tokens).lists {
     list.room() <= 0 or runs.has(Run { token: id, item: list.started })
   }
+
+  Batch { openings, next_id: tokens.next_id }
 }
 
-// Ends the items in whose runs no tokens remain. It keeps the batch only if that was skipped, and
-// so is to start again.
-fn end_items(layout: Layout, edit tokens: Tokens, edit batch: Batch, answers: any Answers) {
-  proved require is_sound(layout, tokens) and batch.is_true_of(layout, tokens)
-  claim terminates
-  claim batch.openings.is_empty() or batch.may_start(layout, tokens)
-  claim is_safe_change(layout, old tokens, tokens) and not has_empty_item(tokens)
-  claim if has_empty_item(old tokens) {
-    items_end(layout, old tokens, tokens, answers)
-  } else {
-    identical(tokens, old tokens)
-  }
-
-  if batch.was_skipped(layout, tokens, answers) {
-    tokens.reopen(batch.openings)
-    proof skipped_items_end(layout, old tokens, tokens, batch.openings, answers)
-    proof skipped_items_leave_room(layout, old tokens, tokens, batch.openings)
-    proof ending_is_safe(layout, old tokens, tokens, answers)
-  } else {
-    batch.openings.clear()
-    end_idle_items(layout, edit tokens, answers)
-  }
+// Whether the next thing to do is to start the items in these openings.
+spec fn are_next_to_start(layout: Layout, tokens: Tokens, openings: [Opening]) -> Bool {
+  has_room(tokens)
+    and tokens.has_openings(openings)
+    and every id, _ in tokens.by_id { not is_finished(layout, tokens, id) }
 }
 
-// Finds those items by looking at every token, and drops the rest of each list that has then had
-// enough.
-fn end_idle_items(layout: Layout, edit tokens: Tokens, answers: any Answers) {
+// Ends the items in whose runs no tokens remain, and drops the rest of each list that has then had
+// enough. It looks at every token.
+fn end_items(layout: Layout, edit tokens: Tokens, answers: any Answers) {
   proved require is_sound(layout, tokens)
   claim terminates
   claim is_safe_change(layout, old tokens, tokens) and not has_empty_item(tokens)

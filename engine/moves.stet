@@ -1,7 +1,11 @@
 // Moves tokens along the arrows until each one has to wait.
+//
+// There are three kinds of move. A token departs from its step, and then one crosses each arrow
+// that it takes. When none is left moving, release.stet frees those that no longer have to wait.
+// Each move is proved to be one that legal.stet allows.
 
 part at_rest, batches, for_each, legal, release, sound
-part proofs/batches, proofs/moves, proofs/reminders
+part proofs/batches, proofs/moves, proofs/reminders, proofs/reports
 
 import ./crowds { Crowd }
 import ./items { ItemList, Tally }
@@ -9,7 +13,7 @@ import ./layout { ArrowIndex, Kind, Layout, StepIndex, is_ascending }
 import ./lead { Lead }
 import ./merges
 import ./pass_limit { PassLimit }
-import ./passes { Passes, Place }
+import ./passes { Place }
 import ./refusal { Refusal }
 import ./tokens { Id, Opening, Reminder, Run, Token, Tokens, are_oldest_first, is_earlier_run }
 
@@ -26,11 +30,14 @@ pub trait Answers {
   is_enough(self, step: StepIndex, tally: Tally, tokens: Tokens, within: Run?) -> Bool? uses nothing
 }
 
-// The tokens that are in motion during one report.
-type Traffic { leaving: Deque<Token> = Deque(), lead: Lead = Lead.new() }
-
-spec fn are_in_their_runs(layout: Layout, tokens: Tokens, traffic: Traffic) -> Bool {
-  every token in traffic.leaving.items() { is_in_its_run(layout, tokens, token) }
+// All that one report keeps while its tokens move, apart from those that are at rest.
+type Report {
+  leaving: Deque<Token>,  // The tokens that are moving. They leave their steps in turn.
+  limit: PassLimit,       // How often each step has been passed, and how often it may be.
+  memo: merges.Memo,      // The searches that inclusive merges have made.
+  lead: Lead,             // The item whose merges run ahead of the others'.
+  batch: Batch?,          // The items that the last release started, if that's what it did.
+  trail: Trail,           // The moves so far, which only the proofs read.
 }
 
 // Sends each of `leaving` on from its step, and adds to `tokens` those that come to rest. A failure
@@ -54,113 +61,87 @@ pub fn advance(
   claim if succeeds { comes_to_rest(layout, first, tokens, max_passes, answers) }
   claim if fails why { gets_blocked(layout, first, why, max_passes, answers) }
 
-  spec var scene = first
+  var report = Report.new(leaving, max_passes, crowd)
   proof no_moves(layout, first, answers)
+  while not report.leaving.is_empty() {
+    decreases report.passes_left(layout)
+    invariant report.is_true_of(layout, tokens, answers) and report.began(first, max_passes)
+    invariant report.has_crossed() and (report.leaving.size > 0 or is_settled(layout, tokens))
 
-  spec highest_limit = max_passes + tokens.by_id.size + leaving.size
-  var traffic = Traffic {}, memo = merges.Memo.new(), batch = Batch {}
-  var limit = PassLimit.new(max_passes, crowd)
-  for done, token in leaving {
-    invariant traffic.leaving.items() == leaving[..done]
-
-    traffic.leaving.push_back(token)
-  }
-
-  while traffic.leaving.pop_front() is some(token) {
-    decreases passes.left(scene.passed, layout.steps.size, highest_limit)
-
-    // Each arrival and each release is a safe change, and so all of them together are too.
-    invariant is_safe_change(layout, old tokens, tokens)
-    invariant traffic.leaving.size > 0 or is_settled(layout, tokens)
-    invariant are_in_their_runs(layout, tokens, traffic) and memo.is_true_of(layout)
-    invariant leads_to(layout, first, scene, answers)
-    invariant identical(scene.resting, tokens)
-      and scene.leaving == traffic.leaving.items()
-      and scene.crossing.size == 0
-    invariant every place: Place {
-      limit.passes.at(place)
-        == scene.passed.count_of(place)
-        <= first.pass_limit(layout, place, max_passes)
-    }
-
-    invariant limit.max_passes == max_passes and batch.is_true_of(layout, tokens)
-    invariant limit.crowd.is_valid(layout) and limit.crowd.is_of(first.resting, leaving)
-
-    step = layout.steps[token.step]
-    if not limit.add_pass(layout, tokens, token) { fail :too_many_passes(step.name, max_passes) }
-
-    arrows = arrows_to_take(layout, tokens, token, answers)
-    if arrows.is_empty() {
-      fail :no_arrow_applies(step.name, tokens.items_around(token.within))
-    }
-
-    spec departed = Scene {
-      resting: tokens,
-      leaving: traffic.leaving.items(),
-      crossing: arrows,
-      within: token.within,
-      passed: scene.passed + [limit.latest],
-    }
-
-    proof few_items_are_around(layout, tokens, token)
-    proof passes.one_fewer_left(scene.passed, limit.latest, layout.steps.size, highest_limit)
-    proof one_more_move(layout, first, scene, departed, answers)
-    spec scene = departed
-
-    for done, arrow in arrows {
-      invariant is_safe_change(layout, old tokens, tokens)
-      invariant is_in_its_run(layout, tokens, token) and are_in_their_runs(layout, tokens, traffic)
-      invariant leads_to(layout, first, scene, answers)
-      invariant identical(scene.resting, tokens) and scene.leaving == traffic.leaving.items()
-      invariant scene.crossing == arrows[done..]
-        and scene.within == token.within
-        and scene.passed == departed.passed
-      invariant batch.is_true_of(layout, tokens)
-
-      list = list_on_arrival(layout, tokens, arrow, token.within, answers)
-      arrive(layout, edit tokens, edit traffic, arrow, token.within, list)
-      proof safe_changes_add_up(layout, old tokens, scene.resting, tokens)
-      spec arrived = Scene {
-        ..scene,
-        resting: tokens,
-        leaving: traffic.leaving.items(),
-        crossing: arrows[done + 1..],
-      }
-
-      proof one_more_move(layout, first, scene, arrived, answers)
-      spec scene = arrived
-    }
-
-    if traffic.leaving.is_empty() {
-      end_items(layout, edit tokens, edit batch, answers)
-      proof safe_changes_add_up(layout, old tokens, scene.resting, tokens)
-      spec ended = Scene { ..scene, resting: tokens }
-      proof if has_empty_item(scene.resting) { one_more_move(layout, first, scene, ended, answers) }
-      spec scene = if has_empty_item(scene.resting) { ended } else { scene }
-
-      release(layout, edit tokens, edit traffic, limit.passes, edit memo, edit batch)
-      proof safe_changes_add_up(layout, old tokens, ended.resting, tokens)
-      spec released = Scene { ..scene, resting: tokens, leaving: traffic.leaving.items() }
-      proof if not released.is_still() { one_more_move(layout, first, scene, released, answers) }
-      spec scene = if released.is_still() { scene } else { released }
-    }
+    (token, arrows) = report.depart(layout, tokens, answers)
+    report.cross(layout, edit tokens, token, arrows, answers)
+    if report.leaving.is_empty() { report.release(layout, edit tokens, answers) }
   }
 }
 
-fn put_to_rest(
+fn Report.new(leaving: [Token], max_passes: Size, take crowd: Crowd) -> Report {
+  Report {
+    leaving: Deque.of(copy leaving),
+    trail: Trail.new(proof_only(Scene { resting: crowd.resting, leaving })),
+    limit: PassLimit.new(max_passes, crowd),
+    memo: merges.Memo.new(),
+    lead: Lead.new(),
+    batch: none,
+  }
+}
+
+// Takes the next token from its step, and returns it with the arrows that it takes.
+fn Report.depart(
+  edit self,
+  layout: Layout,
+  tokens: Tokens,
+  answers: any Answers,
+) -> (Token, List<ArrowIndex>) fails Refusal {
+  proved require @is_true_of(layout, tokens, answers)
+  proved require @leaving.size > 0 and @has_crossed()
+  claim @began(old @trail.first, old @limit.max_passes)
+  claim if succeeds { @is_true_of(layout, tokens, answers) }
+  claim if succeeds { @is_crossing(layout, tokens, result.0, result.1) }
+  claim if succeeds { @passes_left(layout) < (old self).passes_left(layout) }
+  claim if fails why {
+    gets_blocked(layout, old @trail.first, why, old @limit.max_passes, answers)
+  }
+
+  token = @leaving.pop_front() else panic("a token is leaving")
+  step = layout.steps[token.step]
+  is_allowed = @limit.add_pass(layout, tokens, token)
+  prove is_place_of(@limit.latest, tokens, token)
+  if not is_allowed { fail :too_many_passes(step.name, @limit.max_passes) }
+
+  arrows = arrows_to_take(layout, tokens, token, answers)
+  if arrows.is_empty() {
+    fail :no_arrow_applies(step.name, tokens.items_around(token.within))
+  }
+
+  proof @one_fewer_pass_left(layout, tokens, token)
+  @trail.add(layout, proof_only(@departed(tokens, token, arrows)), answers)
+  (token, arrows)
+}
+
+// Brings a token to the far end of each of the arrows that `token` has taken.
+fn Report.cross(
+  edit self,
   layout: Layout,
   edit tokens: Tokens,
   token: Token,
-  take list: ItemList? = none,
-) -> ignorable Id {
-  proved require is_sound(layout, tokens) and may_rest(layout, tokens, token)
-  proved require list is none or layout.is_for_each(token.step)
-  claim is_safe_change(layout, old tokens, tokens)
-  claim tokens.adds_to(old tokens, token, old list) and Int(result) == old tokens.next_id
+  arrows: [ArrowIndex],
+  answers: any Answers,
+) {
+  proved require @is_true_of(layout, tokens, answers)
+    and @is_crossing(layout, tokens, token, arrows)
+  claim @is_true_of(layout, tokens, answers) and @continues(old self) and @has_crossed()
 
-  tokens.add(token, list)
+  for done, arrow in arrows {
+    invariant @is_true_of(layout, tokens, answers) and @continues(old self)
+    invariant @is_crossing(layout, tokens, token, arrows[done..])
+
+    list = list_on_arrival(layout, tokens, arrow, token.within, answers)
+    arrive(layout, edit tokens, edit @leaving, arrow, token.within, list)
+    @trail.add(layout, proof_only(@arrived(tokens, arrows[done + 1..])), answers)
+  }
 }
 
+// The arrows that a token takes from its step, in the order that they were added.
 fn arrows_to_take(
   layout: Layout,
   tokens: Tokens,
@@ -208,28 +189,29 @@ fn arrows_to_take(
   step.outputs.filter(arrow => layout.arrows[arrow].guard is :otherwise)
 }
 
+// What a token does at the far end of an arrow: it rests, moves on or ends.
 fn arrive(
   layout: Layout,
   edit tokens: Tokens,
-  edit traffic: Traffic,
+  edit leaving: Deque<Token>,
   arrow: ArrowIndex,
   within: Run?,
   take list: ItemList?,
 ) {
-  proved require is_sound(layout, tokens) and are_in_their_runs(layout, tokens, traffic)
+  proved require is_sound(layout, tokens) and are_in_their_runs(layout, tokens, leaving)
   proved require arrow < layout.arrows.size
     and is_in_its_run(layout, tokens, Token { step: layout.arrows[arrow].from, within })
   proved require list is none or layout.is_for_each(layout.arrows[arrow].to)
   claim never panics except [Tokens.add]
-  claim are_in_their_runs(layout, tokens, traffic)
+  claim are_in_their_runs(layout, tokens, leaving)
   claim every id, token in (old tokens).by_id { tokens.by_id.get(id) == token }
   claim is_safe_change(layout, old tokens, tokens)
   claim arrives(
     layout,
     arrow,
     within,
-    Scene { resting: old tokens, leaving: (old traffic).leaving.items() },
-    Scene { resting: tokens, leaving: traffic.leaving.items() },
+    Scene { resting: old tokens, leaving: (old leaving).items() },
+    Scene { resting: tokens, leaving: leaving.items() },
     old list,
   )
 
@@ -243,13 +225,27 @@ fn arrive(
       put_to_rest(layout, edit tokens, Token { ..token, input: arrow })
     :start | :interruption(_) | :deadline(_, _) | :reminder(_, _) =>
       panic("a checked chart has no arrow into such a step")
-    :exclusive | :parallel | :inclusive => traffic.leaving.push_back(token)
+    :exclusive | :parallel | :inclusive => leaving.push_back(token)
     :task | :timer(_) => put_to_rest(layout, edit tokens, token)
     :subprocess => {
       run = Run { token: put_to_rest(layout, edit tokens, token) }
-      traffic.leaving.push_back(Token { step: layout.start_of(token.step), within: run })
+      leaving.push_back(Token { step: layout.start_of(token.step), within: run })
     }
     :for_each(_, _) => put_to_rest(layout, edit tokens, token, list)
     :end => {}
   }
+}
+
+fn put_to_rest(
+  layout: Layout,
+  edit tokens: Tokens,
+  token: Token,
+  take list: ItemList? = none,
+) -> ignorable Id {
+  proved require is_sound(layout, tokens) and may_rest(layout, tokens, token)
+  proved require list is none or layout.is_for_each(token.step)
+  claim is_safe_change(layout, old tokens, tokens)
+  claim tokens.adds_to(old tokens, token, old list) and Int(result) == old tokens.next_id
+
+  tokens.add(token, list)
 }
