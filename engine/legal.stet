@@ -330,7 +330,7 @@ spec fn items_start(layout: Layout, before: Tokens, after: Tokens, leaving: [Tok
     and (every run: Run {
       (any token in leaving { token.within == run }) == before.may_start(run)
     })
-    and are_in_order(leaving)
+    and have_oldest_run_first(leaving)
 }
 
 spec fn starts_its_run(layout: Layout, tokens: Tokens, token: Token) -> Bool {
@@ -339,8 +339,9 @@ spec fn starts_its_run(layout: Layout, tokens: Tokens, token: Token) -> Bool {
     and layout.is_start_of(token.step, outer.step)
 }
 
-// Whether these tokens are each in a different item's run, and come in the order of those runs.
-spec fn are_in_order(tokens: [Token]) -> Bool {
+// Whether these tokens are each in a different item's run, with the oldest list's first, and each
+// list's in its own order.
+spec fn have_oldest_run_first(tokens: [Token]) -> Bool {
   every later in 0..tokens.size {
     every earlier in 0..later { is_earlier_run(tokens[earlier].within, tokens[later].within) }
   }

@@ -2,8 +2,8 @@
 
 part proofs/merges
 
-import ./ahead { Ahead }
 import ./layout { ArrowIndex, Layout, StepIndex, is_ascending }
+import ./ready_runs { ReadyRuns }
 import ./routes { Routes }
 import ./tokens { Entry, Id, Reminder, Run, Runs, Token, Tokens }
 
@@ -95,13 +95,13 @@ pub spec fn is_next(layout: Layout, tokens: Tokens, step: StepIndex, within: Run
     }
 }
 
-// Whether `turn` has only merges whose turn it is, once each, in the order of their runs.
+// Whether `turn` has only merges whose turn it is, once each, with the newest run first.
 pub spec fn are_next(layout: Layout, tokens: Tokens, turn: [Merge]) -> Bool {
   (every merge in turn {
     merge.matches(tokens)
       and not merge.filled.is_empty()
       and is_next(layout, tokens, merge.step, merge.within)
-  }) and are_in_run_order(turn)
+  }) and have_newest_run_first(turn)
 }
 
 // Whether it also has all of them.
@@ -113,7 +113,8 @@ pub spec fn is_turn(layout: Layout, tokens: Tokens, turn: [Merge]) -> Bool {
   }
 }
 
-pub spec fn are_in_run_order(turn: [Merge]) -> Bool {
+// Whether these merges are each in a different run, and in the order of `run_goes_before`.
+pub spec fn have_newest_run_first(turn: [Merge]) -> Bool {
   every later in 0..turn.size {
     every earlier in 0..later { run_goes_before(turn[earlier].within, turn[later].within) }
   }
@@ -272,17 +273,17 @@ fn first_ready(
   claim memo.is_true_of(layout)
   claim are_first(layout, tokens, merges, runs is not none, result)
 
-  var turn = List<Merge>(), ahead = Ahead.new()
+  var turn = List<Merge>(), ready = ReadyRuns.new()
   for done, merge in merges {
-    // `turn` is the answer for the merges so far, and `ahead` has the runs of all that are ready.
+    // `turn` is the answer for the merges so far, and `ready` has the runs of all that are ready.
     invariant are_first(layout, tokens, merges[..done], runs is not none, turn)
-    invariant ahead.is_true_of(tokens) and every within: Run? {
-      ahead.holds_up(tokens, within)
+    invariant ready.is_true_of(tokens) and every within: Run? {
+      ready.holds_up(tokens, within)
         == is_held_up(layout, tokens, merges[..done], runs is not none, within)
     }
 
     proof one_more_listed(layout, tokens, merges[..done], merge, runs is not none, turn)
-    if merge.is_inclusive(layout) != (runs is not none) or ahead.covers(tokens, merge.within) {
+    if merge.is_inclusive(layout) != (runs is not none) or ready.covers(tokens, merge.within) {
       continue
     }
 
@@ -291,7 +292,7 @@ fn first_ready(
       none => merge.is_full(layout, tokens)
     }
 
-    if is_ready and ahead.add(tokens, merge.within) { turn.push(merge) }
+    if is_ready and ready.add(tokens, merge.within) { turn.push(merge) }
   }
 
   turn

@@ -238,7 +238,8 @@ spec fn Tokens.has_tokens_of(self, earlier: Tokens) -> Bool {
     and every id: Id { @lists.has(id) == earlier.lists.has(id) }
 }
 
-// Items' runs are in the order of their tokens, and then in that of their list.
+// The order in which items start: those of the oldest token first, in the order of its list. Merges
+// take the tokens the other way round.
 pub spec fn is_earlier_run(a: Run?, b: Run?) -> Bool {
   a is some(first)
     and b is some(second)
@@ -392,7 +393,7 @@ pub fn Tokens.start_items(edit self, openings: [Opening]) -> List<Run> {
   claim never panics
   claim @fills_lists_of(old self)
   claim every run: Run { result.has(run) == (old self).may_start(run) }
-  claim are_ascending(result)
+  claim are_oldest_run_first(result)
 
   var runs = List<Run>()
   for done, opening in openings {
@@ -412,7 +413,7 @@ pub fn Tokens.start_items(edit self, openings: [Opening]) -> List<Run> {
           and any earlier in openings[..done] { earlier.token == run.token })
     }
 
-    invariant are_ascending(runs)
+    invariant are_oldest_run_first(runs)
 
     edit list = @lists[opening.token]
     first = list.started
@@ -425,9 +426,9 @@ pub fn Tokens.start_items(edit self, openings: [Opening]) -> List<Run> {
 
 // Adds the runs of a token's items from `first` up to `end`.
 fn add_runs(edit runs: List<Run>, token: Id, first: Size, end: Size) {
-  proved require first <= end and are_ascending(runs)
+  proved require first <= end and are_oldest_run_first(runs)
   proved require every run in runs { Int(run.token) < Int(token) }
-  claim are_ascending(runs)
+  claim are_oldest_run_first(runs)
   claim every run: Run {
     runs.has(run)
       == ((old runs).has(run)
@@ -437,7 +438,8 @@ fn add_runs(edit runs: List<Run>, token: Id, first: Size, end: Size) {
   for next in first..end { runs.push(Run { token, item: next }) }
 }
 
-pub spec fn are_ascending(runs: [Run]) -> Bool {
+// Whether these are different runs, in the order of `is_earlier_run`.
+pub spec fn are_oldest_run_first(runs: [Run]) -> Bool {
   every later in 0..runs.size {
     every earlier in 0..later { is_earlier_run(runs[earlier], runs[later]) }
   }

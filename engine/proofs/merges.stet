@@ -35,11 +35,11 @@ spec fn is_held_up(
   }
 }
 
-spec fn Merge.is_ahead_of(self, tokens: Tokens, other: Merge) -> Bool {
+spec fn Merge.holds_up(self, tokens: Tokens, other: Merge) -> Bool {
   @is_listed_before(other) and not tokens.are_apart(@within, other.within)
 }
 
-// Whether `turn` has just the ready merges of one kind that no other is ahead of.
+// Whether `turn` has just the ready merges of one kind that no other holds up.
 spec fn are_first(
   layout: Layout,
   tokens: Tokens,
@@ -53,16 +53,16 @@ spec fn are_first(
     (any listed in merges { identical(listed, merge) })
       and merge.is_ready(layout, tokens, are_inclusive)
       and every other in merges {
-        not (other.is_ready(layout, tokens, are_inclusive) and other.is_ahead_of(tokens, merge))
+        not (other.is_ready(layout, tokens, are_inclusive) and other.holds_up(tokens, merge))
       }
   })
-    and are_in_run_order(turn)
+    and have_newest_run_first(turn)
     and every merge in merges {
       if merge.is_ready(layout, tokens, are_inclusive) {
         turn.size > 0
           and ((any member in turn { member.within == merge.within and member.step == merge.step })
             or any other in merges {
-              other.is_ready(layout, tokens, are_inclusive) and other.is_ahead_of(tokens, merge)
+              other.is_ready(layout, tokens, are_inclusive) and other.holds_up(tokens, merge)
             })
       }
     }
@@ -109,18 +109,18 @@ proof fn first_ones_are_next(
     prove every other in merges {
       if other.is_ready(layout, tokens, are_inclusive)
           and merge.is_ready(layout, tokens, are_inclusive)
-          and other.is_ahead_of(tokens, merge) {
+          and other.holds_up(tokens, merge) {
         not is_next(layout, tokens, merge.step, merge.within)
       }
     } by {
-      one_ahead_goes_before(layout, tokens, other, merge, are_inclusive)
+      holding_up_is_going_before(layout, tokens, other, merge, are_inclusive)
     }
   }
 
   prove every merge in turn { is_next(layout, tokens, merge.step, merge.within) }
 }
 
-proof fn one_ahead_goes_before(
+proof fn holding_up_is_going_before(
   layout: Layout,
   tokens: Tokens,
   first: Merge,
@@ -129,7 +129,7 @@ proof fn one_ahead_goes_before(
 ) {
   require first.is_ready(layout, tokens, are_inclusive),
     second.is_ready(layout, tokens, are_inclusive)
-  require first.is_ahead_of(tokens, second), first.has_a_run(), second.has_a_run()
+  require first.holds_up(tokens, second), first.has_a_run(), second.has_a_run()
   require has_token(tokens, first.step, first.within)
   claim not is_next(layout, tokens, second.step, second.within)
 }

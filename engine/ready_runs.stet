@@ -3,17 +3,17 @@
 
 import ./tokens { Run, Tokens }
 
-pub type Ahead {
+pub type ReadyRuns {
   innermost: Set<Run> = Set(),  // The innermost item around each of the runs.
   around: Set<Run> = Set(),     // The items around those.
   has_outsider: Bool = false,   // Whether one of them is in no item.
   latest: Run? = none,
 }
 
-pub fn Ahead.new() -> Ahead { Ahead {} }
+pub fn ReadyRuns.new() -> ReadyRuns { ReadyRuns {} }
 
 // Whether one of the runs isn't in a different item from `within`.
-pub spec fn Ahead.holds_up(self, tokens: Tokens, within: Run?) -> Bool {
+pub spec fn ReadyRuns.holds_up(self, tokens: Tokens, within: Run?) -> Bool {
   opaque
 
   items = tokens.item_runs_outside(within)
@@ -23,20 +23,20 @@ pub spec fn Ahead.holds_up(self, tokens: Tokens, within: Run?) -> Bool {
   }
 }
 
-pub spec fn Ahead.is_true_of(self, tokens: Tokens) -> Bool {
+pub spec fn ReadyRuns.is_true_of(self, tokens: Tokens) -> Bool {
   opaque
 
   @latest is none or @holds_up_as_much_as(tokens, @latest)
 }
 
-pub spec fn Ahead.holds_up_as_much_as(self, tokens: Tokens, within: Run?) -> Bool {
+pub spec fn ReadyRuns.holds_up_as_much_as(self, tokens: Tokens, within: Run?) -> Bool {
   @holds_up(tokens, within)
     and every other: Run? { tokens.are_apart(within, other) or @holds_up(tokens, other) }
 }
 
 // Whether it's plain that a merge in this run would neither go nor hold up any more, so that it
 // needn't be decided.
-pub fn Ahead.covers(self, tokens: Tokens, within: Run?) -> Bool {
+pub fn ReadyRuns.covers(self, tokens: Tokens, within: Run?) -> Bool {
   proved require @is_true_of(tokens)
   claim if result { @holds_up_as_much_as(tokens, within) }
 
@@ -44,7 +44,7 @@ pub fn Ahead.covers(self, tokens: Tokens, within: Run?) -> Bool {
 }
 
 // Adds a run, and returns whether none of the others holds it up.
-pub fn Ahead.add(edit self, tokens: Tokens, within: Run?) -> Bool {
+pub fn ReadyRuns.add(edit self, tokens: Tokens, within: Run?) -> Bool {
   claim never panics
   claim @is_true_of(tokens)
   claim result == not (old self).holds_up(tokens, within)
