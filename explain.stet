@@ -66,7 +66,8 @@ pub fn Process.progress(self) -> List<Progress> {
   })
 }
 
-// Explains each merge that holds a token.
+// Explains each merge that holds a token. Those of the newest run come first, with a list's items
+// in order, and the outer chart's come last.
 pub fn Process.waiting(self) -> List<WaitingMerge> {
   runs = @tokens.by_run()
   merges.waiting(@tokens).map(merge => @explain(merge, runs[merge.within]))

@@ -1,6 +1,6 @@
-// Decides when a merge may proceed.
+// Decides when a merge may proceed. turns.stet decides which goes first, if several may.
 
-part proofs/merges
+part turns, proofs/merges
 
 import ./layout { ArrowIndex, Layout, StepIndex, is_ascending }
 import ./ready_runs { ReadyRuns }
@@ -42,8 +42,8 @@ pub spec fn is_filled(tokens: Tokens, step: StepIndex, within: Run?, input: Arro
 }
 
 // The rule for an inclusive merge: it waits for a token that could reach one of its empty inputs,
-// and none of its filled ones. Tokens inside a subprocess count through the token at that
-// subprocess.
+// and none of its filled ones. Tokens in an inner chart count through the token at its
+// subprocess or for-each step.
 pub spec fn waits_for(
   layout: Layout,
   tokens: Tokens,
@@ -83,67 +83,6 @@ pub spec fn none_may_proceed(layout: Layout, tokens: Tokens) -> Bool {
   }
 }
 
-// Whether it's the turn of the merge at `step` in the run `within`: it has a token, it may proceed,
-// and no other that may goes before it.
-pub spec fn is_next(layout: Layout, tokens: Tokens, step: StepIndex, within: Run?) -> Bool {
-  has_token(tokens, step, within)
-    and may_proceed(layout, tokens, step, within)
-    and every _, other in tokens.by_id {
-      if other.input is not none and may_proceed(layout, tokens, other.step, other.within) {
-        not goes_before(layout, tokens, other, Token { step, within })
-      }
-    }
-}
-
-// Whether `turn` has only merges whose turn it is, once each, with the newest run first.
-pub spec fn are_next(layout: Layout, tokens: Tokens, turn: [Merge]) -> Bool {
-  (every merge in turn {
-    merge.matches(tokens)
-      and not merge.filled.is_empty()
-      and is_next(layout, tokens, merge.step, merge.within)
-  }) and have_newest_run_first(turn)
-}
-
-// Whether it also has all of them.
-pub spec fn is_turn(layout: Layout, tokens: Tokens, turn: [Merge]) -> Bool {
-  are_next(layout, tokens, turn) and every _, token in tokens.by_id {
-    if is_next(layout, tokens, token.step, token.within) {
-      any merge in turn { merge.step == token.step and merge.within == token.within }
-    }
-  }
-}
-
-// Whether these merges are each in a different run, and in the order of `run_goes_before`.
-pub spec fn have_newest_run_first(turn: [Merge]) -> Bool {
-  every later in 0..turn.size {
-    every earlier in 0..later { run_goes_before(turn[earlier].within, turn[later].within) }
-  }
-}
-
-// The newest token's runs go first, in the order of its list, and the outer chart goes last.
-pub spec fn run_goes_before(a: Run?, b: Run?) -> Bool {
-  first = a else return false
-  second = b else return true
-  if first.token != second.token { return Int(first.token) > Int(second.token) }
-  second.item is some(later) and (first.item is not some(earlier) or earlier < later)
-}
-
-spec fn has_token(tokens: Tokens, step: StepIndex, within: Run?) -> Bool {
-  any _, token in tokens.by_id {
-    token.step == step and token.within == within and token.input is not none
-  }
-}
-
-// Parallel merges go first, then those in the newest run, and then those that were added first.
-// Of two of one kind that are in different items, neither goes first.
-spec fn goes_before(layout: Layout, tokens: Tokens, a: Token, b: Token) -> Bool {
-  a_is_inclusive = layout.steps.get(a.step)?.kind == :inclusive
-  b_is_inclusive = layout.steps.get(b.step)?.kind == :inclusive
-  if a_is_inclusive != b_is_inclusive { return b_is_inclusive }
-  if a.within == b.within { return a.step < b.step }
-  run_goes_before(a.within, b.within) and not tokens.are_apart(a.within, b.within)
-}
-
 // Whether `filled` has the oldest token from each filled input, and nothing else.
 pub spec fn Merge.matches(self, tokens: Tokens) -> Bool {
   (every input, id in @filled {
@@ -159,17 +98,12 @@ pub spec fn Merge.matches(self, tokens: Tokens) -> Bool {
     }
 }
 
-// The merges where tokens are waiting, in the chart's order. A subprocess's merges come before
-// those around it, whose `within` is older, since they may let a token out of it.
-pub fn waiting(tokens: Tokens) -> List<Merge> {
+// The merges where tokens are waiting, in no special order.
+fn holding_tokens(tokens: Tokens) -> List<Merge> {
   claim every merge in result { merge.matches(tokens) and not merge.filled.is_empty() }
   claim every _, token in tokens.by_id {
     token.input is none
       or any merge in result { merge.step == token.step and merge.within == token.within }
-  }
-
-  claim every later in 0..result.size {
-    every earlier in 0..later { not result[later].is_listed_before(result[earlier]) }
   }
 
   var merges = Map<(StepIndex, Run?), Merge>()
@@ -209,93 +143,7 @@ pub fn waiting(tokens: Tokens) -> List<Merge> {
     if not merge.filled.has(input) { merge.filled[input] = id }
   }
 
-  merges.values().sorted_by(
-    merge => (-Int(merge.within?.token else Id(0)), item_order(merge.within), merge.step)
-  )
-}
-
-fn item_order(within: Run?) -> Int {
-  if within?.item is some(item) { item } else { -1 }
-}
-
-spec fn Merge.is_listed_before(self, other: Merge) -> Bool {
-  run = Int(@within?.token else Id(0))
-  other_run = Int(other.within?.token else Id(0))
-  if run != other_run { return run > other_run }
-  if item_order(@within) != item_order(other.within) {
-    return item_order(@within) < item_order(other.within)
-  }
-
-  @step < other.step
-}
-
-// The merges that should proceed next, if any may. Only one goes at a time, since the tokens that
-// it sends on can hold up another. They can't in another item, so merges in different items share a
-// turn, which saves a search for each. Parallel merges go first, as nothing can hold up a full one.
-pub fn next_ready(layout: Layout, tokens: Tokens, edit memo: Memo) -> List<Merge> {
-  proved require tokens.are_on(layout), memo.is_true_of(layout)
-  claim never panics
-  claim terminates
-  claim memo.is_true_of(layout)
-  claim if result.is_empty() { none_may_proceed(layout, tokens) }
-  claim is_turn(layout, tokens, result)
-
-  if tokens.by_id.all((_, token) => token.input is none) { return [] }
-
-  merges = waiting(tokens)
-  prove every merge in merges {
-    merge.step < layout.steps.size and has_token(tokens, merge.step, merge.within)
-  }
-
-  parallel = first_ready(layout, tokens, merges, none, edit memo)
-  if not parallel.is_empty() or not merges.any(merge => merge.is_inclusive(layout)) {
-    proof first_ones_are_next(layout, tokens, merges, false, parallel)
-    return parallel
-  }
-
-  inclusive = first_ready(layout, tokens, merges, tokens.by_run(), edit memo)
-  proof first_ones_are_next(layout, tokens, merges, true, inclusive)
-  inclusive
-}
-
-// Those of `merges` that may proceed, and are in a different item from each earlier one that may.
-// With `runs`, it looks at the inclusive ones, and otherwise at the parallel ones.
-fn first_ready(
-  layout: Layout,
-  tokens: Tokens,
-  merges: [Merge],
-  runs: Runs?,
-  edit memo: Memo,
-) -> List<Merge> {
-  proved require tokens.are_on(layout), memo.is_true_of(layout), are_listed(layout, tokens, merges)
-  proved require runs is not some(grouped) or tokens.are_grouped_in(grouped)
-  claim never panics
-  claim memo.is_true_of(layout)
-  claim are_first(layout, tokens, merges, runs is not none, result)
-
-  var turn = List<Merge>(), ready = ReadyRuns.new()
-  for done, merge in merges {
-    // `turn` is the answer for the merges so far, and `ready` has the runs of all that are ready.
-    invariant are_first(layout, tokens, merges[..done], runs is not none, turn)
-    invariant ready.is_true_of(tokens) and every within: Run? {
-      ready.holds_up(tokens, within)
-        == is_held_up(layout, tokens, merges[..done], runs is not none, within)
-    }
-
-    proof one_more_listed(layout, tokens, merges[..done], merge, runs is not none, turn)
-    if merge.is_inclusive(layout) != (runs is not none) or ready.covers(tokens, merge.within) {
-      continue
-    }
-
-    is_ready = match runs {
-      some(grouped) => merge.waits_for_none(layout, tokens, grouped[merge.within], edit memo)
-      none => merge.is_full(layout, tokens)
-    }
-
-    if is_ready and ready.add(tokens, merge.within) { turn.push(merge) }
-  }
-
-  turn
+  merges.values()
 }
 
 // Whether a parallel merge may proceed.

@@ -7,7 +7,6 @@ spec fn are_listed(layout: Layout, tokens: Tokens, merges: [Merge]) -> Bool {
     merge.matches(tokens)
       and not merge.filled.is_empty()
       and merge.step < layout.steps.size
-      and merge.has_a_run()
       and has_token(tokens, merge.step, merge.within)
   })
     and every later in 0..merges.size {
@@ -19,8 +18,6 @@ spec fn Merge.is_ready(self, layout: Layout, tokens: Tokens, is_inclusive: Bool)
   (layout.steps.get(@step)?.kind == :inclusive) == is_inclusive
     and may_proceed(layout, tokens, @step, @within)
 }
-
-spec fn Merge.age(self) -> Int { Int(@within?.token else Id(0)) }
 
 // Whether one of `merges` is ready, and isn't in a different item from the run `within`.
 spec fn is_held_up(
@@ -94,7 +91,6 @@ proof fn first_ones_are_next(
     merge.matches(tokens)
       and not merge.filled.is_empty()
       and has_token(tokens, merge.step, merge.within)
-      and merge.has_a_run()
   }
 
   // Each merge that may proceed is in the turn, or another goes before it. The inner steps keep
@@ -129,7 +125,7 @@ proof fn holding_up_is_going_before(
 ) {
   require first.is_ready(layout, tokens, are_inclusive),
     second.is_ready(layout, tokens, are_inclusive)
-  require first.holds_up(tokens, second), first.has_a_run(), second.has_a_run()
+  require first.holds_up(tokens, second)
   require has_token(tokens, first.step, first.within)
   claim not is_next(layout, tokens, second.step, second.within)
 }
@@ -173,8 +169,7 @@ proof fn one_more_listed(
   turn: [Merge],
 ) {
   require are_first(layout, tokens, earlier, are_inclusive, turn)
-  require every other in earlier { not merge.is_listed_before(other) and other.has_a_run() }
-  require merge.has_a_run()
+  require every other in earlier { not merge.is_listed_before(other) }
 
   joins = merge.is_ready(layout, tokens, are_inclusive)
     and not is_held_up(layout, tokens, earlier, are_inclusive, merge.within)
@@ -186,10 +181,8 @@ proof fn one_more_listed(
     if joins { turn + [merge] } else { turn },
   )
 
-  prove every member in turn { not merge.is_listed_before(member) and member.has_a_run() }
+  prove every member in turn { not merge.is_listed_before(member) }
   if joins {
     prove every member in turn { run_goes_before(member.within, merge.within) }
   }
 }
-
-spec fn Merge.has_a_run(self) -> Bool { @within is none or @age() > 0 }
