@@ -69,7 +69,7 @@ fn Report.start_next_batch(
   claim @is_true_of(layout, tokens, answers) and @continues(old self) and @has_crossed()
   claim @leaving.size > 0
 
-  tokens.reopen(skipped.openings)
+  tokens.end_new_items(skipped.openings)
   proof skipped_items_end(layout, old tokens, tokens, skipped.openings, answers)
   proof skipped_items_leave_room(layout, old tokens, tokens, skipped.openings)
   proof ending_is_safe(layout, old tokens, tokens, answers)

@@ -28,7 +28,7 @@ proof fn skipped_items_end(
   answers: any Answers,
 ) {
   require is_sound(layout, before), openings.size > 0, go_on(layout, before, openings, answers)
-  require after.reopens(before, openings)
+  require after.ends_new_items_of(before, openings)
   claim has_empty_item(before) and items_end(layout, before, after, answers)
 
   unfold have_just_started(layout, before, openings)
@@ -80,7 +80,7 @@ proof fn skipped_items_leave_room(
   after: Tokens,
   openings: [Opening],
 ) {
-  require have_just_started(layout, before, openings), after.reopens(before, openings)
+  require have_just_started(layout, before, openings), after.ends_new_items_of(before, openings)
   require every opening in openings {
     before.lists.get(opening.token) is some(list) and list.started < list.texts.size
   }
