@@ -120,19 +120,12 @@ pub fn Tokens.drop_lists(edit self, ids: Set<Id>) {
     identical(@lists.get(id), if ids.has(id) { none } else { (old @lists).get(id) })
   }
 
-  var gone = Set<Id>()
-  for id, token in @by_id {
-    invariant every seen, _ in @by_id {
-      _rest.has(seen) or every later, _ in _rest { Int(seen) < Int(later) }
-    }
-
-    invariant every other: Id {
-      gone.has(other) == (not _rest.has(other) and @is_within_any(other, ids))
-    }
-
-    if token.host() is some(host) and (ids.has(host) or gone.has(host)) { gone.add(id) }
+  emptied = @subtrees(ids)
+  prove every id, token in @by_id {
+    emptied.has(id) == (ids.has(id) or (token.host() is some(host) and emptied.has(host)))
   }
 
-  @remove(gone)
-  @lists.retain((id, _) => not ids.has(id))
+  @by_id.retain((_, token) => token.host() is not some(host) or not emptied.has(host))
+  @lists.retain((id, _) => not emptied.has(id))
+  @spent.retain(reminder => @by_id.has(reminder.token))
 }

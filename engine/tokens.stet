@@ -2,7 +2,7 @@
 // ends their items, and token_nesting.stet finds what they're inside. The claims about all three
 // are written in the terms of token_terms.stet.
 
-part token_lists, token_nesting, token_terms
+part token_lists, token_nesting, token_terms, proofs/tokens
 
 import bytes { Bytes }
 import json { Json }
@@ -138,25 +138,7 @@ pub fn Tokens.without_subtrees(self, roots: Set<Id>) -> Tokens {
       == if roots.any(root => @is_inside(id, root)) { none } else { @by_id.get(id) }
   }
 
-  // A run is older than the tokens in it, so one pass finds them at every depth.
-  var gone = copy roots
-  for id, token in @by_id {
-    invariant every seen, _ in @by_id {
-      _rest.has(seen) or every later, _ in _rest { Int(seen) < Int(later) }
-    }
-
-    invariant every other: Id {
-      gone.has(other)
-        == if _rest.has(other) {
-          roots.has(other)
-        } else {
-          roots.any(root => @is_inside(other, root))
-        }
-    }
-
-    if token.host() is some(host) and gone.has(host) { gone.add(id) }
-  }
-
+  gone = @subtrees(roots)
   Tokens {
     by_id: @by_id.filter((id, _) => not gone.has(id)),
     lists: @lists.filter((id, _) => not gone.has(id)),
@@ -179,6 +161,6 @@ pub fn Tokens.at_step(self, step: StepIndex, around: Id?) -> List<Id> {
     id => @by_id.get(id)?.step == step and (around is not some(inner) or @is_inside(inner, id))
   )
 
-  allowed = around.map(inner => @with_its_runs(inner))
+  allowed = around.map(inner => @with_its_hosts(inner))
   @by_id.keys().filter(id => @by_id[id].step == step and (allowed is not some(ids) or ids.has(id)))
 }
