@@ -76,13 +76,27 @@ pub fn advance(
 
 fn Report.new(leaving: [Token], max_passes: Size, take crowd: Crowd) -> Report {
   Report {
-    leaving: Deque.of(copy leaving),
+    leaving: queue_of(leaving),
     trail: Trail.new(proof_only(Scene { resting: crowd.resting, leaving })),
     limit: PassLimit.new(max_passes, crowd),
     memo: merges.Memo.new(),
     lead: Lead.new(),
     batch: none,
   }
+}
+
+// `Deque.of` would need a copy of the list first, which costs every report one more allocation.
+fn queue_of(leaving: [Token]) -> Deque<Token> {
+  claim result.items() == leaving
+
+  var queue = Deque<Token>()
+  for done, token in leaving {
+    invariant queue.items() == leaving[..done]
+
+    queue.push_back(token)
+  }
+
+  queue
 }
 
 // Takes the next token from its step, and returns it with the arrows that it takes.
