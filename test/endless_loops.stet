@@ -1,40 +1,28 @@
 // Sends long lists into endless loops, and fails if a refusal takes over ten seconds.
 
-import flows { Chart, Flow, Item }
-import unix
+import flows { Chart, Flow }
+import ./support/charts { for_each_line, framed, numbers }
+import ./support/checks { Stopwatch, Wrong }
 
 const count = 10_000
 const limit_ms = 10_000
 
-type Wrong { what: Text }
+// The data in a report, which says whether the loops go round.
+const go_round = 0
+const go_on = 1
 
-Wrong is Shown {
-  fn text(self) -> Text { @what }
-}
+fn goes_round(data: Int) -> Bool { data == go_round }
+fn is_never(_data: Int) -> Bool { false }
 
-fn numbers(_loops: Bool, _around: [Item], size: Size) -> List<Text> {
-  List.filled_by(size, n => "{n}")
-}
-
-fn is_true(loops: Bool) -> Bool { loops }
-fn is_never(_loops: Bool) -> Bool { false }
-
-fn framed(name: Str) -> Chart<Bool> {
-  var chart = Chart<Bool>.new()
-  chart.start("{name} in")
-  chart.end("{name} out")
-  chart
-}
-
-// Adds the choice "again", which leads back to `back` if the data is true.
-fn add_loop(edit chart: Chart<Bool>, back: Str, onward: Str) {
+// Adds the choice "again", which leads back to `back` if the data is `go_round`.
+fn add_loop(edit chart: Chart<Int>, back: Str, onward: Str) {
   chart.exclusive("again")
-  chart.arrow_if("again", back, is_true)
+  chart.arrow_if("again", back, goes_round)
   chart.otherwise("again", onward)
 }
 
 // Each item waits at "pick", and the interruption "redo" sends it to "retry", which isn't added.
-fn retrying() -> Chart<Bool> {
+fn retrying() -> Chart<Int> {
   var line = framed("line")
   line.task("pick")
   line.interruption("redo", "pick")
@@ -44,15 +32,7 @@ fn retrying() -> Chart<Bool> {
   line
 }
 
-fn listed(line: Chart<Bool>, size: Size) -> Flow<Bool> {
-  var chart = framed("all")
-  chart.for_each("lines", line, numbers(_, _, size))
-  chart.path(["all in", "lines", "all out"])
-  chart.build()
-}
-
-// The time counts only this thread's work, and a slow try is made again, since the machine may be
-// busy.
+// A slow try is made again, since the machine may be busy.
 fn expect_refusal(name: Str, report: fn() fails flows.Refusal) {
   var ms = ms_to_refuse(name, report)
   if ms > limit_ms { ms = ms_to_refuse(name, report) }
@@ -63,10 +43,8 @@ fn expect_refusal(name: Str, report: fn() fails flows.Refusal) {
 }
 
 fn ms_to_refuse(name: Str, report: fn() fails flows.Refusal) -> Int {
-  before = unix.Process.read_clock(:thread)
-  report() catch :too_many_passes(_, _) {
-    return (unix.Process.read_clock(:thread) - before) / 1_000_000
-  }
+  watch = Stopwatch.start()
+  report() catch :too_many_passes(_, _) { return watch.ms() }
 
   fail Wrong { what: "{name}: not refused" }
 }
@@ -78,12 +56,12 @@ fn leave_a_task_each_time() {
   line.task("notify")
   line.path(["retry", "split", "notify", "line out"])
   line.arrow("split", "again")
-  var (process, _) = listed(line, count).start(true)
+  var (process, _) = for_each_line(line, count).build().start(go_round)
   picks = process.tasks()
-  expect_refusal("a task each time", () => { _ = process.interrupt("redo", true) })
+  expect_refusal("a task each time", () => { _ = process.interrupt("redo", go_round) })
   if picks.size != count or process.tasks() != picks { fail Wrong { what: "the picks changed" } }
 
-  actions = process.interrupt("redo", false)
+  actions = process.interrupt("redo", go_on)
   notices = process.tasks()
   if actions != picks.map(task => flows.Action.cancel(task)) + notices.map(task => :begin(task))
       or notices.map(task => task.items) != picks.map(task => task.items)
@@ -96,14 +74,14 @@ fn pass_a_merge_each_time() {
   var line = retrying()
   line.inclusive("retry")
   line.arrow("retry", "again")
-  var (process, _) = listed(line, count).start(true)
+  var (process, _) = for_each_line(line, count).build().start(go_round)
   picks = process.tasks()
-  expect_refusal("a merge each time", () => { _ = process.interrupt("redo", true) })
+  expect_refusal("a merge each time", () => { _ = process.interrupt("redo", go_round) })
   if process.tasks() != picks { fail Wrong { what: "the picks changed" } }
 }
 
 // The loop is around a list. Each item is a subprocess, which skips its task and passes a merge.
-fn around_merges(size: Size) -> Flow<Bool> {
+fn around_merges(size: Size) -> Flow<Int> {
   var check = framed("check"), line = framed("line"), chart = framed("all")
   check.inclusive("needed")
   check.task("inspect")
@@ -122,9 +100,9 @@ fn around_merges(size: Size) -> Flow<Bool> {
 
 fn run_a_list_each_time() {
   flow = around_merges(1_000)
-  expect_refusal("a list of merges each time", () => { _ = flow.start(true) })
+  expect_refusal("a list of merges each time", () => { _ = flow.start(go_round) })
 
-  (process, actions) = around_merges(count).start(false)
+  (process, actions) = around_merges(count).start(go_on)
   if not actions.is_empty() or process.status() != :complete {
     fail Wrong { what: "with no loop, the list didn't end" }
   }
@@ -133,7 +111,7 @@ fn run_a_list_each_time() {
 // Where the merge in a loop is, and where the loop is in each item.
 type Nesting = in_the_item | in_a_subprocess | in_a_list | around_a_subprocess | around_a_list
 
-fn Nesting.add(self, edit chart: Chart<Bool>, name: Str, inner: Chart<Bool>) {
+fn Nesting.add(self, edit chart: Chart<Int>, name: Str, inner: Chart<Int>) {
   if self is :in_a_list | :around_a_list {
     chart.for_each(name, inner, numbers(_, _, 2))
   } else {
@@ -141,7 +119,7 @@ fn Nesting.add(self, edit chart: Chart<Bool>, name: Str, inner: Chart<Bool>) {
   }
 }
 
-fn Nesting.line(self) -> Chart<Bool> {
+fn Nesting.line(self) -> Chart<Int> {
   var looping = framed("loop"), joining = framed("join"), line = framed("line")
   looping.parallel("split")
   looping.task("notify")
@@ -165,8 +143,8 @@ fn Nesting.line(self) -> Chart<Bool> {
 }
 
 fn pass_a_merge_and_leave_a_task(nesting: Nesting) {
-  flow = listed(nesting.line(), 1_000)
-  expect_refusal("a merge and a task each time, {nesting}", () => { _ = flow.start(true) })
+  flow = for_each_line(nesting.line(), 1_000).build()
+  expect_refusal("a merge and a task each time, {nesting}", () => { _ = flow.start(go_round) })
 }
 
 fn main() {

@@ -1,10 +1,10 @@
 // Times each call on charts of two sizes, and fails if it grows faster than README.md says.
 
 import flows { Chart, Flow }
-import unix
+import ./support/charts { forked }
+import ./support/checks { Stopwatch, best_time, factor, grows_as }
 
 const small = 64
-const factor = 16
 
 type Shape = fan | reminded | runs | nest | ladder | gauntlet
 type Call = complete | fire | remind | interrupt_at | interrupt | resume | waiting
@@ -15,16 +15,6 @@ table power(shape: Shape, call: Call) -> Int {
   :runs or :nest       | :interrupt => 2  // Every run ends.
   :fan or :reminded    | :waiting   => 2  // There's a search for each empty input.
   _                    | _          => 1
-}
-
-// A chart that begins with a parallel split.
-fn framed(name: Str) -> Chart<Int> {
-  var chart = Chart<Int>.new()
-  chart.start("{name} in")
-  chart.parallel("{name} split")
-  chart.end("{name} out")
-  chart.arrow("{name} in", "{name} split")
-  chart
 }
 
 // Adds the task that the reports are about. However it ends, its token goes on to `to`.
@@ -40,7 +30,7 @@ fn add_key(edit chart: Chart<Int>, from: Str, to: Str) {
 
 // One merge waits for many tasks.
 fn fan(count: Int) -> Chart<Int> {
-  var chart = framed("fan")
+  var chart = forked("fan")
   chart.inclusive("join")
   chart.path(["fan split", "join", "fan out"])
   add_key(edit chart, "fan split", "join")
@@ -65,7 +55,7 @@ fn reminded(count: Int) -> Chart<Int> {
 
 // Many runs of one small subprocess each have a merge that waits.
 fn runs(count: Int) -> Chart<Int> {
-  var chart = framed("all")
+  var chart = forked("all")
   chart.subprocess("run", fan(0))
   chart.arrow("run", "all out")
   for _ in 0..count { chart.arrow("all split", "run") }
@@ -74,11 +64,11 @@ fn runs(count: Int) -> Chart<Int> {
 
 // Many tasks are open at the bottom of many subprocesses.
 fn nest(count: Int) -> Chart<Int> {
-  var chart = framed("bottom")
+  var chart = forked("bottom")
   add_key(edit chart, "bottom split", "bottom out")
   for _ in 0..count { chart.arrow("bottom split", "key") }
   for n in 0..count {
-    var outer = framed("{n}")
+    var outer = forked("{n}")
     outer.subprocess("level {n}", chart)
     outer.path(["{n} split", "level {n}", "{n} out"])
     chart = outer
@@ -89,7 +79,7 @@ fn nest(count: Int) -> Chart<Int> {
 
 // Each merge waits for the next, and the last for the key.
 fn ladder(count: Int) -> Chart<Int> {
-  var chart = framed("all"), previous = "all out"
+  var chart = forked("all"), previous = "all out"
   for n in 0..count {
     chart.inclusive("join {n}")
     chart.path(["all split", "join {n}", previous])
@@ -102,7 +92,7 @@ fn ladder(count: Int) -> Chart<Int> {
 
 // Many merges wait for the key's token, which has to pass through many others first.
 fn gauntlet(count: Int) -> Chart<Int> {
-  var chart = framed("all"), next = "through"
+  var chart = forked("all"), next = "through"
   chart.parallel(next)
   for n in 0..count {
     chart.inclusive("join {n}")
@@ -133,16 +123,15 @@ fn Shape.chart(self, count: Int) -> Chart<Int> {
   }
 }
 
-// The nanoseconds that a call takes on a new process. It's the best of a few tries, and counts only
-// this thread's work, since the machine may be busy.
+// The nanoseconds that a call takes on a new process.
 fn time_of(call: Call, flow: Flow<Int>) -> Int {
   var (fresh, _) = flow.start(0)
   for timer in fresh.timers().filter(timer => timer.after == 1s) { _ = fresh.fire(timer.id, 0) }
   key = fresh.timers()[0].id
   nudge = fresh.timers()[1].id
-  times = List.filled_by(3, _ => {
+  best_time(() => {
     var process = copy fresh
-    started = unix.Process.read_clock(:thread)
+    watch = Stopwatch.start()
     match call {
       :complete => _ = process.complete(key.token, 0)
       :fire => _ = process.fire(key, 0)
@@ -153,10 +142,8 @@ fn time_of(call: Call, flow: Flow<Int>) -> Int {
       :waiting => _ = process.waiting()
     }
 
-    unix.Process.read_clock(:thread) - started
+    watch.nanoseconds()
   })
-
-  times.min() else panic("there was a try")
 }
 
 fn main() -> u8 {
@@ -167,14 +154,7 @@ fn main() -> u8 {
     for call in Call.all {
       small_time = time_of(call, small_flow)
       large_time = time_of(call, large_flow)
-
-      // The limit is halfway to the next power, which leaves room for noise and for caches.
-      is_too_slow = large_time > small_time * factor.pow(power(shape, call)) * factor.isqrt()
-      if is_too_slow { status = 1 }
-      verdict = if is_too_slow { ", which is too slow" } else { "" }
-      Console.print(
-        "{shape}, {call}: {small_time / 1_000} us, then {large_time / 1_000} us{verdict}"
-      )
+      if not grows_as(power(shape, call), "{shape}, {call}", small_time, large_time) { status = 1 }
     }
   }
 

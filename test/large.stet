@@ -2,19 +2,8 @@
 // and its slowest report.
 
 import flows { Chart }
-
-type Wrong { what: Text }
-
-Wrong is Shown {
-  fn text(self) -> Text { @what }
-}
-
-fn framed(name: Str) -> Chart<Int> {
-  var chart = Chart<Int>.new()
-  chart.start("{name} in")
-  chart.end("{name} out")
-  chart
-}
+import ./support/charts { framed }
+import ./support/checks { Wrong }
 
 fn sequence(count: Int) -> Chart<Int> {
   var chart = framed("all"), previous = "all in"

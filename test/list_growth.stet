@@ -1,36 +1,23 @@
 // Starts lists of two lengths, and fails if the time grows faster than the list does.
 
 import flows { Chart, Item, Tally }
-import unix
+import ./support/charts { forked, numbers }
+import ./support/checks { Stopwatch, best_time, factor, grows_as }
 
 const small = 250
-const factor = 16
 
 type Gateway = parallel | inclusive
 
 // What's between an item and the work inside it.
 type Layer = nothing | a_subprocess | two_subprocesses | a_list | a_limited_list
 
-fn numbers(_data: Int, _around: [Item], size: Size) -> List<Text> {
-  List.filled_by(size, n => "{n}")
-}
-
 fn is_early(_data: Int, around: [Item], count: Size) -> Bool { around[0].index < count }
 
 fn is_all(_data: Int, tally: Tally, _around: [Item]) -> Bool { tally.ended == tally.total }
 
-// A chart that begins with a parallel split.
-fn framed(name: Str) -> Chart<Int> {
-  var chart = Chart<Int>.new()
-  chart.start("{name} in")
-  chart.parallel("{name} split")
-  chart.end("{name} out")
-  chart.arrow("{name} in", "{name} split")
-  chart
-}
-
-fn listed(name: Str, inner: Chart<Int>, size: Size, limit: Size? = none) -> Chart<Int> {
-  var chart = framed(name)
+// A chart whose split leads to the for-each step `name`.
+fn forked_for_each(name: Str, inner: Chart<Int>, size: Size, limit: Size? = none) -> Chart<Int> {
+  var chart = forked(name)
   chart.for_each(name, inner, numbers(_, _, size), limit)
   chart.path(["{name} split", name, "{name} out"])
   chart
@@ -38,7 +25,7 @@ fn listed(name: Str, inner: Chart<Int>, size: Size, limit: Size? = none) -> Char
 
 // A merge that can proceed at once.
 fn merging(gateway: Gateway) -> Chart<Int> {
-  var chart = framed("join")
+  var chart = forked("join")
   if gateway is :parallel { chart.parallel("join") } else { chart.inclusive("join") }
   for _ in 0..2 { chart.arrow("join split", "join") }
   chart.arrow("join", "join out")
@@ -49,39 +36,29 @@ fn Layer.around(self, name: Str, inner: Chart<Int>) -> Chart<Int> {
   match self {
     :nothing => inner
     :a_subprocess | :two_subprocesses => {
-      var chart = framed(name)
+      var chart = forked(name)
       chart.subprocess(name, inner)
       chart.path(["{name} split", name, "{name} out"])
       if self is :two_subprocesses { chart.arrow("{name} split", name) }
       chart
     }
-    :a_list => listed(name, inner, 2)
-    :a_limited_list => listed(name, inner, 2, limit: 1)
+    :a_list => forked_for_each(name, inner, 2)
+    :a_limited_list => forked_for_each(name, inner, 2, limit: 1)
   }
 }
 
-// The nanoseconds that starting takes. It's the best of a few tries, and counts only this thread's
-// work, since the machine may be busy.
+// The nanoseconds that starting takes.
 fn time_to_start(chart: Chart<Int>) -> Int {
   flow = chart.build()
-  times = List.filled_by(3, _ => {
-    started = unix.Process.read_clock(:thread)
+  best_time(() => {
+    watch = Stopwatch.start()
     _ = flow.start(0)
-    unix.Process.read_clock(:thread) - started
+    watch.nanoseconds()
   })
-
-  times.min() else panic("there was a try")
 }
 
 fn grows_evenly(name: Str, chart_of: fn(Size) -> Chart<Int>) -> Bool {
-  small_time = time_to_start(chart_of(small))
-  large_time = time_to_start(chart_of(small * factor))
-
-  // The limit is halfway to the square, which leaves room for noise and for caches.
-  is_even = large_time <= small_time * factor * factor.isqrt()
-  verdict = if is_even { "" } else { ", which is too slow" }
-  Console.print("{name}: {small_time / 1_000} us, then {large_time / 1_000} us{verdict}")
-  is_even
+  grows_as(1, name, time_to_start(chart_of(small)), time_to_start(chart_of(small * factor)))
 }
 
 // However deep a merge is in each item, the items don't wait for each other's turns.
@@ -92,7 +69,7 @@ fn merges_grow_evenly() -> Bool {
       for inner in Layer.all {
         line = outer.around("outer", inner.around("inner", merging(gateway)))
         name = "{gateway} in {inner} in {outer}"
-        if not grows_evenly(name, size => listed("lines", line, size)) { are_even = false }
+        if not grows_evenly(name, size => forked_for_each("lines", line, size)) { are_even = false }
       }
     }
   }
@@ -110,7 +87,7 @@ fn waiting() -> Chart<Int> {
 
 // Items before `first_skipped` wait at a task, and the others go straight to the end.
 fn checking(first_skipped: Size) -> Chart<Int> {
-  var chart = framed("check")
+  var chart = forked("check")
   chart.exclusive("needed")
   chart.task("inspect")
   chart.arrow("check split", "needed")
@@ -138,7 +115,7 @@ fn skipping_grows_evenly() -> Bool {
   for limit in Limit.all {
     for layer in Layer.all {
       is_even = grows_evenly("skipping {limit} beside {layer}", size => {
-        var chart = listed("lines", layer.around("layer", waiting()), size)
+        var chart = forked_for_each("lines", layer.around("layer", waiting()), size)
         limit.add_checks(edit chart, size)
         chart.path(["lines split", "checks", "lines out"])
         chart

@@ -1,31 +1,15 @@
 // Runs long lists through the built package, and fails if a report takes over ten seconds.
 
-import flows { Chart, Item }
-import unix
+import flows { Chart }
+import ./support/charts { for_each_line, framed, numbers }
+import ./support/checks { Stopwatch, Wrong }
 
 const count = 10_000
 
 // What each item does.
 type Work = nothing | a_task | a_merge | a_merge_and_a_task | a_short_list | an_endless_loop
 
-type Wrong { what: Text }
-
-Wrong is Shown {
-  fn text(self) -> Text { @what }
-}
-
-fn numbers(_data: Int, _around: [Item], size: Size) -> List<Text> {
-  List.filled_by(size, n => "{n}")
-}
-
 fn is_zero(data: Int) -> Bool { data == 0 }
-
-fn framed(name: Str) -> Chart<Int> {
-  var chart = Chart<Int>.new()
-  chart.start("{name} in")
-  chart.end("{name} out")
-  chart
-}
 
 fn Work.chart(self) -> Chart<Int> {
   var chart = framed("line")
@@ -87,10 +71,7 @@ fn remind_all(size: Size) {
   line.inclusive("join")
   line.path(["line in", "pick", "join", "line out"])
   line.arrow("nudge", "join")
-  var chart = framed("all")
-  chart.for_each("lines", line, numbers(_, _, size))
-  chart.path(["all in", "lines", "all out"])
-  flow = chart.build()
+  flow = for_each_line(line, size).build()
 
   var (process, _) = flow.start(0)
   var slowest = 0s
@@ -125,9 +106,9 @@ fn skip_beside_tasks(size: Size) {
   chart.path(["split", "checks", "all out"])
   flow = chart.build()
 
-  before = unix.Process.read_clock(:thread)
+  watch = Stopwatch.start()
   (process, actions) = flow.start(0)
-  ms = (unix.Process.read_clock(:thread) - before) / 1_000_000
+  ms = watch.ms()
   what = "{size} skipped beside {size} tasks: {ms} ms"
   begun = actions.map(action => if action is :begin(task) {
     "{task.name} {task.items[0].text}"
