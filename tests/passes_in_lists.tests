@@ -1,4 +1,4 @@
-// However long a list is, it isn't mistaken for an endless loop.
+// The limit on passes. However long a list is, it isn't mistaken for an endless loop.
 
 import flows { Chart }
 import ./helpers {

@@ -1,4 +1,5 @@
-// However many tokens a process has gathered, moving them all isn't mistaken for an endless loop.
+// The limit on passes. However many tokens a process has gathered, moving them all isn't mistaken
+// for an endless loop.
 
 import flows { Chart, Item }
 import ./helpers { finish, framed, in_parallel, just, with_tasks }
