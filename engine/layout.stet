@@ -66,6 +66,7 @@ pub type Layout {
 // A Layout whose steps are still being linked.
 type Wiring { steps: List<Step>, arrows: List<Arrow> = [], indexes: Map<Text, StepIndex> }
 
+// In these names and their words, a "subprocess" may be a for-each step too.
 pub type ChartError =
   | duplicate_name(Text)
   | unknown_step(Text)
@@ -147,7 +148,7 @@ fn Kind.takes_arrows(self) -> Bool {
   self is not (:start | :interruption(_) | :deadline(_, _) | :reminder(_, _))
 }
 
-// Whether a token waits here for the caller, and so can be interrupted.
+// Whether work is done here while a token waits, and so can be interrupted.
 pub fn Kind.is_activity(self) -> Bool { self is :task | :timer(_) | :subprocess | :for_each(_, _) }
 
 pub fn Kind.has_inner_chart(self) -> Bool { self is :subprocess | :for_each(_, _) }
@@ -264,24 +265,13 @@ fn Wiring.index_of(self, name: Str) -> StepIndex fails ChartError {
 }
 
 fn Wiring.add_arrow(edit self, arrow: DraftArrow) fails ChartError {
-  proved require are_indexed(@steps, @indexes), list_their_arrows(@steps, @arrows)
-  proved require list_their_predecessors(@steps, @arrows, 0), list_their_timers(@steps, 0)
-  proved require list_what_is_on_them(@steps, 0)
-  claim if succeeds {
-    are_same_steps(@steps, old @steps) and identical(@indexes, old @indexes)
-  }
-
+  proved require @is_linked_up_to(0)
+  claim if succeeds { @is_linked_up_to(0) and @has_steps_of(old self) }
   claim if succeeds {
     @arrows.last() is some(added)
       and @arrows == old @arrows + [added]
       and is_arrow(@steps, added, arrow)
   }
-
-  claim if succeeds and stay_inside(old @steps) { stay_inside(@steps) }
-  claim if succeeds { list_their_arrows(@steps, @arrows) }
-  claim if succeeds { list_their_predecessors(@steps, @arrows, 0) }
-  claim if succeeds { list_their_timers(@steps, 0) }
-  claim if succeeds { list_what_is_on_them(@steps, 0) }
 
   from = @index_of(arrow.from)
   to = @index_of(arrow.to)
@@ -291,24 +281,13 @@ fn Wiring.add_arrow(edit self, arrow: DraftArrow) fails ChartError {
   @arrows.push(Arrow { from, to, guard: arrow.guard })
 }
 
-// Ties a timer or an interruption to the step whose tokens it moves.
+// Ties a timer, an interruption, a deadline or a reminder to the step whose tokens it moves.
 fn Wiring.attach(edit self, index: StepIndex, kind: Kind) fails ChartError {
-  proved require index < @steps.size and @steps[index].kind == kind
-  proved require are_indexed(@steps, @indexes), list_their_arrows(@steps, @arrows)
-  proved require list_their_predecessors(@steps, @arrows, index), list_their_timers(@steps, index)
-  proved require list_what_is_on_them(@steps, index)
+  proved require index < @steps.size and @steps[index].kind == kind and @is_linked_up_to(index)
+  claim if succeeds { @is_linked_up_to(index + 1) and @has_steps_of(old self) }
   claim if succeeds {
-    are_same_steps(@steps, old @steps)
-      and identical(@indexes, old @indexes)
-      and @arrows == old @arrows
+    @arrows == old @arrows and has_its_host(kind, @steps, @indexes)
   }
-
-  claim if succeeds and stay_inside(old @steps) { stay_inside(@steps) }
-  claim if succeeds { list_their_arrows(@steps, @arrows) }
-  claim if succeeds { list_their_predecessors(@steps, @arrows, index + 1) }
-  claim if succeeds { list_their_timers(@steps, index + 1) }
-  claim if succeeds { list_what_is_on_them(@steps, index + 1) }
-  claim if succeeds { has_its_host(kind, @steps, @indexes) }
 
   match kind {
     :timer(after) => @steps[index].timers.push(StepTimer { step: index, after })

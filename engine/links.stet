@@ -1,7 +1,8 @@
 // How a Layout follows from the chart that its author described. None of this is compiled.
 //
-// A step's name, kind and subprocess, and each arrow, come straight from the Draft. The rest of a
-// Layout only saves searching those, so each part of it is defined here in their terms.
+// A step's name, its kind and the step that it's inside, and each arrow, come straight from the
+// Draft. The rest of a Layout only saves searching those, so each part of it is defined here in
+// their terms.
 
 part of layout
 
@@ -45,14 +46,6 @@ spec fn is_arrow(steps: [Step], arrow: Arrow, drafted: DraftArrow) -> Bool {
     and arrow.to < steps.size
     and steps[arrow.to].name == drafted.to
     and arrow.guard == drafted.guard
-}
-
-spec fn are_same_steps(steps: [Step], others: [Step]) -> Bool {
-  steps.size == others.size and every index, step in steps {
-    step.name == others[index].name
-      and step.kind == others[index].kind
-      and step.inside == others[index].inside
-  }
 }
 
 // Whether a token at `step` could go straight to `next`: by an arrow, or because `next` is an
@@ -136,6 +129,28 @@ spec fn duration_of(steps: [Step], timer: Int, host: Int) -> Duration? {
   }
 }
 
+// Whether all that a Wiring has linked is right: its arrows so far, and the timers, interruptions,
+// deadlines and reminders among its first `attached` steps.
+spec fn Wiring.is_linked_up_to(self, attached: Int) -> Bool {
+  are_indexed(@steps, @indexes)
+    and list_their_arrows(@steps, @arrows)
+    and list_their_predecessors(@steps, @arrows, attached)
+    and list_their_timers(@steps, attached)
+    and list_what_is_on_them(@steps, attached)
+    and stay_inside(@steps)
+}
+
+// Whether this has the steps of `other`, however they're linked.
+spec fn Wiring.has_steps_of(self, other: Wiring) -> Bool {
+  identical(@indexes, other.indexes)
+    and @steps.size == other.steps.size
+    and every index, step in @steps {
+      step.name == other.steps[index].name
+        and step.kind == other.steps[index].kind
+        and step.inside == other.steps[index].inside
+    }
+}
+
 spec fn are_indexed(steps: [Step], indexes: Map<Text, StepIndex>) -> Bool {
   (every index, step in steps { indexes.get(step.name) == index })
     and every name, index in indexes { index < steps.size and steps[index].name == name }
@@ -200,7 +215,7 @@ spec fn list_what_is_on_them(steps: [Step], attached: Int) -> Bool {
   }
 }
 
-// Whether no arrow, interruption, deadline or reminder crosses the edge of a subprocess.
+// Whether no arrow, interruption, deadline or reminder crosses the edge of an inner chart.
 spec fn stay_inside(steps: [Step]) -> Bool {
   every step in steps {
     every from in step.predecessors { from < steps.size and steps[from].inside == step.inside }
