@@ -113,7 +113,7 @@ pub fn Process.complete(edit self, id: Id, data: Data) -> List<Action> fails Ref
   var remaining = copy @tokens
   remaining.remove(Set.of([id]))
   prove every other: Id { @tokens.is_inside(other, id) == (other == id) } by {
-    moves.only_runs_hold_tokens(@flow.layout, @tokens, other, id)
+    moves.only_hosts_hold_tokens(@flow.layout, @tokens, other, id)
   }
 
   prove @sets_off([id], token.step, moves.Scene { resting: remaining, leaving: [token] })

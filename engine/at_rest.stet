@@ -12,11 +12,11 @@ pub fn is_at_rest(layout: Layout, tokens: Tokens) -> Bool {
   if not tokens.lists.is_empty() and has_idle_item(tokens, occupied_runs(tokens)) { return false }
   if has_item_to_start(tokens) { return false }
 
-  finished = finished_runs(layout, tokens)
+  finished = finished_hosts(layout, tokens)
   prove finished.is_empty() or is_finished(layout, tokens, finished[0])
   if not finished.is_empty() { return false }
 
-  proof unfinished_runs_are_occupied(layout, tokens)
+  proof unfinished_hosts_are_occupied(layout, tokens)
   var memo = merges.Memo.new()
   turn = merges.next_ready(layout, tokens, edit memo)
   prove turn.is_empty() or merges.is_next(layout, tokens, turn[0].step, turn[0].within)

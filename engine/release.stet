@@ -38,8 +38,8 @@ fn Report.free_next(edit self, layout: Layout, edit tokens: Tokens) {
     stops_waiting(layout, old tokens, tokens, @leaving.items())
   }
 
-  proof unfinished_runs_are_occupied(layout, tokens)
-  finished = finished_runs(layout, tokens)
+  proof unfinished_hosts_are_occupied(layout, tokens)
+  finished = finished_hosts(layout, tokens)
   if not finished.is_empty() {
     leave_inner_charts(layout, edit tokens, edit @leaving, finished)
   } else if has_item_to_start(tokens) {
@@ -136,7 +136,7 @@ fn use_up(layout: Layout, edit tokens: Tokens, ids: [Id]) {
 }
 
 // The tokens whose inner charts have no tokens left in them, and no items to start.
-fn finished_runs(layout: Layout, tokens: Tokens) -> List<Id> {
+fn finished_hosts(layout: Layout, tokens: Tokens) -> List<Id> {
   claim are_the_finished(layout, tokens, result)
 
   occupied = Set.of(tokens.by_id.filter_map((_, token) => token.host()))

@@ -115,13 +115,13 @@ fn Tokens.subtrees(self, roots: Set<Id>) -> Set<Id> {
 // A token, and each one that it's inside at any depth.
 fn Tokens.with_its_hosts(self, id: Id) -> Set<Id> {
   claim terminates
-  claim every run: Id { result.has(run) == @is_inside(id, run) }
+  claim every root: Id { result.has(root) == @is_inside(id, root) }
 
   var found = Set.of([id]), current = id
   while @by_id.get(current)?.host() is some(outer) {
     decreases max(Int(current), 0)
-    invariant found.has(current) and every run: Id {
-      @is_inside(id, run) == (found.has(run) or @is_inside(current, run))
+    invariant found.has(current) and every root: Id {
+      @is_inside(id, root) == (found.has(root) or @is_inside(current, root))
     }
 
     found.add(outer)

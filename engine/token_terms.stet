@@ -143,12 +143,12 @@ pub spec fn Tokens.adds_to(self, earlier: Tokens, token: Token, list: ItemList?)
 
 // What a token is inside.
 
-// Whether a token is `run`, or is inside it at any depth.
-pub spec fn Tokens.is_inside(self, id: Id, run: Id) -> Bool {
+// Whether a token is `root`, or is inside it at any depth.
+pub spec fn Tokens.is_inside(self, id: Id, root: Id) -> Bool {
   decreases max(Int(id), 0)
 
-  id == run
-    or (@by_id.get(id) is some(token) and token.host() is some(outer) and @is_inside(outer, run))
+  id == root
+    or (@by_id.get(id) is some(token) and token.host() is some(outer) and @is_inside(outer, root))
 }
 
 // The items that a token in the run `within` is inside, outermost first.

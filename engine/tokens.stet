@@ -28,7 +28,7 @@ pub data Token {
   input: ArrowIndex? = none,  // At a merge, the arrow that the token came by.
 }
 
-// The token that this one is directly inside.
+// The token that this one is directly inside, which is at a subprocess or a for-each step.
 pub fn Token.host(self) -> Id? { @within?.token }
 
 // The reminder at `step`, which was set for this token.

@@ -43,14 +43,14 @@ proof fn joins_the_filled(tokens: Tokens, merge: merges.Merge, joined: [Id]) {
   }
 }
 
-pub proof fn only_runs_hold_tokens(layout: Layout, tokens: Tokens, inner: Id, outer: Id) {
+pub proof fn only_hosts_hold_tokens(layout: Layout, tokens: Tokens, inner: Id, outer: Id) {
   decreases max(Int(inner), 0)
   require is_sound(layout, tokens),
     tokens.by_id.get(outer) is some(token) and not layout.has_inner_chart(token.step)
   claim tokens.is_inside(inner, outer) == (inner == outer)
 
   if tokens.by_id.get(inner)?.host() is some(run) {
-    only_runs_hold_tokens(layout, tokens, run, outer)
+    only_hosts_hold_tokens(layout, tokens, run, outer)
   }
 }
 
@@ -102,7 +102,7 @@ proof fn few_items_are_around(layout: Layout, tokens: Tokens, token: Token) {
 }
 
 // A list with no room and more to start has an item running, since its limit isn't 0.
-proof fn unfinished_runs_are_occupied(layout: Layout, tokens: Tokens) {
+proof fn unfinished_hosts_are_occupied(layout: Layout, tokens: Tokens) {
   claim if not has_empty_item(tokens) and not has_room(tokens) {
     every id, token in tokens.by_id {
       not layout.has_inner_chart(token.step)
