@@ -179,7 +179,8 @@ pub fn Process.interrupt(edit self, name: Str, data: Data) -> List<Action> fails
 }
 
 // Like `interrupt`, for when a step may be running several times. It stops only the run that has
-// this id, or that has this task somewhere inside it.
+// this id, or that has this task somewhere inside it. If the interruption is on a for-each step,
+// that's all the items of one token. To stop just one item, put it on a step inside.
 pub fn Process.interrupt_at(edit self, id: Id, name: Str, data: Data) -> List<Action>
     fails Refusal {
   claim terminates

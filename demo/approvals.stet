@@ -2,13 +2,14 @@
 
 import flows { Chart, Item, Tally }
 
-data Contract { approvers: List<Text>, needed: Int }
+data Contract { approvers: List<Text>, needed: Int, approvals: Int = 0 }
 
 fn approvers(contract: Contract, _around: [Item]) -> List<Text> { contract.approvers }
 
-fn is_approved(contract: Contract, tally: Tally, _around: [Item]) -> Bool {
-  tally.ended >= contract.needed
-}
+fn is_approved(contract: Contract) -> Bool { contract.approvals >= contract.needed }
+
+// The tally counts every item that has ended, approved or not, so this goes by the contract.
+fn is_enough(contract: Contract, _tally: Tally, _around: [Item]) -> Bool { is_approved(contract) }
 
 fn main() {
   var approval = Chart<Contract>.new()
@@ -19,12 +20,16 @@ fn main() {
 
   var chart = Chart<Contract>.new()
   chart.start("drafted")
-  chart.for_each("approvals", approval, approvers, limit: 2, enough: is_approved)
+  chart.for_each("approvals", approval, approvers, limit: 2, enough: is_enough)
+  chart.exclusive("approved?")
   chart.task("sign")
-  chart.end("signed")
-  chart.path(["drafted", "approvals", "sign", "signed"])
+  chart.end("closed")
+  chart.path(["drafted", "approvals", "approved?"])
+  chart.arrow_if("approved?", "sign", is_approved)
+  chart.otherwise("approved?", "closed")  // The list ran out first.
+  chart.arrow("sign", "closed")
 
-  contract = Contract { approvers: ["legal", "finance", "sales", "audit"], needed: 2 }
+  var contract = Contract { approvers: ["legal", "finance", "sales", "audit"], needed: 2 }
   var (process, actions) = chart.build().start(contract)
   loop {
     for action in actions {
@@ -37,6 +42,7 @@ fn main() {
 
     oldest = process.tasks().first() else break
     Console.print("done: {oldest.name} {oldest.items.map(item => item.text)}")
+    if oldest.name == "approve" { contract.approvals += 1 }
     actions = process.complete(oldest.id, contract)
   }
 

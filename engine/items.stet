@@ -5,7 +5,7 @@ import ./layout { is_ascending }
 // `index` is the item's place in its list, counting from 0.
 pub data Item { text: Text, index: Size }
 
-// How many of a list's items have ended, and how many it has.
+// How many of a list's items have ended, whether done or cut short, and how many it has.
 pub data Tally { ended: Int, total: Int }
 
 // Items start in order, so those from `started` on are still to start. Each earlier one has ended,

@@ -136,6 +136,29 @@ test "a tally counts items that ended, so two deadlines or no approvers lead on 
   _ = started(flow, "begin sign", "")
 }
 
+fn has_two_approvals(data: Text) -> Bool { data.count("yes") >= 2 }
+fn is_approved(data: Text, _tally: Tally, _around: [Item]) -> Bool { has_two_approvals(data) }
+
+test "approvals that are counted in the data, and checked after the step, have to be given" {
+  var chart = with_tasks("sign")
+  chart.for_each("approvals", timed_approval(), listed, 2, is_approved)
+  chart.exclusive("approved?")
+  chart.path(["in", "approvals", "approved?"])
+  chart.arrow_if("approved?", "sign", has_two_approvals)
+  chart.otherwise("approved?", "out")
+  chart.arrow("sign", "out")
+  flow = chart.build()
+  expect started(flow, "", "").status() == :complete
+
+  var (process, _) = flow.start(approvers)
+  for name in ["late legal#0", "late finance#1"] { _ = fire(edit process, name) }
+  expect finish(edit process, "approve sales#2", "yes") == "clear late sales#2"
+  var too_late = copy process
+  expect fire(edit too_late, "late audit#3", "yes") == "cancel approve audit#3"
+  expect too_late.status() == :complete
+  expect finish(edit process, "approve audit#3", "yes yes") == "clear late audit#3, begin sign"
+}
+
 test "an approval isn't in the tally while its chase is open" {
   var approval = just("approve")
   approval.reminder("nudge", "approve", 5s)
