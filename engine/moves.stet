@@ -116,7 +116,8 @@ fn Report.depart(
     gets_blocked(layout, old @trail.first, why, old @limit.max_passes, answers)
   }
 
-  token = @leaving.pop_front() else panic("a token is leaving")
+  token = @leaving[0]
+  @leaving.pop_front()
   step = layout.steps[token.step]
   is_allowed = @limit.add_pass(layout, tokens, token)
   prove is_place_of(@limit.latest, tokens, token)

@@ -20,6 +20,7 @@ pub fn Tokens.items_around(self, within: Run?) -> List<Item> {
 
 // Just their indexes.
 pub fn Tokens.indexes_around(self, within: Run?) -> List<Size> {
+  claim terminates
   claim result == @items_outside(within).map(item => item.index)
 
   var indexes = List<Size>()
@@ -54,12 +55,7 @@ pub fn Tokens.item_runs_around(self, within: Run?) -> List<Run> {
 
 // Walks out from the run `within`, and adds to `found` whatever `pick` gives for each item's run.
 // Each caller picks as it goes, since a list of the runs would be one more to allocate.
-inline fn Tokens.walk_outward<T: Owned>(
-  self,
-  within: Run?,
-  edit found: List<T>,
-  pick: fn(Run) -> T?,
-) {
+fn Tokens.walk_outward<T: Owned>(self, within: Run?, edit found: List<T>, pick: fn(Run) -> T?) {
   proved require found.is_empty()
   claim terminates
   claim identical(found, @item_runs_outside(within).filter_map(pick))

@@ -80,12 +80,25 @@ pub fn waiting(tokens: Tokens) -> List<Merge> {
       or any merge in result { merge.step == token.step and merge.within == token.within }
   }
 
-  claim every later in 0..result.size {
-    every earlier in 0..later { not result[later].is_listed_before(result[earlier]) }
+  claim are_in_listed_order(result)
+
+  sorted_for_listing(holding_tokens(tokens))
+}
+
+spec fn are_in_listed_order(merges: [Merge]) -> Bool {
+  opaque
+
+  every later in 0..merges.size {
+    every earlier in 0..later { not merges[later].is_listed_before(merges[earlier]) }
   }
+}
+
+fn sorted_for_listing(take merges: List<Merge>) -> List<Merge> {
+  proved require every merge in merges { merge.within is not some(run) or Int(run.token) > 0 }
+  claim is_permutation(result, old merges) and are_in_listed_order(result)
 
   // Ids start at 1, so 0 puts the outer chart after every run.
-  holding_tokens(tokens).sorted_by(
+  merges.sorted_by(
     merge => (-Int(merge.within?.token else Id(0)), item_order(merge.within), merge.step)
   )
 }
@@ -110,6 +123,9 @@ pub fn next_ready(layout: Layout, tokens: Tokens, edit memo: Memo) -> List<Merge
   merges = waiting(tokens)
   prove every merge in merges {
     merge.step < layout.steps.size and has_token(tokens, merge.step, merge.within)
+  } by {
+    // Without this, the proof takes a search that an importer's may not have time for.
+    filled_has_a_token(layout, tokens, merge)
   }
 
   parallel = first_ready(layout, tokens, merges, :parallel, edit memo)

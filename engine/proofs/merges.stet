@@ -8,10 +8,14 @@ spec fn are_listed(layout: Layout, tokens: Tokens, merges: [Merge]) -> Bool {
       and not merge.filled.is_empty()
       and merge.step < layout.steps.size
       and has_token(tokens, merge.step, merge.within)
-  })
-    and every later in 0..merges.size {
-      every earlier in 0..later { not merges[later].is_listed_before(merges[earlier]) }
-    }
+  }) and are_in_listed_order(merges)
+}
+
+proof fn filled_has_a_token(layout: Layout, tokens: Tokens, merge: Merge) {
+  require tokens.are_on(layout), merge.matches(tokens), not merge.filled.is_empty()
+  claim merge.step < layout.steps.size and has_token(tokens, merge.step, merge.within)
+
+  prove tokens.by_id.has(merge.filled.values()[0])
 }
 
 spec fn Merge.is_ready(self, layout: Layout, tokens: Tokens, is_inclusive: Bool) -> Bool {
