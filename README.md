@@ -455,7 +455,7 @@ A report can still be slow where it looks at many tokens many times:
 
 ## Finding your way in the code
 [flows.stet](flows.stet) has a process's calls, and [chart.stet](chart.stet) has a chart's. In
-engine/, read these first. Each file begins by saying what it's for.
+engine/, read these first:
 
 - [layout.stet](engine/layout.stet) checks a chart and links its steps.
 - [tokens.stet](engine/tokens.stet) stores the tokens that are at rest.
