@@ -90,11 +90,7 @@ fn queue_of(leaving: [Token]) -> Deque<Token> {
   claim result.items() == leaving
 
   var queue = Deque<Token>()
-  for done, token in leaving {
-    invariant queue.items() == leaving[..done]
-
-    queue.push_back(token)
-  }
+  for token in leaving { queue.push_back(token) }
 
   queue
 }
@@ -233,7 +229,8 @@ fn arrive(
   token = Token { step: layout.arrows[arrow].to, within }
 
   // No arrow crosses the edge of an inner chart, so the token is still in its run.
-  prove is_in_its_run(layout, tokens, token) by { layout.arrow_stays_inside(arrow) }
+  proof layout.arrow_stays_inside(arrow)
+  prove is_in_its_run(layout, tokens, token)
 
   match layout.steps[token.step].kind {
     _ if layout.joins_at(token.step) =>

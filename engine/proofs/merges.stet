@@ -15,7 +15,11 @@ proof fn filled_has_a_token(layout: Layout, tokens: Tokens, merge: Merge) {
   require tokens.are_on(layout), merge.matches(tokens), not merge.filled.is_empty()
   claim merge.step < layout.steps.size and has_token(tokens, merge.step, merge.within)
 
-  prove tokens.by_id.has(merge.filled.values()[0])
+  // An importer's proof only finds the token if its input is named.
+  input = merge.filled.keys()[0]
+  prove merge.filled.has(input)
+  prove tokens.by_id.get(merge.filled[input])
+    == Token { step: merge.step, within: merge.within, input }
 }
 
 spec fn Merge.is_ready(self, layout: Layout, tokens: Tokens, is_inclusive: Bool) -> Bool {
@@ -91,12 +95,6 @@ proof fn first_ones_are_next(
   claim is_turn(layout, tokens, turn)
   claim if turn.size == 0 { none_may_proceed(layout, tokens) }
 
-  prove every merge in turn {
-    merge.matches(tokens)
-      and not merge.filled.is_empty()
-      and has_token(tokens, merge.step, merge.within)
-  }
-
   // Each merge that may proceed is in the turn, or another goes before it. The inner steps keep
   // this short enough for a program that imports the package to prove.
   prove every merge in merges {
@@ -104,6 +102,7 @@ proof fn first_ones_are_next(
       any member in turn { member.step == merge.step and member.within == merge.within }
     }
   } by {
+    // A merge whose turn it is has the kind that was looked at,
     prove not is_next(layout, tokens, merge.step, merge.within)
       or merge.is_ready(layout, tokens, are_inclusive)
     prove every other in merges {
@@ -113,11 +112,10 @@ proof fn first_ones_are_next(
         not is_next(layout, tokens, merge.step, merge.within)
       }
     } by {
+      // and nothing holds it up.
       holding_up_is_going_before(layout, tokens, other, merge, are_inclusive)
     }
   }
-
-  prove every merge in turn { is_next(layout, tokens, merge.step, merge.within) }
 }
 
 proof fn holding_up_is_going_before(
@@ -152,8 +150,6 @@ pub proof fn same_tokens_decide_alike(
 
   claim may_proceed(layout, same, step, within) == may_proceed(layout, tokens, step, within)
 
-  unfold may_proceed(layout, same, step, within)
-  unfold may_proceed(layout, tokens, step, within)
   prove every input: ArrowIndex {
     is_filled(same, step, within, input) == is_filled(tokens, step, within, input)
   }
@@ -185,7 +181,6 @@ proof fn one_more_listed(
     if joins { turn + [merge] } else { turn },
   )
 
-  prove every member in turn { not merge.is_listed_before(member) }
   if joins {
     prove every member in turn { run_goes_before(member.within, merge.within) }
   }

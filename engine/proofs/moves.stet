@@ -213,7 +213,6 @@ proof fn waiting_keeps_the_list(
     earlier.started == earlier.texts.size and earlier.running.is_empty()
   }
 
-  unfold stops_waiting(layout, before, after, leaving)
   if any other, _ in before.by_id { is_finished(layout, before, other) } {
     prove earlier.running.is_empty()
       or has_tokens(before, Run { token: id, item: earlier.running[0] })
