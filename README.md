@@ -306,7 +306,7 @@ end of this section.
 
 **Tokens**
 - Starting, and each accepted report, move tokens only as [engine/legal.stet](engine/legal.stet)
-  allows, until all of them have to wait. A token takes exactly the arrows that the table above
+  allows, until all of them have to wait. A token takes exactly the arrows that the table of steps
   gives, and one token arrives by each.
 - No token is lost on the way. Apart from the work that you report or interrupt, a token only goes
   by reaching an end, by being joined at a merge, when nothing is left inside it, or when a list
